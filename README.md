@@ -1,0 +1,2 @@
+# photons
+A Stet package that records a fog simulation's scatter, absorb and reflect events compactly. SPEC.md describes it.

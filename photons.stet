@@ -1,0 +1,3 @@
+// Records a fog simulation's photon events compactly, and plays them back.
+
+pub module
