@@ -1,0 +1,92 @@
+// Spreads each kind of event over its share of the table, and works out how a state moves.
+//
+// A state is the number of a slot. Say that a kind has n slots, and that a state is the one of them
+// with rank r, counting from 0. Then the state stands for that kind, and the decoder gets the next
+// one by starting with n + r, shifting in bits from the stream until it reaches table_size, and
+// subtracting table_size. So a common kind seldom takes a bit, and a rare one takes several.
+
+import ./events { Event }
+import ./shares { Shares, table_bits, table_size }
+
+pub type State = Int where 0 <= it < table_size
+pub type StoredState = u16 where it < table_size
+pub type Width = u8 where it <= table_bits
+
+// In each state, the event is `event`, and the next state is `base` plus the stream's next `width`
+// bits. The mask only repeats the width, but loading it is quicker than computing it.
+pub data Decoding {
+  event: [Event; table_size] = [Event.scatter; table_size],
+  base: [StoredState; table_size] = [0; table_size],
+  mask: [StoredState; table_size] = [0; table_size],
+  width: [Width; table_size] = [0; table_size],
+}
+
+// The encoder runs the decoder backward. For an event and the state that follows it, it writes that
+// state's lowest `width` bits, and moves to the state `previous`.
+pub data Move { previous: StoredState, width: u16 where it <= table_bits }
+pub type Encoding = [[Move; table_size]; 3]
+
+pub fn decoding(shares: Shares) -> Decoding {
+  var decoding = Decoding {}
+  each_slot(shares, (state, event, base, width) => {
+    decoding.event[state] = event
+    decoding.base[state] = u16(base)
+    decoding.mask[state] = (u16(1) << width) - 1
+    decoding.width[state] = width
+  })
+
+  decoding
+}
+
+// The moves of a kind that has no slots mean nothing.
+pub fn encoding(shares: Shares) -> Encoding {
+  var moves = [[Move { previous: 0, width: 0 }; table_size]; 3]
+  each_slot(shares, (state, event, base, width) => {
+    for edit move in moves[Int(event)][base..base + (1 << width)] {
+      move = Move { previous: u16(state), width }
+    }
+  })
+
+  moves
+}
+
+// Calls visit with each state in turn, and with its event, base and width.
+//
+// The spread is as even as it can be, which matters most when the shares are lopsided. Of a kind's
+// n slots, the one with rank r is due at (r + ½) / n of the way through the table. Slots are dealt
+// in the order that they're due, and a tie goes to the earlier kind.
+inline fn each_slot(shares: Shares, visit: fn(State, Event, State, Width)) {
+  [scatters, absorbs, reflects] = shares.slots
+  whole = 2 * max(scatters, 1) * max(absorbs, 1) * max(reflects, 1)
+  var scatter = Dealer(scatters, whole), absorb = Dealer(absorbs, whole)
+  var reflect = Dealer(reflects, whole)
+  for state in 0..table_size {
+    (event, start) = if scatter.due <= min(absorb.due, reflect.due) {
+      (Event.scatter, scatter.deal())
+    } else if absorb.due <= reflect.due {
+      (Event.absorb, absorb.deal())
+    } else {
+      (Event.reflect, reflect.deal())
+    }
+
+    width = table_bits + 1 - start.bit_width()
+    visit(state, event, (start << width) - table_size, u8(width))
+  }
+}
+
+// One kind's progress through its slots. Times are counted in parts of `whole`, which is chosen to
+// make them all whole numbers.
+type Dealer { due: Int, interval: Int, start: Int }
+
+fn Dealer.new(slots: Int, whole: Int) -> Dealer {
+  // Every real slot is due before `whole`, so a kind that has none never gets a turn.
+  if slots == 0 { return Dealer { due: whole, interval: 0, start: 0 } }
+  Dealer { due: whole / slots / 2, interval: whole / slots, start: slots }
+}
+
+// Returns n + r for the next slot.
+fn Dealer.deal(edit self) -> Int {
+  @due += @interval
+  @start += 1
+  @start - 1
+}
