@@ -10,13 +10,11 @@ pub type EventCount = Int where 0 <= it <= max_block_events
 // How many events of each kind a block has, in the order of Event's cases.
 pub type Counts = [EventCount; 3]
 
-pub fn count(events: [Event]) -> Counts {
+pub simd fn count(events: [Event]) -> Counts {
   require events.size <= max_block_events
   claim every kind: Event { result[Int(kind)] == events.count(event => event == kind) }
 
-  [
-    events.count(event => event == :scatter),
-    events.count(event => event == :absorb),
-    events.count(event => event == :reflect),
-  ]
+  absorbs = events.count(event => event == :absorb)
+  reflects = events.count(event => event == :reflect)
+  [events.size - absorbs - reflects, absorbs, reflects]
 }
