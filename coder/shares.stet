@@ -12,6 +12,15 @@ pub type Shares { pub readonly slots: [SlotCount; 3] }
   // They always fill the table exactly.
   claim @slots[0] + @slots[1] + @slots[2] == table_size
 
+// Returns none unless the numbers fill the table exactly.
+pub fn Shares.of(scatter: u16, absorb: u16, reflect: u16) -> Shares? {
+  if Int(scatter) + Int(absorb) + Int(reflect) != table_size { return none }
+  Shares { slots: [Int(scatter), Int(absorb), Int(reflect)] }
+}
+
+// Returns the kind that has the whole table, if one does.
+pub fn Shares.sole_event(self) -> Event? { Event.all[try @slots.find(table_size)] }
+
 // Rounds the shares of the two rarer kinds, and gives the rest to the commonest, which a slot more
 // or less matters least to. If there are no events, that's scatter.
 pub fn normalise(counts: Counts) -> Shares {

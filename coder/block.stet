@@ -1,0 +1,117 @@
+// A block has all that's needed to decode its events. Its numbers are little-endian.
+//
+//   1 byte       the letter B
+//   4 bytes      the size of the whole block
+//   4 bytes      how many events it has, up to 2^24
+//   3 × 2 bytes  the slots of scatter, absorb and reflect, which add up to 4096
+//   any size     the bit stream (see bit_stream.stet), unless one kind has every slot
+//   4 bytes      the CRC-32 of all of the above
+
+import crc
+import ./bit_stream
+import ./events as counting { Event, EventCount, max_block_events }
+import ./shares { Shares, normalise }
+
+const tag: u8 = 'B'
+const size_at = 1
+const event_count_at = 5
+const slots_at = 9
+const header_size = 15
+const checksum_size = 4
+
+// Why some bytes were refused.
+pub type Problem = cut_short | bad_header | bad_checksum | bad_bit_stream | trailing_bytes
+
+Problem is Shown {
+  fn text(self) -> Text {
+    match self {
+      :cut_short => "the data is cut short"
+      :bad_header => "a block has an impossible header"
+      :bad_checksum => "a block fails its checksum"
+      :bad_bit_stream => "a block's bit stream doesn't match its header"
+      :trailing_bytes => "there's more data after the end"
+    }
+  }
+}
+
+pub fn encode(events: [Event]) -> List<u8> {
+  require events.size <= max_block_events
+
+  counts = counting.count(events)
+  shares = normalise(counts)
+  var bytes: List<u8> = [tag]
+  bytes.put_le32(0)  // The size isn't known yet.
+  bytes.put_le32(u32(events.size))
+  for slots in shares.slots { bytes.put_le16(u16(slots)) }
+  if shares.sole_event() is none { bit_stream.encode(events, counts, shares, edit bytes) }
+  bytes.store_le32(size_at, u32(bytes.size + checksum_size))
+  bytes.put_le32(crc.crc32(0, bytes))
+  bytes
+}
+
+// Decodes bytes that are exactly one block.
+pub fn decode(bytes: [u8]) -> List<Event> fails Problem {
+  claim if succeeds { is_intact(bytes) }
+
+  block = read(bytes)
+  if block.size < bytes.size { fail :trailing_bytes }
+  var events = List.filled(block.event_count, Event.scatter)
+  block.decode_into(edit events)
+  events
+}
+
+// Whether the bytes have the size and the checksum that they say they have.
+pub spec fn is_intact(bytes: [u8]) -> Bool {
+  end = bytes.size - 4
+  end >= 15
+    and bytes.load_le32(1) == bytes.size
+    and bytes.load_le32(end) == crc.crc32_of(0, bytes[..end])
+}
+
+// A block whose header and checksum have been checked.
+pub type Block {
+  pub readonly size: Size,
+  pub readonly event_count: EventCount,
+  shares: Shares,
+  stream: List<u8>,
+}
+
+// Reads the block that the input starts with.
+pub fn read(input: [u8]) -> Block fails Problem {
+  claim if succeeds {
+    result.size <= input.size and is_intact(input[..result.size])
+  }
+
+  claim never panics
+
+  if input.first() is some(first) and first != tag { fail :bad_header }
+  if input.size < header_size { fail :cut_short }
+  size = Int(input.load_le32(size_at))
+  event_count = EventCount.of(Int(input.load_le32(event_count_at))) else fail :bad_header
+  shares = Shares.of(
+    input.load_le16(slots_at),
+    input.load_le16(slots_at + 2),
+    input.load_le16(slots_at + 4),
+  ) else fail :bad_header
+
+  // Without this, a damaged size could have a reader wait for gigabytes of one block.
+  stream_size = size - header_size - checksum_size
+  max_stream_size = if shares.sole_event() is none { bit_stream.max_size(event_count) } else { 0 }
+  if stream_size < 0 or stream_size > max_stream_size { fail :bad_header }
+
+  if input.size < size { fail :cut_short }
+  end = size - checksum_size
+  if input.load_le32(end) != crc.crc32(0, input[..end]) { fail :bad_checksum }
+  Block { size, event_count, shares, stream: input[header_size..end] }
+}
+
+// If this fails, what it leaves in events means nothing.
+pub fn Block.decode_into(self, edit events: [Event]) fails Problem {
+  require events.size == @event_count
+
+  if @shares.sole_event() is some(event) {
+    events.fill(event)
+  } else if not bit_stream.decode(@stream, @shares, edit events) {
+    fail :bad_bit_stream
+  }
+}
