@@ -1,0 +1,23 @@
+// Laws about more than one call. This file is only here for its proofs, and users can't import it.
+
+import crc
+import ./photons { decode_block }
+
+// If a block is accepted, then no shorter part of it is.
+pub proof fn a_cut_block_is_refused(bytes: [u8], size: Size) {
+  require size < bytes.size
+  claim not (is_accepted(bytes) and is_accepted(bytes[..size]))
+}
+
+// If a block is accepted, then it isn't once any one of its bytes has changed.
+pub proof fn a_changed_byte_is_refused(bytes: [u8], at: Size, byte: u8) {
+  require at < bytes.size, byte != bytes[at]
+  claim not (is_accepted(bytes) and is_accepted(bytes.with_item_at(at, byte)))
+
+  if at < bytes.size - 4 { crc.crc32_shows_change(0, bytes[..bytes.size - 4], at, byte) }
+}
+
+fn is_accepted(bytes: [u8]) -> Bool {
+  _ = decode_block(bytes) catch _ { return false }
+  true
+}
