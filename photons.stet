@@ -2,8 +2,10 @@
 
 pub module
 
+import system
 import ./coder/block
 import ./coder/events as counting
+import ./coder/recording { default_block_events }
 
 // scatter, absorb or reflect
 pub type Event = counting.Event
@@ -11,8 +13,31 @@ pub type Event = counting.Event
 // Why some bytes were refused.
 pub type Problem = block.Problem
 
+// A problem in a recording, and the offset of the block that has it.
+pub type Damaged = recording.Damaged
+pub type TooManyEvents = recording.TooManyEvents
+
+// How many events go in each block of a recording. It's 1,048,576 unless you choose. Smaller blocks
+// follow a changing fog more closely, but each costs up to 26 bytes, and the time to build a table.
+pub type BlockEvents = recording.BlockEvents
+
 // The most events that one block can have, which is 16,777,216.
 pub const max_block_events = counting.max_block_events
+
+// Returns a recording of any number of events, made on all cores.
+pub fn encode(events: [Event], block_events: BlockEvents = default_block_events) -> List<u8> {
+  recording.encode(events, block_events)
+}
+
+// Returns all of a recording's events, decoded on all cores. Each takes a byte of memory, and 19
+// bytes of input can stand for 16 million of them, so give a limit if you don't trust the input.
+pub fn decode(bytes: [u8], max_events: Size = system.default_decode_limit) -> List<Event>
+    fails Damaged | TooManyEvents {
+  recording.decode(bytes, max_events)
+}
+
+// Checks a recording's checksums and end mark, and returns its blocks, for decode_block.
+pub fn split_blocks(bytes: [u8]) -> List<[u8]> fails Damaged { recording.split(bytes) }
 
 // Returns one block, which can be decoded with no other.
 pub fn encode_block(events: [Event]) -> List<u8> {

@@ -17,10 +17,16 @@ const size_at = 1
 const event_count_at = 5
 const slots_at = 9
 const header_size = 15
-const checksum_size = 4
+pub const checksum_size = 4
 
-// Why some bytes were refused.
-pub type Problem = cut_short | bad_header | bad_checksum | bad_bit_stream | trailing_bytes
+// Why some bytes were refused. Only a recording can have the wrong blocks.
+pub type Problem =
+  | cut_short
+  | bad_header
+  | bad_checksum
+  | bad_bit_stream
+  | trailing_bytes
+  | wrong_blocks
 
 Problem is Shown {
   fn text(self) -> Text {
@@ -30,6 +36,7 @@ Problem is Shown {
       :bad_checksum => "a block fails its checksum"
       :bad_bit_stream => "a block's bit stream doesn't match its header"
       :trailing_bytes => "there's more data after the end"
+      :wrong_blocks => "the end mark shows that blocks are missing, added or out of order"
     }
   }
 }

@@ -1,5 +1,6 @@
-// Made-up events for tests.
+// Made-up events and forgeries for tests.
 
+import crc
 import random
 import ./events { Event }
 
@@ -10,3 +11,17 @@ pub fn made_up(size: Size, weights: [F64], seed: Int = 1) -> List<Event> {
 }
 
 pub fn foggy(size: Size, seed: Int = 1) -> List<Event> { made_up(size, [96.0, 3.0, 1.0], seed) }
+
+// Returns a recording whose checksums are all right, though one block's bit stream is impossible.
+pub fn with_forged_block(blocks: [[u8]], forged: Int) -> List<u8> {
+  var recording = List<u8>(), seal = u32(0)
+  for i, block in blocks {
+    var bytes = copy block[..block.size - 4]
+    if i == forged { bytes[15] = 0 }
+    checksum = crc.crc32(0, bytes).le_bytes()
+    recording.append(concat([bytes, checksum]))
+    seal = crc.crc32(seal, checksum)
+  }
+
+  concat([recording, "E", seal.le_bytes()])
+}
