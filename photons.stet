@@ -5,6 +5,7 @@ pub module
 import system
 import ./coder/block
 import ./coder/events as counting
+import ./coder/recorder
 import ./coder/recording { default_block_events }
 
 // scatter, absorb or reflect
@@ -20,6 +21,10 @@ pub type TooManyEvents = recording.TooManyEvents
 // How many events go in each block of a recording. It's 1,048,576 unless you choose. Smaller blocks
 // follow a changing fog more closely, but each costs up to 26 bytes, and the time to build a table.
 pub type BlockEvents = recording.BlockEvents
+
+// Makes a recording piece by piece, for events that won't all fit in memory. Write out what each
+// call of `add` returns, and then what `finish` does. Together that's just what encode returns.
+pub type Recorder = recorder.Recorder
 
 // The most events that one block can have, which is 16,777,216.
 pub const max_block_events = counting.max_block_events

@@ -18,6 +18,10 @@ pub type BlockEvents = Int where 1 <= it <= max_block_events
 // At this size, building a block's tables takes about 2% of its time.
 pub const default_block_events = 1 << 20
 
+// A stream is coded a batch at a time, which is this many blocks, or fewer if they're large.
+pub const batch_blocks = 16
+pub const max_batch_events = 1 << 24
+
 // The offset is where the refused block, the end mark or the extra data starts.
 pub data Damaged { offset: Size, problem: Problem }
 
@@ -34,7 +38,7 @@ TooManyEvents is Shown {
 }
 
 pub fn encode(events: [Event], block_events: BlockEvents) -> List<u8> {
-  var writer = Writer {}
+  var writer = Writer()
   blocks = writer.blocks(events.chunks(block_events).list())
   blocks + writer.end_mark()
 }
@@ -64,7 +68,9 @@ fn read_all(input: [u8]) -> List<Found> fails Damaged {
 }
 
 // Gives the bytes of a recording in order.
-pub type Writer { seal: u32 = 0 }
+pub type Writer { seal: u32 }
+
+pub fn Writer.new() -> Writer { Writer { seal: 0 } }
 
 // Encodes each part as a block, on all cores.
 pub fn Writer.blocks(edit self, parts: [[Event]]) -> List<u8> {

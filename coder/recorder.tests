@@ -1,0 +1,37 @@
+import ./samples
+
+type SmallBlock = Int where 1 <= it <= 9
+type Pieces = List<u8> where it.size <= 6
+
+fn check_pieces(sizes: [Int], block_events: BlockEvents) {
+  events = samples.foggy(sizes.sum())
+  var recorder = Recorder(block_events), bytes = List<u8>(), start = 0
+  for size in sizes {
+    bytes.append(recorder.add(events[start..start + size]))
+    start += size
+  }
+
+  bytes.append(recorder.finish())
+  expect bytes == recording.encode(events, block_events)
+}
+
+test "the recording doesn't depend on how events were handed in" (
+  sizes: Pieces,
+  block_events: SmallBlock,
+) {
+  check_pieces(sizes.map(size => Int(size)), block_events)
+}
+
+test "pieces that end around the edges of a block and a batch" {
+  check_pieces([each(0, 1, 5, 79, 80, 81), each(0, 1, 4, 5, 75, 80, 163), 2], 5)
+}
+
+test "blocks come out as soon as there's a batch of them" {
+  events = samples.foggy(160)
+  var recorder = Recorder(10)
+  for i in 0..159 { expect recorder.add([events[i]]) == [] }
+  bytes = recorder.add([events[159]])
+  end_mark = recorder.finish()
+  expect end_mark.size == 5
+  expect recording.decode(bytes + end_mark, 160) == events
+}
