@@ -5,6 +5,7 @@ pub module
 import system
 import ./coder/block
 import ./coder/events as counting
+import ./coder/player
 import ./coder/recorder
 import ./coder/recording { default_block_events }
 
@@ -39,6 +40,17 @@ pub fn encode(events: [Event], block_events: BlockEvents = default_block_events)
 pub fn decode(bytes: [u8], max_events: Size = system.default_decode_limit) -> List<Event>
     fails Damaged | TooManyEvents {
   recording.decode(bytes, max_events)
+}
+
+// Plays back a recording of any length in a fixed amount of memory. It calls next_piece for more
+// bytes until that returns none, and calls visit with each block's events, in order. Up to 16
+// blocks are read ahead, and decoded on all cores.
+//
+// If the recording is damaged, every block before the damage is visited, and then the call fails.
+// Only a call that succeeds shows that no block was lost or moved, since the end mark comes last.
+pub fn play<E>(next_piece: fn() -> List<u8>? fails E, visit: fn([Event]) fails E)
+    fails Damaged | E {
+  player.play(next_piece, visit)
 }
 
 // Checks a recording's checksums and end mark, and returns its blocks, for decode_block.

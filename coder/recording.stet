@@ -58,7 +58,7 @@ pub fn split(input: [u8]) -> List<[u8]> fails Damaged {
 }
 
 fn read_all(input: [u8]) -> List<Found> fails Damaged {
-  var reader = Reader {}, blocks = List<Found>()
+  var reader = Reader(), blocks = List<Found>()
   while reader.next(input[reader.offset..]) is some(found) { blocks.push(found) }
   if reader.offset < input.size {
     fail Damaged { offset: reader.offset, problem: :trailing_bytes }
@@ -82,8 +82,10 @@ pub fn Writer.blocks(edit self, parts: [[Event]]) -> List<u8> {
 pub fn Writer.end_mark(self) -> List<u8> { concat([[end_tag], @seal.le_bytes()]) }
 
 // Goes through a recording in order. The offset is how many of its bytes have been accepted.
-pub type Reader { pub readonly offset: Size = 0, seal: u32 = 0 }
+pub type Reader { pub readonly offset: Size, seal: u32 }
 pub data Found { offset: Size, block: Block }
+
+pub fn Reader.new() -> Reader { Reader { offset: 0, seal: 0 } }
 
 // Takes the recording from the offset on, and accepts its next block. If the end mark is next, it
 // accepts that and returns none.
