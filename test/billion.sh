@@ -1,0 +1,31 @@
+#!/bin/sh
+# Streams a billion photons through the built demo, and compares every event that comes back.
+set -e
+work=$(mktemp -d)
+trap 'rm -r "$work"' EXIT
+fog=$work/fog
+stet build demo/main.stet -o "$fog"
+
+"$fog" record 1000000000 > "$work/billion"
+test "$("$fog" check 1000000000 < "$work/billion")" = "all 1,941,816,147 events match"
+
+# The entropy of those events is 0.2747 bits each, and this allows 0.276.
+test "$(wc -c < "$work/billion")" -le $((1941816147 * 276 / 8000))
+
+# One core writes the same bytes as several do.
+"$fog" record 20000000 > "$work/small"
+STET_CORES=1 "$fog" record 20000000 | cmp - "$work/small"
+
+# Runs the demo on standard input, and expects it to fail with a message.
+refuses() {
+  message=$1
+  shift
+  status=0
+  "$fog" "$@" 2> "$work/error" || status=$?
+  test $status = 1
+  grep -q "$message" "$work/error"
+}
+
+refuses "other events" check 19999999 < "$work/small"
+refuses "other events" check 20000001 < "$work/small"
+head -c 1000000 "$work/small" | refuses "cut short" play
