@@ -1,0 +1,41 @@
+// Runs blocks of the largest size through the package, on real threads.
+
+import parallel
+import photons { Event, Recorder, max_block_events }
+import splitmix
+
+fn main() {
+  // Even shares take the most bits.
+  even = List.filled_by(max_block_events, i => Event.all[Int(splitmix.mix(u64(i)) % 3)])
+
+  var rarest = List.filled(max_block_events, Event.reflect)
+  rarest[0] = :absorb
+  rarest[max_block_events - 1] = :scatter
+
+  // The rare events all come together, so the decoder can't take its fast path through them.
+  var clumped = List.filled(max_block_events, Event.scatter)
+  clumped[..1 << 20].fill(:absorb)
+
+  sole = List.filled(max_block_events, Event.absorb)
+  samples = [even, rarest, clumped, sole]
+  survived =
+    parallel.map(samples, events => photons.decode_block(photons.encode_block(events)) == events)
+  if survived.has(false) { panic("a block came back changed: {survived}") }
+
+  var events = samples.flatten()
+  events.extend([:scatter, :absorb, :reflect])
+  check_recording(events, max_block_events)
+  check_recording(events, 5_000_001)
+}
+
+fn check_recording(events: [Event], block_events: photons.BlockEvents) {
+  var recorder = Recorder(block_events), bytes = List<u8>()
+  for piece in events.chunks(7_000_003) { bytes.append(recorder.add(piece)) }
+  bytes.append(recorder.finish())
+  if bytes != photons.encode(events, block_events) { panic("the Recorder and encode differ") }
+  if photons.decode(bytes) != events { panic("decode gave other events") }
+
+  var pieces = bytes.chunks(65_536), played = List<Event>()
+  photons.play(() => copy (try pieces.next()), block => played.extend(block))
+  if played != events { panic("play gave other events") }
+}
