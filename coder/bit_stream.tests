@@ -1,4 +1,3 @@
-import arrays
 import ./events as counting
 import ./plain
 import ./samples
@@ -36,7 +35,7 @@ test "it matches the plain coder, and decodes to the same events" (events: List<
 }
 
 test "any shares will do, as long as each kind has a slot" (events: List<Event>, counts: Counts) {
-  check_with(events, normalise(arrays.map(counts, count => max(count, 1))))
+  check_with(events, normalise([max(counts[0], 1), max(counts[1], 1), max(counts[2], 1)]))
 }
 
 test "long runs with any skew" (size: u8, weights: [u8; 3], seed: u8) {
