@@ -127,6 +127,8 @@ type Reader { position: Int, states: States }
 // group that's short, that starts past the stream's end, or that has such a burst of rare events
 // that one word isn't enough.
 simd fn Reader.read_groups(edit self, padded: [u8], steps: Decoding, edit events: [Event]) -> Size {
+  claim result <= events.size
+
   // In an array, the states would be kept in a vector or in memory, which is a third slower.
   var a: State = @states[0], b: State = @states[1], c: State = @states[2], d: State = @states[3]
   var position = @position, done: Size = 0

@@ -59,6 +59,8 @@ pub fn encode(events: [Event]) -> List<u8> {
 // Decodes bytes that are exactly one block.
 pub fn decode(bytes: [u8]) -> List<Event> fails Problem {
   claim if succeeds { is_intact(bytes) }
+  claim never panics
+  claim terminates
 
   block = read(bytes)
   if block.size < bytes.size { fail :trailing_bytes }

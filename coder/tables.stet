@@ -6,7 +6,7 @@
 // subtracting table_size. So a common kind seldom takes a bit, and a rare one takes several.
 
 import ./events { Event }
-import ./shares { Shares, table_bits, table_size }
+import ./shares { Shares, SlotCount, table_bits, table_size }
 
 pub type State = Int where 0 <= it < table_size
 pub type StoredState = u16 where it < table_size
@@ -57,10 +57,14 @@ pub fn encoding(shares: Shares) -> Encoding {
 // in the order that they're due, and a tie goes to the earlier kind.
 inline fn each_slot(shares: Shares, visit: fn(State, Event, State, Width)) {
   [scatters, absorbs, reflects] = shares.slots
-  whole = 2 * max(scatters, 1) * max(absorbs, 1) * max(reflects, 1)
-  var scatter = Dealer(scatters, whole), absorb = Dealer(absorbs, whole)
-  var reflect = Dealer(reflects, whole)
+  (a, b, c) = (max(scatters, 1), max(absorbs, 1), max(reflects, 1))
+  var scatter = Dealer(scatters, b * c)
+  var absorb = Dealer(absorbs, a * c)
+  var reflect = Dealer(reflects, a * b)
   for state in 0..table_size {
+    invariant scatter.end == absorb.end == reflect.end
+    invariant scatter.left + absorb.left + reflect.left == table_size - state
+
     (event, start) = if scatter.due <= min(absorb.due, reflect.due) {
       (Event.scatter, scatter.deal())
     } else if absorb.due <= reflect.due {
@@ -69,24 +73,43 @@ inline fn each_slot(shares: Shares, visit: fn(State, Event, State, Width)) {
       (Event.reflect, reflect.deal())
     }
 
-    width = table_bits + 1 - start.bit_width()
-    visit(state, event, (start << width) - table_size, u8(width))
+    (base, width) = base_and_width(start)
+    visit(state, event, base, width)
   }
 }
 
-// One kind's progress through its slots. Times are counted in parts of `whole`, which is chosen to
-// make them all whole numbers.
-type Dealer { due: Int, interval: Int, start: Int }
+// Takes n + r.
+inline fn base_and_width(start: Int) -> (State, Width) {
+  require 1 <= start < 2 * table_size
 
-fn Dealer.new(slots: Int, whole: Int) -> Dealer {
-  // Every real slot is due before `whole`, so a kind that has none never gets a turn.
-  if slots == 0 { return Dealer { due: whole, interval: 0, start: 0 } }
-  Dealer { due: whole / slots / 2, interval: whole / slots, start: slots }
+  width = table_bits + 1 - start.bit_width()
+  ((start << width) - table_size, u8(width))
+}
+
+// One kind's progress through its slots. Times are multiplied by twice the product of all the
+// shares, which makes them whole numbers.
+type Dealer { slots: SlotCount, left: SlotCount, due: Int, interval: Size, end: Size }
+  // Its next slot is due before the table's end for just as long as it has any left.
+  claim @left <= @slots and (@due < @end) == (@left > 0)
+  claim 0 <= @due + @left * @interval - @end < @interval
+
+fn Dealer.new(slots: SlotCount, other_shares: Int) -> Dealer {
+  require 1 <= other_shares <= table_size * table_size
+
+  interval = 2 * other_shares
+  end = max(slots, 1) * interval
+  Dealer { slots, left: slots, due: if slots == 0 { end } else { other_shares }, interval, end }
 }
 
 // Returns n + r for the next slot.
 fn Dealer.deal(edit self) -> Int {
+  require @left > 0
+  claim 1 <= result < 2 * table_size
+  claim @left == old @left - 1 and @end == old @end
+  claim never panics
+
+  start = 2 * @slots - @left
   @due += @interval
-  @start += 1
-  @start - 1
+  @left -= 1
+  start
 }
