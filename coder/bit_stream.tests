@@ -62,6 +62,11 @@ test "bursts of rare events that just fit in a word, and that don't" {
   }
 }
 
+test "groups that take about a word, at every alignment" {
+  // These shares suit the events so badly that a group takes 56 bits on average.
+  check_with(samples.made_up(16_000, [11.0, 2.0, 3.0]), normalise([4090, 1, 5]))
+}
+
 test "a stream is refused if it's too short or too long for its events" {
   events = samples.made_up(50, [1.0, 1.0, 1.0])
   shares = normalise(counting.count(events))
