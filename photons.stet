@@ -39,6 +39,8 @@ pub fn encode(events: [Event], block_events: BlockEvents = default_block_events)
 // bytes of input can stand for 16 million of them, so give a limit if you don't trust the input.
 pub fn decode(bytes: [u8], max_events: Size = system.default_decode_limit) -> List<Event>
     fails Damaged | TooManyEvents {
+  claim if succeeds { result.size <= max_events }
+
   recording.decode(bytes, max_events)
 }
 
@@ -64,4 +66,9 @@ pub fn encode_block(events: [Event]) -> List<u8> {
 }
 
 // Returns the events of bytes that are exactly one block.
-pub fn decode_block(bytes: [u8]) -> List<Event> fails Problem { block.decode(bytes) }
+pub fn decode_block(bytes: [u8]) -> List<Event> fails Problem {
+  claim never panics
+  claim terminates
+
+  block.decode(bytes)
+}
