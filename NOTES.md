@@ -12,3 +12,12 @@
 5. A block can be decoded with no other block, on any thread.
 6. A lopsided record takes well under a bit an event.
 7. A billion photons stream through in seconds, and memory doesn't grow with their number.
+
+## Other rules
+- Blocks are cut by their number of events, so one photon's events may be in two blocks. Where a photon ends isn't recorded.
+- A recording's bytes depend only on its events and its block size, and not on how the events were handed in.
+- A block that's empty or has one kind of event takes 19 bytes. A recording of no events is just its five-byte end mark.
+- Bytes after a block or a recording are refused, so two recordings can't just be joined.
+- A block with a good checksum is still refused if its header is impossible, or its bit stream doesn't end exactly with its last event.
+- Giving `encode_block` more than 16,777,216 events is the caller's mistake, and panics.
+- A Recorder holds back up to 16 blocks until it has a batch or is finished, so those are lost if the program dies.
