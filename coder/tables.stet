@@ -62,6 +62,7 @@ inline fn each_slot(shares: Shares, visit: fn(State, Event, State, Width)) {
   var absorb = Dealer(absorbs, a * c)
   var reflect = Dealer(reflects, a * b)
   for state in 0..table_size {
+    // Some kind always has a slot left, so the one that's due first has one.
     invariant scatter.end == absorb.end == reflect.end
     invariant scatter.left + absorb.left + reflect.left == table_size - state
 
