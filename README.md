@@ -54,7 +54,7 @@ That's 1.94 billion events in 66.7 MB, which is within 0.1% of their entropy. On
 | play | Decodes them, and counts each kind | 0.8 s | 19 MB |
 | check | Decodes them, makes them up again, and compares each one | 1.8 s | 35 MB |
 
-One core encodes or decodes an event in about 0.9 ns. A kind that occurs takes at least one slot, so a block that has all three costs at least 0.0007 bits an event, however lopsided it is.
+One core encodes or decodes an event in about 0.9 ns. The example above calls `add` for each photon, and with a billion of them it takes 8 s. Handing in thousands of events at a time is faster. A kind that occurs takes at least one slot, so a block that has all three costs at least 0.0007 bits an event, however lopsided it is.
 
 ## What's proved
 - The normalised counts always fill the table exactly.

@@ -20,11 +20,15 @@ pub fn Recorder.new(block_events: BlockEvents = default_block_events) -> Recorde
 
 // Returns the recording's next bytes. There are none until it has enough events to keep several
 // cores busy, and then it encodes every whole block.
-pub fn Recorder.add(edit self, events: [Event]) -> List<u8> {
-  if @pending.size + events.size < @batch_events {
-    @pending.extend(events)
-    return []
-  }
+pub inline fn Recorder.add(edit self, events: [Event]) -> List<u8> {
+  // This much is inlined, since a simulation may call it for each photon.
+  if @pending.size + events.size >= @batch_events { return @encode_batch(events) }
+  @pending.extend(events)
+  []
+}
+
+fn Recorder.encode_batch(edit self, events: [Event]) -> List<u8> {
+  require @pending.size + events.size >= @batch_events
 
   // Only the events that complete a block, or that are left over, have to be copied.
   shortfall = @pending.size.round_up(@block_events) - @pending.size
