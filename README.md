@@ -46,7 +46,7 @@ It makes up photons, with about two events each.
     tmp/fog play < tmp/billion.photons
     tmp/fog check 1000000000 < tmp/billion.photons
 
-That's 1.94 billion events in 66.7 MB, which is within 0.1% of their entropy. On a four-core Xeon:
+That's 1.94 billion events in 66.7 MB, which is within 0.1% of their entropy. These are the best times on a shared four-core Xeon, where some runs took twice as long:
 
 | Command | What it does | Time | Peak memory |
 |-|-|-|-|
