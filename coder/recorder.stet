@@ -1,49 +1,88 @@
 // Makes a recording from events that come a few or many at a time.
 
+import hint
 import ./events { Event }
 import ./recording { BlockEvents, Writer, batch_blocks, default_block_events, max_batch_events }
+
+// Events that come a few at a time are gathered in a tray of this size, and handled together.
+const tray_size = 8192
+
+type TrayCount = Int where 0 <= it <= tray_size
 
 pub unique type Recorder {
   block_events: BlockEvents,
   batch_events: Size,
   writer: Writer,
   pending: List<Event>,
+
+  // The first `gathered` of these come after the pending ones. There are at most `tray_limit`.
+  tray: [Event; tray_size],
+  gathered: TrayCount,
+  tray_limit: TrayCount,
 }
   // Its memory doesn't grow with the length of the recording.
-  claim @pending.size < @batch_events <= 1 << 24
-  claim @batch_events % @block_events == 0
+  tested claim @gathered <= @tray_limit and @pending.size + @tray_limit < @batch_events <= 1 << 24
+  tested claim @batch_events % @block_events == 0
 
 pub fn Recorder.new(block_events: BlockEvents = default_block_events) -> Recorder {
   batch_events = min(batch_blocks, max_batch_events / block_events) * block_events
-  Recorder { block_events, batch_events, writer: Writer(), pending: [] }
+  Recorder {
+    block_events,
+    batch_events,
+    writer: Writer(),
+    pending: [],
+    tray: [:scatter; tray_size],
+    gathered: 0,
+    tray_limit: min(tray_size, batch_events - 1),
+  }
 }
 
 // Returns the recording's next bytes. There are none until it has enough events to keep several
 // cores busy, and then it encodes every whole block.
 pub inline fn Recorder.add(edit self, events: [Event]) -> List<u8> {
   // This much is inlined, since a simulation may call it for each photon.
-  if @pending.size + events.size >= @batch_events { return @encode_batch(events) }
-  @pending.extend(events)
+  (at, size) = (@gathered, events.size)
+  if at + size > @tray_limit { return @add_past_tray(events) }
+  @gathered = at + size
+  if (size - 1) >> 2 == 0 {
+    // These cover any size from one to four. A loop would have a branch that can't be predicted.
+    @tray[at] = events[0]
+    @tray[at + (size - 1) / 2] = events[(size - 1) / 2]
+    @tray[at + size / 2] = events[size / 2]
+    @tray[at + size - 1] = events[size - 1]
+  } else {
+    @tray[at..at + size].copy_from(events)
+  }
+
   []
 }
 
-fn Recorder.encode_batch(edit self, events: [Event]) -> List<u8> {
-  require @pending.size + events.size >= @batch_events
+fn Recorder.add_past_tray(edit self, events: [Event]) -> List<u8> {
+  hint.no_inline()
+  @pending.extend(@tray[..@gathered])
+  @gathered = 0
+  var bytes = List<u8>()
+  if @pending.size + events.size < @batch_events {
+    @pending.extend(events)
+  } else {
+    // Only the events that complete a block, or that are left over, have to be copied.
+    shortfall = @pending.size.round_up(@block_events) - @pending.size
+    end = events.size - (events.size - shortfall) % @block_events
+    @pending.extend(events[..shortfall])
+    parts =
+      @pending.chunks(@block_events).list() + events[shortfall..end].chunks(@block_events).list()
+    bytes = @writer.blocks(parts)
+    @pending.clear()
+    @pending.extend(events[end..])
+  }
 
-  // Only the events that complete a block, or that are left over, have to be copied.
-  shortfall = @pending.size.round_up(@block_events) - @pending.size
-  end = events.size - (events.size - shortfall) % @block_events
-  @pending.extend(events[..shortfall])
-  parts =
-    @pending.chunks(@block_events).list() + events[shortfall..end].chunks(@block_events).list()
-  bytes = @writer.blocks(parts)
-  @pending.clear()
-  @pending.extend(events[end..])
+  @tray_limit = min(tray_size, @batch_events - 1 - @pending.size)
   bytes
 }
 
 // Returns the rest of the recording. Without it, the recording is refused as cut short.
 pub fn Recorder.finish(take self) -> List<u8> {
+  @pending.extend(@tray[..@gathered])
   blocks = @writer.blocks(@pending.chunks(@block_events).list())
   blocks + @writer.end_mark()
 }

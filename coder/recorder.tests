@@ -4,7 +4,7 @@ type SmallBlock = Int where 1 <= it <= 9
 type Pieces = List<u8> where it.size <= 6
 
 fn check_pieces(sizes: [Int], block_events: BlockEvents) {
-  events = samples.foggy(sizes.sum())
+  events = samples.made_up(sizes.sum(), [1.0, 1.0, 1.0])
   var recorder = Recorder(block_events), bytes = List<u8>(), start = 0
   for size in sizes {
     bytes.append(recorder.add(events[start..start + size]))
@@ -24,6 +24,14 @@ test "the recording doesn't depend on how events were handed in" (
 
 test "pieces that end around the edges of a block and a batch" {
   check_pieces([each(0, 1, 5, 79, 80, 81), each(0, 1, 4, 5, 75, 80, 163), 2], 5)
+}
+
+test "photons of a few events, through several trays and batches" {
+  check_pieces(List.filled_by(7000, i => i % 7), each(600, 2 * tray_size))
+}
+
+test "pieces that end around the edge of the tray" {
+  check_pieces([tray_size - each(0, 1, 4, 5), each(1, 4, 5), 3], 1000)
 }
 
 test "blocks come out as soon as there's a batch of them" {
