@@ -2,6 +2,7 @@
 
 import hint
 import ./events { Event }
+import ./packed { Packed }
 import ./recording { BlockEvents, Writer, batch_blocks, default_block_events, max_batch_events }
 
 // Events that come a few at a time are gathered in a tray of this size, and handled together.
@@ -13,15 +14,18 @@ pub unique type Recorder {
   block_events: BlockEvents,
   batch_events: Size,
   writer: Writer,
-  pending: List<Event>,
 
-  // The first `gathered` of these come after the pending ones. There are at most `tray_limit`.
+  // The batch so far has `held` events, in these blocks. Any later blocks are empty, for reuse.
+  blocks: List<Packed>,
+  held: Size,
+
+  // The first `gathered` of these come after the held ones. There are at most `tray_limit`.
   tray: [Event; tray_size],
   gathered: TrayCount,
   tray_limit: TrayCount,
 }
   // Its memory doesn't grow with the length of the recording.
-  tested claim @gathered <= @tray_limit and @pending.size + @tray_limit < @batch_events <= 1 << 24
+  tested claim @gathered <= @tray_limit and @held + @tray_limit < @batch_events <= 1 << 24
   tested claim @batch_events % @block_events == 0
 
 pub fn Recorder.new(block_events: BlockEvents = default_block_events) -> Recorder {
@@ -30,7 +34,8 @@ pub fn Recorder.new(block_events: BlockEvents = default_block_events) -> Recorde
     block_events,
     batch_events,
     writer: Writer(),
-    pending: [],
+    blocks: [],
+    held: 0,
     tray: [:scatter; tray_size],
     gathered: 0,
     tray_limit: min(tray_size, batch_events - 1),
@@ -59,30 +64,39 @@ pub inline fn Recorder.add(edit self, events: [Event]) -> List<u8> {
 
 fn Recorder.add_past_tray(edit self, events: [Event]) -> List<u8> {
   hint.no_inline()
-  @pending.extend(@tray[..@gathered])
+  hold(@tray[..@gathered], @block_events, edit @blocks, edit @held)
   @gathered = 0
-  var bytes = List<u8>()
-  if @pending.size + events.size < @batch_events {
-    @pending.extend(events)
-  } else {
-    // Only the events that complete a block, or that are left over, have to be copied.
-    shortfall = @pending.size.round_up(@block_events) - @pending.size
-    end = events.size - (events.size - shortfall) % @block_events
-    @pending.extend(events[..shortfall])
-    parts =
-      @pending.chunks(@block_events).list() + events[shortfall..end].chunks(@block_events).list()
-    bytes = @writer.blocks(parts)
-    @pending.clear()
-    @pending.extend(events[end..])
+  var bytes = List<u8>(), start = 0
+  if @held + events.size >= @batch_events {
+    // Only the events that complete a block, or that are left over, have to be held.
+    shortfall = @held.round_up(@block_events) - @held
+    start = events.size - (events.size - shortfall) % @block_events
+    hold(events[..shortfall], @block_events, edit @blocks, edit @held)
+    parts = events[shortfall..start].chunks(@block_events).list()
+    bytes = @writer.blocks(parts, after: @blocks[..@held / @block_events])
+    for edit block in @blocks { block.clear() }
+    @held = 0
   }
 
-  @tray_limit = min(tray_size, @batch_events - 1 - @pending.size)
+  hold(events[start..], @block_events, edit @blocks, edit @held)
+  @tray_limit = min(tray_size, @batch_events - 1 - @held)
   bytes
+}
+
+fn hold(events: [Event], block_events: BlockEvents, edit blocks: List<Packed>, edit held: Size) {
+  var rest = events
+  while not rest.is_empty() {
+    if held / block_events == blocks.size { blocks.push(Packed(block_events)) }
+    piece = rest.first_items(block_events - held % block_events)
+    blocks[held / block_events].extend(piece)
+    held += piece.size
+    rest = rest[piece.size..]
+  }
 }
 
 // Returns the rest of the recording. Without it, the recording is refused as cut short.
 pub fn Recorder.finish(take self) -> List<u8> {
-  @pending.extend(@tray[..@gathered])
-  blocks = @writer.blocks(@pending.chunks(@block_events).list())
+  hold(@tray[..@gathered], @block_events, edit @blocks, edit @held)
+  blocks = @writer.blocks([], after: @blocks[..@held.ceil_div(@block_events)])
   blocks + @writer.end_mark()
 }

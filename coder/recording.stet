@@ -9,6 +9,7 @@ import crc
 import parallel
 import ./block { Block, Problem }
 import ./events as counting { Event, max_block_events }
+import ./packed { Packed }
 
 const end_tag: u8 = 'E'
 const end_size = 5
@@ -72,9 +73,16 @@ pub type Writer { seal: u32 }
 
 pub fn Writer.new() -> Writer { Writer { seal: 0 } }
 
-// Encodes each part as a block, on all cores.
-pub fn Writer.blocks(edit self, parts: [[Event]]) -> List<u8> {
-  blocks = parallel.map(parts, part => block.encode(part))
+// Encodes each part as a block, after any blocks that are already packed, on all cores.
+pub fn Writer.blocks(edit self, parts: [[Event]], after: [Packed] = []) -> List<u8> {
+  blocks = parallel.filled_by(after.size + parts.size, i => {
+    if i < after.size {
+      block.encode(after[i].events())
+    } else {
+      block.encode(parts[i - after.size])
+    }
+  })
+
   for bytes in blocks { @seal = sealed(@seal, bytes) }
   blocks.flatten()
 }
