@@ -1,7 +1,14 @@
 // Laws about more than one call. This file is only here for its proofs, and users can't import it.
 
 import crc
-import ./photons { decode_block }
+import ./coder/packed { Packed }
+import ./photons { Event, decode_block, max_block_events }
+
+// Packed events are counted exactly, so that each kind that occurs gets a slot.
+pub proof fn events_are_counted(events: [Event], kind: Event) {
+  require events.size <= max_block_events
+  tested claim Packed.of(events).counts()[Int(kind)] == events.count(event => event == kind)
+}
 
 // If a block is accepted, then no shorter part of it is.
 pub proof fn a_cut_block_is_refused(bytes: [u8], size: Size) {

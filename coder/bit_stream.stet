@@ -10,11 +10,11 @@
 // The encoder works backward from the last event with every state at 0, so that's where the decoder
 // has to end up.
 
-import ./events { Counts, Event }
+import ./events { Event }
 import ./shares { Shares, table_bits, table_size }
-import ./tables { Decoding, Encoding, State }
+import ./tables { Decoding, State }
 
-const lanes = 4
+pub const lanes = 4
 
 // A load or store of eight bytes holds this many bits, wherever in a byte they start.
 const word_bits = 57
@@ -26,66 +26,6 @@ type States = [State; lanes]
 
 // The most bytes that a stream of so many events can take, whatever its shares.
 pub fn max_size(event_count: Size) -> Int { ((event_count + lanes) * table_bits + 1).ceil_div(8) }
-
-// Appends the stream to output. The counts have to be those of the events.
-pub fn encode(events: [Event], counts: Counts, shares: Shares, edit output: List<u8>) {
-  require every kind in 0..3 { counts[kind] == 0 or shares.slots[kind] > 0 }
-
-  // A kind's widest move is from its first slot. Each store also needs eight bytes below it.
-  var most_bits = lanes * table_bits + 1
-  for kind, slots in shares.slots {
-    most_bits += counts[kind] * (table_bits + 1 - slots.bit_width())
-  }
-
-  var scratch = List.filled(most_bits.ceil_div(8) + 8, u8(0))
-  start = encode_backward(events, tables.encoding(shares), edit scratch)
-  output.extend(scratch[start..])
-}
-
-// Writes the stream at the end of scratch, and returns where it starts.
-simd fn encode_backward(events: [Event], moves: Encoding, edit scratch: [u8]) -> Size {
-  var writer = Writer { start: scratch.size }, states: States = [0; lanes]
-  rounds = events.size / lanes
-  rest = events[rounds * lanes..]
-  for lane in reverse 0..lanes {
-    if lane < rest.size { writer.put_event(rest[lane], moves, edit states[lane]) }
-  }
-
-  writer.flush(edit scratch)
-  for round in reverse 0..rounds {
-    group = events[round * lanes..(round + 1) * lanes]
-    for lane in reverse 0..lanes { writer.put_event(group[lane], moves, edit states[lane]) }
-    writer.flush(edit scratch)
-  }
-
-  for lane in reverse 0..lanes { writer.put(states[lane], table_bits) }
-  writer.put(1, 1)
-  writer.put(0, (8 - writer.held % 8) % 8)
-  writer.flush(edit scratch)
-  writer.start
-}
-
-// The lowest `held` bits of `word` go just before scratch[start..]. Its higher bits are stale.
-type Writer { start: Int, word: u64 = 0, held: Int = 0 }
-
-inline fn Writer.put_event(edit self, event: Event, moves: Encoding, edit state: State) {
-  move = moves[Int(event)][state]
-  @put(state, Int(move.width))
-  state = Int(move.previous)
-}
-
-// Puts a number's lowest bits in front of the stream.
-inline fn Writer.put(edit self, number: State, width: Int) {
-  @word = (@word <<% width) | (u64(number) & ((u64(1) << width) - 1))
-  @held += width
-}
-
-// Moves all whole bytes to scratch. The store has junk below them, which the next one overwrites.
-inline fn Writer.flush(edit self, edit scratch: [u8]) {
-  scratch.store_le64(@start - 8, @word.rotate_right(@held))
-  @start -= @held >> 3
-  @held &= 7
-}
 
 // Fills events from the stream. Returns whether it's a stream of exactly that many.
 pub fn decode(stream: [u8], shares: Shares, edit events: [Event]) -> Bool {

@@ -1,11 +1,15 @@
-import ./events as counting
+import ./encoder
+import ./events { Counts }
+import ./packed { Packed }
 import ./plain
 import ./samples
 import ./shares { normalise }
 
+fn counts_of(events: [Event]) -> Counts { Packed.of(events).counts() }
+
 fn encoded(events: [Event], shares: Shares) -> List<u8> {
   var stream = List<u8>()
-  encode(events, counting.count(events), shares, edit stream)
+  encoder.encode(Packed.of(events), counts_of(events), shares, edit stream)
   stream
 }
 
@@ -21,7 +25,7 @@ fn check_with(events: [Event], shares: Shares) {
   expect decoded(stream, shares, events.size) == copy events
 }
 
-fn check(events: [Event]) { check_with(events, normalise(counting.count(events))) }
+fn check(events: [Event]) { check_with(events, normalise(counts_of(events))) }
 
 test "a stream worked by hand" {
   // Scatter has the even slots and absorb the odd ones. From 0, absorb sheds a zero and moves to 1,
@@ -47,6 +51,11 @@ test "every size around a round and a group" {
   for size in 0..=35 { check(events[..size]) }
 }
 
+test "sizes around the edges of the encoder's tiles" {
+  events = samples.made_up(8200, each([1.0, 1.0, 1.0], [96.0, 3.0, 1.0]))
+  check(events[..each(4095, 4096, 4097, 4099, 8192, 8198)])
+}
+
 test "bursts of rare events that just fit in a word, and that don't" {
   // An absorb takes 12 bits here, and a reflect 9 or 10. The late reflects move the word's start.
   shares = normalise([4089, 1, 6])
@@ -69,7 +78,7 @@ test "groups that take about a word, at every alignment" {
 
 test "a stream is refused if it's too short or too long for its events" {
   events = samples.made_up(50, [1.0, 1.0, 1.0])
-  shares = normalise(counting.count(events))
+  shares = normalise(counts_of(events))
   stream = encoded(events, shares)
   for size in 0..stream.size { expect decoded(stream[..size], shares, 50) is none }
   expect decoded(stream + [0], shares, 50) is none

@@ -9,7 +9,9 @@
 
 import crc
 import ./bit_stream
-import ./events as counting { Event, EventCount, max_block_events }
+import ./encoder
+import ./events { Event, EventCount, max_block_events }
+import ./packed { Packed }
 import ./shares { Shares, normalise }
 
 const tag: u8 = 'B'
@@ -44,13 +46,17 @@ Problem is Shown {
 pub fn encode(events: [Event]) -> List<u8> {
   require events.size <= max_block_events
 
-  counts = counting.count(events)
+  encode_packed(Packed.of(events))
+}
+
+pub fn encode_packed(events: Packed) -> List<u8> {
+  counts = events.counts()
   shares = normalise(counts)
   var bytes: List<u8> = [tag]
   bytes.put_le32(0)  // The size isn't known yet.
   bytes.put_le32(u32(events.size))
   for slots in shares.slots { bytes.put_le16(u16(slots)) }
-  if shares.sole_event() is none { bit_stream.encode(events, counts, shares, edit bytes) }
+  if shares.sole_event() is none { encoder.encode(events, counts, shares, edit bytes) }
   bytes.store_le32(size_at, u32(bytes.size + checksum_size))
   bytes.put_le32(crc.crc32(0, bytes))
   bytes

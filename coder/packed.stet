@@ -4,10 +4,13 @@
 // the events j, j + 128, j + 256 and j + 384, so that vectors can pack and unpack them without
 // shuffling. The last group is filled up with scatters.
 
-import ./events { Event, EventCount, max_block_events }
+import ./events { Counts, Event, EventCount, max_block_events }
 
 pub const group_bytes = 128
 pub const group_events = 4 * group_bytes
+
+// An event's position among Event's cases.
+pub type Code = u8 where it < 3
 
 // The storage may be longer than its groups, so that it can be used again without being zeroed.
 pub type Packed { pub readonly size: EventCount, storage: List<u8> }
@@ -82,6 +85,39 @@ simd fn pack(events: [Event], edit groups: [u8]) {
 }
 
 inline fn code(event: Event) -> u8 { u8(Int(event)) }
+
+pub simd fn Packed.counts(self) -> Counts {
+  // An absorb has the low bit of its two set, and a reflect the high one.
+  groups = @groups()
+  var absorbs = 0, either = 0
+  for at in 0..groups.size / 8 {
+    word = groups.load_le64(8 * at)
+    absorbs += (word & 0x5555_5555_5555_5555).count_ones()
+    either += word.count_ones()
+  }
+
+  [@size - either, absorbs, either - absorbs]
+}
+
+// Deals the events of whole groups to four lanes in turn. It calls visit with a lane, a round, and
+// the codes of the lane's events in 32 rounds from that one on.
+pub inline fn each_row(groups: [u8], visit: fn(Int, Int, [Code; 32])) {
+  for number in 0..groups.size / group_bytes {
+    group = groups.chunk(number, group_bytes)
+    var dealt = [[u8(0); 32]; 4]
+    for k in 0..32 {
+      for lane in 0..4 { dealt[lane][k] = group[4 * k + lane] }
+    }
+
+    for lane in 0..4 {
+      for quarter in 0..4 {
+        var row: [Code; 32] = [0; 32]
+        for k in 0..32 { row[k] = min((dealt[lane][k] >> (2 * quarter)) & 3, 2) }
+        visit(lane, 32 * (4 * number + quarter), row)
+      }
+    }
+  }
+}
 
 pub fn Packed.unpack_into(self, edit events: [Event]) {
   require events.size == @size

@@ -16,6 +16,10 @@ fn check_pieces(sizes: [Int]) {
   packed.clear()
   for size in sizes { packed.extend(events[packed.size..packed.size + size]) }
   expect packed.events() == events
+  for kind in Event.all {
+    expect packed.counts()[Int(kind)] == events.count(event => event == kind)
+  }
+
   expect packed.groups() == Packed.of(events).groups()
 }
 
@@ -26,3 +30,6 @@ test "events come back the same, however they were added" (sizes: Pieces) {
 test "pieces that end around the edge of a group" {
   check_pieces([each(0, 1, 511, 512, 513), each(0, 1, 511, 512, 1025), 2])
 }
+
+expect Packed.of([]).counts() == [0, 0, 0]
+expect Packed.of([:reflect, :scatter, :scatter]).counts() == [2, 0, 1]

@@ -76,11 +76,7 @@ pub fn Writer.new() -> Writer { Writer { seal: 0 } }
 // Encodes each part as a block, after any blocks that are already packed, on all cores.
 pub fn Writer.blocks(edit self, parts: [[Event]], after: [Packed] = []) -> List<u8> {
   blocks = parallel.filled_by(after.size + parts.size, i => {
-    if i < after.size {
-      block.encode(after[i].events())
-    } else {
-      block.encode(parts[i - after.size])
-    }
+    if i < after.size { block.encode_packed(after[i]) } else { block.encode(parts[i - after.size]) }
   })
 
   for bytes in blocks { @seal = sealed(@seal, bytes) }

@@ -26,8 +26,8 @@ fn check_tables(counts: Counts) {
     if shares.slots[kind] == 0 { continue }
 
     for state, move in moves[kind] {
-      previous = Int(move.previous)
-      expect steps.event[previous] == event and steps.width[previous] == move.width
+      previous = Int(previous_state(move))
+      expect steps.event[previous] == event and steps.width[previous] == move_width(move)
       expect steps.base[previous] | (u16(state) & steps.mask[previous]) == state
     }
   }
