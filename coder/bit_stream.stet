@@ -24,6 +24,10 @@ const group_size = 16
 
 type States = [State; lanes]
 
+// How a coder goes through the events. Both ways give the same answers for any shares. Skipping
+// passes over many of the commonest kind at once, but takes longer over each stop that it makes.
+pub type Pace = stepping | skipping
+
 // The most bytes that a stream of so many events can take, whatever its shares.
 pub fn max_size(event_count: Size) -> Int { ((event_count + lanes) * table_bits + 1).ceil_div(8) }
 

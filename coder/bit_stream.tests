@@ -7,10 +7,13 @@ import ./shares { normalise }
 
 fn counts_of(events: [Event]) -> Counts { Packed.of(events).counts() }
 
+// Every stream in these tests is made at both paces.
 fn encoded(events: [Event], shares: Shares) -> List<u8> {
-  var stream = List<u8>()
-  encoder.encode(Packed.of(events), counts_of(events), shares, edit stream)
-  stream
+  var stepped = List<u8>(), skipped = List<u8>()
+  encoder.encode(Packed.of(events), counts_of(events), shares, :stepping, edit stepped)
+  encoder.encode(Packed.of(events), counts_of(events), shares, :skipping, edit skipped)
+  expect skipped == stepped
+  stepped
 }
 
 fn decoded(stream: [u8], shares: Shares, size: Size) -> List<Event>? {
@@ -54,6 +57,17 @@ test "every size around a round and a group" {
 test "sizes around the edges of the encoder's tiles" {
   events = samples.made_up(8200, each([1.0, 1.0, 1.0], [96.0, 3.0, 1.0]))
   check(events[..each(4095, 4096, 4097, 4099, 8192, 8198)])
+}
+
+test "rare events at every distance from each other, whichever kind is common" {
+  common = each(Event.all)
+  var events = List<Event>()
+  for gap in 0..260 {
+    events.grow_by(gap, common)
+    events.push(Event.all[(Int(common) + 1 + gap % 2) % 3])
+  }
+
+  check(events)
 }
 
 test "bursts of rare events that just fit in a word, and that don't" {

@@ -23,6 +23,11 @@ pub inline fn Trail.set(edit self, round: Round, move: Move) {
   @bytes.store_le16(2 * (lead + round), move)
 }
 
+// Sets the moves of the rounds just before one, from their bytes.
+pub inline fn Trail.set_before(edit self, round: Round, moves: [u8]) {
+  @bytes[2 * (lead + round) - moves.size..2 * (lead + round)].copy_from(moves)
+}
+
 // Returns the bits that a round's move sheds, and how many there are.
 inline fn Trail.shed(self, round: Round) -> (u32, u32) {
   moves = @bytes.load_le32(2 * (lead + round))

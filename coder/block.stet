@@ -56,7 +56,10 @@ pub fn encode_packed(events: Packed) -> List<u8> {
   bytes.put_le32(0)  // The size isn't known yet.
   bytes.put_le32(u32(events.size))
   for slots in shares.slots { bytes.put_le16(u16(slots)) }
-  if shares.sole_event() is none { encoder.encode(events, counts, shares, edit bytes) }
+  if shares.sole_event() is none {
+    encoder.encode(events, counts, shares, encoder.best_pace(shares, events.size), edit bytes)
+  }
+
   bytes.store_le32(size_at, u32(bytes.size + checksum_size))
   bytes.put_le32(crc.crc32(0, bytes))
   bytes

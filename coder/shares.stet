@@ -21,6 +21,18 @@ pub fn Shares.of(scatter: u16, absorb: u16, reflect: u16) -> Shares? {
 // Returns the kind that has the whole table, if one does.
 pub fn Shares.sole_event(self) -> Event? { Event.all[try @slots.find(table_size)] }
 
+// Returns the kind that has the most slots. A tie goes to the earlier kind.
+pub fn Shares.commonest(self) -> Event {
+  [scatters, absorbs, reflects] = @slots
+  if scatters >= max(absorbs, reflects) {
+    :scatter
+  } else if absorbs >= reflects {
+    :absorb
+  } else {
+    :reflect
+  }
+}
+
 // Rounds the shares of the two rarer kinds, and gives the rest to the commonest, which a slot more
 // or less matters least to. If there are no events, that's scatter.
 pub fn normalise(counts: Counts) -> Shares {
