@@ -1,9 +1,10 @@
+import ./decoder
 import ./encoder
-import ./events { Counts }
+import ./events { Counts, Event, EventCount }
 import ./packed { Packed }
 import ./plain
 import ./samples
-import ./shares { normalise }
+import ./shares { Shares, normalise }
 
 fn counts_of(events: [Event]) -> Counts { Packed.of(events).counts() }
 
@@ -16,9 +17,9 @@ fn encoded(events: [Event], shares: Shares) -> List<u8> {
   stepped
 }
 
-fn decoded(stream: [u8], shares: Shares, size: Size) -> List<Event>? {
-  var events = List.filled(size, Event.scatter)
-  if decode(stream, shares, edit events) { events } else { none }
+fn decoded(stream: [u8], shares: Shares, size: EventCount) -> List<Event>? {
+  var events = List<Event>()
+  if decoder.decode(stream, shares, size, tile => events.extend(tile)) { events } else { none }
 }
 
 fn check_with(events: [Event], shares: Shares) {
@@ -54,7 +55,7 @@ test "every size around a round and a group" {
   for size in 0..=35 { check(events[..size]) }
 }
 
-test "sizes around the edges of the encoder's tiles" {
+test "sizes around the edges of the tiles" {
   events = samples.made_up(8200, each([1.0, 1.0, 1.0], [96.0, 3.0, 1.0]))
   check(events[..each(4095, 4096, 4097, 4099, 8192, 8198)])
 }

@@ -9,6 +9,7 @@
 
 import crc
 import ./bit_stream
+import ./decoder
 import ./encoder
 import ./events { Event, EventCount, max_block_events }
 import ./packed { Packed }
@@ -68,13 +69,14 @@ pub fn encode_packed(events: Packed) -> List<u8> {
 // Decodes bytes that are exactly one block.
 pub fn decode(bytes: [u8]) -> List<Event> fails Problem {
   claim if succeeds { is_intact(bytes) }
-  claim never panics
+  tested claim never panics
   claim terminates
 
   block = read(bytes)
   if block.size < bytes.size { fail :trailing_bytes }
-  var events = List.filled(block.event_count, Event.scatter)
-  block.decode_into(edit events)
+  var events = List<Event>()
+  events.reserve_exact(block.event_count)
+  block.decode(tile => events.extend(tile))
   events
 }
 
@@ -123,13 +125,12 @@ pub fn read(input: [u8]) -> Block fails Problem {
   Block { size, event_count, shares, stream: input[header_size..end] }
 }
 
-// If this fails, what it leaves in events means nothing.
-pub fn Block.decode_into(self, edit events: [Event]) fails Problem {
-  require events.size == @event_count
-
+// Calls visit with the events in order, a few thousand at a time. If this fails, they mean nothing.
+pub fn Block.decode(self, visit: fn([Event])) fails Problem {
   if @shares.sole_event() is some(event) {
-    events.fill(event)
-  } else if not bit_stream.decode(@stream, @shares, edit events) {
+    tile = [event; decoder.tile_events]
+    for start in 0..@event_count by tile.size { visit(tile.first_items(@event_count - start)) }
+  } else if not decoder.decode(@stream, @shares, @event_count, visit) {
     fail :bad_bit_stream
   }
 }

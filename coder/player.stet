@@ -1,6 +1,9 @@
 // Plays back a recording that comes in pieces.
 
+import parallel
+import ./block { Block, Problem }
 import ./events { Event }
+import ./packed { Packed }
 import ./recording { Damaged, Found, Reader, batch_blocks, max_batch_events }
 
 pub fn play<E>(next_piece: fn() -> List<u8>? fails E, visit: fn([Event]) fails E)
@@ -33,7 +36,8 @@ pub fn play<E>(next_piece: fn() -> List<u8>? fails E, visit: fn([Event]) fails E
   }
 }
 
-// Blocks that are waiting to be decoded together. Every batch reuses the one list of events.
+// Blocks that are waiting to be decoded together. Each is then unpacked into the one list of
+// events, just before it's visited, so that the visitor finds them in its own core's cache.
 type Batch { blocks: List<Found> = [], events: List<Event> = [] }
 
 fn Batch.has_room_for(self, found: Found) -> Bool {
@@ -43,17 +47,23 @@ fn Batch.has_room_for(self, found: Found) -> Bool {
 
 fn Batch.play<E>(edit self, visit: fn([Event]) fails E) fails Damaged | E {
   blocks = @blocks.take()
-  size = recording.event_count(blocks)
-  @events.grow_to(size, :scatter)
-
-  // If a block fails, those before it have still been decoded.
-  var failure: Damaged? = none
-  recording.decode_into(blocks, edit @events[..size]) catch damaged { failure = damaged }
-
-  var start = 0
-  for found in blocks {
-    if failure is some(damaged) and damaged.offset == found.offset { fail damaged }
-    visit(@events[start..start + found.block.event_count])
-    start += found.block.event_count
+  for i, outcome in parallel.map(blocks, found => decode(found.block)) {
+    match outcome {
+      :refused(problem) => fail Damaged { offset: blocks[i].offset, problem }
+      :decoded(packed) => {
+        @events.grow_to(packed.size, :scatter)
+        packed.unpack_into(edit @events[..packed.size])
+        visit(@events[..packed.size])
+      }
+    }
   }
+}
+
+// A refusal is a result here, so that the blocks before it can still be played.
+type Outcome = decoded(Packed) | refused(Problem)
+
+fn decode(source: Block) -> Outcome {
+  var packed = Packed(source.event_count)
+  source.decode(tile => packed.extend(tile)) catch problem { return :refused(problem) }
+  :decoded(packed)
 }

@@ -117,13 +117,17 @@ fn sealed(seal: u32, bytes: [u8]) -> u32 { crc.crc32(seal, bytes.last_items(bloc
 pub fn event_count(blocks: [Found]) -> Int { blocks.sum(found => Int(found.block.event_count)) }
 
 // Decodes blocks on all cores.
-pub fn decode_into(blocks: [Found], edit events: [Event]) fails Damaged {
+fn decode_into(blocks: [Found], edit events: [Event]) fails Damaged {
   require events.size == event_count(blocks)
 
   var bounds: List<Int> = [0]
   for i, found in blocks { bounds.push(bounds[i] + found.block.event_count) }
   parallel.parts(edit events, bounds, (i, edit part) => {
-    blocks[i].block.decode_into(edit part) catch problem {
+    var done = 0
+    blocks[i].block.decode(tile => {
+      part[done..done + tile.size].copy_from(tile)
+      done += tile.size
+    }) catch problem {
       fail Damaged { offset: blocks[i].offset, problem }
     }
   })

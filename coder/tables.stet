@@ -13,11 +13,10 @@ pub type StoredState = u16 where it < table_size
 pub type Width = u8 where it <= table_bits
 
 // In each state, the event is `event`, and the next state is `base` plus the stream's next `width`
-// bits. The mask only repeats the width, but loading it is quicker than computing it.
+// bits.
 pub data Decoding {
   event: [Event; table_size] = [Event.scatter; table_size],
   base: [StoredState; table_size] = [0; table_size],
-  mask: [StoredState; table_size] = [0; table_size],
   width: [Width; table_size] = [0; table_size],
 }
 
@@ -34,7 +33,6 @@ pub fn decoding(shares: Shares) -> Decoding {
   each_slot(shares, (state, event, base, width) => {
     decoding.event[state] = event
     decoding.base[state] = u16(base)
-    decoding.mask[state] = (u16(1) << width) - 1
     decoding.width[state] = width
   })
 

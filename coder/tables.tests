@@ -14,7 +14,7 @@ test "slots are spread evenly, and a tie goes to the earlier kind" {
 test "a kind with one slot takes a whole state from the stream" {
   steps = decoding(normalise([1_000_000, 0, 1]))
   expect steps.event.find(:reflect) == 2048
-  expect (steps.base[2048], steps.mask[2048], steps.width[2048]) == (0, 4095, 12)
+  expect (steps.base[2048], steps.width[2048]) == (0, 12)
 }
 
 fn check_tables(counts: Counts) {
@@ -28,7 +28,7 @@ fn check_tables(counts: Counts) {
     for state, move in moves[kind] {
       previous = Int(previous_state(move))
       expect steps.event[previous] == event and steps.width[previous] == move_width(move)
-      expect steps.base[previous] | (u16(state) & steps.mask[previous]) == state
+      expect steps.base[previous] | (u16(state) & ((u16(1) << steps.width[previous]) - 1)) == state
     }
   }
 }
