@@ -11,8 +11,16 @@
 // has to end up. They're in encoder.stet and decoder.stet.
 
 import ./shares { table_bits }
+import ./tables { State }
 
 pub const lanes = 4
+pub type States = [State; lanes]
+
+// The decoder gives out this many events at a time.
+pub const tile_events = 8192
+
+// A load of eight bytes holds this many bits, wherever in a byte they start.
+pub const word_bits = 57
 
 // How a coder goes through the events. Both ways give the same answers for any shares. Skipping
 // passes over many of the commonest kind at once, but takes longer over each stop that it makes.
@@ -20,3 +28,9 @@ pub type Pace = stepping | skipping
 
 // The most bytes that a stream of so many events can take, whatever its shares.
 pub fn max_size(event_count: Size) -> Int { ((event_count + lanes) * table_bits + 1).ceil_div(8) }
+
+// Returns at least word_bits bits from a position on, or none if it's past the stream's end. The
+// stream has to have eight spare bytes after it.
+pub inline fn word_at(padded: [u8], position: Int) -> u64? {
+  (try padded.le64(position >> 3)) >> (position & 7)
+}

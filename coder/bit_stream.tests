@@ -17,9 +17,21 @@ fn encoded(events: [Event], shares: Shares) -> List<u8> {
   stepped
 }
 
+// And each is decoded at both, and by the plain decoder.
 fn decoded(stream: [u8], shares: Shares, size: EventCount) -> List<Event>? {
+  stepped = decoded_at(:stepping, stream, shares, size)
+  expect decoded_at(:skipping, stream, shares, size) == stepped
+  expect plain.decode(stream, shares.slots, size) == stepped
+  stepped
+}
+
+fn decoded_at(pace: Pace, stream: [u8], shares: Shares, size: EventCount) -> List<Event>? {
   var events = List<Event>()
-  if decoder.decode(stream, shares, size, tile => events.extend(tile)) { events } else { none }
+  if decoder.decode(stream, shares, size, pace, tile => events.extend(tile)) {
+    events
+  } else {
+    none
+  }
 }
 
 fn check_with(events: [Event], shares: Shares) {
@@ -56,8 +68,8 @@ test "every size around a round and a group" {
 }
 
 test "sizes around the edges of the tiles" {
-  events = samples.made_up(8200, each([1.0, 1.0, 1.0], [96.0, 3.0, 1.0]))
-  check(events[..each(4095, 4096, 4097, 4099, 8192, 8198)])
+  events = samples.made_up(16_400, each([1.0, 1.0, 1.0], [96.0, 3.0, 1.0]))
+  check(events[..each(4095, 4096, 4097, 4099, 8191, 8192, 8193, 8198, 16_387)])
 }
 
 test "rare events at every distance from each other, whichever kind is common" {
@@ -69,6 +81,24 @@ test "rare events at every distance from each other, whichever kind is common" {
   }
 
   check(events)
+}
+
+test "runs that are too long to skip in one go" {
+  var events = List.filled(each(24_576, 30_001), Event.scatter)
+  events[each(0, 8191, 8192, 24_575)] = :reflect
+  check_with(events, normalise([4095, 0, 1]))
+}
+
+test "a long stream with a flipped bit or another size means the same to every decoder" (
+  at: u16,
+  size: u8,
+) {
+  events = samples.foggy(8300)
+  shares = normalise(counts_of(events))
+  var stream = encoded(events, shares)
+  _ = decoded(stream, shares, 8150 + Int(size))
+  stream[Int(at) / 8 % stream.size] ^= u8(1) << (at % 8)
+  _ = decoded(stream, shares, 8300)
 }
 
 test "bursts of rare events that just fit in a word, and that don't" {

@@ -128,9 +128,10 @@ pub fn read(input: [u8]) -> Block fails Problem {
 // Calls visit with the events in order, a few thousand at a time. If this fails, they mean nothing.
 pub fn Block.decode(self, visit: fn([Event])) fails Problem {
   if @shares.sole_event() is some(event) {
-    tile = [event; decoder.tile_events]
+    tile = [event; bit_stream.tile_events]
     for start in 0..@event_count by tile.size { visit(tile.first_items(@event_count - start)) }
-  } else if not decoder.decode(@stream, @shares, @event_count, visit) {
-    fail :bad_bit_stream
+  } else {
+    pace = decoder.best_pace(@shares, @event_count)
+    if not decoder.decode(@stream, @shares, @event_count, pace, visit) { fail :bad_bit_stream }
   }
 }

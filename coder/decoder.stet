@@ -1,22 +1,31 @@
 // Reads a block's bit stream (see bit_stream.stet), a tile of events at a time.
 
-import ./bit_stream { lanes }
+import ./bit_stream { Pace, States, lanes, tile_events, word_at, word_bits }
 import ./events { Event, EventCount }
 import ./shares { Shares, table_bits, table_size }
+import ./skipper { Skipper }
 import ./tables { Decoding, State }
-
-pub const tile_events = 8192
-
-// A load of eight bytes holds this many bits, wherever in a byte they start.
-const word_bits = 57
 
 // One word is loaded for this many events, which nearly always take far fewer bits.
 const group_size = 16
 
-type States = [State; lanes]
+// Skipping pays if at most about one event in thirteen is rare, unless there are very few.
+pub fn best_pace(shares: Shares, event_count: Size) -> Pace {
+  if shares.rare_slots() <= table_size / 13 and event_count >= 1 << 14 {
+    :skipping
+  } else {
+    :stepping
+  }
+}
 
 // Calls visit with each tile in order. Returns whether it's a stream of exactly that many events.
-pub fn decode(stream: [u8], shares: Shares, size: EventCount, visit: fn([Event])) -> Bool {
+pub fn decode(
+  stream: [u8],
+  shares: Shares,
+  size: EventCount,
+  pace: Pace,
+  visit: fn([Event]),
+) -> Bool {
   first_byte = stream.first() else return false
   if first_byte == 0 { return false }
 
@@ -30,11 +39,25 @@ pub fn decode(stream: [u8], shares: Shares, size: EventCount, visit: fn([Event])
   }
 
   steps = tables.decoding(shares)
-  var tile = [Event.scatter; tile_events]
+  var skipper: Skipper? = none, tiles = [Event.scatter; 2 * tile_events]
+  if pace is :skipping {
+    skipper = Skipper(steps, shares.commonest(), reader.position, reader.states)
+  }
+
   for start in 0..size by tile_events {
     count = min(tile_events, size - start)
-    if not reader.read(padded, steps, edit tile[..count]) { return false }
-    visit(tile[..count])
+    is_read = if edit skipper is some(skipping) {
+      skipping.read(padded, count, edit tiles)
+    } else {
+      reader.read(padded, steps, edit tiles[..count])
+    }
+
+    if not is_read { return false }
+    visit(tiles[..count])
+  }
+
+  if skipper is some(skipping) {
+    return skipping.position == 8 * stream.size and skipping.has_ended()
   }
 
   reader.position == 8 * stream.size and reader.states == [0; lanes]
@@ -115,9 +138,4 @@ inline fn next_event(steps: Decoding, edit state: State, edit word: u64) -> Even
   state = Int(u64(steps.base[state]) | (word & ((u64(1) << width) - 1)))
   word >>= width
   event
-}
-
-// Returns at least word_bits bits from a position on, or none if it's past the stream's end.
-inline fn word_at(padded: [u8], position: Int) -> u64? {
-  (try padded.le64(position >> 3)) >> (position & 7)
 }

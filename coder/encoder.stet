@@ -29,8 +29,11 @@ type Tile {
 // Skipping pays if at most about one event in twelve is rare, and there are enough to set it up
 // for.
 pub fn best_pace(shares: Shares, event_count: Size) -> Pace {
-  rare_slots = table_size - shares.slots[Int(shares.commonest())]
-  if rare_slots <= table_size / 12 and event_count >= 1 << 17 { :skipping } else { :stepping }
+  if shares.rare_slots() <= table_size / 12 and event_count >= 1 << 17 {
+    :skipping
+  } else {
+    :stepping
+  }
 }
 
 // Appends the stream to output. The counts have to be those of the events.

@@ -42,3 +42,38 @@ pub fn encode(events: [Event], slots: [Int]) -> List<u8> {
   for i, bit in bits { bytes[i / 8] += u8(bit << (i % 8)) }
   bytes
 }
+
+// Returns none unless the bytes are a stream of exactly so many events.
+pub fn decode(bytes: [u8], slots: [Int], size: Size) -> List<Event>? {
+  var slot_of = List<(Int, Int)>(), dealt = [0; 3]
+  for kind in spread(slots) {
+    slot_of.push((kind, slots[kind] + dealt[kind]))
+    dealt[kind] += 1
+  }
+
+  // The bits are taken from the end of this list.
+  var bits = List.filled_by(8 * bytes.size, i => (Int(bytes[i / 8]) >> (i % 8)) % 2).reversed()
+  if (try bytes.first()) == 0 { return none }
+  while bits.pop() == 0 {}
+
+  var states = [1; 4], events = List<Event>()
+  for edit state in states { state = try refilled(state, edit bits) }
+  for i in 0..size {
+    (kind, start) = slot_of[states[i % 4] - 4096]
+    events.push(Event.all[kind])
+    states[i % 4] = try refilled(start, edit bits)
+  }
+
+  if bits.is_empty() and states == [4096; 4] { events } else { none }
+}
+
+// Shifts in as many bits as it takes to make a state. The lowest comes first.
+fn refilled(start: Int, edit bits: List<Int>) -> Int? {
+  var scale = 1, low = 0
+  while start * scale < 4096 {
+    low += scale * (try bits.pop())
+    scale *= 2
+  }
+
+  start * scale + low
+}

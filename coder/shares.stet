@@ -33,6 +33,9 @@ pub fn Shares.commonest(self) -> Event {
   }
 }
 
+// Returns how many slots the other two kinds have.
+pub fn Shares.rare_slots(self) -> Int { table_size - @slots[Int(@commonest())] }
+
 // Rounds the shares of the two rarer kinds, and gives the rest to the commonest, which a slot more
 // or less matters least to. If there are no events, that's scatter.
 pub fn normalise(counts: Counts) -> Shares {
