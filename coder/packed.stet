@@ -70,10 +70,11 @@ fn partial_group(events: [Event], offset: Size) -> [u8; group_bytes] {
   group
 }
 
+// This goes backward, since a caller's latest events are the likeliest to be in the cache.
 simd fn pack(events: [Event], edit groups: [u8]) {
   require events.size == 4 * groups.size
 
-  for number in 0..groups.size / group_bytes {
+  for number in reverse 0..groups.size / group_bytes {
     from = events.chunk(number, group_events)
     edit group = groups.chunk(number, group_bytes)
     for j in 0..group_bytes {
@@ -138,10 +139,11 @@ pub fn Packed.events(self) -> List<Event> {
   events
 }
 
+// This goes backward, so that the events that will be read first are the last to be written.
 simd fn unpack(groups: [u8], edit events: [Event]) {
   require events.size == 4 * groups.size
 
-  for number in 0..groups.size / group_bytes {
+  for number in reverse 0..groups.size / group_bytes {
     group = groups.chunk(number, group_bytes)
     edit to = events.chunk(number, group_events)
     for j in 0..group_bytes by 32 {

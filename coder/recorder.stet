@@ -19,8 +19,9 @@ pub unique type Recorder {
   blocks: List<Packed>,
   held: Size,
 
-  // The first `gathered` of these come after the held ones. There are at most `tray_limit`.
-  tray: [Event; tray_size],
+  // The first `gathered` of these come after the held ones. There are at most `tray_limit`,
+  // and `add` may leave up to three of junk after them.
+  tray: [Event; tray_size + 3],
   gathered: TrayCount,
   tray_limit: TrayCount,
 }
@@ -36,7 +37,7 @@ pub fn Recorder.new(block_events: BlockEvents = default_block_events) -> Recorde
     writer: Writer(),
     blocks: [],
     held: 0,
-    tray: [:scatter; tray_size],
+    tray: [:scatter; tray_size + 3],
     gathered: 0,
     tray_limit: min(tray_size, batch_events - 1),
   }
@@ -47,15 +48,22 @@ pub fn Recorder.new(block_events: BlockEvents = default_block_events) -> Recorde
 pub inline fn Recorder.add(edit self, events: [Event]) -> List<u8> {
   // This much is inlined, since a simulation may call it for each photon.
   (at, size) = (@gathered, events.size)
-  if at + size > @tray_limit { return @add_past_tray(events) }
+  if at + size > @tray_limit {
+    hint.cold_path()
+    return @add_past_tray(events)
+  }
+
   @gathered = at + size
-  if (size - 1) >> 2 == 0 {
-    // These cover any size from one to four. A loop would have a branch that can't be predicted.
-    @tray[at] = events[0]
-    @tray[at + (size - 1) / 2] = events[(size - 1) / 2]
-    @tray[at + size / 2] = events[size / 2]
-    @tray[at + size - 1] = events[size - 1]
+  if ((size - 1) & ~3) == 0 {
+    // For any size from one to four, these indexes are 0, 1, 2 and 3 as far as there are events,
+    // and in range after that. A loop would have a branch that can't be predicted.
+    edit slots = @tray[at..at + 4]
+    slots[0] = events[0]
+    slots[1] = events[(size + 2) / 4]
+    slots[2] = events[(size - 1) & 2]
+    slots[3] = events[size - 1]
   } else {
+    hint.cold_path()
     @tray[at..at + size].copy_from(events)
   }
 
