@@ -29,8 +29,12 @@ pub type Pace = stepping | skipping
 // The most bytes that a stream of so many events can take, whatever its shares.
 pub fn max_size(event_count: Size) -> Int { ((event_count + lanes) * table_bits + 1).ceil_div(8) }
 
-// Returns at least word_bits bits from a position on, or none if it's past the stream's end. The
-// stream has to have eight spare bytes after it.
-pub inline fn word_at(padded: [u8], position: Int) -> u64? {
-  (try padded.le64(position >> 3)) >> (position & 7)
+// With spare bytes after it, even a stream's last bit can be read by loading a whole word.
+pub const spare_bytes = 8
+
+pub fn padded(stream: [u8]) -> List<u8> { concat([stream, [0; spare_bytes]]) }
+
+// Returns at least word_bits bits from a position on, or none if it's past the stream's end.
+pub inline fn word_at(padded_stream: [u8], position: Int) -> u64? {
+  (try padded_stream.le64(position >> 3)) >> (position & 7)
 }

@@ -10,11 +10,10 @@ fn counts_of(events: [Event]) -> Counts { Packed.of(events).counts() }
 
 // Every stream in these tests is made at both paces.
 fn encoded(events: [Event], shares: Shares) -> List<u8> {
-  var stepped = List<u8>(), skipped = List<u8>()
-  encoder.encode(Packed.of(events), counts_of(events), shares, :stepping, edit stepped)
-  encoder.encode(Packed.of(events), counts_of(events), shares, :skipping, edit skipped)
-  expect skipped == stepped
-  stepped
+  stepped = encoder.encode(Packed.of(events), counts_of(events), shares, :stepping)
+  skipped = encoder.encode(Packed.of(events), counts_of(events), shares, :skipping)
+  expect skipped.stream() == stepped.stream()
+  stepped.stream()
 }
 
 // And each is decoded at both, and by the plain decoder.
@@ -27,7 +26,7 @@ fn decoded(stream: [u8], shares: Shares, size: EventCount) -> List<Event>? {
 
 fn decoded_at(pace: Pace, stream: [u8], shares: Shares, size: EventCount) -> List<Event>? {
   var events = List<Event>()
-  if decoder.decode(stream, shares, size, pace, tile => events.extend(tile)) {
+  if decoder.decode(padded(stream), shares, size, pace, tile => events.extend(tile)) {
     events
   } else {
     none

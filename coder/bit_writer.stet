@@ -60,11 +60,10 @@ pub inline fn Writer.put(edit self, bits: u64, width: Int) {
   @bytes.store_le64(@position >> 3, @word <<% (@position & 7))
 }
 
-// Pads the front of the stream, and appends all of it to output.
-pub fn Writer.finish(take self, edit output: List<u8>) {
-  @put(1, 1)
-  output.extend(@bytes[@position >> 3..@bytes.size - 8])
-}
+// Pads the front of the stream to a whole byte.
+pub fn Writer.pad(edit self) { @put(1, 1) }
+
+pub fn Writer.stream(self) -> [u8] { @bytes[@position >> 3..@bytes.size - 8] }
 
 // The bits of each chunk of a tile, and how many there are. A chunk whose bits couldn't be joined,
 // as in a burst of rare events, has junk and a width of over max_put.

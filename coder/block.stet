@@ -9,6 +9,7 @@
 
 import crc
 import ./bit_stream
+import ./bit_writer { Writer }
 import ./decoder
 import ./encoder
 import ./events { Event, EventCount, max_block_events }
@@ -47,20 +48,27 @@ Problem is Shown {
 pub fn encode(events: [Event]) -> List<u8> {
   require events.size <= max_block_events
 
-  encode_packed(Packed.of(events))
+  var bytes = encode_packed(Packed.of(events))
+  bytes.shrink_to_fit()
+  bytes
 }
 
-pub fn encode_packed(events: Packed) -> List<u8> {
-  counts = events.counts()
+// The block's bytes take over the events' storage, which nearly always has room for them.
+pub fn encode_packed(take events: Packed) -> List<u8> {
+  (size, counts) = (events.size, events.counts())
   shares = normalise(counts)
-  var bytes: List<u8> = [tag]
-  bytes.put_le32(0)  // The size isn't known yet.
-  bytes.put_le32(u32(events.size))
-  for slots in shares.slots { bytes.put_le16(u16(slots)) }
-  if shares.sole_event() is none {
-    encoder.encode(events, counts, shares, encoder.best_pace(shares, events.size), edit bytes)
+  writer: Writer? = if shares.sole_event() is none {
+    encoder.encode(events, counts, shares, encoder.best_pace(shares, size))
+  } else {
+    none
   }
 
+  var bytes = events.into_buffer()
+  bytes.push(tag)
+  bytes.put_le32(0)  // The size isn't known yet.
+  bytes.put_le32(u32(size))
+  for slots in shares.slots { bytes.put_le16(u16(slots)) }
+  if writer is some(written) { bytes.extend(written.stream()) }
   bytes.store_le32(size_at, u32(bytes.size + checksum_size))
   bytes.put_le32(crc.crc32(0, bytes))
   bytes
@@ -93,7 +101,7 @@ pub type Block {
   pub readonly size: Size,
   pub readonly event_count: EventCount,
   shares: Shares,
-  stream: List<u8>,
+  padded_stream: List<u8>,
 }
 
 // Reads the block that the input starts with.
@@ -122,7 +130,7 @@ pub fn read(input: [u8]) -> Block fails Problem {
   if input.size < size { fail :cut_short }
   end = size - checksum_size
   if input.load_le32(end) != crc.crc32(0, input[..end]) { fail :bad_checksum }
-  Block { size, event_count, shares, stream: input[header_size..end] }
+  Block { size, event_count, shares, padded_stream: bit_stream.padded(input[header_size..end]) }
 }
 
 // Calls visit with the events in order, a few thousand at a time. If this fails, they mean nothing.
@@ -132,6 +140,8 @@ pub fn Block.decode(self, visit: fn([Event])) fails Problem {
     for start in 0..@event_count by tile.size { visit(tile.first_items(@event_count - start)) }
   } else {
     pace = decoder.best_pace(@shares, @event_count)
-    if not decoder.decode(@stream, @shares, @event_count, pace, visit) { fail :bad_bit_stream }
+    if not decoder.decode(@padded_stream, @shares, @event_count, pace, visit) {
+      fail :bad_bit_stream
+    }
   }
 }

@@ -1,6 +1,6 @@
 // Reads a block's bit stream (see bit_stream.stet), a tile of events at a time.
 
-import ./bit_stream { Pace, States, lanes, tile_events, word_at, word_bits }
+import ./bit_stream { Pace, States, lanes, spare_bytes, tile_events, word_at, word_bits }
 import ./events { Event, EventCount }
 import ./shares { Shares, table_bits, table_size }
 import ./skipper { Skipper }
@@ -20,17 +20,15 @@ pub fn best_pace(shares: Shares, event_count: Size) -> Pace {
 
 // Calls visit with each tile in order. Returns whether it's a stream of exactly that many events.
 pub fn decode(
-  stream: [u8],
+  padded: [u8],
   shares: Shares,
   size: EventCount,
   pace: Pace,
   visit: fn([Event]),
 ) -> Bool {
-  first_byte = stream.first() else return false
+  first_byte = padded.first() else return false
   if first_byte == 0 { return false }
 
-  // With spare bytes after it, even the stream's last bit can be read by loading a whole word.
-  padded = concat([stream, [0; 8]])
   var reader = Reader { position: first_byte.trailing_zeros() + 1, states: [0; lanes] }
   for lane in 0..lanes {
     word = word_at(padded, reader.position) else return false
@@ -38,6 +36,7 @@ pub fn decode(
     reader.position += table_bits
   }
 
+  stream_bits = 8 * (padded.size - spare_bytes)
   steps = tables.decoding(shares)
   var skipper: Skipper? = none, tiles = [Event.scatter; 2 * tile_events]
   if pace is :skipping {
@@ -57,10 +56,10 @@ pub fn decode(
   }
 
   if skipper is some(skipping) {
-    return skipping.position == 8 * stream.size and skipping.has_ended()
+    return skipping.position == stream_bits and skipping.has_ended()
   }
 
-  reader.position == 8 * stream.size and reader.states == [0; lanes]
+  reader.position == stream_bits and reader.states == [0; lanes]
 }
 
 // The position is counted in bits.

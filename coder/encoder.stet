@@ -36,8 +36,8 @@ pub fn best_pace(shares: Shares, event_count: Size) -> Pace {
   }
 }
 
-// Appends the stream to output. The counts have to be those of the events.
-pub fn encode(events: Packed, counts: Counts, shares: Shares, pace: Pace, edit output: List<u8>) {
+// Returns a Writer that has the whole stream. The counts have to be those of the events.
+pub fn encode(events: Packed, counts: Counts, shares: Shares, pace: Pace) -> Writer {
   require every kind in 0..3 { counts[kind] == 0 or shares.slots[kind] > 0 }
 
   // A kind's widest move is from its first slot.
@@ -68,7 +68,8 @@ pub fn encode(events: Packed, counts: Counts, shares: Shares, pace: Pace, edit o
   }
 
   for trail in reverse tile.trails { writer.put(u64(previous_state(trail.at(0))), table_bits) }
-  writer.finish(edit output)
+  writer.pad()
+  writer
 }
 
 simd fn Tile.load(edit self, groups: [u8], common: Code) {

@@ -31,6 +31,16 @@ pub fn Packed.of(events: [Event]) -> Packed {
   packed
 }
 
+// These two pass storage back and forth between a Packed and a list of bytes. Neither keeps
+// what was in it.
+pub fn Packed.into_buffer(take self) -> List<u8> {
+  var buffer = take @storage
+  buffer.clear()
+  buffer
+}
+
+pub fn Packed.in_buffer(take buffer: List<u8>) -> Packed { Packed { size: 0, storage: buffer } }
+
 pub fn Packed.groups(self) -> [u8] { @storage[..bytes_for(@size)] }
 
 pub fn Packed.clear(edit self) { @size = 0 }

@@ -1,7 +1,6 @@
 // Plays back a recording that comes in pieces.
 
-import parallel
-import ./block { Block, Problem }
+import ./block { Problem }
 import ./events { Event }
 import ./packed { Packed }
 import ./recording { Damaged, Found, Reader, batch_blocks, max_batch_events }
@@ -38,7 +37,7 @@ pub fn play<E>(next_piece: fn() -> List<u8>? fails E, visit: fn([Event]) fails E
 
 // Blocks that are waiting to be decoded together. Each is then unpacked into the one list of
 // events, just before it's visited, so that the visitor finds them in its own core's cache.
-type Batch { blocks: List<Found> = [], events: List<Event> = [] }
+type Batch { blocks: List<Found> = [], outcomes: List<Outcome> = [], events: List<Event> = [] }
 
 fn Batch.has_room_for(self, found: Found) -> Bool {
   @blocks.size < batch_blocks
@@ -46,24 +45,30 @@ fn Batch.has_room_for(self, found: Found) -> Bool {
 }
 
 fn Batch.play<E>(edit self, visit: fn([Event]) fails E) fails Damaged | E {
+  // The last batch's storage is used again for blocks of the same size. Any more is made on this
+  // thread, or each of the others would hold on to its own.
   blocks = @blocks.take()
-  for i, outcome in parallel.map(blocks, found => decode(found.block)) {
-    match outcome {
-      :refused(problem) => fail Damaged { offset: blocks[i].offset, problem }
-      :decoded(packed) => {
-        @events.grow_to(packed.size, :scatter)
-        packed.unpack_into(edit @events[..packed.size])
-        visit(@events[..packed.size])
-      }
+  @outcomes.truncate(blocks.size)
+  @outcomes.grow_to(blocks.size, Outcome { packed: Packed() })
+  for i, edit outcome in @outcomes {
+    size = blocks[i].block.event_count
+    if outcome.packed.size == size { outcome.packed.clear() } else { outcome.packed = Packed(size) }
+  }
+
+  @outcomes.parallel_each((i, edit outcome) => {
+    blocks[i].block.decode(tile => outcome.packed.extend(tile)) catch problem {
+      outcome.refusal = problem
     }
+  })
+
+  for i, outcome in @outcomes {
+    if outcome.refusal is some(problem) { fail Damaged { offset: blocks[i].offset, problem } }
+    size = outcome.packed.size
+    @events.grow_to(size, :scatter)
+    outcome.packed.unpack_into(edit @events[..size])
+    visit(@events[..size])
   }
 }
 
-// A refusal is a result here, so that the blocks before it can still be played.
-type Outcome = decoded(Packed) | refused(Problem)
-
-fn decode(source: Block) -> Outcome {
-  var packed = Packed(source.event_count)
-  source.decode(tile => packed.extend(tile)) catch problem { return :refused(problem) }
-  :decoded(packed)
-}
+// A refusal is kept until its turn, so that the blocks before it can still be played.
+type Outcome { packed: Packed, refusal: Problem? = none }

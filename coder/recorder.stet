@@ -81,8 +81,7 @@ fn Recorder.add_past_tray(edit self, events: [Event]) -> List<u8> {
     start = events.size - (events.size - shortfall) % @block_events
     hold(events[..shortfall], @block_events, edit @blocks, edit @held)
     parts = events[shortfall..start].chunks(@block_events).list()
-    bytes = @writer.blocks(parts, after: @blocks[..@held / @block_events])
-    for edit block in @blocks { block.clear() }
+    bytes = @writer.held_and_blocks(edit @blocks[..@held / @block_events], parts)
     @held = 0
   }
 
@@ -105,6 +104,6 @@ fn hold(events: [Event], block_events: BlockEvents, edit blocks: List<Packed>, e
 // Returns the rest of the recording. Without it, the recording is refused as cut short.
 pub fn Recorder.finish(take self) -> List<u8> {
   hold(@tray[..@gathered], @block_events, edit @blocks, edit @held)
-  blocks = @writer.blocks([], after: @blocks[..@held.ceil_div(@block_events)])
+  blocks = @writer.held_and_blocks(edit @blocks[..@held.ceil_div(@block_events)], [])
   blocks + @writer.end_mark()
 }

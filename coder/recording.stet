@@ -73,14 +73,28 @@ pub type Writer { seal: u32 }
 
 pub fn Writer.new() -> Writer { Writer { seal: 0 } }
 
-// Encodes each part as a block, after any blocks that are already packed, on all cores.
-pub fn Writer.blocks(edit self, parts: [[Event]], after: [Packed] = []) -> List<u8> {
-  blocks = parallel.filled_by(after.size + parts.size, i => {
-    if i < after.size { block.encode_packed(after[i]) } else { block.encode(parts[i - after.size]) }
+// Encodes each part as a block, on all cores.
+pub fn Writer.blocks(edit self, parts: [[Event]]) -> List<u8> {
+  var held = List<Packed>()
+  @held_and_blocks(edit held, parts)
+}
+
+// The same, after some blocks that are already packed. Those are left empty, to be used again.
+pub fn Writer.held_and_blocks(edit self, edit held: [Packed], parts: [[Event]]) -> List<u8> {
+  held_count = held.size
+  var blocks = List.filled(held_count + parts.size, List<u8>())
+  parallel.each_index(blocks.size, i => {
+    blocks[i] = if i < held_count {
+      block.encode_packed(replace(edit held[i], Packed()))
+    } else {
+      block.encode(parts[i - held_count])
+    }
   })
 
   for bytes in blocks { @seal = sealed(@seal, bytes) }
-  blocks.flatten()
+  joined = blocks.flatten()
+  for i, edit packed in held { packed = Packed.in_buffer(blocks[i].take()) }
+  joined
 }
 
 pub fn Writer.end_mark(self) -> List<u8> { concat([[end_tag], @seal.le_bytes()]) }
