@@ -67,7 +67,7 @@ pub fn encode_block(events: [Event]) -> List<u8> {
 
 // Returns the events of bytes that are exactly one block.
 pub fn decode_block(bytes: [u8]) -> List<Event> fails Problem {
-  tested claim never panics
+  claim never panics
   claim terminates
 
   block.decode(bytes)

@@ -77,7 +77,7 @@ pub fn encode_packed(take events: Packed) -> List<u8> {
 // Decodes bytes that are exactly one block.
 pub fn decode(bytes: [u8]) -> List<Event> fails Problem {
   claim if succeeds { is_intact(bytes) }
-  tested claim never panics
+  claim never panics
   claim terminates
 
   block = read(bytes)

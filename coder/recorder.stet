@@ -26,8 +26,8 @@ pub unique type Recorder {
   tray_limit: TrayCount,
 }
   // Its memory doesn't grow with the length of the recording.
-  tested claim @gathered <= @tray_limit and @held + @tray_limit < @batch_events <= 1 << 24
-  tested claim @batch_events % @block_events == 0
+  claim @gathered <= @tray_limit and @held + @tray_limit < @batch_events <= 1 << 24
+  claim @batch_events % @block_events == 0
 
 pub fn Recorder.new(block_events: BlockEvents = default_block_events) -> Recorder {
   batch_events = min(batch_blocks, max_batch_events / block_events) * block_events

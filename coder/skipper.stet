@@ -17,7 +17,7 @@ const place_shift = 18
 const one_round = lanes << place_shift
 
 // A state's stop, with its place counted from the state's last event. That's less than a tile away.
-type Skip = u32 where it < tile_events << place_shift
+type Skip = u32 where one_round <= it < tile_events << place_shift
 
 inline fn place_of(stop: Stop) -> Int { Int(stop >> place_shift) }
 
@@ -31,14 +31,24 @@ pub type Skipper {
   next: Stop,
   later: [Stop; lanes],
 }
+  claim are_in_order(@next, @later)
 
 const filler = u32.max_value()
+
+spec fn are_in_order(next: Stop, later: [Stop; lanes]) -> Bool {
+  next <= later[0] <= later[1] <= later[2] and later[3] == filler
+}
+
+// Each stop that's made is replaced by a later one, so this grows.
+spec fn progress(next: Stop, later: [Stop; lanes]) -> Int {
+  Int(next) + Int(later[0]) + Int(later[1]) + Int(later[2])
+}
 
 // A stop may be in the tile after this one.
 pub type Tiles = [Event; 2 * tile_events]
 
 pub fn Skipper.new(steps: Decoding, common: Event, position: Int, states: States) -> Skipper {
-  var skips: [Skip; table_size] = [0; table_size], stop_events = [common; table_size]
+  var skips: [Skip; table_size] = [one_round; table_size], stop_events = [common; table_size]
   for state in 0..table_size {
     // A step that takes no bits leads to an earlier state, unless one kind has every slot.
     base = Int(steps.base[state])
@@ -62,7 +72,7 @@ pub fn Skipper.new(steps: Decoding, common: Event, position: Int, states: States
 fn first_stop(skip: Skip, place: Int) -> Stop {
   require 0 <= place < lanes
 
-  skip -% one_round +% (u32(place) << place_shift)
+  skip - one_round + (u32(place) << place_shift)
 }
 
 // Whether all four states are 0, which is a state that never skips.
@@ -82,9 +92,11 @@ pub simd fn Skipper.read(edit self, padded: [u8], count: Int, edit tiles: Tiles)
 
   var next = @next, later = copy @later, position = @position
   end = u32(count) << place_shift
-  for _ in 0..count {
+  while next < end {
+    invariant are_in_order(next, later)
+    decreases lanes * Int(filler) - progress(next, later)
+
     // A word has enough bits for any four stops. They're written out, since a loop isn't unrolled.
-    if next >= end { break }
     var word = word_at(padded, position) else return false
     @make_stop(edit next, edit later, edit word, edit position, edit tiles)
     if next >= end { break }
@@ -111,6 +123,9 @@ inline fn Skipper.make_stop(
   edit tiles: Tiles,
 ) {
   require next < tile_events << place_shift
+  claim if are_in_order(old next, old later) {
+    are_in_order(next, later) and progress(next, later) > progress(old next, old later)
+  }
 
   width = Int(next & 15)
   state = Int((u64(next >> 4) | (word & ((u64(1) << width) - 1))) & (table_size - 1))
