@@ -28,6 +28,12 @@ pub unique type Recorder {
   // Its memory doesn't grow with the length of the recording.
   claim @gathered <= @tray_limit and @held + @tray_limit < @batch_events <= 1 << 24
   claim @batch_events % @block_events == 0
+  claim are_within(@blocks, @block_events, @batch_events)
+
+spec fn are_within(blocks: [Packed], block_events: Int, batch_events: Int) -> Bool {
+  blocks.size * block_events <= batch_events
+    and every block in blocks { block.size <= block_events }
+}
 
 pub fn Recorder.new(block_events: BlockEvents = default_block_events) -> Recorder {
   batch_events = min(batch_blocks, max_batch_events / block_events) * block_events
@@ -91,11 +97,24 @@ fn Recorder.add_past_tray(edit self, events: [Event]) -> List<u8> {
 }
 
 fn hold(events: [Event], block_events: BlockEvents, edit blocks: List<Packed>, edit held: Size) {
+  claim held == old held + events.size
+  claim blocks.size == (old blocks).size or (blocks.size - 1) * block_events < held
+  claim if (old blocks).all(block => block.size <= block_events) {
+    every block in blocks { block.size <= block_events }
+  }
+
   var rest = events
   while not rest.is_empty() {
+    invariant held + rest.size == old held + events.size
+    invariant blocks.size == (old blocks).size or (blocks.size - 1) * block_events < held
+    invariant if (old blocks).all(block => block.size <= block_events) {
+      every block in blocks { block.size <= block_events }
+    }
+
     if held / block_events == blocks.size { blocks.push(Packed(block_events)) }
-    piece = rest.first_items(block_events - held % block_events)
-    blocks[held / block_events].extend(piece)
+    edit block = blocks[held / block_events]
+    piece = rest.first_items(block_events - block.size)
+    block.extend(piece)
     held += piece.size
     rest = rest[piece.size..]
   }

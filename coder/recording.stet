@@ -81,6 +81,8 @@ pub fn Writer.blocks(edit self, parts: [[Event]]) -> List<u8> {
 
 // The same, after some blocks that are already packed. Those are left empty, to be used again.
 pub fn Writer.held_and_blocks(edit self, edit held: [Packed], parts: [[Event]]) -> List<u8> {
+  claim every packed in held { packed.size == 0 }
+
   held_count = held.size
   var blocks = List.filled(held_count + parts.size, List<u8>())
   parallel.each_index(blocks.size, i => {
