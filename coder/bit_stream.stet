@@ -1,14 +1,15 @@
 // Codes events with four states that take turns over one bit stream.
 //
-// Event i belongs to state i % 4, so the processor can look up four events at once. The stream is
-// read forward, from the lowest bit of each byte, and every number has its lowest bit first:
+// Event i belongs to state i % 4, so the processor can look up four events at once. A state's
+// events are its *lane*, and one from each lane is a *round*. The stream is read forward, from the
+// lowest bit of each byte, and every number has its lowest bit first:
 //
 //   0 to 7 zeros, and a one    padding, so that the stream ends with a whole byte
 //   4 times 12 bits            the first states
 //   for each event in order    the bits that its state takes (see tables.stet)
 //
 // The encoder works backward from the last event with every state at 0, so that's where the decoder
-// has to end up. They're in encoder.stet and decoder.stet.
+// has to end up. They are in encoder.stet and decoder.stet.
 
 import ./shares { table_bits }
 import ./tables { State }

@@ -44,7 +44,7 @@ const span_chunks = span_rounds / chunk_rounds
 const max_put = 56
 
 // The stream so far starts at `position`, which is counted in bits, and `word` has its first 64.
-pub type Writer { bytes: List<u8>, position: Int, word: u64 }
+pub type Writer { bytes: List<u8>, position: Size, word: u64 }
 
 pub fn Writer.new(most_bits: Size) -> Writer {
   size = most_bits.ceil_div(8)
@@ -107,7 +107,7 @@ inline fn Chunks.join_span(edit self, trails: Trails, span: Int) {
       for k in 0..span_rounds / 2 {
         (bits, width) = trails[lane].shed(span * span_rounds + 2 * k + round)
         twos[k] = (twos[k] <<% width) | bits
-        two_widths[k] +%= width
+        two_widths[k] += width
       }
     }
   }
@@ -124,6 +124,6 @@ inline fn Chunks.join_span(edit self, trails: Trails, span: Int) {
 
   for k in 0..span_chunks {
     @bits[span * span_chunks + k] = fours[2 * k] | (fours[2 * k + 1] <<% (four_widths[2 * k] & 63))
-    @widths[span * span_chunks + k] = four_widths[2 * k] +% four_widths[2 * k + 1]
+    @widths[span * span_chunks + k] = four_widths[2 * k] + four_widths[2 * k + 1]
   }
 }

@@ -9,8 +9,8 @@ import ./events { Counts, Event, EventCount, max_block_events }
 pub const group_bytes = 128
 pub const group_events = 4 * group_bytes
 
-// An event's position among Event's cases.
-pub type Code = u8 where it < 3
+// An event's two bits, which are its position among Event's cases.
+pub type Code = u8 where it < 4
 
 // The storage may be longer than its groups, so that it can be used again without being zeroed.
 pub type Packed { pub readonly size: EventCount, storage: List<u8> }
@@ -123,7 +123,7 @@ pub inline fn each_row(groups: [u8], visit: fn(Int, Int, [Code; 32])) {
     for lane in 0..4 {
       for quarter in 0..4 {
         var row: [Code; 32] = [0; 32]
-        for k in 0..32 { row[k] = min((dealt[lane][k] >> (2 * quarter)) & 3, 2) }
+        for k in 0..32 { row[k] = (dealt[lane][k] >> (2 * quarter)) & 3 }
         visit(lane, 32 * (4 * number + quarter), row)
       }
     }

@@ -16,7 +16,7 @@ const end_size = 5
 
 pub type BlockEvents = Int where 1 <= it <= max_block_events
 
-// At this size, building a block's tables takes about 2% of its time.
+// At this size, building a block's tables takes about 5% of its time.
 pub const default_block_events = 1 << 20
 
 // A stream is coded a batch at a time, which is this many blocks, or fewer if they're large.

@@ -13,6 +13,9 @@ import ./tables { Decoding, State }
 // From its lowest bit, a stop has 4 bits for its width, 12 for its base, 2 for its event, and then
 // that event's place in the tile. So stops sort by their places.
 type Stop = u32
+const event_shift = 16
+const absorb_bit = 1 << event_shift
+const reflect_bit = 2 << event_shift
 const place_shift = 18
 const one_round = lanes << place_shift
 
@@ -20,6 +23,16 @@ const one_round = lanes << place_shift
 type Skip = u32 where one_round <= it < tile_events << place_shift
 
 inline fn place_of(stop: Stop) -> Int { Int(stop >> place_shift) }
+
+fn event_of(stop: Stop) -> Event {
+  if (stop & reflect_bit) != 0 {
+    :reflect
+  } else if (stop & absorb_bit) != 0 {
+    :absorb
+  } else {
+    :scatter
+  }
+}
 
 pub type Skipper {
   common: Event,
@@ -56,7 +69,8 @@ pub fn Skipper.new(steps: Decoding, common: Event, position: Int, states: States
       (skips[state], stop_events[state]) = (skip, stop_events[base])
     } else {
       event = steps.event[state]
-      skips[state] = one_round + (u32(Int(event)) << 16) + (u32(base) << 4) + steps.width[state]
+      skips[state] =
+        one_round + (u32(Int(event)) << event_shift) + (u32(base) << 4) + steps.width[state]
       stop_events[state] = event
     }
   }
@@ -85,10 +99,9 @@ pub fn Skipper.has_ended(self) -> Bool {
 pub simd fn Skipper.read(edit self, padded: [u8], count: Int, edit tiles: Tiles) -> Bool {
   require 0 <= count <= tile_events
 
+  // The stops that were found during the last tile haven't been put in this one yet.
   tiles[..count].fill(@common)
-  for stop in [@next, @later[0], @later[1], @later[2]] {
-    tiles[place_of(stop)] = Event.all[min(Int((stop >> 16) & 3), 2)]
-  }
+  for stop in [@next, @later[0], @later[1], @later[2]] { tiles[place_of(stop)] = event_of(stop) }
 
   var next = @next, later = copy @later, position = @position
   end = u32(count) << place_shift

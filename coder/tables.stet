@@ -23,7 +23,9 @@ pub data Decoding {
 // The encoder runs the decoder backward. For an event and the state that follows it, it writes that
 // state's lowest `width` bits, and moves to the previous state. A move has both in one number.
 pub type Move = u16
-pub type Encoding = [[Move; table_size]; 3]
+
+// There's a row for any two bits, though no event has the last.
+pub type Encoding = [[Move; table_size]; 4]
 
 pub inline fn previous_state(move: Move) -> StoredState { move >> 4 }
 pub inline fn move_width(move: Move) -> u16 { move & 15 }
@@ -41,7 +43,7 @@ pub fn decoding(shares: Shares) -> Decoding {
 
 // The moves of a kind that has no slots mean nothing.
 pub fn encoding(shares: Shares) -> Encoding {
-  var moves = [[u16(0); table_size]; 3]
+  var moves = [[u16(0); table_size]; 4]
   each_slot(shares, (state, event, base, width) => {
     for edit move in moves[Int(event)][base..base + (1 << width)] {
       move = (u16(state) << 4) | width
