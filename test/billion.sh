@@ -9,6 +9,9 @@ stet build demo/main.stet -o "$fog"
 "$fog" record 1000000000 > "$work/billion"
 test "$("$fog" check 1000000000 < "$work/billion")" = "all 1,941,816,147 events match"
 
+# These are the bytes that the first version of the package wrote, so its recordings still play.
+test "$(cksum < "$work/billion")" = "352067930 66724102"
+
 # The entropy of those events is 0.2747 bits each, and this allows 0.276.
 test "$(wc -c < "$work/billion")" -le $((1941816147 * 276 / 8000))
 
