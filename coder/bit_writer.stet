@@ -1,6 +1,5 @@
 // Joins the bits that the encoder's moves shed, and writes them from the stream's end to its start.
 
-import hint
 import ./bit_stream { lanes }
 import ./tables { Move }
 
@@ -84,7 +83,6 @@ pub simd fn Writer.put_moves(edit self, trails: Trails, rounds: Int) {
     if chunks.widths[chunk] <= max_put {
       writer.put(chunks.bits[chunk], Int(chunks.widths[chunk]))
     } else {
-      hint.cold_path()
       for round in reverse chunk * chunk_rounds..(chunk + 1) * chunk_rounds {
         for trail in reverse trails {
           (bits, width) = trail.shed(round)

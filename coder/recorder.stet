@@ -1,6 +1,5 @@
 // Makes a recording from events that come a few or many at a time.
 
-import hint
 import ./events { Event }
 import ./packed { Packed }
 import ./recording { BlockEvents, Writer, batch_blocks, default_block_events, max_batch_events }
@@ -54,30 +53,28 @@ pub fn Recorder.new(block_events: BlockEvents = default_block_events) -> Recorde
 pub inline fn Recorder.add(edit self, events: [Event]) -> List<u8> {
   // This much is inlined, since a simulation may call it for each photon.
   (at, size) = (@gathered, events.size)
-  if at + size > @tray_limit {
-    hint.cold_path()
-    return @add_past_tray(events)
-  }
+  if ((size - 1) & ~3) != 0 or at + size > @tray_limit { return @add_any(events) }
 
+  // For any size from one to four, these indexes are 0, 1, 2 and 3 as far as there are events, and
+  // in range after that. A loop would have a branch that can't be predicted.
+  edit slots = @tray[at..at + 4]
+  slots[0] = events[0]
+  slots[1] = events[(size + 2) / 4]
+  slots[2] = events[(size - 1) & 2]
+  slots[3] = events[size - 1]
   @gathered = at + size
-  if ((size - 1) & ~3) == 0 {
-    // For any size from one to four, these indexes are 0, 1, 2 and 3 as far as there are events,
-    // and in range after that. A loop would have a branch that can't be predicted.
-    edit slots = @tray[at..at + 4]
-    slots[0] = events[0]
-    slots[1] = events[(size + 2) / 4]
-    slots[2] = events[(size - 1) & 2]
-    slots[3] = events[size - 1]
-  } else {
-    hint.cold_path()
-    @tray[at..at + size].copy_from(events)
-  }
+  []
+}
 
+fn Recorder.add_any(edit self, events: [Event]) -> List<u8> {
+  end = @gathered + events.size
+  if end > @tray_limit { return @add_past_tray(events) }
+  @tray[@gathered..end].copy_from(events)
+  @gathered = end
   []
 }
 
 fn Recorder.add_past_tray(edit self, events: [Event]) -> List<u8> {
-  hint.no_inline()
   hold(@tray[..@gathered], @block_events, edit @blocks, edit @held)
   @gathered = 0
   var bytes = List<u8>(), start = 0
