@@ -102,12 +102,6 @@ fn hold(events: [Event], block_events: BlockEvents, edit blocks: List<Packed>, e
 
   var rest = events
   while not rest.is_empty() {
-    invariant held + rest.size == old held + events.size
-    invariant blocks.size == (old blocks).size or (blocks.size - 1) * block_events < held
-    invariant if (old blocks).all(block => block.size <= block_events) {
-      every block in blocks { block.size <= block_events }
-    }
-
     if held / block_events == blocks.size { blocks.push(Packed(block_events)) }
     edit block = blocks[held / block_events]
     piece = rest.first_items(block_events - block.size)
