@@ -46,26 +46,38 @@ It makes up photons, with about two events each.
     tmp/fog play < tmp/billion.photons
     tmp/fog check 1000000000 < tmp/billion.photons
 
-That's 1.94 billion events in 66.7 MB, which is within 0.1% of their entropy. These are the best times on a shared four-core Xeon, where some runs took twice as long:
+That's 1.94 billion events in 66.7 MB, which is within 0.1% of their entropy. `record` makes up the events and encodes them, `play` decodes them and counts each kind, and `check` makes them up again and compares each one. A kind that occurs takes at least one slot, so a block that has all three costs at least 0.0007 bits an event, however lopsided it is.
 
-| Command | What it does | Time | Peak memory |
+## Speed and memory
+bench/main.stet records a billion photons to a file and plays them back, counting every event. That's two billion events, mostly at 96% scatters, with a tenth of them at 99.9% and a tenth at 80%. These are the best times on a shared four-core Xeon, where some runs took half as long again:
+
+| Events are handed in | Recording | Playing | Peak memory |
 |-|-|-|-|
-| record | Makes up the events, and encodes them | 1.9 s | 42 MB |
-| play | Decodes them, and counts each kind | 0.8 s | 19 MB |
-| check | Decodes them, makes them up again, and compares each one | 1.8 s | 35 MB |
+| A photon at a time | 4.6 s | 0.55 s | 13 MB |
+| A million at a time | 2.7 s | 0.55 s | 14 MB |
 
-One core encodes or decodes an event in about 0.9 ns. The example above calls `add` for each photon, and with a billion of them it takes 8 s. Handing in thousands of events at a time is faster. A kind that occurs takes at least one slot, so a block that has all three costs at least 0.0007 bits an event, however lopsided it is.
+About 2.1 s of each recording is the benchmark making up its photons. One core takes this long over a block of the default size:
+
+| Scatters | Encoding | Decoding |
+|-|-|-|
+| 99.9% | 0.43 ms | 0.07 ms |
+| 96% | 0.61 ms | 0.55 ms |
+| 80% | 0.94 ms | 1.0 ms |
+
+Events wait in two bits each (packed.stet). In a large block where one kind has more than about 92% of them, both directions skip over its runs (runs.stet and skipper.stet). Otherwise they step through every event, and the bytes are the same either way.
 
 ## What's proved
 - The normalised counts always fill the table exactly.
-- Counting and normalising give a slot to every kind of event that occurs, and each kind's share is within two slots of its exact proportion. That the table is then laid out by those shares is only tested.
+- Normalising gives a slot to every kind of event that was counted, and each kind's share is within two slots of its exact proportion. That the events are counted exactly, and that the table is then laid out by those shares, is only tested.
 - `decode_block` accepts only bytes that have the size and the CRC-32 that they state. If it accepts a block, it refuses that block cut short anywhere, or with any one byte changed.
 - `decode_block` always ends, and no bytes can make it panic, short of running out of memory.
-- `decode` never returns more than `max_events` events, and a Recorder holds fewer than 16,777,216 between calls.
+- `decode` never returns more than `max_events` events.
+- Between calls, a Recorder's waiting blocks have at most 16,777,216 events, and it has at most 8,192 others.
 
 ## What's only tested
-- **That decoding returns precisely the events that were recorded.** The tests cover generated events, every block of up to five, blocks that are empty or of one kind, one rare event among millions, blocks of the largest size, and a billion photons. The bit stream is also compared, byte for byte, with that of a plain textbook coder.
+- **That decoding returns precisely the events that were recorded.** The tests cover generated events, every block of up to five, blocks that are empty or of one kind, one rare event among millions, blocks of the largest size, and a billion photons. Stepping and skipping are both compared with a plain textbook coder: they write the same bytes as it does, and accept the same streams.
 - That a recording is refused if it's cut short, has a flipped bit, or has blocks missing, repeated or out of order, and that `play` delivers the blocks before the damage.
+- That a billion photons give the same bytes as they did before the package was tuned, so older recordings still play.
 - That blocks decode by themselves, and that one core writes the same bytes as several.
 - How well it compresses. Time and memory were measured by hand.
 
