@@ -23,6 +23,9 @@ const slots_at = 9
 const header_size = 15
 pub const checksum_size = 4
 
+// No block is larger than this, which is about 25 MB.
+pub const max_size = header_size + bit_stream.max_size(max_block_events) + checksum_size
+
 // Why some bytes were refused. Only a recording can have the wrong blocks.
 pub type Problem =
   | cut_short
@@ -110,6 +113,8 @@ pub fn read(input: [u8]) -> Block fails Problem {
     result.size <= input.size and is_intact(input[..result.size])
   }
 
+  // A reader is never left waiting for more than one block.
+  claim if fails :cut_short { input.size < max_size }
   claim never panics
 
   if input.first() is some(first) and first != tag { fail :bad_header }

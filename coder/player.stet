@@ -7,14 +7,13 @@ import ./recording { Damaged, Found, Reader, batch_blocks, max_batch_events }
 
 pub fn play<E>(next_piece: fn() -> List<u8>? fails E, visit: fn([Event]) fails E)
     fails Damaged | E {
-  var reader = Reader(), batch = Batch {}
-  var buffer = List<u8>(), buffer_offset = 0  // The buffer holds the recording from this offset on.
+  var reader = Reader(), buffer = Buffer {}, batch = Batch {}
   loop {
-    next = reader.next(buffer[reader.offset - buffer_offset..]) catch damaged {
+    invariant buffer.offset <= reader.offset <= buffer.offset + buffer.bytes.size
+
+    next = reader.next(buffer.rest(reader.offset)) catch damaged {
       if damaged.problem is :cut_short and next_piece() is some(piece) {
-        buffer.remove_range(0, reader.offset - buffer_offset)
-        buffer_offset = reader.offset
-        buffer.append(piece)
+        buffer.refill(reader.offset, piece)
         continue
       }
 
@@ -29,15 +28,39 @@ pub fn play<E>(next_piece: fn() -> List<u8>? fails E, visit: fn([Event]) fails E
 
   batch.play(visit)
   trailing = Damaged { offset: reader.offset, problem: :trailing_bytes }
-  if reader.offset < buffer_offset + buffer.size { fail trailing }
+  if not buffer.rest(reader.offset).is_empty() { fail trailing }
   while next_piece() is some(piece) {
     if not piece.is_empty() { fail trailing }
   }
 }
 
+// What has been read of the recording, from an offset on.
+type Buffer {
+  offset: Size = 0,
+  bytes: List<u8> = [],
+  last_piece_size: ProofOnly<Size> = proof_only(0),
+}
+  // However long the recording is, it has less than a block besides the latest piece.
+  claim @bytes.size - @last_piece_size < block.max_size <= 25_200_000
+
+fn Buffer.rest(self, offset: Size) -> [u8] { @bytes[offset - @offset..] }
+
+// Drops the bytes before an offset, and adds a piece.
+fn Buffer.refill(edit self, offset: Size, take piece: List<u8>) {
+  proved require @offset + @bytes.size - offset < block.max_size
+
+  @bytes.remove_range(0, offset - @offset)
+  @offset = offset
+  @last_piece_size = proof_only(piece.size)
+  @bytes.append(piece)
+}
+
 // Blocks that are waiting to be decoded together. Each is then unpacked into the one list of
 // events, just before it's visited, so that the visitor finds them in its own core's cache.
 type Batch { blocks: List<Found> = [], outcomes: List<Outcome> = [], events: List<Event> = [] }
+  // Its memory doesn't grow with the length of the recording.
+  claim @blocks.size <= 16 and @blocks.sum(found => Int(found.block.event_count)) <= 1 << 24
+  claim @outcomes.size <= 16 and @events.size <= 1 << 24
 
 fn Batch.has_room_for(self, found: Found) -> Bool {
   @blocks.size < batch_blocks
@@ -45,6 +68,8 @@ fn Batch.has_room_for(self, found: Found) -> Bool {
 }
 
 fn Batch.play<E>(edit self, visit: fn([Event]) fails E) fails Damaged | E {
+  claim @blocks.is_empty()
+
   // The last batch's storage is used again for blocks of the same size. Any more is made on this
   // thread, or each of the others would hold on to its own.
   blocks = @blocks.take()

@@ -1,3 +1,4 @@
+import crc
 import ./samples
 
 type SmallBlock = Int where 1 <= it <= 40
@@ -90,6 +91,25 @@ test "it reads only a batch ahead" {
   var left = (recording.split(bytes) + [bytes.last_items(5)]).map(part => copy part).reversed()
   expect play(() => left.pop(), _ => fail Broken.visit) fails :visit
   expect left.size == 41 - 17
+}
+
+// Returns a block of scatters, without the memory that its events would take.
+fn scatters(count: u32) -> List<u8> {
+  var bytes = concat(["B", [19, 0, 0, 0], count.le_bytes(), [0, 16, 0, 0, 0, 0]])
+  bytes.put_le32(crc.crc32(0, bytes))
+  bytes
+}
+
+// How many blocks are read before any is played, if one of a single event is followed by 20 others.
+fn blocks_read_ahead(block_events: u32) -> Int {
+  var left = List.filled(20, scatters(block_events)) + [scatters(1)]
+  expect play(() => left.pop(), _ => fail Broken.visit) fails :visit
+  21 - left.size
+}
+
+test "it reads fewer blocks ahead if they're large" {
+  expect blocks_read_ahead(1 << 24) == 2
+  expect blocks_read_ahead(1 << 23) == 3
 }
 
 test "a failure to read isn't taken for the end" {

@@ -112,6 +112,8 @@ pub fn Reader.new() -> Reader { Reader { offset: 0, seal: 0 } }
 pub fn Reader.next(edit self, rest: [u8]) -> Found? fails Damaged {
   // So a caller that was told :cut_short can try again with more.
   claim if fails { identical(self, old self) }
+  claim if fails Damaged { problem: :cut_short, .. } { rest.size < block.max_size }
+  claim if succeeds { old @offset < @offset <= old @offset + rest.size }
 
   offset = @offset
   if rest.first() == end_tag {
