@@ -4,10 +4,16 @@ import crc
 import ./coder/packed { Packed }
 import ./photons { Event, decode_block, max_block_events }
 
+// Events come back from their two bits just as they went in.
+pub proof fn unpacking_undoes_packing(events: [Event]) {
+  require events.size <= max_block_events
+  claim Packed.of(events).events() == events
+}
+
 // Packed events are counted exactly, so that each kind that occurs gets a slot.
 pub proof fn events_are_counted(events: [Event], kind: Event) {
   require events.size <= max_block_events
-  tested claim Packed.of(events).counts()[Int(kind)] == events.count(event => event == kind)
+  claim Packed.of(events).counts()[Int(kind)] == events.count(event => event == kind)
 }
 
 // If a block is accepted, then no shorter part of it is.
