@@ -5,6 +5,8 @@
 // one by starting with n + r, shifting in bits from the stream until it reaches table_size, and
 // subtracting table_size. So a common kind seldom takes a bit, and a rare one takes several.
 
+part proofs/tables
+
 import ./events { Event }
 import ./shares { Shares, SlotCount, table_bits, table_size }
 
@@ -30,44 +32,103 @@ pub type Encoding = [[Move; table_size]; 4]
 pub inline fn previous_state(move: Move) -> StoredState { move >> 4 }
 pub inline fn move_width(move: Move) -> u16 { move & 15 }
 
-pub fn decoding(shares: Shares) -> Decoding {
-  var decoding = Decoding {}
-  each_slot(shares, (state, event, base, width) => {
-    decoding.event[state] = event
-    decoding.base[state] = u16(base)
-    decoding.width[state] = width
-  })
+inline fn move_to(state: State, width: Width) -> Move {
+  claim previous_state(result) == state and move_width(result) == width
 
-  decoding
+  (u16(state) << 4) | width
+}
+
+// A kind's widest move is from its first slot.
+pub fn widest(slots: SlotCount) -> Int { table_bits + 1 - slots.bit_width() }
+
+// Whether each kind has exactly its share of the states, and each state has its proper step.
+pub spec fn Decoding.follows(self, shares: Shares) -> Bool {
+  (every kind: Event { @event.count_of(kind) == shares.slots[Int(kind)] })
+    and every state in 0..table_size { @has_step(shares, state) }
+}
+
+// Whether a state's step starts from n + r.
+spec fn Decoding.has_step(self, shares: Shares, state: State) -> Bool {
+  (slots, rank) = (shares.slots[Int(@event[state])], @event[..state].count_of(@event[state]))
+  rank < slots and (slots + rank) << @width[state] == table_size + @base[state]
+}
+
+// Whether the decoder, from the state that a move leads to, finds this event, takes as many bits as
+// the move shed, and with those bits gets back to `next`.
+pub spec fn Decoding.undoes(self, move: Move, event: Event, next: State) -> Bool {
+  state = previous_state(move)
+  (base, span) = (Int(@base[state]), 1 << @width[state])
+  @event[state] == event
+    and @width[state] == move_width(move)
+    and base % span == 0
+    and base <= next < base + span
 }
 
 // The moves of a kind that has no slots mean nothing.
 pub fn encoding(shares: Shares) -> Encoding {
-  var moves = [[u16(0); table_size]; 4]
-  each_slot(shares, (state, event, base, width) => {
-    for edit move in moves[Int(event)][base..base + (1 << width)] {
-      move = (u16(state) << 4) | width
+  // The decoder undoes every move.
+  claim every kind: Event {
+    every next, move in result[Int(kind)] {
+      if shares.slots[Int(kind)] > 0 { decoding(shares).undoes(move, kind, next) }
     }
-  })
+  }
+
+  // A move sheds at most 12 bits, and fewer for a commoner kind.
+  claim every kind: Event {
+    every move in result[Int(kind)] { move_width(move) <= min(widest(shares.slots[Int(kind)]), 12) }
+  }
+
+  claim never panics
+
+  steps = decoding(shares)
+  var moves = [[u16(0); table_size]; 4]
+  for state in 0..table_size {
+    invariant every kind: Event {
+      has_moves_to(steps, shares.slots[Int(kind)], kind, moves[Int(kind)], state)
+    }
+
+    (event, base, width) = (steps.event[state], Int(steps.base[state]), steps.width[state])
+    spec (before, slots) = (moves, shares.slots[Int(event)])
+    proof step_is_aligned(
+      slots,
+      slots + steps.event[..state].count_of(event),
+      steps.base[state],
+      width,
+    )
+    move = move_to(state, width)
+    moves[Int(event)][base..base + (1 << width)].fill(move)
+    prove every kind: Event {
+      has_moves_to(steps, shares.slots[Int(kind)], kind, moves[Int(kind)], state + 1)
+    } by {
+      one_more_slot(steps, shares, before, moves, state, move, kind)
+    }
+  }
 
   moves
 }
 
-// Calls visit with each state in turn, and with its event, base and width.
-//
 // The spread is as even as it can be, which matters most when the shares are lopsided. Of a kind's
 // n slots, the one with rank r is due at (r + ½) / n of the way through the table. Slots are dealt
 // in the order that they're due, and a tie goes to the earlier kind.
-inline fn each_slot(shares: Shares, visit: fn(State, Event, State, Width)) {
+pub fn decoding(shares: Shares) -> Decoding {
+  claim result.follows(shares)
+  claim never panics
+
   [scatters, absorbs, reflects] = shares.slots
   (a, b, c) = (max(scatters, 1), max(absorbs, 1), max(reflects, 1))
   var scatter = Dealer(scatters, b * c)
   var absorb = Dealer(absorbs, a * c)
   var reflect = Dealer(reflects, a * b)
+  var steps = Decoding {}
   for state in 0..table_size {
     // Some kind always has a slot left, so the one that's due first has one.
     invariant scatter.end == absorb.end == reflect.end
     invariant scatter.left + absorb.left + reflect.left == table_size - state
+    invariant scatter.slots == scatters and absorb.slots == absorbs and reflect.slots == reflects
+    invariant steps.event[..state].count_of(Event.scatter) == scatters - scatter.left
+    invariant steps.event[..state].count_of(Event.absorb) == absorbs - absorb.left
+    invariant steps.event[..state].count_of(Event.reflect) == reflects - reflect.left
+    invariant every earlier in 0..state { steps.has_step(shares, earlier) }
 
     (event, start) = if scatter.due <= min(absorb.due, reflect.due) {
       (Event.scatter, scatter.deal())
@@ -78,13 +139,21 @@ inline fn each_slot(shares: Shares, visit: fn(State, Event, State, Width)) {
     }
 
     (base, width) = base_and_width(start)
-    visit(state, event, base, width)
+    spec before = steps
+    steps.event[state] = event
+    steps.base[state] = u16(base)
+    steps.width[state] = width
+    prove every earlier in 0..state + 1 { steps.event[..earlier] == before.event[..earlier] }
+    prove steps.has_step(shares, state)
   }
+
+  steps
 }
 
 // Takes n + r.
 inline fn base_and_width(start: Int) -> (State, Width) {
   require 1 <= start < 2 * table_size
+  claim start << result.1 == table_size + result.0
 
   width = table_bits + 1 - start.bit_width()
   ((start << width) - table_size, u8(width))
@@ -108,8 +177,8 @@ fn Dealer.new(slots: SlotCount, other_shares: Int) -> Dealer {
 // Returns n + r for the next slot.
 fn Dealer.deal(edit self) -> Int {
   require @left > 0
-  claim 1 <= result < 2 * table_size
-  claim @left == old @left - 1 and @end == old @end
+  claim 1 <= result < 2 * table_size and result == 2 * @slots - old @left
+  claim @left == old @left - 1 and @end == old @end and @slots == old @slots
   claim never panics
 
   start = 2 * @slots - @left
