@@ -21,3 +21,4 @@
 - A block with a good checksum is still refused if its header is impossible, or its bit stream doesn't end exactly with its last event.
 - Giving `encode_block` more than 16,777,216 events is the caller's mistake, and panics.
 - A Recorder holds back up to 16 blocks until it has a batch or is finished, so those are lost if the program dies.
+- `play` reads at most 2^56 bytes, which is 72 petabytes. A longer recording is refused as cut short.

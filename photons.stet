@@ -40,6 +40,8 @@ pub fn encode(events: [Event], block_events: BlockEvents = default_block_events)
 pub fn decode(bytes: [u8], max_events: Size = system.default_decode_limit) -> List<Event>
     fails Damaged | TooManyEvents {
   claim if succeeds { result.size <= max_events }
+  claim never panics
+  claim terminates
 
   recording.decode(bytes, max_events)
 }
@@ -56,7 +58,12 @@ pub fn play<E>(next_piece: fn() -> List<u8>? fails E, visit: fn([Event]) fails E
 }
 
 // Checks a recording's checksums and end mark, and returns its blocks, for decode_block.
-pub fn split_blocks(bytes: [u8]) -> List<[u8]> fails Damaged { recording.split(bytes) }
+pub fn split_blocks(bytes: [u8]) -> List<[u8]> fails Damaged {
+  claim never panics
+  claim terminates
+
+  recording.split(bytes)
+}
 
 // Returns one block, which can be decoded with no other.
 pub fn encode_block(events: [Event]) -> List<u8> {

@@ -26,7 +26,7 @@ fn decoded(stream: [u8], shares: Shares, size: EventCount) -> List<Event>? {
 
 fn decoded_at(pace: Pace, stream: [u8], shares: Shares, size: EventCount) -> List<Event>? {
   var events = List<Event>()
-  if decoder.decode(padded(stream), shares, size, pace, tile => events.extend(tile)) {
+  if decoder.decode(padded(stream), shares, size, pace, (_, tile) => events.extend(tile)) {
     events
   } else {
     none

@@ -87,7 +87,7 @@ pub fn decode(bytes: [u8]) -> List<Event> fails Problem {
   if block.size < bytes.size { fail :trailing_bytes }
   var events = List<Event>()
   events.reserve_exact(block.event_count)
-  block.decode(tile => events.extend(tile))
+  block.decode((_, tile) => events.extend(tile))
   events
 }
 
@@ -138,11 +138,33 @@ pub fn read(input: [u8]) -> Block fails Problem {
   Block { size, event_count, shares, padded_stream: bit_stream.padded(input[header_size..end]) }
 }
 
-// Calls visit with the events in order, a few thousand at a time. If this fails, they mean nothing.
-pub fn Block.decode(self, visit: fn([Event])) fails Problem {
+pub fn Block.decode_into(self, edit events: [Event]) fails Problem {
+  require events.size == @event_count
+  claim never panics
+  claim terminates
+
+  @decode((start, tile) => events[start..start + tile.size].copy_from(tile))
+}
+
+pub fn Block.decode_packed(self, edit events: Packed) fails Problem {
+  claim never panics
+
+  events.clear()
+  @decode((_start, tile) => {
+    invariant events.size <= _start
+
+    events.extend(tile)
+  })
+}
+
+// Calls visit with the events in order, a few thousand at a time, and with where those start. If
+// this fails, they mean nothing.
+fn Block.decode(self, visit: fn(Int, [Event])) fails Problem {
   if @shares.sole_event() is some(event) {
     tile = [event; bit_stream.tile_events]
-    for start in 0..@event_count by tile.size { visit(tile.first_items(@event_count - start)) }
+    for start in 0..@event_count by tile.size {
+      visit(start, tile.first_items(@event_count - start))
+    }
   } else {
     pace = decoder.best_pace(@shares, @event_count)
     if not decoder.decode(@padded_stream, @shares, @event_count, pace, visit) {

@@ -18,13 +18,14 @@ pub fn best_pace(shares: Shares, event_count: Size) -> Pace {
   }
 }
 
-// Calls visit with each tile in order. Returns whether it's a stream of exactly that many events.
+// Calls visit with each tile in order, and where it starts. Returns whether it's a stream of
+// exactly that many events.
 pub fn decode(
   padded: [u8],
   shares: Shares,
   size: EventCount,
   pace: Pace,
-  visit: fn([Event]),
+  visit: fn(Int, [Event]),
 ) -> Bool {
   first_byte = padded.first() else return false
   if first_byte == 0 { return false }
@@ -52,7 +53,7 @@ pub fn decode(
     }
 
     if not is_read { return false }
-    visit(tiles[..count])
+    visit(start, tiles[..count])
   }
 
   if skipper is some(skipping) {

@@ -12,7 +12,7 @@ pub fn play<E>(next_piece: fn() -> List<u8>? fails E, visit: fn([Event]) fails E
     invariant buffer.offset <= reader.offset <= buffer.offset + buffer.bytes.size
 
     next = reader.next(buffer.rest(reader.offset)) catch damaged {
-      if damaged.problem is :cut_short and next_piece() is some(piece) {
+      if damaged.problem is :cut_short and next_piece() is some(piece) and buffer.can_add(piece) {
         buffer.refill(reader.offset, piece)
         continue
       }
@@ -42,12 +42,17 @@ type Buffer {
 }
   // However long the recording is, it has less than a block besides the latest piece.
   claim @bytes.size - @last_piece_size < block.max_size <= 25_200_000
+  claim @offset + @bytes.size <= recording.max_size
 
 fn Buffer.rest(self, offset: Size) -> [u8] { @bytes[offset - @offset..] }
 
+fn Buffer.can_add(self, piece: [u8]) -> Bool {
+  piece.size <= recording.max_size - @offset - @bytes.size
+}
+
 // Drops the bytes before an offset, and adds a piece.
 fn Buffer.refill(edit self, offset: Size, take piece: List<u8>) {
-  proved require @offset + @bytes.size - offset < block.max_size
+  proved require @offset + @bytes.size - offset < block.max_size, @can_add(piece)
 
   @bytes.remove_range(0, offset - @offset)
   @offset = offset
@@ -64,7 +69,8 @@ type Batch { blocks: List<Found> = [], outcomes: List<Outcome> = [], events: Lis
 
 fn Batch.has_room_for(self, found: Found) -> Bool {
   @blocks.size < batch_blocks
-    and recording.event_count(@blocks) + found.block.event_count <= max_batch_events
+    and @blocks.sum(each => Int(each.block.event_count)) + found.block.event_count
+      <= max_batch_events
 }
 
 fn Batch.play<E>(edit self, visit: fn([Event]) fails E) fails Damaged | E {
@@ -77,13 +83,11 @@ fn Batch.play<E>(edit self, visit: fn([Event]) fails E) fails Damaged | E {
   @outcomes.grow_to(blocks.size, Outcome { packed: Packed() })
   for i, edit outcome in @outcomes {
     size = blocks[i].block.event_count
-    if outcome.packed.size == size { outcome.packed.clear() } else { outcome.packed = Packed(size) }
+    if outcome.packed.size != size { outcome.packed = Packed(size) }
   }
 
   @outcomes.parallel_each((i, edit outcome) => {
-    blocks[i].block.decode(tile => outcome.packed.extend(tile)) catch problem {
-      outcome.refusal = problem
-    }
+    blocks[i].block.decode_packed(edit outcome.packed) catch problem { outcome.refusal = problem }
   })
 
   for i, outcome in @outcomes {

@@ -14,6 +14,9 @@ import ./packed { Packed }
 const end_tag: u8 = 'E'
 const end_size = 5
 
+// An offset is a Size, so a recording can be read up to this many bytes, which is 72 petabytes.
+pub const max_size = 1 << 56
+
 pub type BlockEvents = Int where 1 <= it <= max_block_events
 
 // At this size, building a block's tables takes about 5% of its time.
@@ -48,9 +51,19 @@ pub fn decode(input: [u8], max_events: Size) -> List<Event> fails Damaged | TooM
   claim if succeeds { result.size <= max_events }
 
   blocks = read_all(input)
-  if event_count(blocks) > max_events { fail TooManyEvents { max_events } }
-  var events = List.filled(event_count(blocks), Event.scatter)
-  decode_into(blocks, edit events)
+  bounds = bounds_of(blocks, max_events)
+  var events = List.filled(bounds[blocks.size], Event.scatter)
+
+  // A pass returns its refusal, since the prover can't follow one that fails.
+  refusals: List<Problem?> = parallel.map_parts(edit events, bounds, (i, edit part) => {
+    blocks[i].block.decode_into(edit part) catch problem { return problem }
+    none
+  })
+
+  for i, refusal in refusals {
+    if refusal is some(problem) { fail Damaged { offset: blocks[i].offset, problem } }
+  }
+
   events
 }
 
@@ -59,6 +72,13 @@ pub fn split(input: [u8]) -> List<[u8]> fails Damaged {
 }
 
 fn read_all(input: [u8]) -> List<Found> fails Damaged {
+  claim if succeeds {
+    every found in result { found.offset + found.block.size <= input.size }
+  }
+
+  claim never panics
+  claim terminates
+
   var reader = Reader(), blocks = List<Found>()
   while reader.next(input[reader.offset..]) is some(found) { blocks.push(found) }
   if reader.offset < input.size {
@@ -110,10 +130,14 @@ pub fn Reader.new() -> Reader { Reader { offset: 0, seal: 0 } }
 // Takes the recording from the offset on, and accepts its next block. If the end mark is next, it
 // accepts that and returns none.
 pub fn Reader.next(edit self, rest: [u8]) -> Found? fails Damaged {
+  require @offset + rest.size <= max_size
+
   // So a caller that was told :cut_short can try again with more.
   claim if fails { identical(self, old self) }
   claim if fails Damaged { problem: :cut_short, .. } { rest.size < block.max_size }
   claim if succeeds { old @offset < @offset <= old @offset + rest.size }
+  claim if succeeds and result is some(found) { found.offset + found.block.size == @offset }
+  claim never panics
 
   offset = @offset
   if rest.first() == end_tag {
@@ -132,21 +156,26 @@ pub fn Reader.next(edit self, rest: [u8]) -> Found? fails Damaged {
 // A CRC of whole blocks wouldn't do, since each block's own CRC would cancel out its contents.
 fn sealed(seal: u32, bytes: [u8]) -> u32 { crc.crc32(seal, bytes.last_items(block.checksum_size)) }
 
-pub fn event_count(blocks: [Found]) -> Int { blocks.sum(found => Int(found.block.event_count)) }
+// Returns where each block's events start among all of them, and then where the last one's end.
+fn bounds_of(blocks: [Found], max_events: Size) -> List<Int> fails TooManyEvents {
+  claim if succeeds {
+    are_bounds(result, blocks) and result[blocks.size] <= max_events
+  }
 
-// Decodes blocks on all cores.
-fn decode_into(blocks: [Found], edit events: [Event]) fails Damaged {
-  require events.size == event_count(blocks)
+  var bounds: List<Int> = [0], total: Size = 0
+  for i, found in blocks {
+    invariant are_bounds(bounds, blocks[..i]) and bounds[i] == total <= max_events
 
-  var bounds: List<Int> = [0]
-  for i, found in blocks { bounds.push(bounds[i] + found.block.event_count) }
-  parallel.parts(edit events, bounds, (i, edit part) => {
-    var done = 0
-    blocks[i].block.decode(tile => {
-      part[done..done + tile.size].copy_from(tile)
-      done += tile.size
-    }) catch problem {
-      fail Damaged { offset: blocks[i].offset, problem }
-    }
-  })
+    if found.block.event_count > max_events - total { fail TooManyEvents { max_events } }
+    total += found.block.event_count
+    bounds.push(total)
+  }
+
+  bounds
+}
+
+spec fn are_bounds(bounds: [Int], blocks: [Found]) -> Bool {
+  bounds.size == blocks.size + 1
+    and (every bound in bounds { 0 <= bound <= bounds[blocks.size] })
+    and every i, found in blocks { bounds[i + 1] == bounds[i] + found.block.event_count }
 }
