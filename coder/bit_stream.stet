@@ -11,6 +11,7 @@
 // The encoder works backward from the last event with every state at 0, so that's where the decoder
 // has to end up. They are in encoder.stet and decoder.stet.
 
+import cursor/low_bits { word_matches }
 import ./shares { table_bits }
 import ./tables { State }
 
@@ -37,5 +38,12 @@ pub fn padded(stream: [u8]) -> List<u8> { concat([stream, [0; spare_bytes]]) }
 
 // Returns at least word_bits bits from a position on, or none if it's past the stream's end.
 pub inline fn word_at(padded_stream: [u8], position: Int) -> u64? {
+  claim if position >= 0 { (result is none) == (position / 8 + 8 > padded_stream.size) }
+  claim if result is some(word) { word_matches(word, padded_stream, position, 0, word_bits) }
+
+  proof if 0 <= position and position / 8 + 8 <= padded_stream.size {
+    low_bits.shifted_load_matches(padded_stream, position)
+  }
+
   (try padded_stream.le64(position >> 3)) >> (position & 7)
 }
