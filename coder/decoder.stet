@@ -31,17 +31,28 @@ pub fn decode(
   pace: Pace,
   visit: fn(Int, [Event]),
 ) -> Bool {
+  spec stream = Stream { steps: tables.decoding(shares), bytes: padded }
+
+  // So the pace makes no difference.
+  claim result == stream.ends_at(size)
+
   steps = tables.decoding(shares)
-  spec stream = Stream { steps, bytes: padded }
+  proof never_goes_back(stream, 0, size)
   var reader = Reader.open(padded, proof_only(steps)) else return false
   stream_bits = 8 * (padded.size - spare_bytes)
   var skipper: Skipper? = none, tiles = [Event.scatter; 2 * tile_events]
   if pace is :skipping {
-    skipper = Skipper(steps, shares.commonest(), reader.position, reader.states)
+    skipper = Skipper(steps, shares, reader.position, reader.states, proof_only(stream))
   }
 
-  for start in 0..size by tile_events {
-    invariant skipper is not none or reader.is_at(stream, start)
+  var start: EventCount = 0
+  while start < size {
+    invariant start == size or (start < size and start % lanes == 0)
+    invariant if skipper is some(skipping) {
+      skipping.stream == stream and skipping.done == start
+    } else {
+      reader.is_at(stream, start)
+    }
 
     count = min(tile_events, size - start)
     is_read = if edit skipper is some(skipping) {
@@ -50,15 +61,18 @@ pub fn decode(
       reader.read(padded, steps, start, edit tiles[..count])
     }
 
+    proof never_goes_back(stream, start + count, size)
     if not is_read { return false }
+    prove stream.has_events(start, tiles[..count])
     visit(start, tiles[..count])
+    start += count
   }
 
   if skipper is some(skipping) {
     return skipping.position == stream_bits and skipping.has_ended()
   }
 
-  reader.position == stream_bits and reader.states == [0; lanes]
+  reader.position == stream_bits and reader.has_ended(proof_only(stream), size)
 }
 
 // The position is counted in bits.
@@ -139,6 +153,17 @@ fn Reader.read(
   }
 
   true
+}
+
+fn Reader.has_ended(self, _stream: ProofOnly<Stream>, _size: EventCount) -> Bool {
+  proved require @is_at(_stream, _size)
+  claim result == every i in _size.._size + lanes { _stream.state(i) == 0 }
+
+  prove every lane in 0..lanes {
+    @states[lane] == _stream.state(_size + (lane + 4 - _size % 4) % 4)
+  }
+
+  @states == [0; lanes]
 }
 
 // Reads whole groups from one word each, and returns how many events that was. It stops before a

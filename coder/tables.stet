@@ -113,6 +113,7 @@ pub fn encoding(shares: Shares) -> Encoding {
 pub fn decoding(shares: Shares) -> Decoding {
   claim result.follows(shares)
   claim never panics
+  claim terminates
 
   [scatters, absorbs, reflects] = shares.slots
   (a, b, c) = (max(scatters, 1), max(absorbs, 1), max(reflects, 1))
@@ -185,4 +186,25 @@ fn Dealer.deal(edit self) -> Int {
   @due += @interval
   @left -= 1
   start
+}
+
+// No other state has state 0's step.
+pub proof fn steps_differ(steps: Decoding, shares: Shares, state: State) {
+  require steps.follows(shares), state > 0
+  claim steps.event[state] != steps.event[0]
+    or steps.base[state] != steps.base[0]
+    or steps.width[state] != steps.width[0]
+
+  prove steps.has_step(shares, 0) and steps.has_step(shares, state)
+  prove if steps.event[state] == steps.event[0] {
+    steps.event[..state].count_of(steps.event[0]) > 0
+  }
+}
+
+// A step that takes no bits is of a kind that has over half of the table.
+pub proof fn only_commonest_is_free(steps: Decoding, shares: Shares, state: State) {
+  require steps.follows(shares)
+  claim if steps.width[state] == 0 { steps.event[state] == shares.commonest() }
+
+  prove steps.has_step(shares, state)
 }
