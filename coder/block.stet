@@ -13,6 +13,10 @@ import ./bit_writer { Writer }
 import ./decoder
 import ./encoder
 import ./events { Event, EventCount, max_block_events }
+import ./meaning {
+  block_events, event_count_of, event_of, is_block, header_is_kept, is_well_formed, shares_of,
+  size_of,
+}
 import ./packed { Packed }
 import ./shares { Shares, normalise }
 
@@ -79,24 +83,23 @@ pub fn encode_packed(take events: Packed) -> List<u8> {
 
 // Decodes bytes that are exactly one block.
 pub fn decode(bytes: [u8]) -> List<Event> fails Problem {
-  claim if succeeds { is_intact(bytes) }
+  claim succeeds == is_block(bytes)
+  claim if succeeds { result == block_events(bytes) }
   claim never panics
   claim terminates
 
+  proof unfold is_block(bytes)
   block = read(bytes)
   if block.size < bytes.size { fail :trailing_bytes }
   var events = List<Event>()
   events.reserve_exact(block.event_count)
-  block.decode((_, tile) => events.extend(tile))
-  events
-}
+  block.decode((_start, tile) => {
+    invariant _start <= block.event_count and events == block_events(block.bytes)[.._start]
 
-// Whether the bytes have the size and the checksum that they say they have.
-pub spec fn is_intact(bytes: [u8]) -> Bool {
-  end = bytes.size - 4
-  end >= 15
-    and bytes.load_le32(1) == bytes.size
-    and bytes.load_le32(end) == crc.crc32_of(0, bytes[..end])
+    events.extend(tile)
+  })
+
+  events
 }
 
 // A block whose header and checksum have been checked.
@@ -105,18 +108,25 @@ pub type Block {
   pub readonly event_count: EventCount,
   shares: Shares,
   padded_stream: List<u8>,
+  pub readonly bytes: ProofOnly<List<u8>>,
 }
+  claim is_well_formed(@bytes) and @size == @bytes.size and @event_count == event_count_of(@bytes)
+  claim shares_of(@bytes) == @shares and @padded_stream == @bytes[15..@size - 4] + [u8(0); 8]
 
 // Reads the block that the input starts with.
 pub fn read(input: [u8]) -> Block fails Problem {
+  spec size_said = size_of(input)
+
+  claim succeeds == (size_said <= input.size and is_well_formed(input[..size_said]))
   claim if succeeds {
-    result.size <= input.size and is_intact(input[..result.size])
+    result.size == size_said and result.bytes == input[..size_said]
   }
 
   // A reader is never left waiting for more than one block.
   claim if fails :cut_short { input.size < max_size }
   claim never panics
 
+  proof if size_said <= input.size and size_said >= header_size { header_is_kept(input, size_said) }
   if input.first() is some(first) and first != tag { fail :bad_header }
   if input.size < header_size { fail :cut_short }
   size = Int(input.load_le32(size_at))
@@ -135,23 +145,32 @@ pub fn read(input: [u8]) -> Block fails Problem {
   if input.size < size { fail :cut_short }
   end = size - checksum_size
   if input.load_le32(end) != crc.crc32(0, input[..end]) { fail :bad_checksum }
-  Block { size, event_count, shares, padded_stream: bit_stream.padded(input[header_size..end]) }
+  padded_stream = bit_stream.padded(input[header_size..end])
+  Block { size, event_count, shares, padded_stream, bytes: proof_only(input[..size]) }
 }
 
 pub fn Block.decode_into(self, edit events: [Event]) fails Problem {
   require events.size == @event_count
+  claim succeeds == is_block(@bytes)
+  claim if succeeds { events == block_events(@bytes) }
   claim never panics
   claim terminates
 
-  @decode((start, tile) => events[start..start + tile.size].copy_from(tile))
+  @decode((start, tile) => {
+    invariant start <= @event_count and events[..start] == block_events(@bytes)[..start]
+
+    events[start..start + tile.size].copy_from(tile)
+  })
 }
 
 pub fn Block.decode_packed(self, edit events: Packed) fails Problem {
+  claim succeeds == is_block(@bytes)
+  claim if succeeds { events.contents == block_events(@bytes) }
   claim never panics
 
   events.clear()
   @decode((_start, tile) => {
-    invariant events.size <= _start
+    invariant _start <= @event_count and events.contents == block_events(@bytes)[.._start]
 
     events.extend(tile)
   })
@@ -160,10 +179,18 @@ pub fn Block.decode_packed(self, edit events: Packed) fails Problem {
 // Calls visit with the events in order, a few thousand at a time, and with where those start. If
 // this fails, they mean nothing.
 fn Block.decode(self, visit: fn(Int, [Event])) fails Problem {
+  claim succeeds == is_block(@bytes)
+
+  proof unfold is_block(@bytes)
+  proof unfold block_events(@bytes)
+  prove every i in 0..@event_count { block_events(@bytes)[i] == event_of(@bytes, i) }
   if @shares.sole_event() is some(event) {
     tile = [event; bit_stream.tile_events]
-    for start in 0..@event_count by tile.size {
-      visit(start, tile.first_items(@event_count - start))
+    var start: EventCount = 0
+    while start < @event_count {
+      count = min(tile.size, @event_count - start)
+      visit(start, tile[..count])
+      start += count
     }
   } else {
     pace = decoder.best_pace(@shares, @event_count)
