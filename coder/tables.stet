@@ -79,6 +79,7 @@ pub fn encoding(shares: Shares) -> Encoding {
   }
 
   claim never panics
+  claim terminates
 
   steps = decoding(shares)
   var moves = [[u16(0); table_size]; 4]
