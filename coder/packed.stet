@@ -258,24 +258,63 @@ pub simd fn Packed.counts(self) -> Counts {
   [@size - either, absorbs, either - absorbs]
 }
 
-// Deals the events of whole groups to four lanes in turn. It calls visit with a lane, a round, and
-// the codes of the lane's events in 32 rounds from that one on.
-pub inline fn each_row(groups: [u8], visit: fn(Int, Int, [Code; 32])) {
-  for number in 0..groups.size / group_bytes {
-    group = groups.chunk(number, group_bytes)
-    var dealt = [[u8(0); 32]; 4]
-    for k in 0..32 {
-      for lane in 0..4 { dealt[lane][k] = group[4 * k + lane] }
-    }
+// A group whose events have been dealt to four lanes in turn.
+pub type Dealt { lanes: [[u8; 32]; 4] }
 
-    for lane in 0..4 {
-      for quarter in 0..4 {
-        var row: [Code; 32] = [0; 32]
-        for k in 0..32 { row[k] = (dealt[lane][k] >> (2 * quarter)) & 3 }
-        visit(lane, 32 * (4 * number + quarter), row)
+// The code of a lane's event in one of the group's 128 rounds.
+pub spec fn Dealt.code(self, lane: Int, round: Int) -> Int {
+  require 0 <= lane < 4, round >= 0
+
+  field(@lanes[lane][round % 32], round / 32)
+}
+
+pub inline fn Packed.deal(self, number: Size) -> Dealt {
+  require number * group_events < @size
+  claim every lane in 0..4 {
+    every round in 0..128 {
+      if @contents.get(512 * number + 4 * round + lane) is some(event) {
+        result.code(lane, round) == Int(event)
       }
     }
   }
+
+  group = @storage.chunk(number, group_bytes)
+  var lanes = [[u8(0); 32]; 4]
+  for k in 0..32 {
+    invariant every j in 0..4 * k { lanes[j % 4][j / 4] == group[j] }
+
+    for lane in 0..4 {
+      invariant every j in 0..4 * k + lane { lanes[j % 4][j / 4] == group[j] }
+
+      lanes[lane][k] = group[4 * k + lane]
+    }
+  }
+
+  prove every lane in 0..4 {
+    every round in 0..128 {
+      field(lanes[lane][round % 32], round / 32)
+        == code_at(@storage, 512 * number + 4 * round + lane)
+    }
+  } by {
+    prove lanes[lane][round % 32] == group[4 * (round % 32) + lane]
+  }
+
+  Dealt { lanes }
+}
+
+// Returns the codes of a lane's events in a quarter of the rounds.
+pub inline fn Dealt.row(self, lane: Int, quarter: Int) -> [Code; 32] {
+  require 0 <= lane < 4, 0 <= quarter < 4
+  claim every k in 0..32 { result[k] == @code(lane, 32 * quarter + k) }
+
+  var row: [Code; 32] = [0; 32]
+  for k in 0..32 {
+    invariant every j in 0..k { row[j] == field(@lanes[lane][j], quarter) }
+
+    row[k] = (@lanes[lane][k] >> (2 * quarter)) & 3
+  }
+
+  row
 }
 
 pub fn Packed.unpack_into(self, edit events: [Event]) {
