@@ -68,6 +68,8 @@ pub fn split_blocks(bytes: [u8]) -> List<[u8]> fails Damaged {
 // Returns one block, which can be decoded with no other.
 pub fn encode_block(events: [Event]) -> List<u8> {
   require events.size <= max_block_events
+  claim never panics
+  claim terminates
 
   block.encode(events)
 }

@@ -2,7 +2,13 @@
 
 import crc
 import ./coder/packed { Packed }
-import ./photons { Event, decode_block, max_block_events }
+import ./photons { Event, decode_block, encode_block, max_block_events }
+
+// Decoding a block returns precisely the events that were recorded, whatever and however many.
+pub proof fn a_block_plays_back(events: [Event]) {
+  require events.size <= max_block_events
+  claim decode_block(encode_block(events)) == events
+}
 
 // Events come back from their two bits just as they went in.
 pub proof fn unpacking_undoes_packing(events: [Event]) {

@@ -9,16 +9,17 @@
 
 import crc
 import ./bit_stream
-import ./bit_writer { Writer }
 import ./decoder
 import ./encoder
 import ./events { Event, EventCount, max_block_events }
 import ./meaning {
   block_events, event_count_of, event_of, is_block, header_is_kept, is_well_formed, shares_of,
-  size_of,
+  sole_event_fills_the_block, stream_fills_the_block, size_of,
 }
 import ./packed { Packed }
+import ./plan { Plan, decoding_undoes_the_plan }
 import ./shares { Shares, normalise }
+import ./tables
 
 const tag: u8 = 'B'
 const size_at = 1
@@ -54,6 +55,8 @@ Problem is Shown {
 
 pub fn encode(events: [Event]) -> List<u8> {
   require events.size <= max_block_events
+  claim is_block(result) and block_events(result) == events
+  claim never panics
 
   var bytes = encode_packed(Packed.of(events))
   bytes.shrink_to_fit()
@@ -62,23 +65,58 @@ pub fn encode(events: [Event]) -> List<u8> {
 
 // The block's bytes take over the events' storage, which nearly always has room for them.
 pub fn encode_packed(take events: Packed) -> List<u8> {
+  claim is_block(result) and block_events(result) == events.contents
+  claim never panics
+
+  spec contents = events.contents
   (size, counts) = (events.size, events.counts())
   shares = normalise(counts)
-  writer: Writer? = if shares.sole_event() is none {
-    encoder.encode(events, counts, shares, encoder.best_pace(shares, size))
-  } else {
-    none
+  prove every event in contents { shares.slots[Int(event)] > 0 } by {
+    prove contents.count_of(event) > 0
   }
 
-  var bytes = events.into_buffer()
-  bytes.push(tag)
-  bytes.put_le32(0)  // The size isn't known yet.
-  bytes.put_le32(u32(size))
-  for slots in shares.slots { bytes.put_le16(u16(slots)) }
-  if writer is some(written) { bytes.extend(written.stream()) }
-  bytes.store_le32(size_at, u32(bytes.size + checksum_size))
-  bytes.put_le32(crc.crc32(0, bytes))
+  if shares.sole_event() is not none {
+    bytes = framed(size, shares, [], events.into_buffer())
+    proof sole_event_fills_the_block(bytes, shares, contents)
+    return bytes
+  }
+
+  writer = encoder.encode(events, counts, shares, encoder.best_pace(shares, size))
+  stream = writer.stream()
+  proof decoding_undoes_the_plan(
+    Plan { encoding: tables.encoding(shares), events: contents },
+    shares,
+    stream,
+  )
+  bytes = framed(size, shares, stream, events.into_buffer())
+  proof stream_fills_the_block(bytes, shares, contents)
   bytes
+}
+
+// Puts a header before a bit stream and a checksum after it, in an empty buffer.
+fn framed(
+  event_count: EventCount,
+  shares: Shares,
+  stream: [u8],
+  take buffer: List<u8>,
+) -> List<u8> {
+  proved require buffer.is_empty(), stream.size <= max_size
+  claim meaning.is_intact(result) and result[0] == 'B' and result[15..result.size - 4] == stream
+  claim event_count_of(result) == event_count and shares_of(result) == shares
+  claim never panics
+
+  [scatters, absorbs, reflects] = shares.slots
+  buffer.push(tag)
+  buffer.put_le32(u32(header_size + stream.size + checksum_size))
+  buffer.put_le32(u32(event_count))
+  buffer.put_le16(u16(scatters))
+  buffer.put_le16(u16(absorbs))
+  buffer.put_le16(u16(reflects))
+  buffer.extend(stream)
+  spec checked = buffer
+  buffer.put_le32(crc.crc32(0, buffer))
+  prove buffer[..checked.size] == checked
+  buffer
 }
 
 // Decodes bytes that are exactly one block.

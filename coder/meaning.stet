@@ -75,3 +75,22 @@ pub proof fn header_is_kept(bytes: [u8], size: Int) {
   claim size_of(bytes[..size]) == size_of(bytes) and shares_of(bytes[..size]) == shares_of(bytes)
   claim event_count_of(bytes[..size]) == event_count_of(bytes)
 }
+
+pub proof fn sole_event_fills_the_block(bytes: [u8], shares: Shares, events: [Event]) {
+  require is_well_formed(bytes), shares_of(bytes) == shares, event_count_of(bytes) == events.size
+  require shares.sole_event() is not none, every event in events { shares.slots[Int(event)] > 0 }
+  claim is_block(bytes) by { unfold is_block(bytes) }
+  claim block_events(bytes) == events by { unfold block_events(bytes) }
+
+  prove every i, event in events { event_of(bytes, i) == event }
+}
+
+pub proof fn stream_fills_the_block(bytes: [u8], shares: Shares, events: [Event]) {
+  require is_well_formed(bytes), shares_of(bytes) == shares, event_count_of(bytes) == events.size
+  require shares.sole_event() is none, stream_of(bytes, shares).ends_at(events.size)
+  require stream_of(bytes, shares).has_events(0, events)
+  claim is_block(bytes) by { unfold is_block(bytes) }
+  claim block_events(bytes) == events by { unfold block_events(bytes) }
+
+  prove every i, event in events { event_of(bytes, i) == event }
+}

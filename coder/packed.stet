@@ -67,6 +67,8 @@ pub fn Packed.of(events: [Event]) -> Packed {
 // These two pass storage back and forth between a Packed and a list of bytes. Neither keeps
 // what was in it.
 pub fn Packed.into_buffer(take self) -> List<u8> {
+  claim result.is_empty()
+
   var buffer = take @storage
   buffer.clear()
   buffer
