@@ -1,5 +1,7 @@
-// Says which bytes are a block, and what its events are. It's only here for claims, and follows the
-// description in block.stet.
+// Says which bytes are a block or a recording, and what their events are. It's only here for
+// claims, and follows the descriptions in block.stet and recording.stet.
+
+part proofs/meaning
 
 import crc
 import ./events { Event }
@@ -70,27 +72,54 @@ pub spec fn stream_of(bytes: [u8], shares: Shares) -> Stream {
   Stream { steps: tables.decoding(shares), bytes: bytes[15..bytes.size - 4] + [u8(0); 8] }
 }
 
-pub proof fn header_is_kept(bytes: [u8], size: Int) {
-  require 15 <= size <= bytes.size
-  claim size_of(bytes[..size]) == size_of(bytes) and shares_of(bytes[..size]) == shares_of(bytes)
-  claim event_count_of(bytes[..size]) == event_count_of(bytes)
+pub spec fn is_recording(bytes: [u8]) -> Bool { finishes(bytes, 0) }
+
+// Whether the bytes are the rest of a recording whose earlier blocks gave this seal.
+pub spec fn finishes(bytes: [u8], seal: u32) -> Bool {
+  opaque
+
+  decreases bytes.size
+
+  if not starts_with_block(bytes) { return bytes.size == 5 and starts_with_end_mark(bytes, seal) }
+  first = bytes[..size_of(bytes)]
+  is_block(first) and finishes(bytes[first.size..], seal_after(seal, first))
 }
 
-pub proof fn sole_event_fills_the_block(bytes: [u8], shares: Shares, events: [Event]) {
-  require is_well_formed(bytes), shares_of(bytes) == shares, event_count_of(bytes) == events.size
-  require shares.sole_event() is not none, every event in events { shares.slots[Int(event)] > 0 }
-  claim is_block(bytes) by { unfold is_block(bytes) }
-  claim block_events(bytes) == events by { unfold block_events(bytes) }
+// The events of the blocks that some bytes start with.
+pub spec fn events_in(bytes: [u8]) -> [Event] {
+  opaque
 
-  prove every i, event in events { event_of(bytes, i) == event }
+  decreases bytes.size
+
+  if not starts_with_block(bytes) { return [] }
+  block_events(bytes[..size_of(bytes)]) + events_in(bytes[size_of(bytes)..])
 }
 
-pub proof fn stream_fills_the_block(bytes: [u8], shares: Shares, events: [Event]) {
-  require is_well_formed(bytes), shares_of(bytes) == shares, event_count_of(bytes) == events.size
-  require shares.sole_event() is none, stream_of(bytes, shares).ends_at(events.size)
-  require stream_of(bytes, shares).has_events(0, events)
-  claim is_block(bytes) by { unfold is_block(bytes) }
-  claim block_events(bytes) == events by { unfold block_events(bytes) }
+pub spec fn starts_with_block(bytes: [u8]) -> Bool {
+  19 <= size_of(bytes) <= bytes.size and is_well_formed(bytes[..size_of(bytes)])
+}
 
-  prove every i, event in events { event_of(bytes, i) == event }
+pub spec fn starts_with_end_mark(bytes: [u8], seal: u32) -> Bool {
+  bytes.size >= 5 and bytes[0] == 'E' and bytes.load_le32(1) == seal
+}
+
+pub spec fn seal_after(seal: u32, block: [u8]) -> u32 {
+  crc.crc32_of(seal, block[max(block.size - 4, 0)..])
+}
+
+// Whether the bytes are whole blocks that a recording may start with, and have this seal and these
+// events.
+pub spec fn begins(bytes: [u8], seal: u32, events: [Event]) -> Bool {
+  opaque
+  leads_to(bytes, 0, seal) and events_in(bytes) == events
+}
+
+spec fn leads_to(bytes: [u8], from: u32, to: u32) -> Bool {
+  opaque
+
+  decreases bytes.size
+
+  if not starts_with_block(bytes) { return bytes.size == 0 and from == to }
+  first = bytes[..size_of(bytes)]
+  is_block(first) and leads_to(bytes[first.size..], seal_after(from, first), to)
 }

@@ -83,7 +83,7 @@ fn Recorder.add_past_tray(edit self, events: [Event]) -> List<u8> {
     shortfall = @held.round_up(@block_events) - @held
     start = events.size - (events.size - shortfall) % @block_events
     hold(events[..shortfall], @block_events, edit @blocks, edit @held)
-    parts = events[shortfall..start].chunks(@block_events).list()
+    parts = recording.parts_of(events[shortfall..start], @block_events)
     bytes = @writer.held_and_blocks(edit @blocks[..@held / @block_events], parts)
     @held = 0
   }

@@ -5,10 +5,13 @@
 //
 // Blocks stand alone, so it's only the mark that shows if whole ones are missing or out of order.
 
+part proofs/recording
+
 import crc
 import parallel
 import ./block { Block, Problem }
 import ./events as counting { Event, max_block_events }
+import ./meaning { begins, events_in, is_block, is_recording, seal_after }
 import ./packed { Packed }
 
 const end_tag: u8 = 'E'
@@ -42,10 +45,32 @@ TooManyEvents is Shown {
 }
 
 pub fn encode(events: [Event], block_events: BlockEvents) -> List<u8> {
+  claim is_recording(result) and events_in(result) == events
+
   var writer = Writer()
-  blocks = writer.blocks(events.chunks(block_events).list())
+  blocks = writer.blocks(parts_of(events, block_events))
   blocks + writer.end_mark()
 }
+
+// Cuts events into blocks.
+pub fn parts_of(events: [Event], block_events: BlockEvents) -> List<[Event]> {
+  claim joined(result) == events and every part in result { part.size <= block_events }
+
+  var parts = List<[Event]>(), start: Size = 0
+  while start < events.size {
+    invariant start <= events.size and joined(parts) == events[..start]
+    invariant every part in parts { part.size <= block_events }
+
+    end = min(start + block_events, events.size)
+    parts.push(events[start..end])
+    start = end
+  }
+
+  parts
+}
+
+pub spec fn joined<T: Exact>(parts: [[T]]) -> [T] { parts.flat_map(part => part) }
+pub spec fn contents_of(blocks: [Packed]) -> [Event] { blocks.flat_map(packed => packed.contents) }
 
 pub fn decode(input: [u8], max_events: Size) -> List<Event> fails Damaged | TooManyEvents {
   claim if succeeds { result.size <= max_events }
@@ -89,23 +114,48 @@ fn read_all(input: [u8]) -> List<Found> fails Damaged {
 }
 
 // Gives the bytes of a recording in order.
-pub type Writer { seal: u32 }
+pub type Writer {
+  seal: u32,
 
-pub fn Writer.new() -> Writer { Writer { seal: 0 } }
+  // All the bytes that it has given, and all the events that it has taken.
+  pub readonly bytes: ProofOnly<List<u8>> = proof_only([]),
+  pub readonly events: ProofOnly<List<Event>> = proof_only([]),
+}
+  claim begins(@bytes, @seal, @events)
+
+pub fn Writer.new() -> Writer {
+  claim result.bytes == [] and result.events == []
+
+  proof meaning.nothing_begins()
+  Writer { seal: 0 }
+}
 
 // Encodes each part as a block, on all cores.
 pub fn Writer.blocks(edit self, parts: [[Event]]) -> List<u8> {
+  proved require every part in parts { part.size <= max_block_events }
+  claim @bytes == old @bytes + result and @events == old @events + joined(parts)
+
   var held = List<Packed>()
   @held_and_blocks(edit held, parts)
 }
 
 // The same, after some blocks that are already packed. Those are left empty, to be used again.
 pub fn Writer.held_and_blocks(edit self, edit held: [Packed], parts: [[Event]]) -> List<u8> {
+  proved require every part in parts { part.size <= max_block_events }
   claim every packed in held { packed.size == 0 }
+  claim @bytes == old @bytes + result
+  claim @events == old @events + contents_of(old held) + joined(parts)
 
   held_count = held.size
+  spec wanted = held.map(packed => packed.contents) + parts
   var blocks = List.filled(held_count + parts.size, List<u8>())
   parallel.each_index(blocks.size, i => {
+    invariant every k in 0..i {
+      is_block(blocks[k]) and meaning.block_events(blocks[k]) == wanted[k]
+    }
+
+    invariant every k in i..held_count { held[k].contents == wanted[k] }
+
     blocks[i] = if i < held_count {
       block.encode_packed(replace(edit held[i], Packed()))
     } else {
@@ -113,13 +163,37 @@ pub fn Writer.held_and_blocks(edit self, edit held: [Packed], parts: [[Event]]) 
     }
   })
 
-  for bytes in blocks { @seal = sealed(@seal, bytes) }
-  joined = blocks.flatten()
+  for i, bytes in blocks {
+    invariant @bytes == old @bytes + joined(blocks[..i])
+    invariant @events == old @events + joined(wanted[..i])
+
+    @add(bytes)
+  }
+
+  proof held_blocks_come_first(old held, parts)
+  all_bytes = blocks.flatten()
   for i, edit packed in held { packed = Packed.in_buffer(blocks[i].take()) }
-  joined
+  all_bytes
 }
 
-pub fn Writer.end_mark(self) -> List<u8> { concat([[end_tag], @seal.le_bytes()]) }
+fn Writer.add(edit self, bytes: [u8]) {
+  proved require is_block(bytes)
+  claim @bytes == old @bytes + bytes and @events == old @events + meaning.block_events(bytes)
+
+  proof meaning.block_follows(@bytes, @seal, @events, bytes)
+  @seal = sealed(@seal, bytes)
+  @bytes = proof_only(@bytes + bytes)
+  @events = proof_only(@events + meaning.block_events(bytes))
+}
+
+pub fn Writer.end_mark(self) -> List<u8> {
+  claim is_recording(@bytes + result) and events_in(@bytes + result) == @events
+
+  mark = concat([[end_tag], @seal.le_bytes()])
+  proof meaning.rest_follows(@bytes, @seal, @events, mark)
+  proof meaning.end_mark_comes_last(mark, @seal)
+  mark
+}
 
 // Goes through a recording in order. The offset is how many of its bytes have been accepted.
 pub type Reader { pub readonly offset: Size, seal: u32 }
@@ -154,7 +228,11 @@ pub fn Reader.next(edit self, rest: [u8]) -> Found? fails Damaged {
 }
 
 // A CRC of whole blocks wouldn't do, since each block's own CRC would cancel out its contents.
-fn sealed(seal: u32, bytes: [u8]) -> u32 { crc.crc32(seal, bytes.last_items(block.checksum_size)) }
+fn sealed(seal: u32, bytes: [u8]) -> u32 {
+  claim result == seal_after(seal, bytes)
+
+  crc.crc32(seal, bytes.last_items(block.checksum_size))
+}
 
 // Returns where each block's events start among all of them, and then where the last one's end.
 fn bounds_of(blocks: [Found], max_events: Size) -> List<Int> fails TooManyEvents {
