@@ -2,12 +2,17 @@
 
 import crc
 import ./coder/packed { Packed }
-import ./photons { Event, decode_block, encode_block, max_block_events }
+import ./photons { BlockEvents, Event, decode_block, encode_block, max_block_events }
 
 // Decoding a block returns precisely the events that were recorded, whatever and however many.
 pub proof fn a_block_plays_back(events: [Event]) {
   require events.size <= max_block_events
   claim decode_block(encode_block(events)) == events
+}
+
+// So does decoding a recording, whatever the size of its blocks.
+pub proof fn a_recording_plays_back(events: [Event], block_events: BlockEvents) {
+  claim photons.decode(photons.encode(events, block_events), events.size) == events
 }
 
 // Events come back from their two bits just as they went in.

@@ -11,7 +11,10 @@ import crc
 import parallel
 import ./block { Block, Problem }
 import ./events as counting { Event, max_block_events }
-import ./meaning { begins, events_in, is_block, is_recording, seal_after }
+import ./meaning {
+  begins, events_in, finishes, is_block, is_recording, seal_after, starts_with_block,
+  starts_with_end_mark,
+}
 import ./packed { Packed }
 
 const end_tag: u8 = 'E'
@@ -73,7 +76,8 @@ pub spec fn joined<T: Exact>(parts: [[T]]) -> [T] { parts.flat_map(part => part)
 pub spec fn contents_of(blocks: [Packed]) -> [Event] { blocks.flat_map(packed => packed.contents) }
 
 pub fn decode(input: [u8], max_events: Size) -> List<Event> fails Damaged | TooManyEvents {
-  claim if succeeds { result.size <= max_events }
+  claim succeeds == (is_recording(input) and events_in(input).size <= max_events)
+  claim if succeeds { result == events_in(input) }
 
   blocks = read_all(input)
   bounds = bounds_of(blocks, max_events)
@@ -81,11 +85,23 @@ pub fn decode(input: [u8], max_events: Size) -> List<Event> fails Damaged | TooM
 
   // A pass returns its refusal, since the prover can't follow one that fails.
   refusals: List<Problem?> = parallel.map_parts(edit events, bounds, (i, edit part) => {
+    invariant events.size == bounds[blocks.size]
+    invariant every k in 0..i {
+      if is_block(blocks[k].block.bytes) {
+        events[bounds[k]..bounds[k + 1]] == meaning.block_events(blocks[k].block.bytes)
+      }
+    }
+
     blocks[i].block.decode_into(edit part) catch problem { return problem }
     none
   })
 
+  prove every k, found in blocks { (refusals[k] is none) == is_block(found.block.bytes) }
   for i, refusal in refusals {
+    invariant every k in 0..i { is_block(blocks[k].block.bytes) }
+    invariant events[..bounds[i]] == events_of(blocks[..i])
+
+    proof events_follow_blocks(blocks, i)
     if refusal is some(problem) { fail Damaged { offset: blocks[i].offset, problem } }
   }
 
@@ -101,11 +117,31 @@ fn read_all(input: [u8]) -> List<Found> fails Damaged {
     every found in result { found.offset + found.block.size <= input.size }
   }
 
+  // It checks all but the bit streams.
+  claim if succeeds {
+    is_recording(input) == are_blocks(result) and events_in(input) == events_of(result)
+  } else {
+    not is_recording(input)
+  }
+
   claim never panics
   claim terminates
 
   var reader = Reader(), blocks = List<Found>()
-  while reader.next(input[reader.offset..]) is some(found) { blocks.push(found) }
+  loop {
+    spec rest = input[reader.offset..]
+
+    invariant reader.offset <= input.size
+    invariant every found in blocks { found.offset + found.block.size <= input.size }
+    invariant is_recording(input) == (are_blocks(blocks) and finishes(rest, reader.seal))
+    invariant events_in(input) == events_of(blocks) + events_in(rest)
+    decreases input.size - reader.offset
+
+    proof unfold finishes(rest, reader.seal)
+    proof unfold events_in(rest)
+    blocks.push(reader.next(input[reader.offset..]) else break)
+  }
+
   if reader.offset < input.size {
     fail Damaged { offset: reader.offset, problem: :trailing_bytes }
   }
@@ -196,7 +232,7 @@ pub fn Writer.end_mark(self) -> List<u8> {
 }
 
 // Goes through a recording in order. The offset is how many of its bytes have been accepted.
-pub type Reader { pub readonly offset: Size, seal: u32 }
+pub type Reader { pub readonly offset: Size, pub readonly seal: u32 }
 pub data Found { offset: Size, block: Block }
 
 pub fn Reader.new() -> Reader { Reader { offset: 0, seal: 0 } }
@@ -210,7 +246,18 @@ pub fn Reader.next(edit self, rest: [u8]) -> Found? fails Damaged {
   claim if fails { identical(self, old self) }
   claim if fails Damaged { problem: :cut_short, .. } { rest.size < block.max_size }
   claim if succeeds { old @offset < @offset <= old @offset + rest.size }
-  claim if succeeds and result is some(found) { found.offset + found.block.size == @offset }
+  claim succeeds == (starts_with_block(rest) or starts_with_end_mark(rest, old @seal))
+  claim if succeeds {
+    if result is some(found) {
+      starts_with_block(rest)
+        and found.block.bytes == rest[..meaning.size_of(rest)]
+        and (found.offset, found.offset + found.block.size) == (old @offset, @offset)
+        and @seal == seal_after(old @seal, found.block.bytes)
+    } else {
+      starts_with_end_mark(rest, @seal) and @offset == old @offset + 5 and @seal == old @seal
+    }
+  }
+
   claim never panics
 
   offset = @offset
@@ -236,14 +283,17 @@ fn sealed(seal: u32, bytes: [u8]) -> u32 {
 
 // Returns where each block's events start among all of them, and then where the last one's end.
 fn bounds_of(blocks: [Found], max_events: Size) -> List<Int> fails TooManyEvents {
+  claim succeeds == (events_of(blocks).size <= max_events)
   claim if succeeds {
-    are_bounds(result, blocks) and result[blocks.size] <= max_events
+    are_bounds(result, blocks) and result[blocks.size] == events_of(blocks).size
   }
 
   var bounds: List<Int> = [0], total: Size = 0
   for i, found in blocks {
     invariant are_bounds(bounds, blocks[..i]) and bounds[i] == total <= max_events
+    invariant total == events_of(blocks[..i]).size
 
+    proof events_follow_blocks(blocks, i)
     if found.block.event_count > max_events - total { fail TooManyEvents { max_events } }
     total += found.block.event_count
     bounds.push(total)
@@ -252,8 +302,19 @@ fn bounds_of(blocks: [Found], max_events: Size) -> List<Int> fails TooManyEvents
   bounds
 }
 
+pub spec fn are_blocks(blocks: [Found]) -> Bool {
+  every found in blocks { is_block(found.block.bytes) }
+}
+
+pub spec fn events_of(blocks: [Found]) -> [Event] {
+  blocks.flat_map(found => meaning.block_events(found.block.bytes))
+}
+
 spec fn are_bounds(bounds: [Int], blocks: [Found]) -> Bool {
   bounds.size == blocks.size + 1
-    and (every bound in bounds { 0 <= bound <= bounds[blocks.size] })
+    and bounds[0] == 0
+    and (every later, bound in bounds {
+      every i in 0..=later { 0 <= bounds[i] <= bound }
+    })
     and every i, found in blocks { bounds[i + 1] == bounds[i] + found.block.event_count }
 }

@@ -10,3 +10,15 @@ proof fn held_blocks_come_first(held: [Packed], parts: [[Event]]) {
   flat_map_join(first, parts, part => part)
   flat_map_same(first, part => part, held, packed => packed.contents)
 }
+
+pub proof fn events_follow_blocks(blocks: [Found], i: Int) {
+  spec events = meaning.block_events(blocks[i].block.bytes)
+
+  require 0 <= i < blocks.size
+
+  claim events_of(blocks[..i + 1]) == events_of(blocks[..i]) + events
+  claim events_of(blocks[..i + 1]).size <= events_of(blocks).size
+
+  prove blocks == blocks[..i + 1] + blocks[i + 1..]
+  flat_map_join(blocks[..i + 1], blocks[i + 1..], found => meaning.block_events(found.block.bytes))
+}
