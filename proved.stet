@@ -1,8 +1,9 @@
 // Laws about more than one call. This file is only here for its proofs, and users can't import it.
 
 import crc
+import ./coder/meaning { events_in, is_recording }
 import ./coder/packed { Packed }
-import ./photons { BlockEvents, Event, decode_block, encode_block, max_block_events }
+import ./photons { BlockEvents, Event, Recorder, decode_block, encode_block, max_block_events }
 
 // Decoding a block returns precisely the events that were recorded, whatever and however many.
 pub proof fn a_block_plays_back(events: [Event]) {
@@ -13,6 +14,28 @@ pub proof fn a_block_plays_back(events: [Event]) {
 // So does decoding a recording, whatever the size of its blocks.
 pub proof fn a_recording_plays_back(events: [Event], block_events: BlockEvents) {
   claim photons.decode(photons.encode(events, block_events), events.size) == events
+}
+
+// And so does decoding what a Recorder returned, however the events were handed in.
+pub proof fn a_recorder_plays_back(pieces: [List<Event>], block_events: BlockEvents) {
+  spec events = pieces.flat_map(piece => piece)
+
+  require events.size <= 1 << 56
+
+  claim photons.decode(recorded(pieces, block_events), events.size) == events
+}
+
+fn recorded(pieces: [List<Event>], block_events: BlockEvents) -> List<u8> {
+  claim is_recording(result) and events_in(result) == pieces.flat_map(piece => piece)
+
+  var recorder = Recorder(block_events), bytes = List<u8>()
+  for i, piece in pieces {
+    invariant bytes == recorder.bytes() and recorder.events() == pieces[..i].flat_map(each => each)
+
+    bytes.append(recorder.add(piece))
+  }
+
+  bytes + recorder.finish()
 }
 
 // Events come back from their two bits just as they went in.

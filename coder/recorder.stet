@@ -1,8 +1,13 @@
 // Makes a recording from events that come a few or many at a time.
 
+part proofs/recorder
+
 import ./events { Event }
+import ./meaning { events_in, is_recording }
 import ./packed { Packed }
-import ./recording { BlockEvents, Writer, batch_blocks, default_block_events, max_batch_events }
+import ./recording {
+  BlockEvents, Writer, batch_blocks, contents_of, default_block_events, max_batch_events,
+}
 
 // Events that come a few at a time are gathered in a tray of this size, and handled together.
 const tray_size = 8192
@@ -29,12 +34,24 @@ pub unique type Recorder {
   claim @batch_events % @block_events == 0
   claim are_within(@blocks, @block_events, @batch_events)
 
+  // The blocks are filled in order.
+  claim are_filled(@blocks, @block_events, @held)
+
+// All the events that it has been given, and all the bytes that it has returned.
+pub spec fn Recorder.events(self) -> [Event] {
+  @writer.events + contents_of(@blocks) + @tray[..@gathered]
+}
+
+pub spec fn Recorder.bytes(self) -> [u8] { @writer.bytes }
+
 spec fn are_within(blocks: [Packed], block_events: Int, batch_events: Int) -> Bool {
   blocks.size * block_events <= batch_events
     and every block in blocks { block.size <= block_events }
 }
 
 pub fn Recorder.new(block_events: BlockEvents = default_block_events) -> Recorder {
+  claim result.events() == [] and result.bytes() == []
+
   batch_events = min(batch_blocks, max_batch_events / block_events) * block_events
   Recorder {
     block_events,
@@ -51,6 +68,8 @@ pub fn Recorder.new(block_events: BlockEvents = default_block_events) -> Recorde
 // Returns the recording's next bytes. There are none until it has enough events to keep several
 // cores busy, and then it encodes every whole block.
 pub inline fn Recorder.add(edit self, events: [Event]) -> List<u8> {
+  claim @events() == (old self).events() + events and @bytes() == (old self).bytes() + result
+
   // This much is inlined, since a simulation may call it for each photon.
   (at, size) = (@gathered, events.size)
   if ((size - 1) & ~3) != 0 or at + size > @tray_limit { return @add_any(events) }
@@ -63,18 +82,24 @@ pub inline fn Recorder.add(edit self, events: [Event]) -> List<u8> {
   slots[2] = events[(size - 1) & 2]
   slots[3] = events[size - 1]
   @gathered = at + size
+  prove @tray[..@gathered] == (old @tray)[..at] + events by { cases size }
   []
 }
 
 fn Recorder.add_any(edit self, events: [Event]) -> List<u8> {
+  claim @events() == (old self).events() + events and @bytes() == (old self).bytes() + result
+
   end = @gathered + events.size
   if end > @tray_limit { return @add_past_tray(events) }
   @tray[@gathered..end].copy_from(events)
   @gathered = end
+  prove @tray[..end] == (old @tray)[..old @gathered] + events
   []
 }
 
 fn Recorder.add_past_tray(edit self, events: [Event]) -> List<u8> {
+  claim @events() == (old self).events() + events and @bytes() == (old self).bytes() + result
+
   hold(@tray[..@gathered], @block_events, edit @blocks, edit @held)
   @gathered = 0
   var bytes = List<u8>(), start = 0
@@ -84,8 +109,8 @@ fn Recorder.add_past_tray(edit self, events: [Event]) -> List<u8> {
     start = events.size - (events.size - shortfall) % @block_events
     hold(events[..shortfall], @block_events, edit @blocks, edit @held)
     parts = recording.parts_of(events[shortfall..start], @block_events)
-    bytes = @writer.held_and_blocks(edit @blocks[..@held / @block_events], parts)
-    @held = 0
+    bytes = write(edit @writer, @block_events, edit @blocks, edit @held, parts)
+    prove events == events[..shortfall] + events[shortfall..start] + events[start..]
   }
 
   hold(events[start..], @block_events, edit @blocks, edit @held)
@@ -94,26 +119,59 @@ fn Recorder.add_past_tray(edit self, events: [Event]) -> List<u8> {
 }
 
 fn hold(events: [Event], block_events: BlockEvents, edit blocks: List<Packed>, edit held: Size) {
-  claim held == old held + events.size
+  proved require are_filled(blocks, block_events, held), held + events.size <= max_batch_events
+  claim held == old held + events.size and are_filled(blocks, block_events, held)
+  claim contents_of(blocks) == contents_of(old blocks) + events
   claim blocks.size == (old blocks).size or (blocks.size - 1) * block_events < held
-  claim if (old blocks).all(block => block.size <= block_events) {
-    every block in blocks { block.size <= block_events }
-  }
+  claim never panics
 
-  var rest = events
-  while not rest.is_empty() {
-    if held / block_events == blocks.size { blocks.push(Packed(block_events)) }
-    edit block = blocks[held / block_events]
-    piece = rest.first_items(block_events - block.size)
-    block.extend(piece)
+  var done: Size = 0
+  while done < events.size {
+    invariant done <= events.size and held == old held + done
+    invariant are_filled(blocks, block_events, held)
+    invariant contents_of(blocks) == contents_of(old blocks) + events[..done]
+    invariant blocks.size == (old blocks).size or (blocks.size - 1) * block_events < held
+    decreases events.size - done
+
+    number = held / block_events
+    if number == blocks.size { blocks.push(Packed(block_events)) }
+    spec before = blocks
+    proof one_block_is_open(blocks, block_events, held)
+    piece = events[done..].first_items(block_events - blocks[number].size)
+    blocks[number].extend(piece)
+    proof open_block_is_extended(before, blocks, block_events, held, piece)
     held += piece.size
-    rest = rest[piece.size..]
+    done += piece.size
   }
+}
+
+// Encodes the held events, and then some parts.
+fn write(
+  edit writer: Writer,
+  block_events: BlockEvents,
+  edit blocks: List<Packed>,
+  edit held: Size,
+  parts: [[Event]],
+) -> List<u8> {
+  proved require are_filled(blocks, block_events, held)
+  proved require every part in parts { part.size <= block_events }
+  claim held == 0 and are_filled(blocks, block_events, 0) and blocks.size == (old blocks).size
+  claim contents_of(blocks) == [] and writer.bytes == old writer.bytes + result
+  claim writer.events == old writer.events + contents_of(old blocks) + recording.joined(parts)
+
+  count = held.ceil_div(block_events)
+  proof later_blocks_are_empty(blocks, block_events, held, count)
+  bytes = writer.held_and_blocks(edit blocks[..count], parts)
+  proof empty_blocks_hold_nothing(blocks)
+  held = 0
+  bytes
 }
 
 // Returns the rest of the recording. Without it, the recording is refused as cut short.
 pub fn Recorder.finish(take self) -> List<u8> {
+  claim is_recording(@bytes() + result) and events_in(@bytes() + result) == @events()
+
   hold(@tray[..@gathered], @block_events, edit @blocks, edit @held)
-  blocks = @writer.held_and_blocks(edit @blocks[..@held.ceil_div(@block_events)], [])
+  blocks = write(edit @writer, @block_events, edit @blocks, edit @held, [])
   blocks + @writer.end_mark()
 }
