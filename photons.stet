@@ -2,6 +2,9 @@
 
 pub module
 
+// Every index and sum in the package has to be proved safe.
+must only panic explicitly
+
 import system
 import ./coder/block
 import ./coder/events as counting
@@ -32,6 +35,9 @@ pub const max_block_events = counting.max_block_events
 
 // Returns a recording of any number of events, made on all cores.
 pub fn encode(events: [Event], block_events: BlockEvents = default_block_events) -> List<u8> {
+  claim never panics
+  claim terminates
+
   recording.encode(events, block_events)
 }
 

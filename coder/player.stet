@@ -44,7 +44,11 @@ type Buffer {
   claim @bytes.size - @last_piece_size < block.max_size <= 25_200_000
   claim @offset + @bytes.size <= recording.max_size
 
-fn Buffer.rest(self, offset: Size) -> [u8] { @bytes[offset - @offset..] }
+fn Buffer.rest(self, offset: Size) -> [u8] {
+  require @offset <= offset <= @offset + @bytes.size
+
+  @bytes[offset - @offset..]
+}
 
 fn Buffer.can_add(self, piece: [u8]) -> Bool {
   piece.size <= recording.max_size - @offset - @bytes.size
@@ -52,6 +56,7 @@ fn Buffer.can_add(self, piece: [u8]) -> Bool {
 
 // Drops the bytes before an offset, and adds a piece.
 fn Buffer.refill(edit self, offset: Size, take piece: List<u8>) {
+  require @offset <= offset <= @offset + @bytes.size
   proved require @offset + @bytes.size - offset < block.max_size, @can_add(piece)
 
   @bytes.remove_range(0, offset - @offset)
