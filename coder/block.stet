@@ -160,6 +160,13 @@ pub fn read(input: [u8]) -> Block fails Problem {
     result.size == size_said and result.bytes == input[..size_said]
   }
 
+  // Any other refusal would stand whatever came next.
+  claim if fails and not fails :cut_short {
+    every longer: List<u8> {
+      not (input.is_prefix_of(longer) and meaning.starts_with_block(longer))
+    }
+  }
+
   // A reader is never left waiting for more than one block.
   claim if fails :cut_short { input.size < max_size }
   claim never panics
@@ -167,6 +174,15 @@ pub fn read(input: [u8]) -> Block fails Problem {
   proof if size_said <= input.size and size_said >= header_size { header_is_kept(input, size_said) }
   if input.first() is some(first) and first != tag { fail :bad_header }
   if input.size < header_size { fail :cut_short }
+  prove every longer: List<u8> {
+    if input.is_prefix_of(longer) {
+      meaning.starts_with_block(longer) == meaning.starts_with_block(input)
+        or (size_said > input.size and meaning.has_sound_header(input))
+    }
+  } by {
+    meaning.more_bytes_keep_the_header(input, longer)
+  }
+
   size = Int(input.load_le32(size_at))
   event_count = EventCount.of(Int(input.load_le32(event_count_at))) else fail :bad_header
   shares = Shares.of(

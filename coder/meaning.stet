@@ -32,15 +32,16 @@ pub spec fn event_of(bytes: [u8], i: Int) -> Event {
 }
 
 // Whether they'd be a block if their bit stream were right.
-pub spec fn is_well_formed(bytes: [u8]) -> Bool {
-  is_intact(bytes)
-    and bytes[0] == 'B'
+pub spec fn is_well_formed(bytes: [u8]) -> Bool { is_intact(bytes) and has_sound_header(bytes) }
+
+pub spec fn has_sound_header(bytes: [u8]) -> Bool {
+  bytes.first() == 'B'
     and event_count_of(bytes) <= 1 << 24
     and shares_of(bytes) is some(shares)
     and if shares.sole_event() is none {
-      8 * (bytes.size - 19) <= 12 * (event_count_of(bytes) + 4) + 8
+      0 <= 8 * (size_of(bytes) - 19) <= 12 * (event_count_of(bytes) + 4) + 8
     } else {
-      bytes.size == 19
+      size_of(bytes) == 19
     }
 }
 

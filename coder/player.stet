@@ -1,35 +1,105 @@
 // Plays back a recording that comes in pieces.
 
+part proofs/player
+
 import ./block { Problem }
 import ./events { Event }
+import ./meaning { begins, block_events, events_in, is_block, is_recording, seal_after }
 import ./packed { Packed }
-import ./recording { Damaged, Found, Reader, batch_blocks, max_batch_events }
+import ./recording { Damaged, Found, Reader, are_blocks, batch_blocks, events_of, max_batch_events }
 
 pub fn play<E>(next_piece: fn() -> List<u8>? fails E, visit: fn([Event]) fails E)
     fails Damaged | E {
+  var history = History {}
+  play_noting(edit history, next_piece, visit)
+}
+
+// All that the caller's closures have given and been given. It's only kept for the proof, and they
+// have to be called through it.
+type History {
+  bytes: ProofOnly<List<u8>> = proof_only([]),
+  has_ended: ProofOnly<Bool> = proof_only(false),
+  events: ProofOnly<List<Event>> = proof_only([]),
+}
+
+inline fn History.next<E>(edit self, next_piece: fn() -> List<u8>? fails E) -> List<u8>? fails E {
+  piece = next_piece()
+  @bytes = proof_only(@bytes + (piece else []))
+  @has_ended = proof_only(piece is none)
+  piece
+}
+
+inline fn History.visit<E>(edit self, events: [Event], visit: fn([Event]) fails E) fails E {
+  @events = proof_only(@events + events)
+  visit(events)
+}
+
+// Whether no recording starts with these bytes.
+spec fn is_hopeless(bytes: [u8]) -> Bool {
+  opaque
+  every whole: List<u8> { not (bytes.is_prefix_of(whole) and is_recording(whole)) }
+}
+
+fn play_noting<E>(
+  edit history: History,
+  next_piece: fn() -> List<u8>? fails E,
+  visit: fn([Event]) fails E,
+) fails Damaged | E {
+  proved require history.bytes == [], history.events == []
+
+  // If it succeeds, it has read a whole recording, and visited precisely its events, in order.
+  claim if succeeds {
+    history.has_ended and is_recording(history.bytes) and history.events == events_in(history.bytes)
+  }
+
+  // It never refuses a recording.
+  claim if fails Damaged(_) {
+    is_hopeless(history.bytes) or (history.has_ended and not is_recording(history.bytes))
+  }
+
   var reader = Reader(), buffer = Buffer {}, batch = Batch {}
+  spec var accepted: [u8] = []
+  proof meaning.nothing_begins()
   loop {
     invariant buffer.offset <= reader.offset <= buffer.offset + buffer.bytes.size
+    invariant accepted.size == reader.offset
+      and history.bytes == accepted + buffer.rest(reader.offset)
+    invariant is_under_way(accepted, reader.seal, history.events, batch.blocks)
 
+    spec (rest, seal) = (buffer.rest(reader.offset), reader.seal)
     next = reader.next(buffer.rest(reader.offset)) catch damaged {
-      if damaged.problem is :cut_short and next_piece() is some(piece) and buffer.can_add(piece) {
+      if damaged.problem is :cut_short
+          and history.next(next_piece) is some(piece)
+          and buffer.can_add(piece) {
         buffer.refill(reader.offset, piece)
         continue
       }
 
-      batch.play(visit)
+      proof stays_hopeless(accepted, history.bytes)
+      batch.play(edit history, visit)
+      proof refusal_is_right(accepted, seal, history.events, rest, history.bytes)
       fail damaged
     }
 
+    proof stays_hopeless(accepted, history.bytes)
     found = next else break
-    if not batch.has_room_for(found) { batch.play(visit) }
+    if not batch.has_room_for(found) { batch.play(edit history, visit) }
+    proof block_is_accepted(accepted, seal, history.events, batch.blocks, found)
+    spec accepted = accepted + found.block.bytes
     batch.blocks.push(found)
   }
 
-  batch.play(visit)
+  batch.play(edit history, visit)
+  spec ended = history.bytes[..reader.offset]
+  proof end_is_reached(accepted, reader.seal, history.events, ended)
   trailing = Damaged { offset: reader.offset, problem: :trailing_bytes }
+  proof nothing_may_follow(accepted, reader.seal, history.events, history.bytes)
   if not buffer.rest(reader.offset).is_empty() { fail trailing }
-  while next_piece() is some(piece) {
+  spec events = history.events
+  while history.next(next_piece) is some(piece) {
+    invariant history.bytes == ended and history.events == events
+
+    proof nothing_may_follow(accepted, reader.seal, history.events, history.bytes)
     if not piece.is_empty() { fail trailing }
   }
 }
@@ -58,6 +128,7 @@ fn Buffer.can_add(self, piece: [u8]) -> Bool {
 fn Buffer.refill(edit self, offset: Size, take piece: List<u8>) {
   require @offset <= offset <= @offset + @bytes.size
   proved require @offset + @bytes.size - offset < block.max_size, @can_add(piece)
+  claim @offset == offset and @bytes == (old self).rest(offset) + piece
 
   @bytes.remove_range(0, offset - @offset)
   @offset = offset
@@ -78,8 +149,13 @@ fn Batch.has_room_for(self, found: Found) -> Bool {
       <= max_batch_events
 }
 
-fn Batch.play<E>(edit self, visit: fn([Event]) fails E) fails Damaged | E {
+fn Batch.play<E>(edit self, edit history: History, visit: fn([Event]) fails E) fails Damaged | E {
   claim @blocks.is_empty()
+  claim history.bytes == old history.bytes and history.has_ended == old history.has_ended
+  claim if fails Damaged(_) { not are_blocks(old @blocks) }
+  claim if succeeds {
+    are_blocks(old @blocks) and history.events == old history.events + events_of(old @blocks)
+  }
 
   // The last batch's storage is used again for blocks of the same size. Any more is made on this
   // thread, or each of the others would hold on to its own.
@@ -92,17 +168,39 @@ fn Batch.play<E>(edit self, visit: fn([Event]) fails E) fails Damaged | E {
   }
 
   @outcomes.parallel_each((i, edit outcome) => {
-    blocks[i].block.decode_packed(edit outcome.packed) catch problem { outcome.refusal = problem }
+    invariant every k in 0..i { @outcomes[k].is_for(blocks[k]) }
+
+    outcome.decode(blocks[i])
   })
 
   for i, outcome in @outcomes {
+    invariant are_blocks(blocks[..i]) and @events.size <= max_batch_events
+    invariant history
+      == History { ..old history, events: old history.events + events_of(blocks[..i]) }
+
+    proof recording.events_follow_blocks(blocks, i)
     if outcome.refusal is some(problem) { fail Damaged { offset: blocks[i].offset, problem } }
     size = outcome.packed.size
     @events.grow_to(size, :scatter)
     outcome.packed.unpack_into(edit @events[..size])
-    visit(@events[..size])
+    history.visit(@events[..size], visit)
   }
 }
 
 // A refusal is kept until its turn, so that the blocks before it can still be played.
 type Outcome { packed: Packed, refusal: Problem? = none }
+
+fn Outcome.decode(edit self, found: Found) {
+  claim @is_for(found)
+
+  @refusal = none
+  found.block.decode_packed(edit @packed) catch problem { @refusal = problem }
+}
+
+spec fn Outcome.is_for(self, found: Found) -> Bool {
+  if is_block(found.block.bytes) {
+    @refusal is none and @packed.contents == block_events(found.block.bytes)
+  } else {
+    @refusal is not none
+  }
+}

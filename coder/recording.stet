@@ -246,7 +246,8 @@ pub fn Reader.next(edit self, rest: [u8]) -> Found? fails Damaged {
   claim if fails { identical(self, old self) }
   claim if fails Damaged { problem: :cut_short, .. } { rest.size < block.max_size }
   claim if succeeds { old @offset < @offset <= old @offset + rest.size }
-  claim succeeds == (starts_with_block(rest) or starts_with_end_mark(rest, old @seal))
+  claim succeeds == has_next(rest, old @seal)
+  claim if fails and not fails Damaged { problem: :cut_short, .. } { never_has_next(rest, @seal) }
   claim if succeeds {
     if result is some(found) {
       starts_with_block(rest)
@@ -263,6 +264,10 @@ pub fn Reader.next(edit self, rest: [u8]) -> Found? fails Damaged {
   offset = @offset
   if rest.first() == end_tag {
     seal = rest.le32(1) else fail Damaged { offset, problem: :cut_short }
+    prove every longer: List<u8> {
+      if rest.is_prefix_of(longer) { longer[0] == end_tag and longer.load_le32(1) == seal }
+    }
+
     if seal != @seal { fail Damaged { offset, problem: :wrong_blocks } }
     @offset += end_size
     return none
@@ -272,6 +277,15 @@ pub fn Reader.next(edit self, rest: [u8]) -> Found? fails Damaged {
   @seal = sealed(@seal, rest[..next.size])
   @offset += next.size
   Found { offset, block: next }
+}
+
+pub spec fn has_next(rest: [u8], seal: u32) -> Bool {
+  starts_with_block(rest) or starts_with_end_mark(rest, seal)
+}
+
+// Whether more bytes wouldn't help.
+pub spec fn never_has_next(rest: [u8], seal: u32) -> Bool {
+  every longer: List<u8> { not (rest.is_prefix_of(longer) and has_next(longer, seal)) }
 }
 
 // A CRC of whole blocks wouldn't do, since each block's own CRC would cancel out its contents.

@@ -8,6 +8,18 @@ pub proof fn header_is_kept(bytes: [u8], size: Int) {
   claim event_count_of(bytes[..size]) == event_count_of(bytes)
 }
 
+pub proof fn more_bytes_keep_the_header(bytes: [u8], longer: [u8]) {
+  require bytes.size >= 15, bytes.is_prefix_of(longer)
+  claim starts_with_block(longer) == starts_with_block(bytes)
+    or (size_of(bytes) > bytes.size and has_sound_header(bytes))
+
+  prove longer[..bytes.size] == bytes
+
+  header_is_kept(longer, bytes.size)
+  if 19 <= size_of(bytes) <= longer.size { header_is_kept(longer, size_of(bytes)) }
+  prove if size_of(bytes) <= bytes.size { longer[..size_of(bytes)] == bytes[..size_of(bytes)] }
+}
+
 pub proof fn sole_event_fills_the_block(bytes: [u8], shares: Shares, events: [Event]) {
   require is_well_formed(bytes), shares_of(bytes) == shares, event_count_of(bytes) == events.size
   require shares.sole_event() is not none, every event in events { shares.slots[Int(event)] > 0 }
