@@ -1,8 +1,9 @@
 // Laws about more than one call. This file is only here for its proofs, and users can't import it.
 
 import crc
-import ./coder/meaning { events_in, is_recording }
+import ./coder/meaning { events_in, is_recording, shares_of }
 import ./coder/packed { Packed }
+import ./coder/tables
 import ./photons { BlockEvents, Event, Recorder, decode_block, encode_block, max_block_events }
 
 // Decoding a block returns precisely the events that were recorded, whatever and however many.
@@ -27,6 +28,8 @@ pub proof fn a_recorder_plays_back(pieces: [List<Event>], block_events: BlockEve
 
 fn recorded(pieces: [List<Event>], block_events: BlockEvents) -> List<u8> {
   claim is_recording(result) and events_in(result) == pieces.flat_map(piece => piece)
+  claim never panics
+  claim terminates
 
   var recorder = Recorder(block_events), bytes = List<u8>()
   for i, piece in pieces {
@@ -48,6 +51,14 @@ pub proof fn unpacking_undoes_packing(events: [Event]) {
 pub proof fn events_are_counted(events: [Event], kind: Event) {
   require events.size <= max_block_events
   claim Packed.of(events).counts()[Int(kind)] == events.count(event => event == kind)
+}
+
+// Any event that occurs has a slot in its block's table, however rare it is.
+pub proof fn every_event_gets_a_slot(events: [Event], event: Event) {
+  require events.size <= max_block_events, events.has(event)
+  claim shares_of(encode_block(events)) is some(shares)
+    and shares.slots[Int(event)] > 0
+    and tables.decoding(shares).event.count_of(event) == shares.slots[Int(event)]
 }
 
 // If a block is accepted, then no shorter part of it is.

@@ -56,6 +56,7 @@ Problem is Shown {
 pub fn encode(events: [Event]) -> List<u8> {
   require events.size <= max_block_events
   claim is_block(result) and block_events(result) == events
+  claim has_slots_for(result, events)
   claim never panics
 
   var bytes = encode_packed(Packed.of(events))
@@ -66,6 +67,7 @@ pub fn encode(events: [Event]) -> List<u8> {
 // The block's bytes take over the events' storage, which nearly always has room for them.
 pub fn encode_packed(take events: Packed) -> List<u8> {
   claim is_block(result) and block_events(result) == events.contents
+  claim has_slots_for(result, events.contents)
   claim never panics
 
   spec contents = events.contents
@@ -91,6 +93,10 @@ pub fn encode_packed(take events: Packed) -> List<u8> {
   bytes = framed(size, shares, stream, events.into_buffer())
   proof stream_fills_the_block(bytes, shares, contents)
   bytes
+}
+
+pub spec fn has_slots_for(bytes: [u8], events: [Event]) -> Bool {
+  shares_of(bytes) is some(shares) and every event in events { shares.slots[Int(event)] > 0 }
 }
 
 // Puts a header before a bit stream and a checksum after it, in an empty buffer.

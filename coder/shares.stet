@@ -14,12 +14,19 @@ pub type Shares { pub readonly slots: [SlotCount; 3] }
 
 // Returns none unless the numbers fill the table exactly.
 pub fn Shares.of(scatter: u16, absorb: u16, reflect: u16) -> Shares? {
+  claim (result is not none) == (scatter + absorb + reflect == 4096)
+  claim if result is some(shares) { shares.slots == [Int(scatter), Int(absorb), Int(reflect)] }
+
   if Int(scatter) + Int(absorb) + Int(reflect) != table_size { return none }
   Shares { slots: [Int(scatter), Int(absorb), Int(reflect)] }
 }
 
 // Returns the kind that has the whole table, if one does.
-pub fn Shares.sole_event(self) -> Event? { Event.all[try @slots.find(table_size)] }
+pub fn Shares.sole_event(self) -> Event? {
+  claim every kind: Event { (result == kind) == (@slots[Int(kind)] == 4096) }
+
+  Event.all[try @slots.find(table_size)]
+}
 
 // Returns the kind that has the most slots. A tie goes to the earlier kind.
 pub fn Shares.commonest(self) -> Event {
