@@ -75,6 +75,15 @@ pub proof fn a_changed_byte_is_refused(bytes: [u8], at: Size, byte: u8) {
   if at < bytes.size - 4 { crc.crc32_shows_change(0, bytes[..bytes.size - 4], at, byte) }
 }
 
+// If a recording is accepted, then no shorter part of it is, even if that ends between two blocks.
+pub proof fn a_cut_recording_is_refused(bytes: [u8], size: Size, max_events: Size) {
+  require size < bytes.size
+  claim not (photons.decode(bytes, max_events) succeeds
+    and photons.decode(bytes[..size], max_events) succeeds)
+
+  if is_recording(bytes) { meaning.only_the_whole_finishes(bytes, 0, size) }
+}
+
 fn is_accepted(bytes: [u8]) -> Bool {
   _ = decode_block(bytes) catch _ { return false }
   true

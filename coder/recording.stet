@@ -109,12 +109,22 @@ pub fn decode(input: [u8], max_events: Size) -> List<Event> fails Damaged | TooM
 }
 
 pub fn split(input: [u8]) -> List<[u8]> fails Damaged {
-  read_all(input).map(found => input[found.offset..found.offset + found.block.size])
+  // Each of a recording's blocks stands alone, and between them they have its events.
+  claim if is_recording(input) {
+    succeeds
+      and (every bytes in result { is_block(bytes) })
+      and result.flat_map(bytes => meaning.block_events(bytes)) == events_in(input)
+  }
+
+  blocks = read_all(input)
+  parts = blocks.map(found => input[found.offset..found.offset + found.block.size])
+  proof parts_have_the_events(parts, blocks)
+  parts
 }
 
 fn read_all(input: [u8]) -> List<Found> fails Damaged {
   claim if succeeds {
-    every found in result { found.offset + found.block.size <= input.size }
+    every found in result { found.is_in(input) }
   }
 
   // It checks all but the bit streams.
@@ -132,7 +142,7 @@ fn read_all(input: [u8]) -> List<Found> fails Damaged {
     spec rest = input[reader.offset..]
 
     invariant reader.offset <= input.size
-    invariant every found in blocks { found.offset + found.block.size <= input.size }
+    invariant every found in blocks { found.is_in(input) }
     invariant is_recording(input) == (are_blocks(blocks) and finishes(rest, reader.seal))
     invariant events_in(input) == events_of(blocks) + events_in(rest)
     decreases input.size - reader.offset
@@ -234,6 +244,11 @@ pub fn Writer.end_mark(self) -> List<u8> {
 // Goes through a recording in order. The offset is how many of its bytes have been accepted.
 pub type Reader { pub readonly offset: Size, pub readonly seal: u32 }
 pub data Found { offset: Size, block: Block }
+
+spec fn Found.is_in(self, input: [u8]) -> Bool {
+  end = @offset + @block.size
+  end <= input.size and input[@offset..end] == @block.bytes
+}
 
 pub fn Reader.new() -> Reader { Reader { offset: 0, seal: 0 } }
 

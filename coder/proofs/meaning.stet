@@ -118,3 +118,20 @@ pub proof fn block_follows(bytes: [u8], seal: u32, events: [Event], block: [u8])
   unfold events_in(block)
   unfold events_in([])
 }
+
+pub proof fn only_the_whole_finishes(bytes: [u8], seal: u32, size: Int) {
+  require finishes(bytes, seal), 0 <= size < bytes.size
+  decreases bytes.size
+  claim not finishes(bytes[..size], seal)
+
+  unfold finishes(bytes, seal)
+  unfold finishes(bytes[..size], seal)
+  if starts_with_block(bytes[..size]) {
+    end = size_of(bytes[..size])
+    more_bytes_keep_the_header(bytes[..size], bytes)
+    header_is_kept(bytes, size)
+    prove bytes[..size][..end] == bytes[..end]
+      and bytes[..size][end..] == bytes[end..][..size - end]
+    only_the_whole_finishes(bytes[end..], seal_after(seal, bytes[..end]), size - end)
+  }
+}

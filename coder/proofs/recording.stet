@@ -22,3 +22,15 @@ pub proof fn events_follow_blocks(blocks: [Found], i: Int) {
   prove blocks == blocks[..i + 1] + blocks[i + 1..]
   flat_map_join(blocks[..i + 1], blocks[i + 1..], found => meaning.block_events(found.block.bytes))
 }
+
+proof fn parts_have_the_events(parts: [[u8]], blocks: [Found]) {
+  require parts.size == blocks.size, every i, found in blocks { parts[i] == found.block.bytes }
+  claim parts.flat_map(bytes => meaning.block_events(bytes)) == events_of(blocks)
+
+  flat_map_same(
+    parts,
+    bytes => meaning.block_events(bytes),
+    blocks,
+    found => meaning.block_events(found.block.bytes),
+  )
+}
