@@ -86,8 +86,8 @@ spec fn Reader.is_at(self, stream: Stream, i: Int) -> Bool {
 }
 
 // Reads the padding and the first states.
-fn Reader.open(padded: [u8], _steps: ProofOnly<Decoding>) -> Reader? {
-  spec stream = Stream { steps: _steps, bytes: padded }
+fn Reader.open(padded: [u8], steps: ProofOnly<Decoding>) -> Reader? {
+  spec stream = Stream { steps, bytes: padded }
 
   claim if result is some(reader) {
     reader.is_at(stream, 0) and padded.size > 0 and padded[0] != 0
@@ -155,12 +155,12 @@ fn Reader.read(
   true
 }
 
-fn Reader.has_ended(self, _stream: ProofOnly<Stream>, _size: EventCount) -> Bool {
-  proved require @is_at(_stream, _size)
-  claim result == every i in _size.._size + lanes { _stream.state(i) == 0 }
+fn Reader.has_ended(self, stream: ProofOnly<Stream>, _size: EventCount) -> Bool {
+  proved require @is_at(stream, _size)
+  claim result == every i in _size.._size + lanes { stream.state(i) == 0 }
 
   prove every lane in 0..lanes {
-    @states[lane] == _stream.state(_size + (lane + 4 - _size % 4) % 4)
+    @states[lane] == stream.state(_size + (lane + 4 - _size % 4) % 4)
   }
 
   @states == [0; lanes]
@@ -173,26 +173,26 @@ simd fn Reader.read_groups(
   edit self,
   padded: [u8],
   steps: Decoding,
-  _first: ProofOnly<Int>,
+  first: ProofOnly<Int>,
   edit events: [Event],
 ) -> Size {
   spec stream = Stream { steps, bytes: padded }
 
-  proved require 0 <= _first <= 1 << 57, _first % lanes == 0, @is_at(stream, _first)
+  proved require 0 <= first <= 1 << 57, first % lanes == 0, @is_at(stream, first)
   claim result <= events.size and result % lanes == 0
-  claim @is_at(stream, _first + result) and stream.has_events(_first, events[..result])
+  claim @is_at(stream, first + result) and stream.has_events(first, events[..result])
 
   // In an array, the states would be kept in a vector or in memory, which is a third slower.
   var a: State = @states[0], b: State = @states[1], c: State = @states[2], d: State = @states[3]
   var position = @position, done: Size = 0
   while done + group_size <= events.size {
-    spec i = _first + done
+    spec i = first + done
 
     invariant done <= events.size and done % lanes == 0
     invariant position == stream.position(i) and 0 <= position <= 57 + 12 * i
     invariant a == @states[0] == stream.state(i) and b == @states[1] == stream.state(i + 1)
     invariant c == @states[2] == stream.state(i + 2) and d == @states[3] == stream.state(i + 3)
-    invariant stream.has_events(_first, events[..done])
+    invariant stream.has_events(first, events[..done])
 
     // The top bit is a marker, whose place afterward shows how many bits were taken.
     loaded = word_at(padded, position) else break
@@ -219,7 +219,7 @@ simd fn Reader.read_groups(
 
 inline fn read_round(
   steps: Decoding,
-  _group: ProofOnly<GroupStart>,
+  group: ProofOnly<GroupStart>,
   _offset: Size,
   edit a: State,
   edit b: State,
@@ -228,9 +228,9 @@ inline fn read_round(
   edit word: u64,
   edit events: [Event],
 ) {
-  spec stream = _group.stream
-  spec origin = _group.position
-  spec i = _group.index + _offset
+  spec stream = group.stream
+  spec origin = group.position
+  spec i = group.index + _offset
 
   require events.size == lanes
   proved require steps == stream.steps, i >= 0, is_in_step(stream, origin, i, word, a, b, c, d)
