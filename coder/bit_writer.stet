@@ -4,7 +4,7 @@ part proofs/bit_writer
 
 import cursor/low_bits { bit_at, word_matches }
 import ./bit_stream { lanes }
-import ./bits { bits_of, has_bits, is_piece, joined_bit, number_is_a_piece, pieces_join }
+import ./bits { bits_of, has_bits, is_piece, pieces_join }
 import ./tables { Move, move_width, previous_state }
 
 // A tile is as many rounds as are encoded together. It's small enough to stay in the first cache.
@@ -68,8 +68,6 @@ inline fn Trail.shed(self, round: Round) -> (u32, u32) {
 
   moves = @bytes.load_le32(2 * (lead + round))
   proof low_bits_are_shed(moves)
-  prove u16.wrap(moves) == @at(round)
-  prove if round < tile_rounds { u16.wrap(moves >> 16) == @at(round + 1) }
   width = moves & 15  // This and the shift are move_width and previous_state, in wider numbers.
   ((moves >> 20) & ~(~u32(0) <<% width), width)
 }
@@ -164,14 +162,9 @@ pub simd fn Writer.put_moves(edit self, trails: Trails, rounds: Int) {
   claim never panics
 
   var chunks = Chunks {}
-  for span in 0..rounds.ceil_div(span_rounds) {
-    invariant chunks.are_joined(trails, span * span_chunks)
-
-    chunks.join_span(trails, span)
-  }
+  for span in 0..rounds.ceil_div(span_rounds) { chunks.join_span(trails, span) }
 
   var writer = Writer { ..self, bytes: @bytes.take() }
-  proof unfold shed_between(trails, events_put(rounds), events_put(rounds))
   for chunk in reverse 0..rounds.ceil_div(chunk_rounds) {
     spec done = shed_between(trails, 32 * chunk, events_put(rounds))
 
@@ -196,13 +189,10 @@ inline fn Writer.put_chunk(edit self, trails: Trails, chunk: Int, joined: u64, j
   claim never panics
 
   if joined_width <= max_put {
-    proof unfold is_joined(joined, joined_width, max_put, trails, 32 * chunk, end)
-    proof unfold is_piece(joined, shed)
     @put(joined, Int(joined_width))
     return
   }
 
-  proof unfold shed_between(trails, end, end)
   for i in reverse 32 * chunk..32 * chunk + 32 {
     spec done = shed_between(trails, i, end)
 
@@ -210,8 +200,6 @@ inline fn Writer.put_chunk(edit self, trails: Trails, chunk: Int, joined: u64, j
 
     (piece, width) = trails[i % lanes].shed(i / lanes)
     proof shed_bits_split(trails, 32 * chunk, i, end)
-    proof unfold shed_between(trails, i, end)
-    proof unfold is_piece(u64(piece), shed_by(move_in(trails, i), move_in(trails, i + lanes)))
     @put(piece, width)
   }
 }
@@ -227,8 +215,6 @@ inline fn Chunks.join_span(edit self, trails: Trails, span: Int) {
   var twos = [u32(0); span_rounds / 2], two_widths = [u32(0); span_rounds / 2]
   prove every j in 0..16 {
     is_joined(0, 0, 31, trails, first + 8 * j + 8, first + 8 * j + 8)
-  } by {
-    nothing_is_joined(trails, first + 8 * j + 8)
   }
 
   for round in reverse 0..2 {
@@ -256,19 +242,8 @@ inline fn Chunks.join_span(edit self, trails: Trails, span: Int) {
     }
   }
 
-  spec exact = two_widths
   for k in 0..span_rounds / 2 {
-    invariant every j in 0..16 {
-      two_widths[j] == if j >= k or exact[j] < 32 { exact[j] } else { max_put + 1 }
-    }
-
     two_widths[k] = if two_widths[k] < 32 { two_widths[k] } else { max_put + 1 }
-  }
-
-  prove every j in 0..16 {
-    is_joined(u64(twos[j]), two_widths[j], max_put, trails, first + 8 * j, first + 8 * j + 8)
-  } by {
-    overflow_is_marked(u64(twos[j]), exact[j], trails, first + 8 * j, first + 8 * j + 8)
   }
 
   var fours = [u64(0); span_rounds / 4], four_widths = [u64(0); span_rounds / 4]
@@ -285,8 +260,6 @@ inline fn Chunks.join_span(edit self, trails: Trails, span: Int) {
   }
 
   for k in 0..span_chunks {
-    invariant @are_joined(trails, span * span_chunks + k)
-
     (low, low_width) = (fours[2 * k], four_widths[2 * k])
     (high, high_width) = (fours[2 * k + 1], four_widths[2 * k + 1])
     proof halves_are_joined(low, low_width, high, high_width, trails, first + 32 * k, 16)

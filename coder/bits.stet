@@ -23,19 +23,6 @@ pub spec fn is_piece(word: u64, bits: [Int]) -> Bool {
   0 <= bits.size < 64 and word >> bits.size == 0 and bits == bits_of(word, bits.size)
 }
 
-pub proof fn number_is_a_piece(number: u64, width: Int) {
-  require 0 <= width < 64, number >> width == 0
-  claim is_piece(number, bits_of(number, width)) by {
-    unfold is_piece(number, bits_of(number, width))
-  }
-}
-
-pub proof fn joined_bit(low: u64, width: Int, high: u64, k: Int) {
-  require 0 <= width < 64, low >> width == 0, 0 <= k < 64
-  claim has_bit((high <<% width) | low, k)
-    == if k < width { has_bit(low, k) } else { has_bit(high, k - width) } by bits
-}
-
 proof fn joined_size(low: u64, low_width: Int, high: u64, high_width: Int) {
   require 0 <= low_width, 0 <= high_width, low_width + high_width < 64
   require low >> low_width == 0, high >> high_width == 0
@@ -47,12 +34,7 @@ pub proof fn pieces_join(low: u64, lows: [Int], high: u64, highs: [Int]) {
 
   require lows.size + highs.size < 64, is_piece(low, lows), is_piece(high, highs)
 
-  claim is_piece(joined, lows + highs) by { unfold is_piece(joined, lows + highs) }
+  claim is_piece(joined, lows + highs)
 
-  unfold is_piece(low, lows)
-  unfold is_piece(high, highs)
   joined_size(low, lows.size, high, highs.size)
-  prove every k in 0..lows.size + highs.size { (lows + highs)[k] == Int(has_bit(joined, k)) } by {
-    joined_bit(low, lows.size, high, k)
-  }
 }

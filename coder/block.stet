@@ -13,8 +13,8 @@ import ./decoder
 import ./encoder
 import ./events { Event, EventCount, max_block_events }
 import ./meaning {
-  block_events, event_count_of, event_of, is_block, header_is_kept, is_well_formed, shares_of,
-  sole_event_fills_the_block, stream_fills_the_block, size_of,
+  block_events, event_count_of, event_of, is_block, is_well_formed, shares_of, size_of,
+  sole_event_fills_the_block, stream_fills_the_block,
 }
 import ./packed { Packed }
 import ./plan { Plan, decoding_undoes_the_plan }
@@ -73,12 +73,12 @@ pub fn encode_packed(take events: Packed) -> List<u8> {
   spec contents = events.contents
   (size, counts) = (events.size, events.counts())
   shares = normalise(counts)
-  prove every event in contents { shares.slots[Int(event)] > 0 } by {
-    prove contents.count_of(event) > 0
-  }
+  prove every event in contents { shares.slots[Int(event)] > 0 }
 
   if shares.sole_event() is not none {
     bytes = framed(size, shares, [], events.into_buffer())
+
+    // A kind that has every slot is the only one that occurs, so the header says it all.
     proof sole_event_fills_the_block(bytes, shares, contents)
     return bytes
   }
@@ -119,9 +119,7 @@ fn framed(
   buffer.put_le16(u16(absorbs))
   buffer.put_le16(u16(reflects))
   buffer.extend(stream)
-  spec checked = buffer
   buffer.put_le32(crc.crc32(0, buffer))
-  prove buffer[..checked.size] == checked
   buffer
 }
 
@@ -177,17 +175,8 @@ pub fn read(input: [u8]) -> Block fails Problem {
   claim if fails :cut_short { input.size < max_size }
   claim never panics
 
-  proof if size_said <= input.size and size_said >= header_size { header_is_kept(input, size_said) }
   if input.first() is some(first) and first != tag { fail :bad_header }
   if input.size < header_size { fail :cut_short }
-  prove every longer: List<u8> {
-    if input.is_prefix_of(longer) {
-      meaning.starts_with_block(longer) == meaning.starts_with_block(input)
-        or (size_said > input.size and meaning.has_sound_header(input))
-    }
-  } by {
-    meaning.more_bytes_keep_the_header(input, longer)
-  }
 
   size = Int(input.load_le32(size_at))
   event_count = EventCount.of(Int(input.load_le32(event_count_at))) else fail :bad_header

@@ -102,7 +102,6 @@ fn Reader.open(padded: [u8], steps: ProofOnly<Decoding>) -> Reader? {
   var position = first_byte.trailing_zeros() + 1, states: States = [0; lanes]
   for lane in 0..lanes {
     invariant position == stream.start() + table_bits * lane
-    invariant every k in 0..lane { states[k] == stream.state(k) }
 
     word = try word_at(padded, position)
     proof low_bits.field_is_number(word, padded, position, 0, table_bits)
@@ -142,7 +141,6 @@ fn Reader.read(
     for i in done..end {
       invariant @is_at(stream, first + i) and stream.has_events(first, events[..i])
 
-      proof never_goes_back(stream, first + i, first + events.size)
       var word = word_at(padded, @position) else return false
       proof word_makes_the_step(stream, first + i, word, word_bits)
       @position += steps.width[@states[i % lanes]]
@@ -188,10 +186,11 @@ simd fn Reader.read_groups(
   while done + group_size <= events.size {
     spec i = first + done
 
-    invariant done <= events.size and done % lanes == 0
     invariant position == stream.position(i) and 0 <= position <= 57 + 12 * i
     invariant a == @states[0] == stream.state(i) and b == @states[1] == stream.state(i + 1)
     invariant c == @states[2] == stream.state(i + 2) and d == @states[3] == stream.state(i + 3)
+
+    // A group only counts once its word is known to have been enough.
     invariant stream.has_events(first, events[..done])
 
     // The top bit is a marker, whose place afterward shows how many bits were taken.
@@ -207,7 +206,6 @@ simd fn Reader.read_groups(
     read_round(steps, at, 8, edit a, edit b, edit c, edit d, edit word, edit group[8..12])
     read_round(steps, at, 12, edit a, edit b, edit c, edit d, edit word, edit group[12..16])
     if word.leading_zeros() > word_bits { break }
-    prove stream.has_events(i, group)
     position += word.leading_zeros()
     done += group_size
     (@states[0], @states[1], @states[2], @states[3]) = (a, b, c, d)

@@ -9,9 +9,7 @@ part proofs/encoder
 import masks
 import cursor/low_bits { bit_at, word_matches }
 import ./bit_stream { Pace, lanes }
-import ./bit_writer {
-  Round, Trail, Trails, Writer, events_put, lead, move_in, shed_between, tile_rounds,
-}
+import ./bit_writer { Round, Trail, Trails, Writer, events_put, lead, shed_between, tile_rounds }
 import ./events { Counts, Event }
 import ./packed { Code, Dealt, Packed, group_events }
 import ./plan { Plan, bits_are_limited }
@@ -57,14 +55,6 @@ pub fn encode(events: Packed, counts: Counts, shares: Shares, pace: Pace) -> Wri
   claim result.bits.size <= 49 + 12 * events.size
   claim never panics
 
-  prove plan.suits(shares) by {
-    prove every event in plan.events { shares.slots[Int(event)] > 0 } by {
-      prove plan.events.count_of(event) > 0
-    }
-
-    unfold plan.suits(shares)
-  }
-
   proof bits_are_limited(plan, shares, 0)
   var writer = Writer(most_bits(counts, shares)), tile = Tile {}
   spec room = writer.position
@@ -76,11 +66,8 @@ pub fn encode(events: Packed, counts: Counts, shares: Shares, pace: Pace) -> Wri
 
   // The last tile comes first, so its moves past the end are still 0: state 0, and no bits.
   spec end = events.size.ceil_div(tile_events) * tile_events
-  prove every i in events.size..end + tile_events + lanes { plan.move(i) == 0 } by {
-    no_moves_past_the_end(plan, i)
-  }
+  prove every i in events.size..end + tile_events + lanes { plan.move(i) == 0 }
 
-  proof unfold plan.bits_from(end)
   for number in reverse 0..events.size.ceil_div(tile_events) {
     spec first = number * tile_events
 
@@ -100,12 +87,7 @@ pub fn encode(events: Packed, counts: Counts, shares: Shares, pace: Pace) -> Wri
     spec count = events_put(size.ceil_div(lanes))
     proof tile_sheds_the_plan(tile.trails, plan, job.first, 0, count)
     proof bits_only_grow(plan, 0, job.first)
-    prove plan.bits_from(job.first + count) == writer.bits by {
-      if count < tile_events {
-        unfold plan.bits_from(job.first + count)
-        unfold plan.bits_from(end)
-      }
-    }
+    prove plan.bits_from(job.first + count) == writer.bits
 
     writer.put_moves(tile.trails, size.ceil_div(lanes))
     tile.carry_states()
@@ -114,7 +96,6 @@ pub fn encode(events: Packed, counts: Counts, shares: Shares, pace: Pace) -> Wri
   for lane, trail in reverse tile.trails {
     invariant writer.bits == plan.bits_from_lane(lane)
       and writer.position + writer.bits.size == room
-    invariant writer.bits.size == 12 * (lanes - lane) + plan.bits_from(0).size
 
     writer.put(u64(previous_state(trail.at(0))), table_bits)
   }
@@ -141,8 +122,6 @@ simd fn Tile.load(edit self, events: Packed, number: Size, common: Code, job: Pr
   claim never panics
 
   for group in 0..min(tile_groups, events.size.ceil_div(group_events) - number * tile_groups) {
-    invariant @is_loaded(common, job.plan, job.first, group * group_rounds)
-
     dealt = events.deal(number * tile_groups + group)
     for lane in 0..lanes {
       invariant every each in 0..lanes {
@@ -178,17 +157,12 @@ inline fn load_lane(
   claim has_events(codes, rare, common, job.plan, first, start + group_rounds)
 
   for quarter in 0..4 {
-    invariant has_events(codes, rare, common, job.plan, first, start + 32 * quarter)
-
     (at, row) = (lead + group * group_rounds + 32 * quarter, dealt.row(lane, quarter))
     codes[at..at + row.size].copy_from(row)
     mask = masks.bitmask_x32(k => row[k] != common)
     spec before = rare
     rare.store_le32(at / 8, mask)
     proof mask_is_stored(before, rare, at / 8, mask)
-    prove every p in at..at + 32 {
-      codes[p] == dealt.code(lane, p - lead - start) and bit_at(rare, p) == Int(codes[p] != common)
-    }
   }
 }
 
@@ -229,11 +203,6 @@ inline fn Tile.carry_states(edit self) {
   }
 
   for lane in 0..lanes {
-    invariant every each, trail in @trails {
-      trail.at(0) == (old @trails)[each].at(0)
-        and (each >= lane or trail.at(tile_rounds) == trail.at(0))
-    }
-
     first = @trails[lane].at(0)
     @trails[lane].set(tile_rounds, first)
   }
@@ -260,7 +229,6 @@ inline fn Tile.step(
   claim has_moves(@trails[lane], job.plan, first, round) and result == @trails[lane].at(round)
   claim self == Tile { ..old self, trails: (old @trails).with_item_at(lane, @trails[lane]) }
 
-  proof if round >= 0 { move_is_looked_up(job.plan, first + lanes * round) }
   move = encoding[Int(@events[lane][lead + round])][previous_state(next)]
   @trails[lane].set(round, move)
   move
@@ -304,8 +272,10 @@ simd fn Tile.skip(edit self, rounds: Rounds, encoding: Encoding, runs: Runs, job
   // The lanes take turns, so that their lookups overlap.
   var a: Round = rounds, b: Round = rounds, c: Round = rounds, d: Round = rounds
   while a > 0 or b > 0 or c > 0 or d > 0 {
-    invariant @is_loaded(job.common, job.plan, job.first, tile_rounds)
+    // Each lane has its true moves from its own round on, and a guessed run before that.
     invariant has_skipped_to(@trails[0], job, 0, a) and has_skipped_to(@trails[1], job, 1, b)
+
+    // The same goes for the other two.
     invariant has_skipped_to(@trails[2], job, 2, c) and has_skipped_to(@trails[3], job, 3, d)
     decreases a + b + c + d + lanes * lead
 
@@ -356,10 +326,4 @@ inline fn guess_run(edit trail: Trail, round: Round, move: Move, runs: Runs) {
 
   run = runs.before(previous_state(move))
   trail.set_before(round, run)
-  prove every r in round - run_rounds..round - 1 {
-    trail.at(r) == runs.moves[previous_state(trail.at(r + 1))]
-  } by {
-    k = r - round + run_rounds
-    prove trail.at(r) == run.load_le16(2 * k) and trail.at(r + 1) == run.load_le16(2 * k + 2)
-  }
 }

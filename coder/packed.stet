@@ -109,8 +109,6 @@ fn Packed.add_to_last_group(edit self, events: [Event]) {
   start = bytes_for(@size) - group_bytes
   group = partial_group(events, @size % group_events)
   merge(group, edit @storage[start..start + group_bytes])
-  proof same_bytes_same_codes(old @storage, @storage, 0, 0, start / 128)
-  proof same_bytes_same_codes(@storage, @storage[start..start + group_bytes], start / 128, 0, 1)
   proof same_bytes_same_codes(
     old @storage,
     (old @storage)[start..start + group_bytes],
@@ -155,13 +153,7 @@ fn merge(from: [u8; group_bytes], edit group: [u8]) {
     }
   }
 
-  for j, byte in from {
-    invariant every k in 0..group_bytes {
-      group[k] == if k < j { (old group)[k] | from[k] } else { (old group)[k] }
-    }
-
-    group[j] |= byte
-  }
+  for j, byte in from { group[j] |= byte }
 
   prove every i in 0..group_events {
     if code_at(from, i) == 0 or code_at(old group, i) == 0 {
@@ -192,18 +184,7 @@ simd fn pack(events: [Event], edit groups: [u8]) {
   claim every i, event in events { code_at(groups, i) == Int(event) }
 
   for number in reverse 0..groups.size / group_bytes {
-    invariant every i in number * group_events..events.size { code_at(groups, i) == Int(events[i]) }
-
-    spec before = groups
     pack_group(events.chunk(number, group_events), edit groups.chunk(number, group_bytes))
-    proof same_bytes_same_codes(
-      groups,
-      before,
-      number + 1,
-      number + 1,
-      groups.size / 128 - number - 1,
-    )
-    proof same_bytes_same_codes(groups, groups.chunk(number, group_bytes), number, 0, 1)
   }
 }
 
@@ -212,10 +193,6 @@ inline fn pack_group(from: [Event], edit group: [u8]) {
   claim every i, event in from { code_at(group, i) == Int(event) }
 
   for j in 0..group_bytes {
-    invariant every i in 0..group_events {
-      if i % 128 < j { field(group[i % 128], i / 128) == Int(from[i]) }
-    }
-
     group[j] =
       byte_for(from[j], from[j + group_bytes], from[j + 2 * group_bytes], from[j + 3 * group_bytes])
   }
@@ -254,7 +231,6 @@ pub simd fn Packed.counts(self) -> Counts {
     either += word.count_ones()
   }
 
-  proof same_bytes_same_codes(groups, @storage, 0, 0, groups.size / 128)
   proof bytes_count_events(groups, @contents)
   proof kinds_add_up(@contents)
   [@size - either, absorbs, either - absorbs]
@@ -285,20 +261,7 @@ pub inline fn Packed.deal(self, number: Size) -> Dealt {
   for k in 0..32 {
     invariant every j in 0..4 * k { lanes[j % 4][j / 4] == group[j] }
 
-    for lane in 0..4 {
-      invariant every j in 0..4 * k + lane { lanes[j % 4][j / 4] == group[j] }
-
-      lanes[lane][k] = group[4 * k + lane]
-    }
-  }
-
-  prove every lane in 0..4 {
-    every round in 0..128 {
-      field(lanes[lane][round % 32], round / 32)
-        == code_at(@storage, 512 * number + 4 * round + lane)
-    }
-  } by {
-    prove lanes[lane][round % 32] == group[4 * (round % 32) + lane]
+    for lane in 0..4 { lanes[lane][k] = group[4 * k + lane] }
   }
 
   Dealt { lanes }
@@ -310,11 +273,7 @@ pub inline fn Dealt.row(self, lane: Int, quarter: Int) -> [Code; 32] {
   claim every k in 0..32 { result[k] == @code(lane, 32 * quarter + k) }
 
   var row: [Code; 32] = [0; 32]
-  for k in 0..32 {
-    invariant every j in 0..k { row[j] == field(@lanes[lane][j], quarter) }
-
-    row[k] = (@lanes[lane][k] >> (2 * quarter)) & 3
-  }
+  for k in 0..32 { row[k] = (@lanes[lane][k] >> (2 * quarter)) & 3 }
 
   row
 }
@@ -326,18 +285,10 @@ pub fn Packed.unpack_into(self, edit events: [Event]) {
 
   whole_groups = @size / group_events
   unpack(@storage[..whole_groups * group_bytes], edit events[..whole_groups * group_events])
-  proof same_bytes_same_codes(@storage, @storage[..whole_groups * group_bytes], 0, 0, whole_groups)
   edit tail = events[whole_groups * group_events..]
   if not tail.is_empty() {
     var padded = [Event.scatter; group_events]
     unpack(@storage.chunk(whole_groups, group_bytes), edit padded)
-    proof same_bytes_same_codes(
-      @storage,
-      @storage.chunk(whole_groups, group_bytes),
-      whole_groups,
-      0,
-      1,
-    )
     tail.copy_from(padded[..tail.size])
   }
 }
@@ -356,12 +307,7 @@ simd fn unpack(groups: [u8], edit events: [Event]) {
   claim every i, event in events { Int(event) == min(code_at(groups, i), 2) }
 
   for number in reverse 0..groups.size / group_bytes {
-    invariant every i in number * group_events..events.size {
-      Int(events[i]) == min(code_at(groups, i), 2)
-    }
-
     unpack_group(groups.chunk(number, group_bytes), edit events.chunk(number, group_events))
-    proof same_bytes_same_codes(groups, groups.chunk(number, group_bytes), number, 0, 1)
   }
 }
 
@@ -370,18 +316,8 @@ inline fn unpack_group(group: [u8], edit to: [Event]) {
   claim every i, event in to { Int(event) == min(code_at(group, i), 2) }
 
   for column in 0..group_bytes / 32 {
-    invariant every i, event in to {
-      if i % 128 < 32 * column { Int(event) == min(field(group[i % 128], i / 128), 2) }
-    }
-
     j = 32 * column
     for quarter in 0..4 {
-      invariant every i, event in to {
-        if i % 128 < j + if i / 128 < quarter { 32 } else { 0 } {
-          Int(event) == min(field(group[i % 128], i / 128), 2)
-        }
-      }
-
       start = quarter * group_bytes + j
       unpack_row(group[j..j + 32], quarter, edit to[start..start + 32])
     }

@@ -3,13 +3,13 @@
 
 part proofs/plan
 
-import cursor/low_bits { bit_at, low_mask, number_at, word_matches }
+import cursor/low_bits { bit_at, low_mask, number_at }
 import ./bit_writer { shed_by }
 import ./bits { bits_of, has_bits }
 import ./events { Event }
 import ./shares { Shares }
-import ./stream { Stream, starts_with_its_states, takes_a_step }
-import ./tables { Decoding, Encoding, Move, State, move_width, previous_state, widest }
+import ./stream { Stream, starts_with_its_states }
+import ./tables { Encoding, Move, State, move_width, previous_state, widest }
 
 pub spec data Plan { encoding: Encoding, events: List<Event> }
 
@@ -65,7 +65,6 @@ pub proof fn bits_are_limited(plan: Plan, shares: Shares, i: Int) {
   if i < plan.events.size {
     bits_are_limited(plan, shares, i + 1)
     move_is_undone(plan, shares, i)
-    first_event_sheds_its_part(plan.events[i..], shares)
   }
 }
 
@@ -80,10 +79,7 @@ pub proof fn decoding_undoes_the_plan(plan: Plan, shares: Shares, bytes: [u8]) {
 
   claim stream.ends_at(plan.events.size) and stream.has_events(0, plan.events)
 
-  prove every p in 0..8 * bytes.size { bit_at(stream.bytes, p) == bit_at(bytes, p) }
-  prove bit_at(bytes, zeros) == 1
   padding_is_found(bytes, zeros)
-  prove has_bits(stream.bytes, stream.start(), plan.bits_from_lane(0))
   starts_on_plan(stream, plan)
   prove every i in 0..plan.events.size { stream.event(i) == plan.events[i] } by {
     stays_on_plan(stream, plan, shares, i)
@@ -91,8 +87,4 @@ pub proof fn decoding_undoes_the_plan(plan: Plan, shares: Shares, bytes: [u8]) {
   }
 
   stays_on_plan(stream, plan, shares, plan.events.size)
-  unfold plan.bits_from(plan.events.size)
-  prove every i in plan.events.size..plan.events.size + 4 { plan.move(i) == 0 } by {
-    unfold plan.move(i)
-  }
 }

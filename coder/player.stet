@@ -59,9 +59,7 @@ fn play_noting<E>(
 
   var reader = Reader(), buffer = Buffer {}, batch = Batch {}
   spec var accepted: [u8] = []
-  proof meaning.nothing_begins()
   loop {
-    invariant buffer.offset <= reader.offset <= buffer.offset + buffer.bytes.size
     invariant accepted.size == reader.offset
       and history.bytes == accepted + buffer.rest(reader.offset)
     invariant is_under_way(accepted, reader.seal, history.events, batch.blocks)
@@ -93,7 +91,6 @@ fn play_noting<E>(
   spec ended = history.bytes[..reader.offset]
   proof end_is_reached(accepted, reader.seal, history.events, ended)
   trailing = Damaged { offset: reader.offset, problem: :trailing_bytes }
-  proof nothing_may_follow(accepted, reader.seal, history.events, history.bytes)
   if not buffer.rest(reader.offset).is_empty() { fail trailing }
   spec events = history.events
   while history.next(next_piece) is some(piece) {
@@ -174,11 +171,10 @@ fn Batch.play<E>(edit self, edit history: History, visit: fn([Event]) fails E) f
   })
 
   for i, outcome in @outcomes {
-    invariant are_blocks(blocks[..i]) and @events.size <= max_batch_events
-    invariant history
-      == History { ..old history, events: old history.events + events_of(blocks[..i]) }
+    // The blocks so far were sound, and just their events have been visited.
+    invariant are_blocks(blocks[..i])
+      and history.events == old history.events + events_of(blocks[..i])
 
-    proof recording.events_follow_blocks(blocks, i)
     if outcome.refusal is some(problem) { fail Damaged { offset: blocks[i].offset, problem } }
     size = outcome.packed.size
     @events.grow_to(size, :scatter)

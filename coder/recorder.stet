@@ -82,6 +82,8 @@ pub inline fn Recorder.add(edit self, events: [Event]) -> List<u8> {
   slots[2] = events[(size - 1) & 2]
   slots[3] = events[size - 1]
   @gathered = at + size
+
+  // Whichever size it is, the junk falls after the events.
   prove @tray[..@gathered] == (old @tray)[..at] + events by { cases size }
   []
 }
@@ -93,7 +95,6 @@ fn Recorder.add_any(edit self, events: [Event]) -> List<u8> {
   if end > @tray_limit { return @add_past_tray(events) }
   @tray[@gathered..end].copy_from(events)
   @gathered = end
-  prove @tray[..end] == (old @tray)[..old @gathered] + events
   []
 }
 
@@ -110,7 +111,6 @@ fn Recorder.add_past_tray(edit self, events: [Event]) -> List<u8> {
     hold(events[..shortfall], @block_events, edit @blocks, edit @held)
     parts = recording.parts_of(events[shortfall..start], @block_events)
     bytes = write(edit @writer, @block_events, edit @blocks, edit @held, parts)
-    prove events == events[..shortfall] + events[shortfall..start] + events[start..]
   }
 
   hold(events[start..], @block_events, edit @blocks, edit @held)
@@ -130,13 +130,11 @@ fn hold(events: [Event], block_events: BlockEvents, edit blocks: List<Packed>, e
     invariant done <= events.size and held == old held + done
     invariant are_filled(blocks, block_events, held)
     invariant contents_of(blocks) == contents_of(old blocks) + events[..done]
-    invariant blocks.size == (old blocks).size or (blocks.size - 1) * block_events < held
     decreases events.size - done
 
     number = held / block_events
     if number == blocks.size { blocks.push(Packed(block_events)) }
     spec before = blocks
-    proof one_block_is_open(blocks, block_events, held)
     piece = events[done..].first_items(block_events - blocks[number].size)
     blocks[number].extend(piece)
     proof open_block_is_extended(before, blocks, block_events, held, piece)

@@ -61,9 +61,6 @@ pub fn parts_of(events: [Event], block_events: BlockEvents) -> List<[Event]> {
 
   var parts = List<[Event]>(), start: Size = 0
   while start < events.size {
-    invariant start <= events.size and joined(parts) == events[..start]
-    invariant every part in parts { part.size <= block_events }
-
     end = min(start + block_events, events.size)
     parts.push(events[start..end])
     start = end
@@ -141,14 +138,10 @@ fn read_all(input: [u8]) -> List<Found> fails Damaged {
   loop {
     spec rest = input[reader.offset..]
 
-    invariant reader.offset <= input.size
-    invariant every found in blocks { found.is_in(input) }
     invariant is_recording(input) == (are_blocks(blocks) and finishes(rest, reader.seal))
     invariant events_in(input) == events_of(blocks) + events_in(rest)
     decreases input.size - reader.offset
 
-    proof unfold finishes(rest, reader.seal)
-    proof unfold events_in(rest)
     blocks.push(reader.next(input[reader.offset..]) else break)
   }
 
@@ -172,7 +165,6 @@ pub type Writer {
 pub fn Writer.new() -> Writer {
   claim result.bytes == [] and result.events == []
 
-  proof meaning.nothing_begins()
   Writer { seal: 0 }
 }
 
@@ -237,7 +229,6 @@ pub fn Writer.end_mark(self) -> List<u8> {
 
   mark = concat([[end_tag], @seal.le_bytes()])
   proof meaning.rest_follows(@bytes, @seal, @events, mark)
-  proof meaning.end_mark_comes_last(mark, @seal)
   mark
 }
 
@@ -279,9 +270,6 @@ pub fn Reader.next(edit self, rest: [u8]) -> Found? fails Damaged {
   offset = @offset
   if rest.first() == end_tag {
     seal = rest.le32(1) else fail Damaged { offset, problem: :cut_short }
-    prove every longer: List<u8> {
-      if rest.is_prefix_of(longer) { longer[0] == end_tag and longer.load_le32(1) == seal }
-    }
 
     if seal != @seal { fail Damaged { offset, problem: :wrong_blocks } }
     @offset += end_size
@@ -322,7 +310,6 @@ fn bounds_of(blocks: [Found], max_events: Size) -> List<Int> fails TooManyEvents
     invariant are_bounds(bounds, blocks[..i]) and bounds[i] == total <= max_events
     invariant total == events_of(blocks[..i]).size
 
-    proof events_follow_blocks(blocks, i)
     if found.block.event_count > max_events - total { fail TooManyEvents { max_events } }
     total += found.block.event_count
     bounds.push(total)

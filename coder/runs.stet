@@ -38,13 +38,7 @@ pub fn Runs.new(moves: Moves) -> Runs {
   route.moves.reverse()
   var bytes = List<u8>(), starts = [u32(0); table_size]
   bytes.put_le16s(route.moves, move => move)
-  prove every k in 0..route.moves.size { bytes.load_le16(2 * k) == route.moves[k] }
   for state, place in route.places {
-    invariant every earlier in 0..state {
-      start = starts[earlier]
-      start + run_bytes <= bytes.size and is_run(bytes[start..start + run_bytes], moves, earlier)
-    }
-
     from = Int(place else never)
     proof run_is_reversed(forward.moves, moves, state, from, bytes)
     starts[state] = u32(bytes.size - run_bytes - 2 * from)
@@ -119,9 +113,6 @@ fn Route.add_walk(edit self, moves: Moves, first: State) {
   from = Int(@places[state] else never)
   end = @moves.size
   spec walked = @moves
-  prove from < end and @moves[from] == moves[state]
-  prove from >= begin
-    or (from + run_rounds <= begin and is_chain(@moves, moves, from, from + run_rounds))
   @moves.grow_by(run_rounds, 0)
   for i in 0..run_rounds {
     invariant @moves.size == end + run_rounds and @moves[..end] == walked

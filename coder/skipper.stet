@@ -8,10 +8,10 @@
 part proofs/skipper
 
 import cursor/low_bits { word_matches }
-import ./bit_stream { States, lanes, tile_events, word_at, word_bits }
+import ./bit_stream { States, lanes, tile_events, word_at }
 import ./events { Event, max_block_events }
 import ./shares { Shares, table_size }
-import ./stream { Stream, never_goes_back, takes_a_step, word_makes_the_step }
+import ./stream { Stream, never_goes_back, word_makes_the_step }
 import ./tables { Decoding, State }
 
 // From its lowest bit, a stop has 4 bits for its width, 12 for its base, 2 for its event, and then
@@ -103,9 +103,7 @@ pub fn Skipper.new(
     }
   }
 
-  prove are_skips(steps, common, skips, stop_events) by {
-    unfold are_skips(steps, common, skips, stop_events)
-  }
+  prove are_skips(steps, common, skips, stop_events)
 
   var stops = [u32(0); lanes]
   for lane, state in states {
@@ -158,10 +156,9 @@ fn first_stop(skip: Skip, place: Int) -> Stop {
 pub fn Skipper.has_ended(self) -> Bool {
   claim result == every i in @done..@done + lanes { @stream.state(i) == 0 }
 
-  prove has_skip(@stream.steps, @common, @skips, @stop_events, 0) by {
-    unfold are_skips(@stream.steps, @common, @skips, @stop_events)
-  }
+  prove has_skip(@stream.steps, @common, @skips, @stop_events, 0)
 
+  // A lane's state is 0 just when its stop is state 0's, and is in the first round.
   proof {
     stop_shows_a_zero(@stream, @shares, @common, @done, @next)
     stop_shows_a_zero(@stream, @shares, @common, @done, @later[0])
@@ -195,12 +192,12 @@ pub simd fn Skipper.read(edit self, padded: [u8], count: Int, edit tiles: Tiles)
   var next = @next, later = copy @later, position = @position
   end = u32(count) << place_shift
   while next < end {
+    // The tile has its events as far as the next stop, and the position is at that stop's bits.
     invariant are_in_order(next, later)
     invariant is_read_up_to(@stream, @common, @done, tiles[..count], position, next, later)
     decreases lanes * Int(filler) - progress(next, later)
 
     proof {
-      unfold is_read_up_to(@stream, @common, @done, tiles[..count], position, next, later)
       prove position == @stream.position(@done + place(next))
       never_goes_back(@stream, @done + place(next), @done + count)
     }
@@ -228,7 +225,6 @@ inline fn Skipper.put_stop(self, stop: Stop, edit tiles: Tiles) {
   proved require is_stop(@stream, @common, @done, @done, stop)
   claim tiles == (old tiles).with_item_at(place(stop), @stream.event(@done + place(stop)))
 
-  proof stop_has_its_fields(@stream.steps, @stream.state(@done + place(stop)), stop)
   tiles[place_of(stop)] = event_of(stop)
 }
 

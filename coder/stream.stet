@@ -53,23 +53,17 @@ pub spec fn Stream.position(self, i: Int) -> Int {
 }
 
 pub proof fn starts_with_its_states(stream: Stream) {
-  claim stream.position(0) == stream.start() + 48 by { unfold stream.position(0) }
+  claim stream.position(0) == stream.start() + 48
   claim every i in 0..4 {
     stream.state(i) == number_at(stream.bytes, stream.start() + 12 * i, 12)
-  } by {
-    unfold stream.state(i)
   }
 }
 
 pub proof fn takes_a_step(stream: Stream, i: Int) {
   require i >= 0
-  claim stream.position(i + 1) == stream.position(i) + stream.width(i) by {
-    unfold stream.position(i + 1)
-  }
+  claim stream.position(i + 1) == stream.position(i) + stream.width(i)
 
-  claim stream.state(i + 4) == stream.state_after(stream.state(i), stream.position(i)) by {
-    unfold stream.state(i + 4)
-  }
+  claim stream.state(i + 4) == stream.state_after(stream.state(i), stream.position(i))
 }
 
 pub proof fn never_goes_back(stream: Stream, from: Int, to: Int) {
@@ -77,10 +71,7 @@ pub proof fn never_goes_back(stream: Stream, from: Int, to: Int) {
   decreases to - from
   claim stream.position(from) <= stream.position(to)
 
-  if from < to {
-    never_goes_back(stream, from, to - 1)
-    takes_a_step(stream, to - 1)
-  }
+  if from < to { never_goes_back(stream, from, to - 1) }
 }
 
 // The state that follows one, given a word that starts with its bits.
@@ -100,5 +91,4 @@ pub proof fn word_makes_the_step(stream: Stream, i: Int, word: u64, bits: Int) {
 
   takes_a_step(stream, i)
   low_bits.field_is_number(word, stream.bytes, stream.position(i), 0, width)
-  low_bits.right_shift_matches(word, stream.bytes, stream.position(i), bits, width)
 }

@@ -126,10 +126,11 @@ pub fn decoding(shares: Shares) -> Decoding {
     // Some kind always has a slot left, so the one that's due first has one.
     invariant scatter.end == absorb.end == reflect.end
     invariant scatter.left + absorb.left + reflect.left == table_size - state
-    invariant scatter.slots == scatters and absorb.slots == absorbs and reflect.slots == reflects
     invariant steps.event[..state].count_of(Event.scatter) == scatters - scatter.left
     invariant steps.event[..state].count_of(Event.absorb) == absorbs - absorb.left
     invariant steps.event[..state].count_of(Event.reflect) == reflects - reflect.left
+
+    // Each slot that has been dealt has its proper step.
     invariant every earlier in 0..state { steps.has_step(shares, earlier) }
 
     (event, start) = if scatter.due <= min(absorb.due, reflect.due) {
@@ -141,11 +142,9 @@ pub fn decoding(shares: Shares) -> Decoding {
     }
 
     (base, width) = base_and_width(start)
-    spec before = steps
     steps.event[state] = event
     steps.base[state] = u16(base)
     steps.width[state] = width
-    prove every earlier in 0..state + 1 { steps.event[..earlier] == before.event[..earlier] }
     prove steps.has_step(shares, state)
   }
 
@@ -197,15 +196,10 @@ pub proof fn steps_differ(steps: Decoding, shares: Shares, state: State) {
     or steps.width[state] != steps.width[0]
 
   prove steps.has_step(shares, 0) and steps.has_step(shares, state)
-  prove if steps.event[state] == steps.event[0] {
-    steps.event[..state].count_of(steps.event[0]) > 0
-  }
 }
 
 // A step that takes no bits is of a kind that has over half of the table.
 pub proof fn only_commonest_is_free(steps: Decoding, shares: Shares, state: State) {
   require steps.follows(shares)
   claim if steps.width[state] == 0 { steps.event[state] == shares.commonest() }
-
-  prove steps.has_step(shares, state)
 }

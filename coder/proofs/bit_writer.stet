@@ -24,18 +24,6 @@ proof fn put_keeps_the_stream(
   claim every p in position + width..8 * after.size { bit_at(after, p) == bit_at(before, p) }
 
   low_bits.stored_word_matches(word <<% (position % 8), after, at)
-  prove every p in 8 * at..8 * at + 64 {
-    bit_at(after, p) == Int(p >= position and has_bit(word, p - position))
-  } by {
-    joined_bit(0, position % 8, word, p - 8 * at)
-  }
-
-  prove every k in 0..64 {
-    Int(has_bit(word, k))
-      == if k < width { Int(has_bit(piece, k)) } else { bit_at(before, position + k) }
-  } by {
-    joined_bit(piece, width, old_word, k)
-  }
 
   prove every p in 8 * at + 64..8 * after.size + 64 { bit_at(after, p) == bit_at(before, p) }
 }
@@ -45,15 +33,6 @@ proof fn low_bits_are_shed(moves: u32) {
   spec piece = u64((moves >> 20) & ~(~u32(0) <<% width))
 
   claim is_piece(piece, shed_by(u16.wrap(moves), u16.wrap(moves >> 16)))
-
-  number_is_a_piece(piece, Int(width))
-  prove every k in 0..15 {
-    if k < width {
-      has_bit(piece, k) == has_bit(u64(u16.wrap(moves >> 16) >> 4), k)
-    }
-  } by bits
-
-  prove bits_of(piece, Int(width)) == shed_by(u16.wrap(moves), u16.wrap(moves >> 16))
 }
 
 proof fn shed_bits_split(trails: Trails, from: Int, middle: Int, to: Int) {
@@ -62,8 +41,6 @@ proof fn shed_bits_split(trails: Trails, from: Int, middle: Int, to: Int) {
   claim shed_between(trails, from, to)
     == shed_between(trails, from, middle) + shed_between(trails, middle, to)
 
-  unfold shed_between(trails, from, to)
-  unfold shed_between(trails, from, middle)
   if from < middle { shed_bits_split(trails, from + 1, middle, to) }
 }
 
@@ -91,13 +68,6 @@ spec fn are_twos(
   }
 }
 
-proof fn nothing_is_joined(trails: Trails, at: Int) {
-  claim is_joined(0, 0, 31, trails, at, at) by { unfold is_joined(0, 0, 31, trails, at, at) }
-
-  unfold shed_between(trails, at, at)
-  number_is_a_piece(0, 0)
-}
-
 proof fn one_more_is_joined(
   word: u32,
   width: Int,
@@ -116,29 +86,11 @@ proof fn one_more_is_joined(
     is_joined(u64(word), width, 31, trails, i + 1, to)
   require piece_width == bits.size, is_piece(u64(piece), bits)
 
-  claim is_joined(joined, width + piece_width, 31, trails, i, to) by {
-    unfold is_joined(joined, width + piece_width, 31, trails, i, to)
-  }
+  claim is_joined(joined, width + piece_width, 31, trails, i, to)
 
-  unfold is_joined(u64(word), width, 31, trails, i + 1, to)
-  unfold shed_between(trails, i, to)
   if width + piece_width <= 31 {
     pieces_join(u64(piece), bits, u64(word), shed_between(trails, i + 1, to))
-    prove u64(word) >> width == 0 by { unfold is_piece(u64(word), shed_between(trails, i + 1, to)) }
-    prove joined == (u64(word) <<% piece_width) | u64(piece) by bits
   }
-}
-
-proof fn overflow_is_marked(word: u64, width: Int, trails: Trails, from: Int, to: Int) {
-  spec marked = if width < 32 { width } else { max_put + 1 }
-
-  require is_joined(word, width, 31, trails, from, to)
-
-  claim is_joined(word, marked, max_put, trails, from, to) by {
-    unfold is_joined(word, marked, max_put, trails, from, to)
-  }
-
-  unfold is_joined(word, width, 31, trails, from, to)
 }
 
 proof fn halves_are_joined(
@@ -156,12 +108,8 @@ proof fn halves_are_joined(
   require half >= 0, is_joined(low, low_width, max_put, trails, from, from + half)
   require is_joined(high, high_width, max_put, trails, from + half, to)
 
-  claim is_joined(joined, low_width + high_width, max_put, trails, from, to) by {
-    unfold is_joined(joined, low_width + high_width, max_put, trails, from, to)
-  }
+  claim is_joined(joined, low_width + high_width, max_put, trails, from, to)
 
-  unfold is_joined(low, low_width, max_put, trails, from, from + half)
-  unfold is_joined(high, high_width, max_put, trails, from + half, to)
   shed_bits_split(trails, from, from + half, to)
   if low_width + high_width <= max_put {
     pieces_join(

@@ -31,12 +31,10 @@ proof fn marker_spares_the_bits(word: u64, bytes: [u8], position: Int) {
   require word_matches(word, bytes, position, 0, word_bits)
   claim word_matches(word | (1 << 63), bytes, position, 0, word_bits)
   claim (word | (1 << 63)).leading_zeros() == 0
-
-  prove every k in 0..57 { has_bit(word | (1 << 63), k) == has_bit(word, k) }
 }
 
 proof fn marker_counts_the_bits(word: u64, width: Width) {
-  claim (word >> width).leading_zeros() == min(word.leading_zeros() + width, 64) by { cases width }
+  claim (word >> width).leading_zeros() == min(word.leading_zeros() + width, 64)
 }
 
 proof fn stays_in_step(

@@ -60,19 +60,6 @@ spec fn has_skipped_to(trail: Trail, job: Job, lane: Int, round: Int) -> Bool {
     and has_run(trail, job.plan.encoding[job.common], round)
 }
 
-proof fn move_is_looked_up(plan: Plan, i: Int) {
-  require 0 <= i < plan.events.size
-  claim plan.move(i)
-      == plan.encoding[Int(plan.events[i])][previous_state(plan.move(i + lanes))] by {
-    unfold plan.move(i)
-  }
-}
-
-proof fn no_moves_past_the_end(plan: Plan, i: Int) {
-  require i >= plan.events.size
-  claim plan.move(i) == 0 by { unfold plan.move(i) }
-}
-
 proof fn mask_is_stored(before: [u8], after: [u8], at: Int, mask: u32) {
   require 0 <= at <= after.size - 4, after.size == before.size, after.load_le32(at) == mask
   require every k in 0..after.size { (at <= k < at + 4) or after[k] == before[k] }
@@ -98,7 +85,6 @@ proof fn stop_is_the_last_rare(rare: [u8], first: Int, ahead: u64) {
   claim every p in first + run_rounds - zeros..first + run_rounds { bit_at(rare, p) == 0 }
 
   prove every k in 0..56 { k < 56 - zeros or not has_bit(ahead, k) } by bits
-  prove every p in first + run_rounds - zeros..first + run_rounds { not has_bit(ahead, p - first) }
 }
 
 proof fn run_has_the_moves(
@@ -124,10 +110,6 @@ proof fn run_has_the_moves(
 
   if from < round {
     run_has_the_moves(trail, codes, rare, job, lane, from + 1, round)
-    move_is_looked_up(job.plan, first + lanes * from)
-    prove bit_at(rare, lead + from) == 0
-    prove Int(job.plan.events[first + lanes * from]) == job.common
-    prove trail.at(from) == job.plan.move(first + lanes * from)
   }
 }
 
@@ -141,13 +123,6 @@ proof fn tile_sheds_the_plan(trails: Trails, plan: Plan, first: Int, from: Int, 
   if from < to {
     tile_sheds_the_plan(trails, plan, first, from + 1, to)
     prove has_moves(trails[from % lanes], plan, first + from % lanes, 0)
-    prove move_in(trails, from) == plan.move(first + from)
-    prove move_in(trails, from + lanes) == plan.move(first + from + lanes)
-    unfold plan.bits_from(first + from)
-    if first + from >= plan.events.size {
-      no_moves_past_the_end(plan, first + from)
-      unfold plan.bits_from(first + from + 1)
-    }
   }
 }
 
@@ -156,9 +131,5 @@ proof fn bits_only_grow(plan: Plan, from: Int, to: Int) {
   decreases to - from
   claim plan.bits_from(to).size <= plan.bits_from(from).size
 
-  if from < to {
-    bits_only_grow(plan, from + 1, to)
-    unfold plan.bits_from(from)
-    if from >= plan.events.size { unfold plan.bits_from(from + 1) }
-  }
+  if from < to { bits_only_grow(plan, from + 1, to) }
 }

@@ -25,9 +25,6 @@ proof fn new_groups_follow(
     every k in 0..start { after[k] == before[k] }
   require holds(before, held), holds(after[start..end], added)
   claim holds(after, held + added)
-
-  same_bytes_same_codes(after, before, 0, 0, start / 128)
-  same_bytes_same_codes(after, after[start..end], start / 128, 0, (end - start) / 128)
 }
 
 proof fn fields_merge(a: u8, b: u8, quarter: Int) {
@@ -136,21 +133,7 @@ proof fn bytes_hold_quarters(groups: [u8], code: Int, number: Int, j: Int) {
       + count_in_order(groups, code, first + 384 + j)
       - count_in_order(groups, code, first + 384)
 
-  if j > 0 {
-    bytes_hold_quarters(groups, code, number, j - 1)
-    byte_holds(groups, number, j - 1)
-  }
-}
-
-proof fn byte_holds(groups: [u8], number: Int, j: Int) {
-  spec byte = groups.get(128 * number + j) else 0
-
-  require number >= 0, 0 <= j < 128
-
-  claim code_at(groups, 512 * number + j) == field(byte, 0)
-  claim code_at(groups, 512 * number + 128 + j) == field(byte, 1)
-  claim code_at(groups, 512 * number + 256 + j) == field(byte, 2)
-  claim code_at(groups, 512 * number + 384 + j) == field(byte, 3)
+  if j > 0 { bytes_hold_quarters(groups, code, number, j - 1) }
 }
 
 proof fn either_order_counts_alike(groups: [u8], code: Int, group_count: Int) {

@@ -6,54 +6,17 @@ proof fn move_is_undone(plan: Plan, shares: Shares, i: Int) {
   require plan.suits(shares), 0 <= i < plan.events.size
   claim tables.decoding(shares).undoes(plan.move(i), plan.events[i], plan.state(i + 4))
   claim move_width(plan.move(i)) <= min(widest(shares.slots[Int(plan.events[i])]), 12)
-
-  unfold plan.suits(shares)
-  unfold plan.move(i)
-  prove plan.move(i) == tables.encoding(shares)[Int(plan.events[i])][plan.state(i + 4)]
-}
-
-proof fn first_event_sheds_its_part(events: [Event], shares: Shares) {
-  require events.size > 0
-  claim most_shed(events, shares)
-      == widest(shares.slots[Int(events[0])]) + most_shed(events[1..], shares) by {
-    cases events[0]
-  }
-
-  prove every kind: Event {
-    events.count_of(kind) == Int(events[0] == kind) + events[1..].count_of(kind)
-  }
 }
 
 proof fn padding_is_found(bytes: [u8], zeros: Int) {
   require 0 <= zeros < 8, bit_at(bytes, zeros) == 1, every p in 0..zeros { bit_at(bytes, p) == 0 }
   claim bytes.size > 0 and bytes[0] != 0 and bytes[0].trailing_zeros() == zeros
-
-  prove bytes.size > 0
-  prove every p in 0..8 { bit_at(bytes, p) == (bytes[0] >> p) & 1 }
-
-  lowest_one_is_found(bytes[0], zeros)
-}
-
-proof fn lowest_one_is_found(byte: u8, zeros: Int) {
-  require 0 <= zeros < 8, (byte >> zeros) & 1 == 1
-  require every p in 0..8 { p >= zeros or (byte >> p) & 1 == 0 }
-  claim byte.trailing_zeros() == zeros by bits
 }
 
 proof fn number_is_read(bytes: [u8], position: Int, number: u64, width: Int, rest: [Int]) {
   require 0 <= width <= 15, has_bits(bytes, position, bits_of(number, width) + rest)
   claim number_at(bytes, position, width) == number & low_mask(width)
   claim has_bits(bytes, position + width, rest)
-
-  prove every k in 0..width {
-    bit_at(bytes, position + k) == (bits_of(number, width) + rest)[k]
-  }
-
-  prove every k in 0..rest.size {
-    bit_at(bytes, position + width + k) == (bits_of(number, width) + rest)[width + k]
-  }
-
-  prove word_matches(number, bytes, position, 0, width)
 
   low_bits.field_is_number(number, bytes, position, 0, width)
 }
@@ -63,7 +26,7 @@ proof fn bits_restore_the_state(base: u64, width: Int, next: u64) {
     base < 4096,
     base % (1 << width) == 0,
     base <= next < base + (1 << width)
-  claim base | (next & low_mask(width)) == next by { cases width }
+  claim base | (next & low_mask(width)) == next
 }
 
 // Whether the decoder has the plan's states at event i, and has just the plan's bits left.
@@ -96,7 +59,6 @@ proof fn stays_on_plan(stream: Stream, plan: Plan, shares: Shares, count: Int) {
 
   if count > 0 {
     stays_on_plan(stream, plan, shares, count - 1)
-    move_is_undone(plan, shares, count - 1)
     step_stays_on_plan(stream, plan, count - 1)
   }
 }
@@ -107,10 +69,6 @@ proof fn step_stays_on_plan(stream: Stream, plan: Plan, i: Int) {
   claim is_on_plan(stream, plan, i + 1)
 
   (width, next) = (Int(move_width(plan.move(i))), u64(plan.state(i + 4)))
-  prove stream.state(i) == plan.state(i)
-  takes_a_step(stream, i)
-  unfold plan.bits_from(i)
   number_is_read(stream.bytes, stream.position(i), next, width, plan.bits_from(i + 1))
   bits_restore_the_state(u64(stream.steps.base[plan.state(i)]), width, next)
-  prove stream.state(i + 4) == plan.state(i + 4)
 }

@@ -15,9 +15,6 @@ spec fn is_under_way(accepted: [u8], seal: u32, visited: [Event], batch: [Found]
 proof fn stays_hopeless(bytes: [u8], longer: [u8]) {
   require bytes.is_prefix_of(longer)
   claim if is_hopeless(bytes) { is_hopeless(longer) }
-
-  unfold is_hopeless(bytes)
-  unfold is_hopeless(longer)
 }
 
 proof fn rest_is_hopeless(accepted: [u8], seal: u32, events: [Event], rest: [u8]) {
@@ -26,13 +23,12 @@ proof fn rest_is_hopeless(accepted: [u8], seal: u32, events: [Event], rest: [u8]
     not (rest.is_prefix_of(more) and meaning.finishes(more, seal))
   }
 
-  claim is_hopeless(accepted + rest) by { unfold is_hopeless(accepted + rest) }
+  claim is_hopeless(accepted + rest)
 
   prove every whole: List<u8> {
     if (accepted + rest).is_prefix_of(whole) { not is_recording(whole) }
   } by {
     more = whole[accepted.size..]
-    prove whole == accepted + more and rest.is_prefix_of(more)
     meaning.rest_follows(accepted, seal, events, more)
   }
 }
@@ -50,20 +46,9 @@ proof fn block_is_accepted(
 
   claim is_under_way(accepted + bytes, seal_after(seal, bytes), visited, batch + [found])
 
-  prove are_blocks(batch + [found]) == (are_blocks(batch) and is_block(bytes))
-  if not are_blocks(batch) {
-    stays_hopeless(accepted, accepted + bytes)
-  } else if is_block(bytes) {
+  if not are_blocks(batch) {} else if is_block(bytes) {
     meaning.block_follows(accepted, seal, visited + events_of(batch), bytes)
-    prove visited + events_of(batch + [found]) == visited + events_of(batch) + block_events(bytes)
   } else {
-    prove every more: List<u8> {
-      if bytes.is_prefix_of(more) { not meaning.finishes(more, seal) }
-    } by {
-      prove more == bytes + more[bytes.size..]
-      meaning.block_comes_first(bytes, more[bytes.size..], seal)
-    }
-
     rest_is_hopeless(accepted, seal, visited + events_of(batch), bytes)
   }
 }
@@ -73,20 +58,10 @@ proof fn refusal_is_right(accepted: [u8], seal: u32, events: [Event], rest: [u8]
   require begins(accepted, seal, events), not recording.has_next(rest, seal)
   claim not is_recording(accepted + rest)
   claim if recording.never_has_next(rest, seal) { is_hopeless(accepted + rest) }
-  claim if bytes.size > recording.max_size { is_hopeless(bytes) } by { unfold is_hopeless(bytes) }
+  claim if bytes.size > recording.max_size { is_hopeless(bytes) }
 
   meaning.rest_follows(accepted, seal, events, rest)
-  meaning.end_mark_comes_last(rest, seal)
-  if recording.never_has_next(rest, seal) {
-    prove every more: List<u8> {
-      if rest.is_prefix_of(more) { not meaning.finishes(more, seal) }
-    } by {
-      prove not recording.has_next(more, seal)
-      meaning.end_mark_comes_last(more, seal)
-    }
-
-    rest_is_hopeless(accepted, seal, events, rest)
-  }
+  if recording.never_has_next(rest, seal) { rest_is_hopeless(accepted, seal, events, rest) }
 }
 
 proof fn end_is_reached(accepted: [u8], seal: u32, events: [Event], bytes: [u8]) {
@@ -97,9 +72,7 @@ proof fn end_is_reached(accepted: [u8], seal: u32, events: [Event], bytes: [u8])
 
   claim is_recording(bytes) and events_in(bytes) == events
 
-  prove bytes == accepted + mark
   meaning.rest_follows(accepted, seal, events, mark)
-  meaning.end_mark_comes_last(mark, seal)
 }
 
 proof fn nothing_may_follow(accepted: [u8], seal: u32, events: [Event], bytes: [u8]) {
@@ -110,15 +83,5 @@ proof fn nothing_may_follow(accepted: [u8], seal: u32, events: [Event], bytes: [
 
   claim if rest.size > 5 { is_hopeless(bytes) }
 
-  if rest.size > 5 {
-    prove every more: List<u8> {
-      if rest.is_prefix_of(more) { not meaning.finishes(more, seal) }
-    } by {
-      prove more[0] == 'E'
-      meaning.end_mark_comes_last(more, seal)
-    }
-
-    prove bytes == accepted + rest
-    rest_is_hopeless(accepted, seal, events, rest)
-  }
+  if rest.size > 5 { rest_is_hopeless(accepted, seal, events, rest) }
 }

@@ -20,17 +20,7 @@ proof fn later_blocks_are_empty(blocks: [Packed], block_events: Int, held: Int, 
   claim every i in count..blocks.size { blocks[i].size == 0 }
   claim contents_of(blocks) == contents_of(blocks[..count])
 
-  prove every i in count..blocks.size { blocks[i].size == 0 }
-
   empty_blocks_hold_nothing(blocks[count..])
-  prove blocks == blocks[..count] + blocks[count..]
-  flat_map_join(blocks[..count], blocks[count..], packed => packed.contents)
-}
-
-proof fn one_block_is_open(blocks: [Packed], block_events: Int, held: Int) {
-  require block_events > 0, held >= 0, are_filled(blocks, block_events, held)
-  require held / block_events < blocks.size
-  claim blocks[held / block_events].size == held % block_events
 }
 
 proof fn open_block_is_extended(
@@ -50,8 +40,6 @@ proof fn open_block_is_extended(
   claim are_filled(after, block_events, held + piece.size)
   claim contents_of(after) == contents_of(before) + piece
 
-  one_block_is_open(before, block_events, held)
-  prove are_filled(after, block_events, held + piece.size)
   later_blocks_are_empty(before, block_events, held, open + 1)
   later_blocks_are_empty(after, block_events, held + piece.size, open + 1)
   prove before[..open + 1] == before[..open] + [before[open]]

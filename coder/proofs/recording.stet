@@ -7,7 +7,6 @@ proof fn held_blocks_come_first(held: [Packed], parts: [[Event]]) {
 
   claim joined(first + parts) == contents_of(held) + joined(parts)
 
-  flat_map_join(first, parts, part => part)
   flat_map_same(first, part => part, held, packed => packed.contents)
 }
 
@@ -18,19 +17,9 @@ pub proof fn events_follow_blocks(blocks: [Found], i: Int) {
 
   claim events_of(blocks[..i + 1]) == events_of(blocks[..i]) + events
   claim events_of(blocks[..i + 1]).size <= events_of(blocks).size
-
-  prove blocks == blocks[..i + 1] + blocks[i + 1..]
-  flat_map_join(blocks[..i + 1], blocks[i + 1..], found => meaning.block_events(found.block.bytes))
 }
 
 proof fn parts_have_the_events(parts: [[u8]], blocks: [Found]) {
   require parts.size == blocks.size, every i, found in blocks { parts[i] == found.block.bytes }
   claim parts.flat_map(bytes => meaning.block_events(bytes)) == events_of(blocks)
-
-  flat_map_same(
-    parts,
-    bytes => meaning.block_events(bytes),
-    blocks,
-    found => meaning.block_events(found.block.bytes),
-  )
 }

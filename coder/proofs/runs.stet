@@ -27,11 +27,4 @@ proof fn run_is_reversed(route: [Move], moves: Moves, state: State, from: Int, b
   require every k in 0..route.size { bytes.load_le16(2 * k) == route[route.size - 1 - k] }
 
   claim is_run(bytes[end - run_bytes..end], moves, state)
-
-  prove every k in 0..run_rounds {
-    bytes[end - run_bytes..end].load_le16(2 * k) == route[from + run_rounds - 1 - k]
-  } by {
-    prove bytes.load_le16(2 * (route.size - from - run_rounds + k))
-      == route[from + run_rounds - 1 - k]
-  }
 }

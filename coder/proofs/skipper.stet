@@ -106,26 +106,12 @@ proof fn skip_reaches_its_stop(
     if k % 4 == i % 4 { is_quiet(stream, common, k) }
   }
 
-  prove has_skip(stream.steps, common, skips, stop_events, stream.state(i)) by {
-    unfold are_skips(stream.steps, common, skips, stop_events)
-  }
+  prove has_skip(stream.steps, common, skips, stop_events, stream.state(i))
 
   if skip != one_round + fields_of(stream.steps, stream.state(i))
       or stop_events[stream.state(i)] != stream.event(i) {
-    takes_a_step(stream, i)
     prove stream.state(i + 4) == stream.steps.base[stream.state(i)]
     skip_reaches_its_stop(stream, common, skips, stop_events, i + 4)
-  }
-}
-
-proof fn quiet_events_take_no_bits(stream: Stream, common: Event, from: Int, to: Int) {
-  require 0 <= from <= to, every k in from..to { is_quiet(stream, common, k) }
-  decreases to - from
-  claim stream.position(to) == stream.position(from)
-
-  if from < to {
-    quiet_events_take_no_bits(stream, common, from, to - 1)
-    takes_a_step(stream, to - 1)
   }
 }
 
@@ -147,8 +133,6 @@ proof fn all_is_quiet_until_next(
   prove every k in from..to { is_quiet(stream, common, k) } by {
     some_stop_has_the_lane(origin, k, next, later[0], later[1], later[2])
   }
-
-  quiet_events_take_no_bits(stream, common, from, to)
 }
 
 proof fn some_stop_has_the_lane(origin: Int, k: Int, a: Stop, b: Stop, c: Stop, d: Stop) {
@@ -157,14 +141,23 @@ proof fn some_stop_has_the_lane(origin: Int, k: Int, a: Stop, b: Stop, c: Stop, 
     or k % 4 == (origin + place(b)) % 4
     or k % 4 == (origin + place(c)) % 4
     or k % 4 == (origin + place(d)) % 4
+
+  // It's slow to prove without these, which say what remainder the stop's place needs.
+  lane_is_shifted(origin, k, place(a))
+  lane_is_shifted(origin, k, place(b))
+  lane_is_shifted(origin, k, place(c))
+  lane_is_shifted(origin, k, place(d))
+}
+
+proof fn lane_is_shifted(origin: Int, k: Int, offset: Int) {
+  require origin >= 0, k >= 0, offset >= 0
+  claim if offset % 4 == (k + 3 * origin) % 4 { k % 4 == (origin + offset) % 4 }
 }
 
 proof fn stop_has_its_fields(steps: Decoding, state: State, stop: Stop) {
   require Int(stop) % 262_144 == fields_of(steps, state)
   claim stop & 15 == steps.width[state] and (stop >> 4) & 4095 == steps.base[state]
   claim event_of(stop) == steps.event[state]
-
-  prove Int(stop) / 65_536 % 4 == Int(steps.event[state])
 }
 
 // Whether the stops after are those before, with `stop` in place of the first.
@@ -208,9 +201,7 @@ proof fn tile_is_begun(
     tile[p] == if is_a_stop { stream.event(origin + p) } else { common }
   }
 
-  claim is_read_up_to(stream, common, origin, tile, stream.position(origin), next, later) by {
-    unfold is_read_up_to(stream, common, origin, tile, stream.position(origin), next, later)
-  }
+  claim is_read_up_to(stream, common, origin, tile, stream.position(origin), next, later)
 
   all_is_quiet_until_next(
     stream,
@@ -247,7 +238,6 @@ proof fn stop_takes_its_step(
   claim stream.state(i + 4) == (u64(next >> 4) | (word & ((u64(1) << width) - 1))) & 4095
   claim word_matches(word >> width, stream.bytes, position + width, 0, bits - 12)
 
-  unfold is_read_up_to(stream, common, origin, tile, position, next, later)
   stop_has_its_fields(stream.steps, stream.state(i), next)
   word_makes_the_step(stream, i, word, bits)
 }
@@ -270,7 +260,6 @@ proof fn new_stop_follows(
   claim stop > made and stop_events[stream.state(i + 4)] == stream.event(origin + place(stop))
 
   skip_reaches_its_stop(stream, common, skips, stop_events, i + 4)
-  prove place(stop) == place(made) + place(skips[stream.state(i + 4)])
 }
 
 proof fn stop_is_made(
@@ -296,16 +285,8 @@ proof fn stop_is_made(
     tile[p] == if p == place(stop) { stream.event(origin + p) } else { old_tile[p] }
   }
 
-  claim is_read_up_to(stream, common, origin, tile, stream.position(i + 1), next, later) by {
-    unfold is_read_up_to(stream, common, origin, tile, stream.position(i + 1), next, later)
-  }
+  claim is_read_up_to(stream, common, origin, tile, stream.position(i + 1), next, later)
 
-  unfold is_read_up_to(stream, common, origin, old_tile, stream.position(i), made, before)
-  prove place(made) < place(before[0]) < place(before[1]) < place(before[2])
-  prove is_stop(stream, common, origin, i + 1, before[0])
-  prove is_stop(stream, common, origin, i + 1, before[1])
-  prove is_stop(stream, common, origin, i + 1, before[2])
-  prove are_stops(stream, common, origin, i + 1, next, later)
   all_is_quiet_until_next(
     stream,
     common,
@@ -315,29 +296,6 @@ proof fn stop_is_made(
     next,
     later,
   )
-  prove is_filled(stream, common, origin, tile, next, later)
-}
-
-proof fn stop_moves_to_next_tile(
-  stream: Stream,
-  common: Event,
-  origin: Int,
-  count: Int,
-  stop: Stop,
-) {
-  require origin >= 0,
-    0 <= count <= place(stop),
-    is_stop(stream, common, origin, origin + count, stop)
-  claim is_stop(stream, common, origin + count, origin + count, u32(stop - 262_144 * count))
-  claim place(u32(stop - 262_144 * count)) == place(stop) - count
-}
-
-proof fn lanes_stay_apart(a: Stop, b: Stop, c: Stop, d: Stop, count: Int) {
-  spec end = 262_144 * count
-
-  require are_of_all_lanes(a, b, c, d), 0 <= end <= a <= b <= c <= d
-
-  claim are_of_all_lanes(u32(a - end), u32(b - end), u32(c - end), u32(d - end))
 }
 
 proof fn tile_is_finished(
@@ -362,13 +320,6 @@ proof fn tile_is_finished(
     u32(later[2] - end),
     filler,
   ])
-
-  unfold is_read_up_to(stream, common, origin, tile, position, next, later)
-  lanes_stay_apart(next, later[0], later[1], later[2], tile.size)
-  stop_moves_to_next_tile(stream, common, origin, tile.size, next)
-  stop_moves_to_next_tile(stream, common, origin, tile.size, later[0])
-  stop_moves_to_next_tile(stream, common, origin, tile.size, later[1])
-  stop_moves_to_next_tile(stream, common, origin, tile.size, later[2])
 }
 
 proof fn stop_shows_a_zero(stream: Stream, shares: Shares, common: Event, origin: Int, stop: Stop) {
@@ -378,9 +329,7 @@ proof fn stop_shows_a_zero(stream: Stream, shares: Shares, common: Event, origin
 
   claim (stream.state(origin + lane) == 0) == (stop == fields_of(stream.steps, 0) + 262_144 * lane)
 
-  if place(stop) > lane {
-    prove is_quiet(stream, common, origin + lane)
-  } else {
+  if place(stop) > lane {} else {
     if stream.state(origin + lane) > 0 {
       tables.steps_differ(stream.steps, shares, stream.state(origin + lane))
     }

@@ -13,13 +13,13 @@ spec fn start_for(slots: SlotCount, next: State) -> Int {
 
 proof fn start_leads_to_state(slots: SlotCount, next: State, width: Width) {
   require slots > 0, table_size <= start_for(slots, next) << width < 2 * table_size
-  claim 0 <= table_size + next - (start_for(slots, next) << width) < 1 << width by { cases width }
+  claim 0 <= table_size + next - (start_for(slots, next) << width) < 1 << width
 }
 
 proof fn step_is_aligned(slots: SlotCount, start: Int, base: StoredState, width: Width) {
   require 1 <= slots <= start, start << width == table_size + base
-  claim width <= widest(slots) by { cases width }
-  claim Int(base) % (1 << width) == 0 and base + (1 << width) <= table_size by { cases width }
+  claim width <= widest(slots)
+  claim Int(base) % (1 << width) == 0 and base + (1 << width) <= table_size
 }
 
 // Whether a kind has its moves to all of its slots before one.
@@ -68,9 +68,7 @@ proof fn one_more_slot(
   claim has_moves_to(steps, slots, kind, after[Int(kind)], state + 1)
 
   rank = steps.event[..state].count_of(kind)
-  prove steps.event[..state + 1].count_of(kind) == rank + Int(kind == steps.event[state])
   if kind == steps.event[state] {
-    prove steps.has_step(shares, state)
     step_is_aligned(slots, slots + rank, steps.base[state], width)
     prove every next in 0..table_size {
       if start_for(slots, next) == slots + rank { base <= next < base + (1 << width) }
