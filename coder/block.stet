@@ -218,9 +218,11 @@ pub fn Block.decode_packed(self, edit events: Packed) fails Problem {
   claim never panics
 
   events.clear()
-  @decode((_start, tile) => {
-    invariant _start <= @event_count and events.contents == block_events(@bytes)[.._start]
+  @decode((start, tile) => {
+    invariant start <= @event_count and events.contents == block_events(@bytes)[..start]
 
+    // The claims above rule this out. But `stet add` doesn't use them to show that the tile fits.
+    if events.size != start { panic("tiles come in order") }
     events.extend(tile)
   })
 }
