@@ -57,19 +57,18 @@ fn play_noting<E>(
     is_hopeless(history.bytes) or (history.has_ended and not is_recording(history.bytes))
   }
 
-  var reader = Reader(), buffer = Buffer {}, batch = Batch {}
+  var buffer = Buffer { reader: Reader() }, batch = Batch {}
   spec var accepted: [u8] = []
   loop {
-    invariant accepted.size == reader.offset
-      and history.bytes == accepted + buffer.rest(reader.offset)
-    invariant is_under_way(accepted, reader.seal, history.events, batch.blocks)
+    invariant accepted.size == buffer.reader.offset and history.bytes == accepted + buffer.rest()
+    invariant is_under_way(accepted, buffer.reader.seal, history.events, batch.blocks)
 
-    spec (rest, seal) = (buffer.rest(reader.offset), reader.seal)
-    next = reader.next(buffer.rest(reader.offset)) catch damaged {
+    spec (rest, seal) = (buffer.rest(), buffer.reader.seal)
+    next = buffer.next() catch damaged {
       if damaged.problem is :cut_short
           and history.next(next_piece) is some(piece)
           and buffer.can_add(piece) {
-        buffer.refill(reader.offset, piece)
+        buffer.refill(piece)
         continue
       }
 
@@ -88,47 +87,50 @@ fn play_noting<E>(
   }
 
   batch.play(edit history, visit)
-  spec ended = history.bytes[..reader.offset]
-  proof end_is_reached(accepted, reader.seal, history.events, ended)
-  trailing = Damaged { offset: reader.offset, problem: :trailing_bytes }
-  if not buffer.rest(reader.offset).is_empty() { fail trailing }
-  spec events = history.events
+  spec (ended, events) = (history.bytes[..buffer.reader.offset], history.events)
+  proof end_is_reached(accepted, buffer.reader.seal, events, ended)
+  trailing = Damaged { offset: buffer.reader.offset, problem: :trailing_bytes }
+  proof nothing_may_follow(accepted, buffer.reader.seal, events, history.bytes)
+  if not buffer.rest().is_empty() { fail trailing }
   while history.next(next_piece) is some(piece) {
     invariant history.bytes == ended and history.events == events
 
-    proof nothing_may_follow(accepted, reader.seal, history.events, history.bytes)
+    proof nothing_may_follow(accepted, buffer.reader.seal, events, history.bytes)
     if not piece.is_empty() { fail trailing }
   }
 }
 
-// What has been read of the recording, from an offset on.
+// What has been read of the recording from an offset on, and how far a Reader has got through that.
+// The indexes are all in its methods, since a user's release has to prove those of generic code
+// again, without the help of claims.
 type Buffer {
+  reader: Reader,
   offset: Size = 0,
   bytes: List<u8> = [],
   last_piece_size: ProofOnly<Size> = proof_only(0),
 }
   // However long the recording is, it has less than a block besides the latest piece.
   claim @bytes.size - @last_piece_size < block.max_size <= 25_200_000
-  claim @offset + @bytes.size <= recording.max_size
+  claim @offset <= @reader.offset <= @offset + @bytes.size <= recording.max_size
 
-fn Buffer.rest(self, offset: Size) -> [u8] {
-  require @offset <= offset <= @offset + @bytes.size
+// The bytes that haven't been accepted yet.
+fn Buffer.rest(self) -> [u8] { @bytes[@reader.offset - @offset..] }
 
-  @bytes[offset - @offset..]
+fn Buffer.next(edit self) -> Found? fails Damaged {
+  @reader.next(@bytes[@reader.offset - @offset..])
 }
 
 fn Buffer.can_add(self, piece: [u8]) -> Bool {
   piece.size <= recording.max_size - @offset - @bytes.size
 }
 
-// Drops the bytes before an offset, and adds a piece.
-fn Buffer.refill(edit self, offset: Size, take piece: List<u8>) {
-  require @offset <= offset <= @offset + @bytes.size
-  proved require @offset + @bytes.size - offset < block.max_size, @can_add(piece)
-  claim @offset == offset and @bytes == (old self).rest(offset) + piece
+// Drops the bytes that have been accepted, and adds a piece.
+fn Buffer.refill(edit self, take piece: List<u8>) {
+  proved require @rest().size < block.max_size, @can_add(piece)
+  claim @reader == old @reader and @rest() == (old self).rest() + piece
 
-  @bytes.remove_range(0, offset - @offset)
-  @offset = offset
+  @bytes.remove_range(0, @reader.offset - @offset)
+  @offset = @reader.offset
   @last_piece_size = proof_only(piece.size)
   @bytes.append(piece)
 }
