@@ -67,18 +67,46 @@ About 2.1 s of each recording is the benchmark making up its photons. One core t
 Events wait in two bits each (packed.stet). In a large block where one kind has more than about 92% of them, both directions skip over its runs (runs.stet and skipper.stet). Otherwise they step through every event, and the bytes are the same either way.
 
 ## What's proved
-- The normalised counts always fill the table exactly.
-- Normalising gives a slot to every kind of event that was counted, and each kind's share is within two slots of its exact proportion. That the events are counted exactly, and that the table is then laid out by those shares, is only tested.
-- `decode_block` accepts only bytes that have the size and the CRC-32 that they state. If it accepts a block, it refuses that block cut short anywhere, or with any one byte changed.
-- `decode_block` always ends, and no bytes can make it panic, short of running out of memory.
+These hold for every input. coder/meaning.stet says which bytes are a block or a recording and what their events are, and coder/stream.stet does the same for a bit stream. The laws that join several calls are in proved.stet.
+
+**You get back what you recorded.**
+- `decode_block` returns precisely the events that `encode_block` was given, in order, and `decode` those that `encode` was given, at any block size.
+- So does `decode` for the bytes that a Recorder returned, however the events were handed in.
+- If `play` succeeds, it has read a whole recording and visited precisely its events, in order, however the bytes were cut into pieces. It only refuses bytes that aren't a recording.
+- `split_blocks` gives a recording's blocks. Each decodes with no other, and between them they have its events.
+- Skipping is the same as stepping. The encoder writes the same bits either way, and the decoder accepts the same streams and finds the same events.
+
+**The table is right.**
+- A block's events are counted exactly, and the normalised counts fill the table exactly.
+- Any event that occurs gets a slot in its block's table, and each kind has just its share of the slots.
+- Normalising puts each share within two slots of its exact proportion.
+- The decoder undoes each of the encoder's moves, and no move sheds more than 12 bits.
+
+**Damage is refused.**
+- `decode_block` accepts only bytes that have a possible header, the size and the CRC-32 that they state, and a bit stream that ends exactly with its last event. `decode` accepts only such blocks, followed by the right end mark and nothing else.
+- If a block is accepted, then it's refused when it's cut short anywhere, or has any one byte changed. A recording is refused when it's cut short anywhere.
 - `decode` never returns more than `max_events` events.
+
+**Nothing crashes, short of running out of memory.**
+- `decode_block`, `decode` and `split_blocks` end without a panic on any bytes. So do `encode` and a Recorder on any events, and `encode_block` on up to 16,777,216.
+- No index, sum or contract in the package's code can fail, which includes that of `play`.
+
+**What's held doesn't grow with the recording.**
 - Between calls, a Recorder's waiting blocks have at most 16,777,216 events, and it has at most 8,192 others.
+- `play` buffers less than 25.2 MB of bytes besides the latest piece. At most 16 blocks wait to be decoded, with at most 16,777,216 events between them.
+
+### Where the proofs stop
+- `play` calls your closures, so it isn't proved to end, and a panic in one of them is yours. What it read and visited is a record that's kept beside those two calls (`History`, in player.stet), so a call that went around that record would only be caught by tests.
+- The limits are on the lengths of those lists, and not on the memory that's allocated. A new list that grew wouldn't break them. `bench/memory.sh`, which is run by hand, compares the real peaks for a small run and a large one.
+- The proofs rely on the compiler and on the claims of Stet's libraries, such as its CRC-32. They take a parallel loop to give what a plain one would.
 
 ## What's only tested
-- **That decoding returns precisely the events that were recorded.** The tests cover generated events, every block of up to five, blocks that are empty or of one kind, one rare event among millions, blocks of the largest size, and a billion photons. Stepping and skipping are both compared with a plain textbook coder: they write the same bytes as it does, and accept the same streams.
-- That a recording is refused if it's cut short, has a flipped bit, or has blocks missing, repeated or out of order, and that `play` delivers the blocks before the damage.
+- That a recording is refused if it has a flipped bit, or has blocks missing, repeated or out of order. The last three rest on a CRC, so they can't hold for every recording.
+- Which problem and offset a refusal names, and what `play` has visited when it fails: every block before the damage, and no other.
+- That a Recorder writes the very bytes that `encode` does, that each block but the last has the size that was asked for, and that one core writes the same bytes as several.
+- That the slots are spread evenly, and that the bytes are those of a plain textbook coder.
 - That a billion photons give the same bytes as they did before the package was tuned, so older recordings still play.
-- That blocks decode by themselves, and that one core writes the same bytes as several.
+- That another program can add the package and release the example above. That's `slow/installs.sh`, which is run by hand.
 - How well it compresses. Time and memory were measured by hand.
 
-Indexes and sums in the encoder, and in the code that goes from block to block, are checked at run time.
+The only check that can fail at run time is that `encode_block` is given at most 16,777,216 events.
