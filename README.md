@@ -89,7 +89,7 @@ These hold for every input. coder/meaning.stet says which bytes are a block or a
 
 **Nothing crashes, short of running out of memory.**
 - `decode_block`, `decode` and `split_blocks` end without a panic on any bytes. So do `encode` and a Recorder on any events, and `encode_block` on up to 16,777,216.
-- No index, sum or contract in the package's code can fail, which includes that of `play`.
+- No index in the package's code goes out of range, and no sum overflows. That includes the code of `play`.
 
 **What's held doesn't grow with the recording.**
 - Between calls, a Recorder's waiting blocks have at most 16,777,216 events, and it has at most 8,192 others.
