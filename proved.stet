@@ -1,7 +1,7 @@
 // Laws about more than one call. This file is only here for its proofs, and users can't import it.
 
 import crc
-import ./coder/meaning { events_in, is_recording, shares_of }
+import ./coder/meaning { events_in, is_recording, is_sealed, shares_of }
 import ./coder/packed { Packed }
 import ./coder/tables
 import ./photons { BlockEvents, Event, Recorder, decode_block, encode_block, max_block_events }
@@ -82,6 +82,14 @@ pub proof fn a_cut_recording_is_refused(bytes: [u8], size: Size, max_events: Siz
     and photons.decode(bytes[..size], max_events) succeeds)
 
   if is_recording(bytes) { meaning.only_the_whole_finishes(bytes, 0, size) }
+}
+
+// The same goes for splitting it into blocks.
+pub proof fn a_cut_recording_is_not_split(bytes: [u8], size: Size) {
+  require size < bytes.size
+  claim not (photons.split_blocks(bytes) succeeds and photons.split_blocks(bytes[..size]) succeeds)
+
+  if is_sealed(bytes, 0) { meaning.only_the_whole_is_sealed(bytes, 0, size) }
 }
 
 fn is_accepted(bytes: [u8]) -> Bool {

@@ -86,6 +86,17 @@ pub spec fn finishes(bytes: [u8], seal: u32) -> Bool {
   is_block(first) and finishes(bytes[first.size..], seal_after(seal, first))
 }
 
+// Whether they'd be the rest of a recording if their blocks' bit streams were right.
+pub spec fn is_sealed(bytes: [u8], seal: u32) -> Bool {
+  opaque
+
+  decreases bytes.size
+
+  if not starts_with_block(bytes) { return bytes.size == 5 and starts_with_end_mark(bytes, seal) }
+  first = bytes[..size_of(bytes)]
+  is_sealed(bytes[first.size..], seal_after(seal, first))
+}
+
 // The events of the blocks that some bytes start with.
 pub spec fn events_in(bytes: [u8]) -> [Event] {
   opaque

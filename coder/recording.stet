@@ -12,7 +12,7 @@ import parallel
 import ./block { Block, Problem }
 import ./events as counting { Event, max_block_events }
 import ./meaning {
-  begins, events_in, finishes, is_block, is_recording, seal_after, starts_with_block,
+  begins, events_in, finishes, is_block, is_recording, is_sealed, seal_after, starts_with_block,
   starts_with_end_mark,
 }
 import ./packed { Packed }
@@ -106,6 +106,8 @@ pub fn decode(input: [u8], max_events: Size) -> List<Event> fails Damaged | TooM
 }
 
 pub fn split(input: [u8]) -> List<[u8]> fails Damaged {
+  claim succeeds == is_sealed(input, 0)
+
   // Each of a recording's blocks stands alone, and between them they have its events.
   claim if is_recording(input) {
     succeeds
@@ -125,6 +127,7 @@ fn read_all(input: [u8]) -> List<Found> fails Damaged {
   }
 
   // It checks all but the bit streams.
+  claim succeeds == is_sealed(input, 0)
   claim if succeeds {
     is_recording(input) == are_blocks(result) and events_in(input) == events_of(result)
   } else {
@@ -138,6 +141,7 @@ fn read_all(input: [u8]) -> List<Found> fails Damaged {
   loop {
     spec rest = input[reader.offset..]
 
+    invariant is_sealed(input, 0) == is_sealed(rest, reader.seal)
     invariant is_recording(input) == (are_blocks(blocks) and finishes(rest, reader.seal))
     invariant events_in(input) == events_of(blocks) + events_in(rest)
     decreases input.size - reader.offset

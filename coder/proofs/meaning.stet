@@ -59,3 +59,14 @@ pub proof fn only_the_whole_finishes(bytes: [u8], seal: u32, size: Int) {
     only_the_whole_finishes(bytes[end..], seal_after(seal, bytes[..end]), size - end)
   }
 }
+
+pub proof fn only_the_whole_is_sealed(bytes: [u8], seal: u32, size: Int) {
+  require is_sealed(bytes, seal), 0 <= size < bytes.size
+  decreases bytes.size
+  claim not is_sealed(bytes[..size], seal)
+
+  if starts_with_block(bytes[..size]) {
+    end = size_of(bytes[..size])
+    only_the_whole_is_sealed(bytes[end..], seal_after(seal, bytes[..end]), size - end)
+  }
+}
