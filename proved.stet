@@ -1,7 +1,8 @@
-// Laws about more than one call. This file is only here for its proofs, and users can't import it.
+// Laws about the calls that users make. This file is only here for its proofs, and users can't
+// import it.
 
 import crc
-import ./coder/meaning { events_in, is_recording, is_sealed, shares_of }
+import ./coder/meaning { events_in, is_block, is_recording, is_sealed, shares_of }
 import ./coder/packed { Packed }
 import ./coder/tables
 import ./photons { BlockEvents, Event, Recorder, decode_block, encode_block, max_block_events }
@@ -59,6 +60,33 @@ pub proof fn every_event_gets_a_slot(events: [Event], event: Event) {
   claim shares_of(encode_block(events)) is some(shares)
     and shares.slots[Int(event)] > 0
     and tables.decoding(shares).event.count_of(event) == shares.slots[Int(event)]
+}
+
+// Only a block is accepted as one, and it gives the events that the format says it has.
+pub proof fn just_blocks_are_decoded(bytes: [u8]) {
+  claim (decode_block(bytes) succeeds) == is_block(bytes)
+  claim if is_block(bytes) { decode_block(bytes) == meaning.block_events(bytes) }
+}
+
+// The same goes for a recording, under any limit that it's within.
+pub proof fn just_recordings_are_decoded(bytes: [u8], max_events: Size) {
+  spec is_allowed = is_recording(bytes) and events_in(bytes).size <= max_events
+
+  claim (photons.decode(bytes, max_events) succeeds) == is_allowed
+  claim if is_allowed { photons.decode(bytes, max_events) == events_in(bytes) }
+}
+
+// Splitting checks all but the bit streams.
+pub proof fn just_sealed_bytes_are_split(bytes: [u8]) {
+  claim (photons.split_blocks(bytes) succeeds) == is_sealed(bytes, 0)
+}
+
+// Each of a recording's blocks stands alone, and between them they have its events.
+pub proof fn splitting_loses_nothing(bytes: [u8]) {
+  require is_recording(bytes)
+  claim every block in photons.split_blocks(bytes) { is_block(block) }
+  claim photons.split_blocks(bytes).flat_map(block => meaning.block_events(block))
+    == events_in(bytes)
 }
 
 // If a block is accepted, then no shorter part of it is.
