@@ -28,13 +28,15 @@ fn main() {
 }
 ```
 
+`io.save_with` only puts the file in place once it's whole. To keep what a run recorded before it died, write each piece straight out, as the demo does. `play` then visits the whole blocks, and fails as cut short.
+
 | For | Write with | Read with |
 |-|-|-|
 | A recording of any length, in fixed memory | `Recorder` | `play` |
 | A recording that fits in memory | `encode` | `decode`, or `split_blocks` to get at its blocks |
 | One block of up to 16,777,216 events, to store or share among threads in your own way | `encode_block` | `decode_block` |
 
-photons.stet describes each of them. If you don't trust a recording, use `play` or give `decode` a `max_events`, since a 19-byte block can stand for 16 million events. The checksums catch accidents, and not forgery.
+photons.stet describes each of them. A 19-byte block can stand for 16 million events. So if you don't trust a recording, give `decode` a `max_events`, or use `play` and fail from your visitor once it has had too many. The checksums catch accidents, and not forgery.
 
 The format is described at the top of block.stet, bit_stream.stet, tables.stet and recording.stet, in coder/.
 
@@ -46,7 +48,7 @@ It makes up photons, with about two events each.
     tmp/fog play < tmp/billion.photons
     tmp/fog check 1000000000 < tmp/billion.photons
 
-That's 1.94 billion events in 66.7 MB, which is within 0.1% of their entropy. `record` makes up the events and encodes them, `play` decodes them and counts each kind, and `check` makes them up again and compares each one. A kind that occurs takes at least one slot, so a block that has all three costs at least 0.0007 bits an event, however lopsided it is.
+That's 1.94 billion events in 66.7 MB, which is within 0.1% of their entropy. `record` makes up the events and encodes them, `play` decodes them and counts each kind, and `check` makes them up again and compares each one. A kind that occurs takes at least one slot, so a block that has all three costs about 0.0007 bits an event at the least, however lopsided it is.
 
 ## Speed and memory
 bench/main.stet records a billion photons to a file and plays them back, counting every event. That's two billion events, mostly at 96% scatters, with a tenth of them at 99.9% and a tenth at 80%. These are the best times on a shared four-core Xeon, where some runs took half as long again:
@@ -83,7 +85,7 @@ These hold for every input. coder/meaning.stet says which bytes are a block or a
 - The decoder undoes each of the encoder's moves, and no move sheds more than 12 bits.
 
 **Damage is refused.**
-- `decode_block` accepts only bytes that have a possible header, the size and the CRC-32 that they state, and a bit stream that ends exactly with its last event. `decode` accepts only such blocks, followed by the right end mark and nothing else.
+- `decode_block` accepts only bytes that have a possible header, the size and the CRC-32 that they state, and a bit stream that ends exactly with its last event. `decode` accepts only such blocks, followed by the right end mark and nothing else. `split_blocks` checks all of that but the bit streams.
 - If a block is accepted, then it's refused when it's cut short anywhere, or has any one byte changed. A recording is refused when it's cut short anywhere.
 - `decode` never returns more than `max_events` events.
 
@@ -96,17 +98,18 @@ These hold for every input. coder/meaning.stet says which bytes are a block or a
 - `play` buffers less than 25.2 MB of bytes besides the latest piece. At most 16 blocks wait to be decoded, with at most 16,777,216 events between them.
 
 ### Where the proofs stop
-- `play` calls your closures, so it isn't proved to end, and a panic in one of them is yours. What it read and visited is a record that's kept beside those two calls (`History`, in player.stet), so a call that went around that record would only be caught by tests.
+- `play` calls your closures, so it isn't proved to end, and a panic in one of them is yours. Its claims are about a record of what it read and visited (`History`, in player.stet). That every call goes through that record, and that a refusal is passed on to you, is only tested.
 - The limits are on the lengths of those lists, and not on the memory that's allocated. A new list that grew wouldn't break them. `bench/memory.sh`, which is run by hand, compares the real peaks for a small run and a large one.
 - The proofs rely on the compiler and on the claims of Stet's libraries, such as its CRC-32. They take a parallel loop to give what a plain one would.
 
 ## What's only tested
 - That a recording is refused if it has a flipped bit, or has blocks missing, repeated or out of order. The last three rest on a CRC, so they can't hold for every recording.
-- Which problem and offset a refusal names, and what `play` has visited when it fails: every block before the damage, and no other.
+- Which problem and offset a refusal names.
+- What `play` has visited when it refuses a block: every block before that one, and no other. Blocks that are missing, repeated or out of order only show at the end mark, after all that are there have been visited.
 - That a Recorder writes the very bytes that `encode` does, that each block but the last has the size that was asked for, and that one core writes the same bytes as several.
 - That the slots are spread evenly, and that the bytes are those of a plain textbook coder.
 - That a billion photons give the same bytes as they did before the package was tuned, so older recordings still play.
 - That another program can add the package and release the example above. That's `slow/installs.sh`, which is run by hand.
 - How well it compresses. Time and memory were measured by hand.
 
-The only check that can fail at run time is that `encode_block` is given at most 16,777,216 events.
+The only checks that can panic at run time are on your arguments. `encode_block` takes at most 16,777,216 events, a block size is from 1 to 16,777,216, and `max_events` can't be negative.

@@ -58,6 +58,8 @@ pub fn decode(bytes: [u8], max_events: Size = system.default_decode_limit) -> Li
 //
 // If the recording is damaged, every block before the damage is visited, and then the call fails.
 // Only a call that succeeds shows that no block was lost or moved, since the end mark comes last.
+// If next_piece fails, so does the call, at once, and the blocks that were read ahead aren't
+// visited. To get those too, catch the failure in next_piece and return none.
 pub fn play<E>(next_piece: fn() -> List<u8>? fails E, visit: fn([Event]) fails E)
     fails Damaged | E {
   player.play(next_piece, visit)
