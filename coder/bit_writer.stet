@@ -213,9 +213,6 @@ inline fn Chunks.join_span(edit self, trails: Trails, span: Int) {
   claim @are_joined(trails, (span + 1) * span_chunks)
 
   var twos = [u32(0); span_rounds / 2], two_widths = [u32(0); span_rounds / 2]
-  prove every j in 0..16 {
-    is_joined(0, 0, 31, trails, first + 8 * j + 8, first + 8 * j + 8)
-  }
 
   for round in reverse 0..2 {
     invariant are_twos(twos, two_widths, trails, first, 4 * round, 0)

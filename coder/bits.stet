@@ -23,18 +23,10 @@ pub spec fn is_piece(word: u64, bits: [Int]) -> Bool {
   0 <= bits.size < 64 and word >> bits.size == 0 and bits == bits_of(word, bits.size)
 }
 
-proof fn joined_size(low: u64, low_width: Int, high: u64, high_width: Int) {
-  require 0 <= low_width, 0 <= high_width, low_width + high_width < 64
-  require low >> low_width == 0, high >> high_width == 0
-  claim ((high <<% low_width) | low) >> (low_width + high_width) == 0 by bits
-}
-
 pub proof fn pieces_join(low: u64, lows: [Int], high: u64, highs: [Int]) {
   spec joined = (high <<% lows.size) | low
 
   require lows.size + highs.size < 64, is_piece(low, lows), is_piece(high, highs)
 
   claim is_piece(joined, lows + highs)
-
-  joined_size(low, lows.size, high, highs.size)
 }

@@ -73,6 +73,8 @@ pub fn encode_packed(take events: Packed) -> List<u8> {
   spec contents = events.contents
   (size, counts) = (events.size, events.counts())
   shares = normalise(counts)
+
+  // Any event that occurs was counted, so it has a slot.
   prove every event in contents { shares.slots[Int(event)] > 0 }
 
   if shares.sole_event() is not none {

@@ -101,8 +101,6 @@ fn Reader.open(padded: [u8], steps: ProofOnly<Decoding>) -> Reader? {
 
   var position = first_byte.trailing_zeros() + 1, states: States = [0; lanes]
   for lane in 0..lanes {
-    invariant position == stream.start() + table_bits * lane
-
     word = try word_at(padded, position)
     proof low_bits.field_is_number(word, padded, position, 0, table_bits)
     states[lane] = Int(word & (table_size - 1))

@@ -58,6 +58,8 @@ pub fn encode(events: Packed, counts: Counts, shares: Shares, pace: Pace) -> Wri
   proof bits_are_limited(plan, shares, 0)
   var writer = Writer(most_bits(counts, shares)), tile = Tile {}
   spec room = writer.position
+
+  // There's room for the padding's one, the first states and every event's bits.
   prove room >= 49 + plan.bits_from(0).size
 
   encoding = tables.encoding(shares)
@@ -262,7 +264,6 @@ simd fn Tile.skip(edit self, rounds: Rounds, encoding: Encoding, runs: Runs, job
   claim never panics
 
   for lane in 0..lanes {
-    invariant @is_ready(job, encoding, rounds)
     invariant every each in 0..lane { has_run(@trails[each], runs.moves, rounds) }
 
     move = @trails[lane].at(rounds)

@@ -61,7 +61,6 @@ pub proof fn bits_are_limited(plan: Plan, shares: Shares, i: Int) {
   claim plan.bits_from(i).size <= most_shed(plan.events[i..], shares)
   claim plan.bits_from(i).size <= 12 * (plan.events.size - i)
 
-  unfold plan.bits_from(i)
   if i < plan.events.size {
     bits_are_limited(plan, shares, i + 1)
     move_is_undone(plan, shares, i)

@@ -90,7 +90,6 @@ fn play_noting<E>(
   spec (ended, events) = (history.bytes[..buffer.reader.offset], history.events)
   proof end_is_reached(accepted, buffer.reader.seal, events, ended)
   trailing = Damaged { offset: buffer.reader.offset, problem: :trailing_bytes }
-  proof nothing_may_follow(accepted, buffer.reader.seal, events, history.bytes)
   if not buffer.rest().is_empty() { fail trailing }
   while history.next(next_piece) is some(piece) {
     invariant history.bytes == ended and history.events == events

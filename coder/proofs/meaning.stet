@@ -45,7 +45,6 @@ pub proof fn block_follows(bytes: [u8], seal: u32, events: [Event], block: [u8])
 
   claim begins(bytes + block, next, events + block_events(block))
 
-  unfold is_block(block)
   blocks_come_first(bytes, 0, seal, block, next)
 }
 

@@ -19,8 +19,6 @@ proof fn later_blocks_are_empty(blocks: [Packed], block_events: Int, held: Int, 
   require 0 <= count <= blocks.size, held <= count * block_events
   claim every i in count..blocks.size { blocks[i].size == 0 }
   claim contents_of(blocks) == contents_of(blocks[..count])
-
-  empty_blocks_hold_nothing(blocks[count..])
 }
 
 proof fn open_block_is_extended(
