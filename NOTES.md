@@ -1,11 +1,7 @@
 # Notes
 
 ## Open questions about the spec
-- The spec refuses a block that's cut short, but doesn't say what happens when a series of blocks is cut between two of them, as it would be if the simulation died. Here that's refused too: a recording ends with a mark that vouches for all of its blocks. A block by itself needs no mark.
-- An empty block has no counts to normalise. So that the table is always full, scatter gets all of it.
-- Should `play` visit the sound blocks that it has read ahead when its source fails, as on a disk error? Here it passes the failure on at once, so up to 16 blocks go unvisited that a recording cut at the same byte would give. Visiting them would salvage more, but would delay a cancel, and a failure in the visitor could hide the first one.
-- Should `play` notice a missing, repeated or moved block before it visits the next? Here it only fails at the end mark, since a block stands alone and doesn't know its place. Numbering the blocks would change the format.
-- Should `play` take a `max_events`, as `decode` does? Here its memory is limited but its time isn't: 95 KB of blocks can stand for 84 billion events. A caller can stop it by failing from the visitor.
+- Should the readers of events decode a photon block's ends, just to check them? Here they check its whole header and its checksum, and skip the ends' bit streams, which take most of the time. So ends that were forged, with a checksum to match, are only refused by a call that wants that block's photons.
 
 ## Rules that must always hold
 1. I get back precisely the events that I recorded, in order, even if a block is empty, holds one kind of event or doesn't divide by four.
@@ -13,16 +9,27 @@
 3. Any event that occurs gets a slot, however rare it is.
 4. A block that's cut short or fails its checksum is refused, and no bytes crash the decoder.
 5. A block can be decoded with no other block, on any thread.
-6. A lopsided record takes well under a bit an event.
-7. A billion photons stream through in seconds, and memory doesn't grow with their number.
+6. A lopsided record's events take well under a bit each. Its photons' ends take little more than their entropy, given each event's kind.
+7. A billion photons stream through in seconds, with or without their ends, and memory doesn't grow with their number.
+8. I get back precisely the photons that I recorded, in order, each with its own events, and none merged or split.
+9. A range gives precisely the photons that have those numbers when I read the whole recording.
+10. A photon recording that's cut short or fails a checksum is refused by every reader, and no bytes crash one.
 
 ## Other rules
-- Blocks are cut by their number of events, so one photon's events may be in two blocks. Where a photon ends isn't recorded.
-- A recording's bytes depend only on its events and its block size, and not on how the events were handed in.
-- A block that's empty or has one kind of event takes 19 bytes. A recording of no events is just its five-byte end mark.
+- A recording of events is cut into blocks by their number, so one photon's events may be in two blocks. Only a photon recording says where a photon ends.
+- A recording's bytes depend only on its events or photons and its block size, and not on how they were handed in.
+- A recording that's cut between two blocks is refused, since it has no end mark. A block by itself needs no mark.
+- An empty block has no counts to normalise, so scatter gets the whole table.
+- A block without ends that's empty or has one kind of event takes 19 bytes. A recording of no events, or of no photons, is just its five-byte end mark.
 - Bytes after a block or a recording are refused, so two recordings can't just be joined.
 - A block with a good checksum is still refused if its header is impossible, or its bit stream doesn't end exactly with its last event.
+- A photon block has at least one photon. Its photons are refused as a bad bit stream if they aren't as many as its header says, or its last event doesn't end one.
+- A damaged block is refused for its damage, and a sound one without ends as having no photon ends, even if it's empty or outside the range that was asked for.
+- A range takes a `max_events` too, which only counts the events of the photons that it gives.
 - Giving `encode_block` more than 16,777,216 events is the caller's mistake, and panics.
-- A Recorder holds back up to 16 blocks until it has a batch or is finished, so those are lost if the program dies.
-- `play` reads at most 2^56 bytes, which is 72 petabytes. A longer recording is refused as cut short.
-- An empty piece isn't the end of `play`'s input. Only none is, so a source that ends with empty pieces is asked forever.
+- Either kind of recorder holds back up to 16 blocks until it has a batch or is finished, so those are lost if the program dies.
+- If a source of pieces fails, as on a disk error, the failure is passed on at once, and up to 16 blocks that were read ahead go unvisited.
+- A missing, repeated or moved block is only noticed at the end mark, after the others have been played.
+- Playing has no `max_events`, so its memory is limited but its time isn't. A caller can stop it by failing from the visitor.
+- At most 2^56 bytes are read from pieces, which is 72 petabytes. A longer recording is refused as cut short. A range counts at most 2^56 events, and refuses more as too many.
+- An empty piece isn't the end of the input. Only none is, so a source that ends with empty pieces is asked forever.
