@@ -1,0 +1,18 @@
+type Photon = List<Event> where it.size > 0
+
+test "it has the photons that were put in it" (given: List<Photon>) {
+  lists: List<List<Event>> = given.map(photon => copy photon[..])
+  photons = Photons.of(lists)
+  expect List.filled_by(photons.count(), number => copy photons.at(number)) == lists
+  expect photons.events == lists.flatten()
+}
+
+test "the same events can be different photons" {
+  expect Photons.of([[:scatter], [:scatter]]) != Photons.of([[:scatter, :scatter]])
+}
+
+test "a list that's cleared is as good as new" {
+  var photons = Photons.of([[:scatter, :absorb], [:reflect]])
+  photons.clear()
+  expect photons == Photons()
+}
