@@ -9,17 +9,13 @@
 
 import crc
 import ./bit_stream
-import ./decoder
-import ./encoder
+import ./coded { Coded }
 import ./events { Event, EventCount, max_block_events }
 import ./meaning {
-  block_events, event_count_of, event_of, is_block, is_well_formed, shares_of, size_of,
-  sole_event_fills_the_block, stream_fills_the_block,
+  block_events, coding_of, event_count_of, is_block, is_well_formed, shares_of, size_of,
 }
 import ./packed { Packed }
-import ./plan { Plan, decoding_undoes_the_plan }
-import ./shares { Shares, normalise }
-import ./tables
+import ./shares { Shares }
 
 const tag: u8 = 'B'
 const size_at = 1
@@ -70,31 +66,8 @@ pub fn encode_packed(take events: Packed) -> List<u8> {
   claim has_slots_for(result, events.contents)
   claim never panics
 
-  spec contents = events.contents
-  (size, counts) = (events.size, events.counts())
-  shares = normalise(counts)
-
-  // Any event that occurs was counted, so it has a slot.
-  prove every event in contents { shares.slots[Int(event)] > 0 }
-
-  if shares.sole_event() is not none {
-    bytes = framed(size, shares, [], events.into_buffer())
-
-    // A kind that has every slot is the only one that occurs, so the header says it all.
-    proof sole_event_fills_the_block(bytes, shares, contents)
-    return bytes
-  }
-
-  writer = encoder.encode(events, counts, shares, encoder.best_pace(shares, size))
-  stream = writer.stream()
-  proof decoding_undoes_the_plan(
-    Plan { encoding: tables.encoding(shares), events: contents },
-    shares,
-    stream,
-  )
-  bytes = framed(size, shares, stream, events.into_buffer())
-  proof stream_fills_the_block(bytes, shares, contents)
-  bytes
+  (size, coded) = (events.size, Coded.of(events))
+  framed(size, coded.shares, coded.stream(), events.into_buffer())
 }
 
 pub spec fn has_slots_for(bytes: [u8], events: [Event]) -> Bool {
@@ -137,12 +110,13 @@ pub fn decode(bytes: [u8]) -> List<Event> fails Problem {
   if block.size < bytes.size { fail :trailing_bytes }
   var events = List<Event>()
   events.reserve_exact(block.event_count)
-  block.decode((_start, tile) => {
+  is_sound = block.coded.decode(block.event_count, (_start, tile) => {
     invariant _start <= block.event_count and events == block_events(block.bytes)[.._start]
 
     events.extend(tile)
   })
 
+  if not is_sound { fail :bad_bit_stream }
   events
 }
 
@@ -150,12 +124,11 @@ pub fn decode(bytes: [u8]) -> List<Event> fails Problem {
 pub type Block {
   pub readonly size: Size,
   pub readonly event_count: EventCount,
-  shares: Shares,
-  padded_stream: List<u8>,
+  coded: Coded,
   pub readonly bytes: ProofOnly<List<u8>>,
 }
   claim is_well_formed(@bytes) and @size == @bytes.size and @event_count == event_count_of(@bytes)
-  claim shares_of(@bytes) == @shares and @padded_stream == @bytes[15..@size - 4] + [u8(0); 8]
+  claim coding_of(@bytes) == @coded.coding()
 
 // Reads the block that the input starts with.
 pub fn read(input: [u8]) -> Block fails Problem {
@@ -196,8 +169,8 @@ pub fn read(input: [u8]) -> Block fails Problem {
   if input.size < size { fail :cut_short }
   end = size - checksum_size
   if input.load_le32(end) != crc.crc32(0, input[..end]) { fail :bad_checksum }
-  padded_stream = bit_stream.padded(input[header_size..end])
-  Block { size, event_count, shares, padded_stream, bytes: proof_only(input[..size]) }
+  coded = Coded(shares, input[header_size..end])
+  Block { size, event_count, coded, bytes: proof_only(input[..size]) }
 }
 
 pub fn Block.decode_into(self, edit events: [Event]) fails Problem {
@@ -207,11 +180,7 @@ pub fn Block.decode_into(self, edit events: [Event]) fails Problem {
   claim never panics
   claim terminates
 
-  @decode((start, tile) => {
-    invariant start <= @event_count and events[..start] == block_events(@bytes)[..start]
-
-    events[start..start + tile.size].copy_from(tile)
-  })
+  if not @coded.decode_into(edit events) { fail :bad_bit_stream }
 }
 
 pub fn Block.decode_packed(self, edit events: Packed) fails Problem {
@@ -219,36 +188,5 @@ pub fn Block.decode_packed(self, edit events: Packed) fails Problem {
   claim if succeeds { events.contents == block_events(@bytes) }
   claim never panics
 
-  events.clear()
-  @decode((start, tile) => {
-    invariant start <= @event_count and events.contents == block_events(@bytes)[..start]
-
-    // The claims above rule this out. But `stet add` doesn't use them to show that the tile fits.
-    if events.size != start { panic("tiles come in order") }
-    events.extend(tile)
-  })
-}
-
-// Calls visit with the events in order, a few thousand at a time, and with where those start. If
-// this fails, they mean nothing.
-fn Block.decode(self, visit: fn(Int, [Event])) fails Problem {
-  claim succeeds == is_block(@bytes)
-
-  proof unfold is_block(@bytes)
-  proof unfold block_events(@bytes)
-  prove every i in 0..@event_count { block_events(@bytes)[i] == event_of(@bytes, i) }
-  if @shares.sole_event() is some(event) {
-    tile = [event; bit_stream.tile_events]
-    var start: EventCount = 0
-    while start < @event_count {
-      count = min(tile.size, @event_count - start)
-      visit(start, tile[..count])
-      start += count
-    }
-  } else {
-    pace = decoder.best_pace(@shares, @event_count)
-    if not decoder.decode(@padded_stream, @shares, @event_count, pace, visit) {
-      fail :bad_bit_stream
-    }
-  }
+  if not @coded.decode_packed(@event_count, edit events) { fail :bad_bit_stream }
 }

@@ -13,8 +13,8 @@ import ./tables
 pub spec fn is_block(bytes: [u8]) -> Bool {
   opaque
   is_well_formed(bytes)
-    and shares_of(bytes) is some(shares)
-    and (shares.sole_event() is not none or stream_of(bytes, shares).ends_at(event_count_of(bytes)))
+    and coding_of(bytes) is some(coding)
+    and coding.has_exactly(event_count_of(bytes))
 }
 
 pub spec fn block_events(bytes: [u8]) -> [Event] {
@@ -22,13 +22,34 @@ pub spec fn block_events(bytes: [u8]) -> [Event] {
 
   claim result.size == event_count_of(bytes)
 
-  range_list(0, event_count_of(bytes)).map(i => event_of(bytes, i))
+  coding = coding_of(bytes) else return range_list(0, event_count_of(bytes)).map(_ => Event.scatter)
+  coding.events(event_count_of(bytes))
 }
 
-pub spec fn event_of(bytes: [u8], i: Int) -> Event {
-  if bytes.size < 19 { return :scatter }
-  shares = shares_of(bytes) else return :scatter
-  shares.sole_event() else stream_of(bytes, shares).event(i)
+// Some events' shares of the table, and their bit stream.
+pub spec data Coding { shares: Shares, stream: List<u8> }
+
+pub spec fn Coding.stands_for(self, events: [Event]) -> Bool {
+  @has_exactly(events.size) and @events(events.size) == events
+}
+
+pub spec fn Coding.has_exactly(self, size: Int) -> Bool {
+  @shares.sole_event() is not none or @as_stream().ends_at(size)
+}
+
+pub spec fn Coding.events(self, size: Int) -> [Event] {
+  opaque
+
+  claim result.size == max(size, 0)
+  claim every i in 0..size { result[i] == @event(i) }
+
+  range_list(0, size).map(i => @event(i))
+}
+
+pub spec fn Coding.event(self, i: Int) -> Event { @shares.sole_event() else @as_stream().event(i) }
+
+pub spec fn Coding.as_stream(self) -> Stream {
+  Stream { steps: tables.decoding(@shares), bytes: @stream + [u8(0); 8] }
 }
 
 // Whether they'd be a block if their bit stream were right.
@@ -67,10 +88,9 @@ pub spec fn shares_of(bytes: [u8]) -> Shares? {
   Shares.of(bytes.load_le16(9), bytes.load_le16(11), bytes.load_le16(13))
 }
 
-pub spec fn stream_of(bytes: [u8], shares: Shares) -> Stream {
-  require bytes.size >= 19
-
-  Stream { steps: tables.decoding(shares), bytes: bytes[15..bytes.size - 4] + [u8(0); 8] }
+pub spec fn coding_of(bytes: [u8]) -> Coding? {
+  if bytes.size < 19 { return none }
+  Coding { shares: try shares_of(bytes), stream: bytes[15..bytes.size - 4] }
 }
 
 pub spec fn is_recording(bytes: [u8]) -> Bool { finishes(bytes, 0) }

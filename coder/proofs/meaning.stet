@@ -2,21 +2,6 @@
 
 part of meaning
 
-pub proof fn sole_event_fills_the_block(bytes: [u8], shares: Shares, events: [Event]) {
-  require is_well_formed(bytes), shares_of(bytes) == shares, event_count_of(bytes) == events.size
-  require shares.sole_event() is not none, every event in events { shares.slots[Int(event)] > 0 }
-  claim is_block(bytes)
-  claim block_events(bytes) == events
-}
-
-pub proof fn stream_fills_the_block(bytes: [u8], shares: Shares, events: [Event]) {
-  require is_well_formed(bytes), shares_of(bytes) == shares, event_count_of(bytes) == events.size
-  require shares.sole_event() is none, stream_of(bytes, shares).ends_at(events.size)
-  require stream_of(bytes, shares).has_events(0, events)
-  claim is_block(bytes)
-  claim block_events(bytes) == events by { unfold block_events(bytes) }
-}
-
 proof fn blocks_come_first(blocks: [u8], from: u32, to: u32, rest: [u8], end: u32) {
   require leads_to(blocks, from, to)
   decreases blocks.size

@@ -1,0 +1,105 @@
+// Some events as a block keeps them: their shares of the table, and their bit stream.
+
+import ./bit_stream { spare_bytes }
+import ./decoder
+import ./encoder
+import ./events { Event, EventCount, max_block_events }
+import ./meaning { Coding }
+import ./packed { Packed }
+import ./plan { Plan, decoding_undoes_the_plan }
+import ./shares { Shares, normalise }
+import ./tables
+
+// If one kind has every slot, the stream is empty.
+pub type Coded { pub readonly shares: Shares, padded_stream: List<u8> }
+  where padded_stream.size >= spare_bytes
+  claim @padded_stream == @padded_stream[..@padded_stream.size - 8] + [u8(0); 8]
+
+pub fn Coded.new(shares: Shares, stream: [u8]) -> Coded {
+  claim result.shares == shares and result.stream() == stream
+
+  Coded { shares, padded_stream: bit_stream.padded(stream) }
+}
+
+pub fn Coded.stream(self) -> [u8] { @padded_stream[..@padded_stream.size - spare_bytes] }
+pub spec fn Coded.coding(self) -> Coding { Coding { shares: @shares, stream: @stream() } }
+
+pub fn Coded.of(events: Packed) -> Coded {
+  claim result.coding().stands_for(events.contents)
+  claim every event in events.contents { result.shares.slots[Int(event)] > 0 }
+  claim if result.shares.sole_event() is not none { result.stream().is_empty() }
+  claim 8 * result.stream().size <= 12 * events.size + 56
+  claim never panics
+
+  counts = events.counts()
+  shares = normalise(counts)
+
+  // Any event that occurs was counted, so it has a slot.
+  prove every event in events.contents { shares.slots[Int(event)] > 0 }
+
+  // A kind that has every slot is the only one that occurs, so the shares say it all.
+  if shares.sole_event() is not none { return Coded(shares, []) }
+
+  writer = encoder.encode(events, counts, shares, encoder.best_pace(shares, events.size))
+  stream = writer.stream()
+  proof decoding_undoes_the_plan(
+    Plan { encoding: tables.encoding(shares), events: events.contents },
+    shares,
+    stream,
+  )
+  Coded(shares, stream)
+}
+
+// Calls visit with the events in order, a few thousand at a time, and with where those start.
+// Returns whether it has exactly so many. If not, they mean nothing.
+pub fn Coded.decode(self, size: EventCount, visit: fn(Int, [Event])) -> Bool {
+  claim result == @coding().has_exactly(size)
+
+  if @shares.sole_event() is some(event) {
+    tile = [event; bit_stream.tile_events]
+    var start: EventCount = 0
+    while start < size {
+      count = min(tile.size, size - start)
+      visit(start, tile[..count])
+      start += count
+    }
+
+    return true
+  }
+
+  decoder.decode(@padded_stream, @shares, size, decoder.best_pace(@shares, size), visit)
+}
+
+pub fn Coded.decode_into(self, edit events: [Event]) -> Bool {
+  spec wanted = @coding().events(events.size)
+
+  require events.size <= max_block_events
+  claim result == @coding().has_exactly(events.size)
+  claim if result { events == wanted }
+  claim never panics
+  claim terminates
+
+  @decode(events.size, (start, tile) => {
+    invariant start <= events.size and events[..start] == wanted[..start]
+
+    events[start..start + tile.size].copy_from(tile)
+  })
+}
+
+pub fn Coded.decode_packed(self, size: EventCount, edit events: Packed) -> Bool {
+  spec wanted = @coding().events(size)
+
+  claim result == @coding().has_exactly(size)
+  claim if result { events.contents == wanted }
+  claim never panics
+  claim terminates
+
+  events.clear()
+  @decode(size, (start, tile) => {
+    invariant start <= size and events.contents == wanted[..start]
+
+    // The claims above rule this out. But `stet add` doesn't use them to show that the tile fits.
+    if events.size != start { panic("tiles come in order") }
+    events.extend(tile)
+  })
+}
