@@ -1,7 +1,8 @@
 // A list of whole photons. Their events are kept end to end, since a list for each would take far
 // more time and memory than its few events do.
 
-import ./events as counting { Event, max_block_events }
+import ./events as counting { Event, Mark, ends_here, max_block_events }
+import ./marks as marking { Marked }
 
 // Photon i has the events from bounds[i] up to bounds[i + 1].
 pub type Photons { pub readonly events: List<Event>, bounds: List<Size> }
@@ -40,4 +41,24 @@ pub fn Photons.push(edit self, photon: [Event]) {
 pub fn Photons.clear(edit self) {
   @events.clear()
   @bounds.truncate(1)
+}
+
+// Replaces the photons with a block's, in the same storage.
+pub fn unpack(marked: Marked, edit photons: Photons) {
+  photons.events.truncate(marked.events.size)
+  photons.events.grow_to(marked.events.size, :scatter)
+  marked.events.unpack_into(edit photons.events)
+  photons.bounds.truncate(marked.photon_count + 1)
+  photons.bounds.grow_to(marked.photon_count + 1, 0)
+  find_ends(marked.marks.events(), edit photons.bounds[1..])
+}
+
+// Fills ends with the position after each event that ends a photon.
+fn find_ends(marks: [Mark], edit ends: [Size]) {
+  // Each event writes over the one before it in its photon, so there's no branch to predict.
+  var number: Size = 0
+  for i, mark in marks {
+    ends[number] = i + 1
+    number += Int(mark == ends_here)
+  }
 }

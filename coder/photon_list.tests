@@ -1,7 +1,7 @@
-type Photon = List<Event> where it.size > 0
+import ./samples { Photon }
 
 test "it has the photons that were put in it" (given: List<Photon>) {
-  lists: List<List<Event>> = given.map(photon => copy photon[..])
+  lists = samples.lists_of(given)
   photons = Photons.of(lists)
   expect List.filled_by(photons.count(), number => copy photons.at(number)) == lists
   expect photons.events == lists.flatten()

@@ -3,6 +3,7 @@
 import crc
 import random
 import ./events { Event }
+import ./marks { Marked, Marker }
 
 // The weights are those of scatter, absorb and reflect.
 pub fn made_up(size: Size, weights: [F64], seed: Int = 1) -> List<Event> {
@@ -24,4 +25,23 @@ pub fn with_forged_block(blocks: [[u8]], forged: Int) -> List<u8> {
   }
 
   concat([recording, "E", seal.le_bytes()])
+}
+
+// Returns photons that have these numbers of events, of any kinds.
+pub fn photons_of_sizes(sizes: [Int], seed: Int = 1) -> List<List<Event>> {
+  var rng = random.new(seed)
+  sizes.map(size => List.filled_by(size, _ => Event.all[rng.below(3)]))
+}
+
+// Generated photons, which have at least one event each.
+pub data Photon { first: Event, others: List<Event> }
+
+pub fn lists_of(photons: [Photon]) -> List<List<Event>> {
+  photons.map(photon => [photon.first] + photon.others)
+}
+
+pub fn marked(lists: [List<Event>]) -> Marked {
+  var marker = Marker()
+  for photon in lists { marker.add(photon) }
+  marker.take_block()
 }

@@ -1,0 +1,52 @@
+// Turns photons into events with a mark for each, which says if it ends its photon, and back again.
+
+import ./events as counting { Event, EventCount, Mark, ends_here, goes_on, max_block_events }
+import ./packed { Packed }
+
+// A block's photons, in four bits an event, while they wait to be encoded or played.
+pub data Marked { events: Packed, marks: Packed, photon_count: EventCount }
+
+// A photon of up to this many events is copied with no loop.
+const few = 8
+
+// Gathers the photons of one block. Past its size, the events are junk and no mark is an end.
+pub type Marker {
+  pub readonly size: EventCount,
+  photon_count: EventCount,
+  events: List<Event>,
+  marks: List<Mark>,
+}
+
+pub fn Marker.new() -> Marker { Marker { size: 0, photon_count: 0, events: [], marks: [] } }
+
+pub inline fn Marker.add(edit self, photon: [Event]) {
+  require 1 <= photon.size <= max_block_events - @size
+
+  (start, end) = (@size, @size + photon.size)
+  if end + few > @events.size {
+    @events.grow_to(end + few, :scatter)
+    @marks.grow_to(end + few, goes_on)
+  }
+
+  if photon.size <= few {
+    // Stopping at the photon's end would take a branch that can't be predicted.
+    edit slots = @events[start..start + few]
+    for k in 0..few { slots[k] = photon[min(k, photon.size - 1)] }
+  } else {
+    @events[start..end].copy_from(photon)
+  }
+
+  @marks[end - 1] = ends_here
+  @size = end
+  @photon_count += 1
+}
+
+// Returns the photons so far, and starts again with none.
+pub fn Marker.take_block(edit self) -> Marked {
+  (events, marks) = (Packed.of(@events[..@size]), Packed.of(@marks[..@size]))
+  marked = Marked { events, marks, photon_count: @photon_count }
+  @marks[..@size].fill(goes_on)
+  @size = 0
+  @photon_count = 0
+  marked
+}
