@@ -9,7 +9,7 @@
 
 import crc
 import ./bit_stream
-import ./coded { Coded }
+import ./coded { Coded, max_stream_size }
 import ./events { Event, EventCount, max_block_events }
 import ./meaning {
   block_events, coding_of, event_count_of, is_block, is_well_formed, shares_of, size_of,
@@ -163,8 +163,7 @@ pub fn read(input: [u8]) -> Block fails Problem {
 
   // Without this, a damaged size could have a reader wait for gigabytes of one block.
   stream_size = size - header_size - checksum_size
-  max_stream_size = if shares.sole_event() is none { bit_stream.max_size(event_count) } else { 0 }
-  if stream_size < 0 or stream_size > max_stream_size { fail :bad_header }
+  if stream_size < 0 or stream_size > max_stream_size(shares, event_count) { fail :bad_header }
 
   if input.size < size { fail :cut_short }
   end = size - checksum_size

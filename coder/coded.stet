@@ -24,6 +24,11 @@ pub fn Coded.new(shares: Shares, stream: [u8]) -> Coded {
 pub fn Coded.stream(self) -> [u8] { @padded_stream[..@padded_stream.size - spare_bytes] }
 pub spec fn Coded.coding(self) -> Coding { Coding { shares: @shares, stream: @stream() } }
 
+// The most bytes that the stream of so many events can take.
+pub fn max_stream_size(shares: Shares, size: EventCount) -> Int {
+  if shares.sole_event() is none { bit_stream.max_size(size) } else { 0 }
+}
+
 pub fn Coded.of(events: Packed) -> Coded {
   claim result.coding().stands_for(events.contents)
   claim every event in events.contents { result.shares.slots[Int(event)] > 0 }

@@ -4,7 +4,20 @@ import ./events as counting { Event, EventCount, Mark, ends_here, goes_on, max_b
 import ./packed { Packed }
 
 // A block's photons, in four bits an event, while they wait to be encoded or played.
-pub data Marked { events: Packed, marks: Packed, photon_count: EventCount }
+pub type Marked {
+  pub readonly events: Packed,
+  pub readonly marks: Packed,
+  pub readonly photon_count: EventCount,
+}
+
+// Returns none unless the marks make so many photons, and leave no event out.
+pub fn Marked.of(take events: Packed, marks: [Mark], photon_count: EventCount) -> Marked? {
+  require marks.size == events.size
+
+  packed = Packed.of(marks)
+  if packed.counts()[Int(ends_here)] != photon_count or marks.last() != ends_here { return none }
+  Marked { events, marks: packed, photon_count }
+}
 
 // A photon of up to this many events is copied with no loop.
 const few = 8
