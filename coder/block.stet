@@ -1,30 +1,36 @@
 // A block has all that's needed to decode its events. Its numbers are little-endian.
 //
-//   1 byte       the letter B
+//   1 byte       the letter B, or P for a photon block, which has whole photons and their ends
 //   4 bytes      the size of the whole block
 //   4 bytes      how many events it has, up to 2^24
 //   3 × 2 bytes  the slots of scatter, absorb and reflect, which add up to 4096
+//   any size     in a photon block, where its photons end (see ends.stet)
 //   any size     the bit stream (see bit_stream.stet), unless one kind has every slot
 //   4 bytes      the CRC-32 of all of the above
 
 import crc
 import ./bit_stream
 import ./coded { Coded, max_stream_size }
+import ./ends as ending { Ends }
 import ./events { Event, EventCount, max_block_events }
+import ./marks { Marked }
 import ./meaning {
   block_events, coding_of, event_count_of, is_block, is_well_formed, shares_of, size_of,
 }
 import ./packed { Packed }
+import ./photon_list { Photons }
 import ./shares { Shares }
 
-const tag: u8 = 'B'
+const event_tag: u8 = 'B'
+const photon_tag: u8 = 'P'
 const size_at = 1
 const event_count_at = 5
 const slots_at = 9
 const header_size = 15
 pub const checksum_size = 4
 
-// No block is larger than this, which is about 25 MB.
+// No block is larger than this, which is about 25 MB. It allows 12 bits an event, and the encoder
+// needs under 6, so there's room for the ends too.
 pub const max_size = header_size + bit_stream.max_size(max_block_events) + checksum_size
 
 // Why some bytes were refused. Only a recording can have the wrong blocks.
@@ -35,6 +41,7 @@ pub type Problem =
   | bad_bit_stream
   | trailing_bytes
   | wrong_blocks
+  | no_photon_ends
 
 Problem is Shown {
   fn text(self) -> Text {
@@ -45,6 +52,7 @@ Problem is Shown {
       :bad_bit_stream => "a block's bit stream doesn't match its header"
       :trailing_bytes => "there's more data after the end"
       :wrong_blocks => "the end mark shows that blocks are missing, added or out of order"
+      :no_photon_ends => "a block has no photon ends"
     }
   }
 }
@@ -67,32 +75,40 @@ pub fn encode_packed(take events: Packed) -> List<u8> {
   claim never panics
 
   (size, coded) = (events.size, Coded.of(events))
-  framed(size, coded.shares, coded.stream(), events.into_buffer())
+  framed(size, coded.shares, [], coded.stream(), events.into_buffer())
+}
+
+pub fn encode_marked(marked: Marked) -> List<u8> {
+  coded = Coded.of(marked.events)
+  framed(marked.events.size, coded.shares, Ends.of(marked).bytes(), coded.stream(), [])
 }
 
 pub spec fn has_slots_for(bytes: [u8], events: [Event]) -> Bool {
   shares_of(bytes) is some(shares) and every event in events { shares.slots[Int(event)] > 0 }
 }
 
-// Puts a header before a bit stream and a checksum after it, in an empty buffer.
+// Puts a header before any ends and a bit stream, and a checksum after them, in an empty buffer.
 fn framed(
   event_count: EventCount,
   shares: Shares,
+  ends: [u8],
   stream: [u8],
   take buffer: List<u8>,
 ) -> List<u8> {
-  proved require buffer.is_empty(), stream.size <= max_size
-  claim meaning.is_intact(result) and result[0] == 'B' and result[15..result.size - 4] == stream
+  proved require buffer.is_empty(), ends.size + stream.size <= max_size
+  claim meaning.is_intact(result) and result[0] == if ends.is_empty() { 'B' } else { 'P' }
+  claim result[15..result.size - 4] == ends + stream
   claim event_count_of(result) == event_count and shares_of(result) == shares
   claim never panics
 
   [scatters, absorbs, reflects] = shares.slots
-  buffer.push(tag)
-  buffer.put_le32(u32(header_size + stream.size + checksum_size))
+  buffer.push(if ends.is_empty() { event_tag } else { photon_tag })
+  buffer.put_le32(u32(header_size + ends.size + stream.size + checksum_size))
   buffer.put_le32(u32(event_count))
   buffer.put_le16(u16(scatters))
   buffer.put_le16(u16(absorbs))
   buffer.put_le16(u16(reflects))
+  buffer.extend(ends)
   buffer.extend(stream)
   buffer.put_le32(crc.crc32(0, buffer))
   buffer
@@ -120,11 +136,22 @@ pub fn decode(bytes: [u8]) -> List<Event> fails Problem {
   events
 }
 
+// Decodes bytes that are exactly one photon block.
+pub fn decode_photons(bytes: [u8]) -> Photons fails Problem {
+  block = read(bytes)
+  if block.ends is none { fail :no_photon_ends }
+  if block.size < bytes.size { fail :trailing_bytes }
+  var photons = Photons()
+  photon_list.unpack(block.decode_marked() else fail :bad_bit_stream, edit photons)
+  photons
+}
+
 // A block whose header and checksum have been checked.
 pub type Block {
   pub readonly size: Size,
   pub readonly event_count: EventCount,
   coded: Coded,
+  ends: Ends?,
   pub readonly bytes: ProofOnly<List<u8>>,
 }
   claim is_well_formed(@bytes) and @size == @bytes.size and @event_count == event_count_of(@bytes)
@@ -150,7 +177,10 @@ pub fn read(input: [u8]) -> Block fails Problem {
   claim if fails :cut_short { input.size < max_size }
   claim never panics
 
-  if input.first() is some(first) and first != tag { fail :bad_header }
+  if input.first() is some(first) and first != event_tag and first != photon_tag {
+    fail :bad_header
+  }
+
   if input.size < header_size { fail :cut_short }
 
   size = Int(input.load_le32(size_at))
@@ -161,15 +191,36 @@ pub fn read(input: [u8]) -> Block fails Problem {
     input.load_le16(slots_at + 4),
   ) else fail :bad_header
 
+  var ends_header: ending.Header? = none, stream_at = header_size
+  if input[0] == photon_tag {
+    if input.size < header_size + ending.header_size { fail :cut_short }
+    header = ending.Header.read(input[header_size..], event_count) else fail :bad_header
+    ends_header = header
+    stream_at += header.ends_size()
+  }
+
   // Without this, a damaged size could have a reader wait for gigabytes of one block.
-  stream_size = size - header_size - checksum_size
-  if stream_size < 0 or stream_size > max_stream_size(shares, event_count) { fail :bad_header }
+  end = size - checksum_size
+  if end < stream_at or end - stream_at > max_stream_size(shares, event_count) or size > max_size {
+    fail :bad_header
+  }
 
   if input.size < size { fail :cut_short }
-  end = size - checksum_size
   if input.load_le32(end) != crc.crc32(0, input[..end]) { fail :bad_checksum }
-  coded = Coded(shares, input[header_size..end])
-  Block { size, event_count, coded, bytes: proof_only(input[..size]) }
+  coded = Coded(shares, input[stream_at..end])
+  ends = ends_header.map(header => Ends.read(header, input[header_size..stream_at]))
+  Block { size, event_count, coded, ends, bytes: proof_only(input[..size]) }
+}
+
+// Returns none if it isn't a photon block.
+pub fn Block.photon_count(self) -> EventCount? { @ends?.photon_count }
+
+// Returns none if it isn't a photon block, or if a bit stream doesn't match its header.
+pub fn Block.decode_marked(self) -> Marked? {
+  ends = try @ends
+  var events = Packed(@event_count)
+  if not @coded.decode_packed(@event_count, edit events) { return none }
+  ends.mark(events)
 }
 
 pub fn Block.decode_into(self, edit events: [Event]) fails Problem {

@@ -1,4 +1,4 @@
-import ./samples
+import ./samples { Photon }
 
 // Gives edited bytes a checksum that's right, as a forger would.
 fn resealed(block: [u8], change: fn(edit List<u8>)) -> List<u8> {
@@ -99,4 +99,65 @@ test "a forged block is refused, or has as many events as it says" (at: u8, byte
   forged = resealed(block, (edit bytes) => { bytes[Int(at) % bytes.size] = byte })
   events = decode(forged) catch _ { return }
   expect events.size == forged.load_le32(5)
+}
+
+fn photon_block(lists: [List<Event>]) -> List<u8> { encode_marked(samples.marked(lists)) }
+
+test "a photon block is a block of its events, with another letter and its ends" {
+  lists = samples.photons_of_sizes([3, 1, 20, 2])
+  (plain, ends) = (encode(lists.flatten()), Ends.of(samples.marked(lists)).bytes())
+  size = u32(plain.size + ends.size)
+  bytes = concat(["P", size.le_bytes(), plain[5..15], ends, plain[15..plain.size - 4]])
+  expect photon_block(lists) == concat([bytes, crc.crc32(0, bytes).le_bytes()])
+}
+
+test "a photon block gives its photons, or just their events" (
+  first: Photon,
+  others: List<Photon>,
+) {
+  lists = samples.lists_of([first] + others)
+  bytes = photon_block(lists)
+  expect decode_photons(bytes) == Photons.of(lists)
+  expect decode(bytes) == lists.flatten()
+}
+
+test "a block without ends has no photons to give, even if it's empty" {
+  expect decode_photons(encode(samples.foggy(each(0, 1, 301)))) fails :no_photon_ends
+}
+
+test "a photon block that's cut, changed or followed by more is refused by both readers" {
+  block = photon_block(samples.photons_of_sizes(List.filled(each(1, 20), each(1, 3))))
+  expect decode_photons(block + [0]) fails :trailing_bytes
+  for at in 0..block.size {
+    expect decode_photons(block[..at]) fails :cut_short
+    expect decode(block[..at]) fails :cut_short
+  }
+
+  for bit in 0..8 * block.size {
+    var damaged = copy block
+    damaged[bit / 8] ^= u8(1) << (bit % 8)
+    if bit / 8 < header_size + ending.header_size {
+      expect decode_photons(damaged) fails :bad_header | :cut_short | :bad_checksum
+      expect decode(damaged) fails :bad_header | :cut_short | :bad_checksum
+    } else {
+      expect decode_photons(damaged) fails :bad_checksum
+      expect decode(damaged) fails :bad_checksum
+    }
+  }
+}
+
+test "an impossible photon block is refused even if its checksum is right" {
+  block = photon_block(samples.photons_of_sizes(List.filled(100, 3)))
+  expect decode(resealed(block, (edit b) => b.store_le32(15, each(0, 301)))) fails :bad_header
+  expect decode(resealed(block, (edit b) => b.store_le16(19, each(0, 4097)))) fails :bad_header
+  expect decode(resealed(block, (edit b) => b.store_le32(21, each(400, 1 << 31)))) fails :bad_header
+  expect decode_photons(resealed(block, (edit b) => b.store_le32(15, 99))) fails :bad_bit_stream
+  expect decode_photons(resealed(block, (edit b) => { b[37] = 0 })) fails :bad_bit_stream
+}
+
+test "a forged photon block is refused, or has as many photons as it says" (at: u8, byte: u8) {
+  block = photon_block(samples.photons_of_sizes(List.filled(50, 3)))
+  forged = resealed(block, (edit bytes) => { bytes[Int(at) % bytes.size] = byte })
+  photons = decode_photons(forged) catch _ { return }
+  expect photons.count() == forged.load_le32(15) and photons.events == decode(forged)
 }
