@@ -8,6 +8,8 @@ must only panic explicitly
 import system
 import ./coder/block
 import ./coder/events as counting
+import ./coder/photon_list
+import ./coder/photon_recorder
 import ./coder/player
 import ./coder/recorder
 import ./coder/recording { default_block_events }
@@ -24,13 +26,24 @@ pub type TooManyEvents = recording.TooManyEvents
 
 // How many events go in each block of a recording. It's 1,048,576 unless you choose. Smaller blocks
 // follow a changing fog more closely, but each costs up to 26 bytes, and the time to build a table.
+// A photon block costs up to 69 bytes, and four tables.
 pub type BlockEvents = recording.BlockEvents
 
 // Makes a recording piece by piece, for events that won't all fit in memory. Write out what each
 // call of `add` returns, and then what `finish` does. Together that's just what encode returns.
 pub type Recorder = recorder.Recorder
 
-// The most events that one block can have, which is 16,777,216.
+// A list of whole photons, each of from 1 to max_block_events events. Make one with `Photons.of`,
+// or with `Photons()` and `push`. Read it with `count()` and `at(number)`, or `events` for them
+// all.
+pub type Photons = photon_list.Photons
+
+// Makes a photon recording piece by piece, in fixed memory. `add` takes one photon, and `add_all`
+// any number. Write out what each call returns, and then what `finish` does. Together that's just
+// what encode_photons returns.
+pub type PhotonRecorder = photon_recorder.PhotonRecorder
+
+// The most events that one block or one photon can have, which is 16,777,216.
 pub const max_block_events = counting.max_block_events
 
 // Returns a recording of any number of events, made on all cores.
@@ -65,7 +78,8 @@ pub fn play<E>(next_piece: fn() -> List<u8>? fails E, visit: fn([Event]) fails E
   player.play(next_piece, visit)
 }
 
-// Checks a recording's checksums and end mark, and returns its blocks, for decode_block.
+// Checks a recording's checksums and end mark, and returns its blocks, for decode_block or
+// decode_photon_block.
 pub fn split_blocks(bytes: [u8]) -> List<[u8]> fails Damaged {
   claim never panics
   claim terminates
@@ -89,3 +103,16 @@ pub fn decode_block(bytes: [u8]) -> List<Event> fails Problem {
 
   block.decode(bytes)
 }
+
+// Returns a photon recording, which also keeps where each photon ends. A block takes photons until
+// the next wouldn't fit, and a photon of more than block_events gets a block to itself. All of the
+// readers above take it too, and give its events without the ends.
+pub fn encode_photons(
+  photons: Photons,
+  block_events: BlockEvents = default_block_events,
+) -> List<u8> {
+  photon_recorder.encode(photons, block_events)
+}
+
+// Returns the photons of bytes that are exactly one block of a photon recording.
+pub fn decode_photon_block(bytes: [u8]) -> Photons fails Problem { block.decode_photons(bytes) }

@@ -1,3 +1,5 @@
+import sim
+import tasks
 import ./coder/samples
 
 test "a block by itself" {
@@ -48,4 +50,40 @@ test "play refuses a lost block, a forged one and extra bytes just as decode doe
   expect_same_refusal(bytes[blocks[0].size..])
   expect_same_refusal(samples.with_forged_block(blocks, 1))
   expect_same_refusal(bytes + bytes)
+}
+
+fn seven_photons() -> List<List<Event>> { samples.photons_of_sizes([3, 1, 2, 3, 6, 1, 1]) }
+
+test "a block takes photons until the next wouldn't fit" {
+  lists = seven_photons()
+  bytes = encode_photons(Photons.of(lists), 4)
+  expect split_blocks(bytes).map(decode_photon_block)
+    == [lists[..2], lists[2..3], lists[3..4], lists[4..5], lists[5..]].map(part => Photons.of(part))
+}
+
+test "the bytes don't depend on how the photons were handed in" {
+  lists = seven_photons()
+  var singly = PhotonRecorder(4), single_bytes = List<u8>()
+  for photon in lists { single_bytes.append(singly.add(photon)) }
+  expect single_bytes + singly.finish() == encode_photons(Photons.of(lists), 4)
+
+  var in_pieces = PhotonRecorder(4), piece_bytes = List<u8>()
+  for piece in [lists[..2], lists[2..2], lists[2..]] {
+    piece_bytes.append(in_pieces.add_all(Photons.of(piece)))
+  }
+
+  expect piece_bytes + in_pieces.finish() == encode_photons(Photons.of(lists), 4)
+}
+
+test "a photon of no events panics, however it's handed in" {
+  sim.allow_panics(1)
+  way = each(0..3)
+  expect tasks.isolated(() => {
+    var photons = Photons(), recorder = PhotonRecorder()
+    match way {
+      0 => _ = Photons.of([[:scatter], []])
+      1 => photons.push(samples.foggy(0))
+      else => _ = recorder.add(samples.foggy(0))
+    }
+  }) fails tasks.StopReport { .. }
 }

@@ -11,6 +11,7 @@ import crc
 import parallel
 import ./block { Block, Problem }
 import ./events as counting { Event, max_block_events }
+import ./marks { Marked }
 import ./meaning {
   begins, events_in, finishes, is_block, is_recording, is_sealed, seal_after, starts_with_block,
   starts_with_end_mark,
@@ -216,6 +217,13 @@ pub fn Writer.held_and_blocks(edit self, edit held: [Packed], parts: [[Event]]) 
   all_bytes = blocks.flatten()
   for i, edit packed in held { packed = Packed.in_buffer(blocks[i].take()) }
   all_bytes
+}
+
+// Encodes photon blocks, on all cores.
+pub fn Writer.photon_blocks(edit self, batch: [Marked]) -> List<u8> {
+  blocks = parallel.map(batch, marked => block.encode_marked(marked))
+  for bytes in blocks { @add(bytes) }
+  blocks.flatten()
 }
 
 fn Writer.add(edit self, bytes: [u8]) {

@@ -1,0 +1,43 @@
+import ./block
+import ./samples
+
+type SmallBlock = Int where 1 <= it <= 12
+type PhotonSize = Int where 1 <= it <= 14
+
+// Deals photons into blocks, as plainly as can be.
+fn plain_blocks(lists: [List<Event>], block_events: Int) -> List<Photons> {
+  var blocks = List<Photons>(), start = 0
+  while start < lists.size {
+    var end = start + 1
+    while end < lists.size and lists[start..end + 1].flatten().size <= block_events { end += 1 }
+    blocks.push(Photons.of(lists[start..end]))
+    start = end
+  }
+
+  blocks
+}
+
+fn check_blocks(sizes: [Int], block_events: BlockEvents) {
+  lists = samples.photons_of_sizes(sizes)
+  bytes = encode(Photons.of(lists), block_events)
+  expect recording.split(bytes).map(block.decode_photons) == plain_blocks(lists, block_events)
+}
+
+test "photons go into the blocks that the rule says" (
+  sizes: List<PhotonSize>,
+  block_events: SmallBlock,
+) {
+  check_blocks(sizes.map(size => Int(size)), block_events)
+}
+
+test "recordings that end around the edge of a batch" {
+  check_blocks(List.filled(each(0, 15, 16, 17, 33), each(2, 3)), 2)
+}
+
+test "blocks come out as soon as there's a batch of them" {
+  var recorder = PhotonRecorder(3)
+  for _ in 0..16 { expect recorder.add([:scatter, :absorb]) == [] }
+  bytes = recorder.add([:scatter, :absorb])
+  rest = recorder.finish()
+  expect bytes.size == 16 * (rest.size - 5)
+}
