@@ -11,6 +11,7 @@ import ./coder/events as counting
 import ./coder/photon_list
 import ./coder/photon_recorder
 import ./coder/player
+import ./coder/ranges
 import ./coder/recorder
 import ./coder/recording { default_block_events }
 
@@ -42,6 +43,9 @@ pub type Photons = photon_list.Photons
 // any number. Write out what each call returns, and then what `finish` does. Together that's just
 // what encode_photons returns.
 pub type PhotonRecorder = photon_recorder.PhotonRecorder
+
+// Some `photons` of a recording, and the `total_photons` and `total_events` of all of it.
+pub type Range = ranges.Range
 
 // The most events that one block or one photon can have, which is 16,777,216.
 pub const max_block_events = counting.max_block_events
@@ -112,6 +116,25 @@ pub fn encode_photons(
   block_events: BlockEvents = default_block_events,
 ) -> List<u8> {
   photon_recorder.encode(photons, block_events)
+}
+
+// Returns all of a recording's photons, decoded on all cores. Each takes eight bytes of memory, and
+// one for each event. This and the readers below refuse a block without ends as :no_photon_ends.
+pub fn decode_photons(bytes: [u8], max_events: Size = system.default_decode_limit) -> Photons
+    fails Damaged | TooManyEvents {
+  ranges.decode_all(bytes, max_events)
+}
+
+// Returns `count` photons from the one numbered `first`, or as many of those as there are. Photons
+// are numbered from 0. It only decodes the blocks that hold them, but checks every header and
+// checksum and the end mark. The limit is on the events of the photons that are returned.
+pub fn decode_range(
+  bytes: [u8],
+  first: Size,
+  count: Size,
+  max_events: Size = system.default_decode_limit,
+) -> Range fails Damaged | TooManyEvents {
+  ranges.decode(bytes, first, count, max_events)
 }
 
 // Returns the photons of bytes that are exactly one block of a photon recording.

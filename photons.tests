@@ -1,3 +1,4 @@
+import codec
 import sim
 import tasks
 import ./coder/samples
@@ -86,4 +87,88 @@ test "a photon of no events panics, however it's handed in" {
       else => _ = recorder.add(samples.foggy(0))
     }
   }) fails tasks.StopReport { .. }
+}
+
+const four_photons: List<List<Event>> = [
+  [:scatter, :scatter, :absorb],
+  [:scatter],
+  [:reflect, :scatter],
+  [:absorb, :scatter, :absorb],
+]
+
+test "photons come back whole, and today's readers give their events" {
+  bytes = encode_photons(Photons.of(four_photons))
+  expect decode_photons(bytes) == Photons.of(four_photons)
+  expect decode_photons(bytes, max_events: 9) == Photons.of(four_photons)
+  expect decode_photons(bytes, max_events: 8) fails TooManyEvents { max_events: 8 }
+  expect decode(bytes) == four_photons.flatten()
+  expect played(bytes) == four_photons.flatten()
+  expect split_blocks(bytes).map(decode_block) == [four_photons.flatten()]
+}
+
+test "photons aren't merged or split" {
+  expect decode_photons(encode_photons(Photons.of([[:scatter], [:scatter]]))).count() == 2
+  expect decode_photons(encode_photons(Photons.of([[:scatter, :scatter]]))).count() == 1
+}
+
+test "a range gives the photons that there are, and the totals" {
+  lists = seven_photons()
+  bytes = encode_photons(Photons.of(lists), 4)
+  (first, count, end) = each((1, 3, 4), (5, 5, 7), (7, 1, 7), (0, 0, 0))
+  range = Range { photons: Photons.of(lists[first..end]), total_photons: 7, total_events: 17 }
+  expect decode_range(bytes, first, count) == range
+}
+
+// Expects each way of asking a recording for photons to refuse it.
+fn expect_no_photons(bytes: [u8], damaged: Damaged) {
+  expect (decode_photons(bytes) fails Damaged(found)) and found == damaged
+  for count in 0..2 {
+    expect (decode_range(bytes, 0, count) fails Damaged(found)) and found == damaged
+  }
+}
+
+test "a range is refused for damage to a block that it doesn't need" {
+  bytes = encode_photons(Photons.of(seven_photons()), 4)
+  blocks = split_blocks(bytes)
+  end_mark = bytes.size - 5
+  lost = concat([blocks[0], bytes[blocks[0].size + blocks[1].size..]])
+  expect_no_photons(lost, Damaged { offset: lost.size - 5, problem: :wrong_blocks })
+
+  var flipped = copy bytes
+  flipped[end_mark - 1] ^= 1
+  expect_no_photons(flipped, Damaged { offset: end_mark - blocks[4].size, problem: :bad_checksum })
+  expect_no_photons(bytes[..end_mark], Damaged { offset: end_mark, problem: :cut_short })
+  expect_no_photons(bytes + [0], Damaged { offset: bytes.size, problem: :trailing_bytes })
+}
+
+test "every reader refuses a cut or changed photon recording just as decode does" {
+  bytes = encode_photons(Photons.of(four_photons), 5)
+  for at in 0..bytes.size {
+    var changed = copy bytes
+    changed[at] ^= u8(1) << (at % 8)
+    for bad in [changed[..], bytes[..at]] {
+      expect_same_refusal(bad)
+      _ = decode(bad) catch Damaged(damaged) { expect_no_photons(bad, damaged) }
+    }
+  }
+}
+
+test "a recording of events is as it always was, and has no photons to give" {
+  bytes = encode([:scatter, :scatter, :absorb])
+  expect codec.hex(bytes) == "421a00000003000000ab0a55050000c0fffbbf010400323dd7534563cace6b"
+  expect_no_photons(bytes, Damaged { offset: 0, problem: :no_photon_ends })
+  expect decode_photon_block(split_blocks(bytes)[0]) fails :no_photon_ends
+}
+
+test "photons are refused at the first block without ends" {
+  (with_ends, without) = (encode_photons(Photons.of(four_photons)), encode_block([:reflect]))
+  first = split_blocks(with_ends)[0]
+  mixed = samples.recording_of([first, without[..], first, without[..]])
+  expect_no_photons(mixed, Damaged { offset: first.size, problem: :no_photon_ends })
+  expect decode(mixed).size == 20
+}
+
+test "a recording of no photons is a recording of no events" {
+  expect encode_photons(Photons()) == ['E', 0, 0, 0, 0]
+  expect decode_photons(encode([])) == Photons()
 }

@@ -37,6 +37,15 @@ pub fn Photons.push(edit self, photon: [Event]) {
   @bounds.push(@events.size)
 }
 
+// Adds the photons of another list, from the one numbered start up to the one before end.
+pub fn Photons.extend(edit self, other: Photons, start: Size, end: Size) {
+  require start <= end <= other.count()
+
+  shift = @events.size - other.bounds[start]
+  @events.extend(other.events[other.bounds[start]..other.bounds[end]])
+  for number in start..end { @bounds.push(other.bounds[number + 1] + shift) }
+}
+
 // Removes every photon, and keeps the storage for more.
 pub fn Photons.clear(edit self) {
   @events.clear()

@@ -10,7 +10,7 @@ part proofs/recording
 import crc
 import parallel
 import ./block { Block, Problem }
-import ./events as counting { Event, max_block_events }
+import ./events as counting { Event, EventCount, max_block_events }
 import ./marks { Marked }
 import ./meaning {
   begins, events_in, finishes, is_block, is_recording, is_sealed, seal_after, starts_with_block,
@@ -247,6 +247,10 @@ pub fn Writer.end_mark(self) -> List<u8> {
 // Goes through a recording in order. The offset is how many of its bytes have been accepted.
 pub type Reader { pub readonly offset: Size, pub readonly seal: u32 }
 pub data Found { offset: Size, block: Block }
+
+pub fn Found.photon_count(self) -> EventCount fails Damaged {
+  @block.photon_count() else fail Damaged { offset: @offset, problem: :no_photon_ends }
+}
 
 spec fn Found.is_in(self, input: [u8]) -> Bool {
   end = @offset + @block.size

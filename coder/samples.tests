@@ -14,11 +14,15 @@ pub fn made_up(size: Size, weights: [F64], seed: Int = 1) -> List<Event> {
 pub fn foggy(size: Size, seed: Int = 1) -> List<Event> { made_up(size, [96.0, 3.0, 1.0], seed) }
 
 // Returns a recording whose checksums are all right, though one block's bit stream is impossible.
+// In a photon block, that's the first stream of its ends.
 pub fn with_forged_block(blocks: [[u8]], forged: Int) -> List<u8> {
   var recording = List<u8>(), seal = u32(0)
   for i, block in blocks {
     var bytes = copy block[..block.size - 4]
-    if i == forged { bytes[15] = 0 }
+    if i == forged {
+      bytes[if bytes[0] == 'P' { 37 } else { 15 }] = 0
+    }
+
     checksum = crc.crc32(0, bytes).le_bytes()
     recording.append(concat([bytes, checksum]))
     seal = crc.crc32(seal, checksum)
@@ -45,3 +49,6 @@ pub fn marked(lists: [List<Event>]) -> Marked {
   for photon in lists { marker.add(photon) }
   marker.take_block()
 }
+
+// Returns a sound recording of any blocks.
+pub fn recording_of(blocks: [[u8]]) -> List<u8> { with_forged_block(blocks, blocks.size) }

@@ -1,0 +1,62 @@
+import ./events { Event }
+import ./photon_recorder
+import ./samples { Photon }
+
+type SmallBlock = Int where 1 <= it <= 12
+type Number = Int where 0 <= it <= 12
+
+fn check_range(lists: [List<Event>], bytes: [u8], first: Size, count: Size) {
+  photons = Photons.of(lists[min(first, lists.size)..].first_items(count))
+  size = photons.events.size
+  range = Range { photons, total_photons: lists.size, total_events: lists.flatten().size }
+  expect decode(bytes, first, count, size) == range
+  if size > 0 {
+    expect decode(bytes, first, count, size - 1) fails TooManyEvents { .. }
+  }
+}
+
+test "a range is a slice of all the photons, and the limit counts just its events" (
+  given: List<Photon>,
+  block_events: SmallBlock,
+  first: Number,
+  count: Number,
+) {
+  lists = samples.lists_of(given)
+  bytes = photon_recorder.encode(Photons.of(lists), block_events)
+  expect decode_all(bytes, max_total) == Photons.of(lists)
+  check_range(lists, bytes, first, count)
+}
+
+test "every range of a small recording" {
+  lists = samples.photons_of_sizes([1, 1, 1, 4, 2, 1])
+  bytes = photon_recorder.encode(Photons.of(lists), 3)
+  for first in [0, 1, 2, 3, 4, 5, 6, 7, max_total] {
+    for count in [0, 1, 2, 3, 4, 5, 6, max_total] { check_range(lists, bytes, first, count) }
+  }
+}
+
+test "ranges of more blocks than a batch" {
+  lists = samples.photons_of_sizes(List.filled(70, 1))
+  check_range(lists, photon_recorder.encode(Photons.of(lists), 2), each(0, 1), each(32, 67))
+}
+
+test "only the blocks that hold wanted photons are decoded" {
+  lists = samples.photons_of_sizes(List.filled(30, 3))
+  bytes = photon_recorder.encode(Photons.of(lists), 30)
+  blocks = recording.split(bytes)
+  forged = samples.with_forged_block(blocks, 1)
+  for (first, count) in [(0, 10), (20, 10), (15, 0)] { check_range(lists, forged, first, count) }
+  expect (decode(forged, each(9, 19), 2, max_total) fails Damaged(damaged))
+    and damaged == Damaged { offset: blocks[0].size, problem: :bad_bit_stream }
+
+  // As with a recording's events, a limit is applied before anything is decoded.
+  expect decode_all(forged, 89) fails TooManyEvents { max_events: 89 }
+}
+
+test "more events than can be counted are too many" {
+  bytes = photon_recorder.encode(Photons.of([[:scatter]]), 1)
+  var reader = Reader(), search = Search { ..Search(0, 0, 0), total_events: max_total - 1 }
+  found = try reader.next(bytes)
+  search.add(found)
+  expect search.add(found) fails TooManyEvents { max_events: max_total }
+}
