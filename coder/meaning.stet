@@ -127,6 +127,21 @@ pub spec fn events_in(bytes: [u8]) -> [Event] {
   block_events(bytes[..size_of(bytes)]) + events_in(bytes[size_of(bytes)..])
 }
 
+// The blocks that some bytes start with, whether or not their bit streams are right.
+pub spec fn blocks_in(bytes: [u8]) -> [[u8]] {
+  opaque
+
+  decreases bytes.size
+
+  if not starts_with_block(bytes) { return [] }
+  [bytes[..size_of(bytes)]] + blocks_in(bytes[size_of(bytes)..])
+}
+
+pub spec fn seal_of(blocks: [[u8]]) -> u32 {
+  last = blocks.last() else return 0
+  seal_after(seal_of(blocks[..blocks.size - 1]), last)
+}
+
 pub spec fn starts_with_block(bytes: [u8]) -> Bool {
   19 <= size_of(bytes) <= bytes.size and is_well_formed(bytes[..size_of(bytes)])
 }

@@ -1,0 +1,133 @@
+// Takes blocks from a recording that comes in pieces, and checks all but their bit streams.
+
+import ./block
+import ./meaning { blocks_in, is_sealed, seal_of, starts_with_end_mark }
+import ./recording { Damaged, Found, Reader, joined }
+
+pub type Source {
+  buffer: Buffer,
+
+  // All that the caller's closure has given, and the blocks that have been taken from that. They're
+  // only kept for the proof, and the closure has to be called through next_piece.
+  pub readonly bytes: ProofOnly<List<u8>> = proof_only([]),
+  pub readonly has_ended: ProofOnly<Bool> = proof_only(false),
+  pub readonly blocks: ProofOnly<List<List<u8>>> = proof_only([]),
+}
+
+// A refusal isn't a failure here, so that it can't be mistaken for one of the closure's.
+pub type Next = block(Found) | end_mark | refused(Damaged)
+
+// Whether these could be all of its bytes, from what it has seen so far.
+pub spec fn Source.could_be(self, whole: [u8]) -> Bool {
+  @bytes.is_prefix_of(whole) and (whole.size == @bytes.size or not @has_ended)
+}
+
+pub spec fn Source.is_damaged(self) -> Bool {
+  every whole: List<u8> { not (@could_be(whole) and is_sealed(whole, 0)) }
+}
+
+// Whether it has accepted just its blocks, and then so many bytes of an end mark.
+pub spec fn Source.has_accepted(self, mark_size: Int) -> Bool {
+  opaque
+  (start, reader) = (joined(@blocks).size, @buffer.reader)
+  reader.offset == start + mark_size
+    and 0 <= start <= reader.offset <= @bytes.size
+    and @bytes[reader.offset..] == @buffer.rest()
+    and reader.seal == seal_of(@blocks)
+    and (mark_size == 0 or starts_with_end_mark(@bytes[start..], reader.seal))
+}
+
+pub fn Source.new() -> Source {
+  claim result.has_accepted(0) and result.blocks == [] and result.bytes == []
+
+  Source { buffer: Buffer { reader: Reader() } }
+}
+
+// Asks for pieces until it can tell what's next.
+pub fn Source.next<E>(edit self, next_piece: fn() -> List<u8>? fails E) -> Next fails E {
+  proved require @has_accepted(0)
+  claim if succeeds {
+    match result {
+      :block(found) => @has_accepted(0) and @blocks == old @blocks + [found.block.bytes]
+      :end_mark => @has_accepted(5) and @blocks == old @blocks
+      :refused(_) => @is_damaged() and @blocks == old @blocks
+    }
+  }
+
+  loop {
+    next = @buffer.next() catch damaged {
+      if damaged.problem is :cut_short
+          and @next_piece(next_piece) is some(piece)
+          and @buffer.can_add(piece) {
+        @buffer.refill(piece)
+        continue
+      }
+
+      return :refused(damaged)
+    }
+
+    found = next else return :end_mark
+    @blocks = proof_only(@blocks + [found.block.bytes])
+    return :block(found)
+  }
+}
+
+// Checks that nothing follows the end mark.
+pub fn Source.finish<E>(edit self, next_piece: fn() -> List<u8>? fails E) fails Damaged | E {
+  proved require @has_accepted(5)
+  claim @blocks == old @blocks
+  claim if succeeds {
+    @has_ended and is_sealed(@bytes, 0) and blocks_in(@bytes) == @blocks
+  }
+
+  claim if fails Damaged(_) { @is_damaged() }
+
+  trailing = Damaged { offset: @buffer.reader.offset, problem: :trailing_bytes }
+  if not @buffer.rest().is_empty() { fail trailing }
+  while @next_piece(next_piece) is some(piece) {
+    if not piece.is_empty() { fail trailing }
+  }
+}
+
+inline fn Source.next_piece<E>(edit self, next_piece: fn() -> List<u8>? fails E) -> List<u8>?
+    fails E {
+  piece = next_piece()
+  @bytes = proof_only(@bytes + (piece else []))
+  @has_ended = proof_only(piece is none)
+  piece
+}
+
+// What has been read of the recording from an offset on, and how far a Reader has got through that.
+// The indexes are all in its methods, since a user's release has to prove those of generic code
+// again, without the help of claims.
+type Buffer {
+  reader: Reader,
+  offset: Size = 0,
+  bytes: List<u8> = [],
+  last_piece_size: ProofOnly<Size> = proof_only(0),
+}
+  // However long the recording is, it has less than a block besides the latest piece.
+  claim @bytes.size - @last_piece_size < block.max_size <= 25_200_000
+  claim @offset <= @reader.offset <= @offset + @bytes.size <= recording.max_size
+
+// The bytes that haven't been accepted yet.
+fn Buffer.rest(self) -> [u8] { @bytes[@reader.offset - @offset..] }
+
+fn Buffer.next(edit self) -> Found? fails Damaged {
+  @reader.next(@bytes[@reader.offset - @offset..])
+}
+
+fn Buffer.can_add(self, piece: [u8]) -> Bool {
+  piece.size <= recording.max_size - @offset - @bytes.size
+}
+
+// Drops the bytes that have been accepted, and adds a piece.
+fn Buffer.refill(edit self, take piece: List<u8>) {
+  proved require @rest().size < block.max_size, @can_add(piece)
+  claim @reader == old @reader and @rest() == (old self).rest() + piece
+
+  @bytes.remove_range(0, @reader.offset - @offset)
+  @offset = @reader.offset
+  @last_piece_size = proof_only(piece.size)
+  @bytes.append(piece)
+}
