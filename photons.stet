@@ -9,6 +9,7 @@ import system
 import ./coder/block
 import ./coder/events as counting
 import ./coder/photon_list
+import ./coder/photon_player
 import ./coder/photon_recorder
 import ./coder/player
 import ./coder/ranges
@@ -125,6 +126,12 @@ pub fn decode_photons(bytes: [u8], max_events: Size = system.default_decode_limi
   ranges.decode_all(bytes, max_events)
 }
 
+// The same as play, but it calls visit with each block's photons.
+pub fn play_photons<E>(next_piece: fn() -> List<u8>? fails E, visit: fn(Photons) fails E)
+    fails Damaged | E {
+  photon_player.play(next_piece, visit)
+}
+
 // Returns `count` photons from the one numbered `first`, or as many of those as there are. Photons
 // are numbered from 0. It only decodes the blocks that hold them, but checks every header and
 // checksum and the end mark. The limit is on the events of the photons that are returned.
@@ -135,6 +142,18 @@ pub fn decode_range(
   max_events: Size = system.default_decode_limit,
 ) -> Range fails Damaged | TooManyEvents {
   ranges.decode(bytes, first, count, max_events)
+}
+
+// The same as decode_range, for a recording that comes in pieces. It calls next_piece for more
+// bytes until that returns none. Its memory depends on the range, and not on the recording's
+// length.
+pub fn read_range<E>(
+  next_piece: fn() -> List<u8>? fails E,
+  first: Size,
+  count: Size,
+  max_events: Size = system.default_decode_limit,
+) -> Range fails Damaged | TooManyEvents | E {
+  ranges.read(next_piece, first, count, max_events)
 }
 
 // Returns the photons of bytes that are exactly one block of a photon recording.

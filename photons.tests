@@ -96,9 +96,22 @@ const four_photons: List<List<Event>> = [
   [:absorb, :scatter, :absorb],
 ]
 
+// These two hand the recording in a byte at a time.
+fn played_photons(bytes: [u8]) -> Photons {
+  var pieces = bytes.chunks(1), photons = Photons()
+  play_photons(() => copy (try pieces.next()), block => photons.extend(block, 0, block.count()))
+  photons
+}
+
+fn range_from_pieces(bytes: [u8], first: Size, count: Size, max_events: Size = 100) -> Range {
+  var pieces = bytes.chunks(1)
+  read_range(() => copy (try pieces.next()), first, count, max_events)
+}
+
 test "photons come back whole, and today's readers give their events" {
   bytes = encode_photons(Photons.of(four_photons))
   expect decode_photons(bytes) == Photons.of(four_photons)
+  expect played_photons(bytes) == Photons.of(four_photons)
   expect decode_photons(bytes, max_events: 9) == Photons.of(four_photons)
   expect decode_photons(bytes, max_events: 8) fails TooManyEvents { max_events: 8 }
   expect decode(bytes) == four_photons.flatten()
@@ -117,12 +130,22 @@ test "a range gives the photons that there are, and the totals" {
   (first, count, end) = each((1, 3, 4), (5, 5, 7), (7, 1, 7), (0, 0, 0))
   range = Range { photons: Photons.of(lists[first..end]), total_photons: 7, total_events: 17 }
   expect decode_range(bytes, first, count) == range
+  expect range_from_pieces(bytes, first, count) == range
+}
+
+test "a caller can limit the events of a range" {
+  bytes = encode_photons(Photons.of(seven_photons()), 4)
+  expect decode_range(bytes, 1, 3, max_events: 6) == range_from_pieces(bytes, 1, 3, max_events: 6)
+  expect decode_range(bytes, 1, 3, max_events: 5) fails TooManyEvents { max_events: 5 }
+  expect range_from_pieces(bytes, 1, 3, max_events: 5) fails TooManyEvents { max_events: 5 }
 }
 
 // Expects each way of asking a recording for photons to refuse it.
 fn expect_no_photons(bytes: [u8], damaged: Damaged) {
   expect (decode_photons(bytes) fails Damaged(found)) and found == damaged
+  expect (played_photons(bytes) fails Damaged(found)) and found == damaged
   for count in 0..2 {
+    expect (range_from_pieces(bytes, 0, count) fails Damaged(found)) and found == damaged
     expect (decode_range(bytes, 0, count) fails Damaged(found)) and found == damaged
   }
 }
@@ -171,4 +194,7 @@ test "photons are refused at the first block without ends" {
 test "a recording of no photons is a recording of no events" {
   expect encode_photons(Photons()) == ['E', 0, 0, 0, 0]
   expect decode_photons(encode([])) == Photons()
+  expect played_photons(encode([])) == Photons()
+  expect range_from_pieces(encode([]), 0, 1)
+    == Range { photons: Photons(), total_photons: 0, total_events: 0 }
 }

@@ -142,7 +142,7 @@ pub fn decode_photons(bytes: [u8]) -> Photons fails Problem {
   if block.ends is none { fail :no_photon_ends }
   if block.size < bytes.size { fail :trailing_bytes }
   var photons = Photons()
-  photon_list.unpack(block.decode_marked() else fail :bad_bit_stream, edit photons)
+  photon_list.unpack(block.decode_marked(), edit photons)
   photons
 }
 
@@ -215,12 +215,11 @@ pub fn read(input: [u8]) -> Block fails Problem {
 // Returns none if it isn't a photon block.
 pub fn Block.photon_count(self) -> EventCount? { @ends?.photon_count }
 
-// Returns none if it isn't a photon block, or if a bit stream doesn't match its header.
-pub fn Block.decode_marked(self) -> Marked? {
-  ends = try @ends
+pub fn Block.decode_marked(self) -> Marked fails Problem {
+  ends = @ends else fail :no_photon_ends
   var events = Packed(@event_count)
-  if not @coded.decode_packed(@event_count, edit events) { return none }
-  ends.mark(events)
+  @decode_packed(edit events)
+  ends.mark(events) else fail :bad_bit_stream
 }
 
 pub fn Block.decode_into(self, edit events: [Event]) fails Problem {

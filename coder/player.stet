@@ -4,7 +4,7 @@ import ./block { Problem }
 import ./events { Event }
 import ./meaning { block_events, events_in, is_block, is_recording }
 import ./packed { Packed }
-import ./recording { Damaged, Found, are_blocks, batch_blocks, events_of, max_batch_events }
+import ./recording { Damaged, Found, are_blocks, events_of, has_room_for }
 import ./source { Source }
 
 pub fn play<E>(next_piece: fn() -> List<u8>? fails E, visit: fn([Event]) fails E)
@@ -44,7 +44,7 @@ fn play_noting<E>(
   loop {
     match source.next(next_piece) {
       :block(found) => {
-        if not batch.has_room_for(found) { batch.play(edit history, visit) }
+        if not has_room_for(batch.blocks, found) { batch.play(edit history, visit) }
         batch.blocks.push(found)
       }
       :end_mark => break
@@ -65,12 +65,6 @@ type Batch { blocks: List<Found> = [], outcomes: List<Outcome> = [], events: Lis
   // Its memory doesn't grow with the length of the recording.
   claim @blocks.size <= 16 and @blocks.sum(found => Int(found.block.event_count)) <= 1 << 24
   claim @outcomes.size <= 16 and @events.size <= 1 << 24
-
-fn Batch.has_room_for(self, found: Found) -> Bool {
-  @blocks.size < batch_blocks
-    and @blocks.sum(each => Int(each.block.event_count)) + found.block.event_count
-      <= max_batch_events
-}
 
 fn Batch.play<E>(edit self, edit history: History, visit: fn([Event]) fails E) fails Damaged | E {
   claim @blocks.is_empty()

@@ -5,6 +5,7 @@ import parallel
 import ./events { EventCount }
 import ./photon_list { Photons }
 import ./recording { Damaged, Found, Reader, TooManyEvents, batch_blocks }
+import ./source { Source }
 
 // The totals are Sizes, so they can go this far.
 const max_total = 1 << 56
@@ -25,6 +26,25 @@ pub fn decode(input: [u8], first: Size, count: Size, max_events: Size) -> Range
     fail Damaged { offset: reader.offset, problem: :trailing_bytes }
   }
 
+  search.finish()
+}
+
+pub fn read<E>(
+  next_piece: fn() -> List<u8>? fails E,
+  first: Size,
+  count: Size,
+  max_events: Size,
+) -> Range fails Damaged | TooManyEvents | E {
+  var source = Source(), search = Search(first, count, max_events)
+  loop {
+    match source.next(next_piece) {
+      :block(found) => search.add(found)
+      :end_mark => break
+      :refused(damaged) => fail damaged
+    }
+  }
+
+  source.finish(next_piece)
   search.finish()
 }
 
@@ -49,7 +69,9 @@ fn Search.new(first: Size, count: Size, max_events: Size) -> Search {
 }
 
 fn Search.add(edit self, take found: Found) fails Damaged | TooManyEvents {
-  (photon_count, event_count) = (found.photon_count(), found.block.event_count)
+  photon_count = found.block.photon_count()
+    else fail Damaged { offset: found.offset, problem: :no_photon_ends }
+  event_count = found.block.event_count
   if event_count > max_total - @total_events { fail TooManyEvents { max_events: max_total } }
 
   start = max(@first - @total_photons, 0)
@@ -66,10 +88,9 @@ fn Search.finish(self) -> Range fails Damaged | TooManyEvents {
 
   var photons = Photons(), of_block = Photons()
   for batch in @parts.chunks(batch_blocks) {
-    decoded = parallel.map(batch, part => part.found.block.decode_marked())
+    outcomes = parallel.map(batch, part => part.found.decode_marked())
     for i, part in batch {
-      marked = decoded[i] else fail Damaged { offset: part.found.offset, problem: :bad_bit_stream }
-      photon_list.unpack(marked, edit of_block)
+      outcomes[i].unpack(edit of_block)
       photons.extend(of_block, part.start, part.end)
       if photons.events.size > @max_events { fail too_many }
     }

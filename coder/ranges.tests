@@ -60,3 +60,10 @@ test "more events than can be counted are too many" {
   search.add(found)
   expect search.add(found) fails TooManyEvents { max_events: max_total }
 }
+
+type DiskError {}
+
+test "a failure to read isn't taken for the end, even after the end mark" {
+  var left = [photon_recorder.encode(Photons.of([[:scatter]]), 1)] + List<List<u8>>()
+  expect read(() => left.pop() else fail DiskError {}, 0, 1, 1) fails DiskError {}
+}

@@ -17,6 +17,7 @@ import ./meaning {
   starts_with_end_mark,
 }
 import ./packed { Packed }
+import ./photon_list { Photons }
 
 const end_tag: u8 = 'E'
 const end_size = 5
@@ -32,6 +33,11 @@ pub const default_block_events = 1 << 20
 // A stream is coded a batch at a time, which is this many blocks, or fewer if they're large.
 pub const batch_blocks = 16
 pub const max_batch_events = 1 << 24
+
+pub fn has_room_for(batch: [Found], found: Found) -> Bool {
+  batch.size < batch_blocks
+    and batch.sum(each => Int(each.block.event_count)) + found.block.event_count <= max_batch_events
+}
 
 // The offset is where the refused block, the end mark or the extra data starts.
 pub data Damaged { offset: Size, problem: Problem }
@@ -248,10 +254,6 @@ pub fn Writer.end_mark(self) -> List<u8> {
 pub type Reader { pub readonly offset: Size, pub readonly seal: u32 }
 pub data Found { offset: Size, block: Block }
 
-pub fn Found.photon_count(self) -> EventCount fails Damaged {
-  @block.photon_count() else fail Damaged { offset: @offset, problem: :no_photon_ends }
-}
-
 spec fn Found.is_in(self, input: [u8]) -> Bool {
   end = @offset + @block.size
   end <= input.size and input[@offset..end] == @block.bytes
@@ -312,6 +314,26 @@ fn sealed(seal: u32, bytes: [u8]) -> u32 {
   claim result == seal_after(seal, bytes)
 
   crc.crc32(seal, bytes.last_items(block.checksum_size))
+}
+
+// What came of decoding a block for its photons. A refusal is kept until its turn, so that the
+// blocks before it can still be played.
+pub type Decoded = sound(Marked) | refused(Damaged)
+
+pub fn Found.decode_marked(self) -> Decoded {
+  marked = @block.decode_marked() catch problem {
+    return :refused(Damaged { offset: @offset, problem })
+  }
+
+  :sound(marked)
+}
+
+// Replaces the photons with the block's.
+pub fn Decoded.unpack(self, edit photons: Photons) fails Damaged {
+  match self {
+    :sound(marked) => photon_list.unpack(marked, edit photons)
+    :refused(damaged) => fail damaged
+  }
 }
 
 // Returns where each block's events start among all of them, and then where the last one's end.

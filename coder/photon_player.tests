@@ -1,0 +1,66 @@
+import ./block { Problem }
+import ./photon_recorder
+import ./samples { Photon }
+
+type SmallBlock = Int where 1 <= it <= 12
+type PieceSize = Int where 1 <= it <= 300
+data Played { photons: Photons, failure: Damaged? }
+type Broken = source | visit
+
+fn played(bytes: [u8], piece_size: PieceSize) -> Played {
+  var pieces = bytes.chunks(piece_size), photons = Photons()
+  play(
+    () => copy (try pieces.next()),
+    more => photons.extend(more, 0, more.count()),
+  ) catch damaged {
+    return Played { photons, failure: damaged }
+  }
+
+  Played { photons, failure: none }
+}
+
+test "it plays the recorded photons, however the bytes arrive" (
+  given: List<Photon>,
+  block_events: SmallBlock,
+  piece_size: PieceSize,
+) {
+  photons = Photons.of(samples.lists_of(given))
+  expect played(photon_recorder.encode(photons, block_events), piece_size)
+    == Played { photons, failure: none }
+}
+
+test "recordings that end around the edge of a batch" {
+  photons = Photons.of(samples.photons_of_sizes(List.filled(each(15, 16, 17, 33), 2)))
+  expect played(photon_recorder.encode(photons, 3), 300) == Played { photons, failure: none }
+}
+
+test "every block before a refused one is played, and no other" {
+  lists = samples.photons_of_sizes(List.filled(76, 5))
+  bytes = photon_recorder.encode(Photons.of(lists), 20)
+  blocks = recording.split(bytes)
+  bad = each(0, 1, 16, 18)
+  offset = blocks[..bad].sum(each => each.size)
+  var flipped = copy bytes
+  flipped[offset + 38] ^= 1
+  without_ends = concat([bytes[..offset], block.encode([:scatter]), bytes[offset..]])
+  for (refused, problem) in [
+    (flipped, Problem.bad_checksum),
+    (samples.with_forged_block(blocks, bad), Problem.bad_bit_stream),
+    (copy bytes[..offset + 20], Problem.cut_short),
+    (without_ends, Problem.no_photon_ends),
+  ] {
+    expect played(refused, 50)
+      == Played { photons: Photons.of(lists[..4 * bad]), failure: Damaged { offset, problem } }
+  }
+}
+
+test "it reads only a batch ahead" {
+  bytes = photon_recorder.encode(Photons.of(samples.photons_of_sizes(List.filled(40, 1))), 1)
+  var left = (recording.split(bytes) + [bytes.last_items(5)]).map(part => copy part).reversed()
+  expect play(() => left.pop(), _ => fail Broken.visit) fails :visit
+  expect left.size == 41 - 17
+}
+
+test "a failure to read isn't taken for the end" {
+  expect play(() => fail Broken.source, _ => {}) fails :source
+}
