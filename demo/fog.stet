@@ -1,7 +1,7 @@
 // Makes up photons in a thin fog. Each has at least one event, and about two on average.
 
 import parallel
-import photons { Event }
+import photons { Event, Photons }
 import splitmix
 
 // Chances are out of 65,536. So 96% of events are scatters, 3% absorbs and 1% reflects, and a
@@ -14,18 +14,31 @@ const burst_photons = 1 << 19
 const bursts_at_once = 16
 
 // The same number of photons always gives the same events, on any number of cores.
-pub type Fog { photons: Size, next_burst: Size, ready: List<List<Event>> }
+pub type Fog<Burst: Owned> {
+  photons: Size,
+  make_burst: fn(Size, u64) -> Burst,
+  next_burst: Size,
+  ready: List<Burst>,
+}
 
-pub fn Fog.new(photons: Size) -> Fog { Fog { photons, next_burst: 0, ready: [] } }
+// Gives the photons' events, without their ends.
+pub fn events_of(photons: Size) -> Fog<List<Event>> {
+  Fog { photons, make_burst: event_burst, next_burst: 0, ready: [] }
+}
 
-pub Fog is Iterator {
-  // Returns the events of the next burst of photons. Several bursts are made at once, on all cores.
-  fn next(edit self) -> List<Event>? {
+// Gives the same events as whole photons.
+pub fn whole_photons(photons: Size) -> Fog<Photons> {
+  Fog { photons, make_burst: photon_burst, next_burst: 0, ready: [] }
+}
+
+pub Fog<Burst> is Iterator {
+  // Returns the next burst of photons. Several bursts are made at once, on all cores.
+  fn next(edit self) -> Burst? {
     if @ready.is_empty() {
-      (photons, first) = (@photons, @next_burst)
+      (photons, first, make_burst) = (@photons, @next_burst, @make_burst)
       count = min(bursts_at_once, photons.ceil_div(burst_photons) - first)
       @ready = parallel.filled_by(count, i => {
-        burst(min(burst_photons, photons - (first + i) * burst_photons), seed: u64(first + i))
+        make_burst(min(burst_photons, photons - (first + i) * burst_photons), u64(first + i))
       })
 
       @ready.reverse()
@@ -36,16 +49,36 @@ pub Fog is Iterator {
   }
 }
 
-fn burst(photons: Size, seed: u64) -> List<Event> {
+fn event_burst(photons: Size, seed: u64) -> List<Event> {
   var state = splitmix.mix(seed), left = photons, events = List<Event>()
   events.reserve(2 * photons)
   while left > 0 {
-    random = splitmix.next(edit state)
-    roll = random & 0xffff
-    event = Event.all[Int(roll < absorb_chance + reflect_chance) + Int(roll < reflect_chance)]
+    (event, is_last) = next_event(edit state)
     events.push(event)
-    left -= Int((event == :absorb) | (random >> 48 < leave_chance))
+    left -= Int(is_last)
   }
 
   events
+}
+
+fn photon_burst(count: Size, seed: u64) -> Photons {
+  var state = splitmix.mix(seed), burst = Photons(), photon = List<Event>()
+  while burst.count() < count {
+    (event, is_last) = next_event(edit state)
+    photon.push(event)
+    if is_last {
+      burst.push(photon)
+      photon.clear()
+    }
+  }
+
+  burst
+}
+
+// Returns an event, and whether its photon ends there.
+inline fn next_event(edit state: u64) -> (Event, Bool) {
+  random = splitmix.next(edit state)
+  roll = random & 0xffff
+  event = Event.all[Int(roll < absorb_chance + reflect_chance) + Int(roll < reflect_chance)]
+  (event, (event == :absorb) | (random >> 48 < leave_chance))
 }

@@ -2,14 +2,17 @@
 
 import cli
 import io
-import photons { Event, Recorder }
-import ./fog { Fog }
+import photons { Event, PhotonRecorder, Recorder }
+import ./fog { events_of, whole_photons }
 
 // Records made-up photons, and plays them back.
 type Command =
   | record(photons: Size)  // write a recording of this many photons to standard output
-  | play                   // count the events of the recording on standard input
-  | check(photons: Size)   // compare the recording on standard input with this many photons
+  | play  // count the events of the recording on standard input
+  | check(photons: Size)  // compare the recording on standard input with this many photons
+  | record_ends(photons: Size)  // the same as record, but keep where each photon ends
+  | scatters  // count the absorbed photons on standard input by their number of scatters
+  | range(first: Size, count: Size)  // print some photons of the recording on standard input
 
 Command is cli.Cli
 
@@ -25,6 +28,9 @@ fn main() -> u8 {
     :record(count) => record(count)
     :play => play()
     :check(count) => check(count)
+    :record_ends(count) => record_ends(count)
+    :scatters => print_scatters()
+    :range(first, count) => print_range(first, count)
   }
 
   0
@@ -32,7 +38,7 @@ fn main() -> u8 {
 
 fn record(photon_count: Size) {
   var recorder = Recorder()
-  for events in Fog(photon_count) { io.write_stdout(recorder.add(events)) }
+  for events in events_of(photon_count) { io.write_stdout(recorder.add(events)) }
   io.write_stdout(recorder.finish())
 }
 
@@ -52,7 +58,7 @@ fn play() {
 
 // Runs the fog again beside the recording, so that neither has to fit in memory.
 fn check(photon_count: Size) {
-  var fog = Fog(photon_count), burst = List<Event>(), at = 0, total = 0
+  var fog = events_of(photon_count), burst = List<Event>(), at = 0, total = 0
   photons.play(
     () => io.read_stdin_chunk(),
     events => {
@@ -75,4 +81,44 @@ fn check(photon_count: Size) {
 
   if at < burst.size or fog.next() is not none { fail Mismatch {} }
   Console.print("all {total.with_commas()} events match")
+}
+
+fn record_ends(photon_count: Size) {
+  var recorder = PhotonRecorder()
+  for burst in whole_photons(photon_count) { io.write_stdout(recorder.add_all(burst)) }
+  io.write_stdout(recorder.finish())
+}
+
+fn print_scatters() {
+  var absorbed_after = List<Int>()
+  photons.play_photons(
+    () => io.read_stdin_chunk(),
+    block => {
+      for number in 0..block.count() {
+        photon = block.at(number)
+        if photon.last() != Event.absorb { continue }
+        scatters = photon.count(event => event == :scatter)
+        absorbed_after.grow_to(scatters + 1, 0)
+        absorbed_after[scatters] += 1
+      }
+    },
+  )
+
+  for scatters, count in absorbed_after {
+    Console.print(
+      "{count.with_commas()} absorbed after {scatters.with_noun("scatter", "scatters")}"
+    )
+  }
+}
+
+fn print_range(first: Size, count: Size) {
+  range = photons.read_range(() => io.read_stdin_chunk(), first, count)
+  for i in 0..range.photons.count() {
+    names = range.photons.at(i).map(event => event.name)
+    Console.print("{(first + i).with_commas()}: {names.join(" ")}")
+  }
+
+  Console.print(
+    "of {range.total_photons.with_commas()} photons and {range.total_events.with_commas()} events"
+  )
 }
