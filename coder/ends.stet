@@ -15,6 +15,7 @@ import ./coded { Coded }
 import ./events as counting { Event, EventCount, Mark, goes_on }
 import ./marks as marking { Marked }
 import ./packed { Packed }
+import ./places { each_place }
 import ./shares { Shares, table_size }
 
 const entries_at = 4
@@ -49,30 +50,19 @@ pub fn Ends.mark(self, take events: Packed) -> Marked? {
 }
 
 // Returns the marks of the events of one kind, of which there are so many.
-fn gather(events: [Event], marks: [Mark], kind: Event, count: EventCount) -> List<Mark> {
+simd fn gather(events: [Event], marks: [Mark], kind: Event, count: EventCount) -> List<Mark> {
   require marks.size == events.size
 
-  var of_kind = List.filled(count + 1, goes_on), done: Size = 0
-  for i, event in events {
-    of_kind[done] = marks[i]
-    done += Int(event == kind)
-  }
-
-  of_kind.truncate(count)
+  var of_kind = List.filled(count, goes_on)
+  each_place(events, kind, (number, at) => { of_kind[number] = marks[at] })
   of_kind
 }
 
 // Undoes gather.
-fn spread(of_kind: [Mark], events: [Event], kind: Event, edit marks: [Mark]) {
+simd fn spread(of_kind: [Mark], events: [Event], kind: Event, edit marks: [Mark]) {
   require marks.size == events.size
 
-  var done: Size = 0
-  for i, event in events {
-    if event == kind {
-      marks[i] = of_kind[done]
-      done += 1
-    }
-  }
+  each_place(events, kind, (number, at) => { marks[at] = of_kind[number] })
 }
 
 pub fn Ends.bytes(self) -> List<u8> {

@@ -3,6 +3,7 @@
 
 import ./events as counting { Event, Mark, ends_here, max_block_events }
 import ./marks as marking { Marked }
+import ./places { each_place }
 
 // Photon i has the events from bounds[i] up to bounds[i + 1].
 pub type Photons { pub readonly events: List<Event>, bounds: List<Size> }
@@ -63,11 +64,6 @@ pub fn unpack(marked: Marked, edit photons: Photons) {
 }
 
 // Fills ends with the position after each event that ends a photon.
-fn find_ends(marks: [Mark], edit ends: [Size]) {
-  // Each event writes over the one before it in its photon, so there's no branch to predict.
-  var number: Size = 0
-  for i, mark in marks {
-    ends[number] = i + 1
-    number += Int(mark == ends_here)
-  }
+simd fn find_ends(marks: [Mark], edit ends: [Size]) {
+  each_place(marks, ends_here, (number, at) => { ends[number] = at + 1 })
 }
