@@ -78,12 +78,13 @@ test "the bytes don't depend on how the photons were handed in" {
 
 test "a photon of no events panics, however it's handed in" {
   sim.allow_panics(1)
-  way = each(0..3)
+  way = each(0..4)
   expect tasks.isolated(() => {
     var photons = Photons(), recorder = PhotonRecorder()
     match way {
       0 => _ = Photons.of([[:scatter], []])
       1 => photons.push(samples.foggy(0))
+      2 => _ = Photons.from_bounds([:scatter], [0, 1, 1])
       else => _ = recorder.add(samples.foggy(0))
     }
   }) fails tasks.StopReport { .. }

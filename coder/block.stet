@@ -142,7 +142,7 @@ pub fn decode_photons(bytes: [u8]) -> Photons fails Problem {
   if block.ends is none { fail :no_photon_ends }
   if block.size < bytes.size { fail :trailing_bytes }
   var photons = Photons()
-  photon_list.unpack(block.decode_marked(), edit photons)
+  block.decode_marked().unpack(edit photons)
   photons
 }
 

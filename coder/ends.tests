@@ -7,7 +7,8 @@ fn bytes_of(lists: [List<Event>]) -> List<u8> { Ends.of(samples.marked(lists)).b
 fn photons_of(bytes: [u8], events: [Event]) -> Photons? {
   header = try Header.read(bytes, events.size)
   var photons = Photons()
-  photon_list.unpack(try Ends.read(header, bytes).mark(Packed.of(events)), edit photons)
+  marked = try Ends.read(header, bytes).mark(Packed.of(events))
+  marked.unpack(edit photons)
   photons
 }
 

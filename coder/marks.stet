@@ -2,6 +2,7 @@
 
 import ./events as counting { Event, EventCount, Mark, ends_here, goes_on, max_block_events }
 import ./packed { Packed }
+import ./photon_list { Photons }
 
 // A block's photons, in four bits an event, while they wait to be encoded or played.
 pub type Marked {
@@ -19,8 +20,13 @@ pub fn Marked.of(take events: Packed, marks: [Mark], photon_count: EventCount) -
   Marked { events, marks: packed, photon_count }
 }
 
+// Replaces the photons with these.
+pub fn Marked.unpack(self, edit photons: Photons) {
+  photon_list.refill(edit photons, @events, @marks)
+}
+
 // A photon of up to this many events is copied with no loop.
-const few = 8
+const few = 4
 
 // Gathers the photons of one block. Past its size, the events are junk and no mark is an end.
 pub type Marker {
@@ -36,11 +42,7 @@ pub inline fn Marker.add(edit self, photon: [Event]) {
   require 1 <= photon.size <= max_block_events - @size
 
   (start, end) = (@size, @size + photon.size)
-  if end + few > @events.size {
-    @events.grow_to(end + few, :scatter)
-    @marks.grow_to(end + few, goes_on)
-  }
-
+  @make_room(end)
   if photon.size <= few {
     // Stopping at the photon's end would take a branch that can't be predicted.
     edit slots = @events[start..start + few]
@@ -52,6 +54,26 @@ pub inline fn Marker.add(edit self, photon: [Event]) {
   @marks[end - 1] = ends_here
   @size = end
   @photon_count += 1
+}
+
+// Adds the photons from the one numbered start up to the one before end.
+pub fn Marker.add_all(edit self, photons: Photons, start: Size, end: Size) {
+  require start <= end <= photons.count()
+
+  events = photons.events[photons.bounds[start]..photons.bounds[end]]
+  @make_room(@size + events.size)
+  @events[@size..@size + events.size].copy_from(events)
+  shift = @size - photons.bounds[start]
+  for bound in photons.bounds[start + 1..end + 1] { @marks[bound + shift - 1] = ends_here }
+  @size += events.size
+  @photon_count += end - start
+}
+
+inline fn Marker.make_room(edit self, size: EventCount) {
+  if size + few > @events.size {
+    @events.grow_to(size + few, :scatter)
+    @marks.grow_to(size + few, goes_on)
+  }
 }
 
 // Returns the photons so far, and starts again with none.

@@ -1,4 +1,3 @@
-import ./photon_list { Photons }
 import ./samples { Photon }
 
 test "just the last event of each photon is marked" {
@@ -13,7 +12,7 @@ fn check_blocks(blocks: [List<List<Event>>]) {
   var marker = Marker(), photons = Photons()
   for lists in blocks {
     for photon in lists { marker.add(photon) }
-    photon_list.unpack(marker.take_block(), edit photons)
+    marker.take_block().unpack(edit photons)
     expect photons == Photons.of(lists)
   }
 }

@@ -2,11 +2,11 @@
 // more time and memory than its few events do.
 
 import ./events as counting { Event, Mark, ends_here, max_block_events }
-import ./marks as marking { Marked }
+import ./packed { Packed }
 import ./places { each_place }
 
 // Photon i has the events from bounds[i] up to bounds[i + 1].
-pub type Photons { pub readonly events: List<Event>, bounds: List<Size> }
+pub type Photons { pub readonly events: List<Event>, pub readonly bounds: List<Size> }
 
 pub Photons is Equal
 
@@ -19,6 +19,15 @@ pub fn Photons.of(lists: [List<Event>]) -> Photons {
   var photons = Photons()
   for photon in lists { photons.push(photon) }
   photons
+}
+
+// Takes the events of many photons, end to end, which is faster than pushing each. The bounds are
+// 0, and then the position after each photon's last event.
+pub fn Photons.from_bounds(take events: List<Event>, take bounds: List<Size>) -> Photons {
+  require bounds.first() == 0, bounds.last() == events.size
+  require every i in 1..bounds.size { 1 <= bounds[i] - bounds[i - 1] <= max_block_events }
+
+  Photons { events, bounds }
 }
 
 pub fn Photons.count(self) -> Size { @bounds.size - 1 }
@@ -53,14 +62,15 @@ pub fn Photons.clear(edit self) {
   @bounds.truncate(1)
 }
 
-// Replaces the photons with a block's, in the same storage.
-pub fn unpack(marked: Marked, edit photons: Photons) {
-  photons.events.truncate(marked.events.size)
-  photons.events.grow_to(marked.events.size, :scatter)
-  marked.events.unpack_into(edit photons.events)
-  photons.bounds.truncate(marked.photon_count + 1)
-  photons.bounds.grow_to(marked.photon_count + 1, 0)
-  find_ends(marked.marks.events(), edit photons.bounds[1..])
+// Replaces the photons with those that some marks cut some events into, in the same storage.
+pub fn refill(edit photons: Photons, events: Packed, marks: Packed) {
+  count = marks.counts()[Int(ends_here)]
+  photons.events.truncate(events.size)
+  photons.events.grow_to(events.size, :scatter)
+  events.unpack_into(edit photons.events)
+  photons.bounds.truncate(count + 1)
+  photons.bounds.grow_to(count + 1, 0)
+  find_ends(marks.events(), edit photons.bounds[1..])
 }
 
 // Fills ends with the position after each event that ends a photon.

@@ -16,3 +16,8 @@ test "a list that's cleared is as good as new" {
   photons.clear()
   expect photons == Photons()
 }
+
+test "photons can be made from their events and bounds" {
+  expect Photons.from_bounds([:scatter, :absorb, :reflect], [0, 2, 3])
+    == Photons.of([[:scatter, :absorb], [:reflect]])
+}

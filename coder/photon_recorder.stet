@@ -32,8 +32,16 @@ pub inline fn PhotonRecorder.add(edit self, photon: [Event]) -> List<u8> {
 
 // The same, for any number of photons.
 pub fn PhotonRecorder.add_all(edit self, photons: Photons) -> List<u8> {
-  var bytes = List<u8>()
-  for number in 0..photons.count() { bytes.append(@add(photons.at(number))) }
+  var bytes = List<u8>(), done: Size = 0
+  while done < photons.count() {
+    // One photon may start a block, and then all that still fit are copied together.
+    bytes.append(@add(photons.at(done)))
+    start = done + 1
+    limit = photons.bounds[start] + @block_events - @open.size
+    done = start + photons.bounds[start + 1..].partition_point(bound => bound <= limit)
+    @open.add_all(photons, start, done)
+  }
+
   bytes
 }
 

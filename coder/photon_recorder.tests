@@ -21,6 +21,15 @@ fn check_blocks(sizes: [Int], block_events: BlockEvents) {
   lists = samples.photons_of_sizes(sizes)
   bytes = encode(Photons.of(lists), block_events)
   expect recording.split(bytes).map(block.decode_photons) == plain_blocks(lists, block_events)
+
+  // The bytes are the same if they're handed in singly, between pieces of several.
+  var recorder = PhotonRecorder(block_events), pieces = List<u8>()
+  for piece in lists.chunks(5) {
+    for photon in piece.first_items(2) { pieces.append(recorder.add(photon)) }
+    pieces.append(recorder.add_all(Photons.of(piece[min(2, piece.size)..])))
+  }
+
+  expect pieces + recorder.finish() == bytes
 }
 
 test "photons go into the blocks that the rule says" (

@@ -331,7 +331,7 @@ pub fn Found.decode_marked(self) -> Decoded {
 // Replaces the photons with the block's.
 pub fn Decoded.unpack(self, edit photons: Photons) fails Damaged {
   match self {
-    :sound(marked) => photon_list.unpack(marked, edit photons)
+    :sound(marked) => marked.unpack(edit photons)
     :refused(damaged) => fail damaged
   }
 }

@@ -62,17 +62,18 @@ fn event_burst(photons: Size, seed: u64) -> List<Event> {
 }
 
 fn photon_burst(count: Size, seed: u64) -> Photons {
-  var state = splitmix.mix(seed), burst = Photons(), photon = List<Event>()
-  while burst.count() < count {
+  var state = splitmix.mix(seed), done = 0, events = List<Event>()
+  var bounds = List<Size>.filled(count + 1, 0)
+  events.reserve(2 * count)
+  while done < count {
+    // Each event moves its photon's end, so there's no branch to predict.
     (event, is_last) = next_event(edit state)
-    photon.push(event)
-    if is_last {
-      burst.push(photon)
-      photon.clear()
-    }
+    events.push(event)
+    bounds[done + 1] = events.size
+    done += Int(is_last)
   }
 
-  burst
+  Photons.from_bounds(events, bounds)
 }
 
 // Returns an event, and whether its photon ends there.
