@@ -76,16 +76,17 @@ test "the bytes don't depend on how the photons were handed in" {
   expect piece_bytes + in_pieces.finish() == encode_photons(Photons.of(lists), 4)
 }
 
-test "a photon of no events panics, however it's handed in" {
+test "a photon that's empty or too long panics, however it's handed in" {
   sim.allow_panics(1)
-  way = each(0..4)
+  (size, way) = (each(0, max_block_events + 1), each(0..4))
   expect tasks.isolated(() => {
     var photons = Photons(), recorder = PhotonRecorder()
+    photon = List.filled(size, Event.scatter)
     match way {
-      0 => _ = Photons.of([[:scatter], []])
-      1 => photons.push(samples.foggy(0))
-      2 => _ = Photons.from_bounds([:scatter], [0, 1, 1])
-      else => _ = recorder.add(samples.foggy(0))
+      0 => _ = Photons.of([photon])
+      1 => photons.push(photon)
+      2 => _ = Photons.from_bounds(photon, [0, size])
+      else => _ = recorder.add(photon)
     }
   }) fails tasks.StopReport { .. }
 }

@@ -22,3 +22,9 @@ compare() {
 
 compare record "$(peak "$work/small" record 100000000)" "$(peak "$work/large" record 1000000000)"
 compare play "$(peak /dev/null play < "$work/small")" "$(peak /dev/null play < "$work/large")"
+compare record-ends "$(peak "$work/small" record-ends 100000000)" \
+  "$(peak "$work/large" record-ends 1000000000)"
+compare scatters "$(peak /dev/null scatters < "$work/small")" \
+  "$(peak /dev/null scatters < "$work/large")"
+compare range "$(peak /dev/null range 70000000 10 < "$work/small")" \
+  "$(peak /dev/null range 700000000 10 < "$work/large")"

@@ -32,3 +32,28 @@ refuses() {
 refuses "other events" check 19999999 < "$work/small"
 refuses "other events" check 20000001 < "$work/small"
 head -c 1000000 "$work/small" | refuses "cut short" play
+
+# The same photons with their ends, whose entropy is 302 MB.
+"$fog" record-ends 1000000000 > "$work/billion"
+test "$(wc -c < "$work/billion")" -le 310000000
+test "$("$fog" check 1000000000 < "$work/billion")" = "all 1,941,816,147 events match"
+
+# These are the bytes of the first photon recordings, so those still play.
+test "$(cksum < "$work/billion")" = "587074404 302232908"
+
+"$fog" range 700000003 2 < "$work/billion" > "$work/range"
+cmp - "$work/range" <<END
+700,000,003: scatter scatter
+700,000,004: scatter scatter absorb
+of 1,000,000,000 photons and 1,941,816,147 events
+END
+
+"$fog" record-ends 20000000 > "$work/ends"
+STET_CORES=1 "$fog" record-ends 20000000 | cmp - "$work/ends"
+
+# Each of the demo's absorbs ends a photon, so the absorbed photons add up to the absorbs.
+absorbed=$("$fog" scatters < "$work/ends" | tr -d , | awk '{ total += $1 } END { print total }')
+"$fog" play < "$work/small" | tr -d , | grep -x "absorb $absorbed"
+
+refuses "no photon ends, at byte 0" scatters < "$work/small"
+head -c 1000000 "$work/ends" | refuses "cut short" range 0 1

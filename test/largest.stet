@@ -1,7 +1,7 @@
 // Runs blocks of the largest size through the package, on real threads.
 
 import parallel
-import photons { Event, Recorder, max_block_events }
+import photons { Event, PhotonRecorder, Photons, Recorder, max_block_events }
 import splitmix
 
 fn main() {
@@ -26,6 +26,16 @@ fn main() {
   events.extend([:scatter, :absorb, :reflect])
   check_recording(events, max_block_events)
   check_recording(events, 5_000_001)
+
+  for photon in samples {
+    check_photons(Photons.of([[:scatter], photon, [:absorb]]), 1 << 20, 3)
+  }
+
+  // The most photons that a block can have, and then ends that take the most bits.
+  singles = List<Size>.filled_by(max_block_events + 1, at => at)
+  check_photons(Photons.from_bounds(even, singles), max_block_events, 1)
+  tossed = singles.filter(at => at % max_block_events == 0 or splitmix.mix(u64(at)) >> 63 == 0)
+  check_photons(Photons.from_bounds(even, tossed), max_block_events, 1)
 }
 
 fn check_recording(events: [Event], block_events: photons.BlockEvents) {
@@ -38,4 +48,18 @@ fn check_recording(events: [Event], block_events: photons.BlockEvents) {
   var pieces = bytes.chunks(65_536), played = List<Event>()
   photons.play(() => copy (try pieces.next()), block => played.extend(block))
   if played != events { panic("play gave other events") }
+}
+
+fn check_photons(given: Photons, block_events: photons.BlockEvents, block_count: Int) {
+  var recorder = PhotonRecorder(block_events), bytes = List<u8>()
+  for number in 0..given.count() { bytes.append(recorder.add(given.at(number))) }
+  bytes.append(recorder.finish())
+  if bytes != photons.encode_photons(given, block_events) { panic("the photon recordings differ") }
+  if photons.split_blocks(bytes).size != block_count { panic("there aren't {block_count} blocks") }
+  if photons.decode_photons(bytes) != given { panic("decode_photons gave other photons") }
+  if photons.decode(bytes) != given.events { panic("decode gave other events than the photons'") }
+
+  var pieces = bytes.chunks(65_536), played = Photons()
+  photons.play_photons(() => copy (try pieces.next()), more => played.extend(more, 0, more.count()))
+  if played != given { panic("play_photons gave other photons") }
 }

@@ -1,0 +1,73 @@
+// Runs long photon recordings through the package, on real threads.
+
+import photons { Event, PhotonRecorder, Photons, Range }
+import random
+import /demo/fog { whole_photons }
+
+fn main() {
+  check_settled_ends()
+  check_a_billion()
+}
+
+// If the kind settles whether a photon ends, the ends add at most 2%.
+fn check_settled_ends() {
+  var rng = random.new(1), drawn = Photons(), photon = List<Event>()
+  while drawn.count() < 1_000_000 {
+    roll = rng.below(100)
+    photon.push(if roll < 96 { :scatter } else if roll < 99 { :absorb } else { :reflect })
+    if roll >= 96 { drawn.push(photon.take()) }
+  }
+
+  (with_ends, without) = (photons.encode_photons(drawn), photons.encode(drawn.events))
+  Log.line("{with_ends.size} bytes with ends, and {without.size} without")
+  if 100 * with_ends.size > 102 * without.size { panic("settled ends aren't nearly free") }
+  if photons.decode_photons(with_ends) != drawn { panic("other photons came back") }
+}
+
+// Every one of the demo's photons is played back, and a range has those that were played.
+fn check_a_billion() {
+  (total, first) = (1_000_000_000, 700_000_000)
+  var recorder = PhotonRecorder(), bytes = List<u8>(), recorded = Digest {}
+  for burst in whole_photons(total) {
+    recorded.add(burst)
+    bytes.append(recorder.add_all(burst))
+  }
+
+  bytes.append(recorder.finish())
+
+  var pieces = bytes.chunks(65_536), played = Digest {}, ten = Photons()
+  photons.play_photons(
+    () => copy (try pieces.next()),
+    block => {
+      for number in first - played.photons..first - played.photons + 10 {
+        if 0 <= number < block.count() { ten.push(block.at(number)) }
+      }
+
+      played.add(block)
+    },
+  )
+
+  if played != recorded or ten.count() != 10 { panic("other photons were played") }
+
+  range = Range { photons: ten, total_photons: total, total_events: played.events }
+  if photons.decode_range(bytes, first, 10) != range { panic("decode_range differs from playing") }
+  pieces = bytes.chunks(65_536)
+  if photons.read_range(() => copy (try pieces.next()), first, 10) != range {
+    panic("read_range differs from playing")
+  }
+}
+
+// Sums up photons' sizes and last events in order, however they're grouped. billion.sh compares
+// all of their events.
+data Digest { photons: Size = 0, events: Size = 0, hash: u64 = 0 }
+
+fn Digest.add(edit self, more: Photons) {
+  var hash = @hash
+  for end in more.bounds[1..] {
+    hash = hash *% 5 +% u64(3 * (@events + end) + Int(more.events[end - 1]))
+  }
+
+  @hash = hash
+  @photons += more.count()
+  @events += more.events.size
+}
