@@ -13,13 +13,16 @@ import ./bit_stream
 import ./coded { Coded, max_stream_size }
 import ./ends as ending { Ends }
 import ./events { Event, EventCount, max_block_events }
+import ./marking { are_possible_ends, ends_size, marking_of }
 import ./marks { Marked }
 import ./meaning {
-  block_events, coding_of, event_count_of, is_block, is_well_formed, shares_of, size_of,
+  block_events, block_photons, coding_of, ends_of, event_count_of, has_ends, is_block,
+  is_photon_block, is_well_formed, photon_count_of, shares_of, size_of,
 }
 import ./packed { Packed }
 import ./photon_list { Photons }
 import ./shares { Shares }
+import ./stream { is_possible_size }
 
 const event_tag: u8 = 'B'
 const photon_tag: u8 = 'P'
@@ -75,12 +78,23 @@ pub fn encode_packed(take events: Packed) -> List<u8> {
   claim never panics
 
   (size, coded) = (events.size, Coded.of(events))
-  framed(size, coded.shares, [], coded.stream(), events.into_buffer())
+  bytes = framed(size, coded, [], events.into_buffer())
+  proof unfold is_block(bytes)
+  proof unfold block_events(bytes)
+  bytes
 }
 
 pub fn encode_marked(marked: Marked) -> List<u8> {
-  coded = Coded.of(marked.events)
-  framed(marked.events.size, coded.shares, Ends.of(marked).bytes(), coded.stream(), [])
+  proved require marked.is_two_way()
+  claim is_photon_block(result) and block_photons(result) == marked.photons()
+
+  (coded, ends) = (Coded.of(marked.events), ending.encode(marked))
+  bytes = framed(marked.events.size, coded, ends, [])
+  proof unfold is_block(bytes)
+  proof unfold block_events(bytes)
+  proof unfold is_photon_block(bytes)
+  proof unfold block_photons(bytes)
+  bytes
 }
 
 pub spec fn has_slots_for(bytes: [u8], events: [Event]) -> Bool {
@@ -88,20 +102,18 @@ pub spec fn has_slots_for(bytes: [u8], events: [Event]) -> Bool {
 }
 
 // Puts a header before any ends and a bit stream, and a checksum after them, in an empty buffer.
-fn framed(
-  event_count: EventCount,
-  shares: Shares,
-  ends: [u8],
-  stream: [u8],
-  take buffer: List<u8>,
-) -> List<u8> {
-  proved require buffer.is_empty(), ends.size + stream.size <= max_size
-  claim meaning.is_intact(result) and result[0] == if ends.is_empty() { 'B' } else { 'P' }
-  claim result[15..result.size - 4] == ends + stream
-  claim event_count_of(result) == event_count and shares_of(result) == shares
+fn framed(event_count: EventCount, coded: Coded, ends: [u8], take buffer: List<u8>) -> List<u8> {
+  proved require buffer.is_empty(), 19 + ends.size + coded.stream().size <= max_size
+  proved require is_possible_size(coded.stream().size, coded.shares, event_count)
+  proved require ends.is_empty()
+    or (are_possible_ends(ends, event_count) and ends.size == ends_size(ends))
+  claim is_well_formed(result) and result[0] == if ends.is_empty() { 'B' } else { 'P' }
+  claim ends_of(result) == ends and coding_of(result) == coded.coding()
+  claim event_count_of(result) == event_count and shares_of(result) == coded.shares
   claim never panics
 
-  [scatters, absorbs, reflects] = shares.slots
+  stream = coded.stream()
+  [scatters, absorbs, reflects] = coded.shares.slots
   buffer.push(if ends.is_empty() { event_tag } else { photon_tag })
   buffer.put_le32(u32(header_size + ends.size + stream.size + checksum_size))
   buffer.put_le32(u32(event_count))
@@ -111,6 +123,14 @@ fn framed(
   buffer.extend(ends)
   buffer.extend(stream)
   buffer.put_le32(crc.crc32(0, buffer))
+  prove meaning.is_intact(buffer)
+    and shares_of(buffer) == coded.shares
+    and event_count_of(buffer) == event_count
+  prove buffer[15..15 + ends.size] == ends and buffer[15 + ends.size..buffer.size - 4] == stream
+  proof if not ends.is_empty() {
+    marking.only_the_header_counts(ends, buffer[15..], event_count)
+  }
+
   buffer
 }
 
@@ -122,22 +142,18 @@ pub fn decode(bytes: [u8]) -> List<Event> fails Problem {
   claim terminates
 
   proof unfold is_block(bytes)
+  proof unfold block_events(bytes)
   block = read(bytes)
   if block.size < bytes.size { fail :trailing_bytes }
-  var events = List<Event>()
-  events.reserve_exact(block.event_count)
-  is_sound = block.coded.decode(block.event_count, (_start, tile) => {
-    invariant _start <= block.event_count and events == block_events(block.bytes)[.._start]
-
-    events.extend(tile)
-  })
-
-  if not is_sound { fail :bad_bit_stream }
-  events
+  block.coded.decode_list(block.event_count) else fail :bad_bit_stream
 }
 
 // Decodes bytes that are exactly one photon block.
 pub fn decode_photons(bytes: [u8]) -> Photons fails Problem {
+  claim succeeds == is_photon_block(bytes)
+  claim if succeeds { result.lists() == block_photons(bytes) }
+
+  proof if is_photon_block(bytes) { meaning.photons_fill_the_block(bytes) }
   block = read(bytes)
   if block.ends is none { fail :no_photon_ends }
   if block.size < bytes.size { fail :trailing_bytes }
@@ -155,7 +171,10 @@ pub type Block {
   pub readonly bytes: ProofOnly<List<u8>>,
 }
   claim is_well_formed(@bytes) and @size == @bytes.size and @event_count == event_count_of(@bytes)
-  claim coding_of(@bytes) == @coded.coding()
+  claim coding_of(@bytes) == @coded.coding() and has_ends(@bytes) == (@ends is not none)
+  claim if @ends is some(ends) {
+    marking_of(ends_of(@bytes)) == ends.marking() and ends.photon_count == photon_count_of(@bytes)
+  }
 
 // Reads the block that the input starts with.
 pub fn read(input: [u8]) -> Block fails Problem {
@@ -213,9 +232,22 @@ pub fn read(input: [u8]) -> Block fails Problem {
 }
 
 // Returns none if it isn't a photon block.
-pub fn Block.photon_count(self) -> EventCount? { @ends?.photon_count }
+pub fn Block.photon_count(self) -> EventCount? {
+  claim (result is not none) == has_ends(@bytes)
+  claim if result is some(count) {
+    count == photon_count_of(@bytes) and 1 <= count <= @event_count
+  }
+
+  @ends?.photon_count
+}
 
 pub fn Block.decode_marked(self) -> Marked fails Problem {
+  claim succeeds == is_photon_block(@bytes)
+  claim if succeeds { result.photons() == block_photons(@bytes) }
+
+  proof if is_photon_block(@bytes) { meaning.photons_fill_the_block(@bytes) }
+  proof unfold is_photon_block(@bytes)
+  proof unfold block_photons(@bytes)
   ends = @ends else fail :no_photon_ends
   var events = Packed(@event_count)
   @decode_packed(edit events)
@@ -229,6 +261,8 @@ pub fn Block.decode_into(self, edit events: [Event]) fails Problem {
   claim never panics
   claim terminates
 
+  proof unfold is_block(@bytes)
+  proof unfold block_events(@bytes)
   if not @coded.decode_into(edit events) { fail :bad_bit_stream }
 }
 
@@ -237,5 +271,7 @@ pub fn Block.decode_packed(self, edit events: Packed) fails Problem {
   claim if succeeds { events.contents == block_events(@bytes) }
   claim never panics
 
+  proof unfold is_block(@bytes)
+  proof unfold block_events(@bytes)
   if not @coded.decode_packed(@event_count, edit events) { fail :bad_bit_stream }
 }

@@ -105,7 +105,7 @@ fn photon_block(lists: [List<Event>]) -> List<u8> { encode_marked(samples.marked
 
 test "a photon block is a block of its events, with another letter and its ends" {
   lists = samples.photons_of_sizes([3, 1, 20, 2])
-  (plain, ends) = (encode(lists.flatten()), Ends.of(samples.marked(lists)).bytes())
+  (plain, ends) = (encode(lists.flatten()), ending.encode(samples.marked(lists)))
   size = u32(plain.size + ends.size)
   bytes = concat(["P", size.le_bytes(), plain[5..15], ends, plain[15..plain.size - 4]])
   expect photon_block(lists) == concat([bytes, crc.crc32(0, bytes).le_bytes()])

@@ -4,10 +4,10 @@ import ./bit_stream { spare_bytes }
 import ./decoder
 import ./encoder
 import ./events { Event, EventCount, max_block_events }
-import ./meaning { Coding }
 import ./packed { Packed }
 import ./plan { Plan, decoding_undoes_the_plan }
-import ./shares { Shares, normalise }
+import ./shares { Shares, SlotCount, normalise }
+import ./stream { Coding }
 import ./tables
 
 // If one kind has every slot, the stream is empty.
@@ -33,11 +33,15 @@ pub fn Coded.of(events: Packed) -> Coded {
   claim result.coding().stands_for(events.contents)
   claim every event in events.contents { result.shares.slots[Int(event)] > 0 }
   claim if result.shares.sole_event() is not none { result.stream().is_empty() }
-  claim 8 * result.stream().size <= 12 * events.size + 56
+  claim if not events.contents.has(:reflect) { result.shares.slots[2] == 0 }
+
+  // That's under 6 bits an event.
+  claim 32 * (result.stream().size - 7) <= 23 * events.size
   claim never panics
 
   counts = events.counts()
   shares = normalise(counts)
+  proof packed.kinds_add_up(events.contents)
 
   // Any event that occurs was counted, so it has a slot.
   prove every event in events.contents { shares.slots[Int(event)] > 0 }
@@ -52,12 +56,27 @@ pub fn Coded.of(events: Packed) -> Coded {
     shares,
     stream,
   )
+  proof wide_moves_are_rare(counts[0], shares.slots[0], events.size)
+  proof wide_moves_are_rare(counts[1], shares.slots[1], events.size)
+  proof wide_moves_are_rare(counts[2], shares.slots[2], events.size)
   Coded(shares, stream)
+}
+
+// A kind whose moves can shed over 4 bits has about a sixteenth of the events at most.
+proof fn wide_moves_are_rare(count: EventCount, slots: SlotCount, all: EventCount) {
+  require count * 4096 <= (slots + 2) * all
+  claim 12 * count * tables.widest(slots) <= 48 * count + 7 * all
+
+  prove if slots < 256 {
+    count * 4096 <= 257 * all and count * tables.widest(slots) <= 13 * count
+  }
+
+  prove if slots >= 256 { count * tables.widest(slots) <= 4 * count }
 }
 
 // Calls visit with the events in order, a few thousand at a time, and with where those start.
 // Returns whether it has exactly so many. If not, they mean nothing.
-pub fn Coded.decode(self, size: EventCount, visit: fn(Int, [Event])) -> Bool {
+fn Coded.decode(self, size: EventCount, visit: fn(Int, [Event])) -> Bool {
   claim result == @coding().has_exactly(size)
 
   if @shares.sole_event() is some(event) {
@@ -73,6 +92,25 @@ pub fn Coded.decode(self, size: EventCount, visit: fn(Int, [Event])) -> Bool {
   }
 
   decoder.decode(@padded_stream, @shares, size, decoder.best_pace(@shares, size), visit)
+}
+
+pub fn Coded.decode_list(self, size: EventCount) -> List<Event>? {
+  spec wanted = @coding().events(size)
+
+  claim (result is not none) == @coding().has_exactly(size)
+  claim if result is some(events) { events == wanted }
+  claim never panics
+  claim terminates
+
+  var events = List<Event>()
+  events.reserve_exact(size)
+  is_sound = @decode(size, (_start, tile) => {
+    invariant _start <= size and events == wanted[.._start]
+
+    events.extend(tile)
+  })
+
+  if is_sound { events } else { none }
 }
 
 pub fn Coded.decode_into(self, edit events: [Event]) -> Bool {

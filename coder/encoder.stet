@@ -12,7 +12,7 @@ import ./bit_stream { Pace, lanes }
 import ./bit_writer { Round, Trail, Trails, Writer, events_put, lead, shed_between, tile_rounds }
 import ./events { Counts, Event }
 import ./packed { Code, Dealt, Packed, group_events }
-import ./plan { Plan, bits_are_limited }
+import ./plan { Plan, bits_are_limited, most_shed }
 import ./runs { Runs, run_rounds }
 import ./shares { Shares, table_bits, table_size }
 import ./tables { Encoding, Move, previous_state, widest }
@@ -52,7 +52,7 @@ pub fn encode(events: Packed, counts: Counts, shares: Shares, pace: Pace) -> Wri
 
   // At either pace, it writes the same bits, and a decoder gets the events back from them.
   claim result.bits == [1] + plan.bits_from_lane(0) and plan.suits(shares)
-  claim result.bits.size <= 49 + 12 * events.size
+  claim result.bits.size <= 49 + min(12 * events.size, most_shed(events.contents, shares))
   claim never panics
 
   proof bits_are_limited(plan, shares, 0)

@@ -10,10 +10,10 @@
 // coded by themselves, in order, as events would be: an absorb for an end, and otherwise a scatter.
 // So they cost their entropy given the kind, and a kind that settles the matter needs no stream.
 
-import arrays
 import ./coded { Coded }
-import ./events as counting { Event, EventCount, Mark, goes_on }
-import ./marks as marking { Marked }
+import ./events { Event, EventCount, Mark, ends_here, goes_on }
+import ./marking { Marking, are_possible_ends, ends_size, marking_of }
+import ./marks { Marked }
 import ./packed { Packed }
 import ./places { each_place }
 import ./shares { Shares, table_size }
@@ -25,55 +25,158 @@ pub const header_size = entries_at + 3 * entry_size
 // The marks are in the order of Event's cases.
 pub type Ends { pub readonly photon_count: EventCount, marks: [Coded; 3] }
 
-pub fn Ends.of(marked: Marked) -> Ends {
-  (events, marks, counts) = (marked.events.events(), marked.marks.events(), marked.events.counts())
-  Ends {
-    photon_count: marked.photon_count,
-    marks: arrays.map(Event.all, kind => {
-      Coded.of(Packed.of(gather(events, marks, kind, counts[Int(kind)])))
-    }),
+pub spec fn Ends.marking(self) -> Marking {
+  Marking {
+    photon_count: @photon_count,
+    scatter: @marks[0].coding(),
+    absorb: @marks[1].coding(),
+    reflect: @marks[2].coding(),
   }
+}
+
+pub fn encode(marked: Marked) -> List<u8> {
+  spec wanted = marked.events.contents
+
+  proved require marked.is_two_way()
+  claim are_possible_ends(result, wanted.size) and result.size == ends_size(result)
+  claim marking_of(result) is some(said)
+    and said.fits(wanted)
+    and said.marks(wanted) == marked.marks.contents
+  claim 32 * (result.size - 43) <= 23 * wanted.size
+
+  (events, marks, counts) = (marked.events.events(), marked.marks.events(), marked.events.counts())
+  scatter = encode_kind(events, marks, :scatter, counts[0])
+  absorb = encode_kind(events, marks, :absorb, counts[1])
+  reflect = encode_kind(events, marks, :reflect, counts[2])
+  ends = Ends { photon_count: marked.photon_count, marks: [scatter, absorb, reflect] }
+  proof packed.kinds_add_up(events)
+  prove ends.marking().marks(events) == marks
+  ends.bytes(proof_only(events.size))
+}
+
+// Codes the marks of the events of one kind, of which there are so many.
+fn encode_kind(events: [Event], marks: [Mark], kind: Event, count: EventCount) -> Coded {
+  proved require marks.size == events.size, count == events.count_of(kind), not marks.has(:reflect)
+  claim result.coding().has_exactly(count) and fits_an_entry(result, count)
+  claim every i, event in events {
+    if event == kind {
+      result.coding().event(events[..i].count_of(kind)) == marks[i]
+    }
+  }
+
+  Coded.of(Packed.of(gather(events, marks, kind, count)))
+}
+
+spec fn fits_an_entry(marks: Coded, count: Int) -> Bool {
+  marks.shares.slots[2] == 0
+    and 32 * (marks.stream().size - 7) <= 23 * count
+    and (marks.shares.sole_event() is none or marks.stream().is_empty())
 }
 
 // Puts the marks on a block's events. Returns none unless each event gets one, with none left over,
 // and they make as many whole photons as the header says.
 pub fn Ends.mark(self, take events: Packed) -> Marked? {
+  spec said = @marking()
+  spec wanted = (old events).contents
+
+  claim (result is not none) == said.fits(wanted)
+  claim if result is some(marked) {
+    marked.events.contents == wanted and marked.marks.contents == said.marks(wanted)
+  }
+
   (kinds, counts) = (events.events(), events.counts())
   var marks = List.filled(events.size, goes_on)
-  for kind in Event.all {
-    var of_kind = List.filled(counts[Int(kind)], goes_on)
-    if not @marks[Int(kind)].decode_into(edit of_kind) { return none }
+  for done, kind in Event.all {
+    invariant marks.size == kinds.size
+    invariant every other: Event {
+      Int(other) >= done or said.coding(other).has_exactly(kinds.count_of(other))
+    }
+
+    invariant every i, event in kinds { Int(event) >= done or marks[i] == said.mark(kinds, i) }
+
+    prove Int(kind) == done and said.coding(kind) == @marks[done].coding()
+    var of_kind = List.filled(counts[done], goes_on)
+    if not @marks[done].decode_into(edit of_kind) { return none }
     spread(of_kind, kinds, kind, edit marks)
   }
 
+  prove marks == said.marks(kinds)
   Marked.of(events, marks, @photon_count)
 }
 
-// Returns the marks of the events of one kind, of which there are so many.
+// Whether the events of a kind, up to the one of them that has this number, have its marks in turn.
+spec fn are_paired(
+  events: [Event],
+  marks: [Mark],
+  kind: Event,
+  of_kind: [Mark],
+  number: Int,
+) -> Bool {
+  marks.size == events.size and every i, event in events {
+    rank = events[..i].count_of(kind)
+    if event == kind and rank < number { of_kind.get(rank) == marks[i] }
+  }
+}
+
 simd fn gather(events: [Event], marks: [Mark], kind: Event, count: EventCount) -> List<Mark> {
   require marks.size == events.size
+  proved require count == events.count_of(kind)
+  claim result.size == count and (marks.has(:reflect) or not result.has(:reflect))
+  claim every i, event in events {
+    event != kind or result.get(events[..i].count_of(kind)) == marks[i]
+  }
 
+  proof places.numbers_differ(events, kind)
   var of_kind = List.filled(count, goes_on)
-  each_place(events, kind, (number, at) => { of_kind[number] = marks[at] })
+  each_place(events, kind, (number, at) => {
+    invariant of_kind.size == count and are_paired(events, marks, kind, of_kind, number)
+    invariant marks.has(:reflect) or every mark in of_kind { mark != Event.reflect }
+
+    of_kind[number] = marks[at]
+  })
+
   of_kind
 }
 
 // Undoes gather.
 simd fn spread(of_kind: [Mark], events: [Event], kind: Event, edit marks: [Mark]) {
   require marks.size == events.size
-
-  each_place(events, kind, (number, at) => { marks[at] = of_kind[number] })
-}
-
-pub fn Ends.bytes(self) -> List<u8> {
-  var bytes = List<u8>()
-  bytes.put_le32(u32(@photon_count))
-  for coded in @marks {
-    bytes.put_le16(u16(coded.shares.slots[Int(counting.ends_here)]))
-    bytes.put_le32(u32(coded.stream().size))
+  proved require of_kind.size == events.count_of(kind)
+  claim every i, event in events {
+    event != kind or of_kind.get(events[..i].count_of(kind)) == marks[i]
   }
 
-  for coded in @marks { bytes.extend(coded.stream()) }
+  claim every i, event in events { event == kind or marks[i] == (old marks)[i] }
+
+  proof places.numbers_differ(events, kind)
+  each_place(events, kind, (number, at) => {
+    invariant are_paired(events, marks, kind, of_kind, number)
+    invariant every i, event in events { event == kind or marks[i] == (old marks)[i] }
+
+    marks[at] = of_kind[number]
+  })
+}
+
+fn Ends.bytes(self, event_count: ProofOnly<Int>) -> List<u8> {
+  proved require 1 <= @photon_count <= event_count <= 1 << 24
+  proved require every kind in 0..3 { fits_an_entry(@marks[kind], event_count) }
+  claim are_possible_ends(result, event_count) and result.size == ends_size(result)
+  claim marking_of(result) == @marking()
+  claim result.size
+    == 22 + @marks[0].stream().size + @marks[1].stream().size + @marks[2].stream().size
+
+  [scatter, absorb, reflect] = @marks
+  header = Header {
+    photon_count: @photon_count,
+    entries: [Entry.of(scatter), Entry.of(absorb), Entry.of(reflect)],
+  }
+
+  var bytes = header.bytes()
+  bytes.extend(scatter.stream())
+  bytes.extend(absorb.stream())
+  bytes.extend(reflect.stream())
+  prove header.is_in(bytes)
+  proof unfold marking_of(bytes)
   bytes
 }
 
@@ -81,9 +184,43 @@ pub fn Ends.bytes(self) -> List<u8> {
 pub type Header { photon_count: EventCount, entries: [Entry; 3] }
 data Entry { shares: Shares, stream_size: u32 }
 
+fn Entry.of(marks: Coded) -> Entry {
+  proved require marks.stream().size < 1 << 32
+
+  Entry { shares: marks.shares, stream_size: u32(marks.stream().size) }
+}
+
+spec fn Entry.is_in(self, bytes: [u8], kind: Int) -> Bool {
+  marking.shares_for(bytes, kind) == @shares and marking.stream_size(bytes, kind) == @stream_size
+}
+
+pub spec fn Header.is_in(self, bytes: [u8]) -> Bool {
+  bytes.size >= 22
+    and bytes.load_le32(0) == @photon_count
+    and @entries[0].is_in(bytes, 0)
+    and @entries[1].is_in(bytes, 1)
+    and @entries[2].is_in(bytes, 2)
+}
+
+fn Header.bytes(self) -> List<u8> {
+  proved require every entry in @entries { entry.shares.slots[2] == 0 }
+  claim result.size == 22 and @is_in(result)
+
+  var bytes = List<u8>()
+  bytes.put_le32(u32(@photon_count))
+  for entry in @entries {
+    bytes.put_le16(u16(entry.shares.slots[Int(ends_here)]))
+    bytes.put_le32(entry.stream_size)
+  }
+
+  bytes
+}
+
 // Reads the header that some bytes start with. Returns none if it's impossible for so many events.
 pub fn Header.read(bytes: [u8], event_count: EventCount) -> Header? {
   require bytes.size >= header_size
+  claim (result is not none) == are_possible_ends(bytes, event_count)
+  claim if result is some(header) { header.is_in(bytes) }
 
   photon_count = Int(bytes.load_le32(0))
   if photon_count < 1 or photon_count > event_count { return none }
@@ -95,6 +232,8 @@ pub fn Header.read(bytes: [u8], event_count: EventCount) -> Header? {
 
 fn read_entry(bytes: [u8], kind: Event, event_count: EventCount) -> Entry? {
   require bytes.size >= header_size
+  claim (result is not none) == marking.is_possible_entry(bytes, Int(kind), event_count)
+  claim if result is some(entry) { entry.is_in(bytes, Int(kind)) }
 
   at = entries_at + entry_size * Int(kind)
   (end_slots, stream_size) = (bytes.load_le16(at), bytes.load_le32(at + 2))
@@ -112,7 +251,10 @@ pub fn Header.ends_size(self) -> Size {
 // Takes the bytes that the header was read from, as far as the ends go.
 pub fn Ends.read(header: Header, bytes: [u8]) -> Ends {
   require bytes.size == header.ends_size()
+  proved require header.is_in(bytes)
+  claim marking_of(bytes) == result.marking() and result.photon_count == bytes.load_le32(0)
 
+  proof unfold marking_of(bytes)
   [scatter, absorb, reflect] = header.entries
   absorb_at = header_size + Int(scatter.stream_size)
   reflect_at = absorb_at + Int(absorb.stream_size)

@@ -2,7 +2,7 @@ import ./photon_list { Photons }
 import ./plain
 import ./samples { Photon }
 
-fn bytes_of(lists: [List<Event>]) -> List<u8> { Ends.of(samples.marked(lists)).bytes() }
+fn bytes_of(lists: [List<Event>]) -> List<u8> { encode(samples.marked(lists)) }
 
 fn photons_of(bytes: [u8], events: [Event]) -> Photons? {
   header = try Header.read(bytes, events.size)

@@ -1,5 +1,6 @@
 // Turns photons into events with a mark for each, which says if it ends its photon, and back again.
 
+import ./cutting { are_photons, joined, marks_for, marks_of, photons_of }
 import ./events as counting { Event, EventCount, Mark, ends_here, goes_on, max_block_events }
 import ./packed { Packed }
 import ./photon_list { Photons }
@@ -10,10 +11,24 @@ pub type Marked {
   pub readonly marks: Packed,
   pub readonly photon_count: EventCount,
 }
+  claim @marks.size == @events.size and @marks.contents.last() == ends_here
+  claim @photon_count == @marks.contents.count_of(ends_here)
+
+pub spec fn Marked.photons(self) -> [[Event]] { photons_of(@events.contents, @marks.contents) }
+
+// Whether each mark is one of the two that there are.
+pub spec fn Marked.is_two_way(self) -> Bool {
+  every mark in @marks.contents { mark != Event.reflect }
+}
 
 // Returns none unless the marks make so many photons, and leave no event out.
 pub fn Marked.of(take events: Packed, marks: [Mark], photon_count: EventCount) -> Marked? {
   require marks.size == events.size
+  claim (result is not none)
+    == (marks.count_of(ends_here) == photon_count and marks.last() == ends_here)
+  claim if result is some(marked) {
+    marked.events.contents == events.contents and marked.marks.contents == marks
+  }
 
   packed = Packed.of(marks)
   if packed.counts()[Int(ends_here)] != photon_count or marks.last() != ends_here { return none }
@@ -22,6 +37,8 @@ pub fn Marked.of(take events: Packed, marks: [Mark], photon_count: EventCount) -
 
 // Replaces the photons with these.
 pub fn Marked.unpack(self, edit photons: Photons) {
+  claim photons.lists() == @photons() and photons.events == @events.contents
+
   photon_list.refill(edit photons, @events, @marks)
 }
 
@@ -34,12 +51,20 @@ pub type Marker {
   photon_count: EventCount,
   events: List<Event>,
   marks: List<Mark>,
+  pub readonly photons: ProofOnly<List<List<Event>>> = proof_only([]),
 }
+  claim @photon_count <= @size <= @events.size <= max_block_events + few
+    and @marks.size == @events.size
+  claim @photon_count == @photons.size and are_photons(@photons)
+  claim @events[..@size] == joined(@photons) and @marks[..@size] == marks_of(@photons)
+  claim every i in @size..@marks.size { @marks[i] == goes_on }
+  claim every mark in @marks { mark != Event.reflect }
 
 pub fn Marker.new() -> Marker { Marker { size: 0, photon_count: 0, events: [], marks: [] } }
 
 pub inline fn Marker.add(edit self, photon: [Event]) {
   require 1 <= photon.size <= max_block_events - @size
+  claim @photons == old @photons + [photon] and @size == old @size + photon.size
 
   (start, end) = (@size, @size + photon.size)
   @make_room(end)
@@ -52,21 +77,52 @@ pub inline fn Marker.add(edit self, photon: [Event]) {
   }
 
   @marks[end - 1] = ends_here
+  prove @events[..end] == (old @events)[..start] + photon
+  prove @marks[..end] == (old @marks)[..start] + marks_for(photon.size)
   @size = end
   @photon_count += 1
+  @photons = proof_only(@photons + [photon])
 }
 
 // Adds the photons from the one numbered start up to the one before end.
 pub fn Marker.add_all(edit self, photons: Photons, start: Size, end: Size) {
   require start <= end <= photons.count()
+  proved require @size + photons.bounds[end] - photons.bounds[start] <= max_block_events
+  claim @photons == old @photons + photons.lists()[start..end]
+  claim @size == old @size + photons.bounds[end] - photons.bounds[start]
 
+  proof cutting.photons_join_up(photons.events, photons.bounds, start, end)
   events = photons.events[photons.bounds[start]..photons.bounds[end]]
   @make_room(@size + events.size)
   @events[@size..@size + events.size].copy_from(events)
-  shift = @size - photons.bounds[start]
-  for bound in photons.bounds[start + 1..end + 1] { @marks[bound + shift - 1] = ends_here }
+  mark_ends(photons, start, end, edit @marks[@size..@size + events.size])
+  prove @events[..@size + events.size] == (old @events)[..@size] + events
+  prove @marks[..@size + events.size]
+    == (old @marks)[..@size] + marks_of(photons.lists()[start..end])
   @size += events.size
   @photon_count += end - start
+  @photons = proof_only(@photons + photons.lists()[start..end])
+}
+
+// Takes the marks of just those photons' events, none of which is an end yet.
+fn mark_ends(photons: Photons, start: Size, end: Size, edit marks: [Mark]) {
+  proved require start <= end <= photons.count(), every mark in marks { mark == goes_on }
+  proved require marks.size == photons.bounds[end] - photons.bounds[start]
+  claim marks == marks_of(photons.lists()[start..end])
+
+  origin = photons.bounds[start]
+  for number in start..end {
+    spec done = photons.bounds[number] - origin
+
+    invariant 0 <= done <= marks.size and marks[..done] == marks_of(photons.lists()[start..number])
+    invariant every i in done..marks.size { marks[i] == goes_on }
+
+    proof cutting.bounds_rise(photons.bounds, number + 1, end)
+    spec (before, photon) = (marks[..done], photons.lists()[number])
+    marks[photons.bounds[number + 1] - origin - 1] = ends_here
+    prove marks[..done + photon.size] == before + marks_for(photon.size)
+    prove photons.lists()[start..number + 1] == photons.lists()[start..number] + [photon]
+  }
 }
 
 inline fn Marker.make_room(edit self, size: EventCount) {
@@ -78,10 +134,16 @@ inline fn Marker.make_room(edit self, size: EventCount) {
 
 // Returns the photons so far, and starts again with none.
 pub fn Marker.take_block(edit self) -> Marked {
+  proved require @size > 0
+  claim result.photons() == old @photons and result.events.size == old @size and result.is_two_way()
+  claim @photons == [] and @size == 0
+
+  proof cutting.cutting_undoes_marking(@photons)
   (events, marks) = (Packed.of(@events[..@size]), Packed.of(@marks[..@size]))
   marked = Marked { events, marks, photon_count: @photon_count }
   @marks[..@size].fill(goes_on)
   @size = 0
   @photon_count = 0
+  @photons = proof_only([])
   marked
 }

@@ -4,10 +4,11 @@
 part proofs/meaning
 
 import crc
+import ./cutting { between, joined, photons_of }
 import ./events { Event }
+import ./marking { are_possible_ends, ends_size, marking_of }
 import ./shares { Shares }
-import ./stream { Stream }
-import ./tables
+import ./stream { Coding, is_possible_size }
 
 // Whether the bytes are exactly one block.
 pub spec fn is_block(bytes: [u8]) -> Bool {
@@ -26,44 +27,30 @@ pub spec fn block_events(bytes: [u8]) -> [Event] {
   coding.events(event_count_of(bytes))
 }
 
-// Some events' shares of the table, and their bit stream.
-pub spec data Coding { shares: Shares, stream: List<u8> }
-
-pub spec fn Coding.stands_for(self, events: [Event]) -> Bool {
-  @has_exactly(events.size) and @events(events.size) == events
-}
-
-pub spec fn Coding.has_exactly(self, size: Int) -> Bool {
-  @shares.sole_event() is not none or @as_stream().ends_at(size)
-}
-
-pub spec fn Coding.events(self, size: Int) -> [Event] {
+// Whether the bytes are exactly one block, which has sound ends.
+pub spec fn is_photon_block(bytes: [u8]) -> Bool {
   opaque
-
-  claim result.size == max(size, 0)
-  claim every i in 0..size { result[i] == @event(i) }
-
-  range_list(0, size).map(i => @event(i))
+  is_block(bytes)
+    and marking_of(ends_of(bytes)) is some(marking)
+    and marking.fits(block_events(bytes))
 }
 
-pub spec fn Coding.event(self, i: Int) -> Event { @shares.sole_event() else @as_stream().event(i) }
-
-pub spec fn Coding.as_stream(self) -> Stream {
-  Stream { steps: tables.decoding(@shares), bytes: @stream + [u8(0); 8] }
+pub spec fn block_photons(bytes: [u8]) -> [[Event]] {
+  opaque
+  marking = marking_of(ends_of(bytes)) else return []
+  photons_of(block_events(bytes), marking.marks(block_events(bytes)))
 }
 
 // Whether they'd be a block if their bit stream were right.
 pub spec fn is_well_formed(bytes: [u8]) -> Bool { is_intact(bytes) and has_sound_header(bytes) }
 
 pub spec fn has_sound_header(bytes: [u8]) -> Bool {
-  bytes.first() == 'B'
+  (bytes.first() == 'B'
+      or (has_ends(bytes) and are_possible_ends(bytes[15..], event_count_of(bytes))))
     and event_count_of(bytes) <= 1 << 24
+    and size_of(bytes) <= 25_165_850
     and shares_of(bytes) is some(shares)
-    and if shares.sole_event() is none {
-      0 <= 8 * (size_of(bytes) - 19) <= 12 * (event_count_of(bytes) + 4) + 8
-    } else {
-      size_of(bytes) == 19
-    }
+    and is_possible_size(size_of(bytes) - stream_start(bytes) - 4, shares, event_count_of(bytes))
 }
 
 // Whether the bytes have the size and the checksum that they say they have.
@@ -88,12 +75,49 @@ pub spec fn shares_of(bytes: [u8]) -> Shares? {
   Shares.of(bytes.load_le16(9), bytes.load_le16(11), bytes.load_le16(13))
 }
 
+pub spec fn has_ends(bytes: [u8]) -> Bool { bytes.size >= 37 and bytes[0] == 'P' }
+
+pub spec fn photon_count_of(bytes: [u8]) -> Int {
+  if has_ends(bytes) { bytes.load_le32(15) } else { 0 }
+}
+
+pub spec fn stream_start(bytes: [u8]) -> Int {
+  if has_ends(bytes) { 15 + ends_size(bytes[15..]) } else { 15 }
+}
+
+// These two take exactly one block.
+pub spec fn ends_of(bytes: [u8]) -> [u8] { between(bytes, 15, stream_start(bytes)) }
+
 pub spec fn coding_of(bytes: [u8]) -> Coding? {
-  if bytes.size < 19 { return none }
-  Coding { shares: try shares_of(bytes), stream: bytes[15..bytes.size - 4] }
+  Coding {
+    shares: try shares_of(bytes),
+    stream: between(bytes, stream_start(bytes), bytes.size - 4),
+  }
 }
 
 pub spec fn is_recording(bytes: [u8]) -> Bool { finishes(bytes, 0) }
+
+pub spec fn is_photon_recording(bytes: [u8]) -> Bool {
+  is_sealed(bytes, 0) and are_photon_blocks(blocks_in(bytes))
+}
+
+pub spec fn photons_in(bytes: [u8]) -> [[Event]] { photons_of_all(blocks_in(bytes)) }
+
+pub spec fn are_photon_blocks(blocks: [[u8]]) -> Bool {
+  every block in blocks { is_photon_block(block) }
+}
+
+pub spec fn photons_of_all(blocks: [[u8]]) -> [[Event]] {
+  blocks.flat_map(block => block_photons(block))
+}
+
+pub spec fn are_all_blocks(blocks: [[u8]]) -> Bool {
+  every block in blocks { is_block(block) }
+}
+
+pub spec fn events_of_all(blocks: [[u8]]) -> [Event] {
+  blocks.flat_map(block => block_events(block))
+}
 
 // Whether the bytes are the rest of a recording whose earlier blocks gave this seal.
 pub spec fn finishes(bytes: [u8], seal: u32) -> Bool {

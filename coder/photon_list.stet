@@ -1,23 +1,38 @@
 // A list of whole photons. Their events are kept end to end, since a list for each would take far
 // more time and memory than its few events do.
 
+import ./cutting { are_bounds, bounds_of, cut, photons_of }
 import ./events as counting { Event, Mark, ends_here, max_block_events }
 import ./packed { Packed }
 import ./places { each_place }
 
 // Photon i has the events from bounds[i] up to bounds[i + 1].
 pub type Photons { pub readonly events: List<Event>, pub readonly bounds: List<Size> }
+  claim are_bounds(@bounds, @events.size)
 
 pub Photons is Equal
 
-pub fn Photons.new() -> Photons { Photons { events: [], bounds: [0] } }
+// Each photon's events.
+pub spec fn Photons.lists(self) -> [[Event]] { cut(@events, @bounds) }
+
+pub fn Photons.new() -> Photons {
+  claim result.lists() == []
+
+  Photons { events: [], bounds: [0] }
+}
 
 // Each list is one photon's events.
 pub fn Photons.of(lists: [List<Event>]) -> Photons {
   require every photon in lists { 1 <= photon.size <= max_block_events }
+  claim result.lists() == lists
 
   var photons = Photons()
-  for photon in lists { photons.push(photon) }
+  for i, photon in lists {
+    invariant photons.lists() == lists[..i]
+
+    photons.push(photon)
+  }
+
   photons
 }
 
@@ -27,6 +42,10 @@ pub fn Photons.from_bounds(take events: List<Event>, take bounds: List<Size>) ->
   require bounds.first() == 0, bounds.last() == events.size
   require every i in 1..bounds.size { 1 <= bounds[i] - bounds[i - 1] <= max_block_events }
 
+  prove every i in 0..bounds.size { bounds[i] <= events.size } by {
+    cutting.bounds_rise(bounds, i, bounds.size - 1)
+  }
+
   Photons { events, bounds }
 }
 
@@ -35,6 +54,7 @@ pub fn Photons.count(self) -> Size { @bounds.size - 1 }
 // Returns the events of one photon. They're numbered from 0.
 pub fn Photons.at(self, number: Size) -> [Event] {
   require number < @count()
+  claim result == @lists()[number]
 
   @events[@bounds[number]..@bounds[number + 1]]
 }
@@ -42,7 +62,9 @@ pub fn Photons.at(self, number: Size) -> [Event] {
 // Adds a photon that has these events.
 pub fn Photons.push(edit self, photon: [Event]) {
   require 1 <= photon.size <= max_block_events
+  claim @lists() == (old self).lists() + [photon]
 
+  proof cutting.one_more_is_cut(@events, @bounds, photon)
   @events.extend(photon)
   @bounds.push(@events.size)
 }
@@ -50,10 +72,23 @@ pub fn Photons.push(edit self, photon: [Event]) {
 // Adds the photons of another list, from the one numbered start up to the one before end.
 pub fn Photons.extend(edit self, other: Photons, start: Size, end: Size) {
   require start <= end <= other.count()
+  claim @lists() == (old self).lists() + other.lists()[start..end]
 
+  proof cutting.bounds_rise(other.bounds, start, end)
   shift = @events.size - other.bounds[start]
   @events.extend(other.events[other.bounds[start]..other.bounds[end]])
-  for number in start..end { @bounds.push(other.bounds[number + 1] + shift) }
+  for number in start..end {
+    spec done = @events[..other.bounds[number] + shift]
+
+    invariant other.bounds[start] <= other.bounds[number] <= other.bounds[end]
+    invariant are_bounds(@bounds, done.size)
+    invariant cut(done, @bounds) == (old self).lists() + other.lists()[start..number]
+
+    proof cutting.bounds_rise(other.bounds, number + 1, end)
+    proof cutting.one_more_is_cut(done, @bounds, other.lists()[number])
+    prove done + other.lists()[number] == @events[..other.bounds[number + 1] + shift]
+    @bounds.push(other.bounds[number + 1] + shift)
+  }
 }
 
 // Removes every photon, and keeps the storage for more.
@@ -64,6 +99,11 @@ pub fn Photons.clear(edit self) {
 
 // Replaces the photons with those that some marks cut some events into, in the same storage.
 pub fn refill(edit photons: Photons, events: Packed, marks: Packed) {
+  proved require marks.size == events.size, marks.contents.last() == ends_here
+  claim photons.lists() == photons_of(events.contents, marks.contents)
+  claim photons.events == events.contents
+
+  proof cutting.marks_give_bounds(marks.contents)
   count = marks.counts()[Int(ends_here)]
   photons.events.truncate(events.size)
   photons.events.grow_to(events.size, :scatter)
@@ -75,5 +115,13 @@ pub fn refill(edit photons: Photons, events: Packed, marks: Packed) {
 
 // Fills ends with the position after each event that ends a photon.
 simd fn find_ends(marks: [Mark], edit ends: [Size]) {
-  each_place(marks, ends_here, (number, at) => { ends[number] = at + 1 })
+  proved require ends.size == marks.count_of(ends_here)
+  claim every i in 0..ends.size { ends[i] == bounds_of(marks)[i + 1] }
+
+  each_place(marks, ends_here, (number, at) => {
+    invariant every i in 0..min(number, ends.size) { ends[i] == bounds_of(marks)[i + 1] }
+
+    proof cutting.an_end_is_a_bound(marks, at)
+    ends[number] = at + 1
+  })
 }

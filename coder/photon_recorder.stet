@@ -2,6 +2,7 @@
 
 import ./events { Event, max_block_events }
 import ./marks { Marked, Marker }
+import ./meaning { are_photon_blocks, is_photon_recording, photons_in, photons_of_all }
 import ./photon_list { Photons }
 import ./recording { BlockEvents, Writer, batch_blocks, default_block_events, max_batch_events }
 
@@ -13,8 +14,20 @@ pub unique type PhotonRecorder {
   batch: List<Marked>,
   open: Marker,
 }
+  // Its memory doesn't grow with the length of the recording.
+  claim @batch.size < 16 and @batch.sum(marked => Int(marked.events.size)) < 1 << 24
+  claim are_photon_blocks(@writer.written) and every marked in @batch { marked.is_two_way() }
+
+// All the photons that it has been given, and all the bytes that it has returned.
+pub spec fn PhotonRecorder.photons(self) -> [[Event]] {
+  photons_of_all(@writer.written) + @batch.flat_map(marked => marked.photons()) + @open.photons
+}
+
+pub spec fn PhotonRecorder.bytes(self) -> [u8] { @writer.bytes }
 
 pub fn PhotonRecorder.new(block_events: BlockEvents = default_block_events) -> PhotonRecorder {
+  claim result.photons() == [] and result.bytes() == []
+
   PhotonRecorder { block_events, writer: Writer(), batch: [], open: Marker() }
 }
 
@@ -22,6 +35,7 @@ pub fn PhotonRecorder.new(block_events: BlockEvents = default_block_events) -> P
 // enough blocks to keep several cores busy.
 pub inline fn PhotonRecorder.add(edit self, photon: [Event]) -> List<u8> {
   require 1 <= photon.size <= max_block_events
+  claim @photons() == (old self).photons() + [photon] and @bytes() == (old self).bytes() + result
 
   // An empty block takes any photon. If that's too long for it, the next one won't fit.
   is_full = @open.size > 0 and @open.size + photon.size > @block_events
@@ -32,8 +46,15 @@ pub inline fn PhotonRecorder.add(edit self, photon: [Event]) -> List<u8> {
 
 // The same, for any number of photons.
 pub fn PhotonRecorder.add_all(edit self, photons: Photons) -> List<u8> {
+  claim @photons() == (old self).photons() + photons.lists()
+  claim @bytes() == (old self).bytes() + result
+
   var bytes = List<u8>(), done: Size = 0
   while done < photons.count() {
+    invariant done <= photons.count() and @bytes() == (old self).bytes() + bytes
+    invariant @photons() == (old self).photons() + photons.lists()[..done]
+    decreases photons.count() - done
+
     // One photon may start a block, and then all that still fit are copied together.
     bytes.append(@add(photons.at(done)))
     start = done + 1
@@ -46,6 +67,10 @@ pub fn PhotonRecorder.add_all(edit self, photons: Photons) -> List<u8> {
 }
 
 fn PhotonRecorder.close_block(edit self) -> List<u8> {
+  proved require @open.size > 0
+  claim @photons() == (old self).photons() and @bytes() == (old self).bytes() + result
+  claim @open.size == 0
+
   @batch.push(@open.take_block())
   held = @batch.sum(marked => Int(marked.events.size))
   if @batch.size < batch_blocks and held + @block_events <= max_batch_events { return [] }
@@ -54,6 +79,8 @@ fn PhotonRecorder.close_block(edit self) -> List<u8> {
 
 // Returns the rest of the recording. Without it, the recording is refused as cut short.
 pub fn PhotonRecorder.finish(take self) -> List<u8> {
+  claim is_photon_recording(@bytes() + result) and photons_in(@bytes() + result) == @photons()
+
   var batch = @batch.take()
   if @open.size > 0 { batch.push(@open.take_block()) }
   blocks = @writer.photon_blocks(batch)
@@ -61,6 +88,8 @@ pub fn PhotonRecorder.finish(take self) -> List<u8> {
 }
 
 pub fn encode(photons: Photons, block_events: BlockEvents) -> List<u8> {
+  claim is_photon_recording(result) and photons_in(result) == photons.lists()
+
   var recorder = PhotonRecorder(block_events)
   blocks = recorder.add_all(photons)
   blocks + recorder.finish()

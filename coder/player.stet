@@ -2,10 +2,10 @@
 
 import ./block { Problem }
 import ./events { Event }
-import ./meaning { block_events, events_in, is_block, is_recording }
+import ./meaning { are_all_blocks, block_events, events_in, events_of_all, is_block, is_recording }
 import ./packed { Packed }
-import ./recording { Damaged, Found, are_blocks, events_of, has_room_for }
-import ./source { Source }
+import ./recording { Damaged, Found, are_blocks, bytes_of, events_of, has_room_for }
+import ./source { Source, refusals_stand }
 
 pub fn play<E>(next_piece: fn() -> List<u8>? fails E, visit: fn([Event]) fails E)
     fails Damaged | E {
@@ -36,15 +36,24 @@ fn play_noting<E>(
   }
 
   // It never refuses a recording.
-  claim if fails Damaged(_) {
-    every whole: List<u8> { not (source.could_be(whole) and is_recording(whole)) }
-  }
+  claim if fails Damaged(_) { source.is_no_recording() }
 
   var batch = Batch {}
+  spec var played: [[u8]] = []
   loop {
-    match source.next(next_piece) {
+    invariant source.has_accepted(0) and source.blocks == played + bytes_of(batch.blocks)
+    invariant are_all_blocks(played) and history.events == events_of_all(played)
+
+    next = source.next(next_piece)
+    proof refusals_stand(source)
+    prove every i, found in batch.blocks { source.blocks[played.size + i] == found.block.bytes }
+    match take next {
       :block(found) => {
-        if not has_room_for(batch.blocks, found) { batch.play(edit history, visit) }
+        if not has_room_for(batch.blocks, found) {
+          spec played = played + bytes_of(batch.blocks)
+          batch.play(edit history, visit)
+        }
+
         batch.blocks.push(found)
       }
       :end_mark => break
@@ -57,6 +66,7 @@ fn play_noting<E>(
 
   batch.play(edit history, visit)
   source.finish(next_piece)
+  proof meaning.a_recording_is_its_blocks(source.bytes, 0)
 }
 
 // Blocks that are waiting to be decoded together. Each is then unpacked into the one list of
@@ -70,12 +80,14 @@ fn Batch.play<E>(edit self, edit history: History, visit: fn([Event]) fails E) f
   claim @blocks.is_empty()
   claim if fails Damaged(_) { not are_blocks(old @blocks) }
   claim if succeeds {
-    are_blocks(old @blocks) and history.events == old history.events + events_of(old @blocks)
+    are_blocks(old @blocks)
+      and history.events == old history.events + events_of_all(bytes_of(old @blocks))
   }
 
   // The last batch's storage is used again for blocks of the same size. Any more is made on this
   // thread, or each of the others would hold on to its own.
   blocks = @blocks.take()
+  proof recording.parts_have_the_events(bytes_of(blocks), blocks)
   @outcomes.truncate(blocks.size)
   @outcomes.grow_to(blocks.size, Outcome { packed: Packed() })
   for i, edit outcome in @outcomes {

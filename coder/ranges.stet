@@ -1,11 +1,18 @@
 // Finds photons by their numbers. Each block's header says how many it has, so only the blocks
 // that hold wanted photons are decoded.
 
+part proofs/ranges
+
 import parallel
-import ./events { EventCount }
+import ./cutting { between, joined }
+import ./events { Event, EventCount }
+import ./meaning {
+  are_photon_blocks, block_photons, blocks_in, events_in, events_of_all, has_ends, is_photon_block,
+  is_photon_recording, is_sealed, photon_count_of, photons_in, photons_of_all,
+}
 import ./photon_list { Photons }
-import ./recording { Damaged, Found, Reader, TooManyEvents, batch_blocks }
-import ./source { Source }
+import ./recording { Damaged, Found, Reader, TooManyEvents }
+import ./source { Source, refusals_stand }
 
 // The totals are Sizes, so they can go this far.
 const max_total = 1 << 56
@@ -13,15 +20,63 @@ const max_total = 1 << 56
 // The photons that were asked for, and how many photons and events the whole recording has.
 pub data Range { photons: Photons, total_photons: Size, total_events: Size }
 
+pub spec fn Range.is_from(self, bytes: [u8], first: Int, count: Int) -> Bool {
+  @photons.lists() == between(photons_in(bytes), first, first + count)
+    and @total_photons == photons_in(bytes).size
+    and @total_events == events_in(bytes).size
+}
+
+// Whether the recording's events can be counted, and those of the range are within the limit.
+pub spec fn is_allowed(bytes: [u8], first: Int, count: Int, max_events: Int) -> Bool {
+  events_in(bytes).size <= 1 << 56
+    and joined(between(photons_in(bytes), first, first + count)).size <= max_events
+}
+
+// Whether they'd be a photon recording if their blocks' bit streams were right.
+pub spec fn is_numbered(bytes: [u8]) -> Bool {
+  is_sealed(bytes, 0) and every block in blocks_in(bytes) { has_ends(block) }
+}
+
 pub fn decode_all(input: [u8], max_events: Size) -> Photons fails Damaged | TooManyEvents {
+  claim succeeds == (is_photon_recording(input) and events_in(input).size <= max_events)
+  claim if succeeds {
+    result.lists() == photons_in(input) and result.events.size <= max_events
+  }
+
+  proof if is_photon_recording(input) { meaning.photons_fill_the_recording(input) }
   range = decode(input, 0, max_total, max_events)
   take range.photons
 }
 
 pub fn decode(input: [u8], first: Size, count: Size, max_events: Size) -> Range
     fails Damaged | TooManyEvents {
+  claim if is_photon_recording(input) { succeeds == is_allowed(input, first, count, max_events) }
+  claim if succeeds and is_photon_recording(input) { result.is_from(input, first, count) }
+  claim if succeeds {
+    is_numbered(input) and result.photons.events.size <= max_events
+  }
+
+  claim if succeeds and first == 0 and count == max_total { is_photon_recording(input) }
+
+  proof meaning.a_recording_is_its_blocks(input, 0)
   var reader = Reader(), search = Search(first, count, max_events)
-  while reader.next(input[reader.offset..]) is some(found) { search.add(found) }
+  loop {
+    spec rest = input[reader.offset..]
+
+    invariant reader.offset <= input.size and search.is_for(first, count, max_events)
+    invariant is_sealed(input, 0) == is_sealed(rest, reader.seal)
+    invariant blocks_in(input) == search.blocks + blocks_in(rest)
+    decreases input.size - reader.offset
+
+    proof unfold is_sealed(rest, reader.seal)
+    proof unfold blocks_in(rest)
+    found = reader.next(input[reader.offset..]) else break
+    prove blocks_in(input)
+      == (search.blocks + [found.block.bytes]) + blocks_in(input[reader.offset..])
+    proof first_blocks_can_be_counted(search.blocks + [found.block.bytes], input)
+    search.add(found)
+  }
+
   if reader.offset < input.size {
     fail Damaged { offset: reader.offset, problem: :trailing_bytes }
   }
@@ -35,9 +90,37 @@ pub fn read<E>(
   count: Size,
   max_events: Size,
 ) -> Range fails Damaged | TooManyEvents | E {
-  var source = Source(), search = Search(first, count, max_events)
+  var source = Source()
+  read_from(edit source, next_piece, first, count, max_events)
+}
+
+fn read_from<E>(
+  edit source: Source,
+  next_piece: fn() -> List<u8>? fails E,
+  first: Size,
+  count: Size,
+  max_events: Size,
+) -> Range fails Damaged | TooManyEvents | E {
+  proved require source.has_accepted(0), source.blocks == []
+  claim if succeeds {
+    source.has_ended and is_numbered(source.bytes) and result.photons.events.size <= max_events
+  }
+
+  claim if succeeds and is_photon_recording(source.bytes) {
+    result.is_from(source.bytes, first, count)
+  }
+
+  // It never takes a photon recording for a damaged one.
+  claim if fails Damaged(_) { source.is_no_photon_recording() }
+
+  var search = Search(first, count, max_events)
   loop {
-    match source.next(next_piece) {
+    invariant source.has_accepted(0) and search.blocks == source.blocks
+    invariant search.is_for(first, count, max_events)
+
+    next = source.next(next_piece)
+    proof refusals_stand(source)
+    match take next {
       :block(found) => search.add(found)
       :end_mark => break
       :refused(damaged) => fail damaged
@@ -45,6 +128,8 @@ pub fn read<E>(
   }
 
   source.finish(next_piece)
+  proof refusals_stand(source)
+  proof meaning.a_recording_is_its_blocks(source.bytes, 0)
   search.finish()
 }
 
@@ -59,16 +144,63 @@ type Search {
 
   // The events of the blocks that are wanted whole. Once those are too many, no more are kept.
   sure_events: Size = 0,
+  blocks: ProofOnly<List<List<u8>>> = proof_only([]),
+}
+  claim @total_photons <= @total_events and @sure_events <= @total_events
+  claim every block in @blocks { has_ends(block) }
+  claim if are_photon_blocks(@blocks) { @is_right() }
+
+  // If every photon is wanted, every block will be decoded.
+  claim if @first == 0 and @count == max_total and @sure_events <= @max_events {
+    @parts.size == @blocks.size and every i, part in @parts { part.found.block.bytes == @blocks[i] }
+  }
+
+spec fn Search.is_for(self, first: Int, count: Int, max_events: Int) -> Bool {
+  @first == first and @count == count and @max_events == max_events
+}
+
+spec fn Search.wanted(self) -> [[Event]] {
+  between(photons_of_all(@blocks), @first, @first + @count)
+}
+
+spec fn Search.is_right(self) -> Bool {
+  @total_photons == photons_of_all(@blocks).size
+    and @total_events == events_of_all(@blocks).size
+    and are_sound(@parts)
+    and @sure_events <= joined(@wanted()).size
+    and (@sure_events > @max_events or photons_of_parts(@parts) == @wanted())
 }
 
 // The wanted photons of one block, by their numbers within it.
-data Part { found: Found, start: EventCount, end: EventCount }
+type Part { found: Found, start: EventCount, end: EventCount }
+  claim @start < @end <= photon_count_of(@found.block.bytes)
+
+spec fn Part.photons(self) -> [[Event]] { between(block_photons(@found.block.bytes), @start, @end) }
+spec fn photons_of_parts(parts: [Part]) -> [[Event]] { parts.flat_map(part => part.photons()) }
+
+spec fn are_sound(parts: [Part]) -> Bool {
+  every part in parts { is_photon_block(part.found.block.bytes) }
+}
+
+spec fn can_be_counted(blocks: [[u8]]) -> Bool {
+  are_photon_blocks(blocks) and events_of_all(blocks).size <= 1 << 56
+}
 
 fn Search.new(first: Size, count: Size, max_events: Size) -> Search {
   Search { first, count, max_events }
 }
 
 fn Search.add(edit self, take found: Found) fails Damaged | TooManyEvents {
+  spec bytes = (old found).block.bytes
+
+  claim @is_for(old @first, old @count, old @max_events)
+  claim if succeeds {
+    @blocks == old @blocks + [bytes]
+  } else {
+    not can_be_counted(old @blocks + [bytes])
+  }
+
+  proof one_more_block(@blocks, bytes, @first, @count)
   photon_count = found.block.photon_count()
     else fail Damaged { offset: found.offset, problem: :no_photon_ends }
   event_count = found.block.event_count
@@ -78,23 +210,48 @@ fn Search.add(edit self, take found: Found) fails Damaged | TooManyEvents {
   end = min(@first + @count - @total_photons, photon_count)
   @total_photons += photon_count
   @total_events += event_count
+  @blocks = proof_only(@blocks + [bytes])
   if end - start == photon_count { @sure_events += event_count }
   if start < end and @sure_events <= @max_events { @parts.push(Part { found, start, end }) }
 }
 
 fn Search.finish(self) -> Range fails Damaged | TooManyEvents {
-  too_many = TooManyEvents { max_events: @max_events }
-  if @sure_events > @max_events { fail too_many }
-
-  var photons = Photons(), of_block = Photons()
-  for batch in @parts.chunks(batch_blocks) {
-    outcomes = parallel.map(batch, part => part.found.decode_marked())
-    for i, part in batch {
-      outcomes[i].unpack(edit of_block)
-      photons.extend(of_block, part.start, part.end)
-      if photons.events.size > @max_events { fail too_many }
-    }
+  claim if are_photon_blocks(@blocks) {
+    succeeds == (joined(@wanted()).size <= @max_events) and not fails Damaged(_)
   }
 
+  claim if succeeds and are_photon_blocks(@blocks) { result.photons.lists() == @wanted() }
+  claim if succeeds and @first == 0 and @count == max_total { are_photon_blocks(@blocks) }
+  claim if succeeds {
+    result.total_photons == @total_photons
+      and result.total_events == @total_events
+      and result.photons.events.size <= @max_events
+  }
+
+  if @sure_events > @max_events { fail TooManyEvents { max_events: @max_events } }
+
+  // At most two blocks are wanted in part, so that's as far as this can go past the limit.
+  photons = decode_parts(@parts)
+  proof cutting.photons_join_up(photons.events, photons.bounds, 0, photons.count())
+  if photons.events.size > @max_events { fail TooManyEvents { max_events: @max_events } }
   Range { photons, total_photons: @total_photons, total_events: @total_events }
+}
+
+fn decode_parts(parts: [Part]) -> Photons fails Damaged {
+  claim succeeds == are_sound(parts)
+  claim if succeeds { result.lists() == photons_of_parts(parts) }
+
+  outcomes = parallel.map(parts, part => part.found.decode_marked())
+  var photons = Photons(), of_block = Photons()
+  for i, part in parts {
+    invariant are_sound(parts[..i]) and photons.lists() == photons_of_parts(parts[..i])
+
+    prove outcomes[i].is_for(part.found.block.bytes)
+    outcomes[i].unpack(edit of_block)
+    proof meaning.photons_fill_the_block(part.found.block.bytes)
+    photons.extend(of_block, part.start, part.end)
+    prove parts[..i + 1] == parts[..i] + [part]
+  }
+
+  photons
 }

@@ -1,4 +1,3 @@
-import ./events { Event }
 import ./photon_recorder
 import ./samples { Photon }
 

@@ -2,6 +2,7 @@
 
 part proofs/recorder
 
+import ./cutting { joined }
 import ./events { Event }
 import ./meaning { events_in, is_recording }
 import ./packed { Packed }
@@ -155,7 +156,7 @@ fn write(
   proved require every part in parts { part.size <= block_events }
   claim held == 0 and are_filled(blocks, block_events, 0) and blocks.size == (old blocks).size
   claim contents_of(blocks) == [] and writer.bytes == old writer.bytes + result
-  claim writer.events == old writer.events + contents_of(old blocks) + recording.joined(parts)
+  claim writer.events == old writer.events + contents_of(old blocks) + joined(parts)
 
   count = held.ceil_div(block_events)
   proof later_blocks_are_empty(blocks, block_events, held, count)

@@ -10,11 +10,12 @@ part proofs/recording
 import crc
 import parallel
 import ./block { Block, Problem }
+import ./cutting { joined }
 import ./events as counting { Event, EventCount, max_block_events }
 import ./marks { Marked }
 import ./meaning {
-  begins, events_in, finishes, is_block, is_recording, is_sealed, seal_after, starts_with_block,
-  starts_with_end_mark,
+  are_photon_blocks, begins, blocks_in, events_in, finishes, is_block, is_recording, is_sealed,
+  photons_of_all, seal_after, starts_with_block, starts_with_end_mark,
 }
 import ./packed { Packed }
 import ./photon_list { Photons }
@@ -76,7 +77,6 @@ pub fn parts_of(events: [Event], block_events: BlockEvents) -> List<[Event]> {
   parts
 }
 
-pub spec fn joined<T: Exact>(parts: [[T]]) -> [T] { parts.flat_map(part => part) }
 pub spec fn contents_of(blocks: [Packed]) -> [Event] { blocks.flat_map(packed => packed.contents) }
 
 pub fn decode(input: [u8], max_events: Size) -> List<Event> fails Damaged | TooManyEvents {
@@ -167,14 +167,16 @@ fn read_all(input: [u8]) -> List<Found> fails Damaged {
 pub type Writer {
   seal: u32,
 
-  // All the bytes that it has given, and all the events that it has taken.
+  // All the bytes that it has given, the same as blocks, and all the events that it has taken.
   pub readonly bytes: ProofOnly<List<u8>> = proof_only([]),
+  pub readonly written: ProofOnly<List<List<u8>>> = proof_only([]),
   pub readonly events: ProofOnly<List<Event>> = proof_only([]),
 }
   claim begins(@bytes, @seal, @events)
+  claim @bytes == joined(@written) and every bytes in @written { is_block(bytes) }
 
 pub fn Writer.new() -> Writer {
-  claim result.bytes == [] and result.events == []
+  claim result.bytes == [] and result.written == [] and result.events == []
 
   Writer { seal: 0 }
 }
@@ -227,26 +229,49 @@ pub fn Writer.held_and_blocks(edit self, edit held: [Packed], parts: [[Event]]) 
 
 // Encodes photon blocks, on all cores.
 pub fn Writer.photon_blocks(edit self, batch: [Marked]) -> List<u8> {
+  spec wanted = batch.flat_map(marked => marked.photons())
+
+  proved require are_photon_blocks(@written), every marked in batch { marked.is_two_way() }
+  claim @bytes == old @bytes + result and are_photon_blocks(@written)
+  claim photons_of_all(@written) == photons_of_all(old @written) + wanted
+
   blocks = parallel.map(batch, marked => block.encode_marked(marked))
-  for bytes in blocks { @add(bytes) }
+  proof flat_map_same(
+    blocks,
+    bytes => meaning.block_photons(bytes),
+    batch,
+    marked => marked.photons(),
+  )
+  for i, bytes in blocks {
+    invariant @written == old @written + blocks[..i]
+
+    proof meaning.photons_fill_the_block(bytes)
+    @add(bytes)
+  }
+
   blocks.flatten()
 }
 
 fn Writer.add(edit self, bytes: [u8]) {
   proved require is_block(bytes)
+  claim @written == old @written + [bytes]
   claim @bytes == old @bytes + bytes and @events == old @events + meaning.block_events(bytes)
 
   proof meaning.block_follows(@bytes, @seal, @events, bytes)
   @seal = sealed(@seal, bytes)
   @bytes = proof_only(@bytes + bytes)
+  @written = proof_only(@written + [bytes])
   @events = proof_only(@events + meaning.block_events(bytes))
 }
 
 pub fn Writer.end_mark(self) -> List<u8> {
   claim is_recording(@bytes + result) and events_in(@bytes + result) == @events
+  claim is_sealed(@bytes + result, 0) and blocks_in(@bytes + result) == @written
 
   mark = concat([[end_tag], @seal.le_bytes()])
   proof meaning.rest_follows(@bytes, @seal, @events, mark)
+  proof meaning.blocks_are_found(@written, mark)
+  proof meaning.a_recording_is_its_blocks(@bytes + mark, 0)
   mark
 }
 
@@ -320,7 +345,17 @@ fn sealed(seal: u32, bytes: [u8]) -> u32 {
 // blocks before it can still be played.
 pub type Decoded = sound(Marked) | refused(Damaged)
 
+pub spec fn Decoded.is_for(self, bytes: [u8]) -> Bool {
+  match self {
+    :sound(marked) =>
+      meaning.is_photon_block(bytes) and marked.photons() == meaning.block_photons(bytes)
+    :refused(_) => not meaning.is_photon_block(bytes)
+  }
+}
+
 pub fn Found.decode_marked(self) -> Decoded {
+  claim result.is_for(@block.bytes)
+
   marked = @block.decode_marked() catch problem {
     return :refused(Damaged { offset: @offset, problem })
   }
@@ -355,6 +390,8 @@ fn bounds_of(blocks: [Found], max_events: Size) -> List<Int> fails TooManyEvents
 
   bounds
 }
+
+pub spec fn bytes_of(blocks: [Found]) -> [[u8]] { blocks.map(found => found.block.bytes) }
 
 pub spec fn are_blocks(blocks: [Found]) -> Bool {
   every found in blocks { is_block(found.block.bytes) }

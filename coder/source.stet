@@ -1,8 +1,14 @@
 // Takes blocks from a recording that comes in pieces, and checks all but their bit streams.
 
+part proofs/source
+
 import ./block
-import ./meaning { blocks_in, is_sealed, seal_of, starts_with_end_mark }
-import ./recording { Damaged, Found, Reader, joined }
+import ./cutting { joined }
+import ./meaning {
+  blocks_in, is_photon_recording, is_recording, is_sealed, is_well_formed, seal_of,
+  starts_with_end_mark,
+}
+import ./recording { Damaged, Found, Reader }
 
 pub type Source {
   buffer: Buffer,
@@ -13,6 +19,7 @@ pub type Source {
   pub readonly has_ended: ProofOnly<Bool> = proof_only(false),
   pub readonly blocks: ProofOnly<List<List<u8>>> = proof_only([]),
 }
+  claim joined(@blocks).is_prefix_of(@bytes) and every bytes in @blocks { is_well_formed(bytes) }
 
 // A refusal isn't a failure here, so that it can't be mistaken for one of the closure's.
 pub type Next = block(Found) | end_mark | refused(Damaged)
@@ -23,12 +30,22 @@ pub spec fn Source.could_be(self, whole: [u8]) -> Bool {
 }
 
 pub spec fn Source.is_damaged(self) -> Bool {
+  opaque
   every whole: List<u8> { not (@could_be(whole) and is_sealed(whole, 0)) }
+}
+
+pub spec fn Source.is_no_recording(self) -> Bool {
+  opaque
+  every whole: List<u8> { not (@could_be(whole) and is_recording(whole)) }
+}
+
+pub spec fn Source.is_no_photon_recording(self) -> Bool {
+  opaque
+  every whole: List<u8> { not (@could_be(whole) and is_photon_recording(whole)) }
 }
 
 // Whether it has accepted just its blocks, and then so many bytes of an end mark.
 pub spec fn Source.has_accepted(self, mark_size: Int) -> Bool {
-  opaque
   (start, reader) = (joined(@blocks).size, @buffer.reader)
   reader.offset == start + mark_size
     and 0 <= start <= reader.offset <= @bytes.size
@@ -55,6 +72,9 @@ pub fn Source.next<E>(edit self, next_piece: fn() -> List<u8>? fails E) -> Next 
   }
 
   loop {
+    invariant @has_accepted(0) and @blocks == old @blocks
+
+    spec rest = @buffer.rest()
     next = @buffer.next() catch damaged {
       if damaged.problem is :cut_short
           and @next_piece(next_piece) is some(piece)
@@ -63,6 +83,7 @@ pub fn Source.next<E>(edit self, next_piece: fn() -> List<u8>? fails E) -> Next 
         continue
       }
 
+      proof refusal_is_right(self, rest)
       return :refused(damaged)
     }
 
@@ -80,13 +101,19 @@ pub fn Source.finish<E>(edit self, next_piece: fn() -> List<u8>? fails E) fails 
     @has_ended and is_sealed(@bytes, 0) and blocks_in(@bytes) == @blocks
   }
 
-  claim if fails Damaged(_) { @is_damaged() }
+  claim if fails Damaged(_) { @is_no_recording() and @is_no_photon_recording() }
 
   trailing = Damaged { offset: @buffer.reader.offset, problem: :trailing_bytes }
+  proof nothing_may_follow(self)
   if not @buffer.rest().is_empty() { fail trailing }
   while @next_piece(next_piece) is some(piece) {
+    invariant @bytes == old @bytes and @blocks == old @blocks
+
+    proof nothing_may_follow(self)
     if not piece.is_empty() { fail trailing }
   }
+
+  proof nothing_may_follow(self)
 }
 
 inline fn Source.next_piece<E>(edit self, next_piece: fn() -> List<u8>? fails E) -> List<u8>?

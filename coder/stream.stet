@@ -5,6 +5,7 @@
 
 import cursor/low_bits { number_at, word_matches }
 import ./events { Event }
+import ./shares { Shares }
 import ./tables { Decoding, State, Width }
 
 // The bytes are the stream's own, and then eight spare ones.
@@ -91,4 +92,35 @@ pub proof fn word_makes_the_step(stream: Stream, i: Int, word: u64, bits: Int) {
 
   takes_a_step(stream, i)
   low_bits.field_is_number(word, stream.bytes, stream.position(i), 0, width)
+}
+
+// Some events' shares of the table, and their bit stream.
+pub spec data Coding { shares: Shares, stream: List<u8> }
+
+pub spec fn Coding.stands_for(self, events: [Event]) -> Bool {
+  @has_exactly(events.size) and @events(events.size) == events
+}
+
+pub spec fn Coding.has_exactly(self, size: Int) -> Bool {
+  @shares.sole_event() is not none or @as_stream().ends_at(size)
+}
+
+pub spec fn Coding.events(self, size: Int) -> [Event] {
+  opaque
+
+  claim result.size == max(size, 0)
+  claim every i in 0..size { result[i] == @event(i) }
+
+  range_list(0, size).map(i => @event(i))
+}
+
+pub spec fn Coding.event(self, i: Int) -> Event { @shares.sole_event() else @as_stream().event(i) }
+
+pub spec fn Coding.as_stream(self) -> Stream {
+  Stream { steps: tables.decoding(@shares), bytes: @stream + [u8(0); 8] }
+}
+
+// Whether a header may say that the stream of so many events has so many bytes.
+pub spec fn is_possible_size(size: Int, shares: Shares, event_count: Int) -> Bool {
+  if shares.sole_event() is none { 0 <= 8 * size <= 12 * (event_count + 4) + 8 } else { size == 0 }
 }

@@ -54,3 +54,90 @@ pub proof fn only_the_whole_is_sealed(bytes: [u8], seal: u32, size: Int) {
     only_the_whole_is_sealed(bytes[end..], seal_after(seal, bytes[..end]), size - end)
   }
 }
+
+pub proof fn a_recording_is_its_blocks(bytes: [u8], seal: u32) {
+  decreases bytes.size
+  claim finishes(bytes, seal) == (is_sealed(bytes, seal) and are_all_blocks(blocks_in(bytes)))
+  claim events_in(bytes) == events_of_all(blocks_in(bytes))
+
+  unfold blocks_in(bytes)
+  unfold finishes(bytes, seal)
+  unfold is_sealed(bytes, seal)
+  unfold events_in(bytes)
+  if starts_with_block(bytes) {
+    (first, others) = (bytes[..size_of(bytes)], bytes[size_of(bytes)..])
+    a_recording_is_its_blocks(others, seal_after(seal, first))
+    prove blocks_in(bytes)[0] == first
+    prove every i, block in blocks_in(others) { blocks_in(bytes)[i + 1] == block }
+  }
+}
+
+// Whatever follows some blocks, they're found as they are.
+pub proof fn blocks_are_found(blocks: [[u8]], rest: [u8]) {
+  require every block in blocks { is_well_formed(block) }
+  decreases blocks.size
+  claim is_sealed(joined(blocks) + rest, 0) == is_sealed(rest, seal_of(blocks))
+  claim blocks_in(joined(blocks) + rest) == blocks + blocks_in(rest)
+
+  if blocks.last() is some(last) {
+    earlier = blocks[..blocks.size - 1]
+    prove blocks == earlier + [last]
+    prove joined(blocks) + rest == joined(earlier) + (last + rest)
+    blocks_are_found(earlier, last + rest)
+    a_block_is_found(last, rest, seal_of(earlier))
+  }
+}
+
+proof fn a_block_is_found(block: [u8], rest: [u8], seal: u32) {
+  require is_well_formed(block)
+  claim is_sealed(block + rest, seal) == is_sealed(rest, seal_after(seal, block))
+  claim blocks_in(block + rest) == [block] + blocks_in(rest)
+
+  prove size_of(block + rest) == block.size
+  prove (block + rest)[..block.size] == block and (block + rest)[block.size..] == rest
+
+  unfold blocks_in(block + rest)
+  unfold is_sealed(block + rest, seal)
+}
+
+// A photon block's photons have just its events, and are as many as its header says.
+pub proof fn photons_fill_the_block(bytes: [u8]) {
+  require is_photon_block(bytes)
+  claim is_block(bytes) and is_well_formed(bytes) and has_ends(bytes)
+  claim block_photons(bytes).size == photon_count_of(bytes)
+  claim joined(block_photons(bytes)) == block_events(bytes)
+
+  unfold is_photon_block(bytes)
+  unfold is_block(bytes)
+  unfold block_photons(bytes)
+  unfold marking_of(ends_of(bytes))
+  if marking_of(ends_of(bytes)) is some(marking) {
+    events = block_events(bytes)
+    bounds = cutting.bounds_of(marking.marks(events))
+    cutting.marks_give_bounds(marking.marks(events))
+    cutting.photons_join_up(events, bounds, 0, bounds.size - 1)
+  }
+}
+
+// A photon recording is a recording of its photons' events.
+pub proof fn photons_fill_the_recording(bytes: [u8]) {
+  require is_photon_recording(bytes)
+  claim is_recording(bytes) and joined(photons_in(bytes)) == events_in(bytes)
+  claim photons_in(bytes).size <= events_in(bytes).size
+
+  a_recording_is_its_blocks(bytes, 0)
+  photons_fill_the_blocks(blocks_in(bytes))
+}
+
+proof fn photons_fill_the_blocks(blocks: [[u8]]) {
+  require are_photon_blocks(blocks)
+  decreases blocks.size
+  claim are_all_blocks(blocks) and joined(photons_of_all(blocks)) == events_of_all(blocks)
+  claim photons_of_all(blocks).size <= events_of_all(blocks).size
+
+  if blocks.last() is some(last) {
+    prove blocks == blocks[..blocks.size - 1] + [last]
+    photons_fill_the_blocks(blocks[..blocks.size - 1])
+    photons_fill_the_block(last)
+  }
+}

@@ -162,7 +162,7 @@ proof fn codes_count_events(groups: [u8], events: [Event], n: Int) {
   if n > 0 { codes_count_events(groups, events, n - 1) }
 }
 
-proof fn kinds_add_up(events: [Event]) {
+pub proof fn kinds_add_up(events: [Event]) {
   claim events.count_of(Event.scatter)
       + events.count_of(Event.absorb)
       + events.count_of(Event.reflect)

@@ -19,7 +19,7 @@ pub proof fn events_follow_blocks(blocks: [Found], i: Int) {
   claim events_of(blocks[..i + 1]).size <= events_of(blocks).size
 }
 
-proof fn parts_have_the_events(parts: [[u8]], blocks: [Found]) {
+pub proof fn parts_have_the_events(parts: [[u8]], blocks: [Found]) {
   require parts.size == blocks.size, every i, found in blocks { parts[i] == found.block.bytes }
   claim parts.flat_map(bytes => meaning.block_events(bytes)) == events_of(blocks)
 }

@@ -1,0 +1,91 @@
+// Why taking blocks from pieces accepts just what reading the whole recording would.
+
+part of source
+
+// However it goes on, its blocks are the first.
+pub proof fn blocks_come_first(source: Source, whole: [u8]) {
+  spec rest = whole[joined(source.blocks).size..]
+
+  require source.could_be(whole)
+
+  claim is_sealed(whole, 0) == is_sealed(rest, seal_of(source.blocks))
+  claim blocks_in(whole) == source.blocks + blocks_in(rest)
+
+  prove whole == joined(source.blocks) + rest
+  meaning.blocks_are_found(source.blocks, rest)
+}
+
+// The Reader has refused the rest, which follows the blocks.
+proof fn refusal_is_right(source: Source, rest: [u8]) {
+  spec start = joined(source.blocks).size
+  spec seal = seal_of(source.blocks)
+
+  require rest.is_prefix_of(source.bytes[start..]), not recording.has_next(rest, seal)
+  require recording.never_has_next(rest, seal)
+    or (source.has_ended and source.bytes.size == start + rest.size)
+    or source.bytes.size > recording.max_size
+
+  claim source.is_damaged()
+
+  prove every whole: List<u8> {
+    if source.could_be(whole) { not is_sealed(whole, 0) }
+  } by {
+    blocks_come_first(source, whole)
+    more = whole[start..]
+    prove rest.is_prefix_of(more)
+    prove not recording.has_next(more, seal)
+    unfold is_sealed(more, seal)
+  }
+}
+
+proof fn nothing_may_follow(source: Source) {
+  spec start = joined(source.blocks).size
+  spec seal = seal_of(source.blocks)
+
+  require starts_with_end_mark(source.bytes[start..], seal)
+
+  claim if source.bytes.size == start + 5 {
+    is_sealed(source.bytes, 0) and blocks_in(source.bytes) == source.blocks
+  } else {
+    source.is_no_recording() and source.is_no_photon_recording()
+  }
+
+  refusals_stand(source)
+  blocks_come_first(source, source.bytes)
+  prove every whole: List<u8> {
+    if source.could_be(whole) and whole.size > start + 5 { not is_sealed(whole, 0) }
+  } by {
+    blocks_come_first(source, whole)
+    unfold is_sealed(whole[start..], seal)
+  }
+}
+
+// Whatever follows damage or a bad block, it's no recording.
+pub proof fn refusals_stand(source: Source) {
+  claim if source.is_damaged() or not meaning.are_all_blocks(source.blocks) {
+    source.is_no_recording()
+  }
+
+  claim if source.is_damaged() or not meaning.are_photon_blocks(source.blocks) {
+    source.is_no_photon_recording()
+  }
+
+  prove every whole: List<u8> {
+    if source.could_be(whole) and is_recording(whole) {
+      is_sealed(whole, 0) and meaning.are_all_blocks(source.blocks)
+    }
+  } by {
+    blocks_come_first(source, whole)
+    meaning.a_recording_is_its_blocks(whole, 0)
+    prove every i, bytes in source.blocks { blocks_in(whole)[i] == bytes }
+  }
+
+  prove every whole: List<u8> {
+    if source.could_be(whole) and is_photon_recording(whole) {
+      meaning.are_photon_blocks(source.blocks)
+    }
+  } by {
+    blocks_come_first(source, whole)
+    prove every i, bytes in source.blocks { blocks_in(whole)[i] == bytes }
+  }
+}
