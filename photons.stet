@@ -116,6 +116,9 @@ pub fn encode_photons(
   photons: Photons,
   block_events: BlockEvents = default_block_events,
 ) -> List<u8> {
+  claim never panics
+  claim terminates
+
   photon_recorder.encode(photons, block_events)
 }
 
@@ -123,6 +126,10 @@ pub fn encode_photons(
 // one for each event. This and the readers below refuse a block without ends as :no_photon_ends.
 pub fn decode_photons(bytes: [u8], max_events: Size = system.default_decode_limit) -> Photons
     fails Damaged | TooManyEvents {
+  claim if succeeds { result.events.size <= max_events }
+  claim never panics
+  claim terminates
+
   ranges.decode_all(bytes, max_events)
 }
 
@@ -141,6 +148,10 @@ pub fn decode_range(
   count: Size,
   max_events: Size = system.default_decode_limit,
 ) -> Range fails Damaged | TooManyEvents {
+  claim if succeeds { result.photons.events.size <= max_events }
+  claim never panics
+  claim terminates
+
   ranges.decode(bytes, first, count, max_events)
 }
 
@@ -157,4 +168,9 @@ pub fn read_range<E>(
 }
 
 // Returns the photons of bytes that are exactly one block of a photon recording.
-pub fn decode_photon_block(bytes: [u8]) -> Photons fails Problem { block.decode_photons(bytes) }
+pub fn decode_photon_block(bytes: [u8]) -> Photons fails Problem {
+  claim never panics
+  claim terminates
+
+  block.decode_photons(bytes)
+}

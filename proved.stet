@@ -2,10 +2,17 @@
 // import it.
 
 import crc
-import ./coder/meaning { events_in, is_block, is_recording, is_sealed, shares_of }
+import ./coder/cutting
+import ./coder/meaning {
+  blocks_in, events_in, is_block, is_photon_block, is_photon_recording, is_recording, is_sealed,
+  photons_in, shares_of,
+}
 import ./coder/packed { Packed }
 import ./coder/tables
-import ./photons { BlockEvents, Event, Recorder, decode_block, encode_block, max_block_events }
+import ./photons {
+  BlockEvents, Event, PhotonRecorder, Photons, Recorder, decode_block, encode_block,
+  max_block_events,
+}
 
 // Decoding a block returns precisely the events that were recorded, whatever and however many.
 pub proof fn a_block_plays_back(events: [Event]) {
@@ -123,4 +130,115 @@ pub proof fn a_cut_recording_is_not_split(bytes: [u8], size: Size) {
 fn is_accepted(bytes: [u8]) -> Bool {
   _ = decode_block(bytes) catch _ { return false }
   true
+}
+
+// Decoding a photon recording returns precisely the photons that were recorded, at any block size.
+// A reader of events gets just their events.
+pub proof fn photons_come_back(given: Photons, block_events: BlockEvents) {
+  spec size = given.events.size
+
+  claim photons.decode_photons(photons.encode_photons(given, block_events), size).lists()
+    == given.lists()
+  claim photons.decode(photons.encode_photons(given, block_events), size) == given.events
+
+  cutting.photons_join_up(given.events, given.bounds, 0, given.count())
+  meaning.photons_fill_the_recording(photons.encode_photons(given, block_events))
+}
+
+// So does decoding what a PhotonRecorder returned, however the photons were handed in.
+pub proof fn a_photon_recorder_plays_back(pieces: [Photons], block_events: BlockEvents) {
+  spec lists = pieces.flat_map(piece => piece.lists())
+
+  require cutting.joined(lists).size <= 1 << 56
+
+  claim photons.decode_photons(recorded_photons(pieces, block_events), 1 << 56).lists() == lists
+
+  meaning.photons_fill_the_recording(recorded_photons(pieces, block_events))
+}
+
+fn recorded_photons(pieces: [Photons], block_events: BlockEvents) -> List<u8> {
+  claim is_photon_recording(result)
+    and photons_in(result) == pieces.flat_map(piece => piece.lists())
+  claim never panics
+  claim terminates
+
+  var recorder = PhotonRecorder(block_events), bytes = List<u8>()
+  for i, piece in pieces {
+    invariant bytes == recorder.bytes()
+      and recorder.photons() == pieces[..i].flat_map(each => each.lists())
+
+    bytes.append(
+      if piece.count() == 1 { recorder.add(piece.at(0)) } else { recorder.add_all(piece) }
+    )
+  }
+
+  bytes + recorder.finish()
+}
+
+// Only a photon recording gives all its photons, under any limit that it's within.
+pub proof fn just_photon_recordings_are_decoded(bytes: [u8], max_events: Size) {
+  spec is_allowed = is_photon_recording(bytes) and events_in(bytes).size <= max_events
+
+  claim (photons.decode_photons(bytes, max_events) succeeds) == is_allowed
+  claim if is_allowed {
+    photons.decode_photons(bytes, max_events).lists() == photons_in(bytes)
+  }
+}
+
+// The same goes for one block, with no other.
+pub proof fn just_photon_blocks_are_decoded(bytes: [u8]) {
+  claim (photons.decode_photon_block(bytes) succeeds) == is_photon_block(bytes)
+  claim if is_photon_block(bytes) {
+    photons.decode_photon_block(bytes).lists() == meaning.block_photons(bytes)
+  }
+}
+
+// Any range gives precisely the photons that have those numbers when the whole recording is read.
+pub proof fn a_range_is_part_of_the_whole(bytes: [u8], first: Size, count: Size, max_events: Size) {
+  claim if photons.decode_photons(bytes, max_events) returns whole {
+    photons.decode_range(bytes, first, count, max_events) returns range
+      and range.total_photons == whole.count()
+      and range.total_events == whole.events.size
+      and range.photons.count() == max(0, min(count, whole.count() - first))
+      and every i in 0..range.photons.count() { range.photons.at(i) == whole.at(first + i) }
+  }
+
+  if photons.decode_photons(bytes, max_events) returns whole {
+    meaning.photons_fill_the_recording(bytes)
+    (start, end) = (min(first, whole.count()), min(first + count, whole.count()))
+    cutting.photons_join_up(whole.events, whole.bounds, 0, whole.count())
+    cutting.photons_join_up(whole.events, whole.bounds, start, end)
+  }
+}
+
+// Photons are only given if every header and checksum and the end mark are right, nothing follows,
+// and every block has ends.
+pub proof fn photons_need_every_block(bytes: [u8], first: Size, count: Size, max_events: Size) {
+  claim if photons.decode_range(bytes, first, count, max_events) succeeds
+      or photons.decode_photons(bytes, max_events) succeeds {
+    is_sealed(bytes, 0) and every block in blocks_in(bytes) { meaning.has_ends(block) }
+  }
+
+  prove every block in blocks_in(bytes) {
+    if is_photon_block(block) { meaning.has_ends(block) }
+  } by {
+    meaning.photons_fill_the_block(block)
+  }
+}
+
+// If a recording can be split, then no shorter part of it gives any photons.
+pub proof fn a_cut_recording_gives_no_photons(
+  bytes: [u8],
+  size: Size,
+  first: Size,
+  count: Size,
+  max_events: Size,
+) {
+  require size < bytes.size
+  claim if photons.split_blocks(bytes) succeeds {
+    not (photons.decode_range(bytes[..size], first, count, max_events) succeeds
+      or photons.decode_photons(bytes[..size], max_events) succeeds)
+  }
+
+  if is_sealed(bytes, 0) { meaning.only_the_whole_is_sealed(bytes, 0, size) }
 }
