@@ -85,7 +85,6 @@ pub fn encode_packed(take events: Packed) -> List<u8> {
 }
 
 pub fn encode_marked(marked: Marked) -> List<u8> {
-  proved require marked.is_two_way()
   claim is_photon_block(result) and block_photons(result) == marked.photons()
 
   (coded, ends) = (Coded.of(marked.events), ending.encode(marked))

@@ -15,7 +15,7 @@ import ./events { Event, EventCount, Mark, ends_here, goes_on }
 import ./marking { Marking, are_possible_ends, ends_size, marking_of }
 import ./marks { Marked }
 import ./packed { Packed }
-import ./places { each_place }
+import ./places { as_index, each_place }
 import ./shares { Shares, table_size }
 
 const entries_at = 4
@@ -34,10 +34,10 @@ pub spec fn Ends.marking(self) -> Marking {
   }
 }
 
+// Returns the bytes of a block's ends.
 pub fn encode(marked: Marked) -> List<u8> {
   spec wanted = marked.events.contents
 
-  proved require marked.is_two_way()
   claim are_possible_ends(result, wanted.size) and result.size == ends_size(result)
   claim marking_of(result) is some(said)
     and said.fits(wanted)
@@ -118,6 +118,7 @@ spec fn are_paired(
   }
 }
 
+// Returns the marks of the events of one kind, of which there are so many.
 simd fn gather(events: [Event], marks: [Mark], kind: Event, count: EventCount) -> List<Mark> {
   require marks.size == events.size
   proved require count == events.count_of(kind)
@@ -132,7 +133,7 @@ simd fn gather(events: [Event], marks: [Mark], kind: Event, count: EventCount) -
     invariant of_kind.size == count and are_paired(events, marks, kind, of_kind, number)
     invariant marks.has(:reflect) or every mark in of_kind { mark != Event.reflect }
 
-    of_kind[number] = marks[at]
+    of_kind[as_index(number, of_kind.size)] = marks[at]
   })
 
   of_kind
@@ -153,7 +154,7 @@ simd fn spread(of_kind: [Mark], events: [Event], kind: Event, edit marks: [Mark]
     invariant are_paired(events, marks, kind, of_kind, number)
     invariant every i, event in events { event == kind or marks[i] == (old marks)[i] }
 
-    marks[at] = of_kind[number]
+    marks[at] = of_kind[as_index(number, of_kind.size)]
   })
 }
 

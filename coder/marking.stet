@@ -36,6 +36,7 @@ pub spec fn Marking.fits(self, events: [Event]) -> Bool {
   (every kind: Event { @coding(kind).has_exactly(events.count_of(kind)) })
     and @marks(events).count_of(Event.absorb) == @photon_count
     and @marks(events).last() == Event.absorb
+    and not @marks(events).has(:reflect)
 }
 
 // Takes bytes that are exactly a block's ends.

@@ -12,26 +12,24 @@ pub type Marked {
   pub readonly photon_count: EventCount,
 }
   claim @marks.size == @events.size and @marks.contents.last() == ends_here
-  claim @photon_count == @marks.contents.count_of(ends_here)
+  claim @photon_count == @marks.contents.count_of(ends_here) and not @marks.contents.has(:reflect)
 
 pub spec fn Marked.photons(self) -> [[Event]] { photons_of(@events.contents, @marks.contents) }
-
-// Whether each mark is one of the two that there are.
-pub spec fn Marked.is_two_way(self) -> Bool {
-  every mark in @marks.contents { mark != Event.reflect }
-}
 
 // Returns none unless the marks make so many photons, and leave no event out.
 pub fn Marked.of(take events: Packed, marks: [Mark], photon_count: EventCount) -> Marked? {
   require marks.size == events.size
   claim (result is not none)
-    == (marks.count_of(ends_here) == photon_count and marks.last() == ends_here)
+    == (marks.count_of(ends_here) == photon_count
+      and marks.last() == ends_here
+      and not marks.has(:reflect))
   claim if result is some(marked) {
     marked.events.contents == events.contents and marked.marks.contents == marks
   }
 
   packed = Packed.of(marks)
-  if packed.counts()[Int(ends_here)] != photon_count or marks.last() != ends_here { return none }
+  [_, ends, others] = packed.counts()
+  if ends != photon_count or others > 0 or marks.last() != ends_here { return none }
   Marked { events, marks: packed, photon_count }
 }
 
@@ -135,7 +133,7 @@ inline fn Marker.make_room(edit self, size: EventCount) {
 // Returns the photons so far, and starts again with none.
 pub fn Marker.take_block(edit self) -> Marked {
   proved require @size > 0
-  claim result.photons() == old @photons and result.events.size == old @size and result.is_two_way()
+  claim result.photons() == old @photons and result.events.size == old @size
   claim @photons == [] and @size == 0
 
   proof cutting.cutting_undoes_marking(@photons)

@@ -4,7 +4,7 @@
 import ./cutting { are_bounds, bounds_of, cut, photons_of }
 import ./events as counting { Event, Mark, ends_here, max_block_events }
 import ./packed { Packed }
-import ./places { each_place }
+import ./places { as_index, each_place }
 
 // Photon i has the events from bounds[i] up to bounds[i + 1].
 pub type Photons { pub readonly events: List<Event>, pub readonly bounds: List<Size> }
@@ -41,6 +41,7 @@ pub fn Photons.of(lists: [List<Event>]) -> Photons {
 pub fn Photons.from_bounds(take events: List<Event>, take bounds: List<Size>) -> Photons {
   require bounds.first() == 0, bounds.last() == events.size
   require every i in 1..bounds.size { 1 <= bounds[i] - bounds[i - 1] <= max_block_events }
+  claim result.events == events and result.lists() == cut(events, bounds)
 
   prove every i in 0..bounds.size { bounds[i] <= events.size } by {
     cutting.bounds_rise(bounds, i, bounds.size - 1)
@@ -122,6 +123,6 @@ simd fn find_ends(marks: [Mark], edit ends: [Size]) {
     invariant every i in 0..min(number, ends.size) { ends[i] == bounds_of(marks)[i + 1] }
 
     proof cutting.an_end_is_a_bound(marks, at)
-    ends[number] = at + 1
+    ends[as_index(number, ends.size)] = at + 1
   })
 }

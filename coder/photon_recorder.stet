@@ -16,7 +16,7 @@ pub unique type PhotonRecorder {
 }
   // Its memory doesn't grow with the length of the recording.
   claim @batch.size < 16 and @batch.sum(marked => Int(marked.events.size)) < 1 << 24
-  claim are_photon_blocks(@writer.written) and every marked in @batch { marked.is_two_way() }
+  claim are_photon_blocks(@writer.written)
 
 // All the photons that it has been given, and all the bytes that it has returned.
 pub spec fn PhotonRecorder.photons(self) -> [[Event]] {

@@ -38,6 +38,13 @@ pub inline fn each_place(events: [Event], kind: Event, visit: fn(Int, Int)) {
   }
 }
 
+// Returns a visit's number, as an index into a list that has an item for each event of the kind.
+// The panic is proved not to happen, but `stet add` can't show that the index fits without it.
+pub inline fn as_index(number: Int, count: Size) -> Size {
+  if number < 0 or number >= count { panic("the events were counted") }
+  number
+}
+
 proof fn none_are_passed(events: [Event], kind: Event, start: Int, from: Int, to: Int) {
   require 0 <= start, 0 <= from <= to, start + to <= events.size
   require every k in from..to { events[start + k] != kind }

@@ -231,7 +231,7 @@ pub fn Writer.held_and_blocks(edit self, edit held: [Packed], parts: [[Event]]) 
 pub fn Writer.photon_blocks(edit self, batch: [Marked]) -> List<u8> {
   spec wanted = batch.flat_map(marked => marked.photons())
 
-  proved require are_photon_blocks(@written), every marked in batch { marked.is_two_way() }
+  proved require are_photon_blocks(@written)
   claim @bytes == old @bytes + result and are_photon_blocks(@written)
   claim photons_of_all(@written) == photons_of_all(old @written) + wanted
 
