@@ -5,12 +5,14 @@ import ./events { Event }
 
 // Calls visit for each event of the kind, with how many of them came before it, and where it is.
 pub inline fn each_place(events: [Event], kind: Event, visit: fn(Int, Int)) {
+  // Compared as an Event, each would be widened to eight bytes.
+  code = u8(Int(kind))
   var number: Size = 0
   for row in 0..events.size / 64 {
     invariant number == events[..64 * row].count_of(kind)
 
     chunk = events.chunk(row, 64)
-    var found = masks.bitmask_x64(k => chunk[k] == kind)
+    var found = masks.bitmask_x64(k => u8(Int(chunk[k])) == code)
     spec var from = 0
     while found != 0 {
       invariant 0 <= from <= 64 and number == events[..64 * row + from].count_of(kind)
