@@ -14,7 +14,7 @@ import ./coded { Coded, max_stream_size }
 import ./ends as ending { Ends }
 import ./events { Event, EventCount, max_block_events }
 import ./marking { are_possible_ends, ends_size, marking_of }
-import ./marks { Marked }
+import ./marks { Marked, Room }
 import ./meaning {
   block_events, block_photons, coding_of, ends_of, event_count_of, has_ends, is_block,
   is_photon_block, is_well_formed, photon_count_of, shares_of, size_of,
@@ -157,7 +157,7 @@ pub fn decode_photons(bytes: [u8]) -> Photons fails Problem {
   if block.ends is none { fail :no_photon_ends }
   if block.size < bytes.size { fail :trailing_bytes }
   var photons = Photons()
-  block.decode_marked().unpack(edit photons)
+  block.decode_marked(Room(block.event_count)).unpack(edit photons)
   photons
 }
 
@@ -240,7 +240,7 @@ pub fn Block.photon_count(self) -> EventCount? {
   @ends?.photon_count
 }
 
-pub fn Block.decode_marked(self) -> Marked fails Problem {
+pub fn Block.decode_marked(self, take room: Room) -> Marked fails Problem {
   claim succeeds == is_photon_block(@bytes)
   claim if succeeds { result.photons() == block_photons(@bytes) }
 
@@ -248,9 +248,9 @@ pub fn Block.decode_marked(self) -> Marked fails Problem {
   proof unfold is_photon_block(@bytes)
   proof unfold block_photons(@bytes)
   ends = @ends else fail :no_photon_ends
-  var events = Packed(@event_count)
+  var events = take room.events
   @decode_packed(edit events)
-  ends.mark(events) else fail :bad_bit_stream
+  ends.mark(events, take room.marks) else fail :bad_bit_stream
 }
 
 pub fn Block.decode_into(self, edit events: [Event]) fails Problem {

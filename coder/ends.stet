@@ -75,7 +75,7 @@ spec fn fits_an_entry(marks: Coded, count: Int) -> Bool {
 
 // Puts the marks on a block's events. Returns none unless each event gets one, with none left over,
 // and they make as many whole photons as the header says.
-pub fn Ends.mark(self, take events: Packed) -> Marked? {
+pub fn Ends.mark(self, take events: Packed, take room_for_marks: Packed) -> Marked? {
   spec said = @marking()
   spec wanted = (old events).contents
 
@@ -86,8 +86,11 @@ pub fn Ends.mark(self, take events: Packed) -> Marked? {
 
   (kinds, counts) = (events.events(), events.counts())
   var marks = List.filled(events.size, goes_on)
+
+  // One list serves each kind in turn. With lists of all sizes, memory creeps up over a long run.
+  var scratch = List.filled(events.size, goes_on)
   for done, kind in Event.all {
-    invariant marks.size == kinds.size
+    invariant marks.size == kinds.size and scratch.size == kinds.size
     invariant every other: Event {
       Int(other) >= done or said.coding(other).has_exactly(kinds.count_of(other))
     }
@@ -95,13 +98,13 @@ pub fn Ends.mark(self, take events: Packed) -> Marked? {
     invariant every i, event in kinds { Int(event) >= done or marks[i] == said.mark(kinds, i) }
 
     prove Int(kind) == done and said.coding(kind) == @marks[done].coding()
-    var of_kind = List.filled(counts[done], goes_on)
+    edit of_kind = scratch[..counts[done]]
     if not @marks[done].decode_into(edit of_kind) { return none }
     spread(of_kind, kinds, kind, edit marks)
   }
 
   prove marks == said.marks(kinds)
-  Marked.of(events, marks, @photon_count)
+  Marked.of(events, marks, @photon_count, room_for_marks)
 }
 
 // Whether the events of a kind, up to the one of them that has this number, have its marks in turn.

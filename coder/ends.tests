@@ -7,7 +7,7 @@ fn bytes_of(lists: [List<Event>]) -> List<u8> { encode(samples.marked(lists)) }
 fn photons_of(bytes: [u8], events: [Event]) -> Photons? {
   header = try Header.read(bytes, events.size)
   var photons = Photons()
-  marked = try Ends.read(header, bytes).mark(Packed.of(events))
+  marked = try Ends.read(header, bytes).mark(Packed.of(events), Packed())
   marked.unpack(edit photons)
   photons
 }

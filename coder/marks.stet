@@ -16,8 +16,19 @@ pub type Marked {
 
 pub spec fn Marked.photons(self) -> [[Event]] { photons_of(@events.contents, @marks.contents) }
 
-// Returns none unless the marks make so many photons, and leave no event out.
-pub fn Marked.of(take events: Packed, marks: [Mark], photon_count: EventCount) -> Marked? {
+// Storage for a Marked, which one thread can make for another to fill.
+pub data Room { events: Packed, marks: Packed }
+
+pub fn Room.new(size: EventCount) -> Room { Room { events: Packed(size), marks: Packed(size) } }
+
+// Returns none unless the marks make so many photons, and leave no event out. They replace what's
+// in `packed`.
+pub fn Marked.of(
+  take events: Packed,
+  marks: [Mark],
+  photon_count: EventCount,
+  take packed: Packed,
+) -> Marked? {
   require marks.size == events.size
   claim (result is not none)
     == (marks.count_of(ends_here) == photon_count
@@ -27,7 +38,8 @@ pub fn Marked.of(take events: Packed, marks: [Mark], photon_count: EventCount) -
     marked.events.contents == events.contents and marked.marks.contents == marks
   }
 
-  packed = Packed.of(marks)
+  packed.clear()
+  packed.extend(marks)
   [_, ends, others] = packed.counts()
   if ends != photon_count or others > 0 or marks.last() != ends_here { return none }
   Marked { events, marks: packed, photon_count }

@@ -2,9 +2,10 @@
 
 import parallel
 import ./events { Event }
+import ./marks { Room }
 import ./meaning { are_photon_blocks, is_photon_recording, photons_in, photons_of_all }
 import ./photon_list { Photons }
-import ./recording { Damaged, Found, bytes_of, has_room_for }
+import ./recording { Damaged, Decoded, Found, bytes_of, has_room_for }
 import ./source { Source, refusals_stand }
 
 pub fn play<E>(next_piece: fn() -> List<u8>? fails E, visit: fn(Photons) fails E)
@@ -86,7 +87,7 @@ fn Batch.play<E>(edit self, edit history: History, visit: fn(Photons) fails E) f
   }
 
   blocks = @blocks.take()
-  outcomes = parallel.map(blocks, found => found.decode_marked())
+  outcomes = decode_all(blocks)
   for i, outcome in outcomes {
     // The blocks so far were sound, and just their photons have been visited.
     invariant are_photon_blocks(waiting[..i])
@@ -96,4 +97,17 @@ fn Batch.play<E>(edit self, edit history: History, visit: fn(Photons) fails E) f
     outcome.unpack(edit @photons)
     history.visit(@photons, visit)
   }
+}
+
+// Decodes on all cores. The storage is made on this thread, or each of the others would hold on to
+// as much as it had ever used, and memory would creep up over a long recording.
+fn decode_all(blocks: [Found]) -> List<Decoded> {
+  claim result.size == blocks.size
+    and every i, found in blocks { result[i].is_for(found.block.bytes) }
+
+  var rooms = blocks.map(found => Room(found.block.event_count))
+  one_each = List.filled_by(blocks.size + 1, i => Int(i))
+  parallel.map_parts(edit rooms, one_each, (i, edit part) => {
+    blocks[i].decode_marked(replace(edit part[0], Room(0)))
+  })
 }

@@ -6,6 +6,7 @@ part proofs/ranges
 import parallel
 import ./cutting { between, joined }
 import ./events { Event, EventCount }
+import ./marks { Room }
 import ./meaning {
   are_photon_blocks, block_photons, blocks_in, events_in, events_of_all, has_ends, is_photon_block,
   is_photon_recording, is_sealed, photon_count_of, photons_in, photons_of_all,
@@ -241,7 +242,8 @@ fn decode_parts(parts: [Part]) -> Photons fails Damaged {
   claim succeeds == are_sound(parts)
   claim if succeeds { result.lists() == photons_of_parts(parts) }
 
-  outcomes = parallel.map(parts, part => part.found.decode_marked())
+  outcomes =
+    parallel.map(parts, part => part.found.decode_marked(Room(part.found.block.event_count)))
   var photons = Photons(), of_block = Photons()
   for i, part in parts {
     invariant are_sound(parts[..i]) and photons.lists() == photons_of_parts(parts[..i])

@@ -12,7 +12,7 @@ import parallel
 import ./block { Block, Problem }
 import ./cutting { joined }
 import ./events as counting { Event, EventCount, max_block_events }
-import ./marks { Marked }
+import ./marks { Marked, Room }
 import ./meaning {
   are_photon_blocks, begins, blocks_in, events_in, finishes, is_block, is_recording, is_sealed,
   photons_of_all, seal_after, starts_with_block, starts_with_end_mark,
@@ -353,10 +353,10 @@ pub spec fn Decoded.is_for(self, bytes: [u8]) -> Bool {
   }
 }
 
-pub fn Found.decode_marked(self) -> Decoded {
+pub fn Found.decode_marked(self, take room: Room) -> Decoded {
   claim result.is_for(@block.bytes)
 
-  marked = @block.decode_marked() catch problem {
+  marked = @block.decode_marked(room) catch problem {
     return :refused(Damaged { offset: @offset, problem })
   }
 
