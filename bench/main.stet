@@ -3,17 +3,19 @@
 //     stet build bench/main.stet -o tmp/bench
 //     tmp/bench each 1000000000 tmp/run.photons
 //     tmp/bench bulk 1000000000 tmp/run.photons
+//     tmp/bench whole 1000000000 tmp/run.photons
 
 import cli
 import io
-import photons { Event, Recorder }
+import photons { Event, PhotonRecorder, Recorder }
 import random
 import splitmix
 
 // Records made-up photons in a file, plays them back, and says how long that took.
 type Command =
-  | each(photons: Size, file: cli.File)  // hand in each photon's events as they happen
-  | bulk(photons: Size, file: cli.File)  // hand in about a million events at a time
+  | each(photons: Size, file: cli.File)   // hand in each photon's events as they happen
+  | bulk(photons: Size, file: cli.File)   // hand in about a million events at a time
+  | whole(photons: Size, file: cli.File)  // hand in each photon, and keep where it ends
 
 Command is cli.Cli
 
@@ -36,6 +38,7 @@ fn main() -> u8 {
   match command {
     :each(count, file) => time_run(file.path(), () => record_each(count, file.path()))
     :bulk(count, file) => time_run(file.path(), () => record_bulk(count, file.path()))
+    :whole(count, file) => time_whole_run(count, file.path())
   }
 
   0
@@ -47,6 +50,24 @@ fn time_run(file: Path, record: fn() fails io.Error) {
   recorded = Clock.monotonic()
   var reader = io.reader(file), counts = [0; 3]
   photons.play(() => reader.next(), events => tally(events, edit counts))
+  report(start, recorded, counts)
+}
+
+fn time_whole_run(count: Size, file: Path) {
+  start = Clock.monotonic()
+  io.save_with(file, write => {
+    var recorder = PhotonRecorder()
+    each_photon(count, (events, size) => write(recorder.add(events[..size])))
+    write(recorder.finish())
+  })
+
+  recorded = Clock.monotonic()
+  var reader = io.reader(file), counts = [0; 3]
+  photons.play_photons(() => reader.next(), block => tally(block.events, edit counts))
+  report(start, recorded, counts)
+}
+
+fn report(start: MonotonicTime, recorded: MonotonicTime, counts: [Int; 3]) {
   Log.line("record {(recorded - start).ms()} ms, play {(Clock.monotonic() - recorded).ms()} ms")
   for kind in Event.all { Console.print("{kind.name} {counts[Int(kind)]}") }
 }
