@@ -1,5 +1,5 @@
 # photons
-A Stet package that records a fog simulation's scatter, absorb and reflect events compactly, and plays them back exactly. If 96% of the events are scatters, each takes about 0.275 bits.
+A Stet package that records a fog simulation's scatter, absorb and reflect events compactly, and plays them back exactly. If 96% of the events are scatters, each takes about 0.275 bits. It can also keep where each photon ends, and read any photons back by their numbers.
 
 It's a table-driven asymmetric numeral system (tANS) coder. It counts each block's events, normalises the counts to fill a table of 4,096 slots, and codes the events with four states that take turns over one bit stream. Blocks stand alone, and are coded on all cores.
 
@@ -38,7 +38,53 @@ fn main() {
 
 photons.stet describes each of them. A 19-byte block can stand for 16 million events. So if you don't trust a recording, give `decode` a `max_events`, or use `play` and fail from your visitor once it has had too many. The checksums catch accidents, and not forgery.
 
-The format is described at the top of block.stet, bit_stream.stet, tables.stet and recording.stet, in coder/.
+## Whole photons
+A photon recording also keeps where each photon ends. A photon has from 1 to 16,777,216 events, and is never split between blocks.
+
+```stet
+import io
+import fog/photons { Event, PhotonRecorder }
+
+fn main() {
+  // Hand in one photon at a time, or many with add_all.
+  io.save_with("run.photons", write => {
+    var recorder = PhotonRecorder()
+    for _ in 0..1_000_000 { write(recorder.add([:scatter, :scatter, :absorb])) }
+    write(recorder.finish())
+  })
+
+  // Play them back a block at a time.
+  var file = io.reader("run.photons"), absorbed = 0
+  photons.play_photons(() => file.next(), block => {
+    for number in 0..block.count() { absorbed += Int(block.at(number).last() == Event.absorb) }
+  })
+
+  // Or ask for ten from number 700,000, which only decodes the block that has them.
+  file = io.reader("run.photons")
+  range = photons.read_range(() => file.next(), 700_000, 10)
+  Console.print("{absorbed} of {range.total_photons} photons were absorbed")
+  Console.print("photon 700,000 had {range.photons.at(0).size} events")
+}
+```
+
+| For | Write with | Read with |
+|-|-|-|
+| Any number of photons, in fixed memory | `PhotonRecorder` | `play_photons`, or `read_range` for some of them |
+| A recording that fits in memory | `encode_photons` | `decode_photons`, or `decode_range` for some of them |
+| One of the blocks that `split_blocks` gives | | `decode_photon_block` |
+
+Photons go in and come out as a `Photons`, which keeps their events end to end. `play`, `decode` and `decode_block` take a photon recording or its blocks too, and give just the events. Asking for the photons of a block without ends is refused as `no_photon_ends`.
+
+**Ends cost their entropy, given each event's kind,** and from 22 to 43 bytes a block. That can be far more than the events do:
+
+| Photons | Without ends | With ends |
+|-|-|-|
+| A million that end at their first absorb or reflect | 858,780 bytes | 859,309 bytes |
+| The demo's billion, which end by a coin toss, at about a bit an event | 66.7 MB | 302.2 MB |
+
+As with a rare event, a rare end takes at least one slot. So a kind that ends some of its photons and not others costs at least about 0.0004 bits an event.
+
+The format is described at the top of block.stet, ends.stet, bit_stream.stet, tables.stet and recording.stet, in coder/.
 
 ## The demo
 It makes up photons, with about two events each.
@@ -49,6 +95,12 @@ It makes up photons, with about two events each.
     tmp/fog check 1000000000 < tmp/billion.photons
 
 That's 1.94 billion events in 66.7 MB, which is within 0.1% of their entropy. `record` makes up the events and encodes them, `play` decodes them and counts each kind, and `check` makes them up again and compares each one. A kind that occurs takes at least one slot, so a block that has all three costs about 0.0007 bits an event at the least, however lopsided it is.
+
+These keep the photons' ends, print how many absorbed photons had each number of scatters, and print ten photons. A photon counts as absorbed if its last event is an absorb.
+
+    tmp/fog record-ends 1000000000 > tmp/whole.photons
+    tmp/fog scatters < tmp/whole.photons
+    tmp/fog range 700000000 10 < tmp/whole.photons
 
 ## Speed and memory
 bench/main.stet records a billion photons to a file and plays them back, counting every event. That's two billion events, mostly at 96% scatters, with a tenth of them at 99.9% and a tenth at 80%. These are the best times on a shared four-core Xeon, where some runs took half as long again:
@@ -68,8 +120,18 @@ About 2.1 s of each recording is the benchmark making up its photons. One core t
 
 Events wait in two bits each (packed.stet). In a large block where one kind has more than about 92% of them, both directions skip over its runs (runs.stet and skipper.stet). Otherwise they step through every event, and the bytes are the same either way.
 
+Ends take more time than events do. These are for a billion photons on a slower machine, where the first table's first row took 6.2 s and 0.84 s:
+
+| With ends | Time | Peak memory |
+|-|-|-|
+| The benchmark records them a photon at a time | 14 s | under 50 MB |
+| The benchmark plays them | 5.1 s | under 50 MB |
+| The demo makes them up, and records them half a million at a time | 9.8 s | 124 MB, mostly its made-up photons |
+| The demo plays them, and counts their scatters | 8.5 s | 42 MB |
+| The demo reads ten of them | 0.11 s | 10 MB |
+
 ## What's proved
-These hold for every input. coder/meaning.stet says which bytes are a block or a recording and what their events are, and coder/stream.stet does the same for a bit stream. The laws that join several calls are in proved.stet.
+These hold for every input. coder/meaning.stet says which bytes are a block or a recording and what their events and photons are. stream.stet does the same for a bit stream, and marking.stet and cutting.stet for the ends. The laws that join several calls are in proved.stet.
 
 **You get back what you recorded.**
 - `decode_block` returns precisely the events that `encode_block` was given, in order, and `decode` those that `encode` was given, at any block size.
@@ -78,6 +140,13 @@ These hold for every input. coder/meaning.stet says which bytes are a block or a
 - `split_blocks` gives a recording's blocks. Each decodes with no other, and between them they have its events.
 - Skipping is the same as stepping. The encoder writes the same bits either way, and the decoder accepts the same streams and finds the same events.
 
+**You get back the photons that you recorded.**
+- `decode_photons` returns precisely the photons that `encode_photons` or a PhotonRecorder was given, in order, each with its own events, at any block size and however they were handed in. The readers of events give just their events.
+- If `play_photons` succeeds, it has read a whole photon recording and visited precisely its photons, in order. It only refuses bytes that aren't a photon recording.
+- `decode_photon_block` gives a block's photons with no other block.
+- Wherever `decode_photons` succeeds, so does `decode_range` under the same limit. It gives precisely the photons that have those numbers, and the right totals.
+- If `read_range` succeeds on a photon recording, it gives those same photons and totals. It never refuses one as damaged.
+
 **The table is right.**
 - A block's events are counted exactly, and the normalised counts fill the table exactly.
 - Any event that occurs gets a slot in its block's table, and each kind has just its share of the slots.
@@ -85,31 +154,36 @@ These hold for every input. coder/meaning.stet says which bytes are a block or a
 - The decoder undoes each of the encoder's moves, and no move sheds more than 12 bits.
 
 **Damage is refused.**
-- `decode_block` accepts only bytes that have a possible header, the size and the CRC-32 that they state, and a bit stream that ends exactly with its last event. `decode` accepts only such blocks, followed by the right end mark and nothing else. `split_blocks` checks all of that but the bit streams.
+- `decode_block` accepts only bytes that have a possible header, the size and the CRC-32 that they state, and a bit stream that ends exactly with its last event. `decode` accepts only such blocks, followed by the right end mark and nothing else. `split_blocks` checks all of that but the bit streams. None of those decodes the bit streams of a photon block's ends.
+- Every reader of a recording's photons succeeds only if each block has ends, a possible header and the right checksum, the end mark is right and nothing follows. That goes for a range too, whichever photons it asks for.
 - If a block is accepted, then it's refused when it's cut short anywhere, or has any one byte changed. A recording is refused when it's cut short anywhere.
-- `decode` never returns more than `max_events` events.
+- `decode`, `decode_photons`, `decode_range` and `read_range` never return more than `max_events` events.
 
 **Nothing crashes, short of running out of memory.**
 - `decode_block`, `decode` and `split_blocks` end without a panic on any bytes. So do `encode` and a Recorder on any events, and `encode_block` on up to 16,777,216.
-- No index in the package's code goes out of range, and no sum overflows. That includes the code of `play`.
+- `decode_photon_block`, `decode_photons` and `decode_range` end without a panic on any bytes too, as do `encode_photons` and a PhotonRecorder on any photons.
+- No index in the package's code goes out of range, and no sum overflows. That includes the code of `play`, `play_photons` and `read_range`.
 
 **What's held doesn't grow with the recording.**
 - Between calls, a Recorder's waiting blocks have at most 16,777,216 events, and it has at most 8,192 others.
-- `play` buffers less than 25.2 MB of bytes besides the latest piece. At most 16 blocks wait to be decoded, with at most 16,777,216 events between them.
+- A PhotonRecorder's full blocks have fewer than 16,777,216 events between calls, and the one that it's filling has at most that many.
+- `play`, `play_photons` and `read_range` buffer less than 25.2 MB of bytes besides the latest piece. At most 16 blocks wait to be played, with at most 16,777,216 events between them.
 
 ### Where the proofs stop
-- `play` calls your closures, so it isn't proved to end, and a panic in one of them is yours. Its claims are about a record of what it read and visited (`History`, in player.stet). That every call goes through that record, and that a refusal is passed on to you, is only tested.
+- `play`, `play_photons` and `read_range` call your closures, so they aren't proved to end, and a panic in one of those is yours. Their claims are about a record of what they read and visited (`Source`, and `History` in each player). That every call goes through that record, and that a refusal or a range is passed on to you, is only tested.
 - The limits are on the lengths of those lists, and not on the memory that's allocated. A new list that grew wouldn't break them. `bench/memory.sh`, which is run by hand, compares the real peaks for a small run and a large one.
 - The proofs rely on the compiler and on the claims of Stet's libraries, such as its CRC-32. They take a parallel loop to give what a plain one would.
 
 ## What's only tested
 - That a recording is refused if it has a flipped bit, or has blocks missing, repeated or out of order. The last three rest on a CRC, so they can't hold for every recording.
 - Which problem and offset a refusal names.
-- What `play` has visited when it refuses a block: every block before that one, and no other. Blocks that are missing, repeated or out of order only show at the end mark, after all that are there have been visited.
+- What `play` or `play_photons` has visited when it refuses a block: every block before that one, and no other. Blocks that are missing, repeated or out of order only show at the end mark, after all that are there have been visited.
 - That a Recorder writes the very bytes that `encode` does, that each block but the last has the size that was asked for, and that one core writes the same bytes as several.
+- Which photons go in which block, and that the bytes don't depend on how they were handed in.
+- That a range decodes only the blocks that hold its photons, and that `read_range` doesn't refuse one that's within its `max_events`.
 - That the slots are spread evenly, and that the bytes are those of a plain textbook coder.
 - That a billion photons give the same bytes as they did before the package was tuned, so older recordings still play.
-- That another program can add the package and release the example above. That's `slow/installs.sh`, which is run by hand.
-- How well it compresses. Time and memory were measured by hand.
+- That another program can add the package and release the examples above. That's `slow/installs.sh`, which is run by hand.
+- How well it compresses, and what ends cost. Time and memory were measured by hand.
 
-The only checks that can panic at run time are on your arguments. `encode_block` takes at most 16,777,216 events, a block size is from 1 to 16,777,216, and `max_events` can't be negative.
+The only checks that can panic at run time are on your arguments. `encode_block` takes at most 16,777,216 events, a block size or a photon's length is from 1 to 16,777,216, and `max_events`, `first` and `count` are from 0 to 2^56. A `Photons` has to have the photons that you ask it for, and the bounds that you make one from have to run from 0 to its number of events.

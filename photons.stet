@@ -36,8 +36,8 @@ pub type BlockEvents = recording.BlockEvents
 pub type Recorder = recorder.Recorder
 
 // A list of whole photons, each of from 1 to max_block_events events. Make one with `Photons.of`,
-// or with `Photons()` and `push`. Read it with `count()` and `at(number)`, or `events` for them
-// all.
+// with `Photons.from_bounds`, or with `Photons()` and `push`. Read it with `count()` and
+// `at(number)`. Its `events` are those of all its photons, end to end.
 pub type Photons = photon_list.Photons
 
 // Makes a photon recording piece by piece, in fixed memory. `add` takes one photon, and `add_all`

@@ -1,5 +1,5 @@
 #!/bin/sh
-# Adds the package to a new program, and releases the README's example. Both prove its guards again,
+# Adds the package to a new program, and releases the README's examples. Both prove its guards again,
 # with less help from its claims than they get here, so they can fail when `stet prove` passes.
 # Run it from the package's folder. With nothing cached, it takes over a minute.
 set -e
@@ -9,8 +9,18 @@ trap 'rm -r "$work"' EXIT
 cd "$work"
 stet new . tool empty
 stet add "$package" fog/photons
-awk '/^```/ { inside = /stet/; next } inside' "$package/README.md" > src/main.stet
 rm -f src/*.tests
-stet needs src/main.stet --fix
-stet release
+
+# Releases the README's example that has this number.
+release() {
+  awk -v wanted="$1" '/^```/ { inside = /stet/ && ++seen == wanted; next } inside' \
+    "$package/README.md" > src/main.stet
+  stet needs src/main.stet --fix
+  stet release
+}
+
+release 1
 test "$(out/main)" = "1000000 photons were absorbed"
+release 2
+test "$(out/main)" = "1000000 of 1000000 photons were absorbed
+photon 700,000 had 3 events"
