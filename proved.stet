@@ -218,12 +218,6 @@ pub proof fn photons_need_every_block(bytes: [u8], first: Size, count: Size, max
       or photons.decode_photons(bytes, max_events) succeeds {
     is_sealed(bytes, 0) and every block in blocks_in(bytes) { meaning.has_ends(block) }
   }
-
-  prove every block in blocks_in(bytes) {
-    if is_photon_block(block) { meaning.has_ends(block) }
-  } by {
-    meaning.photons_fill_the_block(block)
-  }
 }
 
 // If a recording can be split, then no shorter part of it gives any photons.

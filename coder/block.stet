@@ -78,10 +78,7 @@ pub fn encode_packed(take events: Packed) -> List<u8> {
   claim never panics
 
   (size, coded) = (events.size, Coded.of(events))
-  bytes = framed(size, coded, [], events.into_buffer())
-  proof unfold is_block(bytes)
-  proof unfold block_events(bytes)
-  bytes
+  framed(size, coded, [], events.into_buffer())
 }
 
 pub fn encode_marked(marked: Marked) -> List<u8> {
@@ -91,7 +88,6 @@ pub fn encode_marked(marked: Marked) -> List<u8> {
   bytes = framed(marked.events.size, coded, ends, [])
   proof unfold is_block(bytes)
   proof unfold block_events(bytes)
-  proof unfold is_photon_block(bytes)
   proof unfold block_photons(bytes)
   bytes
 }
@@ -141,7 +137,6 @@ pub fn decode(bytes: [u8]) -> List<Event> fails Problem {
   claim terminates
 
   proof unfold is_block(bytes)
-  proof unfold block_events(bytes)
   block = read(bytes)
   if block.size < bytes.size { fail :trailing_bytes }
   block.coded.decode_list(block.event_count) else fail :bad_bit_stream
@@ -244,9 +239,6 @@ pub fn Block.decode_marked(self, take room: Room) -> Marked fails Problem {
   claim succeeds == is_photon_block(@bytes)
   claim if succeeds { result.photons() == block_photons(@bytes) }
 
-  proof if is_photon_block(@bytes) { meaning.photons_fill_the_block(@bytes) }
-  proof unfold is_photon_block(@bytes)
-  proof unfold block_photons(@bytes)
   ends = @ends else fail :no_photon_ends
   var events = take room.events
   @decode_packed(edit events)
@@ -260,8 +252,6 @@ pub fn Block.decode_into(self, edit events: [Event]) fails Problem {
   claim never panics
   claim terminates
 
-  proof unfold is_block(@bytes)
-  proof unfold block_events(@bytes)
   if not @coded.decode_into(edit events) { fail :bad_bit_stream }
 }
 
@@ -270,7 +260,5 @@ pub fn Block.decode_packed(self, edit events: Packed) fails Problem {
   claim if succeeds { events.contents == block_events(@bytes) }
   claim never panics
 
-  proof unfold is_block(@bytes)
-  proof unfold block_events(@bytes)
   if not @coded.decode_packed(@event_count, edit events) { fail :bad_bit_stream }
 }

@@ -66,12 +66,6 @@ pub fn Coded.of(events: Packed) -> Coded {
 proof fn wide_moves_are_rare(count: EventCount, slots: SlotCount, all: EventCount) {
   require count * 4096 <= (slots + 2) * all
   claim 12 * count * tables.widest(slots) <= 48 * count + 7 * all
-
-  prove if slots < 256 {
-    count * 4096 <= 257 * all and count * tables.widest(slots) <= 13 * count
-  }
-
-  prove if slots >= 256 { count * tables.widest(slots) <= 4 * count }
 }
 
 // Calls visit with the events in order, a few thousand at a time, and with where those start.

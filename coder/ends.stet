@@ -134,7 +134,6 @@ simd fn gather(events: [Event], marks: [Mark], kind: Event, count: EventCount) -
   var of_kind = List.filled(count, goes_on)
   each_place(events, kind, (number, at) => {
     invariant of_kind.size == count and are_paired(events, marks, kind, of_kind, number)
-    invariant marks.has(:reflect) or every mark in of_kind { mark != Event.reflect }
 
     of_kind[as_index(number, of_kind.size)] = marks[at]
   })
@@ -155,7 +154,6 @@ simd fn spread(of_kind: [Mark], events: [Event], kind: Event, edit marks: [Mark]
   proof places.numbers_differ(events, kind)
   each_place(events, kind, (number, at) => {
     invariant are_paired(events, marks, kind, of_kind, number)
-    invariant every i, event in events { event == kind or marks[i] == (old marks)[i] }
 
     marks[at] = of_kind[as_index(number, of_kind.size)]
   })
@@ -179,8 +177,6 @@ fn Ends.bytes(self, event_count: ProofOnly<Int>) -> List<u8> {
   bytes.extend(scatter.stream())
   bytes.extend(absorb.stream())
   bytes.extend(reflect.stream())
-  prove header.is_in(bytes)
-  proof unfold marking_of(bytes)
   bytes
 }
 
@@ -258,7 +254,6 @@ pub fn Ends.read(header: Header, bytes: [u8]) -> Ends {
   proved require header.is_in(bytes)
   claim marking_of(bytes) == result.marking() and result.photon_count == bytes.load_le32(0)
 
-  proof unfold marking_of(bytes)
   [scatter, absorb, reflect] = header.entries
   absorb_at = header_size + Int(scatter.stream_size)
   reflect_at = absorb_at + Int(absorb.stream_size)

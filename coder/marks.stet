@@ -87,8 +87,6 @@ pub inline fn Marker.add(edit self, photon: [Event]) {
   }
 
   @marks[end - 1] = ends_here
-  prove @events[..end] == (old @events)[..start] + photon
-  prove @marks[..end] == (old @marks)[..start] + marks_for(photon.size)
   @size = end
   @photon_count += 1
   @photons = proof_only(@photons + [photon])
@@ -127,11 +125,7 @@ fn mark_ends(photons: Photons, start: Size, end: Size, edit marks: [Mark]) {
     invariant 0 <= done <= marks.size and marks[..done] == marks_of(photons.lists()[start..number])
     invariant every i in done..marks.size { marks[i] == goes_on }
 
-    proof cutting.bounds_rise(photons.bounds, number + 1, end)
-    spec (before, photon) = (marks[..done], photons.lists()[number])
     marks[photons.bounds[number + 1] - origin - 1] = ends_here
-    prove marks[..done + photon.size] == before + marks_for(photon.size)
-    prove photons.lists()[start..number + 1] == photons.lists()[start..number] + [photon]
   }
 }
 

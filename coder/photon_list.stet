@@ -27,12 +27,7 @@ pub fn Photons.of(lists: [List<Event>]) -> Photons {
   claim result.lists() == lists
 
   var photons = Photons()
-  for i, photon in lists {
-    invariant photons.lists() == lists[..i]
-
-    photons.push(photon)
-  }
-
+  for photon in lists { photons.push(photon) }
   photons
 }
 
@@ -42,10 +37,6 @@ pub fn Photons.from_bounds(take events: List<Event>, take bounds: List<Size>) ->
   require bounds.first() == 0, bounds.last() == events.size
   require every i in 1..bounds.size { 1 <= bounds[i] - bounds[i - 1] <= max_block_events }
   claim result.events == events and result.lists() == cut(events, bounds)
-
-  prove every i in 0..bounds.size { bounds[i] <= events.size } by {
-    cutting.bounds_rise(bounds, i, bounds.size - 1)
-  }
 
   Photons { events, bounds }
 }
@@ -65,7 +56,6 @@ pub fn Photons.push(edit self, photon: [Event]) {
   require 1 <= photon.size <= max_block_events
   claim @lists() == (old self).lists() + [photon]
 
-  proof cutting.one_more_is_cut(@events, @bounds, photon)
   @events.extend(photon)
   @bounds.push(@events.size)
 }
@@ -81,11 +71,8 @@ pub fn Photons.extend(edit self, other: Photons, start: Size, end: Size) {
   for number in start..end {
     spec done = @events[..other.bounds[number] + shift]
 
-    invariant other.bounds[start] <= other.bounds[number] <= other.bounds[end]
-    invariant are_bounds(@bounds, done.size)
     invariant cut(done, @bounds) == (old self).lists() + other.lists()[start..number]
 
-    proof cutting.bounds_rise(other.bounds, number + 1, end)
     proof cutting.one_more_is_cut(done, @bounds, other.lists()[number])
     prove done + other.lists()[number] == @events[..other.bounds[number + 1] + shift]
     @bounds.push(other.bounds[number + 1] + shift)

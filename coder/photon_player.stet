@@ -49,7 +49,6 @@ fn play_noting<E>(
 
     next = source.next(next_piece)
     proof refusals_stand(source)
-    prove every i, found in batch.blocks { source.blocks[played.size + i] == found.block.bytes }
     match take next {
       :block(found) => {
         if not has_room_for(batch.blocks, found) {

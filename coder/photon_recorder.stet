@@ -51,7 +51,6 @@ pub fn PhotonRecorder.add_all(edit self, photons: Photons) -> List<u8> {
 
   var bytes = List<u8>(), done: Size = 0
   while done < photons.count() {
-    invariant done <= photons.count() and @bytes() == (old self).bytes() + bytes
     invariant @photons() == (old self).photons() + photons.lists()[..done]
     decreases photons.count() - done
 

@@ -64,16 +64,11 @@ pub fn decode(input: [u8], first: Size, count: Size, max_events: Size) -> Range
   loop {
     spec rest = input[reader.offset..]
 
-    invariant reader.offset <= input.size and search.is_for(first, count, max_events)
     invariant is_sealed(input, 0) == is_sealed(rest, reader.seal)
     invariant blocks_in(input) == search.blocks + blocks_in(rest)
     decreases input.size - reader.offset
 
-    proof unfold is_sealed(rest, reader.seal)
-    proof unfold blocks_in(rest)
     found = reader.next(input[reader.offset..]) else break
-    prove blocks_in(input)
-      == (search.blocks + [found.block.bytes]) + blocks_in(input[reader.offset..])
     proof first_blocks_can_be_counted(search.blocks + [found.block.bytes], input)
     search.add(found)
   }

@@ -113,6 +113,7 @@ pub fn Source.finish<E>(edit self, next_piece: fn() -> List<u8>? fails E) fails 
     if not piece.is_empty() { fail trailing }
   }
 
+  // The end mark was the last thing in it, so it's a sealed recording of just these blocks.
   proof nothing_may_follow(self)
 }
 

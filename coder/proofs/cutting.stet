@@ -19,10 +19,7 @@ pub proof fn photons_join_up(events: [Event], bounds: [Int], start: Int, end: In
   claim bounds[end] - bounds[start] >= end - start
   claim joined(photons[start..end]) == events[bounds[start]..bounds[end]]
 
-  if start < end {
-    photons_join_up(events, bounds, start, end - 1)
-    prove photons[start..end] == photons[start..end - 1] + [photons[end - 1]]
-  }
+  if start < end { photons_join_up(events, bounds, start, end - 1) }
 }
 
 pub proof fn one_more_is_cut(events: [Event], bounds: [Int], photon: [Event]) {
@@ -43,7 +40,6 @@ pub proof fn marks_give_bounds(marks: [Mark]) {
   claim every i in 1..bounds.size { bounds[i - 1] < bounds[i] }
   claim if marks.last() == Event.absorb { bounds[bounds.size - 1] == marks.size }
 
-  unfold bounds_of(marks)
   if marks.size > 0 { marks_give_bounds(marks[..marks.size - 1]) }
 }
 
@@ -55,7 +51,6 @@ pub proof fn an_end_is_a_bound(marks: [Mark], at: Int) {
 
   claim number < bounds_of(marks).size and bounds_of(marks)[number] == at + 1
 
-  unfold bounds_of(marks)
   if at < marks.size - 1 { an_end_is_a_bound(marks[..marks.size - 1], at) }
 }
 
@@ -64,7 +59,6 @@ proof fn only_ends_are_bounds(marks: [Mark], size: Int) {
   decreases marks.size
   claim bounds_of(marks) == bounds_of(marks[..size])
 
-  unfold bounds_of(marks)
   if size < marks.size { only_ends_are_bounds(marks[..marks.size - 1], size) }
 }
 
@@ -82,11 +76,7 @@ pub proof fn cutting_undoes_marking(photons: [[Event]]) {
   if photons.last() is some(last) {
     earlier = photons[..photons.size - 1]
     cutting_undoes_marking(earlier)
-    prove photons == earlier + [last]
-    prove marks == marks_of(earlier) + marks_for(last.size) and events == joined(earlier) + last
     only_ends_are_bounds(marks[..marks.size - 1], marks_of(earlier).size)
-    unfold bounds_of(marks)
-    prove bounds_of(marks) == bounds_of(marks_of(earlier)) + [marks.size]
     one_more_is_cut(joined(earlier), bounds_of(marks_of(earlier)), last)
   }
 }

@@ -60,15 +60,9 @@ pub proof fn a_recording_is_its_blocks(bytes: [u8], seal: u32) {
   claim finishes(bytes, seal) == (is_sealed(bytes, seal) and are_all_blocks(blocks_in(bytes)))
   claim events_in(bytes) == events_of_all(blocks_in(bytes))
 
-  unfold blocks_in(bytes)
-  unfold finishes(bytes, seal)
-  unfold is_sealed(bytes, seal)
-  unfold events_in(bytes)
   if starts_with_block(bytes) {
     (first, others) = (bytes[..size_of(bytes)], bytes[size_of(bytes)..])
     a_recording_is_its_blocks(others, seal_after(seal, first))
-    prove blocks_in(bytes)[0] == first
-    prove every i, block in blocks_in(others) { blocks_in(bytes)[i + 1] == block }
   }
 }
 
@@ -81,8 +75,6 @@ pub proof fn blocks_are_found(blocks: [[u8]], rest: [u8]) {
 
   if blocks.last() is some(last) {
     earlier = blocks[..blocks.size - 1]
-    prove blocks == earlier + [last]
-    prove joined(blocks) + rest == joined(earlier) + (last + rest)
     blocks_are_found(earlier, last + rest)
     a_block_is_found(last, rest, seal_of(earlier))
   }
@@ -92,12 +84,6 @@ proof fn a_block_is_found(block: [u8], rest: [u8], seal: u32) {
   require is_well_formed(block)
   claim is_sealed(block + rest, seal) == is_sealed(rest, seal_after(seal, block))
   claim blocks_in(block + rest) == [block] + blocks_in(rest)
-
-  prove size_of(block + rest) == block.size
-  prove (block + rest)[..block.size] == block and (block + rest)[block.size..] == rest
-
-  unfold blocks_in(block + rest)
-  unfold is_sealed(block + rest, seal)
 }
 
 // A photon block's photons have just its events, and are as many as its header says.
@@ -108,9 +94,6 @@ pub proof fn photons_fill_the_block(bytes: [u8]) {
   claim joined(block_photons(bytes)) == block_events(bytes)
 
   unfold is_photon_block(bytes)
-  unfold is_block(bytes)
-  unfold block_photons(bytes)
-  unfold marking_of(ends_of(bytes))
   if marking_of(ends_of(bytes)) is some(marking) {
     events = block_events(bytes)
     bounds = cutting.bounds_of(marking.marks(events))
@@ -136,7 +119,6 @@ proof fn photons_fill_the_blocks(blocks: [[u8]]) {
   claim photons_of_all(blocks).size <= events_of_all(blocks).size
 
   if blocks.last() is some(last) {
-    prove blocks == blocks[..blocks.size - 1] + [last]
     photons_fill_the_blocks(blocks[..blocks.size - 1])
     photons_fill_the_block(last)
   }

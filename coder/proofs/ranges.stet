@@ -28,6 +28,4 @@ proof fn one_more_block(blocks: [[u8]], block: [u8], first: Size, count: Size) {
 proof fn first_blocks_can_be_counted(blocks: [[u8]], bytes: [u8]) {
   require blocks.is_prefix_of(blocks_in(bytes))
   claim if can_be_counted(blocks_in(bytes)) { can_be_counted(blocks) }
-
-  prove blocks_in(bytes) == blocks + blocks_in(bytes)[blocks.size..]
 }

@@ -11,7 +11,6 @@ pub proof fn blocks_come_first(source: Source, whole: [u8]) {
   claim is_sealed(whole, 0) == is_sealed(rest, seal_of(source.blocks))
   claim blocks_in(whole) == source.blocks + blocks_in(rest)
 
-  prove whole == joined(source.blocks) + rest
   meaning.blocks_are_found(source.blocks, rest)
 }
 
@@ -31,10 +30,6 @@ proof fn refusal_is_right(source: Source, rest: [u8]) {
     if source.could_be(whole) { not is_sealed(whole, 0) }
   } by {
     blocks_come_first(source, whole)
-    more = whole[start..]
-    prove rest.is_prefix_of(more)
-    prove not recording.has_next(more, seal)
-    unfold is_sealed(more, seal)
   }
 }
 
@@ -56,7 +51,6 @@ proof fn nothing_may_follow(source: Source) {
     if source.could_be(whole) and whole.size > start + 5 { not is_sealed(whole, 0) }
   } by {
     blocks_come_first(source, whole)
-    unfold is_sealed(whole[start..], seal)
   }
 }
 
@@ -77,15 +71,11 @@ pub proof fn refusals_stand(source: Source) {
   } by {
     blocks_come_first(source, whole)
     meaning.a_recording_is_its_blocks(whole, 0)
-    prove every i, bytes in source.blocks { blocks_in(whole)[i] == bytes }
   }
 
   prove every whole: List<u8> {
     if source.could_be(whole) and is_photon_recording(whole) {
       meaning.are_photon_blocks(source.blocks)
     }
-  } by {
-    blocks_come_first(source, whole)
-    prove every i, bytes in source.blocks { blocks_in(whole)[i] == bytes }
   }
 }
