@@ -1,7 +1,7 @@
 # Notes
 
 ## Open questions about the spec
-- Should the readers of events decode a photon block's ends, just to check them? Here they check its whole header and its checksum, and skip the ends' bit streams, which take most of the time. So ends that were forged, with a checksum to match, are only refused by a call that wants that block's photons.
+None.
 
 ## Rules that must always hold
 1. I get back precisely the events that I recorded, in order, even if a block is empty, holds one kind of event or doesn't divide by four.
@@ -14,16 +14,20 @@
 8. I get back precisely the photons that I recorded, in order, each with its own events, and none merged or split.
 9. A range gives precisely the photons that have those numbers when I read the whole recording.
 10. A photon recording that's cut short or fails a checksum is refused by every reader, and no bytes crash one.
+11. A joined recording gives precisely its parts' events, in order, and precisely their photons if they all have ends.
+12. The joined bytes are the same whether the parts were in memory or came in pieces of any size.
+13. Joining never makes a damaged recording look sound.
 
 ## Other rules
 - A recording of events is cut into blocks by their number, so one photon's events may be in two blocks. Only a photon recording says where a photon ends.
-- A recording's bytes depend only on its events or photons and its block size, and not on how they were handed in.
+- A recording's bytes depend only on its events or photons and its block size, and not on how they were handed in. A joined recording's depend only on its parts' blocks, so a short block may be anywhere in it.
 - A recording that's cut between two blocks is refused, since it has no end mark. A block by itself needs no mark.
 - An empty block has no counts to normalise, so scatter gets the whole table.
 - A block without ends that's empty or has one kind of event takes 19 bytes. A recording of no events, or of no photons, is just its five-byte end mark.
-- Bytes after a block or a recording are refused, so two recordings can't just be joined.
+- Bytes after a block or a recording are refused, so two recordings can't just be put end to end. They have to be joined.
 - A block with a good checksum is still refused if its header is impossible, or its bit stream doesn't end exactly with its last event.
 - A photon block has at least one photon. Its photons are refused as a bad bit stream if they aren't as many as its header says, or its last event doesn't end one.
+- The readers of events check a photon block's header and checksum, but don't decode its ends. So ends that were forged, with a checksum to match, are only refused by a call that wants that block's photons.
 - A damaged block is refused for its damage, and a sound one without ends as having no photon ends, even if it's empty or outside the range that was asked for.
 - A range takes a `max_events` too, which only counts the events of the photons that it gives.
 - Giving `encode_block` more than 16,777,216 events is the caller's mistake, and panics.
@@ -33,3 +37,6 @@
 - Playing has no `max_events`, so its memory is limited but its time isn't. A caller can stop it by failing from the visitor.
 - At most 2^56 bytes are read from pieces, which is 72 petabytes. A longer recording is refused as cut short. A range counts at most 2^56 events, and refuses more as too many.
 - An empty piece isn't the end of the input. Only none is, so a source that ends with empty pieces is asked forever.
+- Joining checks each part's headers, checksums and end mark, and that nothing follows. It refuses the first part that fails, by its number from 0 and an offset within that part. No bytes at all are a part that's cut short.
+- Joining decodes nothing, so a bit stream that was forged with a checksum to match is copied, and is refused when the joined recording is read.
+- Joining from pieces hands over each block once it's checked, and the end mark once every part is. So what a failed join handed over is refused as cut short.
