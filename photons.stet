@@ -8,6 +8,7 @@ must only panic explicitly
 import system
 import ./coder/block
 import ./coder/events as counting
+import ./coder/joiner
 import ./coder/photon_list
 import ./coder/photon_player
 import ./coder/photon_recorder
@@ -25,6 +26,9 @@ pub type Problem = block.Problem
 // A problem in a recording, and the offset of the block that has it.
 pub type Damaged = recording.Damaged
 pub type TooManyEvents = recording.TooManyEvents
+
+// The number of a `part` that couldn't be joined, from 0, and how it's `damaged`.
+pub type DamagedPart = joiner.DamagedPart
 
 // How many events go in each block of a recording. It's 1,048,576 unless you choose. Smaller blocks
 // follow a changing fog more closely, but each costs up to 26 bytes, and the time to build a table.
@@ -173,4 +177,14 @@ pub fn decode_photon_block(bytes: [u8]) -> Photons fails Problem {
   claim terminates
 
   block.decode_photons(bytes)
+}
+
+// Returns one recording with every block of each part, in order and byte for byte. The parts may
+// have any block sizes, with ends or without. Nothing is decoded, but each part is checked as
+// split_blocks would, since the new end mark would hide a block that one had lost.
+pub fn join(parts: [[u8]]) -> List<u8> fails DamagedPart {
+  claim never panics
+  claim terminates
+
+  joiner.join(parts)
 }

@@ -200,3 +200,58 @@ test "a recording of no photons is a recording of no events" {
   expect range_from_pieces(encode([]), 0, 1)
     == Range { photons: Photons(), total_photons: 0, total_events: 0 }
 }
+
+test "joined recordings give their events in the order that was asked for" {
+  (first, second) = (encode([:scatter, :scatter, :absorb]), encode([:reflect, :scatter]))
+  whole = join([first, second])
+  expect decode(whole) == [:scatter, :scatter, :absorb, :reflect, :scatter]
+  expect split_blocks(whole).size == 2
+  expect whole.size == first.size + second.size - 5
+  expect decode(join([second, first])) == [:reflect, :scatter, :scatter, :scatter, :absorb]
+}
+
+test "parts that end with a full block join into the very bytes of one recording" {
+  events: List<Event> = [:scatter, :absorb, :reflect, :scatter, :absorb, :absorb, :scatter]
+  (first, second) = (encode(events[..4], 2), encode(events[4..], 2))
+  expect join([first, second]) == encode(events, 2)
+}
+
+test "joined photons are numbered straight through" {
+  whole = join([
+    encode_photons(Photons.of(four_photons[..2]), 3),
+    encode_photons(Photons.of(four_photons[2..])),
+  ])
+
+  expect split_blocks(whole).size == 3
+  expect decode_photons(whole) == Photons.of(four_photons)
+  expect played_photons(whole) == Photons.of(four_photons)
+  range = Range { photons: Photons.of(four_photons[1..3]), total_photons: 4, total_events: 9 }
+  expect decode_range(whole, 1, 2) == range
+  expect range_from_pieces(whole, 1, 2) == range
+}
+
+test "empty recordings add nothing to a join, and one recording may be given twice" {
+  (empty, one) = (encode([]), encode_photons(Photons.of(four_photons), 5))
+  expect join([]) == ['E', 0, 0, 0, 0]
+  expect join([empty, empty, empty]) == ['E', 0, 0, 0, 0]
+  expect join([one]) == one
+  expect join([empty, one, empty]) == one
+  expect decode_photons(join([one, one])) == Photons.of(four_photons + four_photons)
+}
+
+test "a join of recordings with ends and without gives events, but no photons" {
+  (with_ends, without) = (encode_photons(Photons.of([[:scatter]])), encode([:absorb]))
+  whole = join([with_ends, without])
+  expect (with_ends.size, without.size, whole.size) == (46, 24, 65)
+  expect decode(whole) == [:scatter, :absorb]
+  expect played(whole) == [:scatter, :absorb]
+  expect_no_photons(whole, Damaged { offset: 41, problem: :no_photon_ends })
+}
+
+test "recordings that are just put end to end are still refused" {
+  bytes = encode_photons(Photons.of([[:scatter]])) + encode([:absorb])
+  trailing = Damaged { offset: 46, problem: :trailing_bytes }
+  expect (decode(bytes) fails Damaged(found)) and found == trailing
+  expect_same_refusal(bytes)
+  expect_no_photons(bytes, trailing)
+}

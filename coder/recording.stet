@@ -268,7 +268,7 @@ pub fn Writer.end_mark(self) -> List<u8> {
   claim is_recording(@bytes + result) and events_in(@bytes + result) == @events
   claim is_sealed(@bytes + result, 0) and blocks_in(@bytes + result) == @written
 
-  mark = concat([[end_tag], @seal.le_bytes()])
+  mark = end_mark(@seal)
   proof meaning.rest_follows(@bytes, @seal, @events, mark)
   proof meaning.blocks_are_found(@written, mark)
   proof meaning.a_recording_is_its_blocks(@bytes + mark, 0)
@@ -335,11 +335,13 @@ pub spec fn never_has_next(rest: [u8], seal: u32) -> Bool {
 }
 
 // A CRC of whole blocks wouldn't do, since each block's own CRC would cancel out its contents.
-fn sealed(seal: u32, bytes: [u8]) -> u32 {
+pub fn sealed(seal: u32, bytes: [u8]) -> u32 {
   claim result == seal_after(seal, bytes)
 
   crc.crc32(seal, bytes.last_items(block.checksum_size))
 }
+
+pub fn end_mark(seal: u32) -> List<u8> { concat([[end_tag], seal.le_bytes()]) }
 
 // What came of decoding a block for its photons. A refusal is kept until its turn, so that the
 // blocks before it can still be played.
