@@ -188,3 +188,17 @@ pub fn join(parts: [[u8]]) -> List<u8> fails DamagedPart {
 
   joiner.join(parts)
 }
+
+// The same as join, in a fixed amount of memory. For each part in turn, it calls next_piece with
+// that part's number, from 0, until that returns none. It calls write with each block once that's
+// checked, and with the end mark once every part is. Together that's just what join returns.
+//
+// If next_piece or write fails, so does the call, at once. What was written before a failure or a
+// refusal has no end mark, so it can't be taken for the whole run.
+pub fn join_pieces<E>(
+  part_count: Size,
+  next_piece: fn(Size) -> List<u8>? fails E,
+  write: fn([u8]) fails E,
+) fails DamagedPart | E {
+  joiner.join_pieces(part_count, next_piece, write)
+}

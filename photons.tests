@@ -214,6 +214,10 @@ test "parts that end with a full block join into the very bytes of one recording
   events: List<Event> = [:scatter, :absorb, :reflect, :scatter, :absorb, :absorb, :scatter]
   (first, second) = (encode(events[..4], 2), encode(events[4..], 2))
   expect join([first, second]) == encode(events, 2)
+
+  var pieces = [first.chunks(1), second.chunks(1)], whole = List<u8>()
+  join_pieces(2, part => copy (try pieces[part].next()), bytes => whole.extend(bytes))
+  expect whole == encode(events, 2)
 }
 
 test "joined photons are numbered straight through" {

@@ -5,6 +5,7 @@ import ./ranges
 import ./samples { Photon }
 
 type SmallBlock = Int where 1 <= it <= 12
+type PieceSize = Int where 1 <= it <= 300
 
 // What one machine recorded.
 data Run { photons: List<Photon>, block_events: SmallBlock, has_ends: Bool }
@@ -42,12 +43,49 @@ test "joining in two steps gives the same bytes as in one" (first: Run, second: 
   expect join([a, join([b, c])]) == join([a, b, c])
 }
 
+data Joined { bytes: List<u8>, refusal: DamagedPart? }
+
+// Each part has an empty piece at either end, and may only be asked for in its turn.
+fn joined_from_pieces(parts: [[u8]], piece_size: PieceSize) -> Joined {
+  var left = List<(Size, List<u8>?)>(), bytes = List<u8>()
+  for part, whole in parts {
+    for piece in [whole[..0]] + whole.chunks(piece_size).list() + [whole[..0]] {
+      left.push((part, copy piece))
+    }
+
+    left.push((part, none))
+  }
+
+  left.reverse()
+  join_pieces(
+    parts.size,
+    part => {
+      (owner, piece) = left.pop() else panic("asked for a piece after the last")
+      if part != owner { panic("asked for part {part} during part {owner}") }
+      piece
+    },
+    more => bytes.extend(more),
+  ) catch refusal {
+    return Joined { bytes, refusal }
+  }
+
+  expect left.is_empty()
+  Joined { bytes, refusal: none }
+}
+
+test "the bytes are the same from pieces of any size" (runs: List<Run>, piece_size: PieceSize) {
+  owned = runs.map(run => run.bytes())
+  parts = owned.map(part => part[..])
+  expect joined_from_pieces(parts, piece_size) == Joined { bytes: join(parts), refusal: none }
+}
+
 fn three_blocks(has_ends: Bool) -> List<u8> {
   photons = Photons.of(samples.photons_of_sizes([9, 8, 9]))
   if has_ends { photon_recorder.encode(photons, 9) } else { recording.encode(photons.events, 9) }
 }
 
-// Expects a bad part to be refused just as it would be by itself, wherever it comes.
+// Expects a bad part to be refused just as it would be by itself, wherever it comes. What's
+// written by then is the blocks before the damage, which no reader takes for a whole recording.
 fn expect_refused(bad: [u8], sound: [u8]) {
   var refusal: Damaged? = none
   _ = recording.split(bad) catch damaged { refusal = damaged }
@@ -56,6 +94,14 @@ fn expect_refused(bad: [u8], sound: [u8]) {
     var parts = [sound, sound, sound]
     parts[part] = bad
     expect (join(parts) fails found) and found == DamagedPart { part, damaged }
+
+    end = if damaged.problem == :trailing_bytes { damaged.offset - 5 } else { damaged.offset }
+    bytes = concat(List.filled(part, sound[..sound.size - 5]) + [bad[..end]])
+    expect recording.split(bytes) fails Damaged { problem: :cut_short, .. }
+    for piece_size in [1, 300] {
+      expect joined_from_pieces(parts, piece_size)
+        == Joined { bytes, refusal: DamagedPart { part, damaged } }
+    }
   }
 }
 
@@ -95,4 +141,52 @@ test "a forged bit stream isn't decoded, and is refused when the joined recordin
   whole = join([sound, samples.with_forged_block(recording.split(sound), 0)])
   expect (recording.decode(whole, no_limit) fails Damaged(damaged))
     and damaged == Damaged { offset: sound.size - 5, problem: :bad_bit_stream }
+}
+
+// Both closures note their calls here, as letters. It answers whether the call should fail.
+port Calls {
+  note(letter: Str) -> Bool
+}
+
+type FailingCall { number: Int, letters: Text = "" }
+
+FailingCall is Calls {
+  fn note(edit self, letter: Str) -> Bool {
+    @letters.add(letter)
+    @letters.size - 1 == @number
+  }
+}
+
+// A caller's closure may fail with a Damaged of its own, if it reads some other recording.
+const callers_failure = Damaged { offset: 12_345, problem: :bad_header }
+
+// Joins two parts, which each come as a block, a block, an end mark and none.
+fn join_noting_calls() {
+  bytes = recording.encode([:scatter, :absorb], 1)
+  var parts = [bytes.chunks(19), bytes.chunks(19)]
+  join_pieces(
+    2,
+    part => {
+      if Calls.note("r") { fail callers_failure }
+      copy (try parts[part].next())
+    },
+    _ => if Calls.note("w") { fail callers_failure },
+  )
+}
+
+const all_calls = "rwrwrrrwrwrrw"
+
+test "each block is written before more is read, and the end mark last of all" {
+  var calls = FailingCall { number: -1 }
+  with Calls = edit calls { join_noting_calls() }
+  expect calls.letters == all_calls
+}
+
+test "a failure to read or to write is passed on as it is, and nothing is called after it" {
+  var calls = FailingCall { number: each(0..all_calls.size) }
+  with Calls = edit calls {
+    expect (join_noting_calls() fails Damaged(found)) and found == callers_failure
+  }
+
+  expect calls.letters == all_calls[..calls.number + 1]
 }

@@ -93,6 +93,11 @@ pub fn Source.next<E>(edit self, next_piece: fn() -> List<u8>? fails E) -> Next 
   }
 }
 
+// Returns the bytes of the block that `next` has just given.
+pub fn Source.last_block(self, found: Found) -> [u8] {
+  @buffer.accepted().last_items(found.block.size)
+}
+
 // Checks that nothing follows the end mark.
 pub fn Source.finish<E>(edit self, next_piece: fn() -> List<u8>? fails E) fails Damaged | E {
   proved require @has_accepted(5)
@@ -137,6 +142,9 @@ type Buffer {
   // However long the recording is, it has less than a block besides the latest piece.
   claim @bytes.size - @last_piece_size < block.max_size <= 25_200_000
   claim @offset <= @reader.offset <= @offset + @bytes.size <= recording.max_size
+
+// The bytes that have been accepted since the latest piece came.
+fn Buffer.accepted(self) -> [u8] { @bytes[..@reader.offset - @offset] }
 
 // The bytes that haven't been accepted yet.
 fn Buffer.rest(self) -> [u8] { @bytes[@reader.offset - @offset..] }
