@@ -26,6 +26,7 @@ fn main() {
   events.extend([:scatter, :absorb, :reflect])
   check_recording(events, max_block_events)
   check_recording(events, 5_000_001)
+  check_join(even)
 
   for photon in samples {
     check_photons(Photons.of([[:scatter], photon, [:absorb]]), 1 << 20, 3)
@@ -48,6 +49,18 @@ fn check_recording(events: [Event], block_events: photons.BlockEvents) {
   var pieces = bytes.chunks(65_536), played = List<Event>()
   photons.play(() => copy (try pieces.next()), block => played.extend(block))
   if played != events { panic("play gave other events") }
+}
+
+// The largest block is joined between two of the smallest.
+fn check_join(events: [Event]) {
+  (small, large) = (photons.encode([:absorb]), photons.encode(events, max_block_events))
+  var parts = [small.chunks(1), large.chunks(1), small.chunks(1)], whole = List<u8>()
+  photons.join_pieces(3, part => copy (try parts[part].next()), bytes => whole.extend(bytes))
+  if whole != photons.join([small, large, small]) { panic("join_pieces differs from join") }
+
+  var played = List<Event>(), pieces = whole.chunks(65_536)
+  photons.play(() => copy (try pieces.next()), block => played.extend(block))
+  if played != [Event.absorb] + events + [Event.absorb] { panic("the join has other events") }
 }
 
 fn check_photons(given: Photons, block_events: photons.BlockEvents, block_count: Int) {

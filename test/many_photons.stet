@@ -55,6 +55,29 @@ fn check_a_billion() {
   if photons.read_range(() => copy (try pieces.next()), first, 10) != range {
     panic("read_range differs from playing")
   }
+
+  check_three_copies(bytes, ten)
+}
+
+// Three copies of the billion join into one run, whose photons are numbered straight through.
+fn check_three_copies(bytes: [u8], ten: Photons) {
+  whole = photons.join([bytes, bytes, bytes])
+  if (bytes.size, whole.size) != (302_232_908, 906_698_714) { panic("other sizes were written") }
+
+  var parts = List.filled(3, bytes.chunks(65_536)), written = 0
+  photons.join_pieces(
+    parts.size,
+    part => copy (try parts[part].next()),
+    more => {
+      if not whole[written..].starts_with(more) { panic("join_pieces differs from join") }
+      written += more.size
+    },
+  )
+
+  if written != whole.size { panic("join_pieces stopped short") }
+
+  range = Range { photons: ten, total_photons: 3_000_000_000, total_events: 5_825_448_441 }
+  if photons.decode_range(whole, 2_700_000_000, 10) != range { panic("the third copy differs") }
 }
 
 // Sums up photons' sizes and last events in order, however they're grouped. billion.sh compares
