@@ -4,8 +4,8 @@
 import crc
 import ./coder/cutting
 import ./coder/meaning {
-  blocks_in, events_in, is_block, is_photon_block, is_photon_recording, is_recording, is_sealed,
-  photons_in, shares_of,
+  are_sealed, blocks_in, events_in, is_block, is_photon_block, is_photon_recording, is_recording,
+  is_sealed, photons_in, shares_of,
 }
 import ./coder/packed { Packed }
 import ./coder/tables
@@ -235,4 +235,62 @@ pub proof fn a_cut_recording_gives_no_photons(
   }
 
   if is_sealed(bytes, 0) { meaning.only_the_whole_is_sealed(bytes, 0, size) }
+}
+
+// Joining refuses just the parts that can't be split, and keeps all but their end marks.
+pub proof fn a_join_has_its_parts_blocks(parts: [[u8]]) {
+  claim (photons.join(parts) succeeds) == are_sealed(parts)
+  claim if photons.join(parts) returns whole {
+    is_sealed(whole, 0)
+      and blocks_in(whole) == parts.flat_map(part => blocks_in(part))
+      and whole[..whole.size - 5] == parts.flat_map(part => cutting.between(part, 0, part.size - 5))
+  }
+
+  if are_sealed(parts) {
+    meaning.a_join_is_its_parts(parts)
+    meaning.parts_are_their_blocks(parts)
+  }
+}
+
+// A joined recording gives precisely its parts' events, in order.
+pub proof fn a_join_gives_its_parts_events(parts: [[u8]]) {
+  spec events = parts.flat_map(part => events_in(part))
+
+  require every part in parts { is_recording(part) }
+  require events.size <= 1 << 56
+
+  claim photons.join(parts) returns whole
+    and photons.decode(whole, events.size) returns found
+    and found == events
+
+  prove every part in parts { is_sealed(part, 0) } by { meaning.a_recording_is_its_blocks(part, 0) }
+  meaning.a_join_is_its_parts(parts)
+}
+
+// And it gives precisely their photons, if they all have ends.
+pub proof fn a_join_gives_its_parts_photons(parts: [[u8]]) {
+  spec size = parts.flat_map(part => events_in(part)).size
+
+  require every part in parts { is_photon_recording(part) }
+  require size <= 1 << 56
+
+  claim photons.join(parts) returns whole
+    and photons.decode_photons(whole, size) returns found
+    and found.lists() == parts.flat_map(part => photons_in(part))
+
+  meaning.a_join_is_its_parts(parts)
+}
+
+// Joining never makes a damaged recording look sound, even one whose bit streams were forged.
+pub proof fn a_join_hides_no_damage(parts: [[u8]], max_events: Size) {
+  claim if photons.join(parts) returns whole and photons.decode(whole, max_events) succeeds {
+    every part in parts { is_recording(part) }
+  }
+
+  claim if photons.join(parts) returns whole
+      and photons.decode_photons(whole, max_events) succeeds {
+    every part in parts { is_photon_recording(part) }
+  }
+
+  if are_sealed(parts) { meaning.a_join_is_its_parts(parts) }
 }

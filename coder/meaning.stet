@@ -161,6 +161,19 @@ pub spec fn blocks_in(bytes: [u8]) -> [[u8]] {
   [bytes[..size_of(bytes)]] + blocks_in(bytes[size_of(bytes)..])
 }
 
+// Every block of each part, in order, and then one end mark for them all.
+pub spec fn join_of(parts: [[u8]]) -> [u8] {
+  joined(blocks_of_all(parts)) + end_mark_of(seal_of(blocks_of_all(parts)))
+}
+
+pub spec fn blocks_of_all(parts: [[u8]]) -> [[u8]] { parts.flat_map(part => blocks_in(part)) }
+
+pub spec fn are_sealed(parts: [[u8]]) -> Bool {
+  every part in parts { is_sealed(part, 0) }
+}
+
+pub spec fn end_mark_of(seal: u32) -> [u8] { [u8('E')] + seal.le_bytes() }
+
 pub spec fn seal_of(blocks: [[u8]]) -> u32 {
   last = blocks.last() else return 0
   seal_after(seal_of(blocks[..blocks.size - 1]), last)

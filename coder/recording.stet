@@ -341,7 +341,12 @@ pub fn sealed(seal: u32, bytes: [u8]) -> u32 {
   crc.crc32(seal, bytes.last_items(block.checksum_size))
 }
 
-pub fn end_mark(seal: u32) -> List<u8> { concat([[end_tag], seal.le_bytes()]) }
+pub fn end_mark(seal: u32) -> List<u8> {
+  claim result == meaning.end_mark_of(seal) and result.size == 5
+  claim starts_with_end_mark(result, seal)
+
+  concat([[end_tag], seal.le_bytes()])
+}
 
 // What came of decoding a block for its photons. A refusal is kept until its turn, so that the
 // blocks before it can still be played.

@@ -65,7 +65,9 @@ pub fn Source.next<E>(edit self, next_piece: fn() -> List<u8>? fails E) -> Next 
   proved require @has_accepted(0)
   claim if succeeds {
     match result {
-      :block(found) => @has_accepted(0) and @blocks == old @blocks + [found.block.bytes]
+      :block(found) => @has_accepted(0)
+        and @blocks == old @blocks + [found.block.bytes]
+        and @last_block(found) == found.block.bytes
       :end_mark => @has_accepted(5) and @blocks == old @blocks
       :refused(_) => @is_damaged() and @blocks == old @blocks
     }

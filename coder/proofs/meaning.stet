@@ -123,3 +123,54 @@ proof fn photons_fill_the_blocks(blocks: [[u8]]) {
     photons_fill_the_block(last)
   }
 }
+
+// Sealed bytes are their blocks, and then five bytes of end mark.
+pub proof fn blocks_fill_the_recording(bytes: [u8], seal: u32) {
+  require is_sealed(bytes, seal)
+  decreases bytes.size
+  claim bytes.size >= 5 and joined(blocks_in(bytes)) == bytes[..bytes.size - 5]
+  claim every block in blocks_in(bytes) { is_well_formed(block) }
+
+  if starts_with_block(bytes) {
+    (first, others) = (bytes[..size_of(bytes)], bytes[size_of(bytes)..])
+    blocks_fill_the_recording(others, seal_after(seal, first))
+  }
+}
+
+// A join has just its parts' blocks, so it has their events and their photons.
+pub proof fn a_join_is_its_parts(parts: [[u8]]) {
+  spec whole = join_of(parts)
+
+  require are_sealed(parts)
+
+  claim is_sealed(whole, 0) and blocks_in(whole) == blocks_of_all(parts)
+  claim is_recording(whole) == every part in parts { is_recording(part) }
+  claim is_photon_recording(whole) == every part in parts { is_photon_recording(part) }
+  claim events_in(whole) == parts.flat_map(part => events_in(part))
+  claim photons_in(whole) == parts.flat_map(part => photons_in(part))
+
+  parts_are_their_blocks(parts)
+  blocks_are_found(blocks_of_all(parts), end_mark_of(seal_of(blocks_of_all(parts))))
+  a_recording_is_its_blocks(whole, 0)
+}
+
+pub proof fn parts_are_their_blocks(parts: [[u8]]) {
+  spec blocks = blocks_of_all(parts)
+
+  require are_sealed(parts)
+  decreases parts.size
+
+  claim every block in blocks { is_well_formed(block) }
+  claim joined(blocks) == parts.flat_map(part => between(part, 0, part.size - 5))
+  claim are_all_blocks(blocks) == every part in parts { is_recording(part) }
+  claim are_photon_blocks(blocks) == every part in parts { is_photon_recording(part) }
+  claim events_of_all(blocks) == parts.flat_map(part => events_in(part))
+  claim photons_of_all(blocks) == parts.flat_map(part => photons_in(part))
+
+  if parts.last() is some(last) {
+    parts_are_their_blocks(parts[..parts.size - 1])
+    blocks_fill_the_recording(last, 0)
+    a_recording_is_its_blocks(last, 0)
+    prove blocks == blocks_of_all(parts[..parts.size - 1]) + blocks_in(last)
+  }
+}
