@@ -1,5 +1,5 @@
 # photons
-A Stet package that records a fog simulation's scatter, absorb and reflect events compactly, and plays them back exactly. If 96% of the events are scatters, each takes about 0.275 bits. It can also keep where each photon ends, and read any photons back by their numbers.
+A Stet package that records a fog simulation's scatter, absorb and reflect events compactly, and plays them back exactly. If 96% of the events are scatters, each takes about 0.275 bits. It can also keep where each photon ends, read any photons back by their numbers, and join recordings into one.
 
 It's a table-driven asymmetric numeral system (tANS) coder. It counts each block's events, normalises the counts to fill a table of 4,096 slots, and codes the events with four states that take turns over one bit stream. Blocks stand alone, and are coded on all cores.
 
@@ -86,6 +86,29 @@ As with a rare event, a rare end takes at least one slot. So a kind that ends so
 
 The format is described at the top of block.stet, ends.stet, bit_stream.stet, tables.stet and recording.stet, in coder/.
 
+## Joining recordings
+Files that are just put end to end are refused. Joining copies every block of each part, in order and byte for byte, and then writes one end mark for them all. Photons are numbered straight through. This example needs `may read first.photons, second.photons` and `may edit joined.photons`.
+
+```stet
+import io
+import fog/photons
+
+fn main() {
+  var files = [io.reader("first.photons"), io.reader("second.photons")]
+
+  // It asks for all the pieces of part 0, and then for those of part 1.
+  io.save_with("joined.photons", write => {
+    photons.join_pieces(files.size, part => files[part].next(), write)
+  })
+}
+```
+
+`join_pieces` takes any number of parts, in fixed memory. For recordings that are in memory, `photons.join([first, second])` returns the same bytes.
+
+The parts may have different block sizes, and may be joined recordings themselves. If some have no ends, the result gives all of their events, but asking it for photons is refused at its first block without ends.
+
+Nothing is decoded, but each part's headers, checksums and end mark are checked. A damaged part is refused as a `DamagedPart`, which has its number and the problem. If `join_pieces` is refused or a read or a write fails, what it had written has no end mark, so it can't be taken for the whole run.
+
 ## The demo
 It makes up photons, with about two events each.
 
@@ -130,6 +153,8 @@ Ends take more time than events do. These are for a billion photons on a slower 
 | The demo plays them, and counts their scatters | 8.5 s | 42 MB |
 | The demo reads ten of them | 0.11 s | 10 MB |
 
+Joining three copies of the demo's billion photons with their ends, which is 907 MB, takes 0.38 s in memory, where copying them takes 0.24 s. From files to a file it takes 0.55 s and under 2 MB, where `cat` takes 0.33 s. Each block also takes about 80 ns, so blocks of a hundred events take ten times as long as a copy.
+
 ## What's proved
 These hold for every input. coder/meaning.stet says which bytes are a block or a recording and what their events and photons are. stream.stet does the same for a bit stream, and marking.stet and cutting.stet for the ends. The laws that join several calls are in proved.stet.
 
@@ -147,6 +172,13 @@ These hold for every input. coder/meaning.stet says which bytes are a block or a
 - Wherever `decode_photons` succeeds, so does `decode_range` under the same limit. It gives precisely the photons that have those numbers, and the right totals.
 - If `read_range` succeeds on a photon recording, it gives those same photons and totals. It never refuses one as damaged.
 
+**A join has just what its parts had.**
+- `join` returns every block of each part, in order and byte for byte, and then the right end mark. It refuses just the parts that `split_blocks` would, and names the first of them.
+- Decoding a join of recordings gives precisely their events, in order, and precisely their photons if they all have ends.
+- If `decode` or `decode_photons` accepts a join, then each part was sound for it too.
+- If `join_pieces` succeeds, it has read each part to its end and written the very bytes that `join` returns, however the parts were cut into pieces. It only refuses a part that isn't a recording.
+- If `join_pieces` fails for any reason, the writes that succeeded don't make a whole recording.
+
 **The table is right.**
 - A block's events are counted exactly, and the normalised counts fill the table exactly.
 - Any event that occurs gets a slot in its block's table, and each kind has just its share of the slots.
@@ -160,17 +192,17 @@ These hold for every input. coder/meaning.stet says which bytes are a block or a
 - `decode`, `decode_photons`, `decode_range` and `read_range` never return more than `max_events` events.
 
 **Nothing crashes, short of running out of memory.**
-- `decode_block`, `decode` and `split_blocks` end without a panic on any bytes. So do `encode` and a Recorder on any events, and `encode_block` on up to 16,777,216.
+- `decode_block`, `decode`, `split_blocks` and `join` end without a panic on any bytes. So do `encode` and a Recorder on any events, and `encode_block` on up to 16,777,216.
 - `decode_photon_block`, `decode_photons` and `decode_range` end without a panic on any bytes too, as do `encode_photons` and a PhotonRecorder on any photons.
-- No index in the package's code goes out of range, and no sum overflows. That includes the code of `play`, `play_photons` and `read_range`.
+- No index in the package's code goes out of range, and no sum overflows. That includes the code of `play`, `play_photons`, `read_range` and `join_pieces`.
 
 **What's held doesn't grow with the recording.**
 - Between calls, a Recorder's waiting blocks have at most 16,777,216 events, and it has at most 8,192 others.
 - A PhotonRecorder's full blocks have fewer than 16,777,216 events between calls, and the one that it's filling has at most that many.
-- `play`, `play_photons` and `read_range` buffer less than 25.2 MB of bytes besides the latest piece. At most 16 blocks wait to be played, with at most 16,777,216 events between them.
+- `play`, `play_photons`, `read_range` and `join_pieces` buffer less than 25.2 MB of bytes besides the latest piece. At most 16 blocks wait to be played, with at most 16,777,216 events between them.
 
 ### Where the proofs stop
-- `play`, `play_photons` and `read_range` call your closures, so they aren't proved to end, and a panic in one of those is yours. Their claims are about a record of what they read and visited (`Source`, and `History` in each player). That every call goes through that record, and that a refusal or a range is passed on to you, is only tested.
+- `play`, `play_photons`, `read_range` and `join_pieces` call your closures, so they aren't proved to end, and a panic in one of those is yours. Their claims are about a record of what they read and visited or wrote (`Source`, and `History` in each player and the joiner). That every call goes through that record, and that a refusal or a range is passed on to you, is only tested.
 - The limits are on the lengths of those lists, and not on the memory that's allocated. A new list that grew wouldn't break them. `bench/memory.sh`, which is run by hand, compares the real peaks for a small run and a large one.
 - The proofs rely on the compiler and on the claims of Stet's libraries, such as its CRC-32. They take a parallel loop to give what a plain one would.
 
@@ -181,9 +213,10 @@ These hold for every input. coder/meaning.stet says which bytes are a block or a
 - That a Recorder writes the very bytes that `encode` does, that each block but the last has the size that was asked for, and that one core writes the same bytes as several.
 - Which photons go in which block, and that the bytes don't depend on how they were handed in.
 - That a range decodes only the blocks that hold its photons, and that `read_range` doesn't refuse one that's within its `max_events`.
+- That `join_pieces` asks for each part by its number, writes each block before it reads on, and passes on a failure to read or write at once.
 - That the slots are spread evenly, and that the bytes are those of a plain textbook coder.
 - That a billion photons give the same bytes as they did before the package was tuned, so older recordings still play.
 - That another program can add the package and release the examples above. That's `slow/installs.sh`, which is run by hand.
 - How well it compresses, and what ends cost. Time and memory were measured by hand.
 
-The only checks that can panic at run time are on your arguments. `encode_block` takes at most 16,777,216 events, a block size or a photon's length is from 1 to 16,777,216, and `max_events`, `first` and `count` are from 0 to 2^56. A `Photons` has to have the photons that you ask it for, and the bounds that you make one from have to run from 0 to its number of events.
+The only checks that can panic at run time are on your arguments. `encode_block` takes at most 16,777,216 events, a block size or a photon's length is from 1 to 16,777,216, and `max_events`, `first`, `count` and `part_count` are from 0 to 2^56. A `Photons` has to have the photons that you ask it for, and the bounds that you make one from have to run from 0 to its number of events.

@@ -21,6 +21,14 @@ release() {
 
 release 1
 test "$(out/main)" = "1000000 photons were absorbed"
+cp run.photons first.photons
 release 2
 test "$(out/main)" = "1000000 of 1000000 photons were absorbed
 photon 700,000 had 3 events"
+cp run.photons second.photons
+release 3
+out/main
+
+# The joined file has the blocks of both, and then one end mark.
+{ head -c -5 first.photons; head -c -5 second.photons; } > blocks
+head -c -5 joined.photons | cmp - blocks
