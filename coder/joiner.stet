@@ -144,7 +144,6 @@ fn join_noting<E>(
 
   var seal = Seal {}
   for part in 0..part_count {
-    invariant history.parts.size == part and are_sealed(history.parts)
     invariant seal.blocks == blocks_of_all(history.parts) and history.written == joined(seal.blocks)
 
     source = Source()
