@@ -156,26 +156,26 @@ Ends take more time than events do. These are for a billion photons on a slower 
 Joining three copies of the demo's billion photons with their ends, which is 907 MB, takes 0.38 s in memory, where copying them takes 0.24 s. From files to a file it takes 0.55 s and under 2 MB, where `cat` takes 0.33 s. Each block also takes about 80 ns, so blocks of a hundred events take ten times as long as a copy.
 
 ## What's proved
-These hold for every input. coder/meaning.stet says which bytes are a block or a recording and what their events and photons are. stream.stet does the same for a bit stream, and marking.stet and cutting.stet for the ends. The laws that join several calls are in proved.stet.
+These hold for every input, with the limits that are under "Where the proofs stop". The claims about several calls together are in proved.stet. They rest on a description of the format, which is in meaning.stet, stream.stet, marking.stet and cutting.stet, in coder/.
 
 **You get back what you recorded.**
 - `decode_block` returns precisely the events that `encode_block` was given, in order, and `decode` those that `encode` was given, at any block size.
 - So does `decode` for the bytes that a Recorder returned, however the events were handed in.
 - If `play` succeeds, it has read a whole recording and visited precisely its events, in order, however the bytes were cut into pieces. It only refuses bytes that aren't a recording.
-- `split_blocks` gives a recording's blocks. Each decodes with no other, and between them they have its events.
-- Skipping is the same as stepping. The encoder writes the same bits either way, and the decoder accepts the same streams and finds the same events.
+- Each block that `split_blocks` gives for a recording decodes with no other, and between them they have its events. That they have its photons too is only tested.
+- Skipping over runs of a common event changes only the speed. The encoder writes the same bits as it would without, and the decoder accepts the same streams and finds the same events.
 
 **You get back the photons that you recorded.**
 - `decode_photons` returns precisely the photons that `encode_photons` or a PhotonRecorder was given, in order, each with its own events, at any block size and however they were handed in. The readers of events give just their events.
 - If `play_photons` succeeds, it has read a whole photon recording and visited precisely its photons, in order. It only refuses bytes that aren't a photon recording.
 - `decode_photon_block` gives a block's photons with no other block.
 - Wherever `decode_photons` succeeds, so does `decode_range` under the same limit. It gives precisely the photons that have those numbers, and the right totals.
-- If `read_range` succeeds on a photon recording, it gives those same photons and totals. It never refuses one as damaged.
+- If `read_range` succeeds on a sound photon recording, it gives those same photons and totals. It never refuses one as damaged.
 
 **A join has just what its parts had.**
 - `join` returns every block of each part, in order and byte for byte, and then the right end mark. It refuses just the parts that `split_blocks` would, and names the first of them.
 - Decoding a join of recordings gives precisely their events, in order, and precisely their photons if they all have ends.
-- If `decode` or `decode_photons` accepts a join, then each part was sound for it too.
+- Joining hides no damage. If `decode` accepts a join, each part was a sound recording. If `decode_photons` does, each part's ends were sound too.
 - If `join_pieces` succeeds, it has read each part to its end and written the very bytes that `join` returns, however the parts were cut into pieces. It only refuses a part that isn't a recording.
 - If `join_pieces` fails for any reason, the writes that succeeded don't make a whole recording.
 
@@ -199,11 +199,13 @@ These hold for every input. coder/meaning.stet says which bytes are a block or a
 **What's held doesn't grow with the recording.**
 - Between calls, a Recorder's waiting blocks have at most 16,777,216 events, and it has at most 8,192 others.
 - A PhotonRecorder's full blocks have fewer than 16,777,216 events between calls, and the one that it's filling has at most that many.
-- `play`, `play_photons`, `read_range` and `join_pieces` buffer less than 25.2 MB of bytes besides the latest piece. At most 16 blocks wait to be played, with at most 16,777,216 events between them.
+- `play`, `play_photons`, `read_range` and `join_pieces` keep less than 25.2 MB in their input buffer, besides the latest piece.
+- At most 16 blocks wait to be played, with at most 16,777,216 events between them.
 
 ### Where the proofs stop
-- `play`, `play_photons`, `read_range` and `join_pieces` call your closures, so they aren't proved to end, and a panic in one of those is yours. Their claims are about a record of what they read and visited or wrote (`Source`, and `History` in each player and the joiner). That every call goes through that record, and that a refusal or a range is passed on to you, is only tested.
-- The limits are on the lengths of those lists, and not on the memory that's allocated. A new list that grew wouldn't break them. `bench/memory.sh`, which is run by hand, compares the real peaks for a small run and a large one.
+- `play`, `play_photons`, `read_range` and `join_pieces` call your closures, so they aren't proved to end, and a panic in one of those is yours. Their claims are about a log of what they read, visited and wrote, which exists only for the proof (`Source` and `History` in the code). It's only tested that they log every call of a closure, that they use your arguments as you gave them, and that they pass their result or refusal on to you.
+- A range doesn't decode the blocks that it skips, and believes their headers. If one was forged with a checksum to match, a range can give the wrong photons and totals without failing. `decode_photons` and `play_photons` check each count.
+- Total memory isn't proved, only the sizes that are listed above. Those leave out the block that's being visited, and the blocks and photons that `read_range` keeps for your range. Playing the largest photon blocks took about 220 MB, and a range of 100 million photons 1.1 GB. `bench/memory.sh`, which is run by hand, compares the real peaks for a small run and a large one.
 - The proofs rely on the compiler and on the claims of Stet's libraries, such as its CRC-32. They take a parallel loop to give what a plain one would.
 
 ## What's only tested
