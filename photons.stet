@@ -37,6 +37,8 @@ pub type BlockEvents = recording.BlockEvents
 
 // Makes a recording piece by piece, for events that won't all fit in memory. Write out what each
 // call of `add` returns, and then what `finish` does. Together that's just what encode returns.
+//
+// It holds back up to 16 blocks. `flush` returns those at once, and later events start a new block.
 pub type Recorder = recorder.Recorder
 
 // A list of whole photons, each of from 1 to max_block_events events. Make one with `Photons.of`,
@@ -46,7 +48,7 @@ pub type Photons = photon_list.Photons
 
 // Makes a photon recording piece by piece, in fixed memory. `add` takes one photon, and `add_all`
 // any number. Write out what each call returns, and then what `finish` does. Together that's just
-// what encode_photons returns.
+// what encode_photons returns. It has a `flush` too, as a Recorder does.
 pub type PhotonRecorder = photon_recorder.PhotonRecorder
 
 // Some `photons` of a recording, and the `total_photons` and `total_events` of all of it.

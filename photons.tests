@@ -259,3 +259,24 @@ test "recordings that are just put end to end are still refused" {
   expect_same_refusal(bytes)
   expect_no_photons(bytes, trailing)
 }
+
+test "a flush gives what's been recorded, and recording carries on in a new block" {
+  var recorder = Recorder()
+  expect recorder.add([:scatter, :scatter, :absorb]) == []
+  flushed = recorder.flush()
+  expect flushed.size == 26 and flushed == encode_block([:scatter, :scatter, :absorb])
+  expect recorder.flush() == []
+
+  var pieces: List<List<u8>> = [flushed], visited = List<Event>()
+  expect play(() => pieces.pop(), events => visited.extend(events)) fails Damaged {
+    offset: 26,
+    problem: :cut_short,
+  }
+
+  expect visited == [:scatter, :scatter, :absorb]
+
+  more = recorder.add([:reflect, :scatter])
+  whole = flushed + more + recorder.finish()
+  expect whole.size == 57
+  expect whole == join([encode([:scatter, :scatter, :absorb]), encode([:reflect, :scatter])])
+}

@@ -25,6 +25,11 @@ pub spec fn PhotonRecorder.photons(self) -> [[Event]] {
 
 pub spec fn PhotonRecorder.bytes(self) -> [u8] { @writer.bytes }
 
+// Whether it has returned the blocks of all its photons.
+pub spec fn PhotonRecorder.is_flushed(self) -> Bool {
+  photons_of_all(@writer.written) == @photons()
+}
+
 pub fn PhotonRecorder.new(block_events: BlockEvents = default_block_events) -> PhotonRecorder {
   claim result.photons() == [] and result.bytes() == []
 
@@ -76,13 +81,21 @@ fn PhotonRecorder.close_block(edit self) -> List<u8> {
   @writer.photon_blocks(@batch.take())
 }
 
+// Returns all that it holds as whole blocks, with no end mark. Later photons start a new block.
+pub fn PhotonRecorder.flush(edit self) -> List<u8> {
+  claim @photons() == (old self).photons() and @bytes() == (old self).bytes() + result
+  claim @is_flushed()
+
+  var batch = @batch.take()
+  if @open.size > 0 { batch.push(@open.take_block()) }
+  @writer.photon_blocks(batch)
+}
+
 // Returns the rest of the recording. Without it, the recording is refused as cut short.
 pub fn PhotonRecorder.finish(take self) -> List<u8> {
   claim is_photon_recording(@bytes() + result) and photons_in(@bytes() + result) == @photons()
 
-  var batch = @batch.take()
-  if @open.size > 0 { batch.push(@open.take_block()) }
-  blocks = @writer.photon_blocks(batch)
+  blocks = @flush()
   blocks + @writer.end_mark()
 }
 

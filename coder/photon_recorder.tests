@@ -1,4 +1,5 @@
 import ./block
+import ./joiner
 import ./samples
 
 type SmallBlock = Int where 1 <= it <= 12
@@ -49,4 +50,32 @@ test "blocks come out as soon as there's a batch of them" {
   bytes = recorder.add([:scatter, :absorb])
   rest = recorder.finish()
   expect bytes.size == 16 * (rest.size - 5)
+}
+
+// Each stretch has the sizes of the photons that are handed in before a flush.
+fn check_flushes(stretches: [List<Int>], block_events: BlockEvents) {
+  var recorder = PhotonRecorder(block_events), bytes = List<u8>(), parts = List<List<u8>>()
+  for sizes in stretches {
+    photons = Photons.of(samples.photons_of_sizes(sizes, bytes.size))
+    bytes.append(recorder.add_all(photons))
+    bytes.append(recorder.flush())
+    parts.push(encode(photons, block_events))
+    expect bytes == parts.flat_map(part => copy part[..part.size - 5])
+  }
+
+  expect bytes + recorder.finish() == joiner.join(parts.map(part => part[..]))
+}
+
+type Stretch = List<PhotonSize> where it.size <= 6
+type Stretches = List<Stretch> where it.size <= 4
+
+test "flushing gives the bytes of joining a recording of each stretch" (
+  stretches: Stretches,
+  block_events: SmallBlock,
+) {
+  check_flushes(stretches.map(sizes => sizes.map(size => Int(size))), block_events)
+}
+
+test "flushes around the edge of a batch" {
+  check_flushes([List.filled(each(15, 16, 17), 2), [], List.filled(17, 2), [1]], 2)
 }

@@ -45,6 +45,9 @@ pub spec fn Recorder.events(self) -> [Event] {
 
 pub spec fn Recorder.bytes(self) -> [u8] { @writer.bytes }
 
+// Whether it has returned the blocks of all its events.
+pub spec fn Recorder.is_flushed(self) -> Bool { @writer.events == @events() }
+
 spec fn are_within(blocks: [Packed], block_events: Int, batch_events: Int) -> Bool {
   blocks.size * block_events <= batch_events
     and every block in blocks { block.size <= block_events }
@@ -166,11 +169,22 @@ fn write(
   bytes
 }
 
+// Returns all that it holds as whole blocks, with no end mark. Later events start a new block.
+pub fn Recorder.flush(edit self) -> List<u8> {
+  claim @events() == (old self).events() and @bytes() == (old self).bytes() + result
+  claim @is_flushed()
+
+  hold(@tray[..@gathered], @block_events, edit @blocks, edit @held)
+  @gathered = 0
+  bytes = write(edit @writer, @block_events, edit @blocks, edit @held, [])
+  @tray_limit = min(tray_size, @batch_events - 1)
+  bytes
+}
+
 // Returns the rest of the recording. Without it, the recording is refused as cut short.
 pub fn Recorder.finish(take self) -> List<u8> {
   claim is_recording(@bytes() + result) and events_in(@bytes() + result) == @events()
 
-  hold(@tray[..@gathered], @block_events, edit @blocks, edit @held)
-  blocks = write(edit @writer, @block_events, edit @blocks, edit @held, [])
+  blocks = @flush()
   blocks + @writer.end_mark()
 }

@@ -1,3 +1,4 @@
+import ./joiner
 import ./samples
 
 type SmallBlock = Int where 1 <= it <= 9
@@ -42,4 +43,39 @@ test "blocks come out as soon as there's a batch of them" {
   end_mark = recorder.finish()
   expect end_mark.size == 5
   expect recording.decode(bytes + end_mark, 160) == events
+}
+
+// Each stretch has the sizes of the pieces that are handed in before a flush.
+fn check_flushes(stretches: [List<Int>], block_events: BlockEvents) {
+  var recorder = Recorder(block_events), bytes = List<u8>(), parts = List<List<u8>>()
+  for sizes in stretches {
+    var events = List<Event>()
+    for size in sizes {
+      piece = samples.made_up(size, [1.0, 1.0, 1.0], bytes.size + events.size)
+      bytes.append(recorder.add(piece))
+      events.extend(piece)
+    }
+
+    bytes.append(recorder.flush())
+    parts.push(recording.encode(events, block_events))
+    expect bytes == parts.flat_map(part => copy part[..part.size - 5])
+  }
+
+  expect bytes + recorder.finish() == joiner.join(parts.map(part => part[..]))
+}
+
+type PieceSize = Int where 0 <= it <= 40
+type Stretch = List<PieceSize> where it.size <= 4
+type Stretches = List<Stretch> where it.size <= 4
+
+test "flushing gives the bytes of joining a recording of each stretch" (
+  stretches: Stretches,
+  block_events: SmallBlock,
+) {
+  check_flushes(stretches.map(sizes => sizes.map(size => Int(size))), block_events)
+}
+
+test "flushes around the edges of a block, a batch and the tray" {
+  check_flushes([[each(4, 5, 79, 80, 81)], [], [1, each(3, 4, 78, 79, 80)], [2]], 5)
+  check_flushes([[tray_size, 1], [3], [tray_size - 1, 4]], 1000)
 }
