@@ -30,6 +30,9 @@ pub type TooManyEvents = recording.TooManyEvents
 // The number of a `part` that couldn't be joined, from 0, and how it's `damaged`.
 pub type DamagedPart = joiner.DamagedPart
 
+// The `event_count` that a rescue kept, and the `damage` that it stopped at, if there was any.
+pub type Rescued = joiner.Rescued
+
 // How many events go in each block of a recording. It's 1,048,576 unless you choose. Smaller blocks
 // follow a changing fog more closely, but each costs up to 26 bytes, and the time to build a table.
 // A photon block costs up to 69 bytes, and four tables.
@@ -203,4 +206,17 @@ pub fn join_pieces<E>(
   write: fn([u8]) fails E,
 ) fails DamagedPart | E {
   joiner.join_pieces(part_count, next_piece, write)
+}
+
+// Makes a sound recording from a damaged one, such as a dead run leaves, in a fixed amount of
+// memory. It calls write with each block before the first damage, byte for byte, and then with an
+// end mark for those. Blocks are checked as join_pieces checks them, and nothing is decoded. A
+// sound recording is written unchanged.
+//
+// It only refuses a wrong end mark, since blocks may be lost or moved anywhere before that. If
+// next_piece or write fails, so does the call, at once. What was written before a failure or a
+// refusal has no end mark.
+pub fn rescue<E>(next_piece: fn() -> List<u8>? fails E, write: fn([u8]) fails E) -> Rescued
+    fails Damaged | E {
+  joiner.rescue(next_piece, write)
 }

@@ -280,3 +280,43 @@ test "a flush gives what's been recorded, and recording carries on in a new bloc
   expect whole.size == 57
   expect whole == join([encode([:scatter, :scatter, :absorb]), encode([:reflect, :scatter])])
 }
+
+fn rescued(bytes: [u8], piece_size: Size) -> (List<u8>, Rescued) {
+  var pieces = bytes.chunks(piece_size), written = List<u8>()
+  report = rescue(() => copy (try pieces.next()), more => written.extend(more))
+  (written, report)
+}
+
+// What rescuing should give if it keeps so many of the four photons.
+fn rescue_of(count: Size, damage: Damaged?) -> (List<u8>, Rescued) {
+  kept = Photons.of(four_photons[..count])
+  (encode_photons(kept, 3), Rescued { event_count: kept.events.size, damage })
+}
+
+test "a recording that's cut is rescued as its whole blocks" {
+  (bytes, piece_size) = (encode_photons(Photons.of(four_photons), 3), each(1, 200))
+  expect split_blocks(bytes).map(block => block.size) == [48, 48, 55] and bytes.size == 156
+  expect rescued(bytes, piece_size) == rescue_of(4, none)
+  for (offset, end, count) in [(0, 48, 0), (48, 96, 1), (96, 151, 3), (151, 156, 4)] {
+    for size in offset..end {
+      expect rescued(bytes[..size], piece_size)
+        == rescue_of(count, Damaged { offset, problem: :cut_short })
+    }
+  }
+}
+
+test "a rescue stops at other damage too, but refuses a wrong end mark" {
+  (bytes, piece_size) = (encode_photons(Photons.of(four_photons), 3), each(1, 5000))
+  var flipped = copy bytes
+  flipped[90] ^= 1
+  expect rescued(flipped, piece_size)
+    == rescue_of(1, Damaged { offset: 48, problem: :bad_checksum })
+  expect rescued(bytes[..96] + List.filled(4096, u8(0)), piece_size)
+    == rescue_of(3, Damaged { offset: 96, problem: :bad_header })
+  expect rescued(bytes + bytes, piece_size)
+    == rescue_of(4, Damaged { offset: 156, problem: :trailing_bytes })
+  expect rescued(bytes[..48] + bytes[96..], piece_size) fails Damaged {
+    offset: 103,
+    problem: :wrong_blocks,
+  }
+}

@@ -3,6 +3,8 @@
 // A part's own end mark is all that shows if it has lost blocks. So each part is checked to its end
 // before that mark is dropped, or joining would make a damaged recording look sound.
 
+part rescuer
+
 import ./cutting { joined }
 import ./meaning {
   are_sealed, blocks_in, blocks_of_all, is_sealed, is_well_formed, join_of, seal_of,

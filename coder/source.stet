@@ -100,6 +100,9 @@ pub fn Source.last_block(self, found: Found) -> [u8] {
   @buffer.accepted().last_items(found.block.size)
 }
 
+// Returns how many events its blocks have had so far.
+pub fn Source.event_count(self) -> i128 { @buffer.event_count }
+
 // Checks that nothing follows the end mark.
 pub fn Source.finish<E>(edit self, next_piece: fn() -> List<u8>? fails E) fails Damaged | E {
   proved require @has_accepted(5)
@@ -137,6 +140,7 @@ inline fn Source.next_piece<E>(edit self, next_piece: fn() -> List<u8>? fails E)
 // again, without the help of claims.
 type Buffer {
   reader: Reader,
+  event_count: i128 = 0,
   offset: Size = 0,
   bytes: List<u8> = [],
   last_piece_size: ProofOnly<Size> = proof_only(0),
@@ -144,6 +148,7 @@ type Buffer {
   // However long the recording is, it has less than a block besides the latest piece.
   claim @bytes.size - @last_piece_size < block.max_size <= 25_200_000
   claim @offset <= @reader.offset <= @offset + @bytes.size <= recording.max_size
+  claim 0 <= @event_count <= @reader.offset * (1 << 24)
 
 // The bytes that have been accepted since the latest piece came.
 fn Buffer.accepted(self) -> [u8] { @bytes[..@reader.offset - @offset] }
@@ -152,7 +157,9 @@ fn Buffer.accepted(self) -> [u8] { @bytes[..@reader.offset - @offset] }
 fn Buffer.rest(self) -> [u8] { @bytes[@reader.offset - @offset..] }
 
 fn Buffer.next(edit self) -> Found? fails Damaged {
-  @reader.next(@bytes[@reader.offset - @offset..])
+  found = try @reader.next(@bytes[@reader.offset - @offset..])
+  @event_count += found.block.event_count
+  found
 }
 
 fn Buffer.can_add(self, piece: [u8]) -> Bool {

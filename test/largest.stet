@@ -61,6 +61,12 @@ fn check_join(events: [Event]) {
   var played = List<Event>(), pieces = whole.chunks(65_536)
   photons.play(() => copy (try pieces.next()), block => played.extend(block))
   if played != [Event.absorb] + events + [Event.absorb] { panic("the join has other events") }
+
+  // Cutting the last block leaves the other two to be rescued.
+  var rescued = List<u8>()
+  pieces = whole[..whole.size - 6].chunks(1)
+  _ = photons.rescue(() => copy (try pieces.next()), bytes => rescued.extend(bytes))
+  if rescued != photons.join([small, large]) { panic("other blocks were rescued") }
 }
 
 fn check_photons(given: Photons, block_events: photons.BlockEvents, block_count: Int) {
