@@ -8,14 +8,14 @@ Add the package to your program with `stet add PATH/TO/THIS/FOLDER fog/photons`.
 
 ```stet
 import io
-import fog/photons { Event, Recorder }
+import fog/photons { Event }
 
 fn main() {
-  // Hand a Recorder events as they happen, and write out whatever it returns.
+  // Hand in events as they happen. The recording is finished for you when your code returns.
   io.save_with("run.photons", write => {
-    var recorder = Recorder()
-    for _ in 0..1_000_000 { write(recorder.add([:scatter, :scatter, :absorb])) }
-    write(recorder.finish())
+    photons.record(write, recorder => {
+      for _ in 0..1_000_000 { recorder(:add([:scatter, :scatter, :absorb])) }
+    })
   })
 
   // Play them back a block at a time. This fails if the file is damaged or cut short.
@@ -32,7 +32,7 @@ fn main() {
 
 | For | Write with | Read with |
 |-|-|-|
-| A recording of any length, in fixed memory | `Recorder` | `play` |
+| A recording of any length, in fixed memory | `record` | `play` |
 | A recording that fits in memory | `encode` | `decode`, or `split_blocks` to get at its blocks |
 | One block of up to 16,777,216 events, to store or share among threads in your own way | `encode_block` | `decode_block` |
 
@@ -43,14 +43,14 @@ A photon recording also keeps where each photon ends. A photon has from 1 to 16,
 
 ```stet
 import io
-import fog/photons { Event, PhotonRecorder }
+import fog/photons { Event }
 
 fn main() {
-  // Hand in one photon at a time, or many with add_all.
+  // Hand in one photon at a time, or many with :add_all.
   io.save_with("run.photons", write => {
-    var recorder = PhotonRecorder()
-    for _ in 0..1_000_000 { write(recorder.add([:scatter, :scatter, :absorb])) }
-    write(recorder.finish())
+    photons.record_photons(write, recorder => {
+      for _ in 0..1_000_000 { recorder(:add([:scatter, :scatter, :absorb])) }
+    })
   })
 
   // Play them back a block at a time.
@@ -69,7 +69,7 @@ fn main() {
 
 | For | Write with | Read with |
 |-|-|-|
-| Any number of photons, in fixed memory | `PhotonRecorder` | `play_photons`, or `read_range` for some of them |
+| Any number of photons, in fixed memory | `record_photons` | `play_photons`, or `read_range` for some of them |
 | A recording that fits in memory | `encode_photons` | `decode_photons`, or `decode_range` for some of them |
 | One of the blocks that `split_blocks` gives | | `decode_photon_block` |
 

@@ -16,6 +16,7 @@ import ./coder/player
 import ./coder/ranges
 import ./coder/recorder
 import ./coder/recording { default_block_events }
+import ./coder/steps
 
 // scatter, absorb or reflect
 pub type Event = counting.Event
@@ -38,8 +39,15 @@ pub type Rescued = joiner.Rescued
 // A photon block costs up to 69 bytes, and four tables.
 pub type BlockEvents = recording.BlockEvents
 
+// What `record` can be told: `:add(events)` or `:flush`.
+pub type Step = steps.Step
+
+// What `record_photons` can be told: `:add(photon)`, `:add_all(photons)` or `:flush`.
+pub type PhotonStep = steps.PhotonStep
+
 // Makes a recording piece by piece, for events that won't all fit in memory. Write out what each
 // call of `add` returns, and then what `finish` does. Together that's just what encode returns.
+// Nothing warns you if you forget to finish, so prefer `record`.
 //
 // It holds back up to 16 blocks. `flush` returns those at once, and later events start a new block.
 pub type Recorder = recorder.Recorder
@@ -51,7 +59,8 @@ pub type Photons = photon_list.Photons
 
 // Makes a photon recording piece by piece, in fixed memory. `add` takes one photon, and `add_all`
 // any number. Write out what each call returns, and then what `finish` does. Together that's just
-// what encode_photons returns. It has a `flush` too, as a Recorder does.
+// what encode_photons returns. It has a `flush` too, as a Recorder does. Nothing warns you if you
+// forget to finish, so prefer `record_photons`.
 pub type PhotonRecorder = photon_recorder.PhotonRecorder
 
 // Some `photons` of a recording, and the `total_photons` and `total_events` of all of it.
@@ -59,6 +68,20 @@ pub type Range = ranges.Range
 
 // The most events that one block or one photon can have, which is 16,777,216.
 pub const max_block_events = counting.max_block_events
+
+// Makes a recording of any length in a fixed amount of memory. It calls run with a function that
+// takes each Step, and finishes the recording when run returns. It calls write with the bytes that
+// a Recorder would return, whenever there are any.
+//
+// If run or write fails, so does the call, and no end mark is written. Once a write has failed,
+// every later step fails with it, and so does the call, even if run catches that.
+pub fn record<E: Copy>(
+  write: fn([u8]) fails E,
+  block_events: BlockEvents = default_block_events,
+  run: fn(fn(Step) fails E) fails E,
+) fails E {
+  steps.record(write, block_events, run)
+}
 
 // Returns a recording of any number of events, made on all cores.
 pub fn encode(events: [Event], block_events: BlockEvents = default_block_events) -> List<u8> {
@@ -116,6 +139,15 @@ pub fn decode_block(bytes: [u8]) -> List<Event> fails Problem {
   claim terminates
 
   block.decode(bytes)
+}
+
+// The same as record, but it takes whole photons, and writes the bytes that a PhotonRecorder would.
+pub fn record_photons<E: Copy>(
+  write: fn([u8]) fails E,
+  block_events: BlockEvents = default_block_events,
+  run: fn(fn(PhotonStep) fails E) fails E,
+) fails E {
+  steps.record_photons(write, block_events, run)
 }
 
 // Returns a photon recording, which also keeps where each photon ends. A block takes photons until

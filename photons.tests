@@ -320,3 +320,28 @@ test "a rescue stops at other damage too, but refuses a wrong end mark" {
     problem: :wrong_blocks,
   }
 }
+
+test "recording nothing gives the empty recording" {
+  var bytes = List<u8>()
+  record(more => bytes.extend(more), _ => {})
+  expect bytes.take() == ['E', 0, 0, 0, 0]
+  record_photons(more => bytes.extend(more), _ => {})
+  expect bytes == ['E', 0, 0, 0, 0]
+}
+
+type FogLifted {}
+
+test "if my code fails, what it flushed is left with no end mark" {
+  var bytes = List<u8>()
+  expect record_photons(
+    more => bytes.extend(more),
+    recorder => {
+      recorder(:add([:scatter, :scatter, :absorb]))
+      recorder(:flush)
+      fail FogLifted {}
+    },
+  ) fails FogLifted {}
+
+  expect bytes.size == 48
+  expect_no_photons(bytes, Damaged { offset: 48, problem: :cut_short })
+}

@@ -7,7 +7,7 @@
 
 import cli
 import io
-import photons { Event, PhotonRecorder, Recorder }
+import photons { Event, Recorder }
 import random
 import splitmix
 
@@ -56,9 +56,9 @@ fn time_run(file: Path, record: fn() fails io.Error) {
 fn time_whole_run(count: Size, file: Path) {
   start = Clock.monotonic()
   io.save_with(file, write => {
-    var recorder = PhotonRecorder()
-    each_photon(count, (events, size) => write(recorder.add(events[..size])))
-    write(recorder.finish())
+    photons.record_photons(write, recorder => {
+      each_photon(count, (events, size) => recorder(:add(events[..size])))
+    })
   })
 
   recorded = Clock.monotonic()
@@ -74,9 +74,9 @@ fn report(start: MonotonicTime, recorded: MonotonicTime, counts: [Int; 3]) {
 
 fn record_each(count: Size, file: Path) {
   io.save_with(file, write => {
-    var recorder = Recorder()
-    each_photon(count, (events, size) => write(recorder.add(events[..size])))
-    write(recorder.finish())
+    photons.record(write, recorder => {
+      each_photon(count, (events, size) => recorder(:add(events[..size])))
+    })
   })
 }
 

@@ -2,7 +2,7 @@
 
 import cli
 import io
-import photons { Event, PhotonRecorder, Recorder }
+import photons { Event }
 import ./fog { events_of, whole_photons }
 
 // Records made-up photons, and plays them back.
@@ -37,9 +37,9 @@ fn main() -> u8 {
 }
 
 fn record(photon_count: Size) {
-  var recorder = Recorder()
-  for events in events_of(photon_count) { io.write_stdout(recorder.add(events)) }
-  io.write_stdout(recorder.finish())
+  photons.record(io.write_stdout, recorder => {
+    for events in events_of(photon_count) { recorder(:add(events)) }
+  })
 }
 
 fn play() {
@@ -84,9 +84,9 @@ fn check(photon_count: Size) {
 }
 
 fn record_ends(photon_count: Size) {
-  var recorder = PhotonRecorder()
-  for burst in whole_photons(photon_count) { io.write_stdout(recorder.add_all(burst)) }
-  io.write_stdout(recorder.finish())
+  photons.record_photons(io.write_stdout, recorder => {
+    for burst in whole_photons(photon_count) { recorder(:add_all(burst)) }
+  })
 }
 
 fn print_scatters() {

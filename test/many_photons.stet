@@ -1,12 +1,44 @@
 // Runs long photon recordings through the package, on real threads.
 
-import photons { Event, PhotonRecorder, Photons, Range }
+import photons { Event, PhotonRecorder, Photons, Range, Recorder }
 import random
 import /demo/fog { whole_photons }
 
 fn main() {
+  check_steps()
   check_settled_ends()
   check_a_billion()
+}
+
+// Recording with no line that finishes gives the bytes of a recorder that's finished.
+fn check_steps() {
+  photon: [Event; 3] = [:scatter, :scatter, :absorb]
+  var events = Recorder()
+  var whole = PhotonRecorder()
+  var without_ends = List<u8>()
+  var with_ends = List<u8>()
+  for _ in 0..1_000_000 {
+    without_ends.append(events.add(photon))
+    with_ends.append(whole.add(photon))
+  }
+
+  var bytes = List<u8>()
+  photons.record(
+    more => bytes.extend(more),
+    recorder => {
+      for _ in 0..1_000_000 { recorder(:add(photon)) }
+    },
+  )
+
+  if bytes.take() != without_ends + events.finish() { panic("record differs from a Recorder") }
+  photons.record_photons(
+    more => bytes.extend(more),
+    recorder => {
+      for _ in 0..1_000_000 { recorder(:add(photon)) }
+    },
+  )
+
+  if bytes != with_ends + whole.finish() { panic("record_photons differs from a PhotonRecorder") }
 }
 
 // If the kind settles whether a photon ends, the ends add at most 2%.
