@@ -52,3 +52,11 @@ pub fn marked(lists: [List<Event>]) -> Marked {
 
 // Returns a sound recording of any blocks.
 pub fn recording_of(blocks: [[u8]]) -> List<u8> { with_forged_block(blocks, blocks.size) }
+
+// Returns a block of so many photons of one scatter each, without the memory that those would take.
+pub fn lone_scatters(count: u32) -> List<u8> {
+  var bytes = concat(["P", [41, 0, 0, 0], count.le_bytes(), [0, 16, 0, 0, 0, 0]])
+  bytes.append(concat([count.le_bytes(), [0, 16], [0; 16]]))
+  bytes.put_le32(crc.crc32(0, bytes))
+  bytes
+}
