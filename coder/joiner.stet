@@ -91,10 +91,7 @@ fn Seal.add_recording(edit self, input: [u8]) -> Size fails Damaged {
     size = reader.offset
   }
 
-  if reader.offset < input.size {
-    fail Damaged { offset: reader.offset, problem: :trailing_bytes }
-  }
-
+  reader.check_end(input)
   size
 }
 

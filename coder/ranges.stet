@@ -73,10 +73,7 @@ pub fn decode(input: [u8], first: Size, count: Size, max_events: Size) -> Range
     search.add(found)
   }
 
-  if reader.offset < input.size {
-    fail Damaged { offset: reader.offset, problem: :trailing_bytes }
-  }
-
+  reader.check_end(input)
   search.finish()
 }
 

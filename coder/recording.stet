@@ -40,6 +40,10 @@ pub fn has_room_for(batch: [Found], found: Found) -> Bool {
     and batch.sum(each => Int(each.block.event_count)) + found.block.event_count <= max_batch_events
 }
 
+// A reader that returns all that it decodes holds up to this many blocks, and decodes them
+// together. Each takes several hundred bytes, however few events it has.
+pub const max_held_blocks = 4096
+
 // The offset is where the refused block, the end mark or the extra data starts.
 pub data Damaged { offset: Size, problem: Problem }
 
@@ -79,17 +83,68 @@ pub fn parts_of(events: [Event], block_events: BlockEvents) -> List<[Event]> {
 
 pub spec fn contents_of(blocks: [Packed]) -> [Event] { blocks.flat_map(packed => packed.contents) }
 
+// Reads the input twice, so that it needn't keep every block until it knows that all are sound.
 pub fn decode(input: [u8], max_events: Size) -> List<Event> fails Damaged | TooManyEvents {
   claim succeeds == (is_recording(input) and events_in(input).size <= max_events)
   claim if succeeds { result == events_in(input) }
 
-  blocks = read_all(input)
-  bounds = bounds_of(blocks, max_events)
-  var events = List.filled(bounds[blocks.size], Event.scatter)
+  var events = List.filled(count_events(input, max_events), Event.scatter)
+  var reader = Reader(), done: Size = 0
+  loop {
+    spec rest = input[reader.offset..]
+
+    invariant is_sealed(rest, reader.seal) and is_recording(input) == finishes(rest, reader.seal)
+    invariant done <= events.size == events_in(input).size
+    invariant events_in(input) == events[..done] + events_in(rest)
+    decreases input.size - reader.offset
+
+    blocks = reader.next_blocks(input)
+    if blocks.is_empty() { return events }
+    done += decode_blocks(blocks, edit events[done..])
+  }
+}
+
+// Checks all but the bit streams, and keeps no block. Damage is refused whatever the limit is.
+fn count_events(input: [u8], max_events: Size) -> Size fails Damaged | TooManyEvents {
+  claim succeeds == (is_sealed(input, 0) and events_in(input).size <= max_events)
+  claim if succeeds { result == events_in(input).size }
+
+  var reader = Reader(), total: Size = 0, are_too_many = false
+  loop {
+    spec rest = input[reader.offset..]
+
+    invariant is_sealed(input, 0) == is_sealed(rest, reader.seal) and total <= max_events
+    invariant if are_too_many {
+      events_in(input).size > max_events
+    } else {
+      events_in(input).size == total + events_in(rest).size
+    }
+
+    decreases input.size - reader.offset
+
+    found = reader.next(input[reader.offset..]) else break
+    count = found.block.event_count
+    if count > max_events - total { are_too_many = true } else { total += count }
+  }
+
+  reader.check_end(input)
+  if are_too_many { fail TooManyEvents { max_events } }
+  total
+}
+
+// Decodes the blocks into the start of events, on all cores, and returns how many they had.
+fn decode_blocks(blocks: [Found], edit events: [Event]) -> Size fails Damaged {
+  proved require blocks.size <= max_held_blocks, events_of(blocks).size <= events.size
+  claim succeeds == are_blocks(blocks)
+  claim if succeeds {
+    result <= events.size and events[..result] == events_of(blocks)
+  }
+
+  bounds = bounds_of(blocks)
 
   // A pass returns its refusal, since the prover can't follow one that fails.
   refusals: List<Problem?> = parallel.map_parts(edit events, bounds, (i, edit part) => {
-    invariant events.size == bounds[blocks.size]
+    invariant events.size >= bounds[blocks.size]
     invariant every k in 0..i {
       if is_block(blocks[k].block.bytes) {
         events[bounds[k]..bounds[k + 1]] == meaning.block_events(blocks[k].block.bytes)
@@ -109,7 +164,7 @@ pub fn decode(input: [u8], max_events: Size) -> List<Event> fails Damaged | TooM
     if refusal is some(problem) { fail Damaged { offset: blocks[i].offset, problem } }
   }
 
-  events
+  bounds[blocks.size]
 }
 
 pub fn split(input: [u8]) -> List<[u8]> fails Damaged {
@@ -122,44 +177,20 @@ pub fn split(input: [u8]) -> List<[u8]> fails Damaged {
       and result.flat_map(bytes => meaning.block_events(bytes)) == events_in(input)
   }
 
-  blocks = read_all(input)
-  parts = blocks.map(found => input[found.offset..found.offset + found.block.size])
-  proof parts_have_the_events(parts, blocks)
-  parts
-}
-
-fn read_all(input: [u8]) -> List<Found> fails Damaged {
-  claim if succeeds {
-    every found in result { found.is_in(input) }
-  }
-
-  // It checks all but the bit streams.
-  claim succeeds == is_sealed(input, 0)
-  claim if succeeds {
-    is_recording(input) == are_blocks(result) and events_in(input) == events_of(result)
-  } else {
-    not is_recording(input)
-  }
-
-  claim never panics
-  claim terminates
-
-  var reader = Reader(), blocks = List<Found>()
+  proof meaning.a_recording_is_its_blocks(input, 0)
+  var reader = Reader(), blocks = List<[u8]>()
   loop {
     spec rest = input[reader.offset..]
 
     invariant is_sealed(input, 0) == is_sealed(rest, reader.seal)
-    invariant is_recording(input) == (are_blocks(blocks) and finishes(rest, reader.seal))
-    invariant events_in(input) == events_of(blocks) + events_in(rest)
+    invariant blocks_in(input) == blocks + blocks_in(rest)
     decreases input.size - reader.offset
 
-    blocks.push(reader.next(input[reader.offset..]) else break)
+    found = reader.next(input[reader.offset..]) else break
+    blocks.push(input[found.offset..reader.offset])
   }
 
-  if reader.offset < input.size {
-    fail Damaged { offset: reader.offset, problem: :trailing_bytes }
-  }
-
+  reader.check_end(input)
   blocks
 }
 
@@ -279,11 +310,6 @@ pub fn Writer.end_mark(self) -> List<u8> {
 pub type Reader { pub readonly offset: Size, pub readonly seal: u32 }
 pub data Found { offset: Size, block: Block }
 
-spec fn Found.is_in(self, input: [u8]) -> Bool {
-  end = @offset + @block.size
-  end <= input.size and input[@offset..end] == @block.bytes
-}
-
 pub fn Reader.new() -> Reader { Reader { offset: 0, seal: 0 } }
 
 // Takes the recording from the offset on, and accepts its next block. If the end mark is next, it
@@ -323,6 +349,42 @@ pub fn Reader.next(edit self, rest: [u8]) -> Found? fails Damaged {
   @seal = sealed(@seal, rest[..next.size])
   @offset += next.size
   Found { offset, block: next }
+}
+
+// Takes the whole recording, and accepts as many blocks as may be held, or all that are left. It
+// stops before the end mark.
+fn Reader.next_blocks(edit self, input: [u8]) -> List<Found> fails Damaged {
+  spec before = input[old @offset..]
+
+  proved require @offset <= input.size, is_sealed(input[@offset..], @seal)
+
+  claim succeeds and old @offset <= @offset <= input.size and is_sealed(input[@offset..], @seal)
+  claim if succeeds {
+    result.size <= max_held_blocks
+      and (if result.is_empty() { not starts_with_block(before) } else { old @offset < @offset })
+      and events_in(before) == events_of(result) + events_in(input[@offset..])
+      and finishes(before, old @seal) == (are_blocks(result) and finishes(input[@offset..], @seal))
+  }
+
+  var blocks = List<Found>()
+  while blocks.size < max_held_blocks and @offset + end_size < input.size {
+    spec rest = input[@offset..]
+
+    invariant old @offset + blocks.size <= @offset <= input.size and is_sealed(rest, @seal)
+    invariant blocks.size <= max_held_blocks and (blocks.size > 0 or @offset == old @offset)
+    invariant events_in(before) == events_of(blocks) + events_in(rest)
+    invariant finishes(before, old @seal) == (are_blocks(blocks) and finishes(rest, @seal))
+    decreases input.size - @offset
+
+    blocks.push(@next(input[@offset..]) else break)
+  }
+
+  blocks
+}
+
+// Takes the whole recording once its end mark has been accepted, and checks that nothing follows.
+pub fn Reader.check_end(self, input: [u8]) fails Damaged {
+  if @offset < input.size { fail Damaged { offset: @offset, problem: :trailing_bytes } }
 }
 
 pub spec fn has_next(rest: [u8], seal: u32) -> Bool {
@@ -379,18 +441,15 @@ pub fn Decoded.unpack(self, edit photons: Photons) fails Damaged {
 }
 
 // Returns where each block's events start among all of them, and then where the last one's end.
-fn bounds_of(blocks: [Found], max_events: Size) -> List<Int> fails TooManyEvents {
-  claim succeeds == (events_of(blocks).size <= max_events)
-  claim if succeeds {
-    are_bounds(result, blocks) and result[blocks.size] == events_of(blocks).size
-  }
+fn bounds_of(blocks: [Found]) -> List<Int> {
+  proved require blocks.size <= max_held_blocks
+  claim are_bounds(result, blocks) and result[blocks.size] == events_of(blocks).size
 
   var bounds: List<Int> = [0], total: Size = 0
   for i, found in blocks {
-    invariant are_bounds(bounds, blocks[..i]) and bounds[i] == total <= max_events
+    invariant are_bounds(bounds, blocks[..i]) and bounds[i] == total <= i * max_block_events
     invariant total == events_of(blocks[..i]).size
 
-    if found.block.event_count > max_events - total { fail TooManyEvents { max_events } }
     total += found.block.event_count
     bounds.push(total)
   }

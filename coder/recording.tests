@@ -84,3 +84,22 @@ test "a caller can limit the events that it's given" {
   expect decode(recording, 300).size == 300
   expect decode(recording, 299) fails TooManyEvents { max_events: 299 }
 }
+
+test "recordings that end around the most blocks that are held" {
+  events = samples.foggy(max_held_blocks + each(-1, 0, 1, max_held_blocks + 1))
+  expect decode(encode(events, 1), events.size) == events
+}
+
+test "a forged block is refused after those that are held first" {
+  (sound, mixed) = (block.encode([:scatter]), block.encode([:scatter, :absorb]))
+  blocks = List.filled(max_held_blocks, sound[..]) + [mixed[..]]
+  expect (decode(samples.with_forged_block(blocks, max_held_blocks), no_limit) fails Damaged(found))
+    and found == Damaged { offset: max_held_blocks * sound.size, problem: :bad_bit_stream }
+}
+
+test "damage is refused as damage, whatever the limit" {
+  var recording = encode(samples.foggy(300), 100)
+  expect decode(recording[..recording.size - 1], 0) fails Damaged { problem: :cut_short, .. }
+  recording[recording.size - 6] ^= 1
+  expect decode(recording, 0) fails Damaged { problem: :bad_checksum, .. }
+}
