@@ -1,7 +1,7 @@
 # Notes
 
 ## Open questions about the spec
-None.
+**Should a range that's read from pieces ever decode a block before it's refused for having more photons than its limit?** The owner wants no block decoded, and also wants memory that doesn't grow with the number of blocks. From pieces those clash, since a range that asks for too many photons is still allowed if the recording ends in time. Memory comes first. So `read_range` holds up to 4,096 of the range's blocks undecoded, and decodes them if it needs another. That only costs time, since the refusal is the same. `decode_range` and `decode_photons` never decode a block first.
 
 ## Rules that must always hold
 1. I get back precisely the events that I recorded, in order, even if a block is empty, holds one kind of event or doesn't divide by four.
@@ -19,6 +19,7 @@ None.
 13. Joining never makes a damaged recording look sound.
 14. After a flush, the bytes so far hold precisely all that I've recorded, and the finished recording does too.
 15. Rescuing a recording that was cut anywhere gives precisely the events and photons of its whole blocks, and tells me that it was cut.
+16. Memory under a limit doesn't grow with the number of blocks.
 
 ## Other rules
 - A recording of events is cut into blocks by their number, so one photon's events may be in two blocks. Only a photon recording says where a photon ends.
@@ -32,6 +33,7 @@ None.
 - The readers of events check a photon block's header and checksum, but don't decode its ends. So ends that were forged, with a checksum to match, are only refused by a call that wants that block's photons.
 - A damaged block is refused for its damage, and a sound one without ends as having no photon ends, even if it's empty or outside the range that was asked for.
 - A range takes a `max_events` too, which only counts the events of the photons that it gives.
+- A cut, a failed checksum or any other damage that shows without decoding is refused as damage, whatever the limit. Next comes a limit that the headers show to be passed, as when a range has more photons than its limit allows events. A bad bit stream comes after both.
 - Giving `encode_block` more than 16,777,216 events is the caller's mistake, and panics.
 - Either kind of recorder holds back up to 16 blocks until it has a batch or is flushed or finished, so those are lost if the program dies. Flushing one that holds nothing gives no bytes, and no empty block.
 - Recording with no line that finishes writes the end mark when the caller's code returns. If that code fails, nothing more is written, so what wasn't flushed is lost. Once a write has failed, nothing more is written and the recording fails, even if the caller's code catches the failure.

@@ -3,10 +3,9 @@
 
 part proofs/ranges
 
-import parallel
 import ./cutting { between, joined }
 import ./events { Event, EventCount }
-import ./marks { Room }
+import ./gatherer { Gatherer, Part }
 import ./meaning {
   are_photon_blocks, block_photons, blocks_in, events_in, events_of_all, has_ends, is_photon_block,
   is_photon_recording, is_sealed, photon_count_of, photons_in, photons_of_all,
@@ -59,22 +58,34 @@ pub fn decode(input: [u8], first: Size, count: Size, max_events: Size) -> Range
 
   claim if succeeds and first == 0 and count == max_total { is_photon_recording(input) }
 
+  // Nothing is decoded until all the headers are known to be sound, and the range to be allowed.
   proof meaning.a_recording_is_its_blocks(input, 0)
-  var reader = Reader(), search = Search(first, count, max_events)
+  var reader = Reader(), search = Search(first, count, max_events), start = (reader, search)
   loop {
-    spec rest = input[reader.offset..]
-
-    invariant is_sealed(input, 0) == is_sealed(rest, reader.seal)
-    invariant blocks_in(input) == search.blocks + blocks_in(rest)
+    invariant search.is_at(reader, input) and search.is_for(first, count, max_events)
     decreases input.size - reader.offset
 
+    if search.total_photons <= first { start = (reader, search) }
     found = reader.next(input[reader.offset..]) else break
     proof first_blocks_can_be_counted(search.blocks + [found.block.bytes], input)
-    search.add(found)
+    _ = search.add(found)
   }
 
   reader.check_end(input)
-  search.finish()
+  search.check_limit()
+  search.range_of(gather(input, start.0, start.1))
+}
+
+// Reads the wanted blocks again, from a place that's before them all.
+fn gather(input: [u8], take reader: Reader, take search: Search) -> Photons
+    fails Damaged | TooManyEvents {
+  var gatherer = Gatherer()
+  while search.total_photons < search.first + search.count {
+    found = reader.next(input[reader.offset..]) else break
+    if search.add(found) is some(part) { gatherer.add(part) }
+  }
+
+  gatherer.finish()
 }
 
 pub fn read<E>(
@@ -106,7 +117,7 @@ fn read_from<E>(
   // It never takes a photon recording for a damaged one.
   claim if fails Damaged(_) { source.is_no_photon_recording() }
 
-  var search = Search(first, count, max_events)
+  var search = Search(first, count, max_events), gatherer = Gatherer()
   loop {
     invariant source.has_accepted(0) and search.blocks == source.blocks
     invariant search.is_for(first, count, max_events)
@@ -114,7 +125,7 @@ fn read_from<E>(
     next = source.next(next_piece)
     proof refusals_stand(source)
     match take next {
-      :block(found) => search.add(found)
+      :block(found) => if search.add(found) is some(part) { gatherer.add(part) }
       :end_mark => break
       :refused(damaged) => fail damaged
     }
@@ -123,19 +134,20 @@ fn read_from<E>(
   source.finish(next_piece)
   proof refusals_stand(source)
   proof meaning.a_recording_is_its_blocks(source.bytes, 0)
-  search.finish()
+  search.check_limit()
+  search.range_of(gatherer.finish())
 }
 
-// Is given each of a recording's blocks in turn, and keeps those that it needs.
+// Is given each of a recording's blocks in turn, and works out from its header what's wanted of it.
 type Search {
   first: Size,
   count: Size,
   max_events: Size,
   total_photons: Size = 0,
   total_events: Size = 0,
-  parts: List<Part> = [],
 
-  // The events of the blocks that are wanted whole. Once those are too many, no more are kept.
+  // The range has at least these: all the events of the blocks that are wanted whole, and one for
+  // each other photon. Once they're too many, no more blocks are wanted.
   sure_events: Size = 0,
   blocks: ProofOnly<List<List<u8>>> = proof_only([]),
 }
@@ -143,13 +155,15 @@ type Search {
   claim every block in @blocks { has_ends(block) }
   claim if are_photon_blocks(@blocks) { @is_right() }
 
-  // If every photon is wanted, every block will be decoded.
-  claim if @first == 0 and @count == max_total and @sure_events <= @max_events {
-    @parts.size == @blocks.size and every i, part in @parts { part.found.block.bytes == @blocks[i] }
-  }
-
 spec fn Search.is_for(self, first: Int, count: Int, max_events: Int) -> Bool {
   @first == first and @count == count and @max_events == max_events
+}
+
+// Whether it has been given just the blocks that the reader has accepted.
+spec fn Search.is_at(self, reader: Reader, input: [u8]) -> Bool {
+  reader.offset <= input.size
+    and is_sealed(input, 0) == is_sealed(input[reader.offset..], reader.seal)
+    and blocks_in(input) == @blocks + blocks_in(input[reader.offset..])
 }
 
 spec fn Search.wanted(self) -> [[Event]] {
@@ -159,20 +173,7 @@ spec fn Search.wanted(self) -> [[Event]] {
 spec fn Search.is_right(self) -> Bool {
   @total_photons == photons_of_all(@blocks).size
     and @total_events == events_of_all(@blocks).size
-    and are_sound(@parts)
     and @sure_events <= joined(@wanted()).size
-    and (@sure_events > @max_events or photons_of_parts(@parts) == @wanted())
-}
-
-// The wanted photons of one block, by their numbers within it.
-type Part { found: Found, start: EventCount, end: EventCount }
-  claim @start < @end <= photon_count_of(@found.block.bytes)
-
-spec fn Part.photons(self) -> [[Event]] { between(block_photons(@found.block.bytes), @start, @end) }
-spec fn photons_of_parts(parts: [Part]) -> [[Event]] { parts.flat_map(part => part.photons()) }
-
-spec fn are_sound(parts: [Part]) -> Bool {
-  every part in parts { is_photon_block(part.found.block.bytes) }
 }
 
 spec fn can_be_counted(blocks: [[u8]]) -> Bool {
@@ -183,7 +184,8 @@ fn Search.new(first: Size, count: Size, max_events: Size) -> Search {
   Search { first, count, max_events }
 }
 
-fn Search.add(edit self, take found: Found) fails Damaged | TooManyEvents {
+// Returns the part of the block that's wanted, if any is.
+fn Search.add(edit self, take found: Found) -> Part? fails Damaged | TooManyEvents {
   spec bytes = (old found).block.bytes
 
   claim @is_for(old @first, old @count, old @max_events)
@@ -204,48 +206,19 @@ fn Search.add(edit self, take found: Found) fails Damaged | TooManyEvents {
   @total_photons += photon_count
   @total_events += event_count
   @blocks = proof_only(@blocks + [bytes])
-  if end - start == photon_count { @sure_events += event_count }
-  if start < end and @sure_events <= @max_events { @parts.push(Part { found, start, end }) }
+  if start >= end { return none }
+  @sure_events += if end - start == photon_count { event_count } else { end - start }
+  if @sure_events > @max_events { return none }
+  Part { found, start, end }
 }
 
-fn Search.finish(self) -> Range fails Damaged | TooManyEvents {
-  claim if are_photon_blocks(@blocks) {
-    succeeds == (joined(@wanted()).size <= @max_events) and not fails Damaged(_)
-  }
-
-  claim if succeeds and are_photon_blocks(@blocks) { result.photons.lists() == @wanted() }
-  claim if succeeds and @first == 0 and @count == max_total { are_photon_blocks(@blocks) }
-  claim if succeeds {
-    result.total_photons == @total_photons
-      and result.total_events == @total_events
-      and result.photons.events.size <= @max_events
-  }
-
+fn Search.check_limit(self) fails TooManyEvents {
   if @sure_events > @max_events { fail TooManyEvents { max_events: @max_events } }
+}
 
+fn Search.range_of(self, take photons: Photons) -> Range fails TooManyEvents {
   // At most two blocks are wanted in part, so that's as far as this can go past the limit.
-  photons = decode_parts(@parts)
   proof cutting.photons_join_up(photons.events, photons.bounds, 0, photons.count())
   if photons.events.size > @max_events { fail TooManyEvents { max_events: @max_events } }
   Range { photons, total_photons: @total_photons, total_events: @total_events }
-}
-
-fn decode_parts(parts: [Part]) -> Photons fails Damaged {
-  claim succeeds == are_sound(parts)
-  claim if succeeds { result.lists() == photons_of_parts(parts) }
-
-  outcomes =
-    parallel.map(parts, part => part.found.decode_marked(Room(part.found.block.event_count)))
-  var photons = Photons(), of_block = Photons()
-  for i, part in parts {
-    invariant are_sound(parts[..i]) and photons.lists() == photons_of_parts(parts[..i])
-
-    prove outcomes[i].is_for(part.found.block.bytes)
-    outcomes[i].unpack(edit of_block)
-    proof meaning.photons_fill_the_block(part.found.block.bytes)
-    photons.extend(of_block, part.start, part.end)
-    prove parts[..i + 1] == parts[..i] + [part]
-  }
-
-  photons
 }

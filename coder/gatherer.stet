@@ -1,0 +1,73 @@
+// Decodes the wanted photons of any number of blocks into one list.
+
+import parallel
+import ./cutting { between }
+import ./events { Event, EventCount }
+import ./marks { Room }
+import ./meaning { block_photons, is_photon_block, photon_count_of }
+import ./photon_list { Photons }
+import ./recording { Damaged, Found, max_held_blocks }
+
+// The wanted photons of one block, by their numbers within it.
+pub data Part { found: Found, start: EventCount, end: EventCount }
+
+pub spec fn Part.photons(self) -> [[Event]] {
+  between(block_photons(@found.block.bytes), @start, @end)
+}
+
+spec fn Part.fits(self) -> Bool { @start < @end <= photon_count_of(@found.block.bytes) }
+spec fn photons_of_parts(parts: [Part]) -> [[Event]] { parts.flat_map(part => part.photons()) }
+
+spec fn are_sound(parts: [Part]) -> Bool {
+  every part in parts { is_photon_block(part.found.block.bytes) }
+}
+
+// Parts are held for as long as they can be, since the range may yet be refused. A bad bit stream
+// is kept until the end, so that it's only reported if nothing else is wrong.
+pub type Gatherer { photons: Photons, held: List<Part> = [], refusal: Damaged? = none }
+  // What it holds doesn't grow with the number of blocks.
+  claim @held.size <= 4096
+  claim every part in @held { part.fits() }
+
+pub fn Gatherer.new() -> Gatherer { Gatherer { photons: Photons() } }
+
+pub fn Gatherer.add(edit self, take part: Part) {
+  if @held.size == max_held_blocks { @decode_held() }
+  @held.push(part)
+}
+
+pub fn Gatherer.finish(take self) -> Photons fails Damaged {
+  @decode_held()
+  if @refusal is some(damaged) { fail damaged }
+  take @photons
+}
+
+fn Gatherer.decode_held(edit self) {
+  if @refusal is none {
+    decode_parts(@held, edit @photons) catch damaged { @refusal = damaged }
+  }
+
+  @held.clear()
+}
+
+// Adds the parts' photons, which are decoded on all cores.
+fn decode_parts(parts: [Part], edit photons: Photons) fails Damaged {
+  claim succeeds == are_sound(parts)
+  claim if succeeds {
+    photons.lists() == (old photons).lists() + photons_of_parts(parts)
+  }
+
+  outcomes =
+    parallel.map(parts, part => part.found.decode_marked(Room(part.found.block.event_count)))
+  var of_block = Photons()
+  for i, part in parts {
+    invariant are_sound(parts[..i])
+      and photons.lists() == (old photons).lists() + photons_of_parts(parts[..i])
+
+    prove outcomes[i].is_for(part.found.block.bytes)
+    outcomes[i].unpack(edit of_block)
+    proof meaning.photons_fill_the_block(part.found.block.bytes)
+    photons.extend(of_block, part.start, part.end)
+    prove parts[..i + 1] == parts[..i] + [part]
+  }
+}
