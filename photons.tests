@@ -78,7 +78,7 @@ test "the bytes don't depend on how the photons were handed in" {
 
 test "a photon that's empty or too long panics, however it's handed in" {
   sim.allow_panics(1)
-  (size, way) = (each(0, max_block_events + 1), each(0..4))
+  (size, way) = (each(0, max_block_events + 1), each(0..5))
   expect tasks.isolated(() => {
     var photons = Photons(), recorder = PhotonRecorder()
     photon = List.filled(size, Event.scatter)
@@ -86,7 +86,8 @@ test "a photon that's empty or too long panics, however it's handed in" {
       0 => _ = Photons.of([photon])
       1 => photons.push(photon)
       2 => _ = Photons.from_bounds(photon, [0, size])
-      else => _ = recorder.add(photon)
+      3 => _ = recorder.add(photon)
+      else => record_photons(_ => {}, step => step(:add(photon)))
     }
   }) fails tasks.StopReport { .. }
 }

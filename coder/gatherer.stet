@@ -15,7 +15,7 @@ pub spec fn Part.photons(self) -> [[Event]] {
   between(block_photons(@found.block.bytes), @start, @end)
 }
 
-spec fn Part.fits(self) -> Bool { @start < @end <= photon_count_of(@found.block.bytes) }
+pub spec fn Part.fits(self) -> Bool { @start < @end <= photon_count_of(@found.block.bytes) }
 spec fn photons_of_parts(parts: [Part]) -> [[Event]] { parts.flat_map(part => part.photons()) }
 
 spec fn are_sound(parts: [Part]) -> Bool {
@@ -29,20 +29,38 @@ pub type Gatherer { photons: Photons, held: List<Part> = [], refusal: Damaged? =
   claim @held.size <= 4096
   claim every part in @held { part.fits() }
 
-pub fn Gatherer.new() -> Gatherer { Gatherer { photons: Photons() } }
+// Whether every part that it has been given is of a sound block, and if so, their photons.
+pub spec fn Gatherer.is_sound(self) -> Bool { @refusal is none and are_sound(@held) }
+pub spec fn Gatherer.lists(self) -> [[Event]] { @photons.lists() + photons_of_parts(@held) }
+
+pub fn Gatherer.new() -> Gatherer {
+  claim result.is_sound() and result.lists() == []
+
+  Gatherer { photons: Photons() }
+}
 
 pub fn Gatherer.add(edit self, take part: Part) {
+  proved require part.fits()
+  claim @is_sound() == ((old self).is_sound() and is_photon_block((old part).found.block.bytes))
+  claim if @is_sound() { @lists() == (old self).lists() + (old part).photons() }
+
   if @held.size == max_held_blocks { @decode_held() }
   @held.push(part)
 }
 
 pub fn Gatherer.finish(take self) -> Photons fails Damaged {
+  claim succeeds == (old self).is_sound()
+  claim if succeeds { result.lists() == (old self).lists() }
+
   @decode_held()
   if @refusal is some(damaged) { fail damaged }
   take @photons
 }
 
 fn Gatherer.decode_held(edit self) {
+  claim @held.is_empty() and @is_sound() == (old self).is_sound()
+  claim if @is_sound() { @lists() == (old self).lists() }
+
   if @refusal is none {
     decode_parts(@held, edit @photons) catch damaged { @refusal = damaged }
   }
@@ -52,6 +70,7 @@ fn Gatherer.decode_held(edit self) {
 
 // Adds the parts' photons, which are decoded on all cores.
 fn decode_parts(parts: [Part], edit photons: Photons) fails Damaged {
+  proved require every part in parts { part.fits() }
   claim succeeds == are_sound(parts)
   claim if succeeds {
     photons.lists() == (old photons).lists() + photons_of_parts(parts)

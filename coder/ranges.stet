@@ -60,12 +60,15 @@ pub fn decode(input: [u8], first: Size, count: Size, max_events: Size) -> Range
 
   // Nothing is decoded until all the headers are known to be sound, and the range to be allowed.
   proof meaning.a_recording_is_its_blocks(input, 0)
-  var reader = Reader(), search = Search(first, count, max_events), start = (reader, search)
+  var reader = Reader(), search = Search(first, count, max_events), start = Place { reader, search }
   loop {
     invariant search.is_at(reader, input) and search.is_for(first, count, max_events)
+    invariant start.search.is_at(start.reader, input)
+      and start.search.is_for(first, count, max_events)
+    invariant start.search.total_photons <= first
     decreases input.size - reader.offset
 
-    if search.total_photons <= first { start = (reader, search) }
+    if search.total_photons <= first { start = Place { reader, search } }
     found = reader.next(input[reader.offset..]) else break
     proof first_blocks_can_be_counted(search.blocks + [found.block.bytes], input)
     _ = search.add(found)
@@ -73,18 +76,38 @@ pub fn decode(input: [u8], first: Size, count: Size, max_events: Size) -> Range
 
   reader.check_end(input)
   search.check_limit()
-  search.range_of(gather(input, start.0, start.1))
+  search.range_of(gather(input, start))
 }
 
+// How far a recording in memory has been read.
+data Place { reader: Reader, search: Search }
+
 // Reads the wanted blocks again, from a place that's before them all.
-fn gather(input: [u8], take reader: Reader, take search: Search) -> Photons
-    fails Damaged | TooManyEvents {
-  var gatherer = Gatherer()
-  while search.total_photons < search.first + search.count {
+fn gather(input: [u8], start: Place) -> Photons fails Damaged | TooManyEvents {
+  spec first = start.search.first
+  spec count = start.search.count
+
+  proved require is_sealed(input, 0), start.search.is_at(start.reader, input)
+  proved require start.search.total_photons <= first
+
+  claim if can_be_counted(blocks_in(input)) {
+    succeeds and result.lists() == between(photons_in(input), first, first + count)
+  }
+
+  claim if succeeds and start.search.wants_all() { is_photon_recording(input) }
+
+  var reader = start.reader, search = start.search, gatherer = Gatherer()
+  while search.total_photons <= search.first + search.count {
+    invariant search.is_at(reader, input) and search.is_gathered_by(gatherer)
+    invariant search.first == first and search.count == count
+    decreases input.size - reader.offset
+
     found = reader.next(input[reader.offset..]) else break
+    proof first_blocks_can_be_counted(search.blocks + [found.block.bytes], input)
     if search.add(found) is some(part) { gatherer.add(part) }
   }
 
+  proof later_blocks_are_not_wanted(search.blocks, input, first, count)
   gatherer.finish()
 }
 
@@ -121,11 +144,15 @@ fn read_from<E>(
   loop {
     invariant source.has_accepted(0) and search.blocks == source.blocks
     invariant search.is_for(first, count, max_events)
+    invariant search.is_over_limit() or search.is_gathered_by(gatherer)
 
     next = source.next(next_piece)
     proof refusals_stand(source)
     match take next {
-      :block(found) => if search.add(found) is some(part) { gatherer.add(part) }
+      :block(found) => {
+        // Past the limit, it only reads on to see if there's damage.
+        if search.add(found) is some(part) and not search.is_over_limit() { gatherer.add(part) }
+      }
       :end_mark => break
       :refused(damaged) => fail damaged
     }
@@ -147,11 +174,11 @@ type Search {
   total_events: Size = 0,
 
   // The range has at least these: all the events of the blocks that are wanted whole, and one for
-  // each other photon. Once they're too many, no more blocks are wanted.
+  // each other photon.
   sure_events: Size = 0,
   blocks: ProofOnly<List<List<u8>>> = proof_only([]),
 }
-  claim @total_photons <= @total_events and @sure_events <= @total_events
+  claim @blocks.size <= @total_photons <= @total_events and @sure_events <= @total_events
   claim every block in @blocks { has_ends(block) }
   claim if are_photon_blocks(@blocks) { @is_right() }
 
@@ -168,6 +195,17 @@ spec fn Search.is_at(self, reader: Reader, input: [u8]) -> Bool {
 
 spec fn Search.wanted(self) -> [[Event]] {
   between(photons_of_all(@blocks), @first, @first + @count)
+}
+
+spec fn Search.wants_all(self) -> Bool { @first == 0 and @count == max_total }
+
+// Whether the gatherer has been given just what's wanted so far.
+spec fn Search.is_gathered_by(self, gatherer: Gatherer) -> Bool {
+  if are_photon_blocks(@blocks) {
+    gatherer.is_sound() and gatherer.lists() == @wanted()
+  } else {
+    not (@wants_all() and gatherer.is_sound())
+  }
 }
 
 spec fn Search.is_right(self) -> Bool {
@@ -188,11 +226,24 @@ fn Search.new(first: Size, count: Size, max_events: Size) -> Search {
 fn Search.add(edit self, take found: Found) -> Part? fails Damaged | TooManyEvents {
   spec bytes = (old found).block.bytes
 
-  claim @is_for(old @first, old @count, old @max_events)
+  claim @is_for(old @first, old @count, old @max_events) and @sure_events >= old @sure_events
   claim if succeeds {
     @blocks == old @blocks + [bytes]
+      and are_photon_blocks(@blocks) == (are_photon_blocks(old @blocks) and is_photon_block(bytes))
   } else {
     not can_be_counted(old @blocks + [bytes])
+  }
+
+  claim if succeeds {
+    if result is some(part) {
+      part.found.block.bytes == bytes and part.fits()
+    } else {
+      not @wants_all()
+    }
+  }
+
+  claim if succeeds and are_photon_blocks(@blocks) {
+    @wanted() == (old self).wanted() + if result is some(part) { part.photons() } else { [] }
   }
 
   proof one_more_block(@blocks, bytes, @first, @count)
@@ -208,15 +259,24 @@ fn Search.add(edit self, take found: Found) -> Part? fails Damaged | TooManyEven
   @blocks = proof_only(@blocks + [bytes])
   if start >= end { return none }
   @sure_events += if end - start == photon_count { event_count } else { end - start }
-  if @sure_events > @max_events { return none }
   Part { found, start, end }
 }
 
+fn Search.is_over_limit(self) -> Bool { @sure_events > @max_events }
+
 fn Search.check_limit(self) fails TooManyEvents {
-  if @sure_events > @max_events { fail TooManyEvents { max_events: @max_events } }
+  if @is_over_limit() { fail TooManyEvents { max_events: @max_events } }
 }
 
 fn Search.range_of(self, take photons: Photons) -> Range fails TooManyEvents {
+  claim succeeds == (joined((old photons).lists()).size <= @max_events)
+  claim if succeeds {
+    result.photons.lists() == (old photons).lists()
+      and result.photons.events.size <= @max_events
+      and result.total_photons == @total_photons
+      and result.total_events == @total_events
+  }
+
   // At most two blocks are wanted in part, so that's as far as this can go past the limit.
   proof cutting.photons_join_up(photons.events, photons.bounds, 0, photons.count())
   if photons.events.size > @max_events { fail TooManyEvents { max_events: @max_events } }

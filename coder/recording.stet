@@ -88,6 +88,7 @@ pub fn decode(input: [u8], max_events: Size) -> List<Event> fails Damaged | TooM
   claim succeeds == (is_recording(input) and events_in(input).size <= max_events)
   claim if succeeds { result == events_in(input) }
 
+  proof meaning.a_recording_is_its_blocks(input, 0)
   var events = List.filled(count_events(input, max_events), Event.scatter)
   var reader = Reader(), done: Size = 0
   loop {

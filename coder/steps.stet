@@ -3,7 +3,7 @@
 // The caller never holds the recorder, so it can't forget to finish it or to write what it returns.
 // Its steps are data because two closures couldn't share the recorder.
 
-import ./events { Event }
+import ./events { Event, max_block_events }
 import ./photon_list { Photons }
 import ./photon_recorder { PhotonRecorder }
 import ./recorder { Recorder }
@@ -41,7 +41,8 @@ inline fn Step.apply(self, edit recorder: Recorder) -> List<u8> {
 
 inline fn PhotonStep.apply(self, edit recorder: PhotonRecorder) -> List<u8> {
   match self {
-    :add(photon) => recorder.add(photon)
+    :add(photon) if 1 <= photon.size <= max_block_events => recorder.add(photon)
+    :add(_) => panic("a photon has from 1 to 16,777,216 events")
     :add_all(photons) => recorder.add_all(photons)
     :flush => recorder.flush()
   }

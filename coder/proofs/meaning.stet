@@ -102,6 +102,15 @@ pub proof fn photons_fill_the_block(bytes: [u8]) {
   }
 }
 
+pub proof fn no_photon_is_empty(bytes: [u8]) {
+  claim every photon in block_photons(bytes) { photon.size >= 1 }
+
+  unfold block_photons(bytes)
+  if marking_of(ends_of(bytes)) is some(marking) {
+    cutting.marks_give_bounds(marking.marks(block_events(bytes)))
+  }
+}
+
 // A photon recording is a recording of its photons' events.
 pub proof fn photons_fill_the_recording(bytes: [u8]) {
   require is_photon_recording(bytes)
