@@ -25,16 +25,21 @@ pub proof fn a_recording_plays_back(events: [Event], block_events: BlockEvents) 
   claim photons.decode(photons.encode(events, block_events), events.size) == events
 }
 
-// And so does decoding what a Recorder returned, however the events were handed in.
-pub proof fn a_recorder_plays_back(pieces: [List<Event>], block_events: BlockEvents) {
+// And so does decoding what a Recorder returned, however the events were handed in, and
+// whichever pieces it was flushed after.
+pub proof fn a_recorder_plays_back(
+  pieces: [List<Event>],
+  flushes: [Int],
+  block_events: BlockEvents,
+) {
   spec events = pieces.flat_map(piece => piece)
 
   require events.size <= 1 << 56
 
-  claim photons.decode(recorded(pieces, block_events), events.size) == events
+  claim photons.decode(recorded(pieces, flushes, block_events), events.size) == events
 }
 
-fn recorded(pieces: [List<Event>], block_events: BlockEvents) -> List<u8> {
+fn recorded(pieces: [List<Event>], flushes: [Int], block_events: BlockEvents) -> List<u8> {
   claim is_recording(result) and events_in(result) == pieces.flat_map(piece => piece)
   claim never panics
   claim terminates
@@ -44,6 +49,7 @@ fn recorded(pieces: [List<Event>], block_events: BlockEvents) -> List<u8> {
     invariant bytes == recorder.bytes() and recorder.events() == pieces[..i].flat_map(each => each)
 
     bytes.append(recorder.add(piece))
+    if flushes.has(i) { bytes.append(recorder.flush()) }
   }
 
   bytes + recorder.finish()
@@ -145,18 +151,23 @@ pub proof fn photons_come_back(given: Photons, block_events: BlockEvents) {
   meaning.photons_fill_the_recording(photons.encode_photons(given, block_events))
 }
 
-// So does decoding what a PhotonRecorder returned, however the photons were handed in.
-pub proof fn a_photon_recorder_plays_back(pieces: [Photons], block_events: BlockEvents) {
+// So does decoding what a PhotonRecorder returned, however the photons were handed in or flushed.
+pub proof fn a_photon_recorder_plays_back(
+  pieces: [Photons],
+  flushes: [Int],
+  block_events: BlockEvents,
+) {
   spec lists = pieces.flat_map(piece => piece.lists())
 
   require cutting.joined(lists).size <= 1 << 56
 
-  claim photons.decode_photons(recorded_photons(pieces, block_events), 1 << 56).lists() == lists
+  claim photons.decode_photons(recorded_photons(pieces, flushes, block_events), 1 << 56).lists()
+    == lists
 
-  meaning.photons_fill_the_recording(recorded_photons(pieces, block_events))
+  meaning.photons_fill_the_recording(recorded_photons(pieces, flushes, block_events))
 }
 
-fn recorded_photons(pieces: [Photons], block_events: BlockEvents) -> List<u8> {
+fn recorded_photons(pieces: [Photons], flushes: [Int], block_events: BlockEvents) -> List<u8> {
   claim is_photon_recording(result)
     and photons_in(result) == pieces.flat_map(piece => piece.lists())
   claim never panics
@@ -170,6 +181,8 @@ fn recorded_photons(pieces: [Photons], block_events: BlockEvents) -> List<u8> {
     bytes.append(
       if piece.count() == 1 { recorder.add(piece.at(0)) } else { recorder.add_all(piece) }
     )
+
+    if flushes.has(i) { bytes.append(recorder.flush()) }
   }
 
   bytes + recorder.finish()

@@ -161,6 +161,19 @@ pub spec fn blocks_in(bytes: [u8]) -> [[u8]] {
   [bytes[..size_of(bytes)]] + blocks_in(bytes[size_of(bytes)..])
 }
 
+// Whether the bytes are whole blocks and nothing else, and have precisely these events or photons.
+pub spec fn are_blocks_of_events(bytes: [u8], events: [Event]) -> Bool {
+  joined(blocks_in(bytes)) == bytes
+    and are_all_blocks(blocks_in(bytes))
+    and events_in(bytes) == events
+}
+
+pub spec fn are_blocks_of_photons(bytes: [u8], photons: [[Event]]) -> Bool {
+  joined(blocks_in(bytes)) == bytes
+    and are_photon_blocks(blocks_in(bytes))
+    and photons_in(bytes) == photons
+}
+
 // Every block of each part, in order, and then one end mark for them all.
 pub spec fn join_of(parts: [[u8]]) -> [u8] {
   joined(blocks_of_all(parts)) + end_mark_of(seal_of(blocks_of_all(parts)))

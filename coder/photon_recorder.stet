@@ -2,7 +2,9 @@
 
 import ./events { Event, max_block_events }
 import ./marks { Marked, Marker }
-import ./meaning { are_photon_blocks, is_photon_recording, photons_in, photons_of_all }
+import ./meaning {
+  are_blocks_of_photons, are_photon_blocks, is_photon_recording, photons_in, photons_of_all,
+}
 import ./photon_list { Photons }
 import ./recording { BlockEvents, Writer, batch_blocks, default_block_events, max_batch_events }
 
@@ -24,11 +26,6 @@ pub spec fn PhotonRecorder.photons(self) -> [[Event]] {
 }
 
 pub spec fn PhotonRecorder.bytes(self) -> [u8] { @writer.bytes }
-
-// Whether it has returned the blocks of all its photons.
-pub spec fn PhotonRecorder.is_flushed(self) -> Bool {
-  photons_of_all(@writer.written) == @photons()
-}
 
 pub fn PhotonRecorder.new(block_events: BlockEvents = default_block_events) -> PhotonRecorder {
   claim result.photons() == [] and result.bytes() == []
@@ -84,11 +81,13 @@ fn PhotonRecorder.close_block(edit self) -> List<u8> {
 // Returns all that it holds as whole blocks, with no end mark. Later photons start a new block.
 pub fn PhotonRecorder.flush(edit self) -> List<u8> {
   claim @photons() == (old self).photons() and @bytes() == (old self).bytes() + result
-  claim @is_flushed()
+  claim are_blocks_of_photons(@bytes(), @photons())
 
   var batch = @batch.take()
   if @open.size > 0 { batch.push(@open.take_block()) }
-  @writer.photon_blocks(batch)
+  bytes = @writer.photon_blocks(batch)
+  proof recording.bytes_are_its_blocks(@writer)
+  bytes
 }
 
 // Returns the rest of the recording. Without it, the recording is refused as cut short.
@@ -96,6 +95,7 @@ pub fn PhotonRecorder.finish(take self) -> List<u8> {
   claim is_photon_recording(@bytes() + result) and photons_in(@bytes() + result) == @photons()
 
   blocks = @flush()
+  proof recording.bytes_are_its_blocks(@writer)
   blocks + @writer.end_mark()
 }
 

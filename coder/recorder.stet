@@ -4,7 +4,7 @@ part proofs/recorder
 
 import ./cutting { joined }
 import ./events { Event }
-import ./meaning { events_in, is_recording }
+import ./meaning { are_blocks_of_events, events_in, is_recording }
 import ./packed { Packed }
 import ./recording {
   BlockEvents, Writer, batch_blocks, contents_of, default_block_events, max_batch_events,
@@ -44,9 +44,6 @@ pub spec fn Recorder.events(self) -> [Event] {
 }
 
 pub spec fn Recorder.bytes(self) -> [u8] { @writer.bytes }
-
-// Whether it has returned the blocks of all its events.
-pub spec fn Recorder.is_flushed(self) -> Bool { @writer.events == @events() }
 
 spec fn are_within(blocks: [Packed], block_events: Int, batch_events: Int) -> Bool {
   blocks.size * block_events <= batch_events
@@ -172,12 +169,13 @@ fn write(
 // Returns all that it holds as whole blocks, with no end mark. Later events start a new block.
 pub fn Recorder.flush(edit self) -> List<u8> {
   claim @events() == (old self).events() and @bytes() == (old self).bytes() + result
-  claim @is_flushed()
+  claim are_blocks_of_events(@bytes(), @events())
 
   hold(@tray[..@gathered], @block_events, edit @blocks, edit @held)
   @gathered = 0
   bytes = write(edit @writer, @block_events, edit @blocks, edit @held, [])
   @tray_limit = min(tray_size, @batch_events - 1)
+  proof recording.bytes_are_its_blocks(@writer)
   bytes
 }
 
@@ -186,5 +184,6 @@ pub fn Recorder.finish(take self) -> List<u8> {
   claim is_recording(@bytes() + result) and events_in(@bytes() + result) == @events()
 
   blocks = @flush()
+  proof recording.bytes_are_its_blocks(@writer)
   blocks + @writer.end_mark()
 }

@@ -207,6 +207,12 @@ pub type Writer {
   claim begins(@bytes, @seal, @events)
   claim @bytes == joined(@written) and every bytes in @written { is_block(bytes) }
 
+pub proof fn bytes_are_its_blocks(writer: Writer) {
+  claim blocks_in(writer.bytes) == writer.written and events_in(writer.bytes) == writer.events
+
+  meaning.blocks_are_found(writer.written, [])
+}
+
 pub fn Writer.new() -> Writer {
   claim result.bytes == [] and result.written == [] and result.events == []
 
