@@ -7,7 +7,8 @@ part rescuer
 
 import ./cutting { joined }
 import ./meaning {
-  are_sealed, blocks_in, blocks_of_all, is_sealed, is_well_formed, join_of, seal_of,
+  are_sealed, blocks_in, blocks_of_all, events_in, is_sealed, is_well_formed, join_of, photons_in,
+  seal_of,
 }
 import ./recording { Damaged, Reader, end_mark, sealed }
 import ./source { Source, refusals_stand }
@@ -173,11 +174,17 @@ fn copy_blocks<E>(
   proved require source.has_accepted(0), source.blocks == []
   proved require history.written == joined(seal.blocks)
   claim history.parts == old history.parts and history.written == joined(seal.blocks)
-  claim if fails Damaged(_) { source.is_no_recording() }
+  claim if fails Damaged(damaged) {
+    source.is_no_recording()
+      and source.has_stopped_at(damaged)
+      and seal.blocks == old seal.blocks + source.blocks
+  }
+
   claim if succeeds {
     source.has_ended
       and is_sealed(source.bytes, 0)
-      and seal.blocks == old seal.blocks + blocks_in(source.bytes)
+      and blocks_in(source.bytes) == source.blocks
+      and seal.blocks == old seal.blocks + source.blocks
   }
 
   loop {

@@ -325,7 +325,7 @@ pub fn Reader.next(edit self, rest: [u8]) -> Found? fails Damaged {
   require @offset + rest.size <= max_size
 
   // So a caller that was told :cut_short can try again with more.
-  claim if fails { identical(self, old self) }
+  claim if fails Damaged(damaged) { identical(self, old self) and damaged.offset == @offset }
   claim if fails Damaged { problem: :cut_short, .. } { rest.size < block.max_size }
   claim if succeeds { old @offset < @offset <= old @offset + rest.size }
   claim succeeds == has_next(rest, old @seal)

@@ -5,7 +5,7 @@ part proofs/source
 import ./block
 import ./cutting { joined }
 import ./meaning {
-  blocks_in, is_photon_recording, is_recording, is_sealed, is_well_formed, seal_of,
+  blocks_in, events_of_all, is_photon_recording, is_recording, is_sealed, is_well_formed, seal_of,
   starts_with_end_mark,
 }
 import ./recording { Damaged, Found, Reader }
@@ -20,6 +20,7 @@ pub type Source {
   pub readonly blocks: ProofOnly<List<List<u8>>> = proof_only([]),
 }
   claim joined(@blocks).is_prefix_of(@bytes) and every bytes in @blocks { is_well_formed(bytes) }
+  claim @buffer.event_count == events_of_all(@blocks).size
 
 // A refusal isn't a failure here, so that it can't be mistaken for one of the closure's.
 pub type Next = block(Found) | end_mark | refused(Damaged)
@@ -42,6 +43,18 @@ pub spec fn Source.is_no_recording(self) -> Bool {
 pub spec fn Source.is_no_photon_recording(self) -> Bool {
   opaque
   every whole: List<u8> { not (@could_be(whole) and is_photon_recording(whole)) }
+}
+
+// Whether its blocks are all that come before this damage. Only a cut can be the start of a
+// recording.
+pub spec fn Source.has_stopped_at(self, damaged: Damaged) -> Bool {
+  opaque
+  if @bytes.size > recording.max_size { return true }
+  if blocks_in(@bytes) != @blocks or is_sealed(@bytes, 0) { return false }
+  if damaged.problem is :cut_short { return @has_ended and damaged.offset == joined(@blocks).size }
+  every whole: List<u8> {
+    if @bytes.is_prefix_of(whole) { blocks_in(whole) == @blocks and not is_sealed(whole, 0) }
+  }
 }
 
 // Whether it has accepted just its blocks, and then so many bytes of an end mark.
@@ -69,7 +82,7 @@ pub fn Source.next<E>(edit self, next_piece: fn() -> List<u8>? fails E) -> Next 
         and @blocks == old @blocks + [found.block.bytes]
         and @last_block(found) == found.block.bytes
       :end_mark => @has_accepted(5) and @blocks == old @blocks
-      :refused(_) => @is_damaged() and @blocks == old @blocks
+      :refused(damaged) => @is_damaged() and @has_stopped_at(damaged) and @blocks == old @blocks
     }
   }
 
@@ -86,6 +99,7 @@ pub fn Source.next<E>(edit self, next_piece: fn() -> List<u8>? fails E) -> Next 
       }
 
       proof refusal_is_right(self, rest)
+      proof no_block_follows(self, rest, damaged)
       return :refused(damaged)
     }
 
@@ -101,7 +115,11 @@ pub fn Source.last_block(self, found: Found) -> [u8] {
 }
 
 // Returns how many events its blocks have had so far.
-pub fn Source.event_count(self) -> i128 { @buffer.event_count }
+pub fn Source.event_count(self) -> i128 {
+  claim result == events_of_all(@blocks).size
+
+  @buffer.event_count
+}
 
 // Checks that nothing follows the end mark.
 pub fn Source.finish<E>(edit self, next_piece: fn() -> List<u8>? fails E) fails Damaged | E {
@@ -111,20 +129,22 @@ pub fn Source.finish<E>(edit self, next_piece: fn() -> List<u8>? fails E) fails 
     @has_ended and is_sealed(@bytes, 0) and blocks_in(@bytes) == @blocks
   }
 
-  claim if fails Damaged(_) { @is_no_recording() and @is_no_photon_recording() }
+  claim if fails Damaged(damaged) {
+    @is_no_recording() and @is_no_photon_recording() and @has_stopped_at(damaged)
+  }
 
   trailing = Damaged { offset: @buffer.reader.offset, problem: :trailing_bytes }
-  proof nothing_may_follow(self)
+  proof nothing_may_follow(self, trailing)
   if not @buffer.rest().is_empty() { fail trailing }
   while @next_piece(next_piece) is some(piece) {
     invariant @bytes == old @bytes and @blocks == old @blocks
 
-    proof nothing_may_follow(self)
+    proof nothing_may_follow(self, trailing)
     if not piece.is_empty() { fail trailing }
   }
 
   // The end mark was the last thing in it, so it's a sealed recording of just these blocks.
-  proof nothing_may_follow(self)
+  proof nothing_may_follow(self, trailing)
 }
 
 inline fn Source.next_piece<E>(edit self, next_piece: fn() -> List<u8>? fails E) -> List<u8>?

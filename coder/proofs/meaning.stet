@@ -183,3 +183,51 @@ pub proof fn parts_are_their_blocks(parts: [[u8]]) {
     prove blocks == blocks_of_all(parts[..parts.size - 1]) + blocks_in(last)
   }
 }
+
+// What's left after a cut has just the blocks that fit before it.
+pub proof fn a_cut_leaves_whole_blocks(bytes: [u8], size: Int) {
+  spec kept = blocks_in(bytes[..size])
+
+  require 0 <= size <= bytes.size
+  decreases bytes.size
+
+  claim kept.is_prefix_of(blocks_in(bytes)) and joined(kept).size <= size
+  claim if blocks_in(bytes).get(kept.size) is some(next) { joined(kept).size + next.size > size }
+
+  if starts_with_block(bytes[..size]) {
+    a_cut_leaves_whole_blocks(bytes[size_of(bytes)..], size - size_of(bytes))
+  }
+}
+
+// Giving some bytes' blocks an end mark makes a recording of those, and changes no sealed one.
+pub proof fn blocks_are_kept(bytes: [u8]) {
+  spec blocks = blocks_in(bytes)
+  spec rescued = joined(blocks) + end_mark_of(seal_of(blocks))
+
+  claim join_of([bytes]) == rescued and events_in(bytes) == events_of_all(blocks)
+  claim if every block in blocks { is_well_formed(block) } {
+    is_sealed(rescued, 0)
+      and blocks_in(rescued) == blocks
+      and events_in(rescued) == events_in(bytes)
+  }
+
+  claim if is_sealed(bytes, 0) { rescued == bytes }
+  claim every whole: List<u8> {
+    if is_sealed(bytes, 0) and is_sealed(whole, 0) and bytes.is_prefix_of(whole) { whole == bytes }
+  } by {
+    if is_sealed(whole, 0) and bytes.size < whole.size {
+      only_the_whole_is_sealed(whole, 0, bytes.size)
+    }
+  }
+
+  a_recording_is_its_blocks(bytes, 0)
+  a_recording_is_its_blocks(rescued, 0)
+  if every block in blocks { is_well_formed(block) } {
+    blocks_are_found(blocks, end_mark_of(seal_of(blocks)))
+  }
+
+  if is_sealed(bytes, 0) {
+    blocks_fill_the_recording(bytes, 0)
+    blocks_are_found(blocks, bytes[bytes.size - 5..])
+  }
+}

@@ -6,7 +6,7 @@ part of source
 pub proof fn blocks_come_first(source: Source, whole: [u8]) {
   spec rest = whole[joined(source.blocks).size..]
 
-  require source.could_be(whole)
+  require source.bytes.is_prefix_of(whole)
 
   claim is_sealed(whole, 0) == is_sealed(rest, seal_of(source.blocks))
   claim blocks_in(whole) == source.blocks + blocks_in(rest)
@@ -33,22 +33,52 @@ proof fn refusal_is_right(source: Source, rest: [u8]) {
   }
 }
 
-proof fn nothing_may_follow(source: Source) {
+// The Reader has refused the rest for this damage.
+proof fn no_block_follows(source: Source, rest: [u8], damaged: Damaged) {
   spec start = joined(source.blocks).size
   spec seal = seal_of(source.blocks)
 
-  require starts_with_end_mark(source.bytes[start..], seal)
+  require rest.is_prefix_of(source.bytes[start..]), not recording.has_next(rest, seal)
+  require damaged.offset == start
+  require if damaged.problem is :cut_short {
+    (source.has_ended and source.bytes.size == start + rest.size)
+      or source.bytes.size > recording.max_size
+  } else {
+    recording.never_has_next(rest, seal)
+  }
+
+  claim source.has_stopped_at(damaged)
+
+  unfold source.has_stopped_at(damaged)
+  blocks_come_first(source, source.bytes)
+  prove every whole: List<u8> {
+    if damaged.problem is not :cut_short and source.bytes.is_prefix_of(whole) {
+      blocks_in(whole) == source.blocks and not is_sealed(whole, 0)
+    }
+  } by {
+    blocks_come_first(source, whole)
+  }
+}
+
+proof fn nothing_may_follow(source: Source, trailing: Damaged) {
+  spec start = joined(source.blocks).size
+  spec seal = seal_of(source.blocks)
+
+  require starts_with_end_mark(source.bytes[start..], seal), trailing.problem is :trailing_bytes
 
   claim if source.bytes.size == start + 5 {
     is_sealed(source.bytes, 0) and blocks_in(source.bytes) == source.blocks
   } else {
-    source.is_no_recording() and source.is_no_photon_recording()
+    source.is_no_recording() and source.is_no_photon_recording() and source.has_stopped_at(trailing)
   }
 
+  unfold source.has_stopped_at(trailing)
   refusals_stand(source)
   blocks_come_first(source, source.bytes)
   prove every whole: List<u8> {
-    if source.could_be(whole) and whole.size > start + 5 { not is_sealed(whole, 0) }
+    if source.bytes.is_prefix_of(whole) and whole.size > start + 5 {
+      blocks_in(whole) == source.blocks and not is_sealed(whole, 0)
+    }
   } by {
     blocks_come_first(source, whole)
   }
