@@ -142,6 +142,25 @@ pub fn decode(bytes: [u8]) -> List<Event> fails Problem {
   block.coded.decode_list(block.event_count) else fail :bad_bit_stream
 }
 
+// Decodes a block that has been checked, into a place for just its events.
+pub fn decode_into(bytes: [u8], edit events: [Event]) fails Problem {
+  proved require is_well_formed(bytes), events.size == event_count_of(bytes)
+  claim succeeds == is_block(bytes)
+  claim if succeeds { events == block_events(bytes) }
+  claim never panics
+  claim terminates
+
+  if not read(bytes).coded.decode_into(edit events) { fail :bad_bit_stream }
+}
+
+// Returns how many bytes and events a block has, if it starts some input that has been checked.
+pub fn sizes(input: [u8]) -> (Size, EventCount) {
+  proved require meaning.starts_with_block(input)
+  claim result.0 == size_of(input) and result.1 == event_count_of(input[..result.0])
+
+  (Int(input.load_le32(size_at)), Int(input.load_le32(event_count_at)))
+}
+
 // Decodes bytes that are exactly one photon block.
 pub fn decode_photons(bytes: [u8]) -> Photons fails Problem {
   claim succeeds == is_photon_block(bytes)
@@ -243,16 +262,6 @@ pub fn Block.decode_marked(self, take room: Room) -> Marked fails Problem {
   var events = take room.events
   @decode_packed(edit events)
   ends.mark(events, take room.marks) else fail :bad_bit_stream
-}
-
-pub fn Block.decode_into(self, edit events: [Event]) fails Problem {
-  require events.size == @event_count
-  claim succeeds == is_block(@bytes)
-  claim if succeeds { events == block_events(@bytes) }
-  claim never panics
-  claim terminates
-
-  if not @coded.decode_into(edit events) { fail :bad_bit_stream }
 }
 
 pub fn Block.decode_packed(self, edit events: Packed) fails Problem {

@@ -14,8 +14,8 @@ import ./cutting { joined }
 import ./events as counting { Event, EventCount, max_block_events }
 import ./marks { Marked, Room }
 import ./meaning {
-  are_photon_blocks, begins, blocks_in, events_in, finishes, is_block, is_recording, is_sealed,
-  photons_of_all, seal_after, starts_with_block, starts_with_end_mark,
+  are_all_blocks, are_photon_blocks, begins, blocks_in, events_in, events_of_all, is_block,
+  is_recording, is_sealed, photons_of_all, seal_after, starts_with_block, starts_with_end_mark,
 }
 import ./packed { Packed }
 import ./photon_list { Photons }
@@ -41,7 +41,7 @@ pub fn has_room_for(batch: [Found], found: Found) -> Bool {
 }
 
 // A reader that returns all that it decodes holds up to this many blocks, and decodes them
-// together. Each takes several hundred bytes, however few events it has.
+// together. Each may take several hundred bytes, however few events it has.
 pub const max_held_blocks = 4096
 
 // The offset is where the refused block, the end mark or the extra data starts.
@@ -90,19 +90,22 @@ pub fn decode(input: [u8], max_events: Size) -> List<Event> fails Damaged | TooM
 
   proof meaning.a_recording_is_its_blocks(input, 0)
   var events = List.filled(count_events(input, max_events), Event.scatter)
-  var reader = Reader(), done: Size = 0
-  loop {
-    spec rest = input[reader.offset..]
+  proof meaning.blocks_fill_the_recording(input, 0)
+  var offset: Size = 0, done: Size = 0
+  while offset + end_size < input.size {
+    spec left = blocks_in(input[offset..])
 
-    invariant is_sealed(rest, reader.seal) and is_recording(input) == finishes(rest, reader.seal)
+    invariant offset <= input.size and are_blocks_and_mark(input[offset..])
+    invariant is_recording(input) == are_all_blocks(left)
     invariant done <= events.size == events_in(input).size
-    invariant events_in(input) == events[..done] + events_in(rest)
-    decreases input.size - reader.offset
+    invariant events_in(input) == events[..done] + events_of_all(left)
+    decreases input.size - offset
 
-    blocks = reader.next_blocks(input)
-    if blocks.is_empty() { return events }
-    done += decode_blocks(blocks, edit events[done..])
+    spans = spans_from(input, edit offset)
+    done += decode_spans(spans, edit events[done..])
   }
+
+  events
 }
 
 // Checks all but the bit streams, and keeps no block. Damage is refused whatever the limit is.
@@ -133,39 +136,74 @@ fn count_events(input: [u8], max_events: Size) -> Size fails Damaged | TooManyEv
   total
 }
 
-// Decodes the blocks into the start of events, on all cores, and returns how many they had.
-fn decode_blocks(blocks: [Found], edit events: [Event]) -> Size fails Damaged {
-  proved require blocks.size <= max_held_blocks, events_of(blocks).size <= events.size
-  claim succeeds == are_blocks(blocks)
-  claim if succeeds {
-    result <= events.size and events[..result] == events_of(blocks)
+spec fn are_blocks_and_mark(bytes: [u8]) -> Bool { joined(blocks_in(bytes)).size + 5 == bytes.size }
+
+// Takes a recording that has been checked, and returns as many blocks as may be held from the
+// offset on. Those aren't checked again until they're decoded, when that can be done on all cores.
+fn spans_from(input: [u8], edit offset: Size) -> List<Span> {
+  proved require offset + 5 < input.size, are_blocks_and_mark(input[offset..])
+  claim old offset < offset <= input.size and are_blocks_and_mark(input[offset..])
+  claim result.size <= max_held_blocks
+  claim blocks_in(input[old offset..]) == blocks_of(result) + blocks_in(input[offset..])
+
+  var spans = List<Span>()
+  while spans.size < max_held_blocks and offset + end_size < input.size {
+    invariant old offset + spans.size <= offset <= input.size
+      and are_blocks_and_mark(input[offset..])
+    invariant spans.size <= max_held_blocks and (spans.size > 0 or offset == old offset)
+    invariant blocks_in(input[old offset..]) == blocks_of(spans) + blocks_in(input[offset..])
+    decreases input.size - offset
+
+    (size, event_count) = block.sizes(input[offset..])
+    spans.push(Span { offset, bytes: input[offset..offset + size], event_count })
+    offset += size
   }
 
-  bounds = bounds_of(blocks)
+  spans
+}
+
+// A block that's still in its recording.
+type Span { offset: Size, bytes: [u8], event_count: EventCount }
+  claim meaning.is_well_formed(@bytes) and @event_count == meaning.event_count_of(@bytes)
+
+spec fn blocks_of(spans: [Span]) -> [[u8]] { spans.map(span => span.bytes) }
+
+// Decodes the blocks into the start of events, on all cores, and returns how many they had.
+fn decode_spans(spans: [Span], edit events: [Event]) -> Size fails Damaged {
+  spec blocks = blocks_of(spans)
+
+  proved require spans.size <= max_held_blocks, events_of_all(blocks).size <= events.size
+
+  claim succeeds == are_all_blocks(blocks)
+  claim if succeeds {
+    result <= events.size and events[..result] == events_of_all(blocks)
+  }
+
+  bounds = bounds_of(spans)
 
   // A pass returns its refusal, since the prover can't follow one that fails.
   refusals: List<Problem?> = parallel.map_parts(edit events, bounds, (i, edit part) => {
-    invariant events.size >= bounds[blocks.size]
+    invariant events.size >= bounds[spans.size]
     invariant every k in 0..i {
-      if is_block(blocks[k].block.bytes) {
-        events[bounds[k]..bounds[k + 1]] == meaning.block_events(blocks[k].block.bytes)
+      if is_block(spans[k].bytes) {
+        events[bounds[k]..bounds[k + 1]] == meaning.block_events(spans[k].bytes)
       }
     }
 
-    blocks[i].block.decode_into(edit part) catch problem { return problem }
+    block.decode_into(spans[i].bytes, edit part) catch problem { return problem }
     none
   })
 
-  prove every k, found in blocks { (refusals[k] is none) == is_block(found.block.bytes) }
+  prove every k, span in spans { (refusals[k] is none) == is_block(span.bytes) }
   for i, refusal in refusals {
-    invariant every k in 0..i { is_block(blocks[k].block.bytes) }
-    invariant events[..bounds[i]] == events_of(blocks[..i])
+    invariant every k in 0..i { is_block(spans[k].bytes) }
+    invariant events[..bounds[i]] == events_of_all(blocks[..i])
 
     proof events_follow_blocks(blocks, i)
-    if refusal is some(problem) { fail Damaged { offset: blocks[i].offset, problem } }
+    if refusal is some(problem) { fail Damaged { offset: spans[i].offset, problem } }
   }
 
-  bounds[blocks.size]
+  bounds[spans.size]
 }
 
 pub fn split(input: [u8]) -> List<[u8]> fails Damaged {
@@ -358,37 +396,6 @@ pub fn Reader.next(edit self, rest: [u8]) -> Found? fails Damaged {
   Found { offset, block: next }
 }
 
-// Takes the whole recording, and accepts as many blocks as may be held, or all that are left. It
-// stops before the end mark.
-fn Reader.next_blocks(edit self, input: [u8]) -> List<Found> fails Damaged {
-  spec before = input[old @offset..]
-
-  proved require @offset <= input.size, is_sealed(input[@offset..], @seal)
-
-  claim succeeds and old @offset <= @offset <= input.size and is_sealed(input[@offset..], @seal)
-  claim if succeeds {
-    result.size <= max_held_blocks
-      and (if result.is_empty() { not starts_with_block(before) } else { old @offset < @offset })
-      and events_in(before) == events_of(result) + events_in(input[@offset..])
-      and finishes(before, old @seal) == (are_blocks(result) and finishes(input[@offset..], @seal))
-  }
-
-  var blocks = List<Found>()
-  while blocks.size < max_held_blocks and @offset + end_size < input.size {
-    spec rest = input[@offset..]
-
-    invariant old @offset + blocks.size <= @offset <= input.size and is_sealed(rest, @seal)
-    invariant blocks.size <= max_held_blocks and (blocks.size > 0 or @offset == old @offset)
-    invariant events_in(before) == events_of(blocks) + events_in(rest)
-    invariant finishes(before, old @seal) == (are_blocks(blocks) and finishes(rest, @seal))
-    decreases input.size - @offset
-
-    blocks.push(@next(input[@offset..]) else break)
-  }
-
-  blocks
-}
-
 // Takes the whole recording once its end mark has been accepted, and checks that nothing follows.
 pub fn Reader.check_end(self, input: [u8]) fails Damaged {
   if @offset < input.size { fail Damaged { offset: @offset, problem: :trailing_bytes } }
@@ -448,16 +455,17 @@ pub fn Decoded.unpack(self, edit photons: Photons) fails Damaged {
 }
 
 // Returns where each block's events start among all of them, and then where the last one's end.
-fn bounds_of(blocks: [Found]) -> List<Int> {
-  proved require blocks.size <= max_held_blocks
-  claim are_bounds(result, blocks) and result[blocks.size] == events_of(blocks).size
+fn bounds_of(spans: [Span]) -> List<Int> {
+  proved require spans.size <= max_held_blocks
+  claim are_bounds(result, spans) and result[spans.size] == events_of_all(blocks_of(spans)).size
 
   var bounds: List<Int> = [0], total: Size = 0
-  for i, found in blocks {
-    invariant are_bounds(bounds, blocks[..i]) and bounds[i] == total <= i * max_block_events
-    invariant total == events_of(blocks[..i]).size
+  for i, span in spans {
+    invariant are_bounds(bounds, spans[..i]) and bounds[i] == total <= i * max_block_events
+    invariant total == events_of_all(blocks_of(spans)[..i]).size
 
-    total += found.block.event_count
+    proof events_follow_blocks(blocks_of(spans), i)
+    total += span.event_count
     bounds.push(total)
   }
 
@@ -474,11 +482,11 @@ pub spec fn events_of(blocks: [Found]) -> [Event] {
   blocks.flat_map(found => meaning.block_events(found.block.bytes))
 }
 
-spec fn are_bounds(bounds: [Int], blocks: [Found]) -> Bool {
-  bounds.size == blocks.size + 1
+spec fn are_bounds(bounds: [Int], spans: [Span]) -> Bool {
+  bounds.size == spans.size + 1
     and bounds[0] == 0
     and (every later, bound in bounds {
       every i in 0..=later { 0 <= bounds[i] <= bound }
     })
-    and every i, found in blocks { bounds[i + 1] == bounds[i] + found.block.event_count }
+    and every i, span in spans { bounds[i + 1] == bounds[i] + span.event_count }
 }

@@ -54,7 +54,10 @@ fn check(bytes: [u8], call: Call, limit: Size, megabytes: Int, expected: Size?) 
     count_scatters(bytes, call, limit)
   })
 
-  if found != expected { panic("{call} gave another answer under a limit of {limit}") }
+  // A call that's isolated runs on one core, so it's made again on all of them.
+  if found != expected or count_scatters(bytes, call, limit) != expected {
+    panic("{call} gave another answer under a limit of {limit}")
+  }
 }
 
 fn count_scatters(bytes: [u8], call: Call, limit: Size) -> Size? {

@@ -10,13 +10,11 @@ proof fn held_blocks_come_first(held: [Packed], parts: [[Event]]) {
   flat_map_same(first, part => part, held, packed => packed.contents)
 }
 
-pub proof fn events_follow_blocks(blocks: [Found], i: Int) {
-  spec events = meaning.block_events(blocks[i].block.bytes)
-
+proof fn events_follow_blocks(blocks: [[u8]], i: Int) {
   require 0 <= i < blocks.size
-
-  claim events_of(blocks[..i + 1]) == events_of(blocks[..i]) + events
-  claim events_of(blocks[..i + 1]).size <= events_of(blocks).size
+  claim events_of_all(blocks[..i + 1])
+    == events_of_all(blocks[..i]) + meaning.block_events(blocks[i])
+  claim events_of_all(blocks[..i + 1]).size <= events_of_all(blocks).size
 }
 
 pub proof fn parts_have_the_events(parts: [[u8]], blocks: [Found]) {
