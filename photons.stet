@@ -36,7 +36,8 @@ pub type Rescued = joiner.Rescued
 
 // How many events go in each block of a recording. It's 1,048,576 unless you choose. Smaller blocks
 // follow a changing fog more closely, but each costs up to 26 bytes, and the time to build a table.
-// A photon block costs up to 69 bytes, and four tables.
+// A photon block costs up to 69 bytes, and four tables. So very small blocks are slow and compress
+// badly, and so are those that come from flushing very often.
 pub type BlockEvents = recording.BlockEvents
 
 // What `record` can be told: `:add(events)` or `:flush`.
@@ -93,6 +94,8 @@ pub fn encode(events: [Event], block_events: BlockEvents = default_block_events)
 
 // Returns all of a recording's events, decoded on all cores. Each takes a byte of memory, and 19
 // bytes of input can stand for 16 million of them, so give a limit if you don't trust the input.
+// Under a limit, this and the readers of photons and ranges take at most 350 MB, and 20 bytes for
+// each event of the limit.
 pub fn decode(bytes: [u8], max_events: Size = system.default_decode_limit) -> List<Event>
     fails Damaged | TooManyEvents {
   claim if succeeds { result.size <= max_events }

@@ -32,3 +32,12 @@ out/main
 # The joined file has the blocks of both, and then one end mark.
 { head -c -5 first.photons; head -c -5 second.photons; } > blocks
 head -c -5 joined.photons | cmp - blocks
+
+# What a run had flushed is rescued, once its end mark and part of a block are lost.
+rm run.photons
+release 4
+out/main
+truncate -s -1000 run.photons
+release 5
+test "$(out/main)" = "19048576 events were kept
+the data is cut short, at byte 2381984"
