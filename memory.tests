@@ -79,6 +79,7 @@ test "whatever the blocks, memory is a fixed amount and a small multiple of the 
   bytes = whole[..whole.size - Int(is_cut)]
 
   // The fixed amount is mostly for decoding blocks, so it's less here than for the largest ones.
+  // The multiple is more than the README's, since this also counts the unused room in lists.
   expect within_memory(6_000_000 + 30 * limit, () => {
     match call {
       :events => decode(bytes, limit).size

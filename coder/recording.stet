@@ -143,7 +143,7 @@ spec fn are_blocks_and_mark(bytes: [u8]) -> Bool { joined(blocks_in(bytes)).size
 fn spans_from(input: [u8], edit offset: Size) -> List<Span> {
   proved require offset + 5 < input.size, are_blocks_and_mark(input[offset..])
   claim old offset < offset <= input.size and are_blocks_and_mark(input[offset..])
-  claim result.size <= max_held_blocks
+  claim result.size <= max_held_blocks <= 4096
   claim blocks_in(input[old offset..]) == blocks_of(result) + blocks_in(input[offset..])
 
   var spans = List<Span>()
