@@ -65,7 +65,6 @@ pub fn decode(input: [u8], first: Size, count: Size, max_events: Size) -> Range
     invariant search.is_at(reader, input) and search.is_for(first, count, max_events)
     invariant start.search.is_at(start.reader, input)
       and start.search.is_for(first, count, max_events)
-    invariant start.search.total_photons <= first
     decreases input.size - reader.offset
 
     if search.total_photons <= first { start = Place { reader, search } }
@@ -143,7 +142,6 @@ fn read_from<E>(
   var search = Search(first, count, max_events), gatherer = Gatherer()
   loop {
     invariant source.has_accepted(0) and search.blocks == source.blocks
-    invariant search.is_for(first, count, max_events)
     invariant search.is_over_limit() or search.is_gathered_by(gatherer)
 
     next = source.next(next_piece)

@@ -184,6 +184,5 @@ pub fn Recorder.finish(take self) -> List<u8> {
   claim is_recording(@bytes() + result) and events_in(@bytes() + result) == @events()
 
   blocks = @flush()
-  proof recording.bytes_are_its_blocks(@writer)
   blocks + @writer.end_mark()
 }

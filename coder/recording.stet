@@ -95,9 +95,7 @@ pub fn decode(input: [u8], max_events: Size) -> List<Event> fails Damaged | TooM
   while offset + end_size < input.size {
     spec left = blocks_in(input[offset..])
 
-    invariant offset <= input.size and are_blocks_and_mark(input[offset..])
     invariant is_recording(input) == are_all_blocks(left)
-    invariant done <= events.size == events_in(input).size
     invariant events_in(input) == events[..done] + events_of_all(left)
     decreases input.size - offset
 
@@ -150,7 +148,8 @@ fn spans_from(input: [u8], edit offset: Size) -> List<Span> {
   while spans.size < max_held_blocks and offset + end_size < input.size {
     invariant old offset + spans.size <= offset <= input.size
       and are_blocks_and_mark(input[offset..])
-    invariant spans.size <= max_held_blocks and (spans.size > 0 or offset == old offset)
+
+    // The spans are just the blocks that the offset has passed.
     invariant blocks_in(input[old offset..]) == blocks_of(spans) + blocks_in(input[offset..])
     decreases input.size - offset
 
@@ -462,9 +461,7 @@ fn bounds_of(spans: [Span]) -> List<Int> {
   var bounds: List<Int> = [0], total: Size = 0
   for i, span in spans {
     invariant are_bounds(bounds, spans[..i]) and bounds[i] == total <= i * max_block_events
-    invariant total == events_of_all(blocks_of(spans)[..i]).size
 
-    proof events_follow_blocks(blocks_of(spans), i)
     total += span.event_count
     bounds.push(total)
   }

@@ -62,8 +62,6 @@ fn rescue_noting<E>(
 
   var seal = Seal {}, damage: Damaged? = none
   copy_blocks(edit source, edit history, edit seal, next_piece, write) catch Damaged(damaged) {
-    proof unfold source.has_stopped_at(damaged)
-
     // Blocks may be lost or moved anywhere before a wrong end mark, and a new one would hide that.
     if damaged.problem is :wrong_blocks { fail damaged }
     damage = damaged

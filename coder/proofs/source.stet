@@ -49,7 +49,6 @@ proof fn no_block_follows(source: Source, rest: [u8], damaged: Damaged) {
 
   claim source.has_stopped_at(damaged)
 
-  unfold source.has_stopped_at(damaged)
   blocks_come_first(source, source.bytes)
   prove every whole: List<u8> {
     if damaged.problem is not :cut_short and source.bytes.is_prefix_of(whole) {
@@ -72,7 +71,6 @@ proof fn nothing_may_follow(source: Source, trailing: Damaged) {
     source.is_no_recording() and source.is_no_photon_recording() and source.has_stopped_at(trailing)
   }
 
-  unfold source.has_stopped_at(trailing)
   refusals_stand(source)
   blocks_come_first(source, source.bytes)
   prove every whole: List<u8> {
