@@ -2,16 +2,12 @@
 
 import tasks
 import ./coder/samples
-import ./photons { Event, Photons, Range, TooManyEvents, decode, decode_photons, decode_range }
+import ./photons { Event, Photons, TooManyEvents, decode, decode_photons, decode_range }
+import ./test/helpers/pieces { Pieces }
 
 // Stops the call, and so fails the test, if it allocates more than so many bytes at once.
 fn within_memory<T: Owned + Copy, E: Copy>(size: Int, call: concurrent fn() -> T fails E) -> T {
   tasks.isolated(limits: tasks.Limits { memory: size }, call)
-}
-
-fn range_from_pieces(bytes: [u8], first: Size, count: Size, max_events: Size) -> Range {
-  var pieces = bytes.chunks(4096)
-  photons.read_range(() => copy (try pieces.next()), first, count, max_events)
 }
 
 test "many small blocks take no memory to refuse" {
@@ -35,7 +31,7 @@ test "a range with more photons than its limit takes no memory to refuse" {
 
   expect within_memory(
     1_000_000,
-    () => range_from_pieces(bytes, 1, count, 10),
+    () => Pieces(bytes, 4096).read_range(1, count, 10),
   ) fails TooManyEvents { max_events: 10 }
 }
 
@@ -85,7 +81,7 @@ test "whatever the blocks, memory is a fixed amount and a small multiple of the 
       :events => decode(bytes, limit).size
       :all_photons => decode_photons(bytes, limit).events.size
       :range => decode_range(bytes, first, count, limit).photons.events.size
-      :range_in_pieces => range_from_pieces(bytes, first, count, limit).photons.events.size
+      :range_in_pieces => Pieces(bytes, 4096).read_range(first, count, limit).photons.events.size
     } catch _ {
       0
     }

@@ -2,6 +2,7 @@ import codec
 import sim
 import tasks
 import ./coder/samples
+import ./test/helpers/pieces { Pieces, Played, Rescue }
 
 test "a block by itself" {
   events: List<Event> = [:scatter, :scatter, :reflect, :scatter, :absorb]
@@ -18,16 +19,10 @@ test "a whole recording, and its blocks" {
   expect split_blocks(bytes).map(decode_block) == [copy events[..3], copy events[3..]]
 }
 
-fn played(bytes: [u8]) -> List<Event> {
-  var pieces = bytes.chunks(7), events = List<Event>()
-  play(() => copy (try pieces.next()), visited => events.extend(visited))
-  events
-}
-
 // No claim reaches the play that users call, so it's compared with decode, which is proved.
 fn expect_same_refusal(bytes: [u8]) {
-  var by_play: Damaged? = none, by_decode: Damaged? = none
-  _ = played(bytes) catch damaged { by_play = damaged }
+  by_play = Pieces(bytes, 7).play().refusal
+  var by_decode: Damaged? = none
   _ = decode(bytes) catch Damaged(damaged) { by_decode = damaged }
   expect by_play is not none
   expect by_play == by_decode
@@ -36,7 +31,7 @@ fn expect_same_refusal(bytes: [u8]) {
 test "play refuses a cut or changed recording just as decode does" {
   events = samples.foggy(120)
   bytes = encode(events, 40)
-  expect played(bytes) == events
+  expect Pieces(bytes, 7).play() == Played { visited: events }
   for at in 0..bytes.size {
     var changed = copy bytes
     changed[at] ^= u8(1) << (at % 8)
@@ -99,26 +94,14 @@ const four_photons: List<List<Event>> = [
   [:absorb, :scatter, :absorb],
 ]
 
-// These two hand the recording in a byte at a time.
-fn played_photons(bytes: [u8]) -> Photons {
-  var pieces = bytes.chunks(1), photons = Photons()
-  play_photons(() => copy (try pieces.next()), block => photons.extend(block, 0, block.count()))
-  photons
-}
-
-fn range_from_pieces(bytes: [u8], first: Size, count: Size, max_events: Size = 100) -> Range {
-  var pieces = bytes.chunks(1)
-  read_range(() => copy (try pieces.next()), first, count, max_events)
-}
-
 test "photons come back whole, and today's readers give their events" {
   bytes = encode_photons(Photons.of(four_photons))
   expect decode_photons(bytes) == Photons.of(four_photons)
-  expect played_photons(bytes) == Photons.of(four_photons)
+  expect Pieces(bytes, 1).play_photons() == Played { visited: Photons.of(four_photons) }
   expect decode_photons(bytes, max_events: 9) == Photons.of(four_photons)
   expect decode_photons(bytes, max_events: 8) fails TooManyEvents { max_events: 8 }
   expect decode(bytes) == four_photons.flatten()
-  expect played(bytes) == four_photons.flatten()
+  expect Pieces(bytes, 7).play() == Played { visited: four_photons.flatten() }
   expect split_blocks(bytes).map(decode_block) == [four_photons.flatten()]
 }
 
@@ -133,22 +116,23 @@ test "a range gives the photons that there are, and the totals" {
   (first, count, end) = each((1, 3, 4), (5, 5, 7), (7, 1, 7), (0, 0, 0))
   range = Range { photons: Photons.of(lists[first..end]), total_photons: 7, total_events: 17 }
   expect decode_range(bytes, first, count) == range
-  expect range_from_pieces(bytes, first, count) == range
+  expect Pieces(bytes, 1).read_range(first, count) == range
 }
 
 test "a caller can limit the events of a range" {
   bytes = encode_photons(Photons.of(seven_photons()), 4)
-  expect decode_range(bytes, 1, 3, max_events: 6) == range_from_pieces(bytes, 1, 3, max_events: 6)
+  expect decode_range(bytes, 1, 3, max_events: 6)
+    == Pieces(bytes, 1).read_range(1, 3, max_events: 6)
   expect decode_range(bytes, 1, 3, max_events: 5) fails TooManyEvents { max_events: 5 }
-  expect range_from_pieces(bytes, 1, 3, max_events: 5) fails TooManyEvents { max_events: 5 }
+  expect Pieces(bytes, 1).read_range(1, 3, max_events: 5) fails TooManyEvents { max_events: 5 }
 }
 
 // Expects each way of asking a recording for photons to refuse it.
 fn expect_no_photons(bytes: [u8], damaged: Damaged) {
   expect (decode_photons(bytes) fails Damaged(found)) and found == damaged
-  expect (played_photons(bytes) fails Damaged(found)) and found == damaged
+  expect Pieces(bytes, 1).play_photons().refusal == damaged
   for count in 0..2 {
-    expect (range_from_pieces(bytes, 0, count) fails Damaged(found)) and found == damaged
+    expect (Pieces(bytes, 1).read_range(0, count) fails Damaged(found)) and found == damaged
     expect (decode_range(bytes, 0, count) fails Damaged(found)) and found == damaged
   }
 }
@@ -197,8 +181,8 @@ test "photons are refused at the first block without ends" {
 test "a recording of no photons is a recording of no events" {
   expect encode_photons(Photons()) == ['E', 0, 0, 0, 0]
   expect decode_photons(encode([])) == Photons()
-  expect played_photons(encode([])) == Photons()
-  expect range_from_pieces(encode([]), 0, 1)
+  expect Pieces(encode([]), 1).play_photons() == Played { visited: Photons() }
+  expect Pieces(encode([]), 1).read_range(0, 1)
     == Range { photons: Photons(), total_photons: 0, total_events: 0 }
 }
 
@@ -229,10 +213,10 @@ test "joined photons are numbered straight through" {
 
   expect split_blocks(whole).size == 3
   expect decode_photons(whole) == Photons.of(four_photons)
-  expect played_photons(whole) == Photons.of(four_photons)
+  expect Pieces(whole, 1).play_photons() == Played { visited: Photons.of(four_photons) }
   range = Range { photons: Photons.of(four_photons[1..3]), total_photons: 4, total_events: 9 }
   expect decode_range(whole, 1, 2) == range
-  expect range_from_pieces(whole, 1, 2) == range
+  expect Pieces(whole, 1).read_range(1, 2) == range
 }
 
 test "empty recordings add nothing to a join, and one recording may be given twice" {
@@ -249,7 +233,7 @@ test "a join of recordings with ends and without gives events, but no photons" {
   whole = join([with_ends, without])
   expect (with_ends.size, without.size, whole.size) == (46, 24, 65)
   expect decode(whole) == [:scatter, :absorb]
-  expect played(whole) == [:scatter, :absorb]
+  expect Pieces(whole, 7).play() == Played { visited: [:scatter, :absorb] }
   expect_no_photons(whole, Damaged { offset: 41, problem: :no_photon_ends })
 }
 
@@ -282,41 +266,32 @@ test "a flush gives what's been recorded, and recording carries on in a new bloc
   expect whole == join([encode([:scatter, :scatter, :absorb]), encode([:reflect, :scatter])])
 }
 
-fn rescued(bytes: [u8], piece_size: Size) -> (List<u8>, Rescued) {
-  var pieces = bytes.chunks(piece_size), written = List<u8>()
-  report = rescue(() => copy (try pieces.next()), more => written.extend(more))
-  (written, report)
-}
-
-// What rescuing should give if it keeps so many of the four photons.
-fn rescue_of(count: Size, damage: Damaged?) -> (List<u8>, Rescued) {
-  kept = Photons.of(four_photons[..count])
-  (encode_photons(kept, 3), Rescued { event_count: kept.events.size, damage })
-}
+// Returns a recording of so many of the four photons, at a block size of 3.
+fn first_of_four(count: Size) -> List<u8> { encode_photons(Photons.of(four_photons[..count]), 3) }
 
 test "a recording that's cut is rescued as its whole blocks" {
-  (bytes, piece_size) = (encode_photons(Photons.of(four_photons), 3), each(1, 200))
+  (bytes, piece_size) = (first_of_four(4), each(1, 200))
   expect split_blocks(bytes).map(block => block.size) == [48, 48, 55] and bytes.size == 156
-  expect rescued(bytes, piece_size) == rescue_of(4, none)
+  expect Pieces(bytes, piece_size).rescue() == Rescue.of(first_of_four(4), none)
   for (offset, end, count) in [(0, 48, 0), (48, 96, 1), (96, 151, 3), (151, 156, 4)] {
     for size in offset..end {
-      expect rescued(bytes[..size], piece_size)
-        == rescue_of(count, Damaged { offset, problem: :cut_short })
+      expect Pieces(bytes[..size], piece_size).rescue()
+        == Rescue.of(first_of_four(count), Damaged { offset, problem: :cut_short })
     }
   }
 }
 
 test "a rescue stops at other damage too, but refuses a wrong end mark" {
-  (bytes, piece_size) = (encode_photons(Photons.of(four_photons), 3), each(1, 5000))
+  (bytes, piece_size) = (first_of_four(4), each(1, 5000))
   var flipped = copy bytes
   flipped[90] ^= 1
-  expect rescued(flipped, piece_size)
-    == rescue_of(1, Damaged { offset: 48, problem: :bad_checksum })
-  expect rescued(bytes[..96] + List.filled(4096, u8(0)), piece_size)
-    == rescue_of(3, Damaged { offset: 96, problem: :bad_header })
-  expect rescued(bytes + bytes, piece_size)
-    == rescue_of(4, Damaged { offset: 156, problem: :trailing_bytes })
-  expect rescued(bytes[..48] + bytes[96..], piece_size) fails Damaged {
+  expect Pieces(flipped, piece_size).rescue()
+    == Rescue.of(first_of_four(1), Damaged { offset: 48, problem: :bad_checksum })
+  expect Pieces(bytes[..96] + List.filled(4096, u8(0)), piece_size).rescue()
+    == Rescue.of(first_of_four(3), Damaged { offset: 96, problem: :bad_header })
+  expect Pieces(bytes + bytes, piece_size).rescue()
+    == Rescue.of(first_of_four(4), Damaged { offset: 156, problem: :trailing_bytes })
+  expect Pieces(bytes[..48] + bytes[96..], piece_size).rescue() fails Damaged {
     offset: 103,
     problem: :wrong_blocks,
   }

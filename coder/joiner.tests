@@ -3,6 +3,7 @@ import ./photon_list { Photons }
 import ./photon_recorder
 import ./ranges
 import ./samples { Photon }
+import /test/helpers/pieces { Pieces, Rescue }
 
 type SmallBlock = Int where 1 <= it <= 12
 type PieceSize = Int where 1 <= it <= 300
@@ -191,23 +192,11 @@ test "a failure to read or to write is passed on as it is, and nothing is called
   expect calls.letters == all_calls[..calls.number + 1]
 }
 
-// Hands the bytes in with an empty piece at either end.
-fn rescued(bytes: [u8], piece_size: PieceSize) -> (List<u8>, Rescued) {
-  pieces = [bytes[..0]] + bytes.chunks(piece_size).list() + [bytes[..0]]
-  var left = pieces.map(piece => copy piece).reversed(), written = List<u8>()
-  report = rescue(() => left.pop(), more => written.extend(more))
-  (written, report)
-}
-
-// What rescuing should give if it keeps these blocks.
-fn rescue_of(blocks: [[u8]], damage: Damaged?) -> (List<u8>, Rescued) {
-  bytes = samples.recording_of(blocks)
-  (bytes, Rescued { event_count: recording.decode(bytes, no_limit).size, damage })
-}
-
 test "a sound recording is rescued unchanged" (run: Run, piece_size: PieceSize) {
-  expect rescued(run.bytes(), piece_size)
-    == (run.bytes(), Rescued { event_count: run.lists().flatten().size, damage: none })
+  expect Pieces.with_gaps(run.bytes(), piece_size).rescue() == Rescue {
+    written: run.bytes(),
+    report: Rescued { event_count: run.lists().flatten().size, damage: none },
+  }
 }
 
 test "a recording that's cut anywhere is rescued as its whole blocks" (
@@ -219,8 +208,11 @@ test "a recording that's cut anywhere is rescued as its whole blocks" (
   size = Int(cut) % bytes.size
   var blocks = recording.split(bytes)
   while concat(blocks).size > size { _ = blocks.pop() }
-  expect rescued(bytes[..size], piece_size)
-    == rescue_of(blocks, Damaged { offset: concat(blocks).size, problem: :cut_short })
+  expect Pieces.with_gaps(bytes[..size], piece_size).rescue()
+    == Rescue.of(samples.recording_of(blocks), Damaged {
+      offset: concat(blocks).size,
+      problem: :cut_short,
+    })
 }
 
 test "a block with a changed byte is left out of a rescue, with all that follows it" {
@@ -233,7 +225,8 @@ test "a block with a changed byte is left out of a rescue, with all that follows
       changed[at] ^= u8(1) << (at % 8)
       expect (recording.split(changed) fails damaged)
         and damaged.offset == offset
-        and rescued(changed, 7) == rescue_of(blocks[..i], damaged)
+        and Pieces.with_gaps(changed, 7).rescue()
+          == Rescue.of(samples.recording_of(blocks[..i]), damaged)
     }
   }
 }
@@ -253,7 +246,8 @@ test "a rescue refuses lost, repeated or swapped blocks, and writes no end mark"
 
 test "a rescue doesn't decode a forged bit stream" {
   forged = samples.with_forged_block(recording.split(three_blocks(each(false, true))), 1)
-  expect rescued(forged, 300) == (forged, Rescued { event_count: 26, damage: none })
+  expect Pieces.with_gaps(forged, 300).rescue()
+    == Rescue { written: forged, report: Rescued { event_count: 26, damage: none } }
 }
 
 // Rescues a recording that comes as a block, a block, an end mark if it's whole, and none.

@@ -1,23 +1,11 @@
 import ./block { Problem }
 import ./photon_recorder
 import ./samples { Photon }
+import /test/helpers/pieces { Pieces, Played }
 
 type SmallBlock = Int where 1 <= it <= 12
 type PieceSize = Int where 1 <= it <= 300
-data Played { photons: Photons, failure: Damaged? }
 type Broken = source | visit
-
-fn played(bytes: [u8], piece_size: PieceSize) -> Played {
-  var pieces = bytes.chunks(piece_size), photons = Photons()
-  play(
-    () => copy (try pieces.next()),
-    more => photons.extend(more, 0, more.count()),
-  ) catch damaged {
-    return Played { photons, failure: damaged }
-  }
-
-  Played { photons, failure: none }
-}
 
 test "it plays the recorded photons, however the bytes arrive" (
   given: List<Photon>,
@@ -25,13 +13,14 @@ test "it plays the recorded photons, however the bytes arrive" (
   piece_size: PieceSize,
 ) {
   photons = Photons.of(samples.lists_of(given))
-  expect played(photon_recorder.encode(photons, block_events), piece_size)
-    == Played { photons, failure: none }
+  expect Pieces(photon_recorder.encode(photons, block_events), piece_size).play_photons()
+    == Played { visited: photons }
 }
 
 test "recordings that end around the edge of a batch" {
   photons = Photons.of(samples.photons_of_sizes(List.filled(each(15, 16, 17, 33), 2)))
-  expect played(photon_recorder.encode(photons, 3), 300) == Played { photons, failure: none }
+  expect Pieces(photon_recorder.encode(photons, 3), 300).play_photons()
+    == Played { visited: photons }
 }
 
 test "every block before a refused one is played, and no other" {
@@ -49,8 +38,8 @@ test "every block before a refused one is played, and no other" {
     (copy bytes[..offset + 20], Problem.cut_short),
     (without_ends, Problem.no_photon_ends),
   ] {
-    expect played(refused, 50)
-      == Played { photons: Photons.of(lists[..4 * bad]), failure: Damaged { offset, problem } }
+    expect Pieces(refused, 50).play_photons()
+      == Played { visited: Photons.of(lists[..4 * bad]), refusal: Damaged { offset, problem } }
   }
 }
 

@@ -1,23 +1,10 @@
 import crc
 import ./samples
+import /test/helpers/pieces { Pieces, Played }
 
 type SmallBlock = Int where 1 <= it <= 40
 type PieceSize = Int where 1 <= it <= 300
-data Played { events: List<Event>, failure: Damaged? }
 type Broken = source | visit
-
-fn play_pieces(pieces: [[u8]]) -> Played {
-  var left = pieces.map(piece => copy piece).reversed(), events = List<Event>()
-  play(() => left.pop(), block => events.extend(block)) catch damaged {
-    return Played { events, failure: damaged }
-  }
-
-  Played { events, failure: none }
-}
-
-fn played(bytes: [u8], piece_size: PieceSize) -> Played {
-  play_pieces(bytes.chunks(piece_size).list())
-}
 
 test "it plays the recorded events, however the bytes arrive" (
   size: u8,
@@ -25,20 +12,19 @@ test "it plays the recorded events, however the bytes arrive" (
   piece_size: PieceSize,
 ) {
   events = samples.foggy(size)
-  expect played(recording.encode(events, block_events), piece_size)
-    == Played { events, failure: none }
+  expect Pieces(recording.encode(events, block_events), piece_size).play()
+    == Played { visited: events }
 }
 
 test "recordings that end around the edge of a batch" {
   events = samples.foggy(each(0, 150, 160, 161, 320, 331))
-  expect played(recording.encode(events, 10), each(1, 300)) == Played { events, failure: none }
+  expect Pieces(recording.encode(events, 10), each(1, 300)).play() == Played { visited: events }
 }
 
 test "an empty piece isn't the end" {
   events = samples.foggy(30)
   bytes = recording.encode(events, 10)
-  expect play_pieces([bytes[..0], bytes[..9], bytes[..0], bytes[9..], bytes[..0]])
-    == Played { events, failure: none }
+  expect Pieces.with_gaps(bytes, each(9, 300)).play() == Played { visited: events }
 }
 
 test "a cut recording plays its whole blocks, and then fails" {
@@ -47,9 +33,9 @@ test "a cut recording plays its whole blocks, and then fails" {
   var start = 0
   for i, part in recording.split(bytes) + [bytes.last_items(5)] {
     for size in start..start + part.size {
-      expect played(bytes[..size], 7) == Played {
-        events: events[..40 * i],
-        failure: Damaged { offset: start, problem: :cut_short },
+      expect Pieces(bytes[..size], 7).play() == Played {
+        visited: copy events[..40 * i],
+        refusal: Damaged { offset: start, problem: :cut_short },
       }
     }
 
@@ -64,26 +50,26 @@ test "nothing is played from a bad block, or after it" {
   bad = each(0, 1, 15, 16, 19)
   offset = blocks[..bad].sum(block => block.size)
   before = copy events[..20 * bad]
-  expect played(samples.with_forged_block(blocks, bad), 50)
-    == Played { events: before, failure: Damaged { offset, problem: :bad_bit_stream } }
+  expect Pieces(samples.with_forged_block(blocks, bad), 50).play()
+    == Played { visited: before, refusal: Damaged { offset, problem: :bad_bit_stream } }
 
   var damaged = copy bytes
   damaged[offset + 16] ^= 1
-  expect played(damaged, 50)
-    == Played { events: before, failure: Damaged { offset, problem: :bad_checksum } }
+  expect Pieces(damaged, 50).play()
+    == Played { visited: before, refusal: Damaged { offset, problem: :bad_checksum } }
 }
 
 test "a lost block is reported at the end mark" {
   bytes = recording.encode(samples.foggy(120), 40)
   rest = bytes[recording.split(bytes)[0].size..]
-  expect played(rest, 7).failure == Damaged { offset: rest.size - 5, problem: :wrong_blocks }
+  expect Pieces(rest, 7).play().refusal == Damaged { offset: rest.size - 5, problem: :wrong_blocks }
 }
 
 test "bytes after the end mark are refused, in its piece or a later one" {
   events = samples.foggy(30)
   bytes = recording.encode(events, 10)
-  expect played(bytes + [0], each(1, 300))
-    == Played { events, failure: Damaged { offset: bytes.size, problem: :trailing_bytes } }
+  expect Pieces(bytes + [0], each(1, 300)).play()
+    == Played { visited: events, refusal: Damaged { offset: bytes.size, problem: :trailing_bytes } }
 }
 
 test "it reads only a batch ahead" {

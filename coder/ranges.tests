@@ -2,6 +2,7 @@ import ./block { Problem }
 import ./photon_recorder
 import ./recording { max_held_blocks }
 import ./samples { Photon }
+import /test/helpers/pieces { Pieces }
 
 type SmallBlock = Int where 1 <= it <= 12
 type Number = Int where 0 <= it <= 12
@@ -54,18 +55,14 @@ test "only the blocks that hold wanted photons are decoded" {
   expect decode_all(forged, 89) fails TooManyEvents { max_events: 89 }
 }
 
-fn from_pieces(bytes: [u8], first: Size, count: Size, max_events: Size) -> Range {
-  var pieces = bytes.chunks(1000)
-  read(() => copy (try pieces.next()), first, count, max_events)
-}
-
 test "ranges of more blocks than are held" {
   lists = samples.photons_of_sizes(List.filled(2 * max_held_blocks + 9, 1))
   blocks = Event.all.map(event => photon_recorder.encode(Photons.of([[event]]), 1))
   bytes = samples.recording_of(lists.map(photon => blocks[Int(photon[0])][..41]))
   (first, count) = each((0, max_total), (3, max_held_blocks), (3, max_held_blocks + 1))
   check_range(lists, bytes, first, count)
-  expect from_pieces(bytes, first, count, lists.size) == decode(bytes, first, count, lists.size)
+  expect Pieces(bytes, 1000).read_range(first, count, lists.size)
+    == decode(bytes, first, count, lists.size)
 }
 
 // Decoding the forged block would refuse it as a bad bit stream.
@@ -74,7 +71,7 @@ test "a range with more photons than its limit is refused with no block decoded"
   forged = samples.with_forged_block(recording.split(bytes), 1)
   (first, count, photons) = each((11, 8, 8), (5, 10, 10), (15, 10, 10))
   expect decode(forged, first, count, photons - 1) fails TooManyEvents { .. }
-  expect from_pieces(forged, first, count, photons - 1) fails TooManyEvents { .. }
+  expect Pieces(forged, 1000).read_range(first, count, photons - 1) fails TooManyEvents { .. }
   expect decode(forged, first, count, photons) fails Damaged { problem: :bad_bit_stream, .. }
 }
 
@@ -83,9 +80,16 @@ test "a forged block that's decoded early is only reported if nothing else is wr
   other = samples.lone_scatters(1)
   blocks = recording.split(first) + List.filled(max_held_blocks + 1, other[..])
   (forged, size) = (samples.with_forged_block(blocks, 0), 30 + max_held_blocks + 1)
-  expect from_pieces(forged, 0, size, size) fails Damaged { offset: 0, problem: :bad_bit_stream }
-  expect from_pieces(forged, 0, size, size - 1) fails TooManyEvents { .. }
-  expect from_pieces(forged + [0], 0, size, size) fails Damaged { problem: :trailing_bytes, .. }
+  expect Pieces(forged, 1000).read_range(0, size, size) fails Damaged {
+    offset: 0,
+    problem: :bad_bit_stream,
+  }
+
+  expect Pieces(forged, 1000).read_range(0, size, size - 1) fails TooManyEvents { .. }
+  expect Pieces(forged + [0], 1000).read_range(0, size, size) fails Damaged {
+    problem: :trailing_bytes,
+    ..,
+  }
 }
 
 test "damage is refused as damage, whatever the limit" {
@@ -95,7 +99,7 @@ test "damage is refused as damage, whatever the limit" {
   if problem is :cut_short { _ = bad.pop() } else { bad[bytes.size - 6] ^= 1 }
   expect (decode_all(bad, 0) fails Damaged(found)) and found.problem == problem
   expect (decode(bad, 1, 2, 0) fails Damaged(found)) and found.problem == problem
-  expect (from_pieces(bad, 1, 2, 0) fails Damaged(found)) and found.problem == problem
+  expect (Pieces(bad, 1000).read_range(1, 2, 0) fails Damaged(found)) and found.problem == problem
 }
 
 test "more events than can be counted are too many" {

@@ -2,6 +2,7 @@
 
 import photons { Damaged, PhotonRecorder, Photons, Rescued }
 import /demo/fog { whole_photons }
+import ./helpers/pieces { Pieces, Rescue }
 
 fn main() {
   check_flushed_run()
@@ -9,9 +10,8 @@ fn main() {
 }
 
 // Expects the bytes to be whole blocks of so many events, and returns them with an end mark.
-fn rescued(bytes: [u8], event_count: Size) -> List<u8> {
-  var pieces = bytes.chunks(65_536), written = List<u8>()
-  report = photons.rescue(() => copy (try pieces.next()), more => written.extend(more))
+fn checked_rescue(bytes: [u8], event_count: Size) -> List<u8> {
+  Rescue { written, report } = Pieces(bytes, 65_536).rescue()
   damage = Damaged { offset: bytes.size, problem: :cut_short }
   if report != (Rescued { event_count, damage }) { panic("the rescue reported {report}") }
   written
@@ -27,7 +27,9 @@ fn check_flushed_run() {
 
   bytes.append(recorder.flush())
   if bytes.size != 250_096 { panic("{bytes.size} bytes were flushed") }
-  if rescued(bytes, 2_000_000) != photons.encode_photons(given) { panic("other bytes were kept") }
+  if checked_rescue(bytes, 2_000_000) != photons.encode_photons(given) {
+    panic("other bytes were kept")
+  }
 }
 
 // A first batch can only be joined or read by range once it's rescued.
@@ -42,7 +44,7 @@ fn check_sixteen_blocks() {
   cut = Damaged { offset: left.size, problem: :cut_short }
   if refusals != [cut, cut] { panic("the refusals were {refusals}") }
 
-  bytes = rescued(left, 16_777_201)
+  bytes = checked_rescue(left, 16_777_201)
   range = photons.decode_range(bytes, 0, 1)
   joined = photons.decode_range(photons.join([bytes, bytes]), 0, 1)
   found = [bytes.size, range.total_photons, range.total_events, joined.total_photons]

@@ -3,6 +3,7 @@
 import parallel
 import photons { Event, PhotonRecorder, Photons, Recorder, max_block_events }
 import splitmix
+import ./helpers/pieces { Pieces, Played }
 
 fn main() {
   // Even shares take the most bits.
@@ -45,10 +46,9 @@ fn check_recording(events: [Event], block_events: photons.BlockEvents) {
   bytes.append(recorder.finish())
   if bytes != photons.encode(events, block_events) { panic("the Recorder and encode differ") }
   if photons.decode(bytes) != events { panic("decode gave other events") }
-
-  var pieces = bytes.chunks(65_536), played = List<Event>()
-  photons.play(() => copy (try pieces.next()), block => played.extend(block))
-  if played != events { panic("play gave other events") }
+  if Pieces(bytes, 65_536).play() != (Played { visited: copy events }) {
+    panic("play gave other events")
+  }
 }
 
 // The largest block is joined between two of the smallest.
@@ -58,14 +58,11 @@ fn check_join(events: [Event]) {
   photons.join_pieces(3, part => copy (try parts[part].next()), bytes => whole.extend(bytes))
   if whole != photons.join([small, large, small]) { panic("join_pieces differs from join") }
 
-  var played = List<Event>(), pieces = whole.chunks(65_536)
-  photons.play(() => copy (try pieces.next()), block => played.extend(block))
-  if played != [Event.absorb] + events + [Event.absorb] { panic("the join has other events") }
+  visited = [Event.absorb] + events + [Event.absorb]
+  if Pieces(whole, 65_536).play() != (Played { visited }) { panic("the join has other events") }
 
   // Cutting the last block leaves the other two to be rescued.
-  var rescued = List<u8>()
-  pieces = whole[..whole.size - 6].chunks(1)
-  _ = photons.rescue(() => copy (try pieces.next()), bytes => rescued.extend(bytes))
+  rescued = Pieces(whole[..whole.size - 6], 1).rescue().written
   if rescued != photons.join([small, large]) { panic("other blocks were rescued") }
 }
 
@@ -77,8 +74,7 @@ fn check_photons(given: Photons, block_events: photons.BlockEvents, block_count:
   if photons.split_blocks(bytes).size != block_count { panic("there aren't {block_count} blocks") }
   if photons.decode_photons(bytes) != given { panic("decode_photons gave other photons") }
   if photons.decode(bytes) != given.events { panic("decode gave other events than the photons'") }
-
-  var pieces = bytes.chunks(65_536), played = Photons()
-  photons.play_photons(() => copy (try pieces.next()), more => played.extend(more, 0, more.count()))
-  if played != given { panic("play_photons gave other photons") }
+  if Pieces(bytes, 65_536).play_photons() != (Played { visited: given }) {
+    panic("play_photons gave other photons")
+  }
 }

@@ -3,6 +3,7 @@
 
 import photons { Event, Photons, TooManyEvents }
 import tasks
+import ./helpers/pieces { Pieces }
 
 type Call = events | all_photons | range(Size, Size) | range_in_pieces(Size, Size)
 
@@ -11,7 +12,7 @@ fn main() {
   check(scatters, :events, limit: 0, megabytes: 100, expected: none)
   check(scatters, :events, limit: 5_000_000, megabytes: 100, expected: 5_000_000)
 
-  empty = repeated(rescued(photons.encode_block([])), 5_000_000, 95_000_005)
+  empty = repeated(Pieces(photons.encode_block([]), 19).rescue().written, 5_000_000, 95_000_005)
   check(empty, :events, limit: 0, megabytes: 100, expected: 0)
 
   small = repeated(lone_scatters(1), 2_000_000, 82_000_005)
@@ -36,12 +37,6 @@ fn lone_scatters(count: photons.BlockEvents) -> List<u8> {
   photons.encode_photons(Photons.from_bounds(List.filled(count, Event.scatter), bounds), count)
 }
 
-fn rescued(block: [u8]) -> List<u8> {
-  var pieces = [copy block].list(), bytes = List<u8>()
-  _ = photons.rescue(() => pieces.pop(), more => bytes.extend(more))
-  bytes
-}
-
 fn repeated(recording: [u8], times: Size, size: Size) -> List<u8> {
   bytes = photons.join(List.filled(times, recording))
   if bytes.size != size { panic("the recording has {bytes.size} bytes") }
@@ -61,13 +56,11 @@ fn check(bytes: [u8], call: Call, limit: Size, megabytes: Int, expected: Size?) 
 }
 
 fn count_scatters(bytes: [u8], call: Call, limit: Size) -> Size? {
-  var pieces = bytes.chunks(65_536)
   found = match call {
     :events => return photons.decode(bytes, limit).count(event => event == :scatter)
     :all_photons => photons.decode_photons(bytes, limit)
     :range(first, count) => photons.decode_range(bytes, first, count, limit).photons
-    :range_in_pieces(first, count) =>
-      photons.read_range(() => copy (try pieces.next()), first, count, limit).photons
+    :range_in_pieces(first, count) => Pieces(bytes, 65_536).read_range(first, count, limit).photons
   } catch TooManyEvents(_) {
     return none
   }

@@ -3,6 +3,7 @@
 import photons { Event, PhotonRecorder, Photons, Range, Recorder }
 import random
 import /demo/fog { whole_photons }
+import ./helpers/pieces { Pieces }
 
 fn main() {
   check_steps()
@@ -83,8 +84,7 @@ fn check_a_billion() {
 
   range = Range { photons: ten, total_photons: total, total_events: played.events }
   if photons.decode_range(bytes, first, 10) != range { panic("decode_range differs from playing") }
-  pieces = bytes.chunks(65_536)
-  if photons.read_range(() => copy (try pieces.next()), first, 10) != range {
+  if Pieces(bytes, 65_536).read_range(first, 10) != range {
     panic("read_range differs from playing")
   }
 
