@@ -17,13 +17,13 @@ test "many small blocks take no memory to refuse" {
 }
 
 test "many small blocks take little more memory than their photons" {
-  block = samples.lone_scatters(1)
+  block = samples.block_of_lone_scatters(1)
   bytes = samples.recording_of(List.filled(50_000, block[..]))
   expect within_memory(8_000_000, () => decode_photons(bytes, 50_000).count()) == 50_000
 }
 
 test "a range with more photons than its limit takes no memory to refuse" {
-  block = samples.lone_scatters(1 << 24)
+  block = samples.block_of_lone_scatters(1 << 24)
   (bytes, count) = (samples.recording_of([block, block]), 33_554_430)
   expect within_memory(1_000_000, () => decode_range(bytes, 1, count, 10)) fails TooManyEvents {
     max_events: 10,
@@ -49,7 +49,8 @@ fn Shape.block(self) -> List<u8> {
   scatters = List.filled(@events, Event.scatter)
   bytes = match self {
     :empty | :one_event => return photons.encode_block(scatters)
-    :one_photon | :two_photons | :many_photons => return samples.lone_scatters(u32(@events))
+    :one_photon | :two_photons | :many_photons =>
+      return samples.block_of_lone_scatters(u32(@events))
     :long_photon => photons.encode_photons(Photons.of([scatters]))
   }
 

@@ -4,8 +4,7 @@ import ./samples { Photon }
 fn resealed(block: [u8], change: fn(edit List<u8>)) -> List<u8> {
   var bytes = copy block[..block.size - 4]
   change(edit bytes)
-  bytes.put_le32(crc.crc32(0, bytes))
-  bytes
+  samples.with_checksum(bytes)
 }
 
 // The checksums are from zlib.

@@ -1,27 +1,7 @@
-import ./events { Event }
 import ./photon_list { Photons }
-import ./photon_recorder
 import ./ranges
-import ./samples { Photon }
+import ./samples { PieceSize, Run, no_limit, three_blocks }
 import /test/helpers/pieces { Pieces, Rescue }
-
-type SmallBlock = Int where 1 <= it <= 12
-type PieceSize = Int where 1 <= it <= 300
-
-// What one machine recorded.
-data Run { photons: List<Photon>, block_events: SmallBlock, has_ends: Bool }
-
-fn Run.lists(self) -> List<List<Event>> { samples.lists_of(@photons) }
-
-fn Run.bytes(self) -> List<u8> {
-  if @has_ends {
-    photon_recorder.encode(Photons.of(@lists()), @block_events)
-  } else {
-    recording.encode(@lists().flatten(), @block_events)
-  }
-}
-
-const no_limit = 1 << 40
 
 test "the joined bytes are the parts' blocks under one end mark, and give their events" (
   runs: List<Run>,
@@ -78,11 +58,6 @@ test "the bytes are the same from pieces of any size" (runs: List<Run>, piece_si
   owned = runs.map(run => run.bytes())
   parts = owned.map(part => part[..])
   expect joined_from_pieces(parts, piece_size) == Joined { bytes: join(parts), refusal: none }
-}
-
-fn three_blocks(has_ends: Bool) -> List<u8> {
-  photons = Photons.of(samples.photons_of_sizes([9, 8, 9]))
-  if has_ends { photon_recorder.encode(photons, 9) } else { recording.encode(photons.events, 9) }
 }
 
 // Expects a bad part to be refused just as it would be by itself, wherever it comes. What's

@@ -1,10 +1,8 @@
 import ./block { Problem }
 import ./photon_recorder
-import ./samples { Photon }
+import ./samples { Photon, PieceSize, SmallBlock }
 import /test/helpers/pieces { Pieces, Played }
 
-type SmallBlock = Int where 1 <= it <= 12
-type PieceSize = Int where 1 <= it <= 300
 type Broken = source | visit
 
 test "it plays the recorded photons, however the bytes arrive" (
@@ -45,7 +43,7 @@ test "every block before a refused one is played, and no other" {
 
 test "it reads only a batch ahead" {
   bytes = photon_recorder.encode(Photons.of(samples.photons_of_sizes(List.filled(40, 1))), 1)
-  var left = (recording.split(bytes) + [bytes.last_items(5)]).map(part => copy part).reversed()
+  var left = (recording.split(bytes) + [bytes.last_items(5)]).map(piece => copy piece).reversed()
   expect play(() => left.pop(), _ => fail Broken.visit) fails :visit
   expect left.size == 41 - 17
 }

@@ -1,8 +1,7 @@
 import ./block
 import ./joiner
-import ./samples
+import ./samples { SmallBlock }
 
-type SmallBlock = Int where 1 <= it <= 12
 type PhotonSize = Int where 1 <= it <= 14
 
 // Deals photons into blocks, as plainly as can be.

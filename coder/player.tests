@@ -1,14 +1,13 @@
-import crc
-import ./samples
+import ./samples { PieceSize }
 import /test/helpers/pieces { Pieces, Played }
 
-type SmallBlock = Int where 1 <= it <= 40
-type PieceSize = Int where 1 <= it <= 300
+// Nearly all of a fog's events are scatters, so most SmallBlocks of them would have no bit stream.
+type FoggyBlock = Int where 1 <= it <= 40
 type Broken = source | visit
 
 test "it plays the recorded events, however the bytes arrive" (
   size: u8,
-  block_events: SmallBlock,
+  block_events: FoggyBlock,
   piece_size: PieceSize,
 ) {
   events = samples.foggy(size)
@@ -31,15 +30,15 @@ test "a cut recording plays its whole blocks, and then fails" {
   events = samples.foggy(120)
   bytes = recording.encode(events, 40)
   var start = 0
-  for i, part in recording.split(bytes) + [bytes.last_items(5)] {
-    for size in start..start + part.size {
+  for i, piece in recording.split(bytes) + [bytes.last_items(5)] {
+    for size in start..start + piece.size {
       expect Pieces(bytes[..size], 7).play() == Played {
         visited: copy events[..40 * i],
         refusal: Damaged { offset: start, problem: :cut_short },
       }
     }
 
-    start += part.size
+    start += piece.size
   }
 }
 
@@ -74,21 +73,15 @@ test "bytes after the end mark are refused, in its piece or a later one" {
 
 test "it reads only a batch ahead" {
   bytes = recording.encode(samples.foggy(400), 10)
-  var left = (recording.split(bytes) + [bytes.last_items(5)]).map(part => copy part).reversed()
+  var left = (recording.split(bytes) + [bytes.last_items(5)]).map(piece => copy piece).reversed()
   expect play(() => left.pop(), _ => fail Broken.visit) fails :visit
   expect left.size == 41 - 17
 }
 
-// Returns a block of scatters, without the memory that its events would take.
-fn scatters(count: u32) -> List<u8> {
-  var bytes = concat(["B", [19, 0, 0, 0], count.le_bytes(), [0, 16, 0, 0, 0, 0]])
-  bytes.put_le32(crc.crc32(0, bytes))
-  bytes
-}
-
 // How many blocks are read before any is played, if one of a single event is followed by 20 others.
 fn blocks_read_ahead(block_events: u32) -> Int {
-  var left = List.filled(20, scatters(block_events)) + [scatters(1)]
+  var left =
+    List.filled(20, samples.block_of_scatters(block_events)) + [samples.block_of_scatters(1)]
   expect play(() => left.pop(), _ => fail Broken.visit) fails :visit
   21 - left.size
 }

@@ -1,10 +1,9 @@
 import ./block { Problem }
 import ./photon_recorder
 import ./recording { max_held_blocks }
-import ./samples { Photon }
+import ./samples { Photon, SmallBlock }
 import /test/helpers/pieces { Pieces }
 
-type SmallBlock = Int where 1 <= it <= 12
 type Number = Int where 0 <= it <= 12
 
 fn check_range(lists: [List<Event>], bytes: [u8], first: Size, count: Size) {
@@ -77,7 +76,7 @@ test "a range with more photons than its limit is refused with no block decoded"
 
 test "a forged block that's decoded early is only reported if nothing else is wrong" {
   first = photon_recorder.encode(Photons.of(samples.photons_of_sizes([30])), 30)
-  other = samples.lone_scatters(1)
+  other = samples.block_of_lone_scatters(1)
   blocks = recording.split(first) + List.filled(max_held_blocks + 1, other[..])
   (forged, size) = (samples.with_forged_block(blocks, 0), 30 + max_held_blocks + 1)
   expect Pieces(forged, 1000).read_range(0, size, size) fails Damaged {

@@ -1,8 +1,7 @@
 import ./joiner
-import ./samples
+import ./samples { SmallBlock }
 
-type SmallBlock = Int where 1 <= it <= 9
-type Pieces = List<u8> where it.size <= 6
+type Sizes = List<u8> where it.size <= 6
 
 fn check_pieces(sizes: [Int], block_events: BlockEvents) {
   events = samples.made_up(sizes.sum(), [1.0, 1.0, 1.0])
@@ -17,7 +16,7 @@ fn check_pieces(sizes: [Int], block_events: BlockEvents) {
 }
 
 test "the recording doesn't depend on how events were handed in" (
-  sizes: Pieces,
+  sizes: Sizes,
   block_events: SmallBlock,
 ) {
   check_pieces(sizes.map(size => Int(size)), block_events)
@@ -64,8 +63,8 @@ fn check_flushes(stretches: [List<Int>], block_events: BlockEvents) {
   expect bytes + recorder.finish() == joiner.join(parts.map(part => part[..]))
 }
 
-type PieceSize = Int where 0 <= it <= 40
-type Stretch = List<PieceSize> where it.size <= 4
+type EventsAtOnce = Int where 0 <= it <= 40
+type Stretch = List<EventsAtOnce> where it.size <= 4
 type Stretches = List<Stretch> where it.size <= 4
 
 test "flushing gives the bytes of joining a recording of each stretch" (

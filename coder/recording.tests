@@ -1,6 +1,4 @@
-import ./samples
-
-const no_limit = 1 << 40
+import ./samples { no_limit }
 
 test "a recording of nothing is just an end mark" {
   expect encode([], 10) == ['E', 0, 0, 0, 0]

@@ -1,7 +1,6 @@
 import ./recording { Damaged }
-import ./samples { Photon }
+import ./samples { Photon, SmallBlock }
 
-type SmallBlock = Int where 1 <= it <= 12
 type Action = one(Photon) | several(List<Photon>) | flush
 type Actions = List<Action> where it.size <= 8
 

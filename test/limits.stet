@@ -15,12 +15,12 @@ fn main() {
   empty = repeated(Pieces(photons.encode_block([]), 19).rescue().written, 5_000_000, 95_000_005)
   check(empty, :events, limit: 0, megabytes: 100, expected: 0)
 
-  small = repeated(lone_scatters(1), 2_000_000, 82_000_005)
+  small = repeated(recording_of_lone_scatters(1), 2_000_000, 82_000_005)
   for call in [Call.all_photons] + ranges(0, 2_000_000) + ranges(0, 1 << 56) {
     check(small, call, limit: 2_000_000, megabytes: 100, expected: 2_000_000)
   }
 
-  large = repeated(lone_scatters(photons.max_block_events), 2, 87)
+  large = repeated(recording_of_lone_scatters(photons.max_block_events), 2, 87)
   for call in ranges(1, 33_554_430) { check(large, call, limit: 10, megabytes: 20, expected: none) }
   for call in ranges(16_777_211, 10) + ranges(33_554_422, 1000) {
     check(large, call, limit: 10, megabytes: 350, expected: 10)
@@ -32,7 +32,7 @@ fn ranges(first: Size, count: Size) -> List<Call> {
 }
 
 // Returns a recording of one block, which has so many photons of one scatter each.
-fn lone_scatters(count: photons.BlockEvents) -> List<u8> {
+fn recording_of_lone_scatters(count: photons.BlockEvents) -> List<u8> {
   bounds = List<Size>.filled_by(count + 1, at => at)
   photons.encode_photons(Photons.from_bounds(List.filled(count, Event.scatter), bounds), count)
 }
