@@ -54,7 +54,7 @@ test "a block takes photons until the next wouldn't fit" {
   lists = seven_photons()
   bytes = encode_photons(Photons.of(lists), 4)
   expect split_blocks(bytes).map(decode_photon_block)
-    == [lists[..2], lists[2..3], lists[3..4], lists[4..5], lists[5..]].map(part => Photons.of(part))
+    == [lists[..2], lists[2..3], lists[3..4], lists[4..5], lists[5..]].map(held => Photons.of(held))
 }
 
 test "the bytes don't depend on how the photons were handed in" {
@@ -94,7 +94,7 @@ const four_photons: List<List<Event>> = [
   [:absorb, :scatter, :absorb],
 ]
 
-test "photons come back whole, and today's readers give their events" {
+test "photons come back whole, and the readers of events give their events" {
   bytes = encode_photons(Photons.of(four_photons))
   expect decode_photons(bytes) == Photons.of(four_photons)
   expect Pieces(bytes, 1).play_photons() == Played { visited: Photons.of(four_photons) }
@@ -163,7 +163,7 @@ test "every reader refuses a cut or changed photon recording just as decode does
   }
 }
 
-test "a recording of events is as it always was, and has no photons to give" {
+test "a recording of events has just these bytes, and no photons to give" {
   bytes = encode([:scatter, :scatter, :absorb])
   expect codec.hex(bytes) == "421a00000003000000ab0a55050000c0fffbbf010400323dd7534563cace6b"
   expect_no_photons(bytes, Damaged { offset: 0, problem: :no_photon_ends })
@@ -237,7 +237,7 @@ test "a join of recordings with ends and without gives events, but no photons" {
   expect_no_photons(whole, Damaged { offset: 41, problem: :no_photon_ends })
 }
 
-test "recordings that are just put end to end are still refused" {
+test "recordings that are just put end to end are refused" {
   bytes = encode_photons(Photons.of([[:scatter]])) + encode([:absorb])
   trailing = Damaged { offset: 46, problem: :trailing_bytes }
   expect (decode(bytes) fails Damaged(found)) and found == trailing
