@@ -321,3 +321,85 @@ test "if my code fails, what it flushed is left with no end mark" {
   expect bytes.size == 48
   expect_no_photons(bytes, Damaged { offset: 48, problem: :cut_short })
 }
+
+test "empty pieces change nothing, and hide no byte after the end mark" {
+  bytes = first_of_four(4)
+  range = Range { photons: Photons.of(four_photons[1..3]), total_photons: 4, total_events: 9 }
+  expect Pieces.with_gaps(bytes, 1).read_range(1, 2) == range
+
+  var pieces = Pieces.with_gaps(bytes, 1), counts = List<Int>()
+  play_photons(() => pieces.next(), block => counts.push(block.count()))
+  expect counts.take() == [1, 2, 1]
+
+  longer = bytes + [0]
+  trailing = Damaged { offset: 156, problem: :trailing_bytes }
+  expect (Pieces.with_gaps(longer, 1).read_range(1, 2) fails Damaged(found)) and found == trailing
+  pieces = Pieces.with_gaps(longer, 1)
+  expect (play_photons(() => pieces.next(), block => counts.push(block.count())) fails found)
+    and found == trailing
+  expect counts == [1, 2, 1]
+}
+
+test "forged ends are only refused by a call that wants that block's photons" {
+  bytes = samples.with_forged_block(split_blocks(first_of_four(4)), 2)
+  (three, forged) =
+    (Photons.of(four_photons[..3]), Damaged { offset: 96, problem: :bad_bit_stream })
+  expect decode(bytes) == four_photons.flatten()
+  expect Pieces(bytes, 1).play() == Played { visited: four_photons.flatten() }
+  expect (decode_photons(bytes) fails Damaged(found)) and found == forged
+  expect Pieces(bytes, 1).play_photons() == Played { visited: three, refusal: forged }
+  expect decode_range(bytes, 0, 3).photons == three
+  expect Pieces(bytes, 1).read_range(0, 3).photons == three
+  expect (decode_range(bytes, 3, 1) fails Damaged(found)) and found == forged
+  expect (Pieces(bytes, 1).read_range(3, 1) fails Damaged(found)) and found == forged
+}
+
+test "a rescue keeps blocks with ends and without, and then has events but no photons" {
+  whole = first_of_four(4)
+  blocks = split_blocks(whole)
+  (empty, two) = (encode_block([]), encode_block([:reflect, :scatter]))
+  bytes = samples.recording_of([blocks[0], empty[..], two[..], blocks[2]])
+  expect (empty.size, two.size, bytes.size) == (19, 26, 153)
+
+  Rescue { written, report } = Pieces(bytes[..120], 1).rescue()
+  expect written.size == 98
+  expect report == Rescued { event_count: 5, damage: Damaged { offset: 93, problem: :cut_short } }
+  expect decode(written) == [:scatter, :scatter, :absorb, :reflect, :scatter]
+  expect Pieces(written, 1).rescue() == Rescue.of(written, none)
+
+  no_ends = Damaged { offset: 48, problem: :no_photon_ends }
+  expect_no_photons(written, no_ends)
+  expect (decode_photons(written, 0) fails Damaged(found)) and found == no_ends
+  expect (decode_range(written, 0, 1, 0) fails Damaged(found)) and found == no_ends
+  expect (Pieces(written, 1).read_range(0, 1, 0) fails Damaged(found)) and found == no_ends
+}
+
+test "text is rescued as an empty recording, unless it could be a wrong end mark" {
+  expect Pieces("hello", 1).rescue()
+    == Rescue.of(['E', 0, 0, 0, 0], Damaged { offset: 0, problem: :bad_header })
+  expect Pieces("Err", 1).rescue()
+    == Rescue.of(['E', 0, 0, 0, 0], Damaged { offset: 0, problem: :cut_short })
+
+  var pieces = Pieces("Error: disk full", 1), writes = 0
+  expect (rescue(() => pieces.next(), _ => { writes += 1 }) fails found)
+    and found == Damaged { offset: 0, problem: :wrong_blocks }
+  expect writes == 0
+}
+
+test "a flush of nothing writes nothing" {
+  var sizes = List<Int>()
+  nothing = Photons()
+  record_photons(
+    bytes => sizes.push(bytes.size),
+    recorder => {
+      recorder(:flush)
+      recorder(:add_all(nothing))
+      recorder(:flush)
+      recorder(:add([:scatter, :scatter, :absorb]))
+      recorder(:flush)
+      recorder(:flush)
+    },
+  )
+
+  expect sizes == [48, 5]
+}

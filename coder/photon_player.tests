@@ -51,3 +51,18 @@ test "it reads only a batch ahead" {
 test "a failure to read isn't taken for the end" {
   expect play(() => fail Broken.source, _ => {}) fails :source
 }
+
+test "if the source fails, just the whole batches before that have been visited" {
+  (given, expected) = each((16, 0), (17, 16), (20, 16), (33, 32))
+  var left = List.filled(given, samples.block_of_lone_scatters(1)), visited = 0
+  expect play(() => left.pop() else fail Broken.source, _ => { visited += 1 }) fails :source
+  expect visited == expected
+}
+
+test "it reads fewer blocks ahead if they're large" {
+  (photon_count, expected) = each((1 << 24, 2), (1 << 23, 3))
+  var left = List.filled(20, samples.block_of_lone_scatters(u32(photon_count)))
+  left.push(samples.block_of_lone_scatters(1))
+  expect play(() => left.pop(), _ => fail Broken.visit) fails :visit
+  expect 21 - left.size == expected
+}

@@ -94,3 +94,10 @@ test "it reads fewer blocks ahead if they're large" {
 test "a failure to read isn't taken for the end" {
   expect play(() => fail Broken.source, _ => {}) fails :source
 }
+
+test "if the source fails, just the whole batches before that have been visited" {
+  (given, expected) = each((16, 0), (17, 16), (20, 16), (33, 32))
+  var left = List.filled(given, samples.block_of_lone_scatters(1)), visited = 0
+  expect play(() => left.pop() else fail Broken.source, _ => { visited += 1 }) fails :source
+  expect visited == expected
+}

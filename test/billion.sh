@@ -57,3 +57,7 @@ absorbed=$("$fog" scatters < "$work/ends" | tr -d , | awk '{ total += $1 } END {
 
 refuses "no photon ends, at byte 0" scatters < "$work/small"
 head -c 1000000 "$work/ends" | refuses "cut short" range 0 1
+
+# A run of no photons is a recording too.
+test "$("$fog" record-ends 0 | "$fog" range 0 1)" = "of 0 photons and 0 events"
+test "$("$fog" record 0 | "$fog" play)" = "$(printf 'scatter 0\nabsorb 0\nreflect 0')"
