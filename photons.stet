@@ -8,6 +8,7 @@ must only panic explicitly
 import system
 import ./coder/block
 import ./coder/events as counting
+import ./coder/in_memory
 import ./coder/joiner
 import ./coder/photon_list
 import ./coder/photon_player
@@ -16,6 +17,7 @@ import ./coder/player
 import ./coder/ranges
 import ./coder/recorder
 import ./coder/recording { default_block_events }
+import ./coder/refusals
 import ./coder/steps
 
 // scatter, absorb or reflect
@@ -25,8 +27,8 @@ pub type Event = counting.Event
 pub type Problem = block.Problem
 
 // A problem in a recording, and the offset of the block that has it.
-pub type Damaged = recording.Damaged
-pub type TooManyEvents = recording.TooManyEvents
+pub type Damaged = refusals.Damaged
+pub type TooManyEvents = refusals.TooManyEvents
 
 // The number of a `part` that couldn't be joined, from 0, and how it's `damaged`.
 pub type DamagedPart = joiner.DamagedPart
@@ -89,7 +91,7 @@ pub fn encode(events: [Event], block_events: BlockEvents = default_block_events)
   claim never panics
   claim terminates
 
-  recording.encode(events, block_events)
+  in_memory.encode(events, block_events)
 }
 
 // Returns all of a recording's events, decoded on all cores. Each takes a byte of memory, and 19
@@ -102,7 +104,7 @@ pub fn decode(bytes: [u8], max_events: Size = system.default_decode_limit) -> Li
   claim never panics
   claim terminates
 
-  recording.decode(bytes, max_events)
+  in_memory.decode(bytes, max_events)
 }
 
 // Plays back a recording of any length in a fixed amount of memory. It calls next_piece for more
@@ -124,7 +126,7 @@ pub fn split_blocks(bytes: [u8]) -> List<[u8]> fails Damaged {
   claim never panics
   claim terminates
 
-  recording.split(bytes)
+  in_memory.split(bytes)
 }
 
 // Returns one block, which can be decoded with no other.

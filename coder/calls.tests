@@ -1,6 +1,6 @@
 // Lets a test see the order of the calls of its closures, and make any one of them fail.
 
-import ./recording { Damaged }
+import ./refusals { Damaged }
 
 // Closures that read and write note their calls here, as letters. It answers whether the call
 // should fail.

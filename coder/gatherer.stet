@@ -1,12 +1,15 @@
 // Decodes the wanted photons of any number of blocks into one list.
 
 import parallel
+import ./batches { max_held_blocks }
+import ./block_reader { Found }
 import ./cutting { between }
+import ./decoded { decode_marked }
 import ./events { Event, EventCount }
 import ./marks { Room }
 import ./meaning { block_photons, is_photon_block, photon_count_of }
 import ./photon_list { Photons }
-import ./recording { Damaged, Found, max_held_blocks }
+import ./refusals { Damaged }
 
 // The wanted photons of one block, by their numbers within it.
 pub data Part { found: Found, start: EventCount, end: EventCount }
@@ -77,7 +80,7 @@ fn decode_parts(parts: [Part], edit photons: Photons) fails Damaged {
   }
 
   outcomes =
-    parallel.map(parts, part => part.found.decode_marked(Room(part.found.block.event_count)))
+    parallel.map(parts, part => decode_marked(part.found, Room(part.found.block.event_count)))
   var of_block = Photons()
   for i, part in parts {
     invariant are_sound(parts[..i])

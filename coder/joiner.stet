@@ -5,12 +5,14 @@
 
 part rescuer
 
+import ./block_reader { Reader }
 import ./cutting { joined }
 import ./meaning {
   are_sealed, blocks_in, blocks_of_all, events_in, is_sealed, is_well_formed, join_of, photons_in,
   seal_of,
 }
-import ./recording { Damaged, Reader, end_mark, sealed }
+import ./recording { end_mark, sealed }
+import ./refusals { Damaged }
 import ./source { Source, refusals_stand }
 
 // Parts are numbered from 0, and the damage's offset is within its part.

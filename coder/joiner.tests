@@ -1,4 +1,5 @@
 import ./calls { Calls, FailingCall, callers_failure }
+import ./in_memory
 import ./photon_list { Photons }
 import ./ranges
 import ./samples { PieceSize, Run, no_limit, three_blocks }
@@ -8,8 +9,8 @@ test "the joined bytes are the parts' blocks under one end mark, and give their 
 ) {
   parts = runs.map(run => run.bytes())
   whole = join(parts.map(part => part[..]))
-  expect whole == samples.recording_of(parts.flat_map(part => recording.split(part)))
-  expect recording.decode(whole, no_limit) == runs.flat_map(run => run.lists().flatten())
+  expect whole == samples.recording_of(parts.flat_map(part => in_memory.split(part)))
+  expect in_memory.decode(whole, no_limit) == runs.flat_map(run => run.lists().flatten())
 }
 
 test "parts that all have ends give their photons" (runs: List<Run>) {
@@ -64,7 +65,7 @@ test "the bytes are the same from pieces of any size" (runs: List<Run>, piece_si
 // written by then is the blocks before the damage, which no reader takes for a whole recording.
 fn expect_refused(bad: [u8], sound: [u8]) {
   var refusal: Damaged? = none
-  _ = recording.split(bad) catch damaged { refusal = damaged }
+  _ = in_memory.split(bad) catch damaged { refusal = damaged }
   damaged = refusal else panic("the part isn't damaged")
   for part in 0..3 {
     var parts = [sound, sound, sound]
@@ -73,7 +74,7 @@ fn expect_refused(bad: [u8], sound: [u8]) {
 
     end = if damaged.problem == :trailing_bytes { damaged.offset - 5 } else { damaged.offset }
     bytes = concat(List.filled(part, sound[..sound.size - 5]) + [bad[..end]])
-    expect recording.split(bytes) fails Damaged { problem: :cut_short, .. }
+    expect in_memory.split(bytes) fails Damaged { problem: :cut_short, .. }
     for piece_size in [1, 300] {
       expect joined_from_pieces(parts, piece_size)
         == Joined { bytes, refusal: DamagedPart { part, damaged } }
@@ -93,7 +94,7 @@ test "a part that's cut short or has a changed byte is refused" {
 
 test "a part whose blocks are lost, repeated or swapped is refused" {
   sound = three_blocks(each(false, true))
-  blocks = recording.split(sound)
+  blocks = in_memory.split(sound)
   orders: List<List<Int>> = [[], [0, 1], [0, 2], [1, 2], [0, 1, 1, 2], [1, 0, 2]]
   for order in orders {
     expect_refused(concat([order.flat_map(i => copy blocks[i]), sound.last_items(5)]), sound)
@@ -107,21 +108,21 @@ test "a part with more after its end mark is refused" {
 }
 
 test "a refusal names the first damaged part, and the place in it" {
-  sound = recording.encode([:absorb], 1)
+  sound = in_memory.encode([:absorb], 1)
   expect (join([sound[..], sound[..20], sound[..0]]) fails refusal)
     and "{refusal}" == "the data is cut short, at byte 19 of part 1"
 }
 
 test "a forged bit stream isn't decoded, and is refused when the joined recording is read" {
   sound = three_blocks(false)
-  whole = join([sound, samples.with_forged_block(recording.split(sound), 0)])
-  expect (recording.decode(whole, no_limit) fails Damaged(damaged))
+  whole = join([sound, samples.with_forged_block(in_memory.split(sound), 0)])
+  expect (in_memory.decode(whole, no_limit) fails Damaged(damaged))
     and damaged == Damaged { offset: sound.size - 5, problem: :bad_bit_stream }
 }
 
 // Joins two parts, which each come as a block, a block, an end mark and none.
 fn join_noting_calls() {
-  bytes = recording.encode([:scatter, :absorb], 1)
+  bytes = in_memory.encode([:scatter, :absorb], 1)
   var parts = [bytes.chunks(19), bytes.chunks(19)]
   join_pieces(
     2,

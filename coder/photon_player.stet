@@ -1,11 +1,14 @@
 // Plays back the photons of a recording that comes in pieces.
 
 import parallel
+import ./batches { has_room_for }
+import ./block_reader { Found, bytes_of }
+import ./decoded { Decoded, decode_marked }
 import ./events { Event }
 import ./marks { Room }
 import ./meaning { are_photon_blocks, is_photon_recording, photons_in, photons_of_all }
 import ./photon_list { Photons }
-import ./recording { Damaged, Decoded, Found, bytes_of, has_room_for }
+import ./refusals { Damaged }
 import ./source { Source, refusals_stand }
 
 pub fn play<E>(next_piece: fn() -> List<u8>? fails E, visit: fn(Photons) fails E)
@@ -107,6 +110,6 @@ fn decode_all(blocks: [Found]) -> List<Decoded> {
   var rooms = blocks.map(found => Room(found.block.event_count))
   one_each = List.filled_by(blocks.size + 1, i => Int(i))
   parallel.map_parts(edit rooms, one_each, (i, edit part) => {
-    blocks[i].decode_marked(replace(edit part[0], Room(0)))
+    decode_marked(blocks[i], replace(edit part[0], Room(0)))
   })
 }

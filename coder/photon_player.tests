@@ -1,4 +1,5 @@
 import ./block { Problem }
+import ./in_memory
 import ./photon_recorder
 import ./samples { Photon, PieceSize, SmallBlock }
 import /test/helpers/pieces { Pieces, Played }
@@ -24,7 +25,7 @@ test "recordings that end around the edge of a batch" {
 test "every block before a refused one is played, and no other" {
   lists = samples.photons_of_sizes(List.filled(76, 5))
   bytes = photon_recorder.encode(Photons.of(lists), 20)
-  blocks = recording.split(bytes)
+  blocks = in_memory.split(bytes)
   bad = each(0, 1, 16, 18)
   offset = blocks[..bad].sum(each => each.size)
   var flipped = copy bytes
@@ -43,7 +44,7 @@ test "every block before a refused one is played, and no other" {
 
 test "it reads only a batch ahead" {
   bytes = photon_recorder.encode(Photons.of(samples.photons_of_sizes(List.filled(40, 1))), 1)
-  var left = (recording.split(bytes) + [bytes.last_items(5)]).map(piece => copy piece).reversed()
+  var left = (in_memory.split(bytes) + [bytes.last_items(5)]).map(piece => copy piece).reversed()
   expect play(() => left.pop(), _ => fail Broken.visit) fails :visit
   expect left.size == 41 - 17
 }

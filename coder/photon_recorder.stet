@@ -1,12 +1,14 @@
 // Makes a photon recording from whole photons that come one or many at a time.
 
+import ./batches { batch_blocks, max_batch_events }
+import ./block_writer { Writer, bytes_are_its_blocks }
 import ./events { Event, max_block_events }
 import ./marks { Marked, Marker }
 import ./meaning {
   are_blocks_of_photons, are_photon_blocks, is_photon_recording, photons_in, photons_of_all,
 }
 import ./photon_list { Photons }
-import ./recording { BlockEvents, Writer, batch_blocks, default_block_events, max_batch_events }
+import ./recording { BlockEvents, default_block_events }
 
 pub unique type PhotonRecorder {
   block_events: BlockEvents,
@@ -86,7 +88,7 @@ pub fn PhotonRecorder.flush(edit self) -> List<u8> {
   var batch = @batch.take()
   if @open.size > 0 { batch.push(@open.take_block()) }
   bytes = @writer.photon_blocks(batch)
-  proof recording.bytes_are_its_blocks(@writer)
+  proof bytes_are_its_blocks(@writer)
   bytes
 }
 
@@ -95,7 +97,7 @@ pub fn PhotonRecorder.finish(take self) -> List<u8> {
   claim is_photon_recording(@bytes() + result) and photons_in(@bytes() + result) == @photons()
 
   blocks = @flush()
-  proof recording.bytes_are_its_blocks(@writer)
+  proof bytes_are_its_blocks(@writer)
   blocks + @writer.end_mark()
 }
 

@@ -1,4 +1,5 @@
 import ./block
+import ./in_memory
 import ./joiner
 import ./samples { SmallBlock }
 
@@ -20,7 +21,7 @@ fn plain_blocks(lists: [List<Event>], block_events: Int) -> List<Photons> {
 fn check_blocks(sizes: [Int], block_events: BlockEvents) {
   lists = samples.photons_of_sizes(sizes)
   bytes = encode(Photons.of(lists), block_events)
-  expect recording.split(bytes).map(block.decode_photons) == plain_blocks(lists, block_events)
+  expect in_memory.split(bytes).map(block.decode_photons) == plain_blocks(lists, block_events)
 
   // The bytes are the same if they're handed in singly, between pieces of several.
   var recorder = PhotonRecorder(block_events), pieces = List<u8>()

@@ -1,10 +1,12 @@
 // Plays back a recording that comes in pieces.
 
+import ./batches { has_room_for }
 import ./block { Problem }
+import ./block_reader { Found, are_blocks, bytes_of, events_of, parts_have_the_events }
 import ./events { Event }
 import ./meaning { are_all_blocks, block_events, events_in, events_of_all, is_block, is_recording }
 import ./packed { Packed }
-import ./recording { Damaged, Found, are_blocks, bytes_of, events_of, has_room_for }
+import ./refusals { Damaged }
 import ./source { Source, refusals_stand }
 
 pub fn play<E>(next_piece: fn() -> List<u8>? fails E, visit: fn([Event]) fails E)
@@ -87,7 +89,7 @@ fn Batch.play<E>(edit self, edit history: History, visit: fn([Event]) fails E) f
   // The last batch's storage is used again for blocks of the same size. Any more is made on this
   // thread, or each of the others would hold on to its own.
   blocks = @blocks.take()
-  proof recording.parts_have_the_events(bytes_of(blocks), blocks)
+  proof parts_have_the_events(bytes_of(blocks), blocks)
   @outcomes.truncate(blocks.size)
   @outcomes.grow_to(blocks.size, Outcome { packed: Packed() })
   for i, edit outcome in @outcomes {

@@ -1,3 +1,4 @@
+import ./in_memory
 import ./samples { PieceSize }
 import /test/helpers/pieces { Pieces, Played }
 
@@ -11,26 +12,26 @@ test "it plays the recorded events, however the bytes arrive" (
   piece_size: PieceSize,
 ) {
   events = samples.foggy(size)
-  expect Pieces(recording.encode(events, block_events), piece_size).play()
+  expect Pieces(in_memory.encode(events, block_events), piece_size).play()
     == Played { visited: events }
 }
 
 test "recordings that end around the edge of a batch" {
   events = samples.foggy(each(0, 150, 160, 161, 320, 331))
-  expect Pieces(recording.encode(events, 10), each(1, 300)).play() == Played { visited: events }
+  expect Pieces(in_memory.encode(events, 10), each(1, 300)).play() == Played { visited: events }
 }
 
 test "an empty piece isn't the end" {
   events = samples.foggy(30)
-  bytes = recording.encode(events, 10)
+  bytes = in_memory.encode(events, 10)
   expect Pieces.with_gaps(bytes, each(9, 300)).play() == Played { visited: events }
 }
 
 test "a cut recording plays its whole blocks, and then fails" {
   events = samples.foggy(120)
-  bytes = recording.encode(events, 40)
+  bytes = in_memory.encode(events, 40)
   var start = 0
-  for i, piece in recording.split(bytes) + [bytes.last_items(5)] {
+  for i, piece in in_memory.split(bytes) + [bytes.last_items(5)] {
     for size in start..start + piece.size {
       expect Pieces(bytes[..size], 7).play() == Played {
         visited: copy events[..40 * i],
@@ -44,8 +45,8 @@ test "a cut recording plays its whole blocks, and then fails" {
 
 test "nothing is played from a bad block, or after it" {
   events = samples.made_up(400, [1.0, 1.0, 1.0])
-  bytes = recording.encode(events, 20)
-  blocks = recording.split(bytes)
+  bytes = in_memory.encode(events, 20)
+  blocks = in_memory.split(bytes)
   bad = each(0, 1, 15, 16, 19)
   offset = blocks[..bad].sum(block => block.size)
   before = copy events[..20 * bad]
@@ -59,21 +60,21 @@ test "nothing is played from a bad block, or after it" {
 }
 
 test "a lost block is reported at the end mark" {
-  bytes = recording.encode(samples.foggy(120), 40)
-  rest = bytes[recording.split(bytes)[0].size..]
+  bytes = in_memory.encode(samples.foggy(120), 40)
+  rest = bytes[in_memory.split(bytes)[0].size..]
   expect Pieces(rest, 7).play().refusal == Damaged { offset: rest.size - 5, problem: :wrong_blocks }
 }
 
 test "bytes after the end mark are refused, in its piece or a later one" {
   events = samples.foggy(30)
-  bytes = recording.encode(events, 10)
+  bytes = in_memory.encode(events, 10)
   expect Pieces(bytes + [0], each(1, 300)).play()
     == Played { visited: events, refusal: Damaged { offset: bytes.size, problem: :trailing_bytes } }
 }
 
 test "it reads only a batch ahead" {
-  bytes = recording.encode(samples.foggy(400), 10)
-  var left = (recording.split(bytes) + [bytes.last_items(5)]).map(piece => copy piece).reversed()
+  bytes = in_memory.encode(samples.foggy(400), 10)
+  var left = (in_memory.split(bytes) + [bytes.last_items(5)]).map(piece => copy piece).reversed()
   expect play(() => left.pop(), _ => fail Broken.visit) fails :visit
   expect left.size == 41 - 17
 }

@@ -3,6 +3,7 @@
 
 part proofs/ranges
 
+import ./block_reader { Found, Reader }
 import ./cutting { between, joined }
 import ./events { Event, EventCount }
 import ./gatherer { Gatherer, Part }
@@ -11,7 +12,7 @@ import ./meaning {
   is_photon_recording, is_sealed, photon_count_of, photons_in, photons_of_all,
 }
 import ./photon_list { Photons }
-import ./recording { Damaged, Found, Reader, TooManyEvents }
+import ./refusals { Damaged, TooManyEvents }
 import ./source { Source, refusals_stand }
 
 // The totals are Sizes, so they can go this far.

@@ -1,6 +1,7 @@
+import ./batches { max_held_blocks }
 import ./block { Problem }
+import ./in_memory
 import ./photon_recorder
-import ./recording { max_held_blocks }
 import ./samples { Photon, SmallBlock }
 import /test/helpers/pieces { Pieces }
 
@@ -44,7 +45,7 @@ test "ranges of more blocks than a batch" {
 test "only the blocks that hold wanted photons are decoded" {
   lists = samples.photons_of_sizes(List.filled(30, 3))
   bytes = photon_recorder.encode(Photons.of(lists), 30)
-  blocks = recording.split(bytes)
+  blocks = in_memory.split(bytes)
   forged = samples.with_forged_block(blocks, 1)
   for (first, count) in [(0, 10), (20, 10), (15, 0)] { check_range(lists, forged, first, count) }
   expect (decode(forged, each(9, 19), 2, max_total) fails Damaged(damaged))
@@ -67,7 +68,7 @@ test "ranges of more blocks than are held" {
 // Decoding the forged block would refuse it as a bad bit stream.
 test "a range with more photons than its limit is refused with no block decoded" {
   bytes = photon_recorder.encode(Photons.of(samples.photons_of_sizes(List.filled(30, 3))), 30)
-  forged = samples.with_forged_block(recording.split(bytes), 1)
+  forged = samples.with_forged_block(in_memory.split(bytes), 1)
   (first, count, photons) = each((11, 8, 8), (5, 10, 10), (15, 10, 10))
   expect decode(forged, first, count, photons - 1) fails TooManyEvents { .. }
   expect Pieces(forged, 1000).read_range(first, count, photons - 1) fails TooManyEvents { .. }
@@ -77,7 +78,7 @@ test "a range with more photons than its limit is refused with no block decoded"
 test "a forged block that's decoded early is only reported if nothing else is wrong" {
   first = photon_recorder.encode(Photons.of(samples.photons_of_sizes([30])), 30)
   other = samples.block_of_lone_scatters(1)
-  blocks = recording.split(first) + List.filled(max_held_blocks + 1, other[..])
+  blocks = in_memory.split(first) + List.filled(max_held_blocks + 1, other[..])
   (forged, size) = (samples.with_forged_block(blocks, 0), 30 + max_held_blocks + 1)
   expect Pieces(forged, 1000).read_range(0, size, size) fails Damaged {
     offset: 0,

@@ -2,13 +2,14 @@
 
 part proofs/recorder
 
+import ./batches { batch_blocks, max_batch_events }
+import ./block_writer { Writer, bytes_are_its_blocks, contents_of }
 import ./cutting { joined }
 import ./events { Event }
+import ./in_memory
 import ./meaning { are_blocks_of_events, events_in, is_recording }
 import ./packed { Packed }
-import ./recording {
-  BlockEvents, Writer, batch_blocks, contents_of, default_block_events, max_batch_events,
-}
+import ./recording { BlockEvents, default_block_events }
 
 // Events that come a few at a time are gathered in a tray of this size, and handled together.
 const tray_size = 8192
@@ -110,7 +111,7 @@ fn Recorder.add_past_tray(edit self, events: [Event]) -> List<u8> {
     shortfall = @held.round_up(@block_events) - @held
     start = events.size - (events.size - shortfall) % @block_events
     hold(events[..shortfall], @block_events, edit @blocks, edit @held)
-    parts = recording.parts_of(events[shortfall..start], @block_events)
+    parts = in_memory.parts_of(events[shortfall..start], @block_events)
     bytes = write(edit @writer, @block_events, edit @blocks, edit @held, parts)
   }
 
@@ -175,7 +176,7 @@ pub fn Recorder.flush(edit self) -> List<u8> {
   @gathered = 0
   bytes = write(edit @writer, @block_events, edit @blocks, edit @held, [])
   @tray_limit = min(tray_size, @batch_events - 1)
-  proof recording.bytes_are_its_blocks(@writer)
+  proof bytes_are_its_blocks(@writer)
   bytes
 }
 

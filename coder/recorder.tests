@@ -1,3 +1,4 @@
+import ./in_memory
 import ./joiner
 import ./samples { SmallBlock }
 
@@ -12,7 +13,7 @@ fn check_pieces(sizes: [Int], block_events: BlockEvents) {
   }
 
   bytes.append(recorder.finish())
-  expect bytes == recording.encode(events, block_events)
+  expect bytes == in_memory.encode(events, block_events)
 }
 
 test "the recording doesn't depend on how events were handed in" (
@@ -41,7 +42,7 @@ test "blocks come out as soon as there's a batch of them" {
   bytes = recorder.add([events[159]])
   end_mark = recorder.finish()
   expect end_mark.size == 5
-  expect recording.decode(bytes + end_mark, 160) == events
+  expect in_memory.decode(bytes + end_mark, 160) == events
 }
 
 // Each stretch has the sizes of the pieces that are handed in before a flush.
@@ -56,7 +57,7 @@ fn check_flushes(stretches: [List<Int>], block_events: BlockEvents) {
     }
 
     bytes.append(recorder.flush())
-    parts.push(recording.encode(events, block_events))
+    parts.push(in_memory.encode(events, block_events))
     expect bytes == parts.flat_map(part => copy part[..part.size - 5])
   }
 

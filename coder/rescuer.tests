@@ -1,6 +1,7 @@
 import ./calls { Calls, FailingCall, callers_failure }
+import ./in_memory
 import ./joiner { Rescued, rescue }
-import ./recording { Damaged }
+import ./refusals { Damaged }
 import ./samples { PieceSize, Run, three_blocks }
 import /test/helpers/pieces { Pieces, Rescue }
 
@@ -18,7 +19,7 @@ test "a recording that's cut anywhere is rescued as its whole blocks" (
 ) {
   bytes = run.bytes()
   size = Int(cut) % bytes.size
-  var blocks = recording.split(bytes)
+  var blocks = in_memory.split(bytes)
   while concat(blocks).size > size { _ = blocks.pop() }
   expect Pieces.with_gaps(bytes[..size], piece_size).rescue()
     == Rescue.of(samples.recording_of(blocks), Damaged {
@@ -29,13 +30,13 @@ test "a recording that's cut anywhere is rescued as its whole blocks" (
 
 test "a block with a changed byte is left out of a rescue, with all that follows it" {
   sound = three_blocks(each(false, true))
-  blocks = recording.split(sound)
+  blocks = in_memory.split(sound)
   for i, block in blocks {
     offset = concat(blocks[..i]).size
     for at in offset..offset + block.size {
       var changed = copy sound
       changed[at] ^= u8(1) << (at % 8)
-      expect (recording.split(changed) fails damaged)
+      expect (in_memory.split(changed) fails damaged)
         and damaged.offset == offset
         and Pieces.with_gaps(changed, 7).rescue()
           == Rescue.of(samples.recording_of(blocks[..i]), damaged)
@@ -45,7 +46,7 @@ test "a block with a changed byte is left out of a rescue, with all that follows
 
 test "a rescue refuses lost, repeated or swapped blocks, and writes no end mark" {
   sound = three_blocks(each(false, true))
-  blocks = recording.split(sound)
+  blocks = in_memory.split(sound)
   orders: List<List<Int>> = [[], [0, 1], [0, 2], [1, 2], [0, 1, 1, 2], [1, 0, 2]]
   for order in orders {
     kept = order.flat_map(i => copy blocks[i])
@@ -57,14 +58,14 @@ test "a rescue refuses lost, repeated or swapped blocks, and writes no end mark"
 }
 
 test "a rescue doesn't decode a forged bit stream" {
-  forged = samples.with_forged_block(recording.split(three_blocks(each(false, true))), 1)
+  forged = samples.with_forged_block(in_memory.split(three_blocks(each(false, true))), 1)
   expect Pieces.with_gaps(forged, 300).rescue()
     == Rescue { written: forged, report: Rescued { event_count: 26, damage: none } }
 }
 
 // Rescues a recording that comes as a block, a block, an end mark if it's whole, and none.
 fn rescue_noting_calls(is_whole: Bool) {
-  bytes = recording.encode([:scatter, :absorb], 1)
+  bytes = in_memory.encode([:scatter, :absorb], 1)
   var pieces = bytes.first_items(if is_whole { 43 } else { 38 }).chunks(19)
   _ = rescue(
     () => {

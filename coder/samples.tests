@@ -3,10 +3,10 @@
 import crc
 import random
 import ./events { Event }
+import ./in_memory
 import ./marks { Marked, Marker }
 import ./photon_list { Photons }
 import ./photon_recorder
-import ./recording
 
 // Generated sizes, which are small enough that a short recording has several blocks or pieces.
 pub type SmallBlock = Int where 1 <= it <= 12
@@ -50,14 +50,14 @@ pub fn Run.bytes(self) -> List<u8> {
   if @has_ends {
     photon_recorder.encode(Photons.of(@lists()), @block_events)
   } else {
-    recording.encode(@lists().flatten(), @block_events)
+    in_memory.encode(@lists().flatten(), @block_events)
   }
 }
 
 // Returns a recording of 26 events.
 pub fn three_blocks(has_ends: Bool) -> List<u8> {
   photons = Photons.of(photons_of_sizes([9, 8, 9]))
-  if has_ends { photon_recorder.encode(photons, 9) } else { recording.encode(photons.events, 9) }
+  if has_ends { photon_recorder.encode(photons, 9) } else { in_memory.encode(photons.events, 9) }
 }
 
 // These two make a block of so many scatters by hand, without the memory that those would take. In

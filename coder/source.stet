@@ -3,12 +3,14 @@
 part proofs/source
 
 import ./block
+import ./block_reader { Found, Reader, has_next, never_has_next }
 import ./cutting { joined }
 import ./meaning {
   blocks_in, events_of_all, is_photon_recording, is_recording, is_sealed, is_well_formed, seal_of,
   starts_with_end_mark,
 }
-import ./recording { Damaged, Found, Reader }
+import ./recording
+import ./refusals { Damaged }
 
 pub type Source {
   buffer: Buffer,

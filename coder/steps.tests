@@ -1,4 +1,5 @@
-import ./recording { Damaged }
+import ./in_memory
+import ./refusals { Damaged }
 import ./samples { Photon, SmallBlock }
 
 type Action = one(Photon) | several(List<Photon>) | flush
@@ -108,7 +109,7 @@ test "a failed write is passed on and is the last, even if the caller's code cat
   ) fails :disk_full
 
   expect calls == failing + 1
-  expect (recording.split(written) fails damaged)
+  expect (in_memory.split(written) fails damaged)
     and damaged == Damaged { offset: written.size, problem: :cut_short }
 }
 
@@ -116,6 +117,6 @@ test "the caller's own failure is passed on, and no end mark is written" {
   (has_ends, size) = each((false, 19), (true, 41))
   var written = List<u8>()
   expect record_three(has_ends, bytes => written.extend(bytes), _ => fail Failure.own) fails :own
-  expect (recording.split(written) fails damaged)
+  expect (in_memory.split(written) fails damaged)
     and damaged == Damaged { offset: size, problem: :cut_short }
 }

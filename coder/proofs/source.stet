@@ -19,8 +19,8 @@ proof fn refusal_is_right(source: Source, rest: [u8]) {
   spec start = joined(source.blocks).size
   spec seal = seal_of(source.blocks)
 
-  require rest.is_prefix_of(source.bytes[start..]), not recording.has_next(rest, seal)
-  require recording.never_has_next(rest, seal)
+  require rest.is_prefix_of(source.bytes[start..]), not has_next(rest, seal)
+  require never_has_next(rest, seal)
     or (source.has_ended and source.bytes.size == start + rest.size)
     or source.bytes.size > recording.max_size
 
@@ -38,13 +38,13 @@ proof fn no_block_follows(source: Source, rest: [u8], damaged: Damaged) {
   spec start = joined(source.blocks).size
   spec seal = seal_of(source.blocks)
 
-  require rest.is_prefix_of(source.bytes[start..]), not recording.has_next(rest, seal)
+  require rest.is_prefix_of(source.bytes[start..]), not has_next(rest, seal)
   require damaged.offset == start
   require if damaged.problem is :cut_short {
     (source.has_ended and source.bytes.size == start + rest.size)
       or source.bytes.size > recording.max_size
   } else {
-    recording.never_has_next(rest, seal)
+    never_has_next(rest, seal)
   }
 
   claim source.has_stopped_at(damaged)

@@ -1,3 +1,4 @@
+import crc
 import ./samples { no_limit }
 
 test "a recording of nothing is just an end mark" {
