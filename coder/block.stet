@@ -153,12 +153,20 @@ pub fn decode_into(bytes: [u8], edit events: [Event]) fails Problem {
   if not read(bytes).coded.decode_into(edit events) { fail :bad_bit_stream }
 }
 
-// Returns how many bytes and events a block has, if it starts some input that has been checked.
-pub fn sizes(input: [u8]) -> (Size, EventCount) {
+// Returns the size of the block that starts some input that has been checked.
+pub fn stated_size(input: [u8]) -> Size {
   proved require meaning.starts_with_block(input)
-  claim result.0 == size_of(input) and result.1 == event_count_of(input[..result.0])
+  claim result == size_of(input)
 
-  (Int(input.load_le32(size_at)), Int(input.load_le32(event_count_at)))
+  Int(input.load_le32(size_at))
+}
+
+// Takes a block that has been checked.
+pub fn stated_event_count(bytes: [u8]) -> EventCount {
+  proved require is_well_formed(bytes)
+  claim result == event_count_of(bytes)
+
+  Int(bytes.load_le32(event_count_at))
 }
 
 // Decodes bytes that are exactly one photon block.

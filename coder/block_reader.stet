@@ -1,14 +1,18 @@
 // Finds a recording's blocks, and checks all but their bit streams (see recording.stet).
 
 import ./block { Block }
-import ./events { Event }
-import ./meaning { is_block, seal_after, starts_with_block, starts_with_end_mark }
+import ./meaning { seal_after, starts_with_block, starts_with_end_mark }
 import ./recording { end_size, end_tag, max_size, sealed }
 import ./refusals { Damaged }
 
 // Goes through a recording in order. The offset is how many of its bytes have been accepted.
 pub type Reader { pub readonly offset: Size, pub readonly seal: u32 }
+
+// A block that has been checked, and where it was. It has its own copy of its bit streams, so it
+// can wait to be decoded after the input is gone. Claims speak of it by its bytes.
 pub data Found { offset: Size, block: Block }
+
+pub spec fn bytes_of(blocks: [Found]) -> [[u8]] { blocks.map(found => found.block.bytes) }
 
 pub fn Reader.new() -> Reader { Reader { offset: 0, seal: 0 } }
 
@@ -63,19 +67,4 @@ pub spec fn has_next(rest: [u8], seal: u32) -> Bool {
 // Whether more bytes wouldn't help.
 pub spec fn never_has_next(rest: [u8], seal: u32) -> Bool {
   every longer: List<u8> { not (rest.is_prefix_of(longer) and has_next(longer, seal)) }
-}
-
-pub spec fn bytes_of(blocks: [Found]) -> [[u8]] { blocks.map(found => found.block.bytes) }
-
-pub spec fn are_blocks(blocks: [Found]) -> Bool {
-  every found in blocks { is_block(found.block.bytes) }
-}
-
-pub spec fn events_of(blocks: [Found]) -> [Event] {
-  blocks.flat_map(found => meaning.block_events(found.block.bytes))
-}
-
-pub proof fn parts_have_the_events(parts: [[u8]], blocks: [Found]) {
-  require parts.size == blocks.size, every i, found in blocks { parts[i] == found.block.bytes }
-  claim parts.flat_map(bytes => meaning.block_events(bytes)) == events_of(blocks)
 }

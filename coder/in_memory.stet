@@ -6,9 +6,10 @@ import ./block { Problem }
 import ./block_reader { Reader }
 import ./block_writer { Writer }
 import ./cutting { joined }
-import ./events as counting { Event, EventCount, max_block_events }
+import ./events as counting { Event, max_block_events }
 import ./meaning {
   are_all_blocks, blocks_in, events_in, events_of_all, is_block, is_recording, is_sealed,
+  is_well_formed,
 }
 import ./recording { BlockEvents, end_size }
 import ./refusals { Damaged, TooManyEvents }
@@ -51,8 +52,9 @@ pub fn decode(input: [u8], max_events: Size) -> List<Event> fails Damaged | TooM
     invariant events_in(input) == events[..done] + events_of_all(left)
     decreases input.size - offset
 
-    spans = spans_from(input, edit offset)
-    done += decode_spans(spans, edit events[done..])
+    start = offset
+    blocks = blocks_from(input, edit offset)
+    done += decode_blocks(blocks, start, edit events[done..])
   }
 
   events
@@ -90,103 +92,106 @@ spec fn are_blocks_and_mark(bytes: [u8]) -> Bool { joined(blocks_in(bytes)).size
 
 // Takes a recording that has been checked, and returns as many blocks as may be held from the
 // offset on. Those aren't checked again until they're decoded, when that can be done on all cores.
-fn spans_from(input: [u8], edit offset: Size) -> List<Span> {
+fn blocks_from(input: [u8], edit offset: Size) -> List<[u8]> {
   proved require offset + 5 < input.size, are_blocks_and_mark(input[offset..])
   claim old offset < offset <= input.size and are_blocks_and_mark(input[offset..])
-  claim result.size <= max_held_blocks <= 4096
-  claim blocks_in(input[old offset..]) == blocks_of(result) + blocks_in(input[offset..])
+  claim result.size <= max_held_blocks <= 4096 and every bytes in result { is_well_formed(bytes) }
+  claim blocks_in(input[old offset..]) == result + blocks_in(input[offset..])
+  claim offset == old offset + joined(result).size
 
-  var spans = List<Span>()
-  while spans.size < max_held_blocks and offset + end_size < input.size {
-    invariant old offset + spans.size <= offset <= input.size
+  var blocks = List<[u8]>()
+  while blocks.size < max_held_blocks and offset + end_size < input.size {
+    invariant old offset + blocks.size <= offset <= input.size
       and are_blocks_and_mark(input[offset..])
 
-    // The spans are just the blocks that the offset has passed.
-    invariant blocks_in(input[old offset..]) == blocks_of(spans) + blocks_in(input[offset..])
+    // These are just the blocks that the offset has passed.
+    invariant blocks_in(input[old offset..]) == blocks + blocks_in(input[offset..])
+    invariant offset == old offset + joined(blocks).size
+    invariant every bytes in blocks { is_well_formed(bytes) }
     decreases input.size - offset
 
-    (size, event_count) = block.sizes(input[offset..])
-    spans.push(Span { offset, bytes: input[offset..offset + size], event_count })
+    size = block.stated_size(input[offset..])
+    blocks.push(input[offset..offset + size])
     offset += size
   }
 
-  spans
+  blocks
 }
 
-// A block that's still in its recording.
-type Span { offset: Size, bytes: [u8], event_count: EventCount }
-  claim meaning.is_well_formed(@bytes) and @event_count == meaning.event_count_of(@bytes)
-
-spec fn blocks_of(spans: [Span]) -> [[u8]] { spans.map(span => span.bytes) }
-
-// Decodes the blocks into the start of events, on all cores, and returns how many they had.
-fn decode_spans(spans: [Span], edit events: [Event]) -> Size fails Damaged {
-  spec blocks = blocks_of(spans)
-
-  proved require spans.size <= max_held_blocks, events_of_all(blocks).size <= events.size
-
+// Takes the blocks that start at an offset, and decodes them into the start of events, on all
+// cores. Returns how many events they had.
+fn decode_blocks(blocks: [[u8]], offset: Size, edit events: [Event]) -> Size fails Damaged {
+  proved require blocks.size <= max_held_blocks, every bytes in blocks { is_well_formed(bytes) }
+  proved require events_of_all(blocks).size <= events.size
+  proved require offset + joined(blocks).size <= recording.max_size
   claim succeeds == are_all_blocks(blocks)
   claim if succeeds {
     result <= events.size and events[..result] == events_of_all(blocks)
   }
 
-  bounds = bounds_of(spans)
+  starts = event_starts(blocks)
 
   // A pass returns its refusal, since the prover can't follow one that fails.
-  refusals: List<Problem?> = parallel.map_parts(edit events, bounds, (i, edit part) => {
-    invariant events.size >= bounds[spans.size]
+  problems: List<Problem?> = parallel.map_parts(edit events, starts, (i, edit of_block) => {
+    invariant events.size >= starts[blocks.size]
     invariant every k in 0..i {
-      if is_block(spans[k].bytes) {
-        events[bounds[k]..bounds[k + 1]] == meaning.block_events(spans[k].bytes)
+      if is_block(blocks[k]) {
+        events[starts[k]..starts[k + 1]] == meaning.block_events(blocks[k])
       }
     }
 
-    block.decode_into(spans[i].bytes, edit part) catch problem { return problem }
+    block.decode_into(blocks[i], edit of_block) catch problem { return problem }
     none
   })
 
-  prove every k, span in spans { (refusals[k] is none) == is_block(span.bytes) }
-  for i, refusal in refusals {
-    invariant every k in 0..i { is_block(spans[k].bytes) }
-    invariant events[..bounds[i]] == events_of_all(blocks[..i])
+  prove every k, bytes in blocks { (problems[k] is none) == is_block(bytes) }
+  var at = offset
+  for i, bytes in blocks {
+    invariant every k in 0..i { is_block(blocks[k]) }
+    invariant events[..starts[i]] == events_of_all(blocks[..i])
+    invariant at == offset + joined(blocks[..i]).size
 
-    proof events_follow_blocks(blocks, i)
-    if refusal is some(problem) { fail Damaged { offset: spans[i].offset, problem } }
+    proof one_more_block(blocks, i)
+    if problems[i] is some(problem) { fail Damaged { offset: at, problem } }
+    at += bytes.size
   }
 
-  bounds[spans.size]
+  starts[blocks.size]
 }
 
-proof fn events_follow_blocks(blocks: [[u8]], i: Int) {
+proof fn one_more_block(blocks: [[u8]], i: Int) {
   require 0 <= i < blocks.size
   claim events_of_all(blocks[..i + 1])
     == events_of_all(blocks[..i]) + meaning.block_events(blocks[i])
   claim events_of_all(blocks[..i + 1]).size <= events_of_all(blocks).size
+  claim joined(blocks[..i]).size + blocks[i].size
+    == joined(blocks[..i + 1]).size
+    <= joined(blocks).size
 }
 
 // Returns where each block's events start among all of them, and then where the last one's end.
-fn bounds_of(spans: [Span]) -> List<Int> {
-  proved require spans.size <= max_held_blocks
-  claim are_bounds(result, spans) and result[spans.size] == events_of_all(blocks_of(spans)).size
+fn event_starts(blocks: [[u8]]) -> List<Int> {
+  proved require blocks.size <= max_held_blocks, every bytes in blocks { is_well_formed(bytes) }
+  claim are_event_starts(result, blocks) and result[blocks.size] == events_of_all(blocks).size
 
-  var bounds: List<Int> = [0], total: Size = 0
-  for i, span in spans {
-    invariant are_bounds(bounds, spans[..i]) and bounds[i] == total <= i * max_block_events
+  var starts: List<Int> = [0], total: Size = 0
+  for i, bytes in blocks {
+    invariant are_event_starts(starts, blocks[..i]) and starts[i] == total <= i * max_block_events
 
-    total += span.event_count
-    bounds.push(total)
+    total += block.stated_event_count(bytes)
+    starts.push(total)
   }
 
-  bounds
+  starts
 }
 
-spec fn are_bounds(bounds: [Int], spans: [Span]) -> Bool {
-  bounds.size == spans.size + 1
-    and bounds[0] == 0
-    and (every later, bound in bounds {
-      every i in 0..=later { 0 <= bounds[i] <= bound }
+spec fn are_event_starts(starts: [Int], blocks: [[u8]]) -> Bool {
+  starts.size == blocks.size + 1
+    and starts[0] == 0
+    and (every later, start in starts {
+      every i in 0..=later { 0 <= starts[i] <= start }
     })
-    and every i, span in spans { bounds[i + 1] == bounds[i] + span.event_count }
+    and every i, bytes in blocks { starts[i + 1] == starts[i] + meaning.event_count_of(bytes) }
 }
 
 pub fn split(input: [u8]) -> List<[u8]> fails Damaged {

@@ -2,7 +2,7 @@
 
 import ./batches { has_room_for }
 import ./block { Problem }
-import ./block_reader { Found, are_blocks, bytes_of, events_of, parts_have_the_events }
+import ./block_reader { Found, bytes_of }
 import ./events { Event }
 import ./meaning { are_all_blocks, block_events, events_in, events_of_all, is_block, is_recording }
 import ./packed { Packed }
@@ -80,16 +80,15 @@ type Batch { blocks: List<Found> = [], outcomes: List<Outcome> = [], events: Lis
 
 fn Batch.play<E>(edit self, edit history: History, visit: fn([Event]) fails E) fails Damaged | E {
   claim @blocks.is_empty()
-  claim if fails Damaged(_) { not are_blocks(old @blocks) }
+  claim if fails Damaged(_) { not are_all_blocks(bytes_of(old @blocks)) }
   claim if succeeds {
-    are_blocks(old @blocks)
+    are_all_blocks(bytes_of(old @blocks))
       and history.events == old history.events + events_of_all(bytes_of(old @blocks))
   }
 
   // The last batch's storage is used again for blocks of the same size. Any more is made on this
   // thread, or each of the others would hold on to its own.
   blocks = @blocks.take()
-  proof parts_have_the_events(bytes_of(blocks), blocks)
   @outcomes.truncate(blocks.size)
   @outcomes.grow_to(blocks.size, Outcome { packed: Packed() })
   for i, edit outcome in @outcomes {
@@ -105,8 +104,8 @@ fn Batch.play<E>(edit self, edit history: History, visit: fn([Event]) fails E) f
 
   for i, outcome in @outcomes {
     // The blocks so far were sound, and just their events have been visited.
-    invariant are_blocks(blocks[..i])
-      and history.events == old history.events + events_of(blocks[..i])
+    invariant are_all_blocks(bytes_of(blocks[..i]))
+      and history.events == old history.events + events_of_all(bytes_of(blocks[..i]))
 
     if outcome.refusal is some(problem) { fail Damaged { offset: blocks[i].offset, problem } }
     size = outcome.packed.size
