@@ -1,7 +1,5 @@
 // How many blocks are held, so that they can be coded together on all cores.
 
-import ./block_reader { Found }
-
 // A stream is coded a batch at a time, which is this many blocks, or fewer if they're large.
 pub const batch_blocks = 16
 pub const max_batch_events = 1 << 24
@@ -9,8 +7,3 @@ pub const max_batch_events = 1 << 24
 // A reader that returns all that it decodes holds up to this many blocks, and decodes them
 // together. Each may take several hundred bytes, however few events it has.
 pub const max_held_blocks = 4096
-
-pub fn has_room_for(batch: [Found], found: Found) -> Bool {
-  batch.size < batch_blocks
-    and batch.sum(each => Int(each.block.event_count)) + found.block.event_count <= max_batch_events
-}

@@ -1,25 +1,34 @@
-// A block that has been decoded ahead of its turn.
+// Blocks are decoded on all cores, and then used in order. So a block's refusal is kept until its
+// turn, and the blocks before it can still be played.
 
 import ./block_reader { Found }
 import ./marks { Marked, Room }
-import ./meaning
-import ./photon_list { Photons }
+import ./meaning { block_events, block_photons, is_block, is_photon_block }
+import ./packed { Packed }
 import ./refusals { Damaged }
 
-// What came of decoding a block for its photons. A refusal is kept until its turn, so that the
-// blocks before it can still be played.
-pub type Decoded = sound(Marked) | refused(Damaged)
+pub type Decoded<Contents> = sound(Contents) | refused(Damaged)
 
-pub spec fn Decoded.is_for(self, bytes: [u8]) -> Bool {
+pub fn Decoded.contents(self) -> read Contents fails Damaged {
   match self {
-    :sound(marked) =>
-      meaning.is_photon_block(bytes) and marked.photons() == meaning.block_photons(bytes)
-    :refused(_) => not meaning.is_photon_block(bytes)
+    :sound(contents) => contents
+    :refused(damaged) => fail damaged
   }
 }
 
-pub fn decode_marked(found: Found, take room: Room) -> Decoded {
-  claim result.is_for(found.block.bytes)
+// These two decode a block into storage that they're given, which another thread may have made.
+pub fn events_or_refusal(found: Found, take packed: Packed) -> Decoded<Packed> {
+  claim has_events_of(result, found.block.bytes)
+
+  found.block.decode_packed(edit packed) catch problem {
+    return :refused(Damaged { offset: found.offset, problem })
+  }
+
+  :sound(packed)
+}
+
+pub fn photons_or_refusal(found: Found, take room: Room) -> Decoded<Marked> {
+  claim has_photons_of(result, found.block.bytes)
 
   marked = found.block.decode_marked(room) catch problem {
     return :refused(Damaged { offset: found.offset, problem })
@@ -28,10 +37,16 @@ pub fn decode_marked(found: Found, take room: Room) -> Decoded {
   :sound(marked)
 }
 
-// Replaces the photons with the block's.
-pub fn Decoded.unpack(self, edit photons: Photons) fails Damaged {
-  match self {
-    :sound(marked) => marked.unpack(edit photons)
-    :refused(damaged) => fail damaged
+pub spec fn has_events_of(decoded: Decoded<Packed>, bytes: [u8]) -> Bool {
+  match decoded {
+    :sound(packed) => is_block(bytes) and packed.contents == block_events(bytes)
+    :refused(_) => not is_block(bytes)
+  }
+}
+
+pub spec fn has_photons_of(decoded: Decoded<Marked>, bytes: [u8]) -> Bool {
+  match decoded {
+    :sound(marked) => is_photon_block(bytes) and marked.photons() == block_photons(bytes)
+    :refused(_) => not is_photon_block(bytes)
   }
 }

@@ -4,7 +4,7 @@ import parallel
 import ./batches { max_held_blocks }
 import ./block_reader { Found }
 import ./cutting { between }
-import ./decoded { decode_marked }
+import ./decoded { photons_or_refusal, has_photons_of }
 import ./events { Event, EventCount }
 import ./marks { Room }
 import ./meaning { block_photons, is_photon_block, photon_count_of }
@@ -79,15 +79,15 @@ fn decode_parts(parts: [Part], edit photons: Photons) fails Damaged {
     photons.lists() == (old photons).lists() + photons_of_parts(parts)
   }
 
-  outcomes =
-    parallel.map(parts, part => decode_marked(part.found, Room(part.found.block.event_count)))
+  decoded =
+    parallel.map(parts, part => photons_or_refusal(part.found, Room(part.found.block.event_count)))
   var of_block = Photons()
   for i, part in parts {
     invariant are_sound(parts[..i])
       and photons.lists() == (old photons).lists() + photons_of_parts(parts[..i])
 
-    prove outcomes[i].is_for(part.found.block.bytes)
-    outcomes[i].unpack(edit of_block)
+    prove has_photons_of(decoded[i], part.found.block.bytes)
+    decoded[i].contents().unpack(edit of_block)
     proof meaning.photons_fill_the_block(part.found.block.bytes)
     photons.extend(of_block, part.start, part.end)
     prove parts[..i + 1] == parts[..i] + [part]

@@ -1,134 +1,109 @@
-// Plays back a recording that comes in pieces.
+// Plays back the events of a recording that comes in pieces.
 
-import ./batches { has_room_for }
-import ./block { Problem }
 import ./block_reader { Found, bytes_of }
+import ./decoded { Decoded, events_or_refusal, has_events_of }
 import ./events { Event }
-import ./meaning { are_all_blocks, block_events, events_in, events_of_all, is_block, is_recording }
+import ./meaning { are_all_blocks, events_in, events_of_all, is_recording }
 import ./packed { Packed }
+import ./read_ahead { Player, play_all }
 import ./refusals { Damaged }
 import ./source { Source, refusals_stand }
 
 pub fn play<E>(next_piece: fn() -> List<u8>? fails E, visit: fn([Event]) fails E)
     fails Damaged | E {
-  var source = Source(), history = History {}
-  play_noting(edit source, edit history, next_piece, visit)
+  var source = Source(), player = EventPlayer {}
+  play_noting(edit source, edit player, next_piece, visit)
 }
 
-// All that the visitor has been given. It's only kept for the proof, and the visitor has to be
-// called through it.
-type History { events: ProofOnly<List<Event>> = proof_only([]) }
-
-inline fn History.visit<E>(edit self, events: [Event], visit: fn([Event]) fails E) fails E {
-  @events = proof_only(@events + events)
-  visit(events)
-}
-
+// This is only here for its claims, which say what those of play_all mean for this player.
 fn play_noting<E>(
   edit source: Source,
-  edit history: History,
+  edit player: EventPlayer,
   next_piece: fn() -> List<u8>? fails E,
   visit: fn([Event]) fails E,
 ) fails Damaged | E {
-  proved require source.has_accepted(0), source.blocks == [], history.events == []
+  proved require source.has_accepted(0), source.blocks == [], player.visited == []
 
   // If it succeeds, it has read a whole recording, and visited precisely its events, in order.
   claim if succeeds {
-    source.has_ended and is_recording(source.bytes) and history.events == events_in(source.bytes)
+    source.has_ended and is_recording(source.bytes) and player.visited == events_in(source.bytes)
   }
 
   // It never refuses a recording.
-  claim if fails Damaged(_) { source.is_no_recording() }
+  claim if fails Damaged(_) { source.is_no_recording() } by { refusals_stand(source) }
 
-  var batch = Batch {}
-  spec var played: [[u8]] = []
-  loop {
-    invariant source.has_accepted(0) and source.blocks == played + bytes_of(batch.blocks)
-    invariant are_all_blocks(played) and history.events == events_of_all(played)
-
-    next = source.next(next_piece)
-    proof refusals_stand(source)
-    prove every i, found in batch.blocks { source.blocks[played.size + i] == found.block.bytes }
-    match take next {
-      :block(found) => {
-        if not has_room_for(batch.blocks, found) {
-          spec played = played + bytes_of(batch.blocks)
-          batch.play(edit history, visit)
-        }
-
-        batch.blocks.push(found)
-      }
-      :end_mark => break
-      :refused(damaged) => {
-        batch.play(edit history, visit)
-        fail damaged
-      }
-    }
-  }
-
-  batch.play(edit history, visit)
-  source.finish(next_piece)
+  play_all(edit source, edit player, next_piece, visit)
   proof meaning.a_recording_is_its_blocks(source.bytes, 0)
 }
 
-// Blocks that are waiting to be decoded together. Each is then unpacked into the one list of
-// events, just before it's visited, so that the visitor finds them in its own core's cache.
-type Batch { blocks: List<Found> = [], outcomes: List<Outcome> = [], events: List<Event> = [] }
+// Its storage is used again for each batch. Each block is only unpacked into the one list of events
+// just before it's visited, so that the visitor finds them in its own core's cache.
+type EventPlayer {
+  decoded: List<Decoded<Packed>> = [],
+  events: List<Event> = [],
+
+  // All that the visitor has been given, for the proof. Each visit has to be added to it.
+  visited: ProofOnly<List<Event>> = proof_only([]),
+}
   // Its memory doesn't grow with the length of the recording.
-  claim @blocks.size <= 16 and @blocks.sum(found => Int(found.block.event_count)) <= 1 << 24
-  claim @outcomes.size <= 16 and @events.size <= 1 << 24
+  claim @decoded.size <= 16 and @events.size <= 1 << 24
 
-fn Batch.play<E>(edit self, edit history: History, visit: fn([Event]) fails E) fails Damaged | E {
-  claim @blocks.is_empty()
-  claim if fails Damaged(_) { not are_all_blocks(bytes_of(old @blocks)) }
-  claim if succeeds {
-    are_all_blocks(bytes_of(old @blocks))
-      and history.events == old history.events + events_of_all(bytes_of(old @blocks))
+EventPlayer is Player {
+  Visited = [Event]
+
+  spec fn can_play(blocks: [[u8]]) -> Bool { are_all_blocks(blocks) }
+
+  spec fn has_played(self, blocks: [[u8]]) -> Bool {
+    are_all_blocks(blocks) and @visited == events_of_all(blocks)
   }
 
-  // The last batch's storage is used again for blocks of the same size. Any more is made on this
-  // thread, or each of the others would hold on to its own.
-  blocks = @blocks.take()
-  @outcomes.truncate(blocks.size)
-  @outcomes.grow_to(blocks.size, Outcome { packed: Packed() })
-  for i, edit outcome in @outcomes {
-    size = blocks[i].block.event_count
-    if outcome.packed.size != size { outcome.packed = Packed(size) }
+  fn play<E>(edit self, batch: [Found], visit: fn([Event]) fails E) fails Damaged | E {
+    spec blocks = bytes_of(batch)
+
+    claim if succeeds {
+      are_all_blocks(blocks) and @visited == old @visited + events_of_all(blocks)
+    }
+
+    decode_batch(batch, edit @decoded)
+    for i, each in @decoded {
+      // The blocks so far were sound, and just their events have been visited.
+      invariant are_all_blocks(blocks[..i])
+        and @visited == old @visited + events_of_all(blocks[..i])
+
+      prove has_events_of(each, blocks[i])
+      packed = each.contents()
+      @events.grow_to(packed.size, :scatter)
+      packed.unpack_into(edit @events[..packed.size])
+      unpacked = @events[..packed.size]
+      @visited = proof_only(@visited + unpacked)
+      visit(unpacked)
+    }
+  }
+}
+
+// Decodes on all cores, in place of the last batch. That one's storage is used again for blocks of
+// the same size. Any more is made on this thread, or each of the others would hold on to its own.
+fn decode_batch(batch: [Found], edit decoded: List<Decoded<Packed>>) {
+  claim decoded.size == batch.size
+    and every i, found in batch { has_events_of(decoded[i], found.block.bytes) }
+
+  decoded.truncate(batch.size)
+  decoded.grow_to(batch.size, :sound(Packed()))
+  for i, edit each in decoded {
+    size = batch[i].block.event_count
+    if not (each is :sound(packed) and packed.size == size) { each = :sound(Packed(size)) }
   }
 
-  @outcomes.parallel_each((i, edit outcome) => {
-    invariant every k in 0..i { @outcomes[k].is_for(blocks[k]) }
+  decoded.parallel_each((i, edit each) => {
+    invariant every k in 0..i { has_events_of(decoded[k], batch[k].block.bytes) }
 
-    outcome.decode(blocks[i])
+    each = events_or_refusal(batch[i], storage_of(replace(edit each, :sound(Packed()))))
   })
-
-  for i, outcome in @outcomes {
-    // The blocks so far were sound, and just their events have been visited.
-    invariant are_all_blocks(bytes_of(blocks[..i]))
-      and history.events == old history.events + events_of_all(bytes_of(blocks[..i]))
-
-    if outcome.refusal is some(problem) { fail Damaged { offset: blocks[i].offset, problem } }
-    size = outcome.packed.size
-    @events.grow_to(size, :scatter)
-    outcome.packed.unpack_into(edit @events[..size])
-    history.visit(@events[..size], visit)
-  }
 }
 
-// A refusal is kept until its turn, so that the blocks before it can still be played.
-type Outcome { packed: Packed, refusal: Problem? = none }
-
-fn Outcome.decode(edit self, found: Found) {
-  claim @is_for(found)
-
-  @refusal = none
-  found.block.decode_packed(edit @packed) catch problem { @refusal = problem }
-}
-
-spec fn Outcome.is_for(self, found: Found) -> Bool {
-  if is_block(found.block.bytes) {
-    @refusal is none and @packed.contents == block_events(found.block.bytes)
-  } else {
-    @refusal is not none
+fn storage_of(take decoded: Decoded<Packed>) -> Packed {
+  match take decoded {
+    :sound(packed) => packed
+    :refused(_) => Packed()
   }
 }

@@ -1,0 +1,72 @@
+// Reads a recording that comes in pieces a batch of blocks at a time, for either player.
+
+import ./batches { batch_blocks, max_batch_events }
+import ./block_reader { Found, bytes_of }
+import ./meaning { blocks_in, is_sealed }
+import ./refusals { Damaged }
+import ./source { Source }
+
+// Decodes a batch of blocks, and gives a visitor the events or the photons of each in turn.
+pub trait Player {
+  type Visited
+
+  // Whether these blocks are all sound, and whether its visitor has been given just what they have.
+  // Each player keeps its own log of that, since the prover can't follow a generic one that holds
+  // lists.
+  spec can_play(blocks: [[u8]]) -> Bool
+  spec has_played(self, blocks: [[u8]]) -> Bool
+
+  play<E>(edit self, batch: [Found], visit: fn(Self.Visited) fails E) fails Damaged | E
+    proved require batch.size <= 16
+    claim if fails Damaged(_) { not Self.can_play(bytes_of(batch)) }
+}
+
+// Plays the whole recording. Damage is only refused once the blocks before it have been played, but
+// a failure to read is passed on at once.
+pub fn play_all<P: Player, E>(
+  edit source: Source,
+  edit player: P,
+  next_piece: fn() -> List<u8>? fails E,
+  visit: fn(P.Visited) fails E,
+) fails Damaged | E {
+  proved require source.has_accepted(0), source.blocks == [], player.has_played([])
+  claim if succeeds {
+    source.has_ended and is_sealed(source.bytes, 0) and player.has_played(blocks_in(source.bytes))
+  }
+
+  claim if fails Damaged(damaged) {
+    source.has_stopped_at(damaged) or not P.can_play(source.blocks)
+  }
+
+  var batch = Batch {}
+  spec var played: [[u8]] = []
+  loop {
+    invariant source.has_accepted(0) and source.blocks == played + bytes_of(batch.blocks)
+    invariant player.has_played(played)
+
+    next = source.next(next_piece)
+    prove every i, found in batch.blocks { source.blocks[played.size + i] == found.block.bytes }
+    if not (next is :block(found) and batch.has_room_for(found)) {
+      spec played = played + bytes_of(batch.blocks)
+      player.play(batch.blocks.take(), visit)
+    }
+
+    match take next {
+      :block(found) => batch.blocks.push(found)
+      :end_mark => break
+      :refused(damaged) => fail damaged
+    }
+  }
+
+  source.finish(next_piece)
+}
+
+// Blocks that are waiting to be decoded together.
+type Batch { blocks: List<Found> = [] }
+  // Its memory doesn't grow with the length of the recording.
+  claim @blocks.size <= 16 and @blocks.sum(found => Int(found.block.event_count)) <= 1 << 24
+
+fn Batch.has_room_for(self, found: Found) -> Bool {
+  events = @blocks.sum(each => Int(each.block.event_count))
+  @blocks.size < batch_blocks and events + found.block.event_count <= max_batch_events
+}
