@@ -8,8 +8,8 @@ part rescuer
 import ./block_reader { Reader }
 import ./cutting { joined }
 import ./meaning {
-  are_sealed, blocks_in, blocks_of_all, events_in, is_sealed, is_well_formed, join_of, photons_in,
-  seal_of,
+  are_sealed, blocks_in, blocks_of_all, events_in, is_recording, is_sealed, is_well_formed, join_of,
+  photons_in, seal_of,
 }
 import ./recording { end_mark, sealed }
 import ./refusals { Damaged }
@@ -138,7 +138,9 @@ fn join_noting<E>(
 
   // It never refuses a recording.
   claim if fails DamagedPart(refusal) {
-    refusal.part == history.parts.size and source.is_no_recording()
+    refusal.part == history.parts.size and source.rules_out(is_recording)
+  } by {
+    refusals_stand(source)
   }
 
   // Whatever stops it, what it has written can't be taken for a whole recording.
@@ -173,13 +175,11 @@ fn copy_blocks<E>(
   next_piece: fn() -> List<u8>? fails E,
   write: fn([u8]) fails E,
 ) fails Damaged | E {
-  proved require source.has_accepted(0), source.blocks == []
+  proved require source.is_before_end_mark(), source.blocks == []
   proved require history.written == joined(seal.blocks)
   claim history.parts == old history.parts and history.written == joined(seal.blocks)
   claim if fails Damaged(damaged) {
-    source.is_no_recording()
-      and source.has_stopped_at(damaged)
-      and seal.blocks == old seal.blocks + source.blocks
+    source.has_stopped_at(damaged) and seal.blocks == old seal.blocks + source.blocks
   }
 
   claim if succeeds {
@@ -190,12 +190,10 @@ fn copy_blocks<E>(
   }
 
   loop {
-    invariant source.has_accepted(0) and seal.blocks == old seal.blocks + source.blocks
+    invariant source.is_before_end_mark() and seal.blocks == old seal.blocks + source.blocks
     invariant history.parts == old history.parts and history.written == joined(seal.blocks)
 
-    next = source.next(next_piece)
-    proof refusals_stand(source)
-    match next {
+    match source.next(next_piece) {
       :block(found) => {
         bytes = source.last_block(found)
         history.write(bytes, write)

@@ -24,7 +24,7 @@ fn play_noting<E>(
   next_piece: fn() -> List<u8>? fails E,
   visit: fn(Photons) fails E,
 ) fails Damaged | E {
-  proved require source.has_accepted(0), source.blocks == [], player.visited == []
+  proved require source.is_before_end_mark(), source.blocks == [], player.visited == []
 
   // If it succeeds, it has read a whole photon recording, and visited precisely its photons.
   claim if succeeds {
@@ -34,7 +34,7 @@ fn play_noting<E>(
   }
 
   // It never refuses a photon recording.
-  claim if fails Damaged(_) { source.is_no_photon_recording() } by { refusals_stand(source) }
+  claim if fails Damaged(_) { source.rules_out(is_photon_recording) } by { refusals_stand(source) }
 
   play_all(edit source, edit player, next_piece, visit)
 }

@@ -22,7 +22,7 @@ fn play_noting<E>(
   next_piece: fn() -> List<u8>? fails E,
   visit: fn([Event]) fails E,
 ) fails Damaged | E {
-  proved require source.has_accepted(0), source.blocks == [], player.visited == []
+  proved require source.is_before_end_mark(), source.blocks == [], player.visited == []
 
   // If it succeeds, it has read a whole recording, and visited precisely its events, in order.
   claim if succeeds {
@@ -30,7 +30,7 @@ fn play_noting<E>(
   }
 
   // It never refuses a recording.
-  claim if fails Damaged(_) { source.is_no_recording() } by { refusals_stand(source) }
+  claim if fails Damaged(_) { source.rules_out(is_recording) } by { refusals_stand(source) }
 
   play_all(edit source, edit player, next_piece, visit)
   proof meaning.a_recording_is_its_blocks(source.bytes, 0)

@@ -128,7 +128,7 @@ fn read_from<E>(
   count: Size,
   max_events: Size,
 ) -> Range fails Damaged | TooManyEvents | E {
-  proved require source.has_accepted(0), source.blocks == []
+  proved require source.is_before_end_mark(), source.blocks == []
   claim if succeeds {
     source.has_ended and is_numbered(source.bytes) and result.photons.events.size <= max_events
   }
@@ -138,16 +138,14 @@ fn read_from<E>(
   }
 
   // It never takes a photon recording for a damaged one.
-  claim if fails Damaged(_) { source.is_no_photon_recording() }
+  claim if fails Damaged(_) { source.rules_out(is_photon_recording) } by { refusals_stand(source) }
 
   var search = Search(first, count, max_events), gatherer = Gatherer()
   loop {
-    invariant source.has_accepted(0) and search.blocks == source.blocks
+    invariant source.is_before_end_mark() and search.blocks == source.blocks
     invariant search.is_over_limit() or search.is_gathered_by(gatherer)
 
-    next = source.next(next_piece)
-    proof refusals_stand(source)
-    match take next {
+    match source.next(next_piece) {
       :block(found) => {
         // Past the limit, it only reads on to see if there's damage.
         if search.add(found) is some(part) and not search.is_over_limit() { gatherer.add(part) }
@@ -158,7 +156,6 @@ fn read_from<E>(
   }
 
   source.finish(next_piece)
-  proof refusals_stand(source)
   proof meaning.a_recording_is_its_blocks(source.bytes, 0)
   search.check_limit()
   search.range_of(gatherer.finish())

@@ -29,7 +29,7 @@ pub fn play_all<P: Player, E>(
   next_piece: fn() -> List<u8>? fails E,
   visit: fn(P.Visited) fails E,
 ) fails Damaged | E {
-  proved require source.has_accepted(0), source.blocks == [], player.has_played([])
+  proved require source.is_before_end_mark(), source.blocks == [], player.has_played([])
   claim if succeeds {
     source.has_ended and is_sealed(source.bytes, 0) and player.has_played(blocks_in(source.bytes))
   }
@@ -41,7 +41,7 @@ pub fn play_all<P: Player, E>(
   var batch = Batch {}
   spec var played: [[u8]] = []
   loop {
-    invariant source.has_accepted(0) and source.blocks == played + bytes_of(batch.blocks)
+    invariant source.is_before_end_mark() and source.blocks == played + bytes_of(batch.blocks)
     invariant player.has_played(played)
 
     next = source.next(next_piece)

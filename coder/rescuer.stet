@@ -17,7 +17,7 @@ fn rescue_noting<E>(
   next_piece: fn() -> List<u8>? fails E,
   write: fn([u8]) fails E,
 ) -> Rescued fails Damaged | E {
-  proved require source.has_accepted(0), source.blocks == [], history.written == []
+  proved require source.is_before_end_mark(), source.blocks == [], history.written == []
 
   // It writes the blocks that its input starts with and an end mark for them, and counts their
   // events.

@@ -1,4 +1,8 @@
 // Takes blocks from a recording that comes in pieces, and checks all but their bit streams.
+//
+// Call `next` until it gives the end mark, and then `finish`. If either refuses the recording, the
+// source `has_stopped_at` that damage. It may not have seen all of its bytes by then, so the lemma
+// `refusals_stand` shows that no later ones could have made the refusal wrong.
 
 part proofs/source
 
@@ -32,19 +36,10 @@ pub spec fn Source.could_be(self, whole: [u8]) -> Bool {
   @bytes.is_prefix_of(whole) and (whole.size == @bytes.size or not @has_ended)
 }
 
-pub spec fn Source.is_damaged(self) -> Bool {
+// Whether its bytes can't be of some kind, such as a photon recording, however they go on.
+pub spec fn Source.rules_out(self, is_of_kind: fn([u8]) -> Bool) -> Bool {
   opaque
-  every whole: List<u8> { not (@could_be(whole) and is_sealed(whole, 0)) }
-}
-
-pub spec fn Source.is_no_recording(self) -> Bool {
-  opaque
-  every whole: List<u8> { not (@could_be(whole) and is_recording(whole)) }
-}
-
-pub spec fn Source.is_no_photon_recording(self) -> Bool {
-  opaque
-  every whole: List<u8> { not (@could_be(whole) and is_photon_recording(whole)) }
+  every whole: List<u8> { not (@could_be(whole) and is_of_kind(whole)) }
 }
 
 // Whether its blocks are all that come before this damage. Only a cut can be the start of a
@@ -59,37 +54,44 @@ pub spec fn Source.has_stopped_at(self, damaged: Damaged) -> Bool {
   }
 }
 
-// Whether it has accepted just its blocks, and then so many bytes of an end mark.
-pub spec fn Source.has_accepted(self, mark_size: Int) -> Bool {
-  (start, reader) = (joined(@blocks).size, @buffer.reader)
-  reader.offset == start + mark_size
-    and 0 <= start <= reader.offset <= @bytes.size
-    and @bytes[reader.offset..] == @buffer.rest()
-    and reader.seal == seal_of(@blocks)
-    and (mark_size == 0 or starts_with_end_mark(@bytes[start..], reader.seal))
+// Whether it has accepted just its blocks.
+pub spec fn Source.is_before_end_mark(self) -> Bool { @has_reached(joined(@blocks).size) }
+
+// Whether it has accepted just its blocks, and then the right end mark for them.
+pub spec fn Source.is_after_end_mark(self) -> Bool {
+  start = joined(@blocks).size
+  @has_reached(start + 5) and starts_with_end_mark(@bytes[start..], seal_of(@blocks))
+}
+
+// Whether the buffer has all of its bytes from this offset on, and the seal of its blocks.
+spec fn Source.has_reached(self, offset: Int) -> Bool {
+  @buffer.reader.offset == offset
+    and 0 <= offset <= @bytes.size
+    and @bytes[offset..] == @buffer.rest()
+    and @buffer.reader.seal == seal_of(@blocks)
 }
 
 pub fn Source.new() -> Source {
-  claim result.has_accepted(0) and result.blocks == [] and result.bytes == []
+  claim result.is_before_end_mark() and result.blocks == [] and result.bytes == []
 
   Source { buffer: Buffer { reader: Reader() } }
 }
 
 // Asks for pieces until it can tell what's next.
 pub fn Source.next<E>(edit self, next_piece: fn() -> List<u8>? fails E) -> Next fails E {
-  proved require @has_accepted(0)
+  proved require @is_before_end_mark()
   claim if succeeds {
     match result {
-      :block(found) => @has_accepted(0)
+      :block(found) => @is_before_end_mark()
         and @blocks == old @blocks + [found.block.bytes]
         and @last_block(found) == found.block.bytes
-      :end_mark => @has_accepted(5) and @blocks == old @blocks
-      :refused(damaged) => @is_damaged() and @has_stopped_at(damaged) and @blocks == old @blocks
+      :end_mark => @is_after_end_mark() and @blocks == old @blocks
+      :refused(damaged) => @has_stopped_at(damaged) and @blocks == old @blocks
     }
   }
 
   loop {
-    invariant @has_accepted(0) and @blocks == old @blocks
+    invariant @is_before_end_mark() and @blocks == old @blocks
 
     spec rest = @buffer.rest()
     next = @buffer.next() catch damaged {
@@ -100,8 +102,7 @@ pub fn Source.next<E>(edit self, next_piece: fn() -> List<u8>? fails E) -> Next 
         continue
       }
 
-      proof refusal_is_right(self, rest)
-      proof no_block_follows(self, rest, damaged)
+      proof refusal_is_right(self, rest, damaged)
       return :refused(damaged)
     }
 
@@ -111,7 +112,8 @@ pub fn Source.next<E>(edit self, next_piece: fn() -> List<u8>? fails E) -> Next 
   }
 }
 
-// Returns the bytes of the block that `next` has just given.
+// Returns the bytes of the block that `next` has just given. They're `found.block.bytes`, but that
+// field only exists in proofs, so that a block which waits to be decoded needn't keep them.
 pub fn Source.last_block(self, found: Found) -> [u8] {
   @buffer.accepted().last_items(found.block.size)
 }
@@ -125,15 +127,13 @@ pub fn Source.event_count(self) -> i128 {
 
 // Checks that nothing follows the end mark.
 pub fn Source.finish<E>(edit self, next_piece: fn() -> List<u8>? fails E) fails Damaged | E {
-  proved require @has_accepted(5)
+  proved require @is_after_end_mark()
   claim @blocks == old @blocks
   claim if succeeds {
     @has_ended and is_sealed(@bytes, 0) and blocks_in(@bytes) == @blocks
   }
 
-  claim if fails Damaged(damaged) {
-    @is_no_recording() and @is_no_photon_recording() and @has_stopped_at(damaged)
-  }
+  claim if fails Damaged(damaged) { @has_stopped_at(damaged) }
 
   trailing = Damaged { offset: @buffer.reader.offset, problem: :trailing_bytes }
   proof nothing_may_follow(self, trailing)

@@ -3,7 +3,7 @@
 part of source
 
 // However it goes on, its blocks are the first.
-pub proof fn blocks_come_first(source: Source, whole: [u8]) {
+proof fn blocks_come_first(source: Source, whole: [u8]) {
   spec rest = whole[joined(source.blocks).size..]
 
   require source.bytes.is_prefix_of(whole)
@@ -14,27 +14,8 @@ pub proof fn blocks_come_first(source: Source, whole: [u8]) {
   meaning.blocks_are_found(source.blocks, rest)
 }
 
-// The Reader has refused the rest, which follows the blocks.
-proof fn refusal_is_right(source: Source, rest: [u8]) {
-  spec start = joined(source.blocks).size
-  spec seal = seal_of(source.blocks)
-
-  require rest.is_prefix_of(source.bytes[start..]), not has_next(rest, seal)
-  require never_has_next(rest, seal)
-    or (source.has_ended and source.bytes.size == start + rest.size)
-    or source.bytes.size > recording.max_size
-
-  claim source.is_damaged()
-
-  prove every whole: List<u8> {
-    if source.could_be(whole) { not is_sealed(whole, 0) }
-  } by {
-    blocks_come_first(source, whole)
-  }
-}
-
-// The Reader has refused the rest for this damage.
-proof fn no_block_follows(source: Source, rest: [u8], damaged: Damaged) {
+// The Reader has refused the rest, which follows the blocks, for this damage.
+proof fn refusal_is_right(source: Source, rest: [u8], damaged: Damaged) {
   spec start = joined(source.blocks).size
   spec seal = seal_of(source.blocks)
 
@@ -59,6 +40,7 @@ proof fn no_block_follows(source: Source, rest: [u8], damaged: Damaged) {
   }
 }
 
+// After the end mark, it's a whole recording unless there's more.
 proof fn nothing_may_follow(source: Source, trailing: Damaged) {
   spec start = joined(source.blocks).size
   spec seal = seal_of(source.blocks)
@@ -68,10 +50,9 @@ proof fn nothing_may_follow(source: Source, trailing: Damaged) {
   claim if source.bytes.size == start + 5 {
     is_sealed(source.bytes, 0) and blocks_in(source.bytes) == source.blocks
   } else {
-    source.is_no_recording() and source.is_no_photon_recording() and source.has_stopped_at(trailing)
+    source.has_stopped_at(trailing)
   }
 
-  refusals_stand(source)
   blocks_come_first(source, source.bytes)
   prove every whole: List<u8> {
     if source.bytes.is_prefix_of(whole) and whole.size > start + 5 {
@@ -84,12 +65,16 @@ proof fn nothing_may_follow(source: Source, trailing: Damaged) {
 
 // Whatever follows damage or a bad block, it's no recording.
 pub proof fn refusals_stand(source: Source) {
-  claim if source.is_damaged() or not meaning.are_all_blocks(source.blocks) {
-    source.is_no_recording()
-  }
-
-  claim if source.is_damaged() or not meaning.are_photon_blocks(source.blocks) {
-    source.is_no_photon_recording()
+  claim if not meaning.are_all_blocks(source.blocks) { source.rules_out(is_recording) }
+  claim if not meaning.are_photon_blocks(source.blocks) { source.rules_out(is_photon_recording) }
+  claim every damaged: Damaged {
+    if source.has_stopped_at(damaged) {
+      source.rules_out(is_recording) and source.rules_out(is_photon_recording)
+    }
+  } by {
+    prove every whole: List<u8> {
+      if source.has_stopped_at(damaged) and source.could_be(whole) { not is_sealed(whole, 0) }
+    }
   }
 
   prove every whole: List<u8> {
@@ -105,5 +90,7 @@ pub proof fn refusals_stand(source: Source) {
     if source.could_be(whole) and is_photon_recording(whole) {
       meaning.are_photon_blocks(source.blocks)
     }
+  } by {
+    blocks_come_first(source, whole)
   }
 }
