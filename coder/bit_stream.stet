@@ -19,7 +19,7 @@ pub const lanes = 4
 pub type States = [State; lanes]
 
 // The decoder gives out this many events at a time.
-pub const tile_events = 8192
+pub const decoder_tile_events = 8192
 
 // A load of eight bytes holds this many bits, wherever in a byte they start.
 pub const word_bits = 57

@@ -81,7 +81,7 @@ const span_chunks = span_rounds / chunk_rounds
 const max_put = 56
 
 // The stream so far starts at `position`, which is counted in bits, and `word` has its first 64.
-pub type Writer {
+pub type BitWriter {
   bytes: List<u8>,
   pub readonly position: Size,
   word: u64,
@@ -91,16 +91,16 @@ pub type Writer {
   claim word_matches(@word, @bytes, @position, 0, 64)
   claim every p in @position / 8 * 8..@position { bit_at(@bytes, p) == 0 }
 
-pub fn Writer.new(most_bits: Size) -> Writer {
+pub fn BitWriter.new(most_bits: Size) -> BitWriter {
   require most_bits <= 1 << 32
   claim result.bits == [] and result.position >= most_bits
 
   size = most_bits.ceil_div(8)
-  Writer { bytes: List.filled(size + 8, 0), position: 8 * size, word: 0 }
+  BitWriter { bytes: List.filled(size + 8, 0), position: 8 * size, word: 0 }
 }
 
 // Puts a number of `width` bits in front of the stream.
-pub inline fn Writer.put(edit self, number: u64, width: Int) {
+pub inline fn BitWriter.put(edit self, number: u64, width: Int) {
   require 0 <= width <= max_put
   proved require width <= @position, number >> width == 0
   claim @bits == bits_of(number, width) + old @bits and @position == old @position - width
@@ -114,14 +114,14 @@ pub inline fn Writer.put(edit self, number: u64, width: Int) {
 }
 
 // Pads the front of the stream to a whole byte.
-pub fn Writer.pad(edit self) {
+pub fn BitWriter.pad(edit self) {
   proved require @position >= 1
   claim @bits == [1] + old @bits
 
   @put(1, 1)
 }
 
-pub fn Writer.stream(self) -> [u8] {
+pub fn BitWriter.stream(self) -> [u8] {
   spec zeros = 8 * result.size - @bits.size
 
   // It has the bits that were put, after as few zeros as fill its first byte.
@@ -153,7 +153,7 @@ spec fn Chunks.are_joined(self, trails: Trails, count: Int) -> Bool {
 pub spec fn events_put(rounds: Int) -> Int { (rounds + 7) / 8 * 32 }
 
 // Puts the bits of a tile's first rounds. Any later moves in their last chunk have to shed none.
-pub simd fn Writer.put_moves(edit self, trails: Trails, rounds: Int) {
+pub simd fn BitWriter.put_moves(edit self, trails: Trails, rounds: Int) {
   spec shed = shed_between(trails, 0, events_put(rounds))
 
   require 0 <= rounds <= tile_rounds
@@ -164,7 +164,7 @@ pub simd fn Writer.put_moves(edit self, trails: Trails, rounds: Int) {
   var chunks = Chunks {}
   for span in 0..rounds.ceil_div(span_rounds) { chunks.join_span(trails, span) }
 
-  var writer = Writer { ..self, bytes: @bytes.take() }
+  var writer = BitWriter { ..self, bytes: @bytes.take() }
   for chunk in reverse 0..rounds.ceil_div(chunk_rounds) {
     spec done = shed_between(trails, 32 * chunk, events_put(rounds))
 
@@ -178,7 +178,13 @@ pub simd fn Writer.put_moves(edit self, trails: Trails, rounds: Int) {
   self = writer
 }
 
-inline fn Writer.put_chunk(edit self, trails: Trails, chunk: Int, joined: u64, joined_width: u64) {
+inline fn BitWriter.put_chunk(
+  edit self,
+  trails: Trails,
+  chunk: Int,
+  joined: u64,
+  joined_width: u64,
+) {
   spec end = 32 * chunk + 32
   spec shed = shed_between(trails, 32 * chunk, end)
 

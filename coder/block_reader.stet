@@ -6,7 +6,7 @@ import ./recording { end_size, end_tag, max_size, sealed }
 import ./refusals { Damaged }
 
 // Goes through a recording in order. The offset is how many of its bytes have been accepted.
-pub type Reader { pub readonly offset: Size, pub readonly seal: u32 }
+pub type BlockReader { pub readonly offset: Size, pub readonly seal: u32 }
 
 // A block that has been checked, and where it was. It has its own copy of its bit streams, so it
 // can wait to be decoded after the input is gone. Claims speak of it by its bytes.
@@ -14,11 +14,11 @@ pub data Found { offset: Size, block: Block }
 
 pub spec fn bytes_of(blocks: [Found]) -> [[u8]] { blocks.map(found => found.block.bytes) }
 
-pub fn Reader.new() -> Reader { Reader { offset: 0, seal: 0 } }
+pub fn BlockReader.new() -> BlockReader { BlockReader { offset: 0, seal: 0 } }
 
 // Takes the recording from the offset on, and accepts its next block. If the end mark is next, it
 // accepts that and returns none.
-pub fn Reader.next(edit self, rest: [u8]) -> Found? fails Damaged {
+pub fn BlockReader.next(edit self, rest: [u8]) -> Found? fails Damaged {
   require @offset + rest.size <= max_size
 
   // So a caller that was told :cut_short can try again with more.
@@ -56,7 +56,7 @@ pub fn Reader.next(edit self, rest: [u8]) -> Found? fails Damaged {
 }
 
 // Takes the whole recording once its end mark has been accepted, and checks that nothing follows.
-pub fn Reader.check_end(self, input: [u8]) fails Damaged {
+pub fn BlockReader.check_end(self, input: [u8]) fails Damaged {
   if @offset < input.size { fail Damaged { offset: @offset, problem: :trailing_bytes } }
 }
 

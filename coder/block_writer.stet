@@ -13,7 +13,7 @@ import ./packed { Packed }
 import ./recording { end_mark, sealed }
 
 // Gives the bytes of a recording in order.
-pub type Writer {
+pub type BlockWriter {
   seal: u32,
 
   // All the bytes that it has given, the same as blocks, and all the events that it has taken.
@@ -24,37 +24,41 @@ pub type Writer {
   claim begins(@bytes, @seal, @events)
   claim @bytes == joined(@written) and every bytes in @written { is_block(bytes) }
 
-pub proof fn bytes_are_its_blocks(writer: Writer) {
+pub proof fn bytes_are_its_blocks(writer: BlockWriter) {
   claim blocks_in(writer.bytes) == writer.written and events_in(writer.bytes) == writer.events
 
   meaning.blocks_are_found(writer.written, [])
 }
 
-pub fn Writer.new() -> Writer {
+pub fn BlockWriter.new() -> BlockWriter {
   claim result.bytes == [] and result.written == [] and result.events == []
 
-  Writer { seal: 0 }
+  BlockWriter { seal: 0 }
 }
 
-// Encodes each part as a block, on all cores.
-pub fn Writer.blocks(edit self, parts: [[Event]]) -> List<u8> {
-  proved require every part in parts { part.size <= max_block_events }
-  claim @bytes == old @bytes + result and @events == old @events + joined(parts)
+// Encodes each list of events as a block, on all cores.
+pub fn BlockWriter.blocks(edit self, unpacked: [[Event]]) -> List<u8> {
+  proved require every events in unpacked { events.size <= max_block_events }
+  claim @bytes == old @bytes + result and @events == old @events + joined(unpacked)
 
   var held = List<Packed>()
-  @held_and_blocks(edit held, parts)
+  @held_and_blocks(edit held, unpacked)
 }
 
 // The same, after some blocks that are already packed. Those are left empty, to be used again.
-pub fn Writer.held_and_blocks(edit self, edit held: [Packed], parts: [[Event]]) -> List<u8> {
-  proved require every part in parts { part.size <= max_block_events }
+pub fn BlockWriter.held_and_blocks(
+  edit self,
+  edit held: [Packed],
+  unpacked: [[Event]],
+) -> List<u8> {
+  proved require every events in unpacked { events.size <= max_block_events }
   claim every packed in held { packed.size == 0 }
   claim @bytes == old @bytes + result
-  claim @events == old @events + contents_of(old held) + joined(parts)
+  claim @events == old @events + contents_of(old held) + joined(unpacked)
 
   held_count = held.size
-  spec wanted = held.map(packed => packed.contents) + parts
-  var blocks = List.filled(held_count + parts.size, List<u8>())
+  spec wanted = held.map(packed => packed.contents) + unpacked
+  var blocks = List.filled(held_count + unpacked.size, List<u8>())
   parallel.each_index(blocks.size, i => {
     invariant every k in 0..i {
       is_block(blocks[k]) and meaning.block_events(blocks[k]) == wanted[k]
@@ -65,7 +69,7 @@ pub fn Writer.held_and_blocks(edit self, edit held: [Packed], parts: [[Event]]) 
     blocks[i] = if i < held_count {
       block.encode_packed(replace(edit held[i], Packed()))
     } else {
-      block.encode(parts[i - held_count])
+      block.encode(unpacked[i - held_count])
     }
   })
 
@@ -76,7 +80,7 @@ pub fn Writer.held_and_blocks(edit self, edit held: [Packed], parts: [[Event]]) 
     @add(bytes)
   }
 
-  proof held_blocks_come_first(old held, parts)
+  proof held_blocks_come_first(old held, unpacked)
   all_bytes = blocks.flatten()
   for i, edit packed in held { packed = Packed.in_buffer(blocks[i].take()) }
   all_bytes
@@ -84,16 +88,16 @@ pub fn Writer.held_and_blocks(edit self, edit held: [Packed], parts: [[Event]]) 
 
 pub spec fn contents_of(blocks: [Packed]) -> [Event] { blocks.flat_map(packed => packed.contents) }
 
-proof fn held_blocks_come_first(held: [Packed], parts: [[Event]]) {
+proof fn held_blocks_come_first(held: [Packed], unpacked: [[Event]]) {
   spec first = held.map(packed => packed.contents)
 
-  claim joined(first + parts) == contents_of(held) + joined(parts)
+  claim joined(first + unpacked) == contents_of(held) + joined(unpacked)
 
-  flat_map_same(first, part => part, held, packed => packed.contents)
+  flat_map_same(first, events => events, held, packed => packed.contents)
 }
 
 // Encodes photon blocks, on all cores.
-pub fn Writer.photon_blocks(edit self, batch: [Marked]) -> List<u8> {
+pub fn BlockWriter.photon_blocks(edit self, batch: [Marked]) -> List<u8> {
   spec wanted = batch.flat_map(marked => marked.photons())
 
   proved require are_photon_blocks(@written)
@@ -117,7 +121,7 @@ pub fn Writer.photon_blocks(edit self, batch: [Marked]) -> List<u8> {
   blocks.flatten()
 }
 
-fn Writer.add(edit self, bytes: [u8]) {
+fn BlockWriter.add(edit self, bytes: [u8]) {
   proved require is_block(bytes)
   claim @written == old @written + [bytes]
   claim @bytes == old @bytes + bytes and @events == old @events + meaning.block_events(bytes)
@@ -129,7 +133,7 @@ fn Writer.add(edit self, bytes: [u8]) {
   @events = proof_only(@events + meaning.block_events(bytes))
 }
 
-pub fn Writer.end_mark(self) -> List<u8> {
+pub fn BlockWriter.end_mark(self) -> List<u8> {
   claim is_recording(@bytes + result) and events_in(@bytes + result) == @events
   claim is_sealed(@bytes + result, 0) and blocks_in(@bytes + result) == @written
 

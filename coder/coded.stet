@@ -74,7 +74,7 @@ fn Coded.decode(self, size: EventCount, visit: fn(Int, [Event])) -> Bool {
   claim result == @coding().has_exactly(size)
 
   if @shares.sole_event() is some(event) {
-    tile = [event; bit_stream.tile_events]
+    tile = [event; bit_stream.decoder_tile_events]
     var start: EventCount = 0
     while start < size {
       count = min(tile.size, size - start)

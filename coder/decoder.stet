@@ -3,7 +3,7 @@
 part proofs/decoder
 
 import cursor/low_bits { word_matches }
-import ./bit_stream { Pace, States, lanes, spare_bytes, tile_events, word_at, word_bits }
+import ./bit_stream { Pace, States, lanes, spare_bytes, decoder_tile_events, word_at, word_bits }
 import ./events { Event, EventCount }
 import ./shares { Shares, table_bits, table_size }
 import ./skipper { Skipper }
@@ -38,9 +38,9 @@ pub fn decode(
 
   steps = tables.decoding(shares)
   proof never_goes_back(stream, 0, size)
-  var reader = Reader.open(padded, proof_only(steps)) else return false
+  var reader = BitReader.open(padded, proof_only(steps)) else return false
   stream_bits = 8 * (padded.size - spare_bytes)
-  var skipper: Skipper? = none, tiles = [Event.scatter; 2 * tile_events]
+  var skipper: Skipper? = none, tiles = [Event.scatter; 2 * decoder_tile_events]
   if pace is :skipping {
     skipper = Skipper(steps, shares, reader.position, reader.states, proof_only(stream))
   }
@@ -54,7 +54,7 @@ pub fn decode(
       reader.is_at(stream, start)
     }
 
-    count = min(tile_events, size - start)
+    count = min(decoder_tile_events, size - start)
     is_read = if edit skipper is some(skipping) {
       skipping.read(padded, count, edit tiles)
     } else {
@@ -76,17 +76,17 @@ pub fn decode(
 }
 
 // The position is counted in bits.
-type Reader { position: Int, states: States }
+type BitReader { position: Int, states: States }
 
 // Whether it's ready for event i.
-spec fn Reader.is_at(self, stream: Stream, i: Int) -> Bool {
+spec fn BitReader.is_at(self, stream: Stream, i: Int) -> Bool {
   @position == stream.position(i)
     and 0 <= @position <= 57 + 12 * i
     and every k in i..i + lanes { @states[k % lanes] == stream.state(k) }
 }
 
 // Reads the padding and the first states.
-fn Reader.open(padded: [u8], steps: ProofOnly<Decoding>) -> Reader? {
+fn BitReader.open(padded: [u8], steps: ProofOnly<Decoding>) -> BitReader? {
   spec stream = Stream { steps, bytes: padded }
 
   claim if result is some(reader) {
@@ -107,11 +107,11 @@ fn Reader.open(padded: [u8], steps: ProofOnly<Decoding>) -> Reader? {
     position += table_bits
   }
 
-  Reader { position, states }
+  BitReader { position, states }
 }
 
 // Fills events with those from the one numbered `first` on. Returns false if the stream runs out.
-fn Reader.read(
+fn BitReader.read(
   edit self,
   padded: [u8],
   steps: Decoding,
@@ -151,7 +151,7 @@ fn Reader.read(
   true
 }
 
-fn Reader.has_ended(self, stream: ProofOnly<Stream>, _size: EventCount) -> Bool {
+fn BitReader.has_ended(self, stream: ProofOnly<Stream>, _size: EventCount) -> Bool {
   proved require @is_at(stream, _size)
   claim result == every i in _size.._size + lanes { stream.state(i) == 0 }
 
@@ -165,7 +165,7 @@ fn Reader.has_ended(self, stream: ProofOnly<Stream>, _size: EventCount) -> Bool 
 // Reads whole groups from one word each, and returns how many events that was. It stops before a
 // group that's short, that starts past the stream's end, or that has such a burst of rare events
 // that one word isn't enough.
-simd fn Reader.read_groups(
+simd fn BitReader.read_groups(
   edit self,
   padded: [u8],
   steps: Decoding,

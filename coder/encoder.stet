@@ -9,7 +9,7 @@ part proofs/encoder
 import masks
 import cursor/low_bits { bit_at, word_matches }
 import ./bit_stream { Pace, lanes }
-import ./bit_writer { Round, Trail, Trails, Writer, events_put, lead, shed_between, tile_rounds }
+import ./bit_writer { BitWriter, Round, Trail, Trails, events_put, lead, shed_between, tile_rounds }
 import ./events { Counts, Event }
 import ./packed { Code, Dealt, Packed, group_events }
 import ./plan { Plan, bits_are_limited, most_shed }
@@ -17,8 +17,9 @@ import ./runs { Runs, run_rounds }
 import ./shares { Shares, table_bits, table_size }
 import ./tables { Encoding, Move, previous_state, widest }
 
-const tile_events = lanes * tile_rounds
-const tile_groups = tile_events / group_events
+// The tiles are no part of the format, so the decoder has its own size.
+const encoder_tile_events = lanes * tile_rounds
+const tile_groups = encoder_tile_events / group_events
 const group_rounds = group_events / lanes
 
 type Rounds = Int where 0 <= it <= tile_rounds
@@ -43,8 +44,8 @@ pub fn best_pace(shares: Shares, event_count: Size) -> Pace {
   }
 }
 
-// Returns a Writer that has the whole stream.
-pub fn encode(events: Packed, counts: Counts, shares: Shares, pace: Pace) -> Writer {
+// Returns a BitWriter that has the whole stream.
+pub fn encode(events: Packed, counts: Counts, shares: Shares, pace: Pace) -> BitWriter {
   spec plan = Plan { encoding: tables.encoding(shares), events: events.contents }
 
   require every kind in 0..3 { counts[kind] == 0 or shares.slots[kind] > 0 }
@@ -56,7 +57,7 @@ pub fn encode(events: Packed, counts: Counts, shares: Shares, pace: Pace) -> Wri
   claim never panics
 
   proof bits_are_limited(plan, shares, 0)
-  var writer = Writer(most_bits(counts, shares)), tile = Tile {}
+  var writer = BitWriter(most_bits(counts, shares)), tile = Tile {}
   spec room = writer.position
 
   // There's room for the padding's one, the first states and every event's bits.
@@ -67,11 +68,11 @@ pub fn encode(events: Packed, counts: Counts, shares: Shares, pace: Pace) -> Wri
   skips: Runs? = if pace is :skipping { Runs(encoding[common]) } else { none }
 
   // The last tile comes first, so its moves past the end are still 0: state 0, and no bits.
-  spec end = events.size.ceil_div(tile_events) * tile_events
-  prove every i in events.size..end + tile_events + lanes { plan.move(i) == 0 }
+  spec end = events.size.ceil_div(encoder_tile_events) * encoder_tile_events
+  prove every i in events.size..end + encoder_tile_events + lanes { plan.move(i) == 0 }
 
-  for number in reverse 0..events.size.ceil_div(tile_events) {
-    spec first = number * tile_events
+  for number in reverse 0..events.size.ceil_div(encoder_tile_events) {
+    spec first = number * encoder_tile_events
 
     invariant writer.bits == plan.bits_from(first) and writer.position + writer.bits.size == room
     invariant every lane, trail in tile.trails {
@@ -82,8 +83,8 @@ pub fn encode(events: Packed, counts: Counts, shares: Shares, pace: Pace) -> Wri
       every r in 0..=tile_rounds { trail.at(r) == 0 }
     }
 
-    size = min(tile_events, events.size - number * tile_events)
-    job: ProofOnly<Job> = proof_only(Job { plan, first: number * tile_events, common })
+    size = min(encoder_tile_events, events.size - number * encoder_tile_events)
+    job: ProofOnly<Job> = proof_only(Job { plan, first: number * encoder_tile_events, common })
     tile.load(events, number, common, job)
     tile.make_moves(size, encoding, skips, job)
     spec count = events_put(size.ceil_div(lanes))
@@ -118,8 +119,8 @@ fn most_bits(counts: Counts, shares: Shares) -> Size {
 
 // Takes the events of the tile with this number.
 simd fn Tile.load(edit self, events: Packed, number: Size, common: Code, job: ProofOnly<Job>) {
-  require number * tile_events < events.size
-  proved require job.plan.events == events.contents, job.first == number * tile_events
+  require number * encoder_tile_events < events.size
+  proved require job.plan.events == events.contents, job.first == number * encoder_tile_events
   claim @is_loaded(common, job.plan, job.first, tile_rounds) and @trails == old @trails
   claim never panics
 
@@ -170,7 +171,7 @@ inline fn load_lane(
 
 // Makes the moves of the tile's events, from the states that the next tile left.
 fn Tile.make_moves(edit self, size: Int, encoding: Encoding, skips: Runs?, job: ProofOnly<Job>) {
-  require 0 <= size <= tile_events
+  require 0 <= size <= encoder_tile_events
   proved require job.first >= 0, job.first + size <= job.plan.events.size
   proved require job.plan.encoding == encoding,
     @is_loaded(job.common, job.plan, job.first, tile_rounds)

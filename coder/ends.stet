@@ -11,7 +11,7 @@
 // So they cost their entropy given the kind, and a kind that settles the matter needs no stream.
 
 import ./coded { Coded }
-import ./events { Event, EventCount, Mark, ends_here, goes_on }
+import ./events { Event, EventCount, Mark, are_marks, ends_here, goes_on }
 import ./marking { Marking, are_possible_ends, ends_size, marking_of }
 import ./marks { Marked }
 import ./packed { Packed }
@@ -56,7 +56,7 @@ pub fn encode(marked: Marked) -> List<u8> {
 
 // Codes the marks of the events of one kind, of which there are so many.
 fn encode_kind(events: [Event], marks: [Mark], kind: Event, count: EventCount) -> Coded {
-  proved require marks.size == events.size, count == events.count_of(kind), not marks.has(:reflect)
+  proved require marks.size == events.size, count == events.count_of(kind), are_marks(marks)
   claim result.coding().has_exactly(count) and fits_an_entry(result, count)
   claim every i, event in events {
     if event == kind {
@@ -125,7 +125,7 @@ spec fn are_paired(
 simd fn gather(events: [Event], marks: [Mark], kind: Event, count: EventCount) -> List<Mark> {
   require marks.size == events.size
   proved require count == events.count_of(kind)
-  claim result.size == count and (marks.has(:reflect) or not result.has(:reflect))
+  claim result.size == count and if are_marks(marks) { are_marks(result) }
   claim every i, event in events {
     event != kind or result.get(events[..i].count_of(kind)) == marks[i]
   }

@@ -15,3 +15,6 @@ pub type Counts = [EventCount; 3]
 pub type Mark = Event
 pub const goes_on: Mark = :scatter
 pub const ends_here: Mark = :absorb
+
+// The third kind of event stands for no mark.
+pub spec fn are_marks(marks: [Mark]) -> Bool { not marks.has(:reflect) }

@@ -12,29 +12,32 @@ import ./photon_list { Photons }
 import ./refusals { Damaged }
 
 // The wanted photons of one block, by their numbers within it.
-pub data Part { found: Found, start: EventCount, end: EventCount }
+pub data Selection { found: Found, start: EventCount, end: EventCount }
 
-pub spec fn Part.photons(self) -> [[Event]] {
+pub spec fn Selection.photons(self) -> [[Event]] {
   between(block_photons(@found.block.bytes), @start, @end)
 }
 
-pub spec fn Part.fits(self) -> Bool { @start < @end <= photon_count_of(@found.block.bytes) }
-spec fn photons_of_parts(parts: [Part]) -> [[Event]] { parts.flat_map(part => part.photons()) }
+pub spec fn Selection.fits(self) -> Bool { @start < @end <= photon_count_of(@found.block.bytes) }
 
-spec fn are_sound(parts: [Part]) -> Bool {
-  every part in parts { is_photon_block(part.found.block.bytes) }
+spec fn photons_of_selections(selections: [Selection]) -> [[Event]] {
+  selections.flat_map(selection => selection.photons())
 }
 
-// Parts are held for as long as they can be, since the range may yet be refused. A bad bit stream
-// is kept until the end, so that it's only reported if nothing else is wrong.
-pub type Gatherer { photons: Photons, held: List<Part> = [], refusal: Damaged? = none }
+spec fn are_sound(selections: [Selection]) -> Bool {
+  every selection in selections { is_photon_block(selection.found.block.bytes) }
+}
+
+// Selections are held for as long as they can be, since the range may yet be refused. A bad bit
+// stream is kept until the end, so that it's only reported if nothing else is wrong.
+pub type Gatherer { photons: Photons, held: List<Selection> = [], refusal: Damaged? = none }
   // What it holds doesn't grow with the number of blocks.
   claim @held.size <= 4096
-  claim every part in @held { part.fits() }
+  claim every selection in @held { selection.fits() }
 
-// Whether every part that it has been given is of a sound block, and if so, their photons.
+// Whether every selection that it has been given is of a sound block, and if so, their photons.
 pub spec fn Gatherer.is_sound(self) -> Bool { @refusal is none and are_sound(@held) }
-pub spec fn Gatherer.lists(self) -> [[Event]] { @photons.lists() + photons_of_parts(@held) }
+pub spec fn Gatherer.lists(self) -> [[Event]] { @photons.lists() + photons_of_selections(@held) }
 
 pub fn Gatherer.new() -> Gatherer {
   claim result.is_sound() and result.lists() == []
@@ -42,13 +45,14 @@ pub fn Gatherer.new() -> Gatherer {
   Gatherer { photons: Photons() }
 }
 
-pub fn Gatherer.add(edit self, take part: Part) {
-  proved require part.fits()
-  claim @is_sound() == ((old self).is_sound() and is_photon_block((old part).found.block.bytes))
-  claim if @is_sound() { @lists() == (old self).lists() + (old part).photons() }
+pub fn Gatherer.add(edit self, take selection: Selection) {
+  proved require selection.fits()
+  claim @is_sound()
+    == ((old self).is_sound() and is_photon_block((old selection).found.block.bytes))
+  claim if @is_sound() { @lists() == (old self).lists() + (old selection).photons() }
 
   if @held.size == max_held_blocks { @decode_held() }
-  @held.push(part)
+  @held.push(selection)
 }
 
 pub fn Gatherer.finish(take self) -> Photons fails Damaged {
@@ -65,31 +69,33 @@ fn Gatherer.decode_held(edit self) {
   claim if @is_sound() { @lists() == (old self).lists() }
 
   if @refusal is none {
-    decode_parts(@held, edit @photons) catch damaged { @refusal = damaged }
+    decode_selections(@held, edit @photons) catch damaged { @refusal = damaged }
   }
 
   @held.clear()
 }
 
-// Adds the parts' photons, which are decoded on all cores.
-fn decode_parts(parts: [Part], edit photons: Photons) fails Damaged {
-  proved require every part in parts { part.fits() }
-  claim succeeds == are_sound(parts)
+// Adds the selections' photons, which are decoded on all cores.
+fn decode_selections(selections: [Selection], edit photons: Photons) fails Damaged {
+  proved require every selection in selections { selection.fits() }
+  claim succeeds == are_sound(selections)
   claim if succeeds {
-    photons.lists() == (old photons).lists() + photons_of_parts(parts)
+    photons.lists() == (old photons).lists() + photons_of_selections(selections)
   }
 
-  decoded =
-    parallel.map(parts, part => photons_or_refusal(part.found, Room(part.found.block.event_count)))
+  decoded = parallel.map(
+    selections,
+    selection => photons_or_refusal(selection.found, Room(selection.found.block.event_count)),
+  )
   var of_block = Photons()
-  for i, part in parts {
-    invariant are_sound(parts[..i])
-      and photons.lists() == (old photons).lists() + photons_of_parts(parts[..i])
+  for i, selection in selections {
+    invariant are_sound(selections[..i])
+      and photons.lists() == (old photons).lists() + photons_of_selections(selections[..i])
 
-    prove has_photons_of(decoded[i], part.found.block.bytes)
+    prove has_photons_of(decoded[i], selection.found.block.bytes)
     decoded[i].contents().unpack(edit of_block)
-    proof meaning.photons_fill_the_block(part.found.block.bytes)
-    photons.extend(of_block, part.start, part.end)
-    prove parts[..i + 1] == parts[..i] + [part]
+    proof meaning.photons_fill_the_block(selection.found.block.bytes)
+    photons.extend(of_block, selection.start, selection.end)
+    prove selections[..i + 1] == selections[..i] + [selection]
   }
 }

@@ -3,8 +3,8 @@
 import parallel
 import ./batches { max_held_blocks }
 import ./block { Problem }
-import ./block_reader { Reader }
-import ./block_writer { Writer }
+import ./block_reader { BlockReader }
+import ./block_writer { BlockWriter }
 import ./cutting { joined }
 import ./events as counting { Event, max_block_events }
 import ./meaning {
@@ -17,23 +17,23 @@ import ./refusals { Damaged, TooManyEvents }
 pub fn encode(events: [Event], block_events: BlockEvents) -> List<u8> {
   claim is_recording(result) and events_in(result) == events
 
-  var writer = Writer()
-  blocks = writer.blocks(parts_of(events, block_events))
+  var writer = BlockWriter()
+  blocks = writer.blocks(cut_for_blocks(events, block_events))
   blocks + writer.end_mark()
 }
 
-// Cuts events into blocks.
-pub fn parts_of(events: [Event], block_events: BlockEvents) -> List<[Event]> {
-  claim joined(result) == events and every part in result { part.size <= block_events }
+// Returns the events of each block.
+pub fn cut_for_blocks(events: [Event], block_events: BlockEvents) -> List<[Event]> {
+  claim joined(result) == events and every list in result { list.size <= block_events }
 
-  var parts = List<[Event]>(), start: Size = 0
+  var lists = List<[Event]>(), start: Size = 0
   while start < events.size {
     end = min(start + block_events, events.size)
-    parts.push(events[start..end])
+    lists.push(events[start..end])
     start = end
   }
 
-  parts
+  lists
 }
 
 // Reads the input twice, so that it needn't keep every block until it knows that all are sound.
@@ -65,7 +65,7 @@ fn count_events(input: [u8], max_events: Size) -> Size fails Damaged | TooManyEv
   claim succeeds == (is_sealed(input, 0) and events_in(input).size <= max_events)
   claim if succeeds { result == events_in(input).size }
 
-  var reader = Reader(), total: Size = 0, are_too_many = false
+  var reader = BlockReader(), total: Size = 0, are_too_many = false
   loop {
     spec rest = input[reader.offset..]
 
@@ -205,7 +205,7 @@ pub fn split(input: [u8]) -> List<[u8]> fails Damaged {
   }
 
   proof meaning.a_recording_is_its_blocks(input, 0)
-  var reader = Reader(), blocks = List<[u8]>()
+  var reader = BlockReader(), blocks = List<[u8]>()
   loop {
     spec rest = input[reader.offset..]
 

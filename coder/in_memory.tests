@@ -19,7 +19,7 @@ test "decoding undoes encoding" (events: List<Event>, block_events: BlockEvents)
 }
 
 test "an empty block may be anywhere in a recording" {
-  var writer = Writer()
+  var writer = BlockWriter()
   events = samples.foggy(90)
   blocks = writer.blocks([events[..0], events[..41], events[..0], events[41..], events[..0]])
   expect decode(blocks + writer.end_mark(), no_limit) == events

@@ -5,7 +5,7 @@
 
 part rescuer
 
-import ./block_reader { Reader }
+import ./block_reader { BlockReader }
 import ./cutting { joined }
 import ./meaning {
   are_sealed, blocks_in, blocks_of_all, events_in, is_recording, is_sealed, is_well_formed, join_of,
@@ -79,7 +79,7 @@ fn Seal.add_recording(edit self, input: [u8]) -> Size fails Damaged {
       and input[..result] == joined(blocks_in(input))
   }
 
-  var reader = Reader(), size: Size = 0
+  var reader = BlockReader(), size: Size = 0
   spec var added: [[u8]] = []
   loop {
     invariant size == reader.offset <= input.size and input[..size] == joined(added)

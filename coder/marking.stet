@@ -32,6 +32,7 @@ pub spec fn Marking.marks(self, events: [Event]) -> [Mark] {
 }
 
 // Whether it has exactly one mark for each event, and those make as many whole photons as it says.
+// A mark is coded as a scatter or an absorb, so a reflect among them would be no mark.
 pub spec fn Marking.fits(self, events: [Event]) -> Bool {
   (every kind: Event { @coding(kind).has_exactly(events.count_of(kind)) })
     and @marks(events).count_of(Event.absorb) == @photon_count

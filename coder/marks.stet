@@ -1,7 +1,9 @@
 // Turns photons into events with a mark for each, which says if it ends its photon, and back again.
 
 import ./cutting { are_photons, joined, marks_for, marks_of, photons_of }
-import ./events as counting { Event, EventCount, Mark, ends_here, goes_on, max_block_events }
+import ./events as counting {
+  Event, EventCount, Mark, are_marks, ends_here, goes_on, max_block_events,
+}
 import ./packed { Packed }
 import ./photon_list { Photons }
 
@@ -12,7 +14,7 @@ pub type Marked {
   pub readonly photon_count: EventCount,
 }
   claim @marks.size == @events.size and @marks.contents.last() == ends_here
-  claim @photon_count == @marks.contents.count_of(ends_here) and not @marks.contents.has(:reflect)
+  claim @photon_count == @marks.contents.count_of(ends_here) and are_marks(@marks.contents)
 
 pub spec fn Marked.photons(self) -> [[Event]] { photons_of(@events.contents, @marks.contents) }
 
@@ -33,15 +35,15 @@ pub fn Marked.of(
   claim (result is not none)
     == (marks.count_of(ends_here) == photon_count
       and marks.last() == ends_here
-      and not marks.has(:reflect))
+      and are_marks(marks))
   claim if result is some(marked) {
     marked.events.contents == events.contents and marked.marks.contents == marks
   }
 
   packed.clear()
   packed.extend(marks)
-  [_, ends, others] = packed.counts()
-  if ends != photon_count or others > 0 or marks.last() != ends_here { return none }
+  [_, ends, non_marks] = packed.counts()
+  if ends != photon_count or non_marks > 0 or marks.last() != ends_here { return none }
   Marked { events, marks: packed, photon_count }
 }
 
@@ -68,7 +70,7 @@ pub type Marker {
   claim @photon_count == @photons.size and are_photons(@photons)
   claim @events[..@size] == joined(@photons) and @marks[..@size] == marks_of(@photons)
   claim every i in @size..@marks.size { @marks[i] == goes_on }
-  claim every mark in @marks { mark != Event.reflect }
+  claim are_marks(@marks)
 
 pub fn Marker.new() -> Marker { Marker { size: 0, photon_count: 0, events: [], marks: [] } }
 

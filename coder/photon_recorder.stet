@@ -1,7 +1,7 @@
 // Makes a photon recording from whole photons that come one or many at a time.
 
 import ./batches { batch_blocks, max_batch_events }
-import ./block_writer { Writer, bytes_are_its_blocks }
+import ./block_writer { BlockWriter, bytes_are_its_blocks }
 import ./events { Event, max_block_events }
 import ./marks { Marked, Marker }
 import ./meaning {
@@ -12,7 +12,7 @@ import ./recording { BlockEvents, default_block_events }
 
 pub unique type PhotonRecorder {
   block_events: BlockEvents,
-  writer: Writer,
+  writer: BlockWriter,
 
   // The full blocks that wait to be encoded together, and the one that's being filled.
   batch: List<Marked>,
@@ -32,7 +32,7 @@ pub spec fn PhotonRecorder.bytes(self) -> [u8] { @writer.bytes }
 pub fn PhotonRecorder.new(block_events: BlockEvents = default_block_events) -> PhotonRecorder {
   claim result.photons() == [] and result.bytes() == []
 
-  PhotonRecorder { block_events, writer: Writer(), batch: [], open: Marker() }
+  PhotonRecorder { block_events, writer: BlockWriter(), batch: [], open: Marker() }
 }
 
 // Takes one photon's events, and returns the recording's next bytes. There are none until it has

@@ -3,10 +3,10 @@
 
 part proofs/ranges
 
-import ./block_reader { Found, Reader }
+import ./block_reader { BlockReader, Found }
 import ./cutting { between, joined }
 import ./events { Event, EventCount }
-import ./gatherer { Gatherer, Part }
+import ./gatherer { Gatherer, Selection }
 import ./meaning {
   are_photon_blocks, block_photons, blocks_in, events_in, events_of_all, has_ends, is_photon_block,
   is_photon_recording, is_sealed, photon_count_of, photons_in, photons_of_all,
@@ -17,6 +17,9 @@ import ./source { Source, refusals_stand }
 
 // The totals are Sizes, so they can go this far.
 const max_total = 1 << 56
+
+// A count that asks for every photon, since a recording that has more is refused.
+const all_photons = max_total
 
 // The photons that were asked for, and how many photons and events the whole recording has.
 pub data Range { photons: Photons, total_photons: Size, total_events: Size }
@@ -45,7 +48,7 @@ pub fn decode_all(input: [u8], max_events: Size) -> Photons fails Damaged | TooM
   }
 
   proof if is_photon_recording(input) { meaning.photons_fill_the_recording(input) }
-  range = decode(input, 0, max_total, max_events)
+  range = decode(input, 0, all_photons, max_events)
   take range.photons
 }
 
@@ -57,11 +60,13 @@ pub fn decode(input: [u8], first: Size, count: Size, max_events: Size) -> Range
     is_numbered(input) and result.photons.events.size <= max_events
   }
 
-  claim if succeeds and first == 0 and count == max_total { is_photon_recording(input) }
+  claim if succeeds and first == 0 and count == all_photons { is_photon_recording(input) }
 
   // Nothing is decoded until all the headers are known to be sound, and the range to be allowed.
   proof meaning.a_recording_is_its_blocks(input, 0)
-  var reader = Reader(), search = Search(first, count, max_events), start = Place { reader, search }
+  var reader = BlockReader()
+  var search = Search(first, count, max_events)
+  var start = Place { reader, search }
   loop {
     invariant search.is_at(reader, input) and search.is_for(first, count, max_events)
     invariant start.search.is_at(start.reader, input)
@@ -80,7 +85,7 @@ pub fn decode(input: [u8], first: Size, count: Size, max_events: Size) -> Range
 }
 
 // How far a recording in memory has been read.
-data Place { reader: Reader, search: Search }
+data Place { reader: BlockReader, search: Search }
 
 // Reads the wanted blocks again, from a place that's before them all.
 fn gather(input: [u8], start: Place) -> Photons fails Damaged | TooManyEvents {
@@ -104,7 +109,7 @@ fn gather(input: [u8], start: Place) -> Photons fails Damaged | TooManyEvents {
 
     found = reader.next(input[reader.offset..]) else break
     proof first_blocks_can_be_counted(search.blocks + [found.block.bytes], input)
-    if search.add(found) is some(part) { gatherer.add(part) }
+    if search.add(found) is some(selection) { gatherer.add(selection) }
   }
 
   proof later_blocks_are_not_wanted(search.blocks, input, first, count)
@@ -148,7 +153,9 @@ fn read_from<E>(
     match source.next(next_piece) {
       :block(found) => {
         // Past the limit, it only reads on to see if there's damage.
-        if search.add(found) is some(part) and not search.is_over_limit() { gatherer.add(part) }
+        if search.add(found) is some(selection) and not search.is_over_limit() {
+          gatherer.add(selection)
+        }
       }
       :end_mark => break
       :refused(damaged) => fail damaged
@@ -183,7 +190,7 @@ spec fn Search.is_for(self, first: Int, count: Int, max_events: Int) -> Bool {
 }
 
 // Whether it has been given just the blocks that the reader has accepted.
-spec fn Search.is_at(self, reader: Reader, input: [u8]) -> Bool {
+spec fn Search.is_at(self, reader: BlockReader, input: [u8]) -> Bool {
   reader.offset <= input.size
     and is_sealed(input, 0) == is_sealed(input[reader.offset..], reader.seal)
     and blocks_in(input) == @blocks + blocks_in(input[reader.offset..])
@@ -193,7 +200,7 @@ spec fn Search.wanted(self) -> [[Event]] {
   between(photons_of_all(@blocks), @first, @first + @count)
 }
 
-spec fn Search.wants_all(self) -> Bool { @first == 0 and @count == max_total }
+spec fn Search.wants_all(self) -> Bool { @first == 0 and @count == all_photons }
 
 // Whether the gatherer has been given just what's wanted so far.
 spec fn Search.is_gathered_by(self, gatherer: Gatherer) -> Bool {
@@ -218,8 +225,8 @@ fn Search.new(first: Size, count: Size, max_events: Size) -> Search {
   Search { first, count, max_events }
 }
 
-// Returns the part of the block that's wanted, if any is.
-fn Search.add(edit self, take found: Found) -> Part? fails Damaged | TooManyEvents {
+// Returns the photons of the block that are wanted, if any are.
+fn Search.add(edit self, take found: Found) -> Selection? fails Damaged | TooManyEvents {
   spec bytes = (old found).block.bytes
 
   claim @is_for(old @first, old @count, old @max_events) and @sure_events >= old @sure_events
@@ -231,15 +238,16 @@ fn Search.add(edit self, take found: Found) -> Part? fails Damaged | TooManyEven
   }
 
   claim if succeeds {
-    if result is some(part) {
-      part.found.block.bytes == bytes and part.fits()
+    if result is some(selection) {
+      selection.found.block.bytes == bytes and selection.fits()
     } else {
       not @wants_all()
     }
   }
 
   claim if succeeds and are_photon_blocks(@blocks) {
-    @wanted() == (old self).wanted() + if result is some(part) { part.photons() } else { [] }
+    @wanted()
+      == (old self).wanted() + if result is some(selection) { selection.photons() } else { [] }
   }
 
   proof one_more_block(@blocks, bytes, @first, @count)
@@ -255,7 +263,7 @@ fn Search.add(edit self, take found: Found) -> Part? fails Damaged | TooManyEven
   @blocks = proof_only(@blocks + [bytes])
   if start >= end { return none }
   @sure_events += if end - start == photon_count { event_count } else { end - start }
-  Part { found, start, end }
+  Selection { found, start, end }
 }
 
 fn Search.is_over_limit(self) -> Bool { @sure_events > @max_events }

@@ -59,7 +59,7 @@ test "ranges of more blocks than are held" {
   lists = samples.photons_of_sizes(List.filled(2 * max_held_blocks + 9, 1))
   blocks = Event.all.map(event => photon_recorder.encode(Photons.of([[event]]), 1))
   bytes = samples.recording_of(lists.map(photon => blocks[Int(photon[0])][..41]))
-  (first, count) = each((0, max_total), (3, max_held_blocks), (3, max_held_blocks + 1))
+  (first, count) = each((0, all_photons), (3, max_held_blocks), (3, max_held_blocks + 1))
   check_range(lists, bytes, first, count)
   expect Pieces(bytes, 1000).read_range(first, count, lists.size)
     == decode(bytes, first, count, lists.size)
@@ -104,7 +104,7 @@ test "damage is refused as damage, whatever the limit" {
 
 test "more events than can be counted are too many" {
   bytes = photon_recorder.encode(Photons.of([[:scatter]]), 1)
-  var reader = Reader(), search = Search { ..Search(0, 0, 0), total_events: max_total - 1 }
+  var reader = BlockReader(), search = Search { ..Search(0, 0, 0), total_events: max_total - 1 }
   found = try reader.next(bytes)
   _ = search.add(found)
   expect search.add(found) fails TooManyEvents { max_events: max_total }

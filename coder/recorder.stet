@@ -3,7 +3,7 @@
 part proofs/recorder
 
 import ./batches { batch_blocks, max_batch_events }
-import ./block_writer { Writer, bytes_are_its_blocks, contents_of }
+import ./block_writer { BlockWriter, bytes_are_its_blocks, contents_of }
 import ./cutting { joined }
 import ./events { Event }
 import ./in_memory
@@ -19,7 +19,7 @@ type TrayCount = Int where 0 <= it <= tray_size
 pub unique type Recorder {
   block_events: BlockEvents,
   batch_events: Size,
-  writer: Writer,
+  writer: BlockWriter,
 
   // The batch so far has `held` events, in these blocks. Any later blocks are empty, for reuse.
   blocks: List<Packed>,
@@ -58,7 +58,7 @@ pub fn Recorder.new(block_events: BlockEvents = default_block_events) -> Recorde
   Recorder {
     block_events,
     batch_events,
-    writer: Writer(),
+    writer: BlockWriter(),
     blocks: [],
     held: 0,
     tray: [:scatter; tray_size + 3],
@@ -111,8 +111,8 @@ fn Recorder.add_past_tray(edit self, events: [Event]) -> List<u8> {
     shortfall = @held.round_up(@block_events) - @held
     start = events.size - (events.size - shortfall) % @block_events
     hold(events[..shortfall], @block_events, edit @blocks, edit @held)
-    parts = in_memory.parts_of(events[shortfall..start], @block_events)
-    bytes = write(edit @writer, @block_events, edit @blocks, edit @held, parts)
+    unpacked = in_memory.cut_for_blocks(events[shortfall..start], @block_events)
+    bytes = write(edit @writer, @block_events, edit @blocks, edit @held, unpacked)
   }
 
   hold(events[start..], @block_events, edit @blocks, edit @held)
@@ -145,23 +145,23 @@ fn hold(events: [Event], block_events: BlockEvents, edit blocks: List<Packed>, e
   }
 }
 
-// Encodes the held events, and then some parts.
+// Encodes the held events, and then a block for each list of unpacked ones.
 fn write(
-  edit writer: Writer,
+  edit writer: BlockWriter,
   block_events: BlockEvents,
   edit blocks: List<Packed>,
   edit held: Size,
-  parts: [[Event]],
+  unpacked: [[Event]],
 ) -> List<u8> {
   proved require are_filled(blocks, block_events, held)
-  proved require every part in parts { part.size <= block_events }
+  proved require every events in unpacked { events.size <= block_events }
   claim held == 0 and are_filled(blocks, block_events, 0) and blocks.size == (old blocks).size
   claim contents_of(blocks) == [] and writer.bytes == old writer.bytes + result
-  claim writer.events == old writer.events + contents_of(old blocks) + joined(parts)
+  claim writer.events == old writer.events + contents_of(old blocks) + joined(unpacked)
 
   count = held.ceil_div(block_events)
   proof later_blocks_are_empty(blocks, block_events, held, count)
-  bytes = writer.held_and_blocks(edit blocks[..count], parts)
+  bytes = writer.held_and_blocks(edit blocks[..count], unpacked)
   proof empty_blocks_hold_nothing(blocks)
   held = 0
   bytes

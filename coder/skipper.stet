@@ -8,7 +8,7 @@
 part proofs/skipper
 
 import cursor/low_bits { word_matches }
-import ./bit_stream { States, lanes, tile_events, word_at }
+import ./bit_stream { States, lanes, decoder_tile_events, word_at }
 import ./events { Event, max_block_events }
 import ./shares { Shares, table_size }
 import ./stream { Stream, never_goes_back, word_makes_the_step }
@@ -24,7 +24,7 @@ const place_shift = 18
 const one_round = lanes << place_shift
 
 // A state's stop, with its place counted from the state's last event. That's less than a tile away.
-type Skip = u32 where one_round <= it < tile_events << place_shift
+type Skip = u32 where one_round <= it < decoder_tile_events << place_shift
 
 inline fn place_of(stop: Stop) -> Int { Int(stop >> place_shift) }
 
@@ -72,7 +72,7 @@ spec fn progress(next: Stop, later: [Stop; lanes]) -> Int {
 }
 
 // A stop may be in the tile after this one.
-pub type Tiles = [Event; 2 * tile_events]
+pub type Tiles = [Event; 2 * decoder_tile_events]
 
 pub fn Skipper.new(
   steps: Decoding,
@@ -172,7 +172,7 @@ pub fn Skipper.has_ended(self) -> Bool {
 
 // Puts the next events at the start of tiles. Returns false if the stream runs out.
 pub simd fn Skipper.read(edit self, padded: [u8], count: Int, edit tiles: Tiles) -> Bool {
-  require 0 <= count <= tile_events
+  require 0 <= count <= decoder_tile_events
   proved require padded == @stream.bytes, @done <= max_block_events
   claim @stream == old @stream
   claim if result {
@@ -240,8 +240,8 @@ inline fn Skipper.make_stop(
   _count: Int,
   _bits: Int,
 ) {
-  require next < tile_events << place_shift
-  proved require place(next) < _count <= tile_events, are_in_order(next, later)
+  require next < decoder_tile_events << place_shift
+  proved require place(next) < _count <= decoder_tile_events, are_in_order(next, later)
   proved require is_read_up_to(@stream, @common, @done, tiles[.._count], position, next, later)
   proved require _bits >= 12, word_matches(word, @stream.bytes, position, 0, _bits)
   claim are_in_order(next, later) and progress(next, later) > progress(old next, old later)

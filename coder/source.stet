@@ -7,7 +7,7 @@
 part proofs/source
 
 import ./block
-import ./block_reader { Found, Reader, has_next, never_has_next }
+import ./block_reader { BlockReader, Found, has_next, never_has_next }
 import ./cutting { joined }
 import ./meaning {
   blocks_in, events_of_all, is_photon_recording, is_recording, is_sealed, is_well_formed, seal_of,
@@ -74,7 +74,7 @@ spec fn Source.has_reached(self, offset: Int) -> Bool {
 pub fn Source.new() -> Source {
   claim result.is_before_end_mark() and result.blocks == [] and result.bytes == []
 
-  Source { buffer: Buffer { reader: Reader() } }
+  Source { buffer: Buffer { reader: BlockReader() } }
 }
 
 // Asks for pieces until it can tell what's next.
@@ -157,11 +157,11 @@ inline fn Source.next_piece<E>(edit self, next_piece: fn() -> List<u8>? fails E)
   piece
 }
 
-// What has been read of the recording from an offset on, and how far a Reader has got through that.
-// The indexes are all in its methods, since a user's release has to prove those of generic code
-// again, without the help of claims.
+// What has been read of the recording from an offset on, and how far a BlockReader has got through
+// that. The indexes are all in its methods, since a user's release has to prove those of generic
+// code again, without the help of claims.
 type Buffer {
-  reader: Reader,
+  reader: BlockReader,
   event_count: i128 = 0,
   offset: Size = 0,
   bytes: List<u8> = [],

@@ -114,7 +114,7 @@ proof fn run_has_the_moves(
 }
 
 proof fn tile_sheds_the_plan(trails: Trails, plan: Plan, first: Int, from: Int, to: Int) {
-  require first >= 0, 0 <= from <= to <= tile_events
+  require first >= 0, 0 <= from <= to <= encoder_tile_events
   require every lane in 0..lanes { has_moves(trails[lane], plan, first + lane, 0) }
   decreases to - from
   claim shed_between(trails, from, to) + plan.bits_from(first + to) == plan.bits_from(first + from)

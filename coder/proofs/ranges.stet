@@ -1,4 +1,4 @@
-// Why the wanted parts of each block join up to make the range.
+// Why the wanted photons of each block join up to make the range.
 
 part of ranges
 

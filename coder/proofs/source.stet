@@ -14,7 +14,7 @@ proof fn blocks_come_first(source: Source, whole: [u8]) {
   meaning.blocks_are_found(source.blocks, rest)
 }
 
-// The Reader has refused the rest, which follows the blocks, for this damage.
+// The BlockReader has refused the rest, which follows the blocks, for this damage.
 proof fn refusal_is_right(source: Source, rest: [u8], damaged: Damaged) {
   spec start = joined(source.blocks).size
   spec seal = seal_of(source.blocks)
