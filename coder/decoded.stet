@@ -17,14 +17,16 @@ pub fn Decoded.contents(self) -> read Contents fails Damaged {
 }
 
 // These two decode a block into storage that they're given, which another thread may have made.
-pub fn events_or_refusal(found: Found, take packed: Packed) -> Decoded<Packed> {
-  claim has_events_of(result, found.block.bytes)
+// The first takes that of an earlier block, and puts this one in its place.
+pub fn replace_events(edit decoded: Decoded<Packed>, found: Found) {
+  proved require decoded is :sound(_)
+  claim has_events_of(decoded, found.block.bytes)
 
-  found.block.decode_packed(edit packed) catch problem {
-    return :refused(Damaged { offset: found.offset, problem })
+  if edit decoded is :sound(packed) {
+    found.block.decode_packed(edit packed) catch problem {
+      decoded = :refused(Damaged { offset: found.offset, problem })
+    }
   }
-
-  :sound(packed)
 }
 
 pub fn photons_or_refusal(found: Found, take room: Room) -> Decoded<Marked> {

@@ -1,7 +1,7 @@
 // Plays back the events of a recording that comes in pieces.
 
 import ./block_reader { Found, bytes_of }
-import ./decoded { Decoded, events_or_refusal, has_events_of }
+import ./decoded { Decoded, has_events_of, replace_events }
 import ./events { Event }
 import ./meaning { are_all_blocks, events_in, events_of_all, is_recording }
 import ./packed { Packed }
@@ -90,20 +90,16 @@ fn decode_batch(batch: [Found], edit decoded: List<Decoded<Packed>>) {
   decoded.truncate(batch.size)
   decoded.grow_to(batch.size, :sound(Packed()))
   for i, edit each in decoded {
+    invariant every k in 0..i { decoded[k] is :sound(_) }
+
     size = batch[i].block.event_count
     if not (each is :sound(packed) and packed.size == size) { each = :sound(Packed(size)) }
   }
 
   decoded.parallel_each((i, edit each) => {
     invariant every k in 0..i { has_events_of(decoded[k], batch[k].block.bytes) }
+    invariant every k in i..decoded.size { decoded[k] is :sound(_) }
 
-    each = events_or_refusal(batch[i], storage_of(replace(edit each, :sound(Packed()))))
+    replace_events(edit each, batch[i])
   })
-}
-
-fn storage_of(take decoded: Decoded<Packed>) -> Packed {
-  match take decoded {
-    :sound(packed) => packed
-    :refused(_) => Packed()
-  }
 }

@@ -2,6 +2,7 @@
 
 import ./batches { batch_blocks, max_batch_events }
 import ./block_reader { Found, bytes_of }
+import ./events { EventCount }
 import ./meaning { blocks_in, is_sealed }
 import ./refusals { Damaged }
 import ./source { Source }
@@ -16,6 +17,7 @@ pub trait Player {
   spec can_play(blocks: [[u8]]) -> Bool
   spec has_played(self, blocks: [[u8]]) -> Bool
 
+  // Each player also claims what this adds to its log.
   play<E>(edit self, batch: [Found], visit: fn(Self.Visited) fails E) fails Damaged | E
     proved require batch.size <= 16
     claim if fails Damaged(_) { not Self.can_play(bytes_of(batch)) }
@@ -48,11 +50,11 @@ pub fn play_all<P: Player, E>(
     prove every i, found in batch.blocks { source.blocks[played.size + i] == found.block.bytes }
     if not (next is :block(found) and batch.has_room_for(found)) {
       spec played = played + bytes_of(batch.blocks)
-      player.play(batch.blocks.take(), visit)
+      player.play(replace(edit batch, Batch {}).blocks, visit)
     }
 
     match take next {
-      :block(found) => batch.blocks.push(found)
+      :block(found) => batch.add(found)
       :end_mark => break
       :refused(damaged) => fail damaged
     }
@@ -62,11 +64,18 @@ pub fn play_all<P: Player, E>(
 }
 
 // Blocks that are waiting to be decoded together.
-type Batch { blocks: List<Found> = [] }
+type Batch { blocks: List<Found> = [], event_count: EventCount = 0 }
   // Its memory doesn't grow with the length of the recording.
-  claim @blocks.size <= 16 and @blocks.sum(found => Int(found.block.event_count)) <= 1 << 24
+  claim @blocks.size <= 16
+    and @blocks.sum(found => Int(found.block.event_count)) == @event_count <= 1 << 24
 
 fn Batch.has_room_for(self, found: Found) -> Bool {
-  events = @blocks.sum(each => Int(each.block.event_count))
-  @blocks.size < batch_blocks and events + found.block.event_count <= max_batch_events
+  @blocks.size < batch_blocks and @event_count + found.block.event_count <= max_batch_events
+}
+
+fn Batch.add(edit self, take found: Found) {
+  proved require @has_room_for(found)
+
+  @event_count += found.block.event_count
+  @blocks.push(found)
 }
