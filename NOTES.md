@@ -13,8 +13,8 @@
 
 ## Other rules
 ### Recording
-- A recording of events is cut into blocks by their number, so one photon's events may be in two blocks. A photon block has at least one photon.
-- A recording's bytes depend only on its events or photons, its block size and where it was flushed. A join's depend only on its parts' blocks, so a short block may be anywhere in it.
+- A recording of events is cut into blocks by their number, so one photon's events may be in two blocks. A photon block has at least one photon, and takes more until the next wouldn't fit.
+- A recording's bytes depend only on its events or photons, its block size and where it was flushed. They're those of joining a separate recording of each stretch between flushes. A join's depend only on its parts' blocks, so a short block may be anywhere in it.
 - A block without ends that's empty or has one kind of event takes 19 bytes, and in an empty one scatter has the whole table. A recording of no events, or of no photons, is just its five-byte end mark.
 - Flushing a recorder that holds nothing gives no bytes, and no empty block.
 - Once a write has failed, `record` and `record_photons` write nothing more and fail, even if the caller's code catches the failure.
@@ -29,5 +29,5 @@
 - A forged bit stream, with a checksum to match, is only refused by a call that decodes it. So a join or a rescue copies it, and the readers of events accept forged ends.
 - Damage that shows without decoding is refused first, whatever the limit. Next comes a limit that the headers show to be passed, and a bad bit stream comes after both.
 - When photons are asked for, a damaged block is refused for its damage, and a sound one without ends as having no photon ends, even if it's empty or outside the range.
-- A join refuses the first damaged part, by its number from 0 and an offset within that part. No bytes at all are a part that's cut short, and so is what a failed join had written.
+- A join refuses the first damaged part, by its number from 0 and an offset within that part. No bytes at all are a part that's cut short. From pieces, it writes each block once that's checked and the end mark once every part is, so what a failed join wrote is cut short too.
 - A rescue reads no further than the first damage, so bytes that were never a recording are rescued as an empty one, with damage at byte 0. But it refuses any five bytes that start with E where a block could, unless they're the right end mark. Fewer than five are a cut.

@@ -108,8 +108,8 @@ pub fn decode(bytes: [u8], max_events: Size = system.default_decode_limit) -> Li
 }
 
 // Plays back a recording of any length in a fixed amount of memory. It calls next_piece for more
-// bytes until that returns none, and calls visit with each block's events, in order. Up to 16
-// blocks are read ahead, and decoded on all cores.
+// bytes until that returns none, and calls visit with each block's events, in order. An empty piece
+// isn't the end. Up to 16 blocks are read ahead, and decoded on all cores.
 //
 // If the recording is damaged, every block before the damage is visited, and then the call fails.
 // Only a call that succeeds shows that no block was lost or moved, since the end mark comes last.
