@@ -106,8 +106,6 @@ fn blocks_from(input: [u8], edit offset: Size) -> List<[u8]> {
 
     // These are just the blocks that the offset has passed.
     invariant blocks_in(input[old offset..]) == blocks + blocks_in(input[offset..])
-    invariant offset == old offset + joined(blocks).size
-    invariant every bytes in blocks { is_well_formed(bytes) }
     decreases input.size - offset
 
     size = block.stated_size(input[offset..])
@@ -147,9 +145,9 @@ fn decode_blocks(blocks: [[u8]], offset: Size, edit events: [Event]) -> Size fai
   prove every k, bytes in blocks { (problems[k] is none) == is_block(bytes) }
   var at = offset
   for i, bytes in blocks {
+    // The blocks so far were sound, and their events are in place.
     invariant every k in 0..i { is_block(blocks[k]) }
     invariant events[..starts[i]] == events_of_all(blocks[..i])
-    invariant at == offset + joined(blocks[..i]).size
 
     proof one_more_block(blocks, i)
     if problems[i] is some(problem) { fail Damaged { offset: at, problem } }

@@ -70,7 +70,6 @@ EventPlayer is Player {
       invariant are_all_blocks(blocks[..i])
         and @visited == old @visited + events_of_all(blocks[..i])
 
-      prove has_events_of(each, blocks[i])
       packed = each.contents()
       @events.grow_to(packed.size, :scatter)
       packed.unpack_into(edit @events[..packed.size])
@@ -90,15 +89,12 @@ fn decode_batch(batch: [Found], edit decoded: List<Decoded<Packed>>) {
   decoded.truncate(batch.size)
   decoded.grow_to(batch.size, :sound(Packed()))
   for i, edit each in decoded {
-    invariant every k in 0..i { decoded[k] is :sound(_) }
-
     size = batch[i].block.event_count
     if not (each is :sound(packed) and packed.size == size) { each = :sound(Packed(size)) }
   }
 
   decoded.parallel_each((i, edit each) => {
     invariant every k in 0..i { has_events_of(decoded[k], batch[k].block.bytes) }
-    invariant every k in i..decoded.size { decoded[k] is :sound(_) }
 
     replace_events(edit each, batch[i])
   })

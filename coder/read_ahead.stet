@@ -47,7 +47,6 @@ pub fn play_all<P: Player, E>(
     invariant player.has_played(played)
 
     next = source.next(next_piece)
-    prove every i, found in batch.blocks { source.blocks[played.size + i] == found.block.bytes }
     if not (next is :block(found) and batch.has_room_for(found)) {
       spec played = played + bytes_of(batch.blocks)
       player.play(replace(edit batch, Batch {}).blocks, visit)

@@ -71,10 +71,6 @@ pub proof fn refusals_stand(source: Source) {
     if source.has_stopped_at(damaged) {
       source.rules_out(is_recording) and source.rules_out(is_photon_recording)
     }
-  } by {
-    prove every whole: List<u8> {
-      if source.has_stopped_at(damaged) and source.could_be(whole) { not is_sealed(whole, 0) }
-    }
   }
 
   prove every whole: List<u8> {
@@ -90,7 +86,5 @@ pub proof fn refusals_stand(source: Source) {
     if source.could_be(whole) and is_photon_recording(whole) {
       meaning.are_photon_blocks(source.blocks)
     }
-  } by {
-    blocks_come_first(source, whole)
   }
 }
